@@ -1,0 +1,37 @@
+// Probabilities as exact fractions. Nothing in this program is decided by a float.
+import big { Nat }
+
+// A fraction from 0 to 1. It needn't be in lowest terms, so compare with `is_at_most` and not `==`.
+pub data Probability { part: Nat, whole: Nat }
+  where not whole.is_zero() and part.compare(whole) <= 0
+
+pub fn Probability.certain() -> Probability {
+  Probability { part: Nat.from_u64(1), whole: Nat.from_u64(1) }
+}
+
+pub spec fn at_most(a: Probability, b: Probability) -> Bool {
+  a.part.value() * b.whole.value() <= b.part.value() * a.whole.value()
+}
+
+pub fn Probability.is_at_most(self, other: Probability) -> Bool {
+  claim result == at_most(self, other)
+
+  @part.mul(other.whole).compare(other.part.mul(@whole)) <= 0
+}
+
+// Writes the fraction in lowest terms, such as "17/35" or "1".
+pub fn Probability.fraction(self) -> Text {
+  common = @part.gcd(@whole)
+  part = quotient(@part, common)
+  whole = quotient(@whole, common)
+  if whole == Nat.from_u64(1) { "{part}" } else { "{part}/{whole}" }
+}
+
+// Divides, and rounds down.
+pub fn quotient(dividend: Nat, divisor: Nat) -> Nat {
+  require not divisor.is_zero()
+  claim result.value() == dividend.value() / divisor.value()
+
+  division = dividend.div_rem(divisor) else panic("the divisor isn't zero")
+  take division.quotient
+}
