@@ -1,0 +1,137 @@
+// All the tables that have some row and column totals, as the paths through a network.
+//
+// A path fills one cell at each step, a column at a time. The last column has no steps, since the
+// totals decide it. Partial tables that can be finished in the same ways meet in one node.
+//
+// A table's *weight* is the number of ways to deal each row's members into that row's cells. Its
+// probability is its share of the weight of all tables, so tables are equally likely exactly when
+// these whole numbers are equal.
+import big { Nat }
+import ./binomials { Binomials }
+
+pub data Totals { rows: List<Int>, columns: List<Int> }
+
+// Puts `count` in the next cell, which multiplies the weight by `ways`. `next` is an index in the
+// following layer.
+pub data Step { count: Int, ways: Frozen<Nat>, next: Size }
+
+// A summary of all the ways to finish a partial table.
+pub data Endings { tables: Nat, weight: Nat, lightest: Nat, heaviest: Nat }
+
+pub data Node { steps: List<Step>, endings: Endings }
+
+// There's a layer for each cell that's filled, and then one whose nodes are finished tables.
+pub type Network { pub readonly layers: List<List<Node>> }
+
+// What a partial table still has to place. Rows that have the same amount left are interchangeable,
+// so both lists are sorted, and that's what merges equivalent partial tables.
+data Remainder {
+  waiting: List<Int>,  // What's left in each row that has yet to get its cell in this column.
+  passed: List<Int>,   // The same for the other rows, unless only the last column follows.
+  in_column: Int,
+}
+
+pub fn Network.new(totals: Totals) -> Network {
+  require totals.rows.sum() == totals.columns.sum(), totals.columns.size > 0
+
+  var steps = find_steps(totals), layers = List<List<Node>>()
+  layers.push([Node { steps: [], endings: Endings.finished() }])
+  while steps.pop() is some(layer) {
+    var nodes = List<Node>()
+    for choices in take layer {
+      endings = Endings.after(choices, layers[layers.size - 1])
+      nodes.push(Node { steps: choices, endings })
+    }
+
+    layers.push(nodes)
+  }
+
+  layers.reverse()
+  network = Network { layers }
+  var binomials = Binomials.new()
+  if network.all().weight != binomials.deal(totals.columns) {
+    panic("the tables' probabilities add up to 1")
+  }
+
+  network
+}
+
+// Summarizes all the tables.
+pub fn Network.all(self) -> read Endings { @layers[0][0].endings }
+
+// Returns the steps from each node of each layer but the last.
+fn find_steps(totals: Totals) -> List<List<List<Step>>> {
+  var layers = List<List<List<Step>>>(), binomials = Binomials.new()
+  var remainders: List<Remainder> = [
+    Remainder { waiting: totals.rows.sorted(), passed: [], in_column: totals.columns[0] },
+  ]
+
+  for column in 0..totals.columns.size - 1 {
+    later_columns = totals.columns[column + 1..]
+    for _ in totals.rows {
+      var layer = List<List<Step>>(), indexes = Map<Remainder, Size>()
+      for remainder in remainders {
+        var steps = List<Step>()
+        in_row = remainder.waiting[0]
+        fewest = max(remainder.in_column - remainder.waiting[1..].sum(), 0)
+        for count in fewest..=min(in_row, remainder.in_column) {
+          unused_index = indexes.size
+          next = indexes.get_or_insert(remainder.after(count, later_columns), unused_index)
+          steps.push(Step { count, ways: binomials.choose(in_row, count), next })
+        }
+
+        layer.push(steps)
+      }
+
+      layers.push(layer)
+      remainders = indexes.keys()
+    }
+  }
+
+  layers
+}
+
+// Gives the first waiting row its cell in this column.
+fn Remainder.after(self, count: Int, later_columns: [Int]) -> Remainder {
+  var passed = @passed
+  if later_columns.size > 1 {
+    left = @waiting[0] - count
+    passed.insert(passed.partition_point(other => other < left), left)
+  }
+
+  if @waiting.size == 1 {
+    Remainder { waiting: passed, passed: [], in_column: later_columns[0] }
+  } else {
+    Remainder { waiting: @waiting[1..], passed, in_column: @in_column - count }
+  }
+}
+
+fn Endings.finished() -> Endings {
+  one = Nat.from_u64(1)
+  Endings { tables: one, weight: one, lightest: one, heaviest: one }
+}
+
+fn Endings.after(steps: [Step], next_layer: [Node]) -> Endings {
+  require steps.size > 0
+
+  var all = Endings.through(steps[0], next_layer)
+  for step in steps[1..] {
+    Endings { tables, weight, lightest, heaviest } = take Endings.through(step, next_layer)
+    all.tables = all.tables.add(tables)
+    all.weight = all.weight.add(weight)
+    if lightest.compare(all.lightest) < 0 { all.lightest = lightest }
+    if heaviest.compare(all.heaviest) > 0 { all.heaviest = heaviest }
+  }
+
+  all
+}
+
+fn Endings.through(step: Step, next_layer: [Node]) -> Endings {
+  rest = next_layer[step.next].endings
+  Endings {
+    tables: rest.tables,
+    weight: step.ways.mul(rest.weight),
+    lightest: step.ways.mul(rest.lightest),
+    heaviest: step.ways.mul(rest.heaviest),
+  }
+}
