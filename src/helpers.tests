@@ -1,4 +1,5 @@
 import big { Nat }
+import ./counts { Counts }
 import ./level { Level }
 import ./probability { Probability }
 
@@ -7,3 +8,12 @@ pub fn ratio(part: Int, whole: Int) -> Probability {
 }
 
 pub fn level_of(text: Str) -> Level { Level.read(text) else panic("that's a level") }
+
+// Names the groups g0, g1 and so on, and the answers a0, a1 and so on.
+pub fn counts_of(cells: List<List<Int>>) -> Counts {
+  Counts {
+    groups: List.filled_by(cells.size, at => "g{at}"),
+    answers: List.filled_by(cells[0].size, at => "a{at}"),
+    cells,
+  }
+}

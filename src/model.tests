@@ -62,3 +62,15 @@ pub fn factorials(counts: [Int]) -> Int {
 pub fn likelihood(grid: Grid) -> Int {
   factorials(row_totals(grid)) * factorials(column_totals(grid)) / factorials(grid.join([]))
 }
+
+// Returns the table's p-value, times the factorial of its number of answers.
+pub fn tail(grid: Grid) -> Int {
+  tables_like(grid).map(table => likelihood(table)).filter(other => other <= likelihood(grid)).sum()
+}
+
+pub fn fraction(part: Int, whole: Int) -> Text {
+  common = part.gcd(whole)
+  if common == whole { "{part / common}" } else { "{part / common}/{whole / common}" }
+}
+
+pub fn p_value(grid: Grid) -> Text { fraction(tail(grid), factorial(row_totals(grid).sum())) }

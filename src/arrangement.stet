@@ -1,0 +1,58 @@
+// Puts a table in the order in which the network fills it. That order depends only on the totals
+// and the names, and so not on how the analyst ordered her rows and columns.
+import big { Nat }
+import ./binomials { Binomials }
+import ./counts { Counts }
+import ./network { Totals }
+
+// A group or an answer that isn't empty, and its index in the analyst's table.
+data Line { index: Size, total: Int }
+
+pub type Arrangement { rows: List<Line>, columns: List<Line>, rows_are_groups: Bool }
+
+pub fn Arrangement.new(counts: Counts) -> Arrangement {
+  groups = sorted_lines(counts.groups, counts.group_totals())
+  answers = sorted_lines(counts.answers, counts.answer_totals())
+
+  // The network is smallest with few rows, and with a large last column, which it gets for free.
+  if cost_as_rows(groups) <= cost_as_rows(answers) {
+    Arrangement { rows: groups, columns: answers, rows_are_groups: true }
+  } else {
+    Arrangement { rows: answers, columns: groups, rows_are_groups: false }
+  }
+}
+
+fn sorted_lines(names: [Text], totals: [Int]) -> List<Line> {
+  List
+    .filled_by(totals.size, index => Line { index, total: totals[index] })
+    .filter(line => line.total > 0)
+    .sorted_by(line => (line.total, names[line.index][..]))
+}
+
+fn cost_as_rows(lines: [Line]) -> (Int, List<Int>) {
+  (lines.size, lines.reversed().map(line => line.total))
+}
+
+pub fn Arrangement.totals(self) -> Totals {
+  Totals { rows: @rows.map(line => line.total), columns: @columns.map(line => line.total) }
+}
+
+// Returns the group and the answer of a cell.
+fn Arrangement.locate(self, row: Line, column: Line) -> (Size, Size) {
+  if @rows_are_groups { (row.index, column.index) } else { (column.index, row.index) }
+}
+
+// Returns the weight that the network gives this table.
+pub fn Arrangement.weight_of(self, counts: Counts) -> Nat {
+  var binomials = Binomials.new(), weight = Nat.from_u64(1)
+  for row in @rows {
+    cells = @columns.map(column => {
+      (group, answer) = @locate(row, column)
+      counts.cells[group][answer]
+    })
+
+    weight = weight.mul(binomials.deal(cells))
+  }
+
+  weight
+}

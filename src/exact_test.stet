@@ -1,0 +1,24 @@
+// Fisher's exact test, as Freeman and Halton extended it to tables of any shape.
+import big { Nat }
+import ./arrangement { Arrangement }
+import ./counts { Counts }
+import ./network { Network }
+import ./probability { Probability }
+import ./weighing
+
+pub type ExactTest { network: Network, observed_weight: Nat }
+
+pub fn ExactTest.new(counts: Counts) -> ExactTest {
+  require counts.total() > 0
+
+  arrangement = Arrangement(counts)
+  ExactTest {
+    network: Network(arrangement.totals()),
+    observed_weight: arrangement.weight_of(counts),
+  }
+}
+
+// Returns how many tables have the same totals.
+pub fn ExactTest.tables(self) -> Nat { @network.all().tables }
+
+pub fn ExactTest.p_value(self) -> Probability { weighing.p_value(@network, @observed_weight) }

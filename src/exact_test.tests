@@ -1,0 +1,59 @@
+import random
+import ./helpers { counts_of }
+import ./level { Level }
+import ./model { Grid, Sample }
+
+fn p_of(grid: Grid) -> Text { ExactTest(counts_of(grid)).p_value().fraction() }
+fn rounded_p_of(grid: Grid) -> Text { Level.usual().show(ExactTest(counts_of(grid)).p_value()) }
+
+test "published results" {
+  expect p_of([[3, 1], [1, 3]]) == "17/35"  // Fisher's tea tasting.
+  expect rounded_p_of([[1, 9], [11, 3]]) == "0.002759"
+
+  // Agresti's job satisfaction by income.
+  expect rounded_p_of([[1, 3, 10, 6], [2, 3, 10, 7], [1, 6, 14, 12], [0, 1, 9, 11]]) == "0.7827"
+}
+
+test "the p-value is the model's" (sample: Sample) {
+  expect p_of(sample.grid()) == model.p_value(sample.grid())
+}
+
+test "the p-value is the model's for every 2 by 3 table of counts below 3" {
+  grid: Grid = [[each(1..3), each(0..3), each(0..3)], [each(0..3), each(0..3), each(0..3)]]
+  expect p_of(grid) == model.p_value(grid)
+}
+
+test "tables that are exactly as likely are in the tail" {
+  expect p_of([[4, 0], [0, 4]]) == "1/35"  // It ties with its mirror image.
+  expect p_of([[2, 0, 0], [0, 2, 0], [0, 0, 2]]) == "1/15"
+
+  // These totals allow weights of 330, 660, 330, 44 and 1, which tie without any symmetry.
+  expect p_of([[0, 4], [4, 7]]) == "47/91"
+  expect p_of([[2, 2], [2, 9]]) == "47/91"
+}
+
+test "reordering or swapping rows and columns changes nothing" (sample: Sample, seed: u64) {
+  var rng = random.new(seed), grid = sample.grid()
+
+  // Too many for the model.
+  for edit row in grid {
+    for edit count in row { count *= 3 }
+  }
+
+  expected = p_of(grid)
+  for _ in 0..2 {
+    rng.shuffle(edit grid)
+    grid = model.transposed(grid)
+    expect p_of(grid) == expected
+  }
+}
+
+test "a table that's the only one with its totals has a p-value of 1" {
+  expect p_of([[7]]) == "1"
+  expect p_of([[3, 4, 5]]) == "1"
+  expect p_of([[3, 0], [4, 0]]) == "1"
+}
+
+test "huge totals are quick if they allow few tables" {
+  expect p_of([[1_000_000_000_000, 1], [1_000_000_000_000, 0]]) == "1"
+}
