@@ -5,8 +5,10 @@ pub data Counts { groups: List<Text>, answers: List<Text>, cells: List<List<Int>
 
 pub fn Counts.group_totals(self) -> List<Int> { @cells.map(row => row.sum()) }
 
-pub fn Counts.answer_totals(self) -> List<Int> {
-  List.filled_by(@answers.size, answer => @cells.sum(row => row[answer]))
+pub fn Counts.answer_totals(self) -> List<Int> { @columns().map(column => column.sum()) }
+
+pub fn Counts.columns(self) -> List<List<Int>> {
+  List.filled_by(@answers.size, answer => @cells.map(row => row[answer]))
 }
 
 pub fn Counts.total(self) -> Int { @group_totals().sum() }

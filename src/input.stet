@@ -1,0 +1,97 @@
+// Reads the analyst's CSV file into a table of counts.
+import csv
+import unicode
+import ./counts { Counts }
+
+// Why the file can't be tested, in words for the analyst.
+pub data BadInput { message: Text }
+
+// A line of the file, with its cells trimmed.
+data Record { line: Int, cells: List<Text> }
+
+data Sheet { header: Record, body: List<Record> }
+
+fn Record.problem(self, message: Str) -> BadInput {
+  BadInput { message: "line {@line}: {message}" }
+}
+
+// Every record of the result has as many cells as its header.
+fn read_sheet(text: Str) -> Sheet {
+  var reader = csv.reader(text, csv.guess_separator(text)), records = List<Record>()
+  while reader.next() catch e {
+    fail BadInput { message: "line {e.line}: {e.kind.message()}" }
+  } {
+    cells: List<Text> = reader.row.map(cell => copy unicode.trim(cell))
+    records.push(Record { line: reader.line, cells })
+  }
+
+  if records.is_empty() { fail BadInput { message: "the input is empty" } }
+  header = records.remove(0)
+  for record in records {
+    if record.cells.size != header.cells.size {
+      found = record.cells.size.with_noun("cell", "cells")
+      fail record.problem("found {found}, but the header has {header.cells.size}")
+    }
+  }
+
+  Sheet { header, body: records }
+}
+
+// Reads a table whose header names the answers, and whose first column names the groups.
+pub fn read_table(text: Str) -> Counts {
+  claim if succeeds { result.total() > 0 }
+
+  Sheet { header, body } = take read_sheet(text)
+  if header.cells.size < 2 {
+    fail header.problem("expected a column of groups, and then a column for each answer")
+  }
+
+  var answers = List<Text>(), groups = List<Text>(), cells = List<List<Int>>(), total = 0
+  for name in header.cells[1..] { add_name(edit answers, name, "answer", header) }
+
+  // A spreadsheet exports its blank lines as lines of empty cells.
+  for record in body.filter(record => record.cells.any(cell => not cell.is_empty())) {
+    add_name(edit groups, record.cells[0], "group", record)
+    var row = List<Int>()
+    for cell in record.cells[1..] {
+      count = read_count(cell, record)
+      total =
+        total.checked_add(count) else fail record.problem("the counts are too large to add up")
+      row.push(count)
+    }
+
+    cells.push(row)
+  }
+
+  counts = Counts { groups, answers, cells }
+  if counts.total() <= 0 { fail BadInput { message: "there are no answers to test" } }
+  refuse_totals(counts.groups, counts.columns(), "row")
+  refuse_totals(counts.answers, counts.cells, "column")
+  counts
+}
+
+fn add_name(edit names: List<Text>, name: Str, kind: Str, record: Record) {
+  if name.is_empty() { fail record.problem("every {kind} needs a name") }
+  if names.has(name) { fail record.problem("the {kind} \"{name}\" appears twice") }
+  names.push(name)
+}
+
+fn read_count(cell: Str, record: Record) -> Int {
+  if cell.is_empty() { fail record.problem("a count is blank (write 0 for none)") }
+  if not cell.bytes.all(byte => byte.is_digit()) {
+    fail record.problem("\"{cell}\" isn't a count, which is a whole number from 0 up")
+  }
+
+  cell.to_int() else fail record.problem("the count {cell} is too large")
+}
+
+// A row or column of totals that was left in the table would count every answer twice. Each of
+// the `crossing` lines has a count for each name.
+fn refuse_totals(names: [Text], crossing: [List<Int>], kind: Str) {
+  for at, name in names {
+    is_named_total = name.lower_ascii() is "total" | "totals" | "grand total" | "sum" | "all"
+    if is_named_total and crossing.all(line => line[at] == line.sum() - line[at]) {
+      fail BadInput { message: "the {kind} \"{name}\" adds up the others, so remove or rename it" }
+    }
+  }
+}
