@@ -1,0 +1,60 @@
+// These tests run the real main on a simulated machine.
+import server/scenarios { CommandResult, run_command, write_file }
+
+const tea = "poured,said milk,said tea\nmilk first,4,0\ntea first,0,4\n"
+
+fn with_tool(scene: fn()) {
+  scenarios.run(main, autostart: false, files: [("tea.csv", tea)], scene)
+}
+
+test "a table of counts is reported, from a file or from standard input" with scenarios {
+  expected = """
+                said milk  said tea  Total
+    milk first          4         0      4
+    tea first           0         4      4
+    Total               4         4      8
+
+    Tables with these totals:  5
+    p-value:                   0.02857 (exactly 1/35)
+    Verdict:                   significant at 0.05
+
+    """
+  with_tool(() => {
+    expect run_command("counts tea.csv") == CommandResult { stdout: expected }
+    expect run_command("counts", input: tea) == CommandResult { stdout: expected }
+    expect run_command("counts -", input: tea) == CommandResult { stdout: expected }
+  })
+}
+
+test "the level decides the verdict" with scenarios {
+  with_tool(() => {
+    table = ",a,b\nx,5,1\ny,0,5\n"  // Its p-value is 1/66.
+    expect run_command("counts --level 2%", input: table).stdout.contains("  significant at 0.02")
+    expect run_command("-l 0.01 counts", input: table).stdout.contains("not significant at 0.01")
+  })
+}
+
+test "each kind of mistake has its message and exit code" with scenarios {
+  with_tool(() => {
+    expect run_command("counts", input: ",a\nx,1,2") == CommandResult {
+      exit_code: 1,
+      stderr: "exact: line 2: found 3 cells, but the header has 2\n",
+    }
+
+    write_file("latin1.csv", [0x2c, 0xe9])
+    expect run_command("counts latin1.csv")
+      == CommandResult { exit_code: 1, stderr: "exact: the input isn't UTF-8 text\n" }
+    expect run_command("counts x")
+      == CommandResult { exit_code: 2, stderr: "exact: \"x\": no such file or folder\n" }
+    bad_level = run_command("counts tea.csv --level 5")
+    expect bad_level.exit_code == 2
+    expect bad_level.stderr.contains("must be above 0 and below 1, such as 0.05 or 5%")
+  })
+}
+
+test "a name can't send control characters to the terminal" with scenarios {
+  with_tool(() => {
+    expect not run_command("counts", input: ",a,b\nx\u{1b}[2J,1,2\n").stdout.contains("\u{1b}")
+    expect not run_command("counts", input: ",a,b\nx,\u{1b}[2J,2\n").stderr.contains("\u{1b}")
+  })
+}
