@@ -95,3 +95,72 @@ fn refuse_totals(names: [Text], crossing: [List<Int>], kind: Str) {
     }
   }
 }
+
+// The names of the columns that hold the group and the answer. Either can be left out if only two
+// columns could be meant.
+pub data Columns { group: Text? = none, answer: Text? = none }
+
+// `left_out` is the number of rows whose group or answer was blank.
+pub data Survey { counts: Counts, left_out: Int = 0 }
+
+// Counts raw rows, which have a line for each respondent.
+pub fn read_rows(text: Str, columns: Columns) -> Survey {
+  claim if succeeds { result.counts.total() > 0 }
+
+  Sheet { header, body } = take read_sheet(text)
+  (group_at, answer_at) = choose_columns(header, columns)
+  var groups = Set<Text>(), answers = Set<Text>(), tally = Map<(Text, Text), Int>(), left_out = 0
+  for record in body {
+    group = record.cells[group_at]
+    answer = record.cells[answer_at]
+    if group.is_empty() or answer.is_empty() {
+      left_out += 1
+    } else {
+      groups.add(group)
+      answers.add(answer)
+      tally.increment((group, answer))
+    }
+  }
+
+  // The names are sorted so that the order of the rows doesn't show in the report.
+  group_names = groups.keys().sorted_by(name => name_order(name))
+  answer_names = answers.keys().sorted_by(name => name_order(name))
+  cells = group_names.map(group => answer_names.map(answer => tally.get((group, answer)) else 0))
+  counts = Counts { groups: group_names, answers: answer_names, cells }
+  if counts.total() <= 0 { fail BadInput { message: "there are no answers to test" } }
+  Survey { counts, left_out }
+}
+
+// Puts whole numbers first and in order of size, so that a scale from 1 to 10 ends with 10.
+fn name_order(name: Str) -> (Bool, Int, Text) {
+  if name.to_int() is some(number) { (false, number, name) } else { (true, 0, name) }
+}
+
+fn choose_columns(header: Record, columns: Columns) -> (Size, Size) {
+  if header.cells.size < 2 {
+    fail header.problem("expected a group column and an answer column")
+  }
+
+  group = find_column(header, columns.group)
+  answer = find_column(header, columns.answer)
+  match (group, answer) {
+    (some(a), some(b)) if a == b => fail BadInput { message: "--group and --answer are one column" }
+    (some(a), some(b)) => (a, b)
+    _ if header.cells.size > 2 => fail BadInput {
+      message: "choose two columns with --group and --answer, from {column_list(header)}",
+    }
+    (some(a), none) => (a, 1 - a)
+    (none, some(b)) => (1 - b, b)
+    (none, none) => (0, 1)
+  }
+}
+
+fn find_column(header: Record, wanted: Text?) -> Size? {
+  name = try wanted
+  at = header.cells.find(name)
+    else fail header.problem("there's no column \"{name}\" among {column_list(header)}")
+  if header.cells[at + 1..].has(name) { fail header.problem("the column \"{name}\" appears twice") }
+  at
+}
+
+fn column_list(header: Record) -> Text { header.cells.map(name => "\"{name}\"").join(", ") }

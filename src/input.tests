@@ -53,3 +53,56 @@ test "damaged input is read or refused, and never crashes" (position: u8, byte: 
   if byte is some(new) { bytes[at] = new } else { bytes.truncate(at) }
   _ = table_problem(bytes.utf8_lossy())
 }
+
+fn rows_problem(text: Str, columns: Columns = Columns {}) -> Text {
+  _ = read_rows(text, columns) catch e { return e.message }
+  "none"
+}
+
+table Name | cell: Str {
+  a        | "a"
+  spaced_a | " a "
+  b        | "b"
+  blank    | ""
+}
+
+test "each raw row is counted once, or reported as left out" (rows: List<(Name, Name)>) {
+  text =
+    "group,answer\na,b\n" + rows.map(((group, answer)) => "{group.cell},{answer.cell}\n").join("")
+  all_rows = rows + [(Name.a, Name.b)]
+  survey = read_rows(text, Columns {})
+  expect survey.left_out == rows.count(row => row.0 == :blank or row.1 == :blank)
+  expect survey.counts.total() + survey.left_out == all_rows.size
+  for g, group in survey.counts.groups {
+    for a, answer in survey.counts.answers {
+      expect survey.counts.cells[g][a]
+        == all_rows.count(row => row.0.cell.trim() == group and row.1.cell.trim() == answer)
+    }
+  }
+}
+
+test "names from raw rows are sorted, with numbers by size" {
+  counts = read_rows("g,score\nb,10\na,unsure\nb,9\nb,-1", Columns {}).counts
+  expect counts.groups == ["a", "b"]
+  expect counts.answers == ["-1", "9", "10", "unsure"]
+}
+
+test "columns are chosen by name" {
+  expected = Counts { groups: ["x"], answers: ["yes"], cells: [[1]] }
+  expect read_rows("id,vote,team\n1,yes,x", Columns { group: "team", answer: "vote" }).counts
+    == expected
+  expect read_rows("vote,team\nyes,x", Columns { group: "team" }).counts == expected
+  expect read_rows("vote,team\nyes,x", Columns { answer: "vote" }).counts == expected
+}
+
+test "raw rows that can't be tested are refused with the reason" {
+  expect rows_problem("a,b\nx,") == "there are no answers to test"
+  expect rows_problem("a\nx") == "line 1: expected a group column and an answer column"
+  expect rows_problem("a,b,c\n1,2,3", Columns { group: "a" })
+    == `choose two columns with --group and --answer, from "a", "b", "c"`
+  expect rows_problem("a,b\n1,2", Columns { group: "c" })
+    == `line 1: there's no column "c" among "a", "b"`
+  expect rows_problem("a,a\n1,2", Columns { group: "a" }) == `line 1: the column "a" appears twice`
+  expect rows_problem("a,b\n1,2", Columns { group: "a", answer: "a" })
+    == "--group and --answer are one column"
+}

@@ -2,7 +2,7 @@
 import cli
 import io
 import system
-import ./input { BadInput }
+import ./input { BadInput, Columns, Survey }
 import ./level { Level }
 import ./report
 
@@ -14,9 +14,17 @@ data Options {
 }
 
 type Command =
-  // test a table with a line for each group and a column for each answer
+  // test a table that has a line for each group and a column for each answer
   | counts(file: cli.FileOrDash?)
+  // test raw rows, which have a line for each respondent
+  | rows(file: cli.FileOrDash?, RowOptions)
 
+data RowOptions {
+  group: Text?,   // the column that holds the group (the first, if there are only two)
+  answer: Text?,  // the column that holds the answer (the second, if there are only two)
+}
+
+RowOptions is cli.Cli { group as "--group COLUMN", answer as "--answer COLUMN" }
 Options is cli.Cli { level as "-l --level LEVEL", command as "COMMAND" }
 
 const bad_input_code: u8 = 1
@@ -29,11 +37,13 @@ fn read_text(file: cli.FileOrDash?) -> Text {
 }
 
 fn run(options: Options) -> Text {
-  counts = match options.command {
-    :counts(file) => input.read_table(read_text(file))
+  survey = match options.command {
+    :counts(file) => Survey { counts: input.read_table(read_text(file)) }
+    :rows(file, RowOptions { group, answer }) =>
+      input.read_rows(read_text(file), Columns { group, answer })
   }
 
-  report.write(counts, options.level else Level.usual())
+  report.write(survey, options.level else Level.usual())
 }
 
 fn main() -> u8 {

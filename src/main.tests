@@ -26,6 +26,16 @@ test "a table of counts is reported, from a file or from standard input" with sc
   })
 }
 
+test "raw rows get the same report as their counts" with scenarios {
+  rows = "id,said,poured\n" + "1,said tea,tea first\n2,said milk,milk first\n".repeat(4)
+  command = "rows --group poured --answer said"
+  with_tool(() => {
+    expect run_command(command, input: rows) == run_command("counts tea.csv")
+    expect run_command(command, input: rows + "9,,tea first\n").stdout
+      .contains("8\nLeft out 1 row with a blank group or answer.\n")
+  })
+}
+
 test "the level decides the verdict" with scenarios {
   with_tool(() => {
     table = ",a,b\nx,5,1\ny,0,5\n"  // Its p-value is 1/66.

@@ -2,14 +2,25 @@
 import unicode
 import ./counts { Counts }
 import ./exact_test { ExactTest }
+import ./input { Survey }
 import ./level { Level }
 
-pub fn write(counts: Counts, level: Level) -> Text {
-  require counts.total() > 0
+pub fn write(survey: Survey, level: Level) -> Text {
+  require survey.counts.total() > 0
 
+  counts = survey.counts
   exact = ExactTest(counts)
-  sections: List<Text> = [table_with_totals(counts), overall_section(exact, level)]
+  sections: List<Text> = [survey_section(survey), overall_section(exact, level)]
   sections.join("\n")
+}
+
+fn survey_section(survey: Survey) -> Text {
+  var text = table_with_totals(survey.counts)
+  if survey.left_out > 0 {
+    text += "Left out {survey.left_out.with_noun("row", "rows")} with a blank group or answer.\n"
+  }
+
+  text
 }
 
 fn table_with_totals(counts: Counts) -> Text {
