@@ -4,6 +4,7 @@ import ./arrangement { Arrangement }
 import ./counts { Counts }
 import ./network { Network }
 import ./probability { Probability }
+import ./verdict { Finding }
 import ./weighing
 
 pub type ExactTest { network: Network, observed_weight: Nat }
@@ -22,3 +23,8 @@ pub fn ExactTest.new(counts: Counts) -> ExactTest {
 pub fn ExactTest.tables(self) -> Nat { @network.all().tables }
 
 pub fn ExactTest.p_value(self) -> Probability { weighing.p_value(@network, @observed_weight) }
+
+// The least likely table has the smallest p-value, since its tail is part of every other tail.
+pub fn ExactTest.finding(self) -> Finding {
+  Finding { p: @p_value(), smallest: weighing.p_value(@network, @network.all().lightest) }
+}

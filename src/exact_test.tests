@@ -1,7 +1,9 @@
 import random
-import ./helpers { counts_of }
+import ./helpers { counts_of, level_of }
 import ./level { Level }
 import ./model { Grid, Sample }
+
+type Percent = Int where 1 <= it <= 99
 
 fn p_of(grid: Grid) -> Text { ExactTest(counts_of(grid)).p_value().fraction() }
 fn rounded_p_of(grid: Grid) -> Text { Level.usual().show(ExactTest(counts_of(grid)).p_value()) }
@@ -30,6 +32,28 @@ test "tables that are exactly as likely are in the tail" {
   // These totals allow weights of 330, 660, 330, 44 and 1, which tie without any symmetry.
   expect p_of([[0, 4], [4, 7]]) == "47/91"
   expect p_of([[2, 2], [2, 9]]) == "47/91"
+}
+
+test "a result is out of reach exactly when none of the model's tables is significant" (
+  sample: Sample,
+  percent: Percent,
+) {
+  grid = sample.grid()
+  whole = model.factorial(model.row_totals(grid).sum())
+  likelihoods = model.tables_like(grid).map(table => model.likelihood(table))
+  tails = likelihoods.map(own => likelihoods.filter(other => other <= own).sum())
+  finding = ExactTest(counts_of(grid)).finding()
+  verdict = finding.verdict(level_of("{percent}%"))
+  expect finding.smallest.fraction() == model.fraction(tails.sorted()[0], whole)
+  expect (verdict == :out_of_reach) == tails.all(tail => tail * 100 > percent * whole)
+  expect (verdict == :significant) == (model.tail(grid) * 100 <= percent * whole)
+}
+
+test "the smallest p-value counts every table that ties for least likely" {
+  finding = ExactTest(counts_of([[2, 1], [1, 2]])).finding()
+  expect finding.smallest.fraction() == "1/10"  // Each of the two extremes has 1/20.
+  expect finding.verdict(level_of("0.05")) == :out_of_reach
+  expect finding.verdict(level_of("0.1")) == :not_significant
 }
 
 test "reordering or swapping rows and columns changes nothing" (sample: Sample, seed: u64) {

@@ -14,9 +14,10 @@ test "a table of counts is reported, from a file or from standard input" with sc
     tea first           0         4      4
     Total               4         4      8
 
-    Tables with these totals:  5
-    p-value:                   0.02857 (exactly 1/35)
-    Verdict:                   significant at 0.05
+    Tables with these totals:   5
+    p-value:                    0.02857 (exactly 1/35)
+    Smallest possible p-value:  0.02857 (exactly 1/35)
+    Verdict:                    significant at 0.05
 
     """
   with_tool(() => {
@@ -41,6 +42,17 @@ test "the level decides the verdict" with scenarios {
     table = ",a,b\nx,5,1\ny,0,5\n"  // Its p-value is 1/66.
     expect run_command("counts --level 2%", input: table).stdout.contains("  significant at 0.02")
     expect run_command("-l 0.01 counts", input: table).stdout.contains("not significant at 0.01")
+  })
+}
+
+test "the report says when no table could be significant" with scenarios {
+  with_tool(() => {
+    expect run_command("counts tea.csv -l 0.028").stdout.ends_with(
+      "not significant at 0.028\nNo table with these totals could be significant at 0.028.\n"
+    )
+    expect run_command("counts", input: ",a,b\nx,3,1\ny,1,3\n").stdout
+      .ends_with("not significant at 0.05\n")
+    expect run_command("counts", input: ",a,b\nx,3,1\n").stdout.contains("No table with these")
   })
 }
 

@@ -4,6 +4,7 @@ import ./counts { Counts }
 import ./exact_test { ExactTest }
 import ./input { Survey }
 import ./level { Level }
+import ./probability { Probability }
 
 pub fn write(survey: Survey, level: Level) -> Text {
   require survey.counts.total() > 0
@@ -43,13 +44,24 @@ fn labeled(label: Str, take cells: List<Text>) -> List<Text> {
 fn numbers(counts: [Int]) -> List<Text> { counts.map(count => "{count}") }
 
 fn overall_section(exact: ExactTest, level: Level) -> Text {
-  p = exact.p_value()
-  verdict = if level.is_reached_by(p) { "significant" } else { "not significant" }
+  finding = exact.finding()
+  verdict = finding.verdict(level)
+  words = if verdict == :significant { "significant" } else { "not significant" }
   lines: List<List<Text>> = [
     ["Tables with these totals:", "{exact.tables()}".with_commas()],
-    ["p-value:", "{level.show(p)} (exactly {p.fraction()})"],
-    ["Verdict:", "{verdict} at {level}"],
+    ["p-value:", with_fraction(finding.p, level)],
+    ["Smallest possible p-value:", with_fraction(finding.smallest, level)],
+    ["Verdict:", "{words} at {level}"],
   ]
 
-  unicode.format_table(lines, [])
+  var text = unicode.format_table(lines, [])
+  if verdict == :out_of_reach {
+    text += "No table with these totals could be significant at {level}.\n"
+  }
+
+  text
+}
+
+fn with_fraction(p: Probability, level: Level) -> Text {
+  "{level.show(p)} (exactly {p.fraction()})"
 }

@@ -1,0 +1,17 @@
+import ./level { Level }
+import ./probability { Probability, at_most }
+
+// A p-value, and the smallest one that any table with the same totals has.
+pub data Finding { p: Probability, smallest: Probability }
+
+// `:out_of_reach` means that no table with the same totals would be significant either.
+pub type Verdict = significant | not_significant | out_of_reach
+
+pub fn Finding.verdict(self, level: Level) -> Verdict {
+  claim (result == :significant) == at_most(@p, level.limit)
+  claim (result == :out_of_reach)
+    == (not at_most(@p, level.limit) and not at_most(@smallest, level.limit))
+
+  if level.is_reached_by(@p) { return :significant }
+  if level.is_reached_by(@smallest) { :not_significant } else { :out_of_reach }
+}
