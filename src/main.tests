@@ -56,6 +56,22 @@ test "the report says when no table could be significant" with scenarios {
   })
 }
 
+test "three groups are followed up in pairs" with scenarios {
+  expected = """
+    Pairs of groups, with Holm's correction for 3 comparisons:
+    Pair    p-value   Corrected  At best   Verdict
+    x vs y  0.002165  0.006494   0.006494  significant
+    x vs z  0.25      0.5        0.5       could never be significant
+    y vs z  0.25      0.5        0.5       could never be significant
+
+    """
+  with_tool(() => {
+    expect run_command("counts", input: ",a,b\nx,6,0\ny,0,6\nz,1,1\n").stdout.ends_with(expected)
+    expect run_command("counts", input: ",a,b\nx,3,3\ny,3,3\nz,3,3\n").stdout
+      .ends_with("y vs z  1        1          0.006494  not significant\n")
+  })
+}
+
 test "each kind of mistake has its message and exit code" with scenarios {
   with_tool(() => {
     expect run_command("counts", input: ",a\nx,1,2") == CommandResult {

@@ -19,6 +19,12 @@ pub fn Probability.is_at_most(self, other: Probability) -> Bool {
   @part.mul(other.whole).compare(other.part.mul(@whole)) <= 0
 }
 
+// Multiplies, and stops at 1.
+pub fn Probability.times(self, factor: Size) -> Probability {
+  part = @part.mul(Nat.from_u64(u64(factor)))
+  if part.compare(@whole) > 0 { Probability.certain() } else { Probability { part, whole: @whole } }
+}
+
 // Writes the fraction in lowest terms, such as "17/35" or "1".
 pub fn Probability.fraction(self) -> Text {
   common = @part.gcd(@whole)

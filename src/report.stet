@@ -2,16 +2,22 @@
 import unicode
 import ./counts { Counts }
 import ./exact_test { ExactTest }
+import ./follow_up { Comparison }
 import ./input { Survey }
 import ./level { Level }
 import ./probability { Probability }
+import ./verdict { Verdict }
 
 pub fn write(survey: Survey, level: Level) -> Text {
   require survey.counts.total() > 0
 
   counts = survey.counts
   exact = ExactTest(counts)
-  sections: List<Text> = [survey_section(survey), overall_section(exact, level)]
+  var sections: List<Text> = [survey_section(survey), overall_section(exact, level)]
+
+  // With only two groups, the overall test has already compared them.
+  pairs = follow_up.compare_pairs(counts)
+  if pairs.size > 1 { sections.push(pairs_section(pairs, level)) }
   sections.join("\n")
 }
 
@@ -64,4 +70,26 @@ fn overall_section(exact: ExactTest, level: Level) -> Text {
 
 fn with_fraction(p: Probability, level: Level) -> Text {
   "{level.show(p)} (exactly {p.fraction()})"
+}
+
+fn pairs_section(pairs: [Comparison], level: Level) -> Text {
+  var lines: List<List<Text>> = [["Pair", "p-value", "Corrected", "At best", "Verdict"]]
+  for pair in pairs {
+    lines.push([
+      "{pair.first} vs {pair.second}",
+      level.show(pair.p),
+      level.show(pair.corrected.p),
+      level.show(pair.corrected.smallest),
+      verdict_words(pair.corrected.verdict(level)),
+    ])
+  }
+
+  "Pairs of groups, with Holm's correction for {pairs.size} comparisons:\n"
+    + unicode.format_table(lines, [])
+}
+
+table verdict_words(verdict: Verdict) -> Str {
+  :significant     => "significant"
+  :not_significant => "not significant"
+  :out_of_reach    => "could never be significant"
 }

@@ -1,0 +1,40 @@
+import ./helpers { counts_of }
+import ./model { Grid, Sample }
+
+fn summaries(grid: Grid) -> List<Text> {
+  compare_pairs(counts_of(grid)).map(pair => {
+    corrected = pair.corrected
+    "{pair.first} {pair.second} {pair.p.fraction()} {corrected.p.fraction()} {corrected.smallest.fraction()}"
+  })
+}
+
+test "pairs are corrected together, and an empty group isn't one of them" {
+  expect summaries([[5, 0], [0, 0], [0, 5], [1, 1]])
+    == ["g0 g2 1/126 1/42 1/42", "g0 g3 2/7 4/7 4/7", "g2 g3 2/7 4/7 4/7"]
+}
+
+test "each pair has the model's p-value for its two rows" (sample: Sample) {
+  grid = sample.grid()
+  counts = counts_of(grid)
+  pairs = compare_pairs(counts)
+  answered = grid.count(row => row.sum() > 0)
+  expect pairs.size == answered * (answered - 1) / 2
+  for pair in pairs {
+    first = counts.groups.find(pair.first) else panic("it's a group")
+    second = counts.groups.find(pair.second) else panic("it's a group")
+    expect pair.p.fraction() == model.p_value([grid[first], grid[second]])
+    expect pair.corrected.smallest.is_at_most(pair.corrected.p)
+  }
+}
+
+test "reordering the groups changes no pair's result" (sample: Sample) {
+  counts = counts_of(sample.grid())
+  pairs = compare_pairs(counts)
+  reversed = Counts { ..counts, groups: counts.groups.reversed(), cells: counts.cells.reversed() }
+  for mirror in compare_pairs(reversed) {
+    pair = pairs.first_where(other => other.first == mirror.second and other.second == mirror.first)
+      else panic("the same pairs are compared")
+    expect pair.corrected.p.fraction() == mirror.corrected.p.fraction()
+    expect pair.corrected.smallest.fraction() == mirror.corrected.smallest.fraction()
+  }
+}
