@@ -56,3 +56,20 @@ pub fn Arrangement.weight_of(self, counts: Counts) -> Nat {
 
   weight
 }
+
+// Returns the table that a path through the network stands for, with the names and order of `like`.
+pub fn Arrangement.table_of(self, path: [Int], like: Counts) -> Counts {
+  var cells = List.filled(like.groups.size, List.filled(like.answers.size, 0))
+  var rows = @rows  // Here a row's total is what it has left.
+  for at, column in @columns {
+    rows.sort_by(row => row.total)  // The network fills a column's cells in this order.
+    for turn, edit row in rows {
+      count = if at == @columns.size - 1 { row.total } else { path[at * @rows.size + turn] }
+      (group, answer) = @locate(row, column)
+      cells[group][answer] = count
+      row.total -= count
+    }
+  }
+
+  Counts { ..like, cells }
+}

@@ -4,19 +4,24 @@ import ./arrangement { Arrangement }
 import ./counts { Counts }
 import ./network { Network }
 import ./probability { Probability }
+import ./search
 import ./verdict { Finding }
 import ./weighing
 
-pub type ExactTest { network: Network, observed_weight: Nat }
+pub type ExactTest {
+  counts: Counts,
+  arrangement: Arrangement,
+  network: Network,
+  observed_weight: Nat,
+}
 
 pub fn ExactTest.new(counts: Counts) -> ExactTest {
   require counts.total() > 0
 
   arrangement = Arrangement(counts)
-  ExactTest {
-    network: Network(arrangement.totals()),
-    observed_weight: arrangement.weight_of(counts),
-  }
+  network = Network(arrangement.totals())
+  observed_weight = arrangement.weight_of(counts)
+  ExactTest { counts, arrangement, network, observed_weight }
 }
 
 // Returns how many tables have the same totals.
@@ -27,4 +32,11 @@ pub fn ExactTest.p_value(self) -> Probability { weighing.p_value(@network, @obse
 // The least likely table has the smallest p-value, since its tail is part of every other tail.
 pub fn ExactTest.finding(self) -> Finding {
   Finding { p: @p_value(), smallest: weighing.p_value(@network, @network.all().lightest) }
+}
+
+// Returns one of the tables that have the smallest p-value.
+pub fn ExactTest.most_extreme(self) -> Counts { @example(@network.all().lightest) }
+
+fn ExactTest.example(self, weight: Nat) -> Counts {
+  @arrangement.table_of(search.path_with_weight(@network, weight), @counts)
 }

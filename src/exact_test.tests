@@ -56,6 +56,14 @@ test "the smallest p-value counts every table that ties for least likely" {
   expect finding.verdict(level_of("0.1")) == :not_significant
 }
 
+test "the most extreme table has the same totals and the smallest p-value" (sample: Sample) {
+  grid = sample.grid()
+  exact = ExactTest(counts_of(grid))
+  extreme = exact.most_extreme().cells
+  expect model.tables_like(grid).has(extreme)
+  expect model.p_value(extreme) == exact.finding().smallest.fraction()
+}
+
 test "reordering or swapping rows and columns changes nothing" (sample: Sample, seed: u64) {
   var rng = random.new(seed), grid = sample.grid()
 

@@ -50,9 +50,32 @@ test "the report says when no table could be significant" with scenarios {
     expect run_command("counts tea.csv -l 0.028").stdout.ends_with(
       "not significant at 0.028\nNo table with these totals could be significant at 0.028.\n"
     )
-    expect run_command("counts", input: ",a,b\nx,3,1\ny,1,3\n").stdout
-      .ends_with("not significant at 0.05\n")
     expect run_command("counts", input: ",a,b\nx,3,1\n").stdout.contains("No table with these")
+  })
+}
+
+test "a result that could have been significant comes with a table that shows how" with scenarios {
+  expected = """
+           a  b  Total
+    x      3  1      4
+    y      1  3      4
+    Total  4  4      8
+
+    Tables with these totals:   5
+    p-value:                    0.4857 (exactly 17/35)
+    Smallest possible p-value:  0.02857 (exactly 1/35)
+    Verdict:                    not significant at 0.05
+
+    A table with the smallest possible p-value:
+           a  b  Total
+    x      0  4      4
+    y      4  0      4
+    Total  4  4      8
+
+    """
+  with_tool(() => {
+    expect run_command("counts", input: ",a,b\nx,3,1\ny,1,3\n")
+      == CommandResult { stdout: expected }
   })
 }
 

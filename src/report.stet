@@ -6,14 +6,20 @@ import ./follow_up { Comparison }
 import ./input { Survey }
 import ./level { Level }
 import ./probability { Probability }
-import ./verdict { Verdict }
+import ./verdict { Finding, Verdict }
 
 pub fn write(survey: Survey, level: Level) -> Text {
   require survey.counts.total() > 0
 
   counts = survey.counts
   exact = ExactTest(counts)
-  var sections: List<Text> = [survey_section(survey), overall_section(exact, level)]
+  finding = exact.finding()
+  var sections: List<Text> = [survey_section(survey), overall_section(exact, finding, level)]
+  if not finding.p.is_at_most(finding.smallest) {
+    sections.push(
+      "A table with the smallest possible p-value:\n" + table_with_totals(exact.most_extreme())
+    )
+  }
 
   // With only two groups, the overall test has already compared them.
   pairs = follow_up.compare_pairs(counts)
@@ -49,8 +55,7 @@ fn labeled(label: Str, take cells: List<Text>) -> List<Text> {
 
 fn numbers(counts: [Int]) -> List<Text> { counts.map(count => "{count}") }
 
-fn overall_section(exact: ExactTest, level: Level) -> Text {
-  finding = exact.finding()
+fn overall_section(exact: ExactTest, finding: Finding, level: Level) -> Text {
   verdict = finding.verdict(level)
   words = if verdict == :significant { "significant" } else { "not significant" }
   lines: List<List<Text>> = [
