@@ -15,6 +15,9 @@ pub type ExactTest {
   observed_weight: Nat,
 }
 
+// A possible p-value, the number of tables that have it, and the counts in one of them.
+pub data Outcome { p: Probability, tables: Nat, example: List<List<Int>>, is_observed: Bool }
+
 pub fn ExactTest.new(counts: Counts) -> ExactTest {
   require counts.total() > 0
 
@@ -36,6 +39,16 @@ pub fn ExactTest.finding(self) -> Finding {
 
 // Returns one of the tables that have the smallest p-value.
 pub fn ExactTest.most_extreme(self) -> Counts { @example(@network.all().lightest) }
+
+// Returns every p-value that these totals allow, smallest first.
+pub fn ExactTest.outcomes(self) -> List<Outcome> {
+  weighing.all_tiers(@network).map(((tier, p)) => Outcome {
+    p,
+    tables: tier.tables,
+    example: @example(tier.weight).cells,
+    is_observed: tier.weight == @observed_weight,
+  })
+}
 
 fn ExactTest.example(self, weight: Nat) -> Counts {
   @arrangement.table_of(search.path_with_weight(@network, weight), @counts)

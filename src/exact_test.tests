@@ -64,6 +64,22 @@ test "the most extreme table has the same totals and the smallest p-value" (samp
   expect model.p_value(extreme) == exact.finding().smallest.fraction()
 }
 
+test "the outcomes are the model's, and each example has its p-value" (sample: Sample) {
+  grid = sample.grid()
+  tables = model.tables_like(grid)
+  likelihoods = tables.map(table => model.likelihood(table))
+  distinct = Set.of(likelihoods).keys().sorted()
+  outcomes = ExactTest(counts_of(grid)).outcomes()
+  expect outcomes.size == distinct.size
+  for at, outcome in outcomes {
+    expect tables.has(outcome.example)
+    expect model.likelihood(outcome.example) == distinct[at]
+    expect outcome.p.fraction() == model.p_value(outcome.example)
+    expect "{outcome.tables}" == "{likelihoods.count(other => other == distinct[at])}"
+    expect outcome.is_observed == (distinct[at] == model.likelihood(grid))
+  }
+}
+
 test "reordering or swapping rows and columns changes nothing" (sample: Sample, seed: u64) {
   var rng = random.new(seed), grid = sample.grid()
 

@@ -9,7 +9,8 @@ import ./report
 // Tests a small table of counts for association, by weighing every table with the same totals.
 // It reads CSV with a header, from FILE or else from standard input.
 data Options {
-  level: Level?,  // the significance level, such as 0.01 or 1% (default 0.05)
+  level: Level?,   // the significance level, such as 0.01 or 1% (default 0.05)
+  possible: Bool,  // also list every p-value that the totals allow, with a table that has it
   command: Command,
 }
 
@@ -43,7 +44,7 @@ fn run(options: Options) -> Text {
       input.read_rows(read_text(file), Columns { group, answer })
   }
 
-  report.write(survey, options.level else Level.usual())
+  report.write(survey, options.level else Level.usual(), lists_outcomes: options.possible)
 }
 
 fn main() -> u8 {

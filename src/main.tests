@@ -95,6 +95,22 @@ test "three groups are followed up in pairs" with scenarios {
   })
 }
 
+test "--possible lists every result that the totals allow" with scenarios {
+  expected = """
+    Every possible p-value, with a slash between the groups of each example:
+    p-value  Tables  Verdict          Example
+    0.02857       2  significant      0 4 / 4 0  <- your p-value
+    0.4857        2  not significant  1 3 / 3 1
+    1             1  not significant  2 2 / 2 2
+    Tables that would be significant at 0.05: 2
+
+    """
+  with_tool(() => {
+    expect run_command("counts tea.csv --possible").stdout
+      == run_command("counts tea.csv").stdout + "\n" + expected
+  })
+}
+
 test "each kind of mistake has its message and exit code" with scenarios {
   with_tool(() => {
     expect run_command("counts", input: ",a\nx,1,2") == CommandResult {

@@ -1,14 +1,15 @@
 // Writes the report that the analyst reads.
+import big { Nat }
 import unicode
 import ./counts { Counts }
-import ./exact_test { ExactTest }
+import ./exact_test { ExactTest, Outcome }
 import ./follow_up { Comparison }
 import ./input { Survey }
 import ./level { Level }
 import ./probability { Probability }
 import ./verdict { Finding, Verdict }
 
-pub fn write(survey: Survey, level: Level) -> Text {
+pub fn write(survey: Survey, level: Level, lists_outcomes: Bool) -> Text {
   require survey.counts.total() > 0
 
   counts = survey.counts
@@ -24,6 +25,7 @@ pub fn write(survey: Survey, level: Level) -> Text {
   // With only two groups, the overall test has already compared them.
   pairs = follow_up.compare_pairs(counts)
   if pairs.size > 1 { sections.push(pairs_section(pairs, level)) }
+  if lists_outcomes { sections.push(outcomes_section(exact.outcomes(), level)) }
   sections.join("\n")
 }
 
@@ -56,21 +58,23 @@ fn labeled(label: Str, take cells: List<Text>) -> List<Text> {
 fn numbers(counts: [Int]) -> List<Text> { counts.map(count => "{count}") }
 
 fn overall_section(exact: ExactTest, finding: Finding, level: Level) -> Text {
-  verdict = finding.verdict(level)
-  words = if verdict == :significant { "significant" } else { "not significant" }
   lines: List<List<Text>> = [
     ["Tables with these totals:", "{exact.tables()}".with_commas()],
     ["p-value:", with_fraction(finding.p, level)],
     ["Smallest possible p-value:", with_fraction(finding.smallest, level)],
-    ["Verdict:", "{words} at {level}"],
+    ["Verdict:", "{significance(finding.p, level)} at {level}"],
   ]
 
   var text = unicode.format_table(lines, [])
-  if verdict == :out_of_reach {
+  if finding.verdict(level) == :out_of_reach {
     text += "No table with these totals could be significant at {level}.\n"
   }
 
   text
+}
+
+fn significance(p: Probability, level: Level) -> Text {
+  if level.is_reached_by(p) { "significant" } else { "not significant" }
 }
 
 fn with_fraction(p: Probability, level: Level) -> Text {
@@ -97,4 +101,25 @@ table verdict_words(verdict: Verdict) -> Str {
   :significant     => "significant"
   :not_significant => "not significant"
   :out_of_reach    => "could never be significant"
+}
+
+fn outcomes_section(outcomes: [Outcome], level: Level) -> Text {
+  var lines: List<List<Text>> = [["p-value", "Tables", "Verdict", "Example"]]
+  var significant = Nat.zero()
+  for outcome in outcomes {
+    if level.is_reached_by(outcome.p) { significant = significant.add(outcome.tables) }
+    var line: List<Text> = [
+      level.show(outcome.p),
+      "{outcome.tables}".with_commas(),
+      significance(outcome.p, level),
+      outcome.example.map(row => numbers(row).join(" ")).join(" / "),
+    ]
+
+    if outcome.is_observed { line.push("<- your p-value") }
+    lines.push(line)
+  }
+
+  "Every possible p-value, with a slash between the groups of each example:\n"
+    + unicode.format_table(lines, [:left, :right])
+    + "Tables that would be significant at {level}: {"{significant}".with_commas()}\n"
 }

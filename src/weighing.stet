@@ -74,3 +74,16 @@ pub fn p_value(network: Network, observed: Nat) -> Probability {
   weighing = weigh(network, Window { low: observed, high: observed })
   Probability { part: weighing.tail(observed), whole: weighing.whole }
 }
+
+// Returns every tier of tables with its p-value, least likely first.
+pub fn all_tiers(network: Network) -> List<(Tier, Probability)> {
+  all = network.all()
+  weighing = weigh(network, Window { low: all.lightest, high: all.heaviest })
+  var tiers = List<(Tier, Probability)>(), tail = weighing.lighter
+  for tier in weighing.tiers {
+    tail = tail.add(tier.weight.mul(tier.tables))
+    tiers.push((tier, Probability { part: tail, whole: weighing.whole }))
+  }
+
+  tiers
+}
