@@ -104,4 +104,14 @@ test "a table that's the only one with its totals has a p-value of 1" {
 
 test "huge totals are quick if they allow few tables" {
   expect p_of([[1_000_000_000_000, 1], [1_000_000_000_000, 0]]) == "1"
+
+  // Both of the rare answers fall in the smaller group: (1e6 choose 2) / (3e6 choose 2).
+  expect p_of([[999_998, 2], [2_000_000, 0]]) == "333333/2999999"
+}
+
+test "more equally likely tables than fit in 64 bits are all in the tail" {
+  grid: Grid = List.filled_by(25, row => List.filled_by(25, column => Int(row == column)))
+  exact = ExactTest(counts_of(grid))
+  expect "{exact.tables()}" == "15511210043330985984000000"  // This is 25!.
+  expect exact.p_value().fraction() == "1"
 }

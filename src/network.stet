@@ -8,20 +8,25 @@
 // these whole numbers are equal.
 import big { Nat }
 import ./binomials { Binomials }
+import ./factorials { Factorials }
 
 pub data Totals { rows: List<Int>, columns: List<Int> }
 
-// Puts `count` in the next cell, which multiplies the weight by `ways`. `next` is an index in the
-// following layer.
-pub data Step { count: Int, ways: Frozen<Nat>, next: Size }
+// Puts `count` in the next cell, which multiplies the weight by `ways`. `factor` is an index in
+// the network's factors, and `next` is one in the following layer.
+pub data Step { count: Int, ways: Frozen<Nat>, factor: Size, next: Size }
 
 // A summary of all the ways to finish a partial table.
 pub data Endings { tables: Nat, weight: Nat, lightest: Nat, heaviest: Nat }
 
 pub data Node { steps: List<Step>, endings: Endings }
 
-// There's a layer for each cell that's filled, and then one whose nodes are finished tables.
-pub type Network { pub readonly layers: List<List<Node>> }
+pub type Network {
+  // There's a layer for each cell that's filled, and then one with a single node, for whole tables.
+  pub readonly layers: List<List<Node>>,
+  // The product of the factorials of the cells that a step decides.
+  pub readonly factors: List<Nat>,
+}
 
 // What a partial table still has to place. Rows that have the same amount left are interchangeable,
 // so both lists are sorted, and that's what merges equivalent partial tables.
@@ -31,10 +36,15 @@ data Remainder {
   in_column: Int,
 }
 
+// A step in the last column but one also decides its row's last cell.
+data StepKind { count: Int, last_cell: Int? }
+
 pub fn Network.new(totals: Totals) -> Network {
   require totals.rows.sum() == totals.columns.sum(), totals.columns.size > 0
 
-  var steps = find_steps(totals), layers = List<List<Node>>()
+  var kinds = Map<StepKind, Size>()
+  var steps = find_steps(totals, edit kinds)
+  var layers = List<List<Node>>()
   layers.push([Node { steps: [], endings: Endings.finished() }])
   while steps.pop() is some(layer) {
     var nodes = List<Node>()
@@ -47,7 +57,9 @@ pub fn Network.new(totals: Totals) -> Network {
   }
 
   layers.reverse()
-  network = Network { layers }
+  factorials = Factorials(totals.rows, totals.columns[..totals.columns.size - 1])
+  factors = kinds.map((kind, _) => factorials.of_step(kind.count, kind.last_cell))
+  network = Network { layers, factors }
   var binomials = Binomials.new()
   if network.all().weight != binomials.deal(totals.columns) {
     panic("the tables' probabilities add up to 1")
@@ -59,8 +71,8 @@ pub fn Network.new(totals: Totals) -> Network {
 // Summarizes all the tables.
 pub fn Network.all(self) -> read Endings { @layers[0][0].endings }
 
-// Returns the steps from each node of each layer but the last.
-fn find_steps(totals: Totals) -> List<List<List<Step>>> {
+// Returns the steps from each node of each layer but the last, and numbers their kinds.
+fn find_steps(totals: Totals, edit kinds: Map<StepKind, Size>) -> List<List<List<Step>>> {
   var layers = List<List<List<Step>>>(), binomials = Binomials.new()
   var remainders: List<Remainder> = [
     Remainder { waiting: totals.rows.sorted(), passed: [], in_column: totals.columns[0] },
@@ -75,9 +87,10 @@ fn find_steps(totals: Totals) -> List<List<List<Step>>> {
         in_row = remainder.waiting[0]
         fewest = max(remainder.in_column - remainder.waiting[1..].sum(), 0)
         for count in fewest..=min(in_row, remainder.in_column) {
-          unused_index = indexes.size
-          next = indexes.get_or_insert(remainder.after(count, later_columns), unused_index)
-          steps.push(Step { count, ways: binomials.choose(in_row, count), next })
+          last_cell = if later_columns.size == 1 { some(in_row - count) } else { none }
+          factor = index_of(edit kinds, StepKind { count, last_cell })
+          next = index_of(edit indexes, remainder.after(count, later_columns))
+          steps.push(Step { count, ways: binomials.choose(in_row, count), factor, next })
         }
 
         layer.push(steps)
@@ -89,6 +102,12 @@ fn find_steps(totals: Totals) -> List<List<List<Step>>> {
   }
 
   layers
+}
+
+// Numbers keys in the order in which they're first seen.
+fn index_of<K: Key + Copy>(edit indexes: Map<K, Size>, take key: K) -> Size {
+  unused = indexes.size
+  indexes.get_or_insert(key, unused)
 }
 
 // Gives the first waiting row its cell in this column.

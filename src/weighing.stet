@@ -1,62 +1,186 @@
 // Weighs every table in a network, and adds up tails.
+//
+// A partial table's weight is its node's *scale*, divided by the product of its cells' factorials.
+// A layer can have millions of partial tables but has few such products, so each product gets an
+// id, and the inner loop merges partial tables by id without touching a big number.
 import big { Nat }
-import ./network { Endings, Network }
-import ./probability { Probability }
+import ./network { Endings, Network, Node, Step }
+import ./probability { Probability, quotient }
+import ./tally { Tally }
 
 // The weights that are wanted one by one, including both ends.
-pub data Window { low: Nat, high: Nat }
+data Window { low: Nat, high: Nat }
 
 // All the tables that have one weight, and so are exactly as likely as each other.
 pub data Tier { weight: Nat, tables: Nat }
 
-pub data Weighing {
+data Weighing {
   lighter: Nat,       // The weight of all the tables below the window.
   tiers: List<Tier>,  // The tables inside the window, lightest first.
   whole: Nat,         // The weight of all tables.
 }
 
-type Fate = all_lighter | all_heavier | undecided
+// The partial tables that have reached one node with one product, and go on as one.
+data Bundle { product: Size, tables: Tally }
 
-// Says whether every table that a partial one can become is on the same side of the window.
-fn fate(so_far: Nat, endings: Endings, window: Window) -> Fate {
-  if so_far.mul(endings.lightest).compare(window.high) > 0 { return :all_heavier }
-  if so_far.mul(endings.heaviest).compare(window.low) < 0 { return :all_lighter }
-  :undecided
+data Arrivals { scale: Nat, bundles: List<Bundle> }
+
+// The partial tables in one layer that still have to be followed, for each of its nodes.
+data Front { nodes: List<Arrivals>, products: List<Nat> }
+
+// The tables that are known to be outside the window.
+data Settled { lighter_weight: Nat = Nat.zero(), tables: Nat = Nat.zero() }
+
+// Partial tables stop as soon as all their endings are on one side of the window, so a narrow
+// window is much quicker than a wide one.
+fn weigh(network: Network, window: Window) -> Weighing {
+  one = Nat.from_u64(1)
+  start = Arrivals { scale: one, bundles: [Bundle { product: 0, tables: :small(1) }] }
+  var front = Front { nodes: [start], products: [one] }, settled = Settled {}
+  for depth in 1..network.layers.size {
+    front = advance(front, network, depth, window, edit settled)
+  }
+
+  finished = front.nodes[0]
+  var tiers = finished.bundles.map(bundle => Tier {
+    weight: quotient(finished.scale, front.products[bundle.product]),
+    tables: bundle.tables.to_nat(),
+  })
+
+  for tier in tiers { settled.tables = settled.tables.add(tier.tables) }
+  if settled.tables != network.all().tables { panic("every table is weighed once") }
+  tiers.sort_with((a, b) => a.weight.compare(b.weight) < 0)
+  Weighing { lighter: settled.lighter_weight, tiers, whole: network.all().weight }
 }
 
-// Partial tables that reach the same node with the same weight go on as one, with a count. They
-// stop as soon as their fate is known, so a narrow window is much quicker than a wide one.
-pub fn weigh(network: Network, window: Window) -> Weighing {
-  var lighter = Nat.zero(), heavier = Nat.zero(), tiers = List<Tier>()
-  var arrivals: List<Map<Nat, Nat>> = [Map.of_pairs([(Nat.from_u64(1), Nat.from_u64(1))])]
-  for depth, layer in network.layers {
-    is_last = depth == network.layers.size - 1
-    next_size = if is_last { 0 } else { network.layers[depth + 1].size }
-    var onward = List.filled(next_size, Map<Nat, Nat>())
-    for at, node in layer {
-      for so_far, tables in arrivals[at] {
-        match fate(so_far, node.endings, window) {
-          :all_lighter => lighter = lighter.add(tables.mul(so_far).mul(node.endings.weight))
-          :all_heavier => heavier = heavier.add(tables.mul(so_far).mul(node.endings.weight))
-          :undecided if is_last => tiers.push(Tier { weight: so_far, tables })
-          :undecided => for step in node.steps {
-            edit merged = onward[step.next].get_or_insert(so_far.mul(step.ways.value), Nat.zero())
-            merged = merged.add(tables)
-          }
-        }
+// Fills one more cell of each partial table, which takes it to the layer at `depth`.
+fn advance(
+  front: Front,
+  network: Network,
+  depth: Size,
+  window: Window,
+  edit settled: Settled,
+) -> Front {
+  previous = network.layers[depth - 1]
+  var ways_in = List.filled(network.layers[depth].size, List<(Size, Size)>())
+  for source, node in previous {
+    if front.nodes[source].bundles.is_empty() { continue }
+    for at, step in node.steps { ways_in[step.next].push((source, at)) }
+  }
+
+  var merger = Merger(network.factors.size), nodes = List<Arrivals>()
+  for at, node in network.layers[depth] {
+    var arrivals = Arrivals { scale: Nat.zero(), bundles: [] }
+    for (source, step_at) in ways_in[at] {
+      step = previous[source].steps[step_at]
+      factor = network.factors[step.factor]
+      if arrivals.bundles.is_empty() {  // Every way in gives the same scale.
+        arrivals.scale = front.nodes[source].scale.mul(step.ways.value).mul(factor)
       }
+
+      merger.merge(
+        edit arrivals.bundles,
+        front.nodes[source].bundles,
+        front.products,
+        step.factor,
+        factor,
+      )
     }
 
-    arrivals = onward
+    nodes.push(settled.sift(arrivals, merger.products, node.endings, window))
   }
 
-  tiers.sort_with((a, b) => a.weight.compare(b.weight) < 0)
-  weighing = Weighing { lighter, tiers, whole: network.all().weight }
-  if weighing.tail(window.high).add(heavier) != weighing.whole {
-    panic("every table is weighed once")
+  Front { nodes, products: take merger.products }
+}
+
+// Gives ids to the products in a new layer.
+type Merger {
+  products: List<Nat> = [],
+  ids: Map<Nat, Size> = Map(),
+  known: List<List<Size?>>,  // For each factor, the new id of each product in the layer before.
+  slots: List<Size> = [],    // Where each product was last put in a list of bundles.
+}
+
+fn Merger.new(factors: Size) -> Merger { Merger { known: List.filled(factors, []) } }
+
+fn Merger.merge(
+  edit self,
+  edit merged: List<Bundle>,
+  bundles: [Bundle],
+  old_products: [Nat],
+  factor_id: Size,
+  factor: Nat,
+) {
+  @known[factor_id].grow_to(old_products.size, none)
+  for bundle in bundles {
+    product = @known[factor_id][bundle.product] else {
+      id = @id_of(old_products[bundle.product].mul(factor))
+      @known[factor_id][bundle.product] = id
+      id
+    }
+
+    slot = @slots[product]
+    if slot < merged.size and merged[slot].product == product {
+      merged[slot].tables.add(bundle.tables)
+    } else {
+      @slots[product] = merged.size
+      merged.push(Bundle { product, tables: bundle.tables })
+    }
+  }
+}
+
+fn Merger.id_of(edit self, take product: Nat) -> Size {
+  if @ids.get(product) is some(id) { return id }
+  id = @products.size
+  @ids[product] = id
+  @products.push(product)
+  @slots.push(0)
+  id
+}
+
+// Settles the bundles whose endings are all on one side of the window, and returns the others.
+fn Settled.sift(
+  edit self,
+  take arrivals: Arrivals,
+  products: [Nat],
+  endings: Endings,
+  window: Window,
+) -> Arrivals {
+  if arrivals.bundles.is_empty() { return arrivals }
+  limits = Limits(arrivals.scale, endings, window)
+  var kept = List<Bundle>(), tables = Tally.small(0), lighter = Nat.zero()
+  for bundle in take arrivals.bundles {
+    product = products[bundle.product]
+    match limits.fate(product) {
+      :undecided => kept.push(bundle)
+      :all_heavier => tables.add(bundle.tables)
+      :all_lighter => {
+        tables.add(bundle.tables)
+        lighter = lighter.add(quotient(arrivals.scale, product).mul(bundle.tables.to_nat()))
+      }
+    }
   }
 
-  weighing
+  @tables = @tables.add(tables.to_nat().mul(endings.tables))
+  @lighter_weight = @lighter_weight.add(lighter.mul(endings.weight))
+  Arrivals { scale: take arrivals.scale, bundles: kept }
+}
+
+type Fate = all_lighter | all_heavier | undecided
+
+// A larger product means a lighter table.
+data Limits { heavier_up_to: Nat, lighter_above: Nat }
+
+fn Limits.new(scale: Nat, endings: Endings, window: Window) -> Limits {
+  Limits {
+    heavier_up_to: quotient(scale.mul(endings.lightest), window.high.add(Nat.from_u64(1))),
+    lighter_above: quotient(scale.mul(endings.heaviest), window.low),
+  }
+}
+
+fn Limits.fate(self, product: Nat) -> Fate {
+  if product.compare(@heavier_up_to) <= 0 { return :all_heavier }
+  if product.compare(@lighter_above) > 0 { :all_lighter } else { :undecided }
 }
 
 // Returns the weight of all tables that weigh at most `observed`, which is inside the window.
