@@ -4,7 +4,6 @@ import ./arrangement { Arrangement }
 import ./counts { Counts }
 import ./network { Network }
 import ./probability { Probability }
-import ./search
 import ./verdict { Finding }
 import ./weighing
 
@@ -15,8 +14,8 @@ pub type ExactTest {
   observed_weight: Nat,
 }
 
-// A possible p-value, the number of tables that have it, and the counts in one of them.
-pub data Outcome { p: Probability, tables: Nat, example: List<List<Int>>, is_observed: Bool }
+// A possible p-value, the number of tables that have it, and one of them.
+pub data Outcome { p: Probability, tables: Nat, example: Counts, is_observed: Bool }
 
 pub fn ExactTest.new(counts: Counts) -> ExactTest {
   require counts.total() > 0
@@ -38,18 +37,18 @@ pub fn ExactTest.finding(self) -> Finding {
 }
 
 // Returns one of the tables that have the smallest p-value.
-pub fn ExactTest.most_extreme(self) -> Counts { @example(@network.all().lightest) }
-
-// Returns every p-value that these totals allow, smallest first.
-pub fn ExactTest.outcomes(self) -> List<Outcome> {
-  weighing.all_tiers(@network).map(((tier, p)) => Outcome {
-    p,
-    tables: tier.tables,
-    example: @example(tier.weight).cells,
-    is_observed: tier.weight == @observed_weight,
-  })
+pub fn ExactTest.most_extreme(self) -> Counts {
+  @outcomes_up_to(@network.all().lightest)[0].example
 }
 
-fn ExactTest.example(self, weight: Nat) -> Counts {
-  @arrangement.table_of(search.path_with_weight(@network, weight), @counts)
+// Returns every p-value that these totals allow, smallest first.
+pub fn ExactTest.outcomes(self) -> List<Outcome> { @outcomes_up_to(@network.all().heaviest) }
+
+fn ExactTest.outcomes_up_to(self, heaviest: Nat) -> List<Outcome> {
+  weighing.results_up_to(@network, heaviest).map(tier => Outcome {
+    p: tier.p,
+    tables: tier.tables,
+    example: @arrangement.table_of(tier.path, @counts),
+    is_observed: tier.weight == @observed_weight,
+  })
 }

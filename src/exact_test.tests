@@ -72,9 +72,9 @@ test "the outcomes are the model's, and each example has its p-value" (sample: S
   outcomes = ExactTest(counts_of(grid)).outcomes()
   expect outcomes.size == distinct.size
   for at, outcome in outcomes {
-    expect tables.has(outcome.example)
-    expect model.likelihood(outcome.example) == distinct[at]
-    expect outcome.p.fraction() == model.p_value(outcome.example)
+    expect tables.has(outcome.example.cells)
+    expect model.likelihood(outcome.example.cells) == distinct[at]
+    expect outcome.p.fraction() == model.p_value(outcome.example.cells)
     expect "{outcome.tables}" == "{likelihoods.count(other => other == distinct[at])}"
     expect outcome.is_observed == (distinct[at] == model.likelihood(grid))
   }

@@ -112,7 +112,7 @@ fn outcomes_section(outcomes: [Outcome], level: Level) -> Text {
       level.show(outcome.p),
       "{outcome.tables}".with_commas(),
       significance(outcome.p, level),
-      outcome.example.map(row => numbers(row).join(" ")).join(" / "),
+      outcome.example.cells.map(row => numbers(row).join(" ")).join(" / "),
     ]
 
     if outcome.is_observed { line.push("<- your p-value") }

@@ -12,7 +12,13 @@ import ./tally { Tally }
 data Window { low: Nat, high: Nat }
 
 // All the tables that have one weight, and so are exactly as likely as each other.
-pub data Tier { weight: Nat, tables: Nat }
+data Tier { weight: Nat, tables: Nat, example: Frozen<Trail>? }
+
+// The count that each step put in its cell, for one table or partial table.
+type Trail = start | step(Frozen<Trail>, Int)
+
+// A tier for the caller. `path` has the count for each step to one of its tables.
+pub data TierResult { weight: Nat, tables: Nat, p: Probability, path: List<Int> }
 
 data Weighing {
   lighter: Nat,       // The weight of all the tables below the window.
@@ -21,7 +27,7 @@ data Weighing {
 }
 
 // The partial tables that have reached one node with one product, and go on as one.
-data Bundle { product: Size, tables: Tally }
+data Bundle { product: Size, tables: Tally, example: Frozen<Trail>? }
 
 data Arrivals { scale: Nat, bundles: List<Bundle> }
 
@@ -33,9 +39,10 @@ data Settled { lighter_weight: Nat = Nat.zero(), tables: Nat = Nat.zero() }
 
 // Partial tables stop as soon as all their endings are on one side of the window, so a narrow
 // window is much quicker than a wide one.
-fn weigh(network: Network, window: Window) -> Weighing {
+fn weigh(network: Network, window: Window, wants_examples: Bool) -> Weighing {
   one = Nat.from_u64(1)
-  start = Arrivals { scale: one, bundles: [Bundle { product: 0, tables: :small(1) }] }
+  example = if wants_examples { some(Frozen.of(Trail.start)) } else { none }
+  start = Arrivals { scale: one, bundles: [Bundle { product: 0, tables: :small(1), example }] }
   var front = Front { nodes: [start], products: [one] }, settled = Settled {}
   for depth in 1..network.layers.size {
     front = advance(front, network, depth, window, edit settled)
@@ -45,6 +52,7 @@ fn weigh(network: Network, window: Window) -> Weighing {
   var tiers = finished.bundles.map(bundle => Tier {
     weight: quotient(finished.scale, front.products[bundle.product]),
     tables: bundle.tables.to_nat(),
+    example: bundle.example,
   })
 
   for tier in tiers { settled.tables = settled.tables.add(tier.tables) }
@@ -78,13 +86,7 @@ fn advance(
         arrivals.scale = front.nodes[source].scale.mul(step.ways.value).mul(factor)
       }
 
-      merger.merge(
-        edit arrivals.bundles,
-        front.nodes[source].bundles,
-        front.products,
-        step.factor,
-        factor,
-      )
+      merger.merge(edit arrivals.bundles, front.nodes[source].bundles, front.products, step, factor)
     }
 
     nodes.push(settled.sift(arrivals, merger.products, node.endings, window))
@@ -108,14 +110,14 @@ fn Merger.merge(
   edit merged: List<Bundle>,
   bundles: [Bundle],
   old_products: [Nat],
-  factor_id: Size,
+  step: Step,
   factor: Nat,
 ) {
-  @known[factor_id].grow_to(old_products.size, none)
+  @known[step.factor].grow_to(old_products.size, none)
   for bundle in bundles {
-    product = @known[factor_id][bundle.product] else {
+    product = @known[step.factor][bundle.product] else {
       id = @id_of(old_products[bundle.product].mul(factor))
-      @known[factor_id][bundle.product] = id
+      @known[step.factor][bundle.product] = id
       id
     }
 
@@ -124,7 +126,8 @@ fn Merger.merge(
       merged[slot].tables.add(bundle.tables)
     } else {
       @slots[product] = merged.size
-      merged.push(Bundle { product, tables: bundle.tables })
+      example = bundle.example.map(before => Frozen.of(Trail.step(before, step.count)))
+      merged.push(Bundle { product, tables: bundle.tables, example })
     }
   }
 }
@@ -195,19 +198,32 @@ fn Weighing.tail(self, observed: Nat) -> Nat {
 
 // Returns the probability of the tables that are no more likely than one of this weight.
 pub fn p_value(network: Network, observed: Nat) -> Probability {
-  weighing = weigh(network, Window { low: observed, high: observed })
+  weighing = weigh(network, Window { low: observed, high: observed }, wants_examples: false)
   Probability { part: weighing.tail(observed), whole: weighing.whole }
 }
 
-// Returns every tier of tables with its p-value, least likely first.
-pub fn all_tiers(network: Network) -> List<(Tier, Probability)> {
-  all = network.all()
-  weighing = weigh(network, Window { low: all.lightest, high: all.heaviest })
-  var tiers = List<(Tier, Probability)>(), tail = weighing.lighter
+// Returns the tiers from the least likely up to those of weight `heaviest`.
+pub fn results_up_to(network: Network, heaviest: Nat) -> List<TierResult> {
+  window = Window { low: network.all().lightest, high: heaviest }
+  weighing = weigh(network, window, wants_examples: true)
+  var results = List<TierResult>(), tail = weighing.lighter
   for tier in weighing.tiers {
     tail = tail.add(tier.weight.mul(tier.tables))
-    tiers.push((tier, Probability { part: tail, whole: weighing.whole }))
+    p = Probability { part: tail, whole: weighing.whole }
+    path = path_of(tier.example else panic("examples were asked for"))
+    results.push(TierResult { weight: tier.weight, tables: tier.tables, p, path })
   }
 
-  tiers
+  results
+}
+
+fn path_of(trail: Frozen<Trail>) -> List<Int> {
+  var path = List<Int>(), rest = trail
+  while rest is :step(before, count) {
+    path.push(count)
+    rest = before
+  }
+
+  path.reverse()
+  path
 }
