@@ -13,6 +13,10 @@ pub spec fn at_most(a: Probability, b: Probability) -> Bool {
   a.part.value() * b.whole.value() <= b.part.value() * a.whole.value()
 }
 
+pub proof fn at_most_is_transitive(a: Probability, b: Probability, c: Probability) {
+  claim if at_most(a, b) and at_most(b, c) { at_most(a, c) }
+}
+
 pub fn Probability.is_at_most(self, other: Probability) -> Bool {
   claim result == at_most(self, other)
 

@@ -7,9 +7,7 @@ import big { Nat }
 import ./network { Endings, Network, Node, Step }
 import ./probability { Probability, quotient }
 import ./tally { Tally }
-
-// The weights that are wanted one by one, including both ends.
-data Window { low: Nat, high: Nat }
+import ./window { Limits, Window }
 
 // All the tables that have one weight, and so are exactly as likely as each other.
 data Tier { weight: Nat, tables: Nat, example: Frozen<Trail>? }
@@ -169,27 +167,23 @@ fn Settled.sift(
   Arrivals { scale: take arrivals.scale, bundles: kept }
 }
 
-type Fate = all_lighter | all_heavier | undecided
-
-// A larger product means a lighter table.
-data Limits { heavier_up_to: Nat, lighter_above: Nat }
-
-fn Limits.new(scale: Nat, endings: Endings, window: Window) -> Limits {
-  Limits {
-    heavier_up_to: quotient(scale.mul(endings.lightest), window.high.add(Nat.from_u64(1))),
-    lighter_above: quotient(scale.mul(endings.heaviest), window.low),
+spec fn share_of_tail(tier: Tier, observed: Nat) -> Int {
+  if tier.weight.value() <= observed.value() {
+    tier.weight.value() * tier.tables.value()
+  } else {
+    0
   }
-}
-
-fn Limits.fate(self, product: Nat) -> Fate {
-  if product.compare(@heavier_up_to) <= 0 { return :all_heavier }
-  if product.compare(@lighter_above) > 0 { :all_lighter } else { :undecided }
 }
 
 // Returns the weight of all tables that weigh at most `observed`, which is inside the window.
 fn Weighing.tail(self, observed: Nat) -> Nat {
+  claim result.value() == @lighter.value() + @tiers.sum(tier => share_of_tail(tier, observed))
+
   var tail = @lighter
-  for tier in @tiers {
+  for at, tier in @tiers {
+    invariant tail.value()
+      == @lighter.value() + @tiers[..at].sum(done => share_of_tail(done, observed))
+
     if tier.weight.compare(observed) <= 0 { tail = tail.add(tier.weight.mul(tier.tables)) }
   }
 
