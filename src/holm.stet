@@ -1,18 +1,71 @@
 // Holm's correction for making several comparisons at once.
-import ./probability { Probability, at_most }
+import ./probability { Probability, at_most, at_most_is_transitive, multiple_at_most }
+
+// Holm's rule, for a level below 1. Going up from the smallest p-value as far as `p`, each one has
+// to be at most the level divided by the number that are left. Stating it without a sort means that
+// ties and order can't matter.
+pub spec fn passes(raw: [Probability], p: Probability, level: Probability) -> Bool {
+  every other in raw {
+    if at_most(other, p) { multiple_at_most(other, number_left(raw, other), level) }
+  }
+}
+
+pub spec fn number_left(raw: [Probability], p: Probability) -> Int {
+  raw.count(other => at_most(p, other))
+}
 
 // Returns the corrected p-values, in the same order.
-//
-// Holm's method sorts the p-values, multiplies each by the number that are left, and carries the
-// largest product forward. This says the same without a sort, so that ties and order can't matter.
 pub fn correct(raw: [Probability]) -> List<Probability> {
-  products = raw.map(p => p.times(raw.count(other => p.is_at_most(other))))
-  raw.map(p => {
-    var largest = p
-    for at, other in raw {
-      if other.is_at_most(p) and largest.is_at_most(products[at]) { largest = products[at] }
+  claim result.size == raw.size
+
+  // A corrected p-value is within a level exactly when it passes Holm's rule at that level.
+  claim every at in 0..raw.size {
+    every level: Probability {
+      if level.is_below_one() { at_most(result[at], level) == passes(raw, raw[at], level) }
+    }
+  }
+
+  // No comparison ever looks stronger than it did.
+  claim every at in 0..raw.size { at_most(raw[at], result[at]) }
+
+  products = raw.map(p => product(raw, p))
+  raw.map(p => largest_product(raw, products, p))
+}
+
+spec fn is_product(raw: [Probability], p: Probability, product: Probability) -> Bool {
+  every level: Probability {
+    if level.is_below_one() {
+      at_most(product, level) == multiple_at_most(p, number_left(raw, p), level)
+    }
+  }
+}
+
+fn product(raw: [Probability], p: Probability) -> Probability {
+  claim is_product(raw, p, result)
+
+  p.times(raw.count(other => p.is_at_most(other)))
+}
+
+fn largest_product(raw: [Probability], products: [Probability], p: Probability) -> Probability {
+  proved require products.size == raw.size, raw.has(p)
+  proved require every at in 0..raw.size { is_product(raw, raw[at], products[at]) }
+  claim at_most(p, result)
+  claim every level: Probability {
+    if level.is_below_one() { at_most(result, level) == passes(raw, p, level) }
+  }
+
+  var largest = p
+  for at, other in raw {
+    invariant at_most(p, largest)
+    invariant every level: Probability {
+      at_most(largest, level)
+        == (at_most(p, level) and every done in 0..at {
+          if at_most(raw[done], p) { at_most(products[done], level) }
+        })
     }
 
-    largest
-  })
+    if other.is_at_most(p) { largest = largest.max(products[at]) }
+  }
+
+  largest
 }

@@ -23,8 +23,30 @@ pub fn Probability.is_at_most(self, other: Probability) -> Bool {
   @part.mul(other.whole).compare(other.part.mul(@whole)) <= 0
 }
 
+// Returns the larger of the two.
+pub fn Probability.max(self, other: Probability) -> Probability {
+  claim at_most(self, result)
+  claim every level: Probability {
+    at_most(result, level) == (at_most(self, level) and at_most(other, level))
+  }
+
+  if @is_at_most(other) { other } else { self }
+}
+
+pub spec fn Probability.is_below_one(self) -> Bool { @part.value() < @whole.value() }
+
+pub spec fn multiple_at_most(p: Probability, factor: Int, level: Probability) -> Bool {
+  factor * p.part.value() * level.whole.value() <= level.part.value() * p.whole.value()
+}
+
 // Multiplies, and stops at 1.
 pub fn Probability.times(self, factor: Size) -> Probability {
+  claim every level: Probability {
+    if level.is_below_one() {
+      at_most(result, level) == multiple_at_most(self, factor, level)
+    }
+  }
+
   part = @part.mul(Nat.from_u64(u64(factor)))
   if part.compare(@whole) > 0 { Probability.certain() } else { Probability { part, whole: @whole } }
 }
