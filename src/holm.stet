@@ -1,6 +1,8 @@
 // Holm's correction for making several comparisons at once.
 import ./probability { Probability, at_most, at_most_is_transitive, multiple_at_most }
 
+part proofs/holm
+
 // Holm's rule, for a level below 1. Going up from the smallest p-value as far as `p`, each one has
 // to be at most the level divided by the number that are left. Stating it without a sort means that
 // ties and order can't matter.
@@ -68,4 +70,26 @@ fn largest_product(raw: [Probability], products: [Probability], p: Probability) 
   }
 
   largest
+}
+
+// Making p-values smaller never stops one from passing. So a comparison that fails when they're all
+// as small as they can be fails whatever they are.
+pub proof fn best_case_passes_too(
+  raw: [Probability],
+  best: [Probability],
+  at: Int,
+  level: Probability,
+) {
+  require best.size == raw.size, 0 <= at < raw.size
+  require every k in 0..raw.size { at_most(best[k], raw[k]) }
+  claim if passes(raw, raw[at], level) { passes(best, best[at], level) }
+
+  if passes(raw, raw[at], level) {
+    prove every floor in best {
+      if at_most(floor, best[at]) { multiple_at_most(floor, number_left(best, floor), level) }
+    } by {
+      at_most_is_transitive(floor, best[at], raw[at])
+      one_step_passes(raw, best, raw[at], floor, level)
+    }
+  }
 }
