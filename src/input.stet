@@ -100,8 +100,11 @@ fn refuse_totals(names: [Text], crossing: [List<Int>], kind: Str) {
 // columns could be meant.
 pub data Columns { group: Text? = none, answer: Text? = none }
 
-// `left_out` is the number of rows whose group or answer was blank.
-pub data Survey { counts: Counts, left_out: Int = 0 }
+pub data Survey {
+  counts: Counts,
+  left_out: Int = 0,  // The number of rows whose group or answer was blank.
+  header_looks_like_data: Bool = false,
+}
 
 // Counts raw rows, which have a line for each respondent.
 pub fn read_rows(text: Str, columns: Columns) -> Survey {
@@ -128,7 +131,11 @@ pub fn read_rows(text: Str, columns: Columns) -> Survey {
   cells = group_names.map(group => answer_names.map(answer => tally.get((group, answer)) else 0))
   counts = Counts { groups: group_names, answers: answer_names, cells }
   if counts.total() <= 0 { fail BadInput { message: "there are no answers to test" } }
-  Survey { counts, left_out }
+
+  // This isn't refused, since a column called "smoker" may well hold "smoker" and "nonsmoker".
+  header_looks_like_data =
+    groups.has(header.cells[group_at]) or answers.has(header.cells[answer_at])
+  Survey { counts, left_out, header_looks_like_data }
 }
 
 // Puts whole numbers first and in order of size, so that a scale from 1 to 10 ends with 10.

@@ -37,6 +37,15 @@ test "raw rows get the same report as their counts" with scenarios {
   })
 }
 
+test "raw rows without a header don't lose their first answer silently" with scenarios {
+  warning = "The first line looks like data, but was taken as the header and isn't counted."
+  with_tool(() => {
+    expect run_command("rows", input: "x,yes\nx,no\ny,no\n").stdout.contains(warning)
+    expect run_command("rows", input: "z,no\nx,yes\ny,no\n").stdout.contains(warning)
+    expect not run_command("rows", input: "arm,said\nx,yes\ny,no\n").stdout.contains(warning)
+  })
+}
+
 test "the level decides the verdict" with scenarios {
   with_tool(() => {
     table = ",a,b\nx,5,1\ny,0,5\n"  // Its p-value is 1/66.

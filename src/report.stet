@@ -35,6 +35,10 @@ fn survey_section(survey: Survey) -> Text {
     text += "Left out {survey.left_out.with_noun("row", "rows")} with a blank group or answer.\n"
   }
 
+  if survey.header_looks_like_data {
+    text += "The first line looks like data, but was taken as the header and isn't counted.\n"
+  }
+
   text
 }
 
