@@ -88,7 +88,6 @@ pub proof fn best_case_passes_too(
     prove every floor in best {
       if at_most(floor, best[at]) { multiple_at_most(floor, number_left(best, floor), level) }
     } by {
-      at_most_is_transitive(floor, best[at], raw[at])
       one_step_passes(raw, best, raw[at], floor, level)
     }
   }

@@ -180,10 +180,7 @@ fn Weighing.tail(self, observed: Nat) -> Nat {
   claim result.value() == @lighter.value() + @tiers.sum(tier => share_of_tail(tier, observed))
 
   var tail = @lighter
-  for at, tier in @tiers {
-    invariant tail.value()
-      == @lighter.value() + @tiers[..at].sum(done => share_of_tail(done, observed))
-
+  for tier in @tiers {
     if tier.weight.compare(observed) <= 0 { tail = tail.add(tier.weight.mul(tier.tables)) }
   }
 

@@ -64,10 +64,4 @@ proof fn limit_is_safe(partial: Int, product: Int, less: Int, more: Int, weight:
   require partial >= 0, product > 0, 0 <= less <= more, weight > 0
   claim if product <= partial * product * less / weight { partial * more >= weight }
   claim if product > partial * product * more / weight { partial * less < weight }
-
-  prove partial * less <= partial * more
-  prove (product <= partial * product * less / weight)
-    == (product * weight <= product * (partial * less))
-  prove (product <= partial * product * more / weight)
-    == (product * weight <= product * (partial * more))
 }
