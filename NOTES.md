@@ -6,6 +6,8 @@
 - **What are the "results" that could ever be significant?** Both readings are served. The report
   says whether the overall test and each pair could be, and an option lists every p-value that the
   totals allow.
+- **When could a pair "never be significant"?** Its corrected p-value depends on the other pairs. The
+  report only says never if it would fail even with every pair at its most extreme.
 - **Should a table that's far too large be refused?** SPEC.md speaks of a few dozen answers but sets
   no limit, so there's none. A large table takes as much time and memory as it needs.
 
@@ -19,3 +21,25 @@
 5. I'm told that no table with my totals could be significant when that's true, and only then.
 6. Correcting a pair's p-value never makes it look stronger than it was.
 7. Each of my answers is counted once, or I'm told that it was left out.
+
+## Other rules
+- A group or an answer with no counts is shown, but affects no test. Pairs with an empty group
+  aren't compared, and don't count toward the correction.
+- Pairs are compared whenever three or more groups have answers, even if the overall test isn't
+  significant. Holm's correction holds without it.
+- A pair that's "not significant" may still be unable to reach the level, since all pairs can't
+  always be at their most extreme together. "Could never be significant" is always certain.
+- A table with one group or one answer has a p-value of 1. One with no answers at all is refused.
+- The example with the smallest p-value is left out when the analyst's own table is one.
+- A level is a decimal or a percentage, above 0 and below 1.
+- A p-value is shown to four significant digits, or more if four would put it across the level.
+- Cells may be separated by commas, semicolons, tabs or bars. The input has to be UTF-8, and every
+  line needs as many cells as the header.
+- Names are trimmed and then compared exactly, so "Yes" and "yes" differ, and "NA" is an answer.
+- A raw row with a blank group or answer is left out, and the report says how many were.
+- The first line is always the header. For raw rows, the report warns if its group or answer also
+  occurs below it.
+- Names from raw rows are sorted, with whole numbers first. A table of counts keeps its own order.
+- A table of counts is refused if a name is blank or repeated, or a count is blank or not a whole
+  number from 0 up. It's also refused if a row or column called Total, Totals, Grand total, Sum or
+  All adds up the others.
