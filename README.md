@@ -58,7 +58,7 @@ file that can't be read, and 3 if the report couldn't be written.
 
 Time grows steeply with the table's size, and with the strength of the association. With a strong
 one, 48 answers in a 6 by 7 table took 0.3 s, 60 took 2 s, and 72 took 10 s and 1 GB. A hundred
-answers in a 5 by 5 table can take minutes and many gigabytes.
+answers in a 5 by 5 table had passed 20 s and 3 GB when the run was stopped.
 
 ## What's proved, and what's tested
 
