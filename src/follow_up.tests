@@ -1,5 +1,8 @@
-import ./helpers { counts_of }
+import random
+import ./helpers { counts_of, level_of, ratio }
 import ./model { Grid, Sample }
+
+type Percent = Int where 1 <= it <= 99
 
 fn summaries(grid: Grid) -> List<Text> {
   compare_pairs(counts_of(grid)).map(pair => {
@@ -37,4 +40,42 @@ test "reordering the groups changes no pair's result" (sample: Sample) {
     expect pair.corrected.p.fraction() == mirror.corrected.p.fraction()
     expect pair.corrected.smallest.fraction() == mirror.corrected.smallest.fraction()
   }
+}
+
+test "reordering the answers changes no pair's result" (sample: Sample, seed: u64) {
+  var rng = random.new(seed), columns = model.transposed(sample.grid())
+  rng.shuffle(edit columns)
+  expect summaries(model.transposed(columns)) == summaries(sample.grid())
+}
+
+test "no table with the same totals does better than a pair is told that it can" (
+  sample: Sample,
+  percent: Percent,
+) {
+  grid = sample.grid(most_answers: 8)  // Every table is tested, so there have to be few.
+  level = level_of("{percent}%")
+  told = compare_pairs(counts_of(grid))
+  for table in model.tables_like(grid) {
+    for at, pair in compare_pairs(counts_of(table)) {
+      expect told[at].corrected.smallest.is_at_most(pair.corrected.p)
+      expect told[at].corrected.smallest.fraction() == pair.corrected.smallest.fraction()
+      if pair.corrected.verdict(level) == :significant {
+        expect told[at].corrected.verdict(level) != :out_of_reach
+      }
+    }
+  }
+}
+
+test "the pairs at their best are the model's floors, corrected together" (sample: Sample) {
+  grid = sample.grid().filter(row => row.sum() > 0)
+  var floors = List<Probability>()
+  for first in 0..grid.size {
+    for second in first + 1..grid.size {
+      whole = model.factorial(grid[first].sum() + grid[second].sum())
+      floors.push(ratio(model.pair_floor(grid, first, second), whole))
+    }
+  }
+
+  expect compare_pairs(counts_of(sample.grid())).map(pair => pair.corrected.smallest.fraction())
+    == holm.correct(floors).map(p => p.fraction())
 }

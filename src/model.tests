@@ -9,9 +9,12 @@ type Position = Int where 0 <= it < 12
 // A small table for generated tests. It has up to 12 answers, and may have empty rows and columns.
 pub data Sample { height: Side, width: Side, answers: [(Position, Position); 12], size: Position }
 
-pub fn Sample.grid(self) -> Grid {
+pub fn Sample.grid(self, most_answers: Size = 12) -> Grid {
   var grid = List.filled(@height, List.filled(@width, 0))
-  for (row, column) in @answers[..12 - @size] { grid[row % @height][column % @width] += 1 }
+  for (row, column) in @answers[..12 - @size].first_items(most_answers) {
+    grid[row % @height][column % @width] += 1
+  }
+
   grid
 }
 
@@ -74,3 +77,10 @@ pub fn fraction(part: Int, whole: Int) -> Text {
 }
 
 pub fn p_value(grid: Grid) -> Text { fraction(tail(grid), factorial(row_totals(grid).sum())) }
+
+// Returns the smallest p-value that two rows have in any table with the same totals, times the
+// factorial of their number of answers.
+pub fn pair_floor(grid: Grid, first: Int, second: Int) -> Int {
+  pairs = Set.of(tables_like(grid).map(table => [table[first], table[second]].map(row => row)))
+  pairs.keys().map(pair => tail(pair)).sorted()[0]
+}

@@ -7,7 +7,7 @@ import subprocess
 from collections import Counter
 from fractions import Fraction
 from itertools import combinations
-from math import factorial, prod
+from math import comb, factorial, prod
 
 
 def rows_with(total, limits):
@@ -41,6 +41,17 @@ def exact_test(table):
     return sum(tables.values()), p, min(tables) * tables[min(tables)]
 
 
+def pair_floor(table, a, b):
+    """Returns the smallest p-value that two groups have in any table with these totals."""
+    first, second = sum(table[a]), sum(table[b])
+    shares = rows_with(first + second, [sum(column) for column in zip(*table)])
+    floors = []
+    for share in {tuple(sorted(share)) for share in shares}:  # The other groups take the rest.
+        weights = [prod(map(comb, share, row)) for row in rows_with(first, share)]
+        floors.append(Fraction(min(weights) * weights.count(min(weights)), sum(weights)))
+    return min(floors)
+
+
 def holm(raw):
     corrected, carried = {}, 0
     for rank, pair in enumerate(sorted(raw, key=raw.get)):
@@ -67,7 +78,7 @@ def check(table, rng):
     groups = [g for g, row in enumerate(table) if sum(row)]
     pairs = {(a, b): exact_test([table[a], table[b]]) for a, b in combinations(groups, 2)}
     corrected = holm({pair: result[1] for pair, result in pairs.items()})
-    best = holm({pair: result[2] for pair, result in pairs.items()})
+    best = holm({pair: pair_floor(table, *pair) for pair in pairs})
     printed = re.findall(r"^g(\d) vs g(\d) +(\S+) +(\S+) +(\S+) +(.+)$", report, re.MULTILINE)
     assert len(printed) == (len(pairs) if len(pairs) > 1 else 0), report
     for a, b, *numbers, verdict in printed:
