@@ -6,8 +6,6 @@
 - **What are the "results" that could ever be significant?** Both readings are served. The report
   says whether the overall test and each pair could be, and an option lists every p-value that the
   totals allow.
-- **When could a pair "never be significant"?** Its corrected p-value depends on the other pairs. The
-  report only says never if it would fail even with every pair at its most extreme.
 - **Should a table that's far too large be refused?** SPEC.md speaks of a few dozen answers but sets
   no limit, so there's none. A large table takes as much time and memory as it needs.
 
@@ -15,20 +13,21 @@
 1. My p-value is exactly the probability of the tables with my totals that are no more likely than
    mine.
 2. A table that's exactly as likely as mine is always in the tail.
-3. Reordering my rows or columns never changes the answer.
+3. Reordering my rows or columns never changes the answer, or a pair's numbers or verdict.
 4. My result is called significant exactly when its p-value is at most my level. Rounding never
    decides it.
 5. I'm told that no table with my totals could be significant when that's true, and only then.
 6. Correcting a pair's p-value never makes it look stronger than it was.
 7. Each of my answers is counted once, or I'm told that it was left out.
+8. If I'm told that a pair could never be significant, it isn't significant in any table with my row
+   and column totals.
+9. No table with my totals gives a pair a corrected p-value below its "At best".
 
 ## Other rules
 - A group or an answer with no counts is shown, but affects no test. Pairs with an empty group
   aren't compared, and don't count toward the correction.
 - Pairs are compared whenever three or more groups have answers, even if the overall test isn't
   significant. Holm's correction holds without it.
-- A pair that's "not significant" may still be unable to reach the level, since all pairs can't
-  always be at their most extreme together. "Could never be significant" is always certain.
 - A table with one group or one answer has a p-value of 1. One with no answers at all is refused.
 - The example with the smallest p-value is left out when the analyst's own table is one.
 - A level is a decimal or a percentage, above 0 and below 1.

@@ -41,17 +41,22 @@ The first example prints:
     Total       17       10        12     39
 
     Pairs of groups, with Holm's correction for 6 comparisons:
-    Pair               p-value   Corrected  At best    Verdict
-    Design vs Sales    0.005558  0.03335    5.769e-6   significant
-    Design vs Support  0.3178    1          0.0002692  not significant
-    Design vs Legal    0.5055    1          0.08571    could never be significant
-    Sales vs Support   0.2003    1          1.346e-5   not significant
-    Sales vs Legal     0.2       1          0.08571    could never be significant
-    Support vs Legal   1         1          0.08571    could never be significant
+    Pair               p-value   Corrected  At best   Verdict
+    Design vs Sales    0.005558  0.03335    1.154e-6  significant
+    Design vs Support  0.3178    1          2.958e-6  not significant
+    Design vs Legal    0.5055    1          0.02857   not significant
+    Sales vs Support   0.2003    1          1.154e-6  not significant
+    Sales vs Legal     0.2       1          0.02857   not significant
+    Support vs Legal   1         1          0.02857   not significant
 
 If even the smallest possible p-value is above your level, the report says that no table with these
-totals could be significant. For a pair, "At best" is its corrected p-value if every pair had the
-most extreme table that its own totals allow.
+totals could be significant.
+
+A pair's floor is the smallest uncorrected p-value that it has in any table with your row and column
+totals. "At best" is Holm's correction of all the pairs' floors, so it depends on your totals alone,
+and no table with them gives the pair a lower corrected p-value. A pair "could never be significant"
+exactly when its "At best" is above your level. One that's "not significant" may still be out of
+reach, since the pairs can't always be at their floors together.
 
 The exit code is 0 for a report, whatever its verdict, 1 for bad data, 2 for a bad command line or a
 file that can't be read, and 3 if the report couldn't be written.
@@ -66,18 +71,19 @@ Proved:
 
 - A p-value counts as significant exactly when it's at most the level.
 - A result is judged out of reach exactly when both its p-value and the smallest one that was found
-  are above the level. Finding the smallest is only tested.
+  (for a pair, its "At best") are above the level. Finding the smallest is only tested.
 - The shortcut that settles a partial table early puts it on the right side and never takes a tie,
   provided that the bounds and the scale that it's given are right. Those are only tested.
 - Of the tables that are followed to the end, the tail has all that are no more likely than yours,
   ties included, and no others. Counting and weighing them is only tested.
 - Corrected p-values follow Holm's rule at every level, and are never below the uncorrected ones.
-- A pair that fails Holm's rule when all the p-values are at their smallest fails it for any
-  larger ones.
+- A pair that fails Holm's rule when all the pairs are at their floors fails it for any larger
+  p-values. Finding the floors is only tested.
 
 Checked on every run: the probabilities of all tables add up to 1, and the number of tables that were
 weighed is the number that exist.
 
 Only tested: that the p-values, counts and examples are right, against two plain versions that list
-every table, and against published results; that the order of rows and columns doesn't matter; and
-all reading, rounding and printing.
+every table, and against published results; that no table with your totals beats a pair's "At best",
+by trying all of them for small totals; that the order of rows and columns doesn't matter; and all
+reading, rounding and printing.

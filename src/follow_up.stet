@@ -1,12 +1,13 @@
 // Compares each pair of groups by an exact test of just their two rows.
 import ./counts { Counts }
 import ./exact_test { ExactTest }
+import ./floors { Floors }
 import ./holm
 import ./probability { Probability }
 import ./verdict { Finding }
 
-// `corrected.smallest` supposes that every pair has its most extreme table at once. No other tables
-// can give this pair a smaller corrected p-value.
+// `corrected.smallest` supposes that every pair is at its floor at once. No table with the same
+// totals gives this pair a smaller corrected p-value, but there may be none that gives it that one.
 pub data Comparison { first: Text, second: Text, p: Probability, corrected: Finding }
 
 // A group with no answers isn't compared, and so doesn't make the correction any harsher.
@@ -24,13 +25,16 @@ pub fn compare_pairs(counts: Counts) -> List<Comparison> {
     }
   }
 
-  findings = pairs.map(pair => ExactTest(pair).finding())
-  corrected = holm.correct(findings.map(finding => finding.p))
-  smallest = holm.correct(findings.map(finding => finding.smallest))
+  raw = pairs.map(pair => ExactTest(pair).p_value())
+  corrected = holm.correct(raw)
+  var floors = Floors(counts.answer_totals())
+  smallest =
+    holm.correct(pairs.map(pair => floors.of_pair(pair.cells[0].sum(), pair.cells[1].sum())))
+
   List.filled_by(pairs.size, at => Comparison {
     first: pairs[at].groups[0],
     second: pairs[at].groups[1],
-    p: findings[at].p,
+    p: raw[at],
     corrected: Finding { p: corrected[at], smallest: smallest[at] },
   })
 }

@@ -13,7 +13,7 @@ fn summaries(grid: Grid) -> List<Text> {
 
 test "pairs are corrected together, and an empty group isn't one of them" {
   expect summaries([[5, 0], [0, 0], [0, 5], [1, 1]])
-    == ["g0 g2 1/126 1/42 1/42", "g0 g3 2/7 4/7 4/7", "g2 g3 2/7 4/7 4/7"]
+    == ["g0 g2 1/126 1/42 1/42", "g0 g3 2/7 4/7 2/21", "g2 g3 2/7 4/7 2/21"]
 }
 
 test "each pair has the model's p-value for its two rows" (sample: Sample) {

@@ -93,8 +93,8 @@ test "three groups are followed up in pairs" with scenarios {
     Pairs of groups, with Holm's correction for 3 comparisons:
     Pair    p-value   Corrected  At best   Verdict
     x vs y  0.002165  0.006494   0.006494  significant
-    x vs z  0.25      0.5        0.5       could never be significant
-    y vs z  0.25      0.5        0.5       could never be significant
+    x vs z  0.25      0.5        0.07143   could never be significant
+    y vs z  0.25      0.5        0.07143   could never be significant
 
     """
   with_tool(() => {

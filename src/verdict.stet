@@ -1,7 +1,7 @@
 import ./level { Level }
 import ./probability { Probability, at_most }
 
-// A p-value, and the smallest one that any table with the same totals has.
+// A p-value, and one that no table with the same totals goes below.
 pub data Finding { p: Probability, smallest: Probability }
 
 // `:out_of_reach` means that no table with the same totals would be significant either.

@@ -1,0 +1,56 @@
+import ./exact_test { ExactTest }
+import ./helpers { counts_of }
+import ./model
+
+type Count = Int where 0 <= it <= 9
+
+fn floor_of(first: Int, second: Int, answer_totals: [Int]) -> Text {
+  var floors = Floors(answer_totals)
+  floors.of_pair(first, second).fraction()
+}
+
+test "a pair can trade answers with the other groups" {
+  expect floor_of(5, 3, [7, 5]) == "1/56"
+  expect floor_of(5, 3, [4, 4]) == "1/7"  // Here there are no others.
+}
+
+test "a floor counts the tables that tie for least likely" {
+  expect floor_of(3, 3, [3, 3, 3]) == "1/10"
+  expect floor_of(3, 3, [2, 2, 2]) == "3/5"  // Six tables split one answer.
+  expect floor_of(2, 3, [1, 1, 1, 1, 1, 1]) == "1"
+  expect floor_of(2, 3, [0, 9]) == "1"
+}
+
+test "the floor is the model's for all small totals" {
+  grid = [
+    [each(1..4), 0, each(0..2)],
+    [0, each(1..3), each(0..2)],
+    [each(0..2), 0, each(0..3)],
+  ].map(row => row.map(count => count))
+  first = grid[0].sum()
+  second = grid[1].sum()
+  expect floor_of(first, second, model.column_totals(grid))
+    == model.fraction(model.pair_floor(grid, 0, 1), model.factorial(first + second))
+}
+
+test "the floor of the only two groups is their test's smallest p-value" (
+  columns: [(Count, Count); 5],
+) {
+  counts = counts_of([columns.map(column => Int(column.0)), columns.map(column => Int(column.1))])
+  sizes = counts.group_totals()
+  if sizes.has(0) { return }
+  expect floor_of(sizes[0], sizes[1], counts.answer_totals())
+    == ExactTest(counts).finding().smallest.fraction()
+}
+
+test "a floor is quick for huge totals that allow few tables" {
+  trillion = 1_000_000_000_000
+  expect floor_of(1, 2 * trillion, [trillion + 1, trillion + 1]) == "{trillion}/{2 * trillion + 1}"
+
+  // Both of the rare answers fall in the smaller group: (1e6 choose 2) / (3e6 choose 2).
+  expect floor_of(1_000_000, 2_000_000, [5_000_000, 2]) == "333333/2999999"
+}
+
+test "more least likely tables than fit in 64 bits are all in a floor" {
+  expect floor_of(35, 35, List.filled(71, 1)) == "1"
+}
