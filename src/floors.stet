@@ -4,110 +4,144 @@
 // A pair's *share* is how often its two groups gave each answer between them. It can be anything
 // within the answers' totals, since the other groups take what's left. There can be thousands of
 // shares, which is too many to give each a network, but only their least likely tables matter.
+//
+// Here a table's *weight* is the number of ways to deal each answer between the two groups, so one
+// that splits no answer weighs 1. Every share's tables have the same total weight, so the lightest
+// tail has the smallest p-value.
+import big { Nat }
 import ./binomials { Binomials }
 import ./probability { Probability }
 import ./tally { Tally }
 
 pub type Floors {
   answer_totals: List<Int>,  // Largest first.
-  known: Map<Pair, Probability> = Map(),
-  binomials: Binomials = Binomials.new(),
+  known: Map<Sizes, Probability> = Map(),
 }
 
-// A count for each group of a pair.
-data Pair { smaller: Int, larger: Int }
+// The totals of a pair's groups.
+data Sizes { smaller: Int, larger: Int }
 
 pub fn Floors.new(answer_totals: [Int]) -> Floors {
   Floors { answer_totals: answer_totals.sorted().reversed() }
 }
 
 // Returns the floor of two groups that have these totals.
-// allow(slow-guard): the search goes through the same totals many times.
 pub fn Floors.of_pair(edit self, first: Int, second: Int) -> Probability {
-  require first > 0, second > 0, first + second <= @answer_totals.sum()
+  require first > 0, second > 0
 
-  sizes = Pair { smaller: min(first, second), larger: max(first, second) }
+  sizes = Sizes { smaller: min(first, second), larger: max(first, second) }
   if @known.get(sizes) is some(floor) { return floor }
-  var floor = Probability.certain(), start = List<Int>()
-  for_each_share(edit start, first + second, @answer_totals, share => {
-    p = smallest_p_value(share, sizes, edit @binomials)
-    if p.is_at_most(floor) { floor = p }
-  })
+  floor = if @answer_totals[0] >= sizes.larger {
+    unanimous_floor(sizes, other_answers: @answer_totals[1..].sum())
+  } else {
+    searched_floor(sizes, @answer_totals)
+  }
 
   @known[sizes] = floor
   floor
 }
 
-// Visits each way to finish `share` with `left` more answers, within `limits`. The order of a
-// share's counts changes no p-value, so they only come largest first, and without the zeros.
-fn for_each_share(edit share: List<Int>, left: Int, limits: [Int], visit: fn([Int])) {
-  if left == 0 { return visit(share) }
-  most = min(min(left, limits[0]), share.last() else left)
+// Groups of one size can swap rows, so each table ties with its mirror image.
+fn Sizes.mirror_images(self) -> Size {
+  if @smaller == @larger { 2 } else { 1 }
+}
+
+// If the whole of the larger group can give one answer, nothing is more extreme than that it does,
+// and that as many as possible of the smaller group give others. This needs no huge numbers when
+// huge totals allow few tables.
+fn unanimous_floor(sizes: Sizes, other_answers: Int) -> Probability {
+  var binomials = Binomials.new()
+  dissenters = min(sizes.smaller, other_answers)
+  all_in_smaller = Probability {
+    part: binomials.choose(sizes.smaller, dissenters).value,
+    whole: binomials.choose(sizes.smaller + sizes.larger, dissenters).value,
+  }
+
+  all_in_smaller.times(sizes.mirror_images())
+}
+
+fn searched_floor(sizes: Sizes, answer_totals: [Int]) -> Probability {
+  var binomials = Binomials.new()
+  whole = binomials.deal([sizes.smaller, sizes.larger])
+  var search = Search { sizes, binomials, lightest_tail: whole }
+  search.finish_share(sizes.smaller + sizes.larger, answer_totals, Subsets.of([], sizes.smaller))
+  Probability { part: search.lightest_tail, whole }
+}
+
+// The order of a share's counts changes no p-value, so the search only tries them largest first,
+// and without the zeros.
+type Search { sizes: Sizes, binomials: Binomials, lightest_tail: Nat, share: List<Int> = [] }
+
+// Tries the ways to finish the share with `left` more answers, within `limits`.
+fn Search.finish_share(edit self, left: Int, limits: [Int], subsets: Subsets) {
+  if left == 0 {
+    tail = @smallest_tail(subsets)
+    if tail.compare(@lightest_tail) < 0 { @lightest_tail = tail }
+    return
+  }
+
+  most = min(min(left, limits[0]), @share.last() else left)
   for count in reverse 1..most + 1 {
-    if limits.sum(limit => min(limit, count)) < left { break }
-    share.push(count)
-    for_each_share(edit share, left - count, limits[1..], visit)
-    _ = share.pop()
+    if limits.sum(limit => min(limit, count)) < left or @is_futile(left, subsets) { break }
+    @share.push(count)
+    @finish_share(left - count, limits[1..], subsets.and_also(count))
+    _ = @share.pop()
   }
 }
 
-// Adds up the least likely tables that have this share.
+// Returns true if no way to finish the share can have a lighter tail than one that's been found.
+fn Search.is_futile(self, left: Int, subsets: Subsets) -> Bool {
+  if @lightest_tail == Nat.from_u64(u64(@sizes.mirror_images())) { return true }
+
+  // Whatever answers are still to come, either group can take all of them and split none.
+  unsplit = subsets.making(@sizes.smaller).add(subsets.making(@sizes.smaller - left))
+  unsplit.compare(@lightest_tail) >= 0
+}
+
+// Adds up the weights of the finished share's least likely tables.
 //
-// Such a table splits at most one answer between the groups. If it split two, the groups could
-// trade one for the other in either direction, and one of those trades would make it less likely.
-fn smallest_p_value(share: [Int], sizes: Pair, edit binomials: Binomials) -> Probability {
-  // A table that splits none is less likely than any that does.
-  if ways_to_take(share, sizes.smaller).get(sizes.smaller) is some(tables) {
-    return together(tables, chance(Pair { smaller: 0, larger: 0 }, sizes, edit binomials))
-  }
+// Such a table splits at most one answer. If it split two, the groups could trade one for the other
+// in either direction, and one of those trades would make it less likely.
+fn Search.smallest_tail(edit self, subsets: Subsets) -> Nat {
+  unsplit = subsets.making(@sizes.smaller)
+  if not unsplit.is_zero() { return unsplit }
 
-  var least = Probability.certain(), tied = Tally.small(0)
-  for at, count in share {
-    for taken, tables in ways_to_take(share[..at] + share[at + 1..], sizes.smaller) {
-      needed = sizes.smaller - taken
-      if needed > count { continue }
-      each_table = chance(Pair { smaller: needed, larger: count - needed }, sizes, edit binomials)
-      if not each_table.is_at_most(least) { continue }
-      if not least.is_at_most(each_table) { tied = :small(0) }
-      least = each_table
-      tied.add(tables)
+  var tails = Map<Nat, Nat>()  // What the tables of each weight add up to.
+  for equal in @share.chunks_by(count => count) {
+    count = equal[0]
+    at = @share.partition_point(other => other > count)
+    others = Subsets.of(@share[..at] + @share[at + 1..], @sizes.smaller)
+    for taken, tables in others.by_sum {
+      if taken + count < @sizes.smaller { continue }
+      weight = @binomials.choose(count, @sizes.smaller - taken).value
+      edit tail = tails.get_or_insert(weight, Nat.zero())
+      tail = tail.add(weight.mul(tables.to_nat()).mul(Nat.from_u64(u64(equal.size))))
     }
   }
 
-  together(tied, least)
+  var weights = tails.keys()
+  weights.sort_with((a, b) => a.compare(b) < 0)
+  tails[weights[0]]
 }
 
-// For each sum up to `most`, counts the ways to make it by taking some of `counts` whole.
-fn ways_to_take(counts: [Int], most: Int) -> Map<Int, Tally> {
-  var ways = Map.of_pairs([(0, Tally.small(1))])
-  for count in counts {
-    for sum, tables in copy ways {
-      if sum + count <= most { ways.get_or_insert(sum + count, :small(0)).add(tables) }
-    }
+// How many subsets of some counts have each sum, up to `most`.
+type Subsets { by_sum: Map<Int, Tally>, most: Int }
+
+fn Subsets.of(counts: [Int], most: Int) -> Subsets {
+  var subsets = Subsets { by_sum: Map.of_pairs([(0, Tally.small(1))]), most }
+  for count in counts { subsets = subsets.and_also(count) }
+  subsets
+}
+
+fn Subsets.and_also(self, count: Int) -> Subsets {
+  var by_sum = copy @by_sum
+  for sum, subsets in @by_sum {
+    if sum + count <= @most { by_sum.get_or_insert(sum + count, :small(0)).add(subsets) }
   }
 
-  ways
+  Subsets { by_sum, most: @most }
 }
 
-// Returns the probability of a table that splits one answer like this, and no other.
-fn chance(split: Pair, sizes: Pair, edit binomials: Binomials) -> Probability {
-  in_split = split.smaller + split.larger
-  rest = Pair { smaller: sizes.smaller - split.smaller, larger: sizes.larger - split.larger }
-
-  // Dealing people into groups or into answers gives the same fraction. With huge totals, only one
-  // of the two has small numbers.
-  (part, whole) = if sizes.smaller <= rest.smaller + rest.larger {
-    (binomials.deal([split.smaller, split.larger]), binomials.deal([sizes.smaller, sizes.larger]))
-  } else {
-    in_smaller = binomials.deal([split.smaller, rest.smaller])
-    in_larger = binomials.deal([split.larger, rest.larger])
-    (in_smaller.mul(in_larger), binomials.deal([in_split, rest.smaller, rest.larger]))
-  }
-
-  // allow(slow-guard): comparing the two numbers costs less than working them out.
-  Probability { part, whole }
-}
-
-fn together(tables: Tally, each_table: Probability) -> Probability {
-  Probability { part: each_table.part.mul(tables.to_nat()), whole: each_table.whole }
+fn Subsets.making(self, sum: Int) -> Nat {
+  if @by_sum.get(sum) is some(subsets) { subsets.to_nat() } else { Nat.zero() }
 }

@@ -43,6 +43,30 @@ test "the floor of the only two groups is their test's smallest p-value" (
     == ExactTest(counts).finding().smallest.fraction()
 }
 
+// The answers are mostly rarer than the groups are large, so these floors have to be searched for.
+test "the floor is the smallest p-value that the network finds for any share" {
+  totals: List<Int> = each([2, 2, 2, 2], [3, 3, 3, 1], [4, 4, 4], [5, 3, 3, 2], [4, 2, 1, 1, 1, 1])
+  size = each(2..=totals.sum())
+  first = each(1..=size / 2)
+  var floor = Probability.certain()
+  for share in model.rows_with(size, totals).filter(share => share.reversed().is_sorted()) {
+    row = model.rows_with(first, share)[0]
+    rest = List.filled_by(share.size, at => share[at] - row[at])
+    smallest = ExactTest(counts_of([row, rest])).finding().smallest
+    if smallest.is_at_most(floor) { floor = smallest }
+  }
+
+  expect floor_of(first, size - first, totals) == floor.fraction()
+}
+
+test "a floor is quick when a long tail of rare answers allows a great many shares" {
+  rare: List<Int> = [8, 6, 6, 5, 4, 4, 4, 3, 3, 3, 3, 2, 2, 2, 2, 1, 1, 1, 1, 1]
+
+  // Each of these is 1 / (67 choose 33), for a table that splits no answer and has no tie.
+  expect floor_of(33, 34, rare + [26, 12]) == "1/14226520737620288370"
+  expect floor_of(33, 34, rare + [47]) == "1/14226520737620288370"
+}
+
 test "a floor is quick for huge totals that allow few tables" {
   trillion = 1_000_000_000_000
   expect floor_of(1, 2 * trillion, [trillion + 1, trillion + 1]) == "{trillion}/{2 * trillion + 1}"

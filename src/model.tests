@@ -38,7 +38,7 @@ fn tables_with(rows: [Int], columns: [Int]) -> List<Grid> {
   tables
 }
 
-fn rows_with(total: Int, limits: [Int]) -> List<List<Int>> {
+pub fn rows_with(total: Int, limits: [Int]) -> List<List<Int>> {
   if limits.is_empty() {
     return if total == 0 { [[]] } else { [] }
   }
