@@ -109,6 +109,12 @@ test "huge totals are quick if they allow few tables" {
   expect p_of([[999_998, 2], [2_000_000, 0]]) == "333333/2999999"
 }
 
+test "three huge groups are quick if they allow few tables" {
+  // Both of the rare answers fall in one group: 3 * (1e12 choose 2) / (3e12 choose 2).
+  expect p_of([[999_999_999_998, 2], [1_000_000_000_000, 0], [1_000_000_000_000, 0]])
+    == "999999999999/2999999999999"
+}
+
 test "more equally likely tables than fit in 64 bits are all in the tail" {
   grid: Grid = List.filled_by(25, row => List.filled_by(25, column => Int(row == column)))
   exact = ExactTest(counts_of(grid))
