@@ -115,6 +115,17 @@ test "three huge groups are quick if they allow few tables" {
     == "999999999999/2999999999999"
 }
 
+test "any small table is quick beside one huge group or answer" (sample: Sample, is_group: Bool) {
+  small = sample.grid(most_answers: 5)
+  huge = List.filled(small[0].size, 1_000_000_000_000)
+  grid = if is_group { small + [huge] } else { model.transposed(small + [huge]) }
+  exact = ExactTest(counts_of(grid))
+
+  // Counts of 5 are as far out of the small table's reach, so they allow as many tables.
+  expect "{exact.tables()}" == "{model.tables_like(small + [huge.map(_ => 5)]).size}"
+  expect p_of(exact.most_extreme().cells) == exact.finding().smallest.fraction()
+}
+
 test "more equally likely tables than fit in 64 bits are all in the tail" {
   grid: Grid = List.filled_by(25, row => List.filled_by(25, column => Int(row == column)))
   exact = ExactTest(counts_of(grid))
