@@ -5,6 +5,11 @@ import ./binomials { Binomials }
 import ./counts { Counts }
 import ./network { Totals }
 
+// The network keeps the factorial of every count that a cell before its last column could hold, and
+// from about here they don't fit in memory. A lower number would change which of several equally
+// likely tables some reports show.
+const huge_count = 100_000
+
 // A group or an answer that isn't empty, and its index in the analyst's table.
 data Line { index: Size, total: Int }
 
@@ -15,7 +20,7 @@ pub fn Arrangement.new(counts: Counts) -> Arrangement {
   answers = sorted_lines(counts.answers, counts.answer_totals())
 
   // The network is smallest with few rows, and with a large last column, which it gets for free.
-  if cost_as_rows(groups) <= cost_as_rows(answers) {
+  if cost(rows: groups, columns: answers) <= cost(rows: answers, columns: groups) {
     Arrangement { rows: groups, columns: answers, rows_are_groups: true }
   } else {
     Arrangement { rows: answers, columns: groups, rows_are_groups: false }
@@ -29,8 +34,9 @@ fn sorted_lines(names: [Text], totals: [Int]) -> List<Line> {
     .sorted_by(line => (line.total, names[line.index][..]))
 }
 
-fn cost_as_rows(lines: [Line]) -> (Int, List<Int>) {
-  (lines.size, lines.reversed().map(line => line.total))
+fn cost(rows: [Line], columns: [Line]) -> (Bool, Int, List<Int>) {
+  has_huge_cells = columns.count(line => line.total >= huge_count) > 1
+  (has_huge_cells, rows.size, rows.reversed().map(line => line.total))
 }
 
 pub fn Arrangement.totals(self) -> Totals {
