@@ -1,0 +1,112 @@
+import random
+import ./helpers { counts_of, level_of }
+import ./input { Columns }
+import ./model { Sample }
+
+type Percent = Int where 1 <= it <= 99
+
+// Reorders the groups and the answers, each with its name.
+fn shuffled(counts: Counts, seed: u64) -> Counts {
+  var rng = random.new(seed)
+  var groups = List.filled_by(counts.groups.size, at => at)
+  var answers = List.filled_by(counts.answers.size, at => at)
+  rng.shuffle(edit groups)
+  rng.shuffle(edit answers)
+  Counts {
+    groups: groups.map(group => counts.groups[group]),
+    answers: answers.map(answer => counts.answers[answer]),
+    cells: groups.map(group => answers.map(answer => counts.cells[group][answer])),
+  }
+}
+
+fn words_of(line: Str) -> List<Text> { line.words().map(word => copy word) }
+
+// Names each count by its group and its answer, so that their order no longer shows.
+fn named_counts(group: Str, answers: [Text], row: [Text]) -> List<Text> {
+  require row.size == answers.size
+
+  List.filled_by(row.size, at => "{group}:{answers[at]}={row[at]}")
+}
+
+fn unordered_table(lines: [Text]) -> List<Text> {
+  answers = words_of(lines[0])
+  rows = lines[1..].map(line => words_of(line))
+  rows.flat_map(row => named_counts(row[0], answers, row[1..])).sorted()
+}
+
+fn unordered_pair(line: Str) -> Text {
+  words = words_of(line)
+  ([words[0], words[2]].sorted() + words[3..]).join(" ")
+}
+
+fn unordered_outcome(line: Str, counts: Counts) -> Text {
+  (start, some(rest)) = line.cut_text("significant ") else panic("an outcome has a verdict")
+  example = rest.trim_suffix("<- your p-value")
+  var cells = List<Text>()
+  for at, row in example.split('/').list() {
+    cells.append(named_counts(counts.groups[at], counts.answers, words_of(row)))
+  }
+
+  "{start} {cells.sorted()} {rest[example.size..]}"
+}
+
+// Returns every line of the whole report, in a form that doesn't follow the order of `counts`.
+fn unordered_report(counts: Counts, level: Level) -> List<Text> {
+  var facts = List<Text>()
+  for section in write(Survey { counts }, level, lists_outcomes: true).split_text("\n\n") {
+    lines: List<Text> = section.lines().map(line => copy line)
+    last = lines.size - 1
+    facts.append(match words_of(lines[0])[0][..] {
+      "Tables" => lines
+      "A" => lines[..1] + unordered_table(lines[1..])
+      "Pairs" => lines[..2] + lines[2..].map(line => unordered_pair(line)).sorted()
+      "Every" =>
+        lines[..2] + lines[2..last].map(line => unordered_outcome(line, counts)) + lines[last..]
+      else => unordered_table(lines)
+    })
+  }
+
+  facts
+}
+
+test "reordering a table only reorders its report, examples included" (
+  sample: Sample,
+  percent: Percent,
+  seed: u64,
+) {
+  counts = counts_of(sample.grid())
+  level = level_of("{percent}%")
+  expect unordered_report(shuffled(counts, seed), level) == unordered_report(counts, level)
+}
+
+// Equal totals are where an example could be chosen by position.
+test "reordering a table with equal totals keeps its examples" {
+  counts = counts_of(
+    each(
+      [[2, 1], [1, 2]],
+      [[2, 1, 1], [1, 2, 1], [1, 1, 2]],
+      [[1, 1, 0, 1], [0, 0, 0, 0], [1, 1, 0, 1]],
+      [[2, 1], [1, 1], [0, 2], [2, 1]],
+    )
+  )
+  expect unordered_report(shuffled(counts, u64(each(0..12))), Level.usual())
+    == unordered_report(counts, Level.usual())
+}
+
+// Names that are the same number, or the same but for case, still have to sort in one way.
+const raw_names: List<Text> = ["1", "01", "+1", "yes", "Yes", ""]
+
+test "reordering raw rows or their columns changes nothing in the report" (
+  picks: [(u8, u8); 9],
+  seed: u64,
+) {
+  var rows = picks[..].map(pick => (raw_names[pick.0 % 6], raw_names[pick.1 % 6]))
+  rows.push(("no", "no"))
+  text = "group,answer\n" + rows.map(row => "{row.0},{row.1}\n").join("")
+  var rng = random.new(seed)
+  rng.shuffle(edit rows)
+  reordered = "answer,group\n" + rows.map(row => "{row.1},{row.0}\n").join("")
+  columns = Columns { group: "group" }
+  expect write(input.read_rows(reordered, columns), Level.usual(), lists_outcomes: true)
+    == write(input.read_rows(text, columns), Level.usual(), lists_outcomes: true)
+}
