@@ -15,9 +15,24 @@ fn Record.problem(self, message: Str) -> BadInput {
   BadInput { message: "line {@line}: {message}" }
 }
 
-// Every record of the result has as many cells as its header.
+const separators: List<csv.Separator> = [',', ';', '\t', '|']
+
+// The guess only looks at the first lines, so if it's wrong the others are tried. Otherwise the
+// order of the lines could decide whether a file can be read.
 fn read_sheet(text: Str) -> Sheet {
-  var reader = csv.reader(text, csv.guess_separator(text)), records = List<Record>()
+  split_sheet(text, csv.guess_separator(text)) catch problem {
+    for separator in separators {
+      sheet = split_sheet(text, separator) catch _ { continue }
+      if sheet.header.cells.size > 1 { return sheet }
+    }
+
+    fail problem
+  }
+}
+
+// Every record of the result has as many cells as its header.
+fn split_sheet(text: Str, separator: csv.Separator) -> Sheet {
+  var reader = csv.reader(text, separator), records = List<Record>()
   while reader.next() catch e {
     fail BadInput { message: "line {e.line}: {e.kind.message()}" }
   } {

@@ -81,6 +81,17 @@ test "each raw row is counted once, or reported as left out" (rows: List<(Name, 
   }
 }
 
+test "the order of the lines doesn't decide which separator is used" {
+  separator = each(",", ";", "\t", "|")
+  other = each(",", ";", "\t", "|")
+  if other == separator { return }
+  header = "team{separator}likes (tea{other}coffee)\n"
+  both = "x{separator}tea{other}coffee\n".repeat(20)
+  tea = "y{separator}tea\n"
+  expect read_rows(header + each(both + tea, tea + both), Columns {}).counts
+    == Counts { groups: ["x", "y"], answers: ["tea", "tea{other}coffee"], cells: [[0, 20], [1, 0]] }
+}
+
 test "names from raw rows are sorted, with numbers by size" {
   counts = read_rows("g,score\nb,10\na,unsure\nb,9\nb,-1", Columns {}).counts
   expect counts.groups == ["a", "b"]
