@@ -148,9 +148,14 @@ pub fn read_rows(text: Str, columns: Columns) -> Survey {
   if counts.total() <= 0 { fail BadInput { message: "there are no answers to test" } }
 
   // This isn't refused, since a column called "smoker" may well hold "smoker" and "nonsmoker".
-  header_looks_like_data =
-    groups.has(header.cells[group_at]) or answers.has(header.cells[answer_at])
+  header_looks_like_data = recurs(header, body, group_at) or recurs(header, body, answer_at)
   Survey { counts, left_out, header_looks_like_data }
+}
+
+// Returns true if a column's name is also one of its values.
+fn recurs(header: Record, body: [Record], column: Size) -> Bool {
+  name = header.cells[column]
+  not name.is_empty() and body.any(record => record.cells[column] == name)
 }
 
 // Puts whole numbers first and in order of size, so that a scale from 1 to 10 ends with 10.

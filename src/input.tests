@@ -92,6 +92,12 @@ test "the order of the lines doesn't decide which separator is used" {
     == Counts { groups: ["x", "y"], answers: ["tea", "tea{other}coffee"], cells: [[0, 20], [1, 0]] }
 }
 
+test "a first line looks like data even if it only recurs in a row that's left out" {
+  text = each("x,maybe\nx,\ny,no", "x,maybe\n,maybe\ny,no")
+  expect read_rows(text, Columns {}).header_looks_like_data
+  expect not read_rows("team,\nx,\ny,no", Columns {}).header_looks_like_data
+}
+
 test "names from raw rows are sorted, with numbers by size" {
   counts = read_rows("g,score\nb,10\na,unsure\nb,9\nb,-1", Columns {}).counts
   expect counts.groups == ["a", "b"]
