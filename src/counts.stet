@@ -12,3 +12,6 @@ pub fn Counts.columns(self) -> List<List<Int>> {
 }
 
 pub fn Counts.total(self) -> Int { @group_totals().sum() }
+
+// The same as `total`, for claims, where it can't overflow.
+pub spec fn Counts.number_of_answers(self) -> Int { @cells.sum(row => row.sum()) }

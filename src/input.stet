@@ -2,6 +2,7 @@
 import csv
 import unicode
 import ./counts { Counts }
+import ./survey { Response, Survey }
 
 // Why the file can't be tested, in words for the analyst.
 pub data BadInput { message: Text }
@@ -17,9 +18,18 @@ fn Record.problem(self, message: Str) -> BadInput {
 
 const separators: List<csv.Separator> = [',', ';', '\t', '|']
 
+// True if the CSV has this many lines that aren't blank, with some separator.
+pub spec fn has_lines(text: Str, lines: Int) -> Bool {
+  any separator: u8 {
+    csv.table_of(csv.without_bom(text, true), separator).size == lines
+  }
+}
+
 // The guess only looks at the first lines, so if it's wrong the others are tried. Otherwise the
 // order of the lines could decide whether a file can be read.
 fn read_sheet(text: Str) -> Sheet {
+  claim if succeeds { has_lines(text, 1 + result.body.size) }
+
   split_sheet(text, csv.guess_separator(text)) catch problem {
     for separator in separators {
       sheet = split_sheet(text, separator) catch _ { continue }
@@ -32,6 +42,10 @@ fn read_sheet(text: Str) -> Sheet {
 
 // Every record of the result has as many cells as its header.
 fn split_sheet(text: Str, separator: csv.Separator) -> Sheet {
+  claim if succeeds {
+    1 + result.body.size == csv.table_of(csv.without_bom(text, true), separator).size
+  }
+
   var reader = csv.reader(text, separator), records = List<Record>()
   while reader.next() catch e {
     fail BadInput { message: "line {e.line}: {e.kind.message()}" }
@@ -55,6 +69,7 @@ fn split_sheet(text: Str, separator: csv.Separator) -> Sheet {
 // Reads a table whose header names the answers, and whose first column names the groups.
 pub fn read_table(text: Str) -> Counts {
   claim if succeeds { result.total() > 0 }
+  claim if succeeds { is_table_in(result, read_sheet(text)) }
 
   Sheet { header, body } = take read_sheet(text)
   if header.cells.size < 2 {
@@ -62,20 +77,20 @@ pub fn read_table(text: Str) -> Counts {
   }
 
   var answers = List<Text>(), groups = List<Text>(), cells = List<List<Int>>(), total = 0
-  for name in header.cells[1..] { add_name(edit answers, name, "answer", header) }
+  for at, name in header.cells[1..] {
+    invariant answers == header.cells[1..1 + at]
+
+    add_name(edit answers, name, "answer", header)
+  }
 
   // A spreadsheet exports its blank lines as lines of empty cells.
-  for record in body.filter(record => record.cells.any(cell => not cell.is_empty())) {
-    add_name(edit groups, record.cells[0], "group", record)
-    var row = List<Int>()
-    for cell in record.cells[1..] {
-      count = read_count(cell, record)
-      total =
-        total.checked_add(count) else fail record.problem("the counts are too large to add up")
-      row.push(count)
-    }
+  filled = body.filter(record => record.cells.any(cell => not cell.is_empty()))
+  for at, record in filled {
+    invariant groups.size == at and cells.size == at
+    invariant every done in 0..at { is_row_in(groups[done], cells[done], filled[done]) }
 
-    cells.push(row)
+    add_name(edit groups, record.cells[0], "group", record)
+    cells.push(read_row(record, edit total))
   }
 
   counts = Counts { groups, answers, cells }
@@ -85,7 +100,39 @@ pub fn read_table(text: Str) -> Counts {
   counts
 }
 
+// Every line that isn't blank is a group, with the name and the counts that are written there.
+spec fn is_table_in(counts: Counts, sheet: Sheet) -> Bool {
+  filled = sheet.body.filter(record => record.cells.any(cell => not cell.is_empty()))
+  sheet.header.cells.size > 0
+    and counts.answers == sheet.header.cells[1..]
+    and counts.groups.size == filled.size
+    and every at, record in filled { is_row_in(counts.groups[at], counts.cells[at], record) }
+}
+
+spec fn is_row_in(group: Text, row: [Int], record: Record) -> Bool {
+  record.cells.size == 1 + row.size
+    and record.cells[0] == group
+    and every at, count in row { parsed_int(record.cells[1 + at]) == count }
+}
+
+// Reads a group's counts, and adds them to `total` to make sure that every sum of counts fits.
+fn read_row(record: Record, edit total: Int) -> List<Int> {
+  require record.cells.size > 0
+  claim if succeeds { is_row_in(record.cells[0], result, record) }
+
+  var row = List<Int>()
+  for cell in record.cells[1..] {
+    count = read_count(cell, record)
+    total = total.checked_add(count) else fail record.problem("the counts are too large to add up")
+    row.push(count)
+  }
+
+  row
+}
+
 fn add_name(edit names: List<Text>, name: Str, kind: Str, record: Record) {
+  claim if succeeds { names == old names + [name] }
+
   if name.is_empty() { fail record.problem("every {kind} needs a name") }
   if names.has(name) { fail record.problem("the {kind} \"{name}\" appears twice") }
   names.push(name)
@@ -115,52 +162,44 @@ fn refuse_totals(names: [Text], crossing: [List<Int>], kind: Str) {
 // columns could be meant.
 pub data Columns { group: Text? = none, answer: Text? = none }
 
-pub data Survey {
-  counts: Counts,
-  left_out: Int = 0,  // The number of rows whose group or answer was blank.
-  header_looks_like_data: Bool = false,
-}
-
 // Counts raw rows, which have a line for each respondent.
 pub fn read_rows(text: Str, columns: Columns) -> Survey {
   claim if succeeds { result.counts.total() > 0 }
 
-  Sheet { header, body } = take read_sheet(text)
-  (group_at, answer_at) = choose_columns(header, columns)
-  var groups = Set<Text>(), answers = Set<Text>(), tally = Map<(Text, Text), Int>(), left_out = 0
-  for record in body {
-    group = record.cells[group_at]
-    answer = record.cells[answer_at]
-    if group.is_empty() or answer.is_empty() {
-      left_out += 1
-    } else {
-      groups.add(group)
-      answers.add(answer)
-      tally.increment((group, answer))
+  // The counts are those of the two columns that were chosen.
+  claim if succeeds {
+    sheet = read_sheet(text)
+    (group_at, answer_at) = choose_columns(sheet.header, columns)
+    every g, group in result.counts.groups {
+      every a, answer in result.counts.answers {
+        result.counts.cells[g][a] == sheet.body.count(
+          record => record.cells.get(group_at) == group and record.cells.get(answer_at) == answer
+        )
+      }
     }
   }
 
-  // The names are sorted so that the order of the rows doesn't show in the report.
-  group_names = groups.keys().sorted_by(name => name_order(name))
-  answer_names = answers.keys().sorted_by(name => name_order(name))
-  cells = group_names.map(group => answer_names.map(answer => tally.get((group, answer)) else 0))
-  counts = Counts { groups: group_names, answers: answer_names, cells }
-  if counts.total() <= 0 { fail BadInput { message: "there are no answers to test" } }
+  // Every line of the CSV after the header is counted once, or is among those left out.
+  claim if succeeds {
+    has_lines(text, 1 + result.counts.number_of_answers() + result.left_out)
+  }
+
+  Sheet { header, body } = take read_sheet(text)
+  (group_at, answer_at) = choose_columns(header, columns)
+  responses =
+    body.map(record => Response { group: record.cells[group_at], answer: record.cells[answer_at] })
+  var counted = survey.count(responses)
+  if counted.counts.total() <= 0 { fail BadInput { message: "there are no answers to test" } }
 
   // This isn't refused, since a column called "smoker" may well hold "smoker" and "nonsmoker".
-  header_looks_like_data = recurs(header, body, group_at) or recurs(header, body, answer_at)
-  Survey { counts, left_out, header_looks_like_data }
+  counted.header_looks_like_data = recurs(header, body, group_at) or recurs(header, body, answer_at)
+  counted
 }
 
 // Returns true if a column's name is also one of its values.
 fn recurs(header: Record, body: [Record], column: Size) -> Bool {
   name = header.cells[column]
   not name.is_empty() and body.any(record => record.cells[column] == name)
-}
-
-// Puts whole numbers first and in order of size, so that a scale from 1 to 10 ends with 10.
-fn name_order(name: Str) -> (Bool, Int, Text) {
-  if name.to_int() is some(number) { (false, number, name) } else { (true, 0, name) }
 }
 
 fn choose_columns(header: Record, columns: Columns) -> (Size, Size) {

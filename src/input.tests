@@ -81,6 +81,27 @@ test "each raw row is counted once, or reported as left out" (rows: List<(Name, 
   }
 }
 
+fn quoted(cell: Str) -> Text { `"` + cell.replace(`"`, `""`) + `"` }
+
+test "raw rows are counted right whatever their names hold" (
+  names: [Text; 3],
+  picks: List<(u8, u8)>,
+  has_crlf: Bool,
+) {
+  rows = picks.map(pick => (names[pick.0 % 3], names[pick.1 % 3])) + [("a", "b")]
+  lines = rows.map(row => "{quoted(row.1)},\"a note,\nof two lines\",{quoted(row.0)}")
+  text = (["said,note,team"] + lines).join(if has_crlf { "\r\n" } else { "\n" })
+  read = read_rows(text, Columns { group: "team", answer: "said" })
+  trimmed = rows.map(row => (copy unicode.trim(row.0), copy unicode.trim(row.1)))
+  expect read.left_out == trimmed.count(row => row.0 == "" or row.1 == "")
+  expect read.counts.total() + read.left_out == rows.size
+  for g, group in read.counts.groups {
+    for a, answer in read.counts.answers {
+      expect read.counts.cells[g][a] == trimmed.count(row => row.0 == group and row.1 == answer)
+    }
+  }
+}
+
 test "the order of the lines doesn't decide which separator is used" {
   separator = each(",", ";", "\t", "|")
   other = each(",", ";", "\t", "|")

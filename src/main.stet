@@ -2,9 +2,10 @@
 import cli
 import io
 import system
-import ./input { BadInput, Columns, Survey }
+import ./input { BadInput, Columns }
 import ./level { Level }
 import ./report
+import ./survey { Survey }
 
 // Tests a small table of counts for association, by weighing every table with the same totals.
 // It reads CSV with a header, from FILE or else from standard input.

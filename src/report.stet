@@ -4,7 +4,7 @@ import unicode
 import ./counts { Counts }
 import ./exact_test { ExactTest, Outcome }
 import ./follow_up { Comparison }
-import ./input { Survey }
+import ./survey { Survey }
 import ./level { Level }
 import ./probability { Probability }
 import ./verdict { Finding, Verdict }

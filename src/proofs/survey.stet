@@ -1,0 +1,78 @@
+// The lemmas behind `count`.
+part of survey
+
+proof fn cells_add_up(responses: [Response], groups: [Text], answers: [Text], cells: [List<Int>]) {
+  require every response in responses {
+    groups.count_of(response.group) == 1 and answers.count_of(response.answer) == 1
+  }
+
+  require cells.size == groups.size, every row in cells { row.size == answers.size }
+  require every g, group in groups {
+    every a, answer in answers { cells[g][a] == times_given(responses, group, answer) }
+  }
+
+  claim cells.sum(row => row.sum()) == responses.size
+
+  prove every g, group in groups {
+    cells[g].sum() == responses.count(response => response.group == group)
+  } by {
+    prove cells[g] == answers.map(answer => times_given(responses, group, answer))
+    answers_add_up(responses, group, answers)
+  }
+
+  prove cells.map(row => row.sum())
+    == groups.map(group => responses.count(response => response.group == group))
+
+  groups_add_up(responses, groups)
+}
+
+proof fn answers_add_up(responses: [Response], group: Text, answers: [Text]) {
+  require every response in responses { answers.count_of(response.answer) == 1 }
+  claim answers.sum(answer => times_given(responses, group, answer))
+    == responses.count(response => response.group == group)
+
+  if responses.last() is some(last) {
+    earlier = responses[..responses.size - 1]
+    answers_add_up(earlier, group, answers)
+    prove responses == earlier + [last]
+    one_more(
+      answers,
+      last.answer,
+      Int(last.group == group),
+      answer => times_given(earlier, group, answer),
+      answer => times_given(responses, group, answer),
+    )
+  }
+}
+
+proof fn groups_add_up(responses: [Response], groups: [Text]) {
+  require every response in responses { groups.count_of(response.group) == 1 }
+  claim groups.sum(group => responses.count(response => response.group == group)) == responses.size
+
+  if responses.last() is some(last) {
+    earlier = responses[..responses.size - 1]
+    groups_add_up(earlier, groups)
+    prove responses == earlier + [last]
+    one_more(
+      groups,
+      last.group,
+      1,
+      group => earlier.count(response => response.group == group),
+      group => responses.count(response => response.group == group),
+    )
+  }
+}
+
+proof fn one_more(
+  names: [Text],
+  grown: Text,
+  extra: Int,
+  was: fn(Text) -> Int,
+  now: fn(Text) -> Int,
+) {
+  require every name in names {
+    now(name) == was(name) + if name == grown { extra } else { 0 }
+  }
+
+  claim names.sum(now) == names.sum(was) + extra * names.count_of(grown)
+}
