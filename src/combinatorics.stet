@@ -1,0 +1,84 @@
+// Factorials and binomials as claims speak of them, with no limit on their size.
+
+pub spec fn factorial(n: Int) -> Int {
+  claim result >= 1
+
+  if n <= 0 { 1 } else { n * factorial(n - 1) }
+}
+
+// The product of the counts' factorials.
+pub spec fn factorials(counts: [Int]) -> Int {
+  claim result >= 1
+
+  if counts.is_empty() { 1 } else { factorial(counts[0]) * factorials(counts[1..]) }
+}
+
+// The number of ways to choose `chosen` things out of `all`, by Pascal's rule.
+pub spec fn choose(all: Int, chosen: Int) -> Int {
+  decreases all
+  claim result >= 1
+
+  if chosen <= 0 or chosen >= all {
+    1
+  } else {
+    choose(all - 1, chosen - 1) + choose(all - 1, chosen)
+  }
+}
+
+pub proof fn choose_by_factorials(all: Int, chosen: Int) {
+  require 0 <= chosen <= all
+  decreases all
+  claim choose(all, chosen) * factorial(chosen) * factorial(all - chosen) == factorial(all)
+
+  if 0 < chosen < all {
+    choose_by_factorials(all - 1, chosen - 1)
+    choose_by_factorials(all - 1, chosen)
+    prove factorial(chosen) == chosen * factorial(chosen - 1)
+    prove factorial(all - chosen) == (all - chosen) * factorial(all - 1 - chosen)
+    prove choose(all - 1, chosen - 1) * factorial(chosen) * factorial(all - chosen)
+      == chosen * factorial(all - 1)
+    prove choose(all - 1, chosen) * factorial(chosen) * factorial(all - chosen)
+      == (all - chosen) * factorial(all - 1)
+  }
+}
+
+pub proof fn choose_is_symmetric(all: Int, chosen: Int) {
+  require 0 <= chosen <= all
+  decreases all
+  claim choose(all, chosen) == choose(all, all - chosen)
+
+  if 0 < chosen < all {
+    choose_is_symmetric(all - 1, chosen - 1)
+    choose_is_symmetric(all - 1, chosen)
+  }
+}
+
+pub proof fn choose_one_more(all: Int, chosen: Int) {
+  require 0 <= chosen < all
+  claim choose(all, chosen + 1) * (chosen + 1) == choose(all, chosen) * (all - chosen)
+
+  choose_by_factorials(all, chosen)
+  choose_by_factorials(all, chosen + 1)
+  prove factorial(chosen + 1) == (chosen + 1) * factorial(chosen)
+  prove factorial(all - chosen) == (all - chosen) * factorial(all - chosen - 1)
+  cancel(
+    choose(all, chosen + 1) * (chosen + 1),
+    choose(all, chosen) * (all - chosen),
+    factorial(chosen) * factorial(all - chosen - 1),
+  )
+}
+
+pub proof fn factorials_of_joined(first: [Int], second: [Int]) {
+  claim factorials(first + second) == factorials(first) * factorials(second)
+
+  if first.size > 0 {
+    prove (first + second)[1..] == first[1..] + second
+    factorials_of_joined(first[1..], second)
+  }
+}
+
+pub proof fn cancel(a: Int, b: Int, factor: Int) {
+  require factor > 0
+  claim (a * factor == b * factor) == (a == b)
+  claim (a * factor <= b * factor) == (a <= b)
+}
