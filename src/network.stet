@@ -14,10 +14,22 @@ pub data Totals { rows: List<Int>, columns: List<Int> }
 
 // Puts `count` in the next cell, which multiplies the weight by `ways`. `factor` is an index in
 // the network's factors, and `next` is one in the following layer.
-pub data Step { count: Int, ways: Frozen<Nat>, factor: Size, next: Size }
+pub data Step { count: Int, ways: Frozen<Nat>, factor: Size, next: Size } where not ways.is_zero()
+
+// The weight of each way to finish a partial table. There are far too many for code to list.
+pub spec data Weights { listed: List<Int> }
 
 // A summary of all the ways to finish a partial table.
-pub data Endings { tables: Nat, weight: Nat, lightest: Nat, heaviest: Nat }
+pub type Endings {
+  pub readonly tables: Nat,
+  pub readonly weight: Nat,
+  pub readonly lightest: Nat,
+  pub readonly heaviest: Nat,
+  pub readonly weights: ProofOnly<Weights>,
+}
+  claim @tables.value() == @weights.listed.size and @weight.value() == @weights.listed.sum()
+  claim @weights.listed.has(@lightest.value()) and @weights.listed.has(@heaviest.value())
+  claim every weight in @weights.listed { 0 < @lightest.value() <= weight <= @heaviest.value() }
 
 pub data Node { steps: List<Step>, endings: Endings }
 
@@ -26,6 +38,24 @@ pub type Network {
   pub readonly layers: List<List<Node>>,
   // The product of the factorials of the cells that a step decides.
   pub readonly factors: List<Nat>,
+}
+  claim @layers.size > 0 and is_last_layer(@layers[@layers.size - 1])
+  claim every depth in 1..@layers.size { leads_to(@layers[depth - 1], @layers[depth]) }
+
+pub spec fn is_last_layer(layer: [Node]) -> Bool {
+  layer.size == 1 and layer[0].endings.weights.listed == [1]
+}
+
+// Each node's endings are those that its steps lead to.
+pub spec fn leads_to(layer: [Node], next_layer: [Node]) -> Bool {
+  every node in layer {
+    node.endings.weights.listed == node.steps.flat_map(step => weights_through(step, next_layer))
+  }
+}
+
+pub spec fn weights_through(step: Step, next_layer: [Node]) -> [Int] {
+  next = next_layer.get(step.next) else return []
+  next.endings.weights.listed.map(weight => step.ways.value.value() * weight)
 }
 
 // What a partial table still has to place. Rows that have the same amount left are interchangeable,
@@ -43,20 +73,7 @@ pub fn Network.new(totals: Totals) -> Network {
   require totals.rows.sum() == totals.columns.sum(), totals.columns.size > 0
 
   var kinds = Map<StepKind, Size>()
-  var steps = find_steps(totals, edit kinds)
-  var layers = List<List<Node>>()
-  layers.push([Node { steps: [], endings: Endings.finished() }])
-  while steps.pop() is some(layer) {
-    var nodes = List<Node>()
-    for choices in take layer {
-      endings = Endings.after(choices, layers[layers.size - 1])
-      nodes.push(Node { steps: choices, endings })
-    }
-
-    layers.push(nodes)
-  }
-
-  layers.reverse()
+  layers = sum_up(find_steps(totals, edit kinds))
   factorials = Factorials(totals.rows, totals.columns[..totals.columns.size - 1])
   factors = kinds.map((kind, _) => factorials.of_step(kind.count, kind.last_cell))
   network = Network { layers, factors }
@@ -70,6 +87,38 @@ pub fn Network.new(totals: Totals) -> Network {
 
 // Summarizes all the tables.
 pub fn Network.all(self) -> read Endings { @layers[0][0].endings }
+
+// Works out each node's endings, from the last layer back to the first.
+fn sum_up(take steps: List<List<List<Step>>>) -> List<List<Node>> {
+  claim result.size > 0 and is_last_layer(result[result.size - 1])
+  claim every depth in 1..result.size { leads_to(result[depth - 1], result[depth]) }
+
+  var layers = List<List<Node>>()
+  layers.push([Node { steps: [], endings: Endings.finished() }])
+  while steps.pop() is some(layer) {
+    invariant layers.size > 0 and is_last_layer(layers[0])
+    invariant every at in 1..layers.size { leads_to(layers[at], layers[at - 1]) }
+
+    layers.push(nodes_of(layer, layers[layers.size - 1]))
+  }
+
+  layers.reverse()
+  layers
+}
+
+fn nodes_of(take layer: List<List<Step>>, next_layer: [Node]) -> List<Node> {
+  claim leads_to(result, next_layer)
+
+  var nodes = List<Node>()
+  for steps in take layer {
+    invariant leads_to(nodes, next_layer)
+
+    endings = Endings.after(steps, next_layer)
+    nodes.push(Node { steps, endings })
+  }
+
+  nodes
+}
 
 // Returns the steps from each node of each layer but the last, and numbers their kinds.
 fn find_steps(totals: Totals, edit kinds: Map<StepKind, Size>) -> List<List<List<Step>>> {
@@ -126,31 +175,55 @@ fn Remainder.after(self, count: Int, later_columns: [Int]) -> Remainder {
 }
 
 fn Endings.finished() -> Endings {
+  claim result.weights.listed == [1]
+
   one = Nat.from_u64(1)
-  Endings { tables: one, weight: one, lightest: one, heaviest: one }
+  spec listed = [1]
+  Endings {
+    tables: one,
+    weight: one,
+    lightest: one,
+    heaviest: one,
+    weights: proof_only(Weights { listed }),
+  }
 }
 
 fn Endings.after(steps: [Step], next_layer: [Node]) -> Endings {
   require steps.size > 0
+  claim result.weights.listed == steps.flat_map(step => weights_through(step, next_layer))
 
   var all = Endings.through(steps[0], next_layer)
-  for step in steps[1..] {
-    Endings { tables, weight, lightest, heaviest } = take Endings.through(step, next_layer)
-    all.tables = all.tables.add(tables)
-    all.weight = all.weight.add(weight)
-    if lightest.compare(all.lightest) < 0 { all.lightest = lightest }
-    if heaviest.compare(all.heaviest) > 0 { all.heaviest = heaviest }
+  for at in 1..steps.size {
+    invariant all.weights.listed == steps[..at].flat_map(step => weights_through(step, next_layer))
+
+    all.include(Endings.through(steps[at], next_layer))
   }
 
   all
 }
 
+fn Endings.include(edit self, take other: Endings) {
+  claim @weights.listed == old @weights.listed + other.weights.listed
+
+  Endings { tables, weight, lightest, heaviest, weights } = take other
+  @tables = @tables.add(tables)
+  @weight = @weight.add(weight)
+  if lightest.compare(@lightest) < 0 { @lightest = lightest }
+  if heaviest.compare(@heaviest) > 0 { @heaviest = heaviest }
+  @weights = proof_only(Weights { listed: @weights.listed + weights.listed })
+}
+
 fn Endings.through(step: Step, next_layer: [Node]) -> Endings {
+  claim result.weights.listed == weights_through(step, next_layer)
+
   rest = next_layer[step.next].endings
+  spec ways = step.ways.value.value()
+  proof sum_scaled(rest.weights.listed, ways, weight => weight, weight => ways * weight)
   Endings {
     tables: rest.tables,
     weight: step.ways.mul(rest.weight),
     lightest: step.ways.mul(rest.lightest),
     heaviest: step.ways.mul(rest.heaviest),
+    weights: proof_only(Weights { listed: weights_through(step, next_layer) }),
   }
 }
