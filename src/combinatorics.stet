@@ -6,11 +6,17 @@ pub spec fn factorial(n: Int) -> Int {
   if n <= 0 { 1 } else { n * factorial(n - 1) }
 }
 
+pub spec fn product(factors: [Int]) -> Int {
+  claim if every factor in factors { factor >= 1 } { result >= 1 }
+
+  if factors.is_empty() { 1 } else { factors[0] * product(factors[1..]) }
+}
+
 // The product of the counts' factorials.
 pub spec fn factorials(counts: [Int]) -> Int {
   claim result >= 1
 
-  if counts.is_empty() { 1 } else { factorial(counts[0]) * factorials(counts[1..]) }
+  product(counts.map(count => factorial(count)))
 }
 
 // The number of ways to choose `chosen` things out of `all`, by Pascal's rule.
@@ -68,13 +74,38 @@ pub proof fn choose_one_more(all: Int, chosen: Int) {
   )
 }
 
-pub proof fn factorials_of_joined(first: [Int], second: [Int]) {
-  claim factorials(first + second) == factorials(first) * factorials(second)
+pub proof fn product_of_joined(first: [Int], second: [Int]) {
+  claim product(first + second) == product(first) * product(second)
 
   if first.size > 0 {
     prove (first + second)[1..] == first[1..] + second
-    factorials_of_joined(first[1..], second)
+    product_of_joined(first[1..], second)
   }
+}
+
+pub proof fn product_ignores_order(factors: [Int], reordered: [Int]) {
+  require is_permutation(factors, reordered)
+  decreases factors.size
+  claim product(factors) == product(reordered)
+
+  if factors.size > 0 {
+    prove reordered.has(factors[0])
+    if reordered.find(factors[0]) is some(at) {
+      prove reordered == reordered[..at] + reordered[at..]
+      prove is_permutation(factors[1..], reordered[..at] + reordered[at + 1..])
+      product_ignores_order(factors[1..], reordered[..at] + reordered[at + 1..])
+      product_of_joined(reordered[..at], reordered[at..])
+      product_of_joined(reordered[..at], reordered[at + 1..])
+      prove product(reordered[at..]) == factors[0] * product(reordered[at + 1..])
+    }
+  }
+}
+
+pub proof fn factorials_of_joined(first: [Int], second: [Int]) {
+  claim factorials(first + second) == factorials(first) * factorials(second)
+
+  map_join(first, second, count => factorial(count))
+  product_of_joined(first.map(count => factorial(count)), second.map(count => factorial(count)))
 }
 
 pub proof fn cancel(a: Int, b: Int, factor: Int) {
