@@ -3,7 +3,7 @@
 import big { Nat }
 import ./binomials { Binomials }
 import ./counts { Counts }
-import ./network { Totals }
+import ./layout { Totals }
 
 // The network keeps the factorial of every count that a cell before its last column could hold, and
 // from about here they don't fit in memory. A lower number would change which of several equally

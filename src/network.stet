@@ -8,13 +8,11 @@
 // these whole numbers are equal.
 import big { Nat }
 import ./binomials { Binomials }
-import ./factorials { Factorials }
+import ./factorials { Factorials, Trim }
+import ./layout { Fork, Layout, Step, StepKind, Totals, is_chain, is_layer, positions_of }
+import ./position { Position }
 
-pub data Totals { rows: List<Int>, columns: List<Int> }
-
-// Puts `count` in the next cell, which multiplies the weight by `ways`. `factor` is an index in
-// the network's factors, and `next` is one in the following layer.
-pub data Step { count: Int, ways: Frozen<Nat>, factor: Size, next: Size } where not ways.is_zero()
+part proofs/network
 
 // The weight of each way to finish a partial table. There are far too many for code to list.
 pub spec data Weights { listed: List<Int> }
@@ -31,7 +29,7 @@ pub type Endings {
   claim @weights.listed.has(@lightest.value()) and @weights.listed.has(@heaviest.value())
   claim every weight in @weights.listed { 0 < @lightest.value() <= weight <= @heaviest.value() }
 
-pub data Node { steps: List<Step>, endings: Endings }
+pub data Node { steps: List<Step>, endings: Endings, position: ProofOnly<Position> }
 
 pub type Network {
   // There's a layer for each cell that's filled, and then one with a single node, for whole tables.
@@ -41,6 +39,10 @@ pub type Network {
 }
   claim @layers.size > 0 and is_last_layer(@layers[@layers.size - 1])
   claim every depth in 1..@layers.size { leads_to(@layers[depth - 1], @layers[depth]) }
+  claim every depth in 1..@layers.size {
+    has_one_scale(@layers[depth - 1], @layers[depth], @factors)
+  }
+  claim @layers[0].size == 1
 
 pub spec fn is_last_layer(layer: [Node]) -> Bool {
   layer.size == 1 and layer[0].endings.weights.listed == [1]
@@ -53,29 +55,32 @@ pub spec fn leads_to(layer: [Node], next_layer: [Node]) -> Bool {
   }
 }
 
+// All the paths between two nodes multiply the scale by the same amount.
+pub spec fn has_one_scale(layer: [Node], next_layer: [Node], factors: [Nat]) -> Bool {
+  every node in layer {
+    every step in node.steps {
+      next_layer.get(step.next) is some(next)
+        and factors.get(step.factor) is some(factor)
+        and node.position.scale_to_come()
+          == step.ways.value.value() * factor.value() * next.position.scale_to_come()
+    }
+  }
+}
+
 pub spec fn weights_through(step: Step, next_layer: [Node]) -> [Int] {
   next = next_layer.get(step.next) else return []
   next.endings.weights.listed.map(weight => step.ways.value.value() * weight)
 }
 
-// What a partial table still has to place. Rows that have the same amount left are interchangeable,
-// so both lists are sorted, and that's what merges equivalent partial tables.
-data Remainder {
-  waiting: List<Int>,  // What's left in each row that has yet to get its cell in this column.
-  passed: List<Int>,   // The same for the other rows, unless only the last column follows.
-  in_column: Int,
-}
-
-// A step in the last column but one also decides its row's last cell.
-data StepKind { count: Int, last_cell: Int? }
-
 pub fn Network.new(totals: Totals) -> Network {
-  require totals.rows.sum() == totals.columns.sum(), totals.columns.size > 0
+  require totals.rows.sum() == totals.columns.sum()
 
-  var kinds = Map<StepKind, Size>()
-  layers = sum_up(find_steps(totals, edit kinds))
+  Layout { layers: forks, kinds, start } = take Layout(totals)
   factorials = Factorials(totals.rows, totals.columns[..totals.columns.size - 1])
-  factors = kinds.map((kind, _) => factorials.of_step(kind.count, kind.last_cell))
+  factors = kinds.map(kind => factorials.of_step(kind.count, kind.last_cell))
+  spec laid_out = forks
+  layers = sum_up(forks)
+  proof scales_agree(laid_out, layers, start, kinds, factors, totals.trim())
   network = Network { layers, factors }
   var binomials = Binomials.new()
   if network.all().weight != binomials.deal(totals.columns) {
@@ -89,15 +94,22 @@ pub fn Network.new(totals: Totals) -> Network {
 pub fn Network.all(self) -> read Endings { @layers[0][0].endings }
 
 // Works out each node's endings, from the last layer back to the first.
-fn sum_up(take steps: List<List<List<Step>>>) -> List<List<Node>> {
-  claim result.size > 0 and is_last_layer(result[result.size - 1])
+fn sum_up(take forks: List<List<Fork>>) -> List<List<Node>> {
+  claim are_nodes_of(result, old forks) and is_last_layer(result[result.size - 1])
   claim every depth in 1..result.size { leads_to(result[depth - 1], result[depth]) }
 
   var layers = List<List<Node>>()
-  layers.push([Node { steps: [], endings: Endings.finished() }])
-  while steps.pop() is some(layer) {
+  layers.push([
+    Node { steps: [], endings: Endings.finished(), position: proof_only(Position.finished()) },
+  ])
+  while forks.pop() is some(layer) {
     invariant layers.size > 0 and is_last_layer(layers[0])
     invariant every at in 1..layers.size { leads_to(layers[at], layers[at - 1]) }
+    invariant forks.size + layers.size == (old forks).size + 1 and forks.is_prefix_of(old forks)
+    invariant layers[0][0].position == Position.finished()
+    invariant every at in 1..layers.size {
+      has_forks(layers[at], (old forks)[(old forks).size - at])
+    }
 
     layers.push(nodes_of(layer, layers[layers.size - 1]))
   }
@@ -106,72 +118,19 @@ fn sum_up(take steps: List<List<List<Step>>>) -> List<List<Node>> {
   layers
 }
 
-fn nodes_of(take layer: List<List<Step>>, next_layer: [Node]) -> List<Node> {
-  claim leads_to(result, next_layer)
+fn nodes_of(take layer: List<Fork>, next_layer: [Node]) -> List<Node> {
+  claim leads_to(result, next_layer) and has_forks(result, old layer)
 
   var nodes = List<Node>()
-  for steps in take layer {
-    invariant leads_to(nodes, next_layer)
+  for at, fork in take layer {
+    invariant leads_to(nodes, next_layer) and has_forks(nodes, (old layer)[..at])
 
+    Fork { steps, position } = take fork
     endings = Endings.after(steps, next_layer)
-    nodes.push(Node { steps, endings })
+    nodes.push(Node { steps, endings, position })
   }
 
   nodes
-}
-
-// Returns the steps from each node of each layer but the last, and numbers their kinds.
-fn find_steps(totals: Totals, edit kinds: Map<StepKind, Size>) -> List<List<List<Step>>> {
-  var layers = List<List<List<Step>>>(), binomials = Binomials.new()
-  var remainders: List<Remainder> = [
-    Remainder { waiting: totals.rows.sorted(), passed: [], in_column: totals.columns[0] },
-  ]
-
-  for column in 0..totals.columns.size - 1 {
-    later_columns = totals.columns[column + 1..]
-    for _ in totals.rows {
-      var layer = List<List<Step>>(), indexes = Map<Remainder, Size>()
-      for remainder in remainders {
-        var steps = List<Step>()
-        in_row = remainder.waiting[0]
-        fewest = max(remainder.in_column - remainder.waiting[1..].sum(), 0)
-        for count in fewest..=min(in_row, remainder.in_column) {
-          last_cell = if later_columns.size == 1 { some(in_row - count) } else { none }
-          factor = index_of(edit kinds, StepKind { count, last_cell })
-          next = index_of(edit indexes, remainder.after(count, later_columns))
-          steps.push(Step { count, ways: binomials.choose(in_row, count), factor, next })
-        }
-
-        layer.push(steps)
-      }
-
-      layers.push(layer)
-      remainders = indexes.keys()
-    }
-  }
-
-  layers
-}
-
-// Numbers keys in the order in which they're first seen.
-fn index_of<K: Key + Copy>(edit indexes: Map<K, Size>, take key: K) -> Size {
-  unused = indexes.size
-  indexes.get_or_insert(key, unused)
-}
-
-// Gives the first waiting row its cell in this column.
-fn Remainder.after(self, count: Int, later_columns: [Int]) -> Remainder {
-  var passed = @passed
-  if later_columns.size > 1 {
-    left = @waiting[0] - count
-    passed.insert(passed.partition_point(other => other < left), left)
-  }
-
-  if @waiting.size == 1 {
-    Remainder { waiting: passed, passed: [], in_column: later_columns[0] }
-  } else {
-    Remainder { waiting: @waiting[1..], passed, in_column: @in_column - count }
-  }
 }
 
 fn Endings.finished() -> Endings {

@@ -4,7 +4,8 @@
 // A layer can have millions of partial tables but has few such products, so each product gets an
 // id, and the inner loop merges partial tables by id without touching a big number.
 import big { Nat }
-import ./network { Endings, Network, Node, Step }
+import ./layout { Step }
+import ./network { Endings, Network, Node }
 import ./probability { Probability, quotient }
 import ./tally { Tally }
 import ./window { Limits, Window }
