@@ -4,11 +4,14 @@
 // A layer can have millions of partial tables but has few such products, so each product gets an
 // id, and the inner loop merges partial tables by id without touching a big number.
 import big { Nat }
+import ./combinatorics { cancel }
 import ./layout { Step }
-import ./network { Endings, Network, Node }
+import ./network { Endings, Network, Node, has_one_scale, leads_to, weights_through }
 import ./probability { Probability, quotient }
 import ./tally { Tally }
-import ./window { Limits, Window }
+import ./window { Limits, Window, early_fates_are_right }
+
+part proofs/weighing
 
 // All the tables that have one weight, and so are exactly as likely as each other.
 data Tier { weight: Nat, tables: Nat, example: Frozen<Trail>? }
@@ -26,9 +29,9 @@ data Weighing {
 }
 
 // The partial tables that have reached one node with one product, and go on as one.
-data Bundle { product: Size, tables: Tally, example: Frozen<Trail>? }
+data Bundle { product: Size, tables: Tally, example: Frozen<Trail>?, partial: ProofOnly<Partial> }
 
-data Arrivals { scale: Nat, bundles: List<Bundle> }
+data Arrivals { scale: Nat, bundles: List<Bundle>, tail: ProofOnly<Tail> }
 
 // The partial tables in one layer that still have to be followed, for each of its nodes.
 data Front { nodes: List<Arrivals>, products: List<Nat> }
@@ -39,25 +42,61 @@ data Settled { lighter_weight: Nat = Nat.zero(), tables: Nat = Nat.zero() }
 // Partial tables stop as soon as all their endings are on one side of the window, so a narrow
 // window is much quicker than a wide one.
 fn weigh(network: Network, window: Window, wants_examples: Bool) -> Weighing {
+  spec limit = window.high.value()
+  proved require window.low.value() <= limit
+  claim result.whole == network.all().weight
+  claim result.lighter.value() + result.tiers.sum(tier => share_of_tail(tier, window.high))
+    == tail_of(network.all().weights.listed, limit)
+
   one = Nat.from_u64(1)
   example = if wants_examples { some(Frozen.of(Trail.start)) } else { none }
-  start = Arrivals { scale: one, bundles: [Bundle { product: 0, tables: :small(1), example }] }
-  var front = Front { nodes: [start], products: [one] }, settled = Settled {}
-  for depth in 1..network.layers.size {
-    front = advance(front, network, depth, window, edit settled)
+  empty = Bundle {
+    product: 0,
+    tables: :small(1),
+    example,
+    partial: proof_only(Partial { weight: 1 }),
   }
 
-  finished = front.nodes[0]
-  var tiers = finished.bundles.map(bundle => Tier {
-    weight: quotient(finished.scale, front.products[bundle.product]),
-    tables: bundle.tables.to_nat(),
-    example: bundle.example,
-  })
+  spec root = network.layers[0][0]
+  start = Arrivals { scale: one, bundles: [empty], tail: proof_only(Tail.at(root, limit)) }
+  prove start.tail.of(1) == tail_of(root.endings.weights.listed, limit) by {
+    unfold start.tail.of(1)
+  }
 
+  var front = Front { nodes: [start], products: [one] }, settled = Settled {}
+  spec goal = Goal { limit, scale: root.position.scale_to_come() }
+  for depth in 1..network.layers.size {
+    invariant front.is_at(network.layers[depth - 1], goal)
+    invariant settled.lighter_weight.value() + front.in_tail()
+      == tail_of(root.endings.weights.listed, limit)
+
+    front = advance(front, network, depth, window, edit settled, proof_only(goal))
+  }
+
+  var tiers = tiers_of(front.nodes[0], front.products, proof_only(window.high))
   for tier in tiers { settled.tables = settled.tables.add(tier.tables) }
   if settled.tables != network.all().tables { panic("every table is weighed once") }
   tiers.sort_with((a, b) => a.weight.compare(b.weight) < 0)
   Weighing { lighter: settled.lighter_weight, tiers, whole: network.all().weight }
+}
+
+fn tiers_of(finished: Arrivals, products: [Nat], limit: ProofOnly<Nat>) -> List<Tier> {
+  proved require finished.has_weights(products),
+    finished.tail == Tail { endings: [1], limit: limit.value() }
+  claim result.sum(tier => share_of_tail(tier, limit)) == finished.in_tail()
+
+  var tiers = List<Tier>()
+  for at, bundle in finished.bundles {
+    invariant tiers.sum(tier => share_of_tail(tier, limit))
+      == finished.tail.of_bundles(finished.bundles[..at], 1)
+
+    weight = quotient(finished.scale, products[bundle.product])
+    prove weight.value() == bundle.partial.weight
+    proof unfold finished.tail.of(bundle.partial.weight * 1)
+    tiers.push(Tier { weight, tables: bundle.tables.to_nat(), example: bundle.example })
+  }
+
+  tiers
 }
 
 // Fills one more cell of each partial table, which takes it to the layer at `depth`.
@@ -67,31 +106,73 @@ fn advance(
   depth: Size,
   window: Window,
   edit settled: Settled,
+  goal: ProofOnly<Goal>,
 ) -> Front {
+  proved require 0 < depth < network.layers.size, front.is_at(network.layers[depth - 1], goal)
+  proved require window.low.value() <= window.high.value(), goal.limit == window.high.value()
+  claim result.is_at(network.layers[depth], goal)
+  claim settled.lighter_weight.value() + result.in_tail()
+    == old settled.lighter_weight.value() + front.in_tail()
+
   previous = network.layers[depth - 1]
-  var ways_in = List.filled(network.layers[depth].size, List<(Size, Size)>())
-  for source, node in previous {
-    if front.nodes[source].bundles.is_empty() { continue }
-    for at, step in node.steps { ways_in[step.next].push((source, at)) }
-  }
-
+  layer = network.layers[depth]
+  ways_in = find_ways_in(front, previous, layer, goal)
   var merger = Merger(network.factors.size), nodes = List<Arrivals>()
-  for at, node in network.layers[depth] {
-    var arrivals = Arrivals { scale: Nat.zero(), bundles: [] }
-    for (source, step_at) in ways_in[at] {
-      step = previous[source].steps[step_at]
-      factor = network.factors[step.factor]
-      if arrivals.bundles.is_empty() {  // Every way in gives the same scale.
-        arrivals.scale = front.nodes[source].scale.mul(step.ways.value).mul(factor)
-      }
+  for at, node in layer {
+    invariant merger.is_for(front.products, network.factors)
+    invariant are_at(nodes, merger.products, layer[..at], goal)
+    invariant settled.lighter_weight.value() + nodes.sum(arrivals => arrivals.in_tail())
+      == old settled.lighter_weight.value()
+        + front.through_all(ways_in[..at], previous, layer, goal)
 
-      merger.merge(edit arrivals.bundles, front.nodes[source].bundles, front.products, step, factor)
-    }
-
-    nodes.push(settled.sift(arrivals, merger.products, node.endings, window))
+    spec products = merger.products
+    arrivals = merger.gather(front, ways_in[at], network, depth, proof_only(at), goal)
+    kept = settled.sift(arrivals, merger.products, node.endings, window)
+    proof front_grows(nodes, products, layer[..at], kept, merger.products, node, goal)
+    prove layer[..at + 1] == layer[..at] + [node]
+    nodes.push(kept)
   }
 
   Front { nodes, products: take merger.products }
+}
+
+// A step from a node of the layer before.
+data Way { source: Size, step: Size }
+
+// Lists the ways into each node of `layer` that some partial table takes.
+fn find_ways_in(
+  front: Front,
+  previous: [Node],
+  layer: [Node],
+  goal: ProofOnly<Goal>,
+) -> List<List<Way>> {
+  proved require front.is_at(previous, goal), leads_to(previous, layer)
+  claim result.size == layer.size, front.are_ways_in(result, previous)
+  claim front.through_all(result, previous, layer, goal) == front.in_tail()
+
+  var ways_in = List.filled(layer.size, List<Way>())
+  for source, node in previous {
+    spec earlier = front.nodes[..source].sum(arrivals => arrivals.in_tail())
+
+    invariant ways_in.size == layer.size and front.are_ways_in(ways_in, previous)
+    invariant front.through_all(ways_in, previous, layer, goal) == earlier
+
+    bundles = front.nodes[source].bundles
+    if bundles.is_empty() { continue }
+    for at, step in node.steps {
+      invariant ways_in.size == layer.size and front.are_ways_in(ways_in, previous)
+      invariant front.through_all(ways_in, previous, layer, goal)
+        == earlier + node.steps[..at].sum(done => through_step(bundles, done, layer, goal.limit))
+
+      prove front.through(Way { source, step: at }, previous, layer, goal)
+        == through_step(bundles, step, layer, goal.limit)
+      ways_in[step.next].push(Way { source, step: at })
+    }
+
+    proof bundles_split(bundles, node, layer, goal.limit)
+  }
+
+  ways_in
 }
 
 // Gives ids to the products in a new layer.
@@ -104,34 +185,138 @@ type Merger {
 
 fn Merger.new(factors: Size) -> Merger { Merger { known: List.filled(factors, []) } }
 
-fn Merger.merge(
+// Takes the partial tables along each way into one node of the layer at `depth`.
+fn Merger.gather(
   edit self,
-  edit merged: List<Bundle>,
-  bundles: [Bundle],
-  old_products: [Nat],
-  step: Step,
-  factor: Nat,
-) {
-  @known[step.factor].grow_to(old_products.size, none)
-  for bundle in bundles {
-    product = @known[step.factor][bundle.product] else {
-      id = @id_of(old_products[bundle.product].mul(factor))
-      @known[step.factor][bundle.product] = id
-      id
+  front: Front,
+  ways: [Way],
+  network: Network,
+  depth: Size,
+  target: ProofOnly<Size>,
+  goal: ProofOnly<Goal>,
+) -> Arrivals {
+  proved require 0 < depth < network.layers.size, target < network.layers[depth].size
+  spec layer = network.layers[depth]
+  proved require front.is_at(network.layers[depth - 1], goal),
+    @is_for(front.products, network.factors)
+  proved require every way in ways { front.is_way_in(way, network.layers[depth - 1], target) }
+  claim @is_for(front.products, network.factors) and (old @products).is_prefix_of(@products)
+  claim result.is_at(layer[target], @products, goal)
+  claim result.in_tail()
+    == ways.sum(way => front.through(way, network.layers[depth - 1], layer, goal))
+
+  previous = network.layers[depth - 1]
+  var arrivals = Arrivals {
+    scale: Nat.zero(),
+    bundles: [],
+    tail: proof_only(Tail.at(layer[target], goal.limit)),
+  }
+
+  for at, way in ways {
+    invariant @is_for(front.products, network.factors) and (old @products).is_prefix_of(@products)
+    invariant arrivals.is_at(layer[target], @products, goal)
+    invariant arrivals.in_tail()
+      == ways[..at].sum(done => front.through(done, previous, layer, goal))
+
+    source = front.nodes[way.source]
+    step = previous[way.source].steps[way.step]
+    spec scale =
+      source.scale.value() * step.ways.value.value() * network.factors[step.factor].value()
+    prove previous[way.source].position.scale_to_come()
+      == step.ways.value.value() * network.factors[step.factor].value()
+        * layer[target].position.scale_to_come()
+    prove scale * layer[target].position.scale_to_come() == goal.scale
+    proof cancel(scale, arrivals.scale.value(), layer[target].position.scale_to_come())
+    if arrivals.bundles.is_empty() {  // Every way in gives the same scale.
+      arrivals.scale = source.scale.mul(step.ways.value).mul(network.factors[step.factor])
     }
 
+    prove front.through(way, previous, layer, goal)
+      == arrivals.tail.of_bundles(source.bundles, step.ways.value.value())
+    @merge(edit arrivals, source, front.products, step, network.factors)
+  }
+
+  arrivals
+}
+
+fn Merger.merge(
+  edit self,
+  edit merged: Arrivals,
+  source: Arrivals,
+  old_products: [Nat],
+  step: Step,
+  factors: [Nat],
+) {
+  spec ways = step.ways.value.value()
+  proved require @is_for(old_products, factors),
+    step.factor < factors.size,
+    factors[step.factor].value() > 0
+  proved require source.has_weights(old_products), merged.has_weights(@products)
+  proved require merged.scale.value() == source.scale.value() * ways * factors[step.factor].value()
+  claim @is_for(old_products, factors) and (old @products).is_prefix_of(@products)
+  claim merged.has_weights(@products)
+    and merged.scale == old merged.scale
+    and merged.tail == old merged.tail
+  claim merged.in_tail() == (old merged).in_tail() + merged.tail.of_bundles(source.bundles, ways)
+
+  @known[step.factor].grow_to(old_products.size, none)
+  for at, bundle in source.bundles {
+    invariant @is_for(old_products, factors) and (old @products).is_prefix_of(@products)
+    invariant merged.has_weights(@products)
+      and merged.scale == old merged.scale
+      and merged.tail == old merged.tail
+    invariant merged.in_tail()
+      == (old merged).in_tail() + merged.tail.of_bundles(source.bundles[..at], ways)
+
+    spec products = @products
+    product = @id_after(bundle.product, step.factor, old_products, factors)
+    spec partial = Partial { weight: bundle.partial.weight * ways }
+    proof merged.keeps_weights(products, @products)
+    prove partial.weight * @products[product].value() == merged.scale.value()
     slot = @slots[product]
-    if slot < merged.size and merged[slot].product == product {
-      merged[slot].tables.add(bundle.tables)
+    if slot < merged.bundles.size and merged.bundles[slot].product == product {
+      proof cancel(merged.bundles[slot].partial.weight, partial.weight, @products[product].value())
+      spec before = merged.bundles
+      merged.bundles[slot].tables.add(bundle.tables)
+      proof merged.tail.bundle_grows(before, merged.bundles, slot, bundle, ways)
     } else {
-      @slots[product] = merged.size
+      @slots[product] = merged.bundles.size
       example = bundle.example.map(before => Frozen.of(Trail.step(before, step.count)))
-      merged.push(Bundle { product, tables: bundle.tables, example })
+      merged.bundles.push(Bundle {
+        product,
+        tables: bundle.tables,
+        example,
+        partial: proof_only(partial),
+      })
     }
   }
 }
 
+// Returns the new id of an old product times a factor.
+inline fn Merger.id_after(
+  edit self,
+  product: Size,
+  factor: Size,
+  old_products: [Nat],
+  factors: [Nat],
+) -> Size {
+  proved require @is_for(old_products, factors), product < old_products.size, factor < factors.size
+  claim @is_for(old_products, factors) and (old @products).is_prefix_of(@products)
+  claim result < @products.size
+    and @products[result].value() == old_products[product].value() * factors[factor].value()
+
+  @known[factor][product] else {
+    id = @id_of(old_products[product].mul(factors[factor]))
+    @known[factor][product] = id
+    id
+  }
+}
+
 fn Merger.id_of(edit self, take product: Nat) -> Size {
+  proved require @has_ids()
+  claim @has_ids() and (old @products).is_prefix_of(@products) and @known == old @known
+  claim @products.get(result) == some(product)
+
   if @ids.get(product) is some(id) { return id }
   id = @products.size
   @ids[product] = id
@@ -148,15 +333,37 @@ fn Settled.sift(
   endings: Endings,
   window: Window,
 ) -> Arrivals {
+  spec tail = Tail { endings: endings.weights.listed, limit: window.high.value() }
+  proved require arrivals.has_weights(products),
+    arrivals.tail == tail,
+    window.low.value() <= tail.limit
+  claim result.has_weights(products) and result.scale == old arrivals.scale and result.tail == tail
+  claim result.bundles.size <= old arrivals.bundles.size
+  claim @lighter_weight.value() + result.in_tail()
+    == old @lighter_weight.value() + (old arrivals).in_tail()
+
   if arrivals.bundles.is_empty() { return arrivals }
+  spec scale = arrivals.scale
   limits = Limits(arrivals.scale, endings, window)
   var kept = List<Bundle>(), tables = Tally.small(0), lighter = Nat.zero()
-  for bundle in take arrivals.bundles {
+  for at, bundle in take arrivals.bundles {
+    invariant kept.size <= at and every each in kept { each.has_weight(scale, products) }
+    invariant lighter.value() * endings.weight.value() + tail.of_bundles(kept, 1)
+      == tail.of_bundles((old arrivals).bundles[..at], 1)
+
     product = products[bundle.product]
+    spec partial = bundle.partial.weight
+    proof early_fates_are_right(scale, product, partial, endings, window)
+    proof tail.all_or_none(partial)
     match limits.fate(product) {
       :undecided => kept.push(bundle)
-      :all_heavier => tables.add(bundle.tables)
+      :all_heavier => {
+        prove tail.of(partial) == 0
+        tables.add(bundle.tables)
+      }
       :all_lighter => {
+        prove tail.of(partial) == partial * endings.weight.value()
+        prove scale.value() / product.value() == partial
         tables.add(bundle.tables)
         lighter = lighter.add(quotient(arrivals.scale, product).mul(bundle.tables.to_nat()))
       }
@@ -165,7 +372,12 @@ fn Settled.sift(
 
   @tables = @tables.add(tables.to_nat().mul(endings.tables))
   @lighter_weight = @lighter_weight.add(lighter.mul(endings.weight))
-  Arrivals { scale: take arrivals.scale, bundles: kept }
+  Arrivals { scale: take arrivals.scale, bundles: kept, tail: proof_only(tail) }
+}
+
+// The total of the weights that are at most `limit`.
+pub spec fn tail_of(weights: [Int], limit: Int) -> Int {
+  weights.sum(weight => if weight <= limit { weight } else { 0 })
 }
 
 spec fn share_of_tail(tier: Tier, observed: Nat) -> Int {
@@ -190,12 +402,17 @@ fn Weighing.tail(self, observed: Nat) -> Nat {
 
 // Returns the probability of the tables that are no more likely than one of this weight.
 pub fn p_value(network: Network, observed: Nat) -> Probability {
+  claim result.part.value() == tail_of(network.all().weights.listed, observed.value())
+  claim result.whole.value() == network.all().weights.listed.sum()
+
   weighing = weigh(network, Window { low: observed, high: observed }, wants_examples: false)
   Probability { part: weighing.tail(observed), whole: weighing.whole }
 }
 
 // Returns the tiers from the least likely up to those of weight `heaviest`.
 pub fn results_up_to(network: Network, heaviest: Nat) -> List<TierResult> {
+  require network.all().lightest.compare(heaviest) <= 0
+
   window = Window { low: network.all().lightest, high: heaviest }
   weighing = weigh(network, window, wants_examples: true)
   var results = List<TierResult>(), tail = weighing.lighter

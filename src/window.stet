@@ -30,33 +30,36 @@ pub fn Limits.fate(self, product: Nat) -> Fate {
 pub proof fn early_fates_are_right(
   scale: Nat,
   product: Nat,
-  partial: Nat,
-  ending: Nat,
+  partial: Int,
   endings: Endings,
   window: Window,
 ) {
-  require product.value() > 0, scale.value() == partial.value() * product.value()
-  require endings.lightest.value() <= ending.value() <= endings.heaviest.value()
+  require product.value() > 0, scale.value() == partial * product.value()
 
   claim if Limits.new(scale, endings, window) returns limits {
-    match limits.fate(product) {
-      :all_lighter => partial.value() * ending.value() < window.low.value()
-      :all_heavier => partial.value() * ending.value() > window.high.value()
-      :undecided => true
+    every ending in endings.weights.listed {
+      match limits.fate(product) {
+        :all_lighter => partial * ending < window.low.value()
+        :all_heavier => partial * ending > window.high.value()
+        :undecided => true
+      }
     }
   }
 
   too_heavy = window.high.value() + 1
   low = window.low.value()
-  limit_is_safe(
-    partial.value(),
-    product.value(),
-    endings.lightest.value(),
-    ending.value(),
-    too_heavy,
-  )
-  if low > 0 {
-    limit_is_safe(partial.value(), product.value(), ending.value(), endings.heaviest.value(), low)
+  prove every ending in endings.weights.listed {
+    (if product.value() <= scale.value() * endings.lightest.value() / too_heavy {
+      partial * ending >= too_heavy
+    })
+      and (if low > 0 and product.value() > scale.value() * endings.heaviest.value() / low {
+        partial * ending < low
+      })
+  } by {
+    limit_is_safe(partial, product.value(), endings.lightest.value(), ending, too_heavy)
+    if low > 0 {
+      limit_is_safe(partial, product.value(), ending, endings.heaviest.value(), low)
+    }
   }
 }
 
