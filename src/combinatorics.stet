@@ -31,6 +31,33 @@ pub spec fn choose(all: Int, chosen: Int) -> Int {
   }
 }
 
+// The number of ways to deal things into piles of these sizes.
+pub spec fn multinomial(piles: [Int]) -> Int {
+  claim result >= 1
+
+  if piles.is_empty() { 1 } else { choose(piles.sum(), piles[0]) * multinomial(piles[1..]) }
+}
+
+pub proof fn multinomial_by_factorials(piles: [Int]) {
+  require piles.all(pile => pile >= 0)
+  decreases piles.size
+  claim multinomial(piles) * factorials(piles) == factorial(piles.sum())
+
+  if piles.size > 0 {
+    multinomial_by_factorials(piles[1..])
+    prove piles.sum() == piles[0] + piles[1..].sum(), piles[1..].sum() >= 0
+    factorials_by_first(piles)
+    choose_by_factorials(piles.sum(), piles[0])
+  }
+}
+
+pub proof fn factorials_by_first(counts: [Int]) {
+  require counts.size > 0
+  claim factorials(counts) == factorial(counts[0]) * factorials(counts[1..])
+
+  prove counts.map(count => factorial(count))[1..] == counts[1..].map(count => factorial(count))
+}
+
 pub proof fn choose_by_factorials(all: Int, chosen: Int) {
   require 0 <= chosen <= all
   decreases all

@@ -8,6 +8,7 @@ import ./combinatorics { cancel }
 import ./layout { Step }
 import ./network { Endings, Network, Node, has_one_scale, leads_to, weights_through }
 import ./probability { Probability, quotient }
+import ./tables { tail_of }
 import ./tally { Tally }
 import ./window { Limits, Window, early_fates_are_right }
 
@@ -373,11 +374,6 @@ fn Settled.sift(
   @tables = @tables.add(tables.to_nat().mul(endings.tables))
   @lighter_weight = @lighter_weight.add(lighter.mul(endings.weight))
   Arrivals { scale: take arrivals.scale, bundles: kept, tail: proof_only(tail) }
-}
-
-// The total of the weights that are at most `limit`.
-pub spec fn tail_of(weights: [Int], limit: Int) -> Int {
-  weights.sum(weight => if weight <= limit { weight } else { 0 })
 }
 
 spec fn share_of_tail(tier: Tier, observed: Nat) -> Int {
