@@ -128,6 +128,17 @@ pub proof fn product_ignores_order(factors: [Int], reordered: [Int]) {
   }
 }
 
+pub proof fn factorials_ignore_order(counts: [Int], reordered: [Int]) {
+  require is_permutation(counts, reordered)
+  claim factorials(counts) == factorials(reordered)
+
+  permutation_map(counts, reordered, count => factorial(count))
+  product_ignores_order(
+    counts.map(count => factorial(count)),
+    reordered.map(count => factorial(count)),
+  )
+}
+
 pub proof fn factorials_of_joined(first: [Int], second: [Int]) {
   claim factorials(first + second) == factorials(first) * factorials(second)
 
