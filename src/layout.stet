@@ -40,6 +40,9 @@ data Remainder {
   in_column: Int,
 }
 
+// The likelihood of a table that weighs 1.
+pub spec fn Totals.unit(self) -> Int { combinatorics.factorials(@columns) }
+
 pub spec fn Totals.trim(self) -> Trim {
   Trim { rows: @rows, reach: @columns[..@columns.size - 1].sum() }
 }
@@ -47,7 +50,8 @@ pub spec fn Totals.trim(self) -> Trim {
 // True if this is the position of an empty table, with its rows in any order.
 pub spec fn Totals.start_at(self, start: Position) -> Bool {
   if @columns.size == 1 { return start == Position.finished() }
-  is_permutation(start.waiting, @rows)
+  start.is_sound()
+    and is_permutation(start.waiting, @rows)
     and start == Position {
       waiting: start.waiting,
       passed: [],
@@ -116,7 +120,7 @@ pub fn Layout.new(totals: Totals) -> Layout {
   ]
 
   spec start = Stage.at(totals, 0, 0).position(remainders[0])
-  proof starts_sound(totals, start)
+  proof starts_sound(totals, remainders[0])
   for column in 0..totals.columns.size - 1 {
     invariant Stage.at(totals, column, 0).is_reached(start, layers, remainders, builder)
 

@@ -8,9 +8,15 @@
 // these whole numbers are equal.
 import big { Nat }
 import ./binomials { Binomials }
+import ./combinatorics { choose }
 import ./factorials { Factorials, Trim }
-import ./layout { Fork, Layout, Step, StepKind, Totals, is_chain, is_layer, positions_of }
+import ./filling { endings_are_tables, endings_from, endings_split, one_line_matches }
+import ./layout {
+  Fork, Layout, Step, StepKind, Totals, are_all_steps, is_chain, is_layer, positions_of,
+}
 import ./position { Position }
+import ./symmetry { count_of_likelihood, matching_transposed }
+import ./tables { likelihoods }
 
 part proofs/network
 
@@ -69,11 +75,19 @@ pub spec fn has_one_scale(layer: [Node], next_layer: [Node], factors: [Nat]) -> 
 
 pub spec fn weights_through(step: Step, next_layer: [Node]) -> [Int] {
   next = next_layer.get(step.next) else return []
-  next.endings.weights.listed.map(weight => step.ways.value.value() * weight)
+  scaled(next.endings.weights.listed, step.ways.value.value())
 }
+
+pub spec fn scaled(weights: [Int], factor: Int) -> [Int] { weights.map(weight => factor * weight) }
 
 pub fn Network.new(totals: Totals) -> Network {
   require totals.rows.sum() == totals.columns.sum()
+
+  // There's one path for each table, and its weight is in proportion to the table's likelihood.
+  claim is_permutation(
+    scaled(result.all().weights.listed, totals.unit()),
+    likelihoods(totals.rows, totals.columns),
+  )
 
   Layout { layers: forks, kinds, start } = take Layout(totals)
   factorials = Factorials(totals.rows, totals.columns[..totals.columns.size - 1])
@@ -81,6 +95,7 @@ pub fn Network.new(totals: Totals) -> Network {
   spec laid_out = forks
   layers = sum_up(forks)
   proof scales_agree(laid_out, layers, start, kinds, factors, totals.trim())
+  proof paths_are_tables(laid_out, layers, start, kinds, totals)
   network = Network { layers, factors }
   var binomials = Binomials.new()
   if network.all().weight != binomials.deal(totals.columns) {

@@ -75,9 +75,12 @@ spec fn is_numbered<K: Key>(indexes: Map<K, Size>) -> Bool {
   every at, entry in indexes.entry_list() { entry.value == at }
 }
 
-proof fn starts_sound(totals: Totals, start: Position) {
-  require totals.rows.sum() == totals.columns.sum(), totals.start_at(start)
-  claim Stage.at(totals, 0, 0).admits(start)
+proof fn starts_sound(totals: Totals, first: Remainder) {
+  require totals.rows.sum() == totals.columns.sum(), is_permutation(first.waiting, totals.rows)
+  require first.passed.is_empty(), first.in_column == totals.columns[0]
+
+  spec start = Stage.at(totals, 0, 0).position(first)
+  claim totals.start_at(start) and Stage.at(totals, 0, 0).admits(start)
 
   if totals.columns.size > 1 {
     prove totals.columns == [totals.columns[0]] + start.later
