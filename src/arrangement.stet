@@ -2,8 +2,21 @@
 // and the names, and so not on how the analyst ordered her rows and columns.
 import big { Nat }
 import ./binomials { Binomials }
+import ./combinatorics {
+  cancel, factorial, factorials, factorials_of_joined, product, product_ignores_order,
+  product_of_joined,
+}
 import ./counts { Counts }
 import ./layout { Totals }
+import ./symmetry {
+  factorials_rearranged, is_rearranged, rearranging_changes_nothing, transposed_has_same_cells,
+  transposed_has_totals, transposing_changes_nothing,
+}
+import ./tables {
+  cell_factorials, has_totals, likelihood, likelihood_is_exact, likelihoods, sums, transposed,
+}
+
+part proofs/arrangement
 
 // The network keeps the factorial of every count that a cell before its last column could hold, and
 // from about here they don't fit in memory. A lower number would change which of several equally
@@ -16,6 +29,8 @@ data Line { index: Size, total: Int }
 pub type Arrangement { rows: List<Line>, columns: List<Line>, rows_are_groups: Bool }
 
 pub fn Arrangement.new(counts: Counts) -> Arrangement {
+  claim result.is_of(counts)
+
   groups = sorted_lines(counts.groups, counts.group_totals())
   answers = sorted_lines(counts.answers, counts.answer_totals())
 
@@ -28,10 +43,15 @@ pub fn Arrangement.new(counts: Counts) -> Arrangement {
 }
 
 fn sorted_lines(names: [Text], totals: [Int]) -> List<Line> {
-  List
-    .filled_by(totals.size, index => Line { index, total: totals[index] })
-    .filter(line => line.total > 0)
-    .sorted_by(line => (line.total, names[line.index][..]))
+  claim are_lines_of(result, totals)
+
+  lines = List.filled_by(totals.size, index => Line { index, total: totals[index] })
+  sorted =
+    lines.filter(line => line.total > 0).sorted_by(line => (line.total, names[line.index][..]))
+  proof filled_lines(lines, totals, totals.size)
+  prove lines[..totals.size] == lines
+  proof permutation_map(sorted, lines.filter(line => line.total > 0), line => Int(line.index))
+  sorted
 }
 
 fn cost(rows: [Line], columns: [Line]) -> (Bool, Int, List<Int>) {
@@ -39,7 +59,39 @@ fn cost(rows: [Line], columns: [Line]) -> (Bool, Int, List<Int>) {
   (has_huge_cells, rows.size, rows.reversed().map(line => line.total))
 }
 
+// True if it has each group and answer of `counts` that isn't empty, once.
+pub spec fn Arrangement.is_of(self, counts: Counts) -> Bool {
+  (groups, answers) = if @rows_are_groups { (@rows, @columns) } else { (@columns, @rows) }
+  are_lines_of(groups, counts.row_sums()) and are_lines_of(answers, counts.column_sums())
+}
+
+pub spec fn Arrangement.row_totals(self) -> [Int] { @rows.map(line => line.total) }
+pub spec fn Arrangement.column_totals(self) -> [Int] { @columns.map(line => line.total) }
+
+// The arranged totals allow the same likelihoods as the analyst's.
+pub proof fn Arrangement.keeps_likelihoods(self, counts: Counts) {
+  require @is_of(counts)
+  claim is_permutation(
+    likelihoods(@row_totals(), @column_totals()),
+    likelihoods(counts.row_sums(), counts.column_sums()),
+  )
+
+  (rows, columns) = (@rows_of(counts), @columns_of(counts))
+  @has_table(counts)
+  lines_are_rearranged(@rows, rows)
+  lines_are_rearranged(@columns, columns)
+  rearranging_changes_nothing(rows, columns, @row_totals(), @column_totals())
+  transposing_changes_nothing(rows, columns)
+  permutation_transitive(
+    likelihoods(@row_totals(), @column_totals()),
+    likelihoods(rows, columns),
+    likelihoods(columns, rows),
+  )
+}
+
 pub fn Arrangement.totals(self) -> Totals {
+  claim result.rows == @row_totals() and result.columns == @column_totals()
+
   Totals { rows: @rows.map(line => line.total), columns: @columns.map(line => line.total) }
 }
 
@@ -50,16 +102,25 @@ fn Arrangement.locate(self, row: Line, column: Line) -> (Size, Size) {
 
 // Returns the weight that the network gives this table.
 pub fn Arrangement.weight_of(self, counts: Counts) -> Nat {
+  proved require @is_of(counts)
+  claim result.value() * factorials(@column_totals())
+    == likelihood(counts.cells, counts.row_sums(), counts.column_sums())
+
   var binomials = Binomials.new(), weight = Nat.from_u64(1)
-  for row in @rows {
+  for at, row in @rows {
+    invariant @is_weight_of(weight.value(), @rows[..at], counts)
+
     cells = @columns.map(column => {
       (group, answer) = @locate(row, column)
       counts.cells[group][answer]
     })
 
-    weight = weight.mul(binomials.deal(cells))
+    ways = binomials.deal(cells)
+    proof @weighs_one_more(weight.value(), at, cells, ways.value(), counts)
+    weight = weight.mul(ways)
   }
 
+  proof @weight_is_likelihood(weight.value(), counts)
   weight
 }
 

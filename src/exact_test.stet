@@ -1,39 +1,70 @@
 // Fisher's exact test, as Freeman and Halton extended it to tables of any shape.
 import big { Nat }
 import ./arrangement { Arrangement }
+import ./combinatorics { cancel, factorials }
 import ./counts { Counts }
-import ./network { Network }
+import ./network { Network, scaled }
 import ./probability { Probability }
+import ./tables { is_at_most_p_value, is_p_value, likelihood, likelihoods, tables_with, tail_of }
 import ./verdict { Finding }
 import ./weighing
 
+part proofs/exact_test
+
 pub type ExactTest {
-  counts: Counts,
+  pub readonly counts: Counts,
   arrangement: Arrangement,
   network: Network,
   observed_weight: Nat,
 }
+  claim is_permutation(
+    scaled(@network.all().weights.listed, factorials(@arrangement.column_totals())),
+    likelihoods(@counts.row_sums(), @counts.column_sums()),
+  )
+  claim factorials(@arrangement.column_totals()) * @observed_weight.value()
+    == likelihood(@counts.cells, @counts.row_sums(), @counts.column_sums())
 
 // A possible p-value, the number of tables that have it, and one of them.
 pub data Outcome { p: Probability, tables: Nat, example: Counts, is_observed: Bool }
 
 pub fn ExactTest.new(counts: Counts) -> ExactTest {
   require counts.total() > 0
+  claim result.counts == counts
 
   arrangement = Arrangement(counts)
   network = Network(arrangement.totals())
   observed_weight = arrangement.weight_of(counts)
+  proof arrangement.keeps_likelihoods(counts)
+  proof permutation_transitive(
+    scaled(network.all().weights.listed, factorials(arrangement.column_totals())),
+    likelihoods(arrangement.row_totals(), arrangement.column_totals()),
+    likelihoods(counts.row_sums(), counts.column_sums()),
+  )
   ExactTest { counts, arrangement, network, observed_weight }
 }
 
 // Returns how many tables have the same totals.
-pub fn ExactTest.tables(self) -> Nat { @network.all().tables }
+pub fn ExactTest.tables(self) -> Nat {
+  claim result.value() == tables_with(@counts.row_sums(), @counts.column_sums()).size
 
-pub fn ExactTest.p_value(self) -> Probability { weighing.p_value(@network, @observed_weight) }
+  @network.all().tables
+}
+
+pub fn ExactTest.p_value(self) -> Probability {
+  claim @counts.has_p_value(result)
+
+  p = weighing.p_value(@network, @observed_weight)
+  proof @gives_p_value(p, @observed_weight.value(), @counts.cells)
+  p
+}
 
 // The least likely table has the smallest p-value, since its tail is part of every other tail.
 pub fn ExactTest.finding(self) -> Finding {
-  Finding { p: @p_value(), smallest: weighing.p_value(@network, @network.all().lightest) }
+  claim @counts.has_p_value(result.p) and @counts.has_smallest_p_value(result.smallest)
+
+  smallest = weighing.p_value(@network, @network.all().lightest)
+  proof @gives_smallest(smallest)
+  Finding { p: @p_value(), smallest }
 }
 
 // Returns one of the tables that have the smallest p-value.

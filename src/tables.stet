@@ -115,3 +115,19 @@ pub spec fn is_p_value(p: Probability, table: [List<Int>], rows: [Int], columns:
     and p.part.value() * all.sum()
       == p.whole.value() * tail_of(all, likelihood(table, rows, columns))
 }
+
+// True if some table with these totals has the p-value `p`, and none has a smaller one.
+pub spec fn is_smallest_p_value(p: Probability, rows: [Int], columns: [Int]) -> Bool {
+  (any table in tables_with(rows, columns) { is_p_value(p, table, rows, columns) })
+    and every table in tables_with(rows, columns) { is_at_most_p_value(p, table, rows, columns) }
+}
+
+pub spec fn is_at_most_p_value(
+  p: Probability,
+  table: [List<Int>],
+  rows: [Int],
+  columns: [Int],
+) -> Bool {
+  all = likelihoods(rows, columns)
+  p.part.value() * all.sum() <= p.whole.value() * tail_of(all, likelihood(table, rows, columns))
+}
