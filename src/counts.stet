@@ -1,5 +1,8 @@
-import ./tables { has_totals, is_p_value, is_smallest_p_value, sums, transposed }
-import ./probability { Probability }
+import ./tables {
+  has_totals, is_p_value, is_significant, is_smallest_p_value, lists_every_table_once,
+  p_value_decides, sums, tables_with, transposed,
+}
+import ./probability { Probability, at_most }
 
 // A table of counts, with a row for each group and a column for each answer.
 pub data Counts { groups: List<Text>, answers: List<Text>, cells: List<List<Int>> }
@@ -37,6 +40,44 @@ pub spec fn Counts.has_p_value(self, p: Probability) -> Bool {
 
 pub spec fn Counts.has_smallest_p_value(self, p: Probability) -> Bool {
   is_smallest_p_value(p, @row_sums(), @column_sums())
+}
+
+pub spec fn Counts.is_significant_at(self, level: Probability) -> Bool {
+  is_significant(@cells, @row_sums(), @column_sums(), level)
+}
+
+// True if some table with the same totals is significant.
+pub spec fn Counts.could_be_significant_at(self, level: Probability) -> Bool {
+  any table in tables_with(@row_sums(), @column_sums()) {
+    is_significant(table, @row_sums(), @column_sums(), level)
+  }
+}
+
+pub proof fn Counts.p_values_decide(
+  self,
+  p: Probability,
+  smallest: Probability,
+  level: Probability,
+) {
+  require @has_p_value(p), @has_smallest_p_value(smallest)
+  claim at_most(p, level) == @is_significant_at(level)
+  claim at_most(smallest, level) == @could_be_significant_at(level)
+  claim if at_most(p, level) { at_most(smallest, level) }
+
+  (rows, columns) = (@row_sums(), @column_sums())
+  p_value_decides(p, @cells, rows, columns, level)
+  prove every table in tables_with(rows, columns) {
+    (if is_significant(table, rows, columns, level) { at_most(smallest, level) })
+      and (if is_p_value(smallest, table, rows, columns) and at_most(smallest, level) {
+        is_significant(table, rows, columns, level)
+      })
+  } by {
+    p_value_decides(smallest, table, rows, columns, level)
+  }
+
+  @has_its_totals()
+  lists_every_table_once(rows, columns, @cells)
+  prove tables_with(rows, columns).has(@cells)
 }
 
 pub proof fn Counts.has_its_totals(self) { claim has_totals(@cells, @row_sums(), @column_sums()) }

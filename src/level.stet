@@ -36,13 +36,19 @@ pub fn Level.is_reached_by(self, p: Probability) -> Bool {
   p.is_at_most(@limit)
 }
 
-// Writes `p` to four significant digits, or to more if four would put it on the wrong side of the
-// level. The loop ends because the level is itself a decimal.
 pub fn Level.show(self, p: Probability) -> Text {
   if p.part.is_zero() { return "0" }
+  @rounded(p).short()
+}
+
+// Rounds `p` to four significant digits, or to more if four would put it on the wrong side of the
+// level. The loop ends because the level is itself a decimal.
+fn Level.rounded(self, p: Probability) -> Rounded {
+  claim at_most(result.probability(), @limit) == at_most(p, @limit)
+
   var places = first_digit_place(p) + usual_digits - 1
   while @is_reached_by(round(p, places).probability()) != @is_reached_by(p) { places += 1 }
-  round(p, places).short()
+  round(p, places)
 }
 
 // Returns how many places after the point the first digit other than 0 is.

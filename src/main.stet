@@ -38,7 +38,18 @@ fn read_text(file: cli.FileOrDash?) -> Text {
   reader.read_all().into_text() else fail BadInput { message: "the input isn't UTF-8 text" }
 }
 
+spec fn was_read(survey: Survey) -> Bool {
+  (any input.read_table(_) returned counts { survey.counts == counts and survey.left_out == 0 })
+    or any input.read_rows(_, _) returned rows { survey == rows }
+}
+
 fn run(options: Options) -> Text {
+  claim if succeeds {
+    any report.write(survey, level, _) returned text {
+      result == text and level == (options.level else Level.usual()) and was_read(survey)
+    }
+  }
+
   survey = match options.command {
     :counts(file) => Survey { counts: input.read_table(read_text(file)) }
     :rows(file, RowOptions { group, answer }) =>
@@ -49,6 +60,11 @@ fn run(options: Options) -> Text {
 }
 
 fn main() -> u8 {
+  // What's printed is the report.
+  claim before io.write_stdout(printed) {
+    any run(_) returned text { printed == text.bytes }
+  }
+
   options = cli.read<Options>("exact") catch e { return cli.report(e) }
   text = run(options) catch e {
     return match e {

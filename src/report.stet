@@ -12,6 +12,13 @@ import ./verdict { Finding, Verdict }
 pub fn write(survey: Survey, level: Level, lists_outcomes: Bool) -> Text {
   require survey.counts.total() > 0
 
+  // The report starts with the analyst's table, and then the test of that table at her level.
+  claim any overall_section(exact, _, used_level) returned overall {
+    exact.counts == survey.counts
+      and used_level == level
+      and result.starts_with(survey_section(survey) + "\n" + overall)
+  }
+
   counts = survey.counts
   exact = ExactTest(counts)
   finding = exact.finding()
@@ -62,19 +69,44 @@ fn labeled(label: Str, take cells: List<Text>) -> List<Text> {
 fn numbers(counts: [Int]) -> List<Text> { counts.map(count => "{count}") }
 
 fn overall_section(exact: ExactTest, finding: Finding, level: Level) -> Text {
-  lines: List<List<Text>> = [
+  spec counts = exact.counts
+  proved require counts.has_p_value(finding.p), counts.has_smallest_p_value(finding.smallest)
+  claim result
+    == unicode.format_table(overall_lines(exact, finding, level), [])
+      + if counts.could_be_significant_at(level.limit) { "" } else { out_of_reach_line(level) }
+
+  proof counts.p_values_decide(finding.p, finding.smallest, level.limit)
+  var text = unicode.format_table(overall_lines(exact, finding, level), [])
+  if finding.verdict(level) == :out_of_reach { text += out_of_reach_line(level) }
+  text
+}
+
+fn overall_lines(exact: ExactTest, finding: Finding, level: Level) -> List<List<Text>> {
+  proved require exact.counts.has_p_value(finding.p),
+    exact.counts.has_smallest_p_value(finding.smallest)
+  claim result.size == 4
+  claim result[1] == ["p-value:", with_fraction(finding.p, level)]
+  claim result[2] == ["Smallest possible p-value:", with_fraction(finding.smallest, level)]
+  claim result[3] == [
+    "Verdict:",
+    if exact.counts.is_significant_at(level.limit) {
+      "significant at {level}"
+    } else {
+      "not significant at {level}"
+    },
+  ]
+
+  proof exact.counts.p_values_decide(finding.p, finding.smallest, level.limit)
+  [
     ["Tables with these totals:", "{exact.tables()}".with_commas()],
     ["p-value:", with_fraction(finding.p, level)],
     ["Smallest possible p-value:", with_fraction(finding.smallest, level)],
     ["Verdict:", "{significance(finding.p, level)} at {level}"],
   ]
+}
 
-  var text = unicode.format_table(lines, [])
-  if finding.verdict(level) == :out_of_reach {
-    text += "No table with these totals could be significant at {level}.\n"
-  }
-
-  text
+fn out_of_reach_line(level: Level) -> Text {
+  "No table with these totals could be significant at {level}.\n"
 }
 
 fn significance(p: Probability, level: Level) -> Text {

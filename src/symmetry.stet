@@ -1,11 +1,13 @@
 // Why the likelihoods that some totals allow don't depend on how the table is laid out.
 import ./combinatorics {
-  cancel, factorial, factorials, factorials_by_first, factorials_ignore_order, product,
+  cancel, factorial, factorials, factorials_by_first, factorials_ignore_order,
+  product_ignores_order, product,
 }
+import ./probability { Probability }
 import ./tables {
-  cell_factorials, cell_factorials_by_rows, columns_without_first_row, has_totals, is_row,
-  likelihood, likelihood_is_exact, likelihoods, lists_every_row_once, lists_every_table_once, minus,
-  rows_with, sums, tables_with, transposed,
+  is_p_value, tail_of, cell_factorials, cell_factorials_by_rows, columns_without_first_row,
+  has_totals, is_row, likelihood, likelihood_is_exact, likelihoods, lists_every_row_once,
+  lists_every_table_once, minus, rows_with, sums, tables_with, transposed,
 }
 
 part proofs/symmetry
@@ -49,6 +51,54 @@ pub proof fn rearranging_changes_nothing(
     matching_rearranged(kept_columns, columns, kept_rows, scale, x)
     matching_transposed(kept_rows, kept_columns, scale, x)
   }
+}
+
+// Two tables have the same p-value if one has the other's rows, or its columns, in another order.
+pub proof fn reordering_keeps_p_value(
+  p: Probability,
+  table: [List<Int>],
+  other: [List<Int>],
+  width: Int,
+) {
+  spec (turned, other_turned) = (transposed(table, width), transposed(other, width))
+
+  require width >= 0, table.all(row => is_row(row, width)), other.all(row => is_row(row, width))
+  require is_permutation(table, other)
+    or (is_permutation(turned, other_turned) and table.size == other.size)
+
+  claim is_p_value(p, table, sums(table), sums(turned))
+    == is_p_value(p, other, sums(other), sums(other_turned))
+
+  if is_permutation(table, other) {
+    rows_reordered(p, table, other, width)
+  } else {
+    transposing_keeps_p_value(p, table, sums(table), sums(turned))
+    transposing_keeps_p_value(p, other, sums(other), sums(other_turned))
+    transposed_has_totals(table, sums(table), sums(turned))
+    transposed_has_totals(other, sums(other), sums(other_turned))
+    rows_reordered(p, turned, other_turned, table.size)
+  }
+}
+
+pub proof fn transposing_keeps_p_value(
+  p: Probability,
+  table: [List<Int>],
+  rows: [Int],
+  columns: [Int],
+) {
+  require has_totals(table, rows, columns)
+  claim is_p_value(p, table, rows, columns)
+    == is_p_value(p, transposed(table, columns.size), columns, rows)
+
+  transposing_changes_nothing(rows, columns)
+  transposed_has_same_cells(table, columns.size)
+  prove likelihood(table, rows, columns)
+    == likelihood(transposed(table, columns.size), columns, rows)
+  same_sums(
+    likelihoods(rows, columns),
+    likelihoods(columns, rows),
+    likelihood(table, rows, columns),
+  )
 }
 
 // The number of tables for which `scale`, divided by the factorials of their cells, is `value`.

@@ -3,7 +3,7 @@
 import ./combinatorics {
   factorials, factorials_by_first, multinomial, multinomial_by_factorials, product,
 }
-import ./probability { Probability }
+import ./probability { Probability, at_most }
 
 part proofs/tables
 
@@ -130,4 +130,36 @@ pub spec fn is_at_most_p_value(
 ) -> Bool {
   all = likelihoods(rows, columns)
   p.part.value() * all.sum() <= p.whole.value() * tail_of(all, likelihood(table, rows, columns))
+}
+
+pub spec fn is_significant(
+  table: [List<Int>],
+  rows: [Int],
+  columns: [Int],
+  level: Probability,
+) -> Bool {
+  all = likelihoods(rows, columns)
+  tail_of(all, likelihood(table, rows, columns)) * level.whole.value()
+    <= level.part.value() * all.sum()
+}
+
+pub proof fn p_value_decides(
+  p: Probability,
+  table: [List<Int>],
+  rows: [Int],
+  columns: [Int],
+  level: Probability,
+) {
+  claim if is_p_value(p, table, rows, columns) {
+    at_most(p, level) == is_significant(table, rows, columns, level)
+  }
+
+  claim if is_at_most_p_value(p, table, rows, columns)
+      and likelihoods(rows, columns).sum() > 0
+      and is_significant(table, rows, columns, level) {
+    at_most(p, level)
+  }
+
+  all = likelihoods(rows, columns)
+  fractions_compare(p, tail_of(all, likelihood(table, rows, columns)), all.sum(), level)
 }

@@ -405,3 +405,41 @@ proof fn count_of_transposed(
     if has_totals(wanted, columns, rows) { transposed_has_totals(wanted, columns, rows) }
   }
 }
+
+proof fn same_sums(weights: [Int], reordered: [Int], limit: Int) {
+  require is_permutation(weights, reordered)
+  claim weights.sum() == reordered.sum() and tail_of(weights, limit) == tail_of(reordered, limit)
+}
+
+proof fn rows_reordered(p: Probability, table: [List<Int>], other: [List<Int>], width: Int) {
+  require is_permutation(table, other)
+
+  spec columns = sums(transposed(table, width))
+  claim is_p_value(p, table, sums(table), columns)
+    == is_p_value(p, other, sums(other), sums(transposed(other, width)))
+
+  prove every at in 0..width { sums(transposed(other, width))[at] == columns[at] } by {
+    permutation_sum(table, other, row => row.get(at) else 0)
+  }
+
+  prove sums(transposed(other, width)) == columns
+  permutation_map(table, other, row => row.sum())
+  permutation_map(table, other, row => factorials(row))
+  product_ignores_order(table.map(row => factorials(row)), other.map(row => factorials(row)))
+  (rows, reordered) = (sums(table), sums(other))
+  factorials_ignore_order(rows, reordered)
+  prove every x in likelihoods(rows, columns) + likelihoods(reordered, columns) {
+    likelihoods(rows, columns).count_of(x) == likelihoods(reordered, columns).count_of(x)
+  } by {
+    count_of_likelihood(rows, columns, x)
+    count_of_likelihood(reordered, columns, x)
+    matching_reordered(rows, reordered, columns, factorials(rows) * factorials(columns), x)
+  }
+
+  prove likelihood(table, rows, columns) == likelihood(other, reordered, columns)
+  same_sums(
+    likelihoods(rows, columns),
+    likelihoods(reordered, columns),
+    likelihood(table, rows, columns),
+  )
+}

@@ -107,3 +107,10 @@ proof fn rows_are_dealt(table: [List<Int>], width: Int) {
     multinomial_by_factorials(table[0])
   }
 }
+
+proof fn fractions_compare(p: Probability, part: Int, whole: Int, level: Probability) {
+  spec (left, right) = (p.part.value() * whole, p.whole.value() * part)
+  spec is_within = part * level.whole.value() <= level.part.value() * whole
+  claim if whole > 0 and left <= right and is_within { at_most(p, level) }
+  claim if whole > 0 and left >= right and at_most(p, level) { is_within }
+}
