@@ -3,9 +3,12 @@ import big { Nat }
 import ./arrangement { Arrangement }
 import ./combinatorics { cancel, factorials }
 import ./counts { Counts }
-import ./network { Network, scaled }
+import ./network { Network }
 import ./probability { Probability }
-import ./tables { is_at_most_p_value, is_p_value, likelihood, likelihoods, tables_with, tail_of }
+import ./tables {
+  scaled, tail_is_scaled, is_at_most_p_value, is_p_value, likelihood, likelihoods, tables_with,
+  tail_of,
+}
 import ./verdict { Finding }
 import ./weighing
 

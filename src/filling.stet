@@ -19,7 +19,7 @@ pub spec fn endings_from(position: Position, partial: Int, whole: Int) -> Int {
   fillings(position.waiting, position.passed, position.in_column, position.later, partial, whole)
 }
 
-spec fn fillings(
+pub spec fn fillings(
   waiting: [Int],
   passed: [Int],
   in_column: Int,
@@ -57,16 +57,36 @@ pub proof fn endings_are_tables(position: Position, rows: [Int], partial: Int, w
   claim endings_from(position, partial, whole)
     == matching(columns, rows, partial * factorials(rows), whole)
 
-  waiting = position.waiting
-  fillings_by_column(waiting, [], position.in_column, position.later, partial, whole)
-  matching_by_first_row(columns, waiting, partial * factorials(waiting), whole)
-  prove columns[1..] == position.later, factorials([]) == 1
-  prove every cells in rows_with(position.in_column, waiting.size) {
-    [] + minus(waiting, cells) == minus(waiting, cells)
-  }
+  fillings_are_tables(position.waiting, position.in_column, position.later, partial, whole)
+  factorials_ignore_order(position.waiting, rows)
+  matching_with_columns_reordered(
+    columns,
+    position.waiting,
+    rows,
+    partial * factorials(rows),
+    whole,
+  )
+}
 
-  factorials_ignore_order(waiting, rows)
-  matching_with_columns_reordered(columns, waiting, rows, partial * factorials(rows), whole)
+pub proof fn fillings_are_tables(
+  rows: [Int],
+  in_column: Int,
+  later: [Int],
+  partial: Int,
+  whole: Int,
+) {
+  require rows.all(total => total >= 0), later.size > 0, rows.sum() == in_column + later.sum()
+
+  spec columns = [in_column] + later
+  claim fillings(rows, [], in_column, later, partial, whole)
+    == matching(columns, rows, partial * factorials(rows), whole)
+
+  fillings_by_column(rows, [], in_column, later, partial, whole)
+  matching_by_first_row(columns, rows, partial * factorials(rows), whole)
+  prove columns[1..] == later, factorials([]) == 1
+  prove every cells in rows_with(in_column, rows.size) {
+    [] + minus(rows, cells) == minus(rows, cells)
+  }
 }
 
 // With one column, there's one table.

@@ -16,7 +16,7 @@ import ./layout {
 }
 import ./position { Position }
 import ./symmetry { count_of_likelihood, matching_transposed }
-import ./tables { likelihoods }
+import ./tables { likelihoods, scaled }
 
 part proofs/network
 
@@ -77,8 +77,6 @@ pub spec fn weights_through(step: Step, next_layer: [Node]) -> [Int] {
   next = next_layer.get(step.next) else return []
   scaled(next.endings.weights.listed, step.ways.value.value())
 }
-
-pub spec fn scaled(weights: [Int], factor: Int) -> [Int] { weights.map(weight => factor * weight) }
 
 pub fn Network.new(totals: Totals) -> Network {
   require totals.rows.sum() == totals.columns.sum()

@@ -1,7 +1,7 @@
 // What a p-value is, for claims: list every table with the same totals, and add up those that are
 // no more likely. None of this is built, and it shares nothing with the code that it judges.
 import ./combinatorics {
-  factorials, factorials_by_first, multinomial, multinomial_by_factorials, product,
+  cancel, factorials, factorials_by_first, multinomial, multinomial_by_factorials, product,
 }
 import ./probability { Probability, at_most }
 
@@ -101,6 +101,8 @@ pub proof fn likelihood_is_exact(table: [List<Int>], rows: [Int], columns: [Int]
 pub spec fn likelihoods(rows: [Int], columns: [Int]) -> [Int] {
   tables_with(rows, columns).map(table => likelihood(table, rows, columns))
 }
+
+pub spec fn scaled(weights: [Int], factor: Int) -> [Int] { weights.map(weight => factor * weight) }
 
 // The total of the weights that are at most `limit`.
 pub spec fn tail_of(weights: [Int], limit: Int) -> Int {

@@ -23,18 +23,6 @@ proof fn ExactTest.gives_p_value(self, p: Probability, weight: Int, table: [List
   prove p.whole.value() > 0
 }
 
-proof fn tail_is_scaled(weights: [Int], unit: Int, limit: Int) {
-  require unit > 0
-  decreases weights.size
-  claim scaled(weights, unit).sum() == unit * weights.sum()
-  claim tail_of(scaled(weights, unit), unit * limit) == unit * tail_of(weights, limit)
-
-  if weights.last() is some(last) {
-    tail_is_scaled(weights[..weights.size - 1], unit, limit)
-    cancel(last, limit, unit)
-  }
-}
-
 proof fn ExactTest.gives_smallest(self, p: Probability) {
   spec lightest = @network.layers[0][0].endings.lightest.value()
 

@@ -155,7 +155,7 @@ proof fn sum_within(term: fn(Int) -> Int, end: Int, low: Int, high: Int) {
   if end > 0 { sum_within(term, end - 1, low, min(high, end - 1)) }
 }
 
-proof fn sum_of_flat_map<T: Exact, U: Exact>(xs: [T], f: fn(T) -> [U], term: fn(U) -> Int) {
+pub proof fn sum_of_flat_map<T: Exact, U: Exact>(xs: [T], f: fn(T) -> [U], term: fn(U) -> Int) {
   decreases xs.size
   claim xs.flat_map(f).sum(term) == xs.sum(x => f(x).sum(term))
 

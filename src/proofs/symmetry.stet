@@ -406,7 +406,7 @@ proof fn count_of_transposed(
   }
 }
 
-proof fn same_sums(weights: [Int], reordered: [Int], limit: Int) {
+pub proof fn same_sums(weights: [Int], reordered: [Int], limit: Int) {
   require is_permutation(weights, reordered)
   claim weights.sum() == reordered.sum() and tail_of(weights, limit) == tail_of(reordered, limit)
 }

@@ -18,7 +18,7 @@ pub proof fn lists_every_row_once(total: Int, width: Int, row: [Int]) {
   }
 }
 
-proof fn count_in_range(end: Int, n: Int) {
+pub proof fn count_in_range(end: Int, n: Int) {
   decreases end
   claim range_list(0, end).count_of(n) == Int(0 <= n < end)
 
@@ -26,7 +26,7 @@ proof fn count_in_range(end: Int, n: Int) {
 }
 
 // How often a list occurs among those that are made of one of `firsts` and then one of its `rests`.
-proof fn count_of_prefixed<T: Exact>(firsts: [T], rests: fn(T) -> [List<T>], wanted: [T]) {
+pub proof fn count_of_prefixed<T: Exact>(firsts: [T], rests: fn(T) -> [List<T>], wanted: [T]) {
   decreases firsts.size
   claim firsts.flat_map(first => rests(first).map(rest => [first] + rest)).count_of(wanted)
     == if wanted.is_empty() {
@@ -113,4 +113,16 @@ proof fn fractions_compare(p: Probability, part: Int, whole: Int, level: Probabi
   spec is_within = part * level.whole.value() <= level.part.value() * whole
   claim if whole > 0 and left <= right and is_within { at_most(p, level) }
   claim if whole > 0 and left >= right and at_most(p, level) { is_within }
+}
+
+pub proof fn tail_is_scaled(weights: [Int], unit: Int, limit: Int) {
+  require unit > 0
+  decreases weights.size
+  claim scaled(weights, unit).sum() == unit * weights.sum()
+  claim tail_of(scaled(weights, unit), unit * limit) == unit * tail_of(weights, limit)
+
+  if weights.last() is some(last) {
+    tail_is_scaled(weights[..weights.size - 1], unit, limit)
+    cancel(last, limit, unit)
+  }
 }
