@@ -101,6 +101,46 @@ pub proof fn choose_one_more(all: Int, chosen: Int) {
   )
 }
 
+pub proof fn choose_grows_to_middle(all: Int, outer: Int, inner: Int) {
+  require 0 <= outer <= inner <= all - outer
+  decreases all
+  claim choose(all, outer) <= choose(all, inner)
+
+  if inner == all - outer {
+    choose_is_symmetric(all, outer)
+  } else if outer > 0 {
+    choose_grows_to_middle(all - 1, outer - 1, inner - 1)
+    choose_grows_to_middle(all - 1, outer, inner)
+  }
+}
+
+pub proof fn choose_grows_diagonally(all: Int, chosen: Int, more: Int) {
+  require 0 <= chosen <= all, more >= 0
+  decreases more
+  claim choose(all, chosen) <= choose(all + more, chosen + more)
+
+  if more > 0 { choose_grows_diagonally(all, chosen, more - 1) }
+}
+
+// Choosing some and then a few of those is the same as choosing the few first.
+pub proof fn choose_twice(all: Int, many: Int, few: Int) {
+  require 0 <= few <= many <= all
+  claim choose(all, many) * choose(many, few) == choose(all, few) * choose(all - few, many - few)
+
+  choose_by_factorials(all, many)
+  choose_by_factorials(many, few)
+  choose_by_factorials(all, few)
+  choose_by_factorials(all - few, many - few)
+  piles = factorial(few) * factorial(many - few) * factorial(all - many)
+  prove choose(all, many) * choose(many, few) * piles == factorial(all)
+  prove choose(all, few) * choose(all - few, many - few) * piles == factorial(all)
+  cancel(
+    choose(all, many) * choose(many, few),
+    choose(all, few) * choose(all - few, many - few),
+    piles,
+  )
+}
+
 pub proof fn product_of_joined(first: [Int], second: [Int]) {
   claim product(first + second) == product(first) * product(second)
 

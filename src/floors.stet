@@ -10,8 +10,19 @@
 // tail has the smallest p-value.
 import big { Nat }
 import ./binomials { Binomials }
+import ./combinatorics {
+  cancel, choose, choose_grows_diagonally, choose_grows_to_middle, choose_is_symmetric,
+  choose_twice,
+}
 import ./probability { Probability }
+import ./splits {
+  is_below_tails, is_split, lists_every_split_once, splits_of, tail_has_tier, weighing, weight_of,
+  weights_add_up, weights_of,
+}
+import ./tables { minus, tail_of }
 import ./tally { Tally }
+
+part proofs/unanimous
 
 pub type Floors {
   answer_totals: List<Int>,  // Largest first.
@@ -19,7 +30,25 @@ pub type Floors {
 }
 
 // The totals of a pair's groups.
-data Sizes { smaller: Int, larger: Int }
+data Sizes { smaller: Int, larger: Int } where 0 < smaller <= larger
+
+pub spec data Share { counts: List<Int> }
+
+// True if these are `total` answers within the limits, largest first and without the zeros.
+spec fn is_share(counts: [Int], limits: [Int], total: Int) -> Bool {
+  counts.sum() == total
+    and counts.size <= limits.size
+    and (every at, count in counts { 0 < count <= limits[at] })
+    and every at in 1..counts.size { counts[at] <= counts[at - 1] }
+}
+
+spec fn Sizes.has_floor(self, floor: Probability, answer_totals: [Int]) -> Bool {
+  every share: Share {
+    if is_share(share.counts, answer_totals, @smaller + @larger) {
+      is_below_tails(floor, share.counts, @smaller, @larger)
+    }
+  }
+}
 
 pub fn Floors.new(answer_totals: [Int]) -> Floors {
   Floors { answer_totals: answer_totals.sorted().reversed() }
@@ -32,7 +61,7 @@ pub fn Floors.of_pair(edit self, first: Int, second: Int) -> Probability {
   sizes = Sizes { smaller: min(first, second), larger: max(first, second) }
   if @known.get(sizes) is some(floor) { return floor }
   floor = if @answer_totals[0] >= sizes.larger {
-    unanimous_floor(sizes, other_answers: @answer_totals[1..].sum())
+    unanimous_floor(sizes, @answer_totals)
   } else {
     searched_floor(sizes, @answer_totals)
   }
@@ -48,16 +77,30 @@ fn Sizes.mirror_images(self) -> Size {
 
 // If the whole of the larger group can give one answer, nothing is more extreme than that it does,
 // and that as many as possible of the smaller group give others. This needs no huge numbers when
-// huge totals allow few tables.
-fn unanimous_floor(sizes: Sizes, other_answers: Int) -> Probability {
+// huge totals allow few tables. proofs/unanimous.stet has the argument.
+fn unanimous_floor(sizes: Sizes, answer_totals: [Int]) -> Probability {
+  require answer_totals.size > 0, answer_totals.all(total => total >= 0)
+  claim sizes.has_floor(result, answer_totals)
+
   var binomials = Binomials.new()
-  dissenters = min(sizes.smaller, other_answers)
+  dissenters = min(sizes.smaller, answer_totals[1..].sum())
   all_in_smaller = Probability {
     part: binomials.choose(sizes.smaller, dissenters).value,
     whole: binomials.choose(sizes.smaller + sizes.larger, dissenters).value,
   }
 
-  all_in_smaller.times(sizes.mirror_images())
+  floor = all_in_smaller.times(sizes.mirror_images())
+  prove floor.part.value() * all_in_smaller.whole.value()
+    <= floor.whole.value() * sizes.mirror_images() * all_in_smaller.part.value()
+  prove every share: Share {
+    if is_share(share.counts, answer_totals, sizes.smaller + sizes.larger) {
+      is_below_tails(floor, share.counts, sizes.smaller, sizes.larger)
+    }
+  } by {
+    unanimous_is_floor(floor, sizes, answer_totals, dissenters, share.counts)
+  }
+
+  floor
 }
 
 fn searched_floor(sizes: Sizes, answer_totals: [Int]) -> Probability {

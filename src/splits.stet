@@ -72,10 +72,11 @@ pub spec fn weighing(share: [Int], size: Int, partial: Int, whole: Int) -> Int {
   splits_of(share, size).count(split => partial * weight_of(split, share) == whole)
 }
 
-// True if no split's tail weighs less than `bound`.
-pub spec fn bounds_tails(bound: Int, share: [Int], size: Int) -> Bool {
+// True if no split between groups of these sizes has a p-value below `floor`.
+pub spec fn is_below_tails(floor: Probability, share: [Int], size: Int, other: Int) -> Bool {
   every split in splits_of(share, size) {
-    bound <= tail_of(weights_of(share, size), weight_of(split, share))
+    floor.part.value() * choose(size + other, size)
+      <= floor.whole.value() * tail_of(weights_of(share, size), weight_of(split, share))
   }
 }
 
@@ -84,10 +85,9 @@ pub spec fn is_floor(floor: Probability, rows: [Int], columns: [Int]) -> Bool {
   every table in tables_with(rows, columns) { is_at_most_p_value(floor, table, rows, columns) }
 }
 
-// A bound on the tails of a share, in any order and without its zeros, is a floor for its tables.
-pub proof fn bound_is_floor(
+// A floor for a share's splits is one for its tables, in any order and with any empty answers.
+pub proof fn splits_give_floor(
   floor: Probability,
-  bound: Int,
   share: [Int],
   smaller: Int,
   larger: Int,
@@ -100,8 +100,7 @@ pub proof fn bound_is_floor(
   require smaller > 0,
     larger > 0,
     share.sum() == smaller + larger,
-    bounds_tails(bound, share, smaller)
-  require floor.part.value() * choose(smaller + larger, smaller) <= floor.whole.value() * bound
+    is_below_tails(floor, share, smaller, larger)
   claim is_floor(floor, rows, columns)
 
   (weights, unit) = (weights_of(share, smaller), factorials([smaller, larger]))
@@ -112,8 +111,6 @@ pub proof fn bound_is_floor(
   weights_add_up(share, smaller)
   prove every weight in weights {
     floor.part.value() * weights.sum() <= floor.whole.value() * tail_of(weights, weight)
-  } by {
-    prove bound <= tail_of(weights, weight)
   }
 
   prove every table in tables_with(rows, columns) {
