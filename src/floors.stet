@@ -14,15 +14,19 @@ import ./combinatorics {
   cancel, choose, choose_grows_diagonally, choose_grows_to_middle, choose_is_symmetric,
   choose_twice,
 }
+import ./lightest {
+  bounds_tails, cutting, cutting_one, lightest_cuts_bound_tails, removed, subsets_by_answer,
+  uncut_bounds_tails,
+}
 import ./probability { Probability }
 import ./splits {
   is_below_tails, is_split, lists_every_split_once, splits_of, tail_has_tier, weighing, weight_of,
   weights_add_up, weights_of,
 }
+import ./subsets { Subsets, number_at, subsets_making }
 import ./tables { minus, tail_of }
-import ./tally { Tally }
 
-part proofs/unanimous
+part proofs/floors, proofs/unanimous
 
 pub type Floors {
   answer_totals: List<Int>,  // Largest first.
@@ -38,8 +42,18 @@ pub spec data Share { counts: List<Int> }
 spec fn is_share(counts: [Int], limits: [Int], total: Int) -> Bool {
   counts.sum() == total
     and counts.size <= limits.size
-    and (every at, count in counts { 0 < count <= limits[at] })
-    and every at in 1..counts.size { counts[at] <= counts[at - 1] }
+    and is_largest_first(counts)
+    and every at, count in counts { count <= limits[at] }
+}
+
+spec fn is_largest_first(counts: [Int]) -> Bool {
+  counts.all(count => count > 0) and is_descending(counts)
+}
+
+spec fn is_descending(counts: [Int]) -> Bool {
+  every later in 0..counts.size {
+    every earlier in 0..later { counts[later] <= counts[earlier] }
+  }
 }
 
 spec fn Sizes.has_floor(self, floor: Probability, answer_totals: [Int]) -> Bool {
@@ -117,6 +131,10 @@ type Search { sizes: Sizes, binomials: Binomials, lightest_tail: Nat, share: Lis
 
 // Tries the ways to finish the share with `left` more answers, within `limits`.
 fn Search.finish_share(edit self, left: Int, limits: [Int], subsets: Subsets) {
+  proved require subsets.counts == @share, subsets.most == @sizes.smaller, is_largest_first(@share)
+  proved require @share.sum() + left == @sizes.smaller + @sizes.larger
+  claim @share == old @share and @sizes == old @sizes
+
   if left == 0 {
     tail = @smallest_tail(subsets)
     if tail.compare(@lightest_tail) < 0 { @lightest_tail = tail }
@@ -125,6 +143,8 @@ fn Search.finish_share(edit self, left: Int, limits: [Int], subsets: Subsets) {
 
   most = min(min(left, limits[0]), @share.last() else left)
   for count in reverse 1..most + 1 {
+    invariant @share == old @share and @sizes == old @sizes
+
     if limits.sum(limit => min(limit, count)) < left or @is_futile(left, subsets) { break }
     @share.push(count)
     @finish_share(left - count, limits[1..], subsets.and_also(count))
@@ -146,45 +166,95 @@ fn Search.is_futile(self, left: Int, subsets: Subsets) -> Bool {
 // Such a table splits at most one answer. If it split two, the groups could trade one for the other
 // in either direction, and one of those trades would make it less likely.
 fn Search.smallest_tail(edit self, subsets: Subsets) -> Nat {
+  spec size = old @sizes.smaller
+  proved require subsets.counts == @share,
+    subsets.most == size,
+    is_largest_first(@share),
+    @share.size > 0
+  claim bounds_tails(result.value(), @share, size)
+  claim @share == old @share and @sizes == old @sizes and @lightest_tail == old @lightest_tail
+
   unsplit = subsets.making(@sizes.smaller)
+  proof uncut_bounds_tails(@share, size)
   if not unsplit.is_zero() { return unsplit }
 
   var tails = Map<Nat, Nat>()  // What the tables of each weight add up to.
-  for equal in @share.chunks_by(count => count) {
+  runs = @share.chunks_by(count => count)
+  for done, equal in runs {
+    invariant every x: Weight {
+      tail_at(tails, x.value) == x.value * cutting_runs(runs[..done], @share, size, x.value)
+    }
+
     count = equal[0]
     at = @share.partition_point(other => other > count)
+    proof removed_at(@share, count, at)
+    proof subsets_by_answer(@share, count, size)
     others = Subsets.of(@share[..at] + @share[at + 1..], @sizes.smaller)
-    for taken, tables in others.by_sum {
-      if taken + count < @sizes.smaller { continue }
-      weight = @binomials.choose(count, @sizes.smaller - taken).value
-      edit tail = tails.get_or_insert(weight, Nat.zero())
-      tail = tail.add(weight.mul(tables.to_nat()).mul(Nat.from_u64(u64(equal.size))))
-    }
+    add_cuts(edit tails, count, equal.size, others, edit @binomials)
   }
 
   var weights = tails.keys()
   weights.sort_with((a, b) => a.compare(b) < 0)
-  tails[weights[0]]
+  lightest = weights[0]
+  prove every weight, _ in tails { lightest.value() <= weight.value() }
+  proof runs_bound_tails(tails, lightest, @share, size)
+  tails[lightest]
 }
 
-// How many subsets of some counts have each sum, up to `most`.
-type Subsets { by_sum: Map<Int, Tally>, most: Int }
-
-fn Subsets.of(counts: [Int], most: Int) -> Subsets {
-  var subsets = Subsets { by_sum: Map.of_pairs([(0, Tally.small(1))]), most }
-  for count in counts { subsets = subsets.and_also(count) }
-  subsets
-}
-
-fn Subsets.and_also(self, count: Int) -> Subsets {
-  var by_sum = copy @by_sum
-  for sum, subsets in @by_sum {
-    if sum + count <= @most { by_sum.get_or_insert(sum + count, :small(0)).add(subsets) }
+// Adds the tables that split one of the `answers` that have this count, and none of the `others`.
+fn add_cuts(
+  edit tails: Map<Nat, Nat>,
+  count: Int,
+  answers: Size,
+  others: Subsets,
+  edit binomials: Binomials,
+) {
+  spec size = others.most
+  proved require subsets_making(others.counts, size) == 0,
+    subsets_making(others.counts, size - count) == 0
+  claim every x: Weight {
+    tail_at(tails, x.value)
+      == tail_at(old tails, x.value)
+        + x.value * answers * cutting(count, others.counts, size, x.value)
   }
 
-  Subsets { by_sum, most: @most }
-}
+  spec var done = SpecSet<Int>()
+  for taken, tables in others.by_sum {
+    invariant every key: Int {
+      done.has(key) == (others.by_sum.has(key) and not _rest.has(key))
+    }
 
-fn Subsets.making(self, sum: Int) -> Nat {
-  if @by_sum.get(sum) is some(subsets) { subsets.to_nat() } else { Nat.zero() }
+    invariant every x: Weight {
+      tail_at(tails, x.value)
+        == tail_at(old tails, x.value)
+          + x.value * answers * cutting_so_far(count, others, done, x.value)
+    }
+
+    spec (was, earlier) = (tails, done)
+    spec done = done.with_key(taken)
+    if taken + count >= others.most {
+      weight = binomials.choose(count, others.most - taken).value
+      edit tail = tails.get_or_insert(weight, Nat.zero())
+      tail = tail.add(weight.mul(tables.to_nat()).mul(Nat.from_u64(u64(answers))))
+    }
+
+    prove every x: Weight {
+      tail_at(tails, x.value)
+        == tail_at(was, x.value) + x.value * answers * cutting_by(taken, count, others, x.value)
+    }
+
+    prove every x: Weight {
+      cutting_so_far(count, others, done, x.value)
+        == cutting_so_far(count, others, earlier, x.value)
+          + cutting_by(taken, count, others, x.value)
+    } by {
+      one_more_sum(count, others, earlier, taken, x.value)
+    }
+  }
+
+  prove every x: Weight {
+    cutting_so_far(count, others, done, x.value) == cutting(count, others.counts, size, x.value)
+  } by {
+    every_sum_is_done(count, others, done, x.value)
+  }
 }
