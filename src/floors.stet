@@ -12,26 +12,30 @@ import big { Nat }
 import ./binomials { Binomials }
 import ./combinatorics {
   cancel, choose, choose_grows_diagonally, choose_grows_to_middle, choose_is_symmetric,
-  choose_twice,
+  choose_twice, multinomial,
 }
 import ./lightest {
-  bounds_tails, cutting, cutting_one, lightest_cuts_bound_tails, removed, subsets_by_answer,
-  uncut_bounds_tails,
+  bounds_tails, cutting, cutting_one, lightest_cuts_bound_tails, removed, rest_can_stay_whole,
+  subsets_by_answer, uncut_bounds_tails,
 }
 import ./probability { Probability }
 import ./splits {
-  is_below_tails, is_split, lists_every_split_once, splits_of, tail_has_tier, weighing, weight_of,
-  weights_add_up, weights_of,
+  is_below_tails, is_floor, is_split, lists_every_split_once, splits_give_floor, splits_of,
+  tail_has_tier, weighing, weight_of, weights_add_up, weights_of,
 }
 import ./subsets { Subsets, number_at, subsets_making }
+import ./symmetry { is_rearranged }
 import ./tables { minus, tail_of }
 
-part proofs/floors, proofs/unanimous
+part proofs/floors, proofs/search, proofs/unanimous
 
 pub type Floors {
   answer_totals: List<Int>,  // Largest first.
   known: Map<Sizes, Probability> = Map(),
+  pub readonly given: ProofOnly<List<Int>>,  // The same totals, in the analyst's order.
 }
+  claim is_permutation(@answer_totals, @given) and is_descending(@answer_totals)
+  claim every sizes, floor in @known { sizes.has_floor(floor, @answer_totals) }
 
 // The totals of a pair's groups.
 data Sizes { smaller: Int, larger: Int } where 0 < smaller <= larger
@@ -64,15 +68,41 @@ spec fn Sizes.has_floor(self, floor: Probability, answer_totals: [Int]) -> Bool 
   }
 }
 
+// True if two groups with these totals have no p-value below `floor`, whatever share of the
+// answers they have between them.
+pub spec fn is_pair_floor(
+  floor: Probability,
+  first: Int,
+  second: Int,
+  answer_totals: [Int],
+) -> Bool {
+  every share: Share {
+    if is_split(share.counts, answer_totals, first + second) {
+      is_floor(floor, [first, second], share.counts)
+    }
+  }
+}
+
 pub fn Floors.new(answer_totals: [Int]) -> Floors {
-  Floors { answer_totals: answer_totals.sorted().reversed() }
+  claim result.given == answer_totals
+
+  Floors { answer_totals: answer_totals.sorted().reversed(), given: proof_only(answer_totals) }
 }
 
 // Returns the floor of two groups that have these totals.
 pub fn Floors.of_pair(edit self, first: Int, second: Int) -> Probability {
   require first > 0, second > 0
+  claim is_pair_floor(result, first, second, @given) and @given == old @given
 
   sizes = Sizes { smaller: min(first, second), larger: max(first, second) }
+  floor = @of_sizes(sizes)
+  proof sorted_shares_suffice(floor, sizes, first, second, @answer_totals, @given)
+  floor
+}
+
+fn Floors.of_sizes(edit self, sizes: Sizes) -> Probability {
+  claim sizes.has_floor(result, @answer_totals) and @given == old @given
+
   if @known.get(sizes) is some(floor) { return floor }
   floor = if @answer_totals[0] >= sizes.larger {
     unanimous_floor(sizes, @answer_totals)
@@ -118,11 +148,16 @@ fn unanimous_floor(sizes: Sizes, answer_totals: [Int]) -> Probability {
 }
 
 fn searched_floor(sizes: Sizes, answer_totals: [Int]) -> Probability {
+  require answer_totals.all(total => total >= 0)
+  claim sizes.has_floor(result, answer_totals)
+
   var binomials = Binomials.new()
   whole = binomials.deal([sizes.smaller, sizes.larger])
   var search = Search { sizes, binomials, lightest_tail: whole }
   search.finish_share(sizes.smaller + sizes.larger, answer_totals, Subsets.of([], sizes.smaller))
-  Probability { part: search.lightest_tail, whole }
+  floor = Probability { part: search.lightest_tail, whole }
+  proof searched_is_floor(floor, sizes, answer_totals)
+  floor
 }
 
 // The order of a share's counts changes no p-value, so the search only tries them largest first,
@@ -131,33 +166,54 @@ type Search { sizes: Sizes, binomials: Binomials, lightest_tail: Nat, share: Lis
 
 // Tries the ways to finish the share with `left` more answers, within `limits`.
 fn Search.finish_share(edit self, left: Int, limits: [Int], subsets: Subsets) {
-  proved require subsets.counts == @share, subsets.most == @sizes.smaller, is_largest_first(@share)
-  proved require @share.sum() + left == @sizes.smaller + @sizes.larger
+  spec branch = Branch { sizes: old @sizes, share: old @share, left, limits }
+  proved require branch.is_sound(), subsets.counts == @share, subsets.most == @sizes.smaller
   claim @share == old @share and @sizes == old @sizes
+  claim @lightest_tail.value() <= old @lightest_tail.value()
+  claim branch.is_done(@lightest_tail.value(), 0)
 
   if left == 0 {
     tail = @smallest_tail(subsets)
+    proof branch.done_when_finished(tail.value(), min(tail.value(), @lightest_tail.value()))
     if tail.compare(@lightest_tail) < 0 { @lightest_tail = tail }
     return
   }
 
   most = min(min(left, limits[0]), @share.last() else left)
+  proof branch.none_above(@lightest_tail.value(), most)
   for count in reverse 1..most + 1 {
     invariant @share == old @share and @sizes == old @sizes
+    invariant @lightest_tail.value() <= old @lightest_tail.value()
+    invariant branch.is_done(@lightest_tail.value(), count)
 
-    if limits.sum(limit => min(limit, count)) < left or @is_futile(left, subsets) { break }
+    spec lightest = @lightest_tail.value()
+    if limits.sum(limit => min(limit, count)) < left or @is_futile(left, subsets) {
+      proof branch.can_stop(lightest, count)
+      break
+    }
+
     @share.push(count)
     @finish_share(left - count, limits[1..], subsets.and_also(count))
     _ = @share.pop()
+    proof branch.done_with(count, lightest, @lightest_tail.value())
   }
+
+  prove branch.is_done(@lightest_tail.value(), 1)
+  proof branch.none_below(@lightest_tail.value())
 }
 
 // Returns true if no way to finish the share can have a lighter tail than one that's been found.
 fn Search.is_futile(self, left: Int, subsets: Subsets) -> Bool {
+  proved require subsets.counts == @share, subsets.most == @sizes.smaller, left > 0
+  proved require is_largest_first(@share), @share.sum() + left == @sizes.smaller + @sizes.larger
+  claim if result { is_unbeatable(@lightest_tail.value(), @sizes, @share, left) }
+
+  proof mirrors_are_unbeatable(@sizes, @share, left)
   if @lightest_tail == Nat.from_u64(u64(@sizes.mirror_images())) { return true }
 
   // Whatever answers are still to come, either group can take all of them and split none.
   unsplit = subsets.making(@sizes.smaller).add(subsets.making(@sizes.smaller - left))
+  proof unsplit_are_unbeatable(@lightest_tail.value(), @sizes, @share, left)
   unsplit.compare(@lightest_tail) >= 0
 }
 
