@@ -2,39 +2,141 @@
 import ./counts { Counts }
 import ./exact_test { ExactTest }
 import ./floors { Floors }
-import ./holm
-import ./probability { Probability }
+import ./holm { each_at_most, is_correction }
+import ./level { Level }
+import ./pair { Pair, pairs_among }
+import ./probability { Probability, at_most }
+import ./tables { has_totals }
 import ./verdict { Finding }
 
 // `corrected.smallest` supposes that every pair is at its floor at once. No table with the same
 // totals gives this pair a smaller corrected p-value, but there may be none that gives it that one.
 pub data Comparison { first: Text, second: Text, p: Probability, corrected: Finding }
 
+// Some table, and its pairs' p-values before and after their correction.
+spec data Rival { table: List<List<Int>>, raw: List<Probability>, corrected: List<Probability> }
+
+spec fn are_p_values(raw: [Probability], pairs: [Pair], table: [List<Int>], width: Int) -> Bool {
+  raw.size == pairs.size and every at, pair in pairs { pair.has_p_value(raw[at], table, width) }
+}
+
+spec fn Rival.is_like(self, counts: Counts, pairs: [Pair]) -> Bool {
+  has_totals(@table, counts.row_sums(), counts.column_sums())
+    and are_p_values(@raw, pairs, @table, counts.answers.size)
+    and is_correction(@corrected, @raw)
+}
+
+// True if no table with the same totals gives a pair a corrected p-value below its `best`.
+spec fn are_unbeaten(best: [Probability], pairs: [Pair], counts: Counts) -> Bool {
+  every rival: Rival {
+    if rival.is_like(counts, pairs) { each_at_most(best, rival.corrected) }
+  }
+}
+
 // A group with no answers isn't compared, and so doesn't make the correction any harsher.
 pub fn compare_pairs(counts: Counts) -> List<Comparison> {
-  var pairs = List<Counts>()
-  for first in 0..counts.groups.size {
-    for second in first + 1..counts.groups.size {
-      pair = Counts {
-        groups: [counts.groups[first], counts.groups[second]],
-        answers: counts.answers,
-        cells: [counts.cells[first], counts.cells[second]],
-      }
-
-      if pair.group_totals().all(total => total > 0) { pairs.push(pair) }
-    }
+  spec all = pairs_among(counts.group_totals())
+  claim result.size == all.size
+  claim every at, pair in all {
+    result[at].first == counts.groups[pair.first]
+      and result[at].second == counts.groups[pair.second]
   }
 
-  raw = pairs.map(pair => ExactTest(pair).p_value())
-  corrected = holm.correct(raw)
-  var floors = Floors(counts.answer_totals())
-  smallest =
-    holm.correct(pairs.map(pair => floors.of_pair(pair.cells[0].sum(), pair.cells[1].sum())))
+  claim are_p_values(result.map(each => each.p), all, counts.cells, counts.answers.size)
+  claim is_correction(result.map(each => each.corrected.p), result.map(each => each.p))
+  claim each_at_most(result.map(each => each.p), result.map(each => each.corrected.p))
+  claim are_unbeaten(result.map(each => each.corrected.smallest), all, counts)
 
-  List.filled_by(pairs.size, at => Comparison {
-    first: pairs[at].groups[0],
-    second: pairs[at].groups[1],
+  pairs = pairs_among(counts.group_totals())
+  raw = pairs.map(pair => p_value_of(pair, counts))
+  corrected = holm.correct(raw)
+  smallest = at_best(pairs, counts)
+  comparisons = List.filled_by(pairs.size, at => Comparison {
+    first: counts.groups[pairs[at].first],
+    second: counts.groups[pairs[at].second],
     p: raw[at],
     corrected: Finding { p: corrected[at], smallest: smallest[at] },
   })
+
+  prove comparisons.map(each => each.p) == raw
+  prove comparisons.map(each => each.corrected.p) == corrected
+  prove comparisons.map(each => each.corrected.smallest) == smallest
+  comparisons
+}
+
+fn p_value_of(pair: Pair, counts: Counts) -> Probability {
+  claim pair.has_p_value(result, counts.cells, counts.answers.size)
+
+  ExactTest(pair.counts_in(counts)).p_value()
+}
+
+fn at_best(pairs: [Pair], counts: Counts) -> List<Probability> {
+  proved require every pair in pairs { pair.is_among(counts.row_sums()) }
+  claim result.size == pairs.size and are_unbeaten(result, pairs, counts)
+
+  sizes = counts.group_totals()
+  var floors = Floors(counts.answer_totals()), lowest = List<Probability>()
+  for at, pair in pairs {
+    invariant floors.given == counts.column_sums() and are_floors(lowest, pairs[..at], counts)
+
+    lowest.push(floors.of_pair(sizes[pair.first], sizes[pair.second]))
+  }
+
+  best = holm.correct(lowest)
+  proof corrected_floors_are_unbeaten(best, lowest, pairs, counts)
+  best
+}
+
+spec fn are_floors(floors: [Probability], pairs: [Pair], counts: Counts) -> Bool {
+  floors.size == pairs.size and every at, pair in pairs {
+    pair.has_floor(floors[at], counts.row_sums(), counts.column_sums())
+  }
+}
+
+proof fn corrected_floors_are_unbeaten(
+  best: [Probability],
+  floors: [Probability],
+  pairs: [Pair],
+  counts: Counts,
+) {
+  require are_floors(floors, pairs, counts), is_correction(best, floors)
+  claim are_unbeaten(best, pairs, counts)
+
+  (rows, columns) = (counts.row_sums(), counts.column_sums())
+  prove every rival: Rival {
+    if rival.is_like(counts, pairs) { each_at_most(best, rival.corrected) }
+  } by {
+    prove every at, pair in pairs { at_most(floors[at], rival.raw[at]) } by {
+      pair.stays_above_floor(floors[at], rival.raw[at], rival.table, rows, columns)
+    }
+
+    holm.correction_keeps_order(floors, best, rival.raw, rival.corrected)
+  }
+}
+
+// What the analyst is told of a pair is never contradicted by the report on another table with her
+// totals.
+pub proof fn no_table_does_better(own: Counts, other: Counts, level: Level) {
+  require own.row_sums() == other.row_sums(), own.column_sums() == other.column_sums()
+  claim if compare_pairs(own) returns told and compare_pairs(other) returns found {
+    told.size == found.size and every at in 0..told.size {
+      at_most(told[at].corrected.smallest, found[at].corrected.p)
+        and if told[at].corrected.verdict(level) == :out_of_reach {
+          found[at].corrected.verdict(level) != :significant
+        }
+    }
+  }
+
+  if compare_pairs(own) returns told and compare_pairs(other) returns found {
+    prove own.group_totals() == other.group_totals()
+    rival = Rival {
+      table: other.cells,
+      raw: found.map(each => each.p),
+      corrected: found.map(each => each.corrected.p),
+    }
+
+    other.has_its_totals()
+    prove rival.is_like(own, pairs_among(own.group_totals()))
+    prove each_at_most(told.map(each => each.corrected.smallest), rival.corrected)
+  }
 }

@@ -16,19 +16,25 @@ pub spec fn number_left(raw: [Probability], p: Probability) -> Int {
   raw.count(other => at_most(p, other))
 }
 
-// Returns the corrected p-values, in the same order.
-pub fn correct(raw: [Probability]) -> List<Probability> {
-  claim result.size == raw.size
+pub spec fn each_at_most(smaller: [Probability], larger: [Probability]) -> Bool {
+  smaller.size == larger.size and every at in 0..larger.size { at_most(smaller[at], larger[at]) }
+}
 
-  // A corrected p-value is within a level exactly when it passes Holm's rule at that level.
-  claim every at in 0..raw.size {
+// A corrected p-value is within a level exactly when it passes Holm's rule at that level.
+pub spec fn is_correction(corrected: [Probability], raw: [Probability]) -> Bool {
+  corrected.size == raw.size and every at in 0..raw.size {
     every level: Probability {
-      if level.is_below_one() { at_most(result[at], level) == passes(raw, raw[at], level) }
+      if level.is_below_one() { at_most(corrected[at], level) == passes(raw, raw[at], level) }
     }
   }
+}
+
+// Returns the corrected p-values, in the same order.
+pub fn correct(raw: [Probability]) -> List<Probability> {
+  claim is_correction(result, raw)
 
   // No comparison ever looks stronger than it did.
-  claim every at in 0..raw.size { at_most(raw[at], result[at]) }
+  claim each_at_most(raw, result)
 
   products = raw.map(p => product(raw, p))
   raw.map(p => largest_product(raw, products, p))
@@ -74,7 +80,7 @@ fn largest_product(raw: [Probability], products: [Probability], p: Probability) 
 
 // Making p-values smaller never stops one from passing. So a comparison that fails when they're all
 // as small as they can be fails whatever they are.
-pub proof fn best_case_passes_too(
+proof fn best_case_passes_too(
   raw: [Probability],
   best: [Probability],
   at: Int,
@@ -90,5 +96,22 @@ pub proof fn best_case_passes_too(
     } by {
       one_step_passes(raw, best, raw[at], floor, level)
     }
+  }
+}
+
+// So smaller p-values have smaller corrections.
+pub proof fn correction_keeps_order(
+  floors: [Probability],
+  best: [Probability],
+  raw: [Probability],
+  corrected: [Probability],
+) {
+  require each_at_most(floors, raw), is_correction(best, floors), is_correction(corrected, raw)
+  claim each_at_most(best, corrected)
+
+  prove every at in 0..raw.size { at_most(best[at], corrected[at]) } by {
+    best_case_passes_too(raw, floors, at, corrected[at])
+    prove at_most(corrected[at], corrected[at])
+    cases corrected[at].is_below_one()
   }
 }
