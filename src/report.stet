@@ -6,7 +6,7 @@ import ./exact_test { ExactTest, Outcome }
 import ./follow_up { Comparison }
 import ./survey { Survey }
 import ./level { Level }
-import ./probability { Probability }
+import ./probability { Probability, at_most }
 import ./verdict { Finding, Verdict }
 
 pub fn write(survey: Survey, level: Level, lists_outcomes: Bool) -> Text {
@@ -18,6 +18,10 @@ pub fn write(survey: Survey, level: Level, lists_outcomes: Bool) -> Text {
       and used_level == level
       and result.starts_with(survey_section(survey) + "\n" + overall)
   }
+
+  // It has the comparisons of her pairs, if there are several.
+  spec compared = follow_up.compare_pairs(survey.counts)
+  claim if compared.size > 1 { result.contains(pairs_section(compared, level)) }
 
   counts = survey.counts
   exact = ExactTest(counts)
@@ -37,16 +41,21 @@ pub fn write(survey: Survey, level: Level, lists_outcomes: Bool) -> Text {
 }
 
 fn survey_section(survey: Survey) -> Text {
-  var text = table_with_totals(survey.counts)
-  if survey.left_out > 0 {
-    text += "Left out {survey.left_out.with_noun("row", "rows")} with a blank group or answer.\n"
+  claim if survey.left_out > 0 {
+    result.starts_with(table_with_totals(survey.counts) + left_out_line(survey.left_out))
   }
 
+  var text = table_with_totals(survey.counts)
+  if survey.left_out > 0 { text += left_out_line(survey.left_out) }
   if survey.header_looks_like_data {
     text += "The first line looks like data, but was taken as the header and isn't counted.\n"
   }
 
   text
+}
+
+fn left_out_line(rows: Int) -> Text {
+  "Left out {rows.with_noun("row", "rows")} with a blank group or answer.\n"
 }
 
 fn table_with_totals(counts: Counts) -> Text {
@@ -118,19 +127,38 @@ fn with_fraction(p: Probability, level: Level) -> Text {
 }
 
 fn pairs_section(pairs: [Comparison], level: Level) -> Text {
-  var lines: List<List<Text>> = [["Pair", "p-value", "Corrected", "At best", "Verdict"]]
-  for pair in pairs {
-    lines.push([
-      "{pair.first} vs {pair.second}",
-      level.show(pair.p),
-      level.show(pair.corrected.p),
-      level.show(pair.corrected.smallest),
-      verdict_words(pair.corrected.verdict(level)),
-    ])
-  }
+  claim result.ends_with(unicode.format_table(pair_lines(pairs, level), []))
 
   "Pairs of groups, with Holm's correction for {pairs.size} comparisons:\n"
-    + unicode.format_table(lines, [])
+    + unicode.format_table(pair_lines(pairs, level), [])
+}
+
+fn pair_lines(pairs: [Comparison], level: Level) -> List<List<Text>> {
+  claim result.size == 1 + pairs.size
+  claim every at, pair in pairs { result[1 + at] == pair_line(pair, level) }
+
+  heading: List<List<Text>> = [["Pair", "p-value", "Corrected", "At best", "Verdict"]]
+  heading + pairs.map(pair => pair_line(pair, level))
+}
+
+fn pair_line(pair: Comparison, level: Level) -> List<Text> {
+  spec corrected = pair.corrected.p
+  spec best = pair.corrected.smallest
+  claim result.size == 5
+  claim result[1] == level.show(pair.p)
+    and result[2] == level.show(corrected)
+    and result[3] == level.show(best)
+  claim (result[4] == "significant") == at_most(corrected, level.limit)
+  claim (result[4] == "could never be significant")
+    == not (at_most(corrected, level.limit) or at_most(best, level.limit))
+
+  [
+    "{pair.first} vs {pair.second}",
+    level.show(pair.p),
+    level.show(pair.corrected.p),
+    level.show(pair.corrected.smallest),
+    verdict_words(pair.corrected.verdict(level)),
+  ]
 }
 
 table verdict_words(verdict: Verdict) -> Str {
