@@ -27,3 +27,15 @@ grep -q 'correction for 15 comparisons' table.out
 grep exactly table.out > expected
 grep exactly reordered.out | diff expected -
 grep exactly transposed.out | diff expected -
+
+# Prints a whole report in a form that doesn't follow the order of the groups or the answers.
+unordered() {
+  awk '/^ .* Total$/ { split($0, answers); next }
+    /^([a-f]|Total) +[0-9]/ { for (i = 2; i <= NF; i++) print section, $1, answers[i - 1], $i; next }
+    $2 == "vs" { a = $1; b = $3; $1 = a < b ? a : b; $3 = a < b ? b : a }
+    NF == 0 { section++ }
+    { print }' "$1" | sort
+}
+
+unordered table.out > expected
+unordered reordered.out | diff expected -

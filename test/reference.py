@@ -31,14 +31,29 @@ def cell_factorials(rows, columns):
             yield own * rest
 
 
+def totals(table):
+    return [sum(row) for row in table], [sum(column) for column in zip(*table)]
+
+
+def chance_with(product, rows, columns):
+    return Fraction(prod(map(factorial, rows + columns)), factorial(sum(rows)) * product)
+
+
+def chance_of(table):
+    return chance_with(prod(factorial(count) for row in table for count in row), *totals(table))
+
+
+def tables_by_chance(rows, columns):
+    """Returns how many of the tables with these totals have each probability."""
+    products = Counter(cell_factorials(rows, columns))
+    return {chance_with(product, rows, columns): n for product, n in products.items()}
+
+
 def exact_test(table):
-    """Returns the number of tables, the p-value and the smallest possible p-value."""
-    rows, columns = [sum(row) for row in table], [sum(column) for column in zip(*table)]
-    constant = Fraction(prod(map(factorial, rows + columns)), factorial(sum(rows)))
-    tables = {constant / product: n for product, n in Counter(cell_factorials(rows, columns)).items()}
-    observed = constant / prod(factorial(count) for row in table for count in row)
+    """Returns the number of tables of each probability, the p-value and the smallest possible one."""
+    tables, observed = tables_by_chance(*totals(table)), chance_of(table)
     p = sum(chance * n for chance, n in tables.items() if chance <= observed)
-    return sum(tables.values()), p, min(tables) * tables[min(tables)]
+    return tables, p, min(tables) * tables[min(tables)]
 
 
 def pair_floor(table, a, b):
@@ -59,21 +74,50 @@ def holm(raw):
     return corrected
 
 
+def check_examples(report, table, tables, alpha):
+    """Checks the most extreme table, and every line of the list of possible p-values."""
+    shown_totals = tuple([total for total in side if total] for side in totals(table))
+
+    def check_example(rows, chance):
+        example = [[int(count) for count in row] for row in rows]
+        assert totals(example) == shown_totals and chance_of(example) == chance, report
+
+    sections = {section.split()[0]: section.splitlines() for section in report.split("\n\n")}
+    assert ("A" in sections) == (chance_of(table) > min(tables)), report
+    if "A" in sections:
+        check_example([line.split()[1:-1] for line in sections["A"][2:-1]], min(tables))
+
+    *lines, summary = sections["Every"][2:]
+    assert len(lines) == len(tables), report
+    p = significant = 0
+    for line, chance in zip(lines, sorted(tables)):
+        p += chance * tables[chance]
+        significant += tables[chance] if p <= alpha else 0
+        shown, count, verdict, example, *mark = re.split(r"  +", line)
+        assert abs(Fraction(shown) - p) <= p / 2000, line
+        assert count == f"{tables[chance]:,}", line
+        assert verdict == ("significant" if p <= alpha else "not significant"), line
+        assert mark == (["<- your p-value"] if chance == chance_of(table) else []), line
+        check_example([row.split() for row in example.split("/")], chance)
+    assert summary.endswith(f": {significant:,}"), report
+
+
 def check(table, rng):
     level = rng.choice(["0.1", "0.05", "0.01", "0.0001"])
     alpha = Fraction(level)
     lines = [f"g{g},a{a}\n" for g, row in enumerate(table) for a, n in enumerate(row) for _ in range(n)]
     rng.shuffle(lines)
     report = subprocess.run(
-        [os.environ["PROGRAM"], "rows", "--level", level],
+        [os.environ["PROGRAM"], "rows", "--level", level, "--possible"],
         input="group,answer\n" + "".join(lines), capture_output=True, text=True, check=True,
     ).stdout
 
-    count, p, smallest = exact_test(table)
-    assert re.search(r"totals: +(\S+)", report)[1] == f"{count:,}", report
+    tables, p, smallest = exact_test(table)
+    assert re.search(r"totals: +(\S+)", report)[1] == f"{sum(tables.values()):,}", report
     assert re.findall(r"\(exactly (\S+)\)", report) == [str(p), str(smallest)], report
     assert ("  significant at" in report) == (p <= alpha), report
     assert ("No table with these totals" in report) == (smallest > alpha), report
+    check_examples(report, table, tables, alpha)
 
     groups = [g for g, row in enumerate(table) if sum(row)]
     pairs = {(a, b): exact_test([table[a], table[b]]) for a, b in combinations(groups, 2)}
