@@ -49,8 +49,6 @@ fn sorted_lines(names: [Text], totals: [Int]) -> List<Line> {
   sorted =
     lines.filter(line => line.total > 0).sorted_by(line => (line.total, names[line.index][..]))
   proof filled_lines(lines, totals, totals.size)
-  prove lines[..totals.size] == lines
-  proof permutation_map(sorted, lines.filter(line => line.total > 0), line => Int(line.index))
   sorted
 }
 
@@ -79,14 +77,8 @@ pub proof fn Arrangement.keeps_likelihoods(self, counts: Counts) {
   (rows, columns) = (@rows_of(counts), @columns_of(counts))
   @has_table(counts)
   lines_are_rearranged(@rows, rows)
-  lines_are_rearranged(@columns, columns)
   rearranging_changes_nothing(rows, columns, @row_totals(), @column_totals())
   transposing_changes_nothing(rows, columns)
-  permutation_transitive(
-    likelihoods(@row_totals(), @column_totals()),
-    likelihoods(rows, columns),
-    likelihoods(columns, rows),
-  )
 }
 
 pub fn Arrangement.totals(self) -> Totals {

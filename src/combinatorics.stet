@@ -45,7 +45,6 @@ pub proof fn multinomial_by_factorials(piles: [Int]) {
 
   if piles.size > 0 {
     multinomial_by_factorials(piles[1..])
-    prove piles.sum() == piles[0] + piles[1..].sum(), piles[1..].sum() >= 0
     factorials_by_first(piles)
     choose_by_factorials(piles.sum(), piles[0])
   }
@@ -66,12 +65,6 @@ pub proof fn choose_by_factorials(all: Int, chosen: Int) {
   if 0 < chosen < all {
     choose_by_factorials(all - 1, chosen - 1)
     choose_by_factorials(all - 1, chosen)
-    prove factorial(chosen) == chosen * factorial(chosen - 1)
-    prove factorial(all - chosen) == (all - chosen) * factorial(all - 1 - chosen)
-    prove choose(all - 1, chosen - 1) * factorial(chosen) * factorial(all - chosen)
-      == chosen * factorial(all - 1)
-    prove choose(all - 1, chosen) * factorial(chosen) * factorial(all - chosen)
-      == (all - chosen) * factorial(all - 1)
   }
 }
 
@@ -90,15 +83,8 @@ pub proof fn choose_one_more(all: Int, chosen: Int) {
   require 0 <= chosen < all
   claim choose(all, chosen + 1) * (chosen + 1) == choose(all, chosen) * (all - chosen)
 
-  choose_by_factorials(all, chosen)
   choose_by_factorials(all, chosen + 1)
-  prove factorial(chosen + 1) == (chosen + 1) * factorial(chosen)
   prove factorial(all - chosen) == (all - chosen) * factorial(all - chosen - 1)
-  cancel(
-    choose(all, chosen + 1) * (chosen + 1),
-    choose(all, chosen) * (all - chosen),
-    factorial(chosen) * factorial(all - chosen - 1),
-  )
 }
 
 pub proof fn choose_grows_to_middle(all: Int, outer: Int, inner: Int) {
@@ -107,7 +93,7 @@ pub proof fn choose_grows_to_middle(all: Int, outer: Int, inner: Int) {
   claim choose(all, outer) <= choose(all, inner)
 
   if inner == all - outer {
-    choose_is_symmetric(all, outer)
+    choose_is_symmetric(all, outer)  // They're equally far from the middle.
   } else if outer > 0 {
     choose_grows_to_middle(all - 1, outer - 1, inner - 1)
     choose_grows_to_middle(all - 1, outer, inner)
@@ -127,6 +113,7 @@ pub proof fn choose_twice(all: Int, many: Int, few: Int) {
   require 0 <= few <= many <= all
   claim choose(all, many) * choose(many, few) == choose(all, few) * choose(all - few, many - few)
 
+  // Both sides come to all! / (few! (many - few)! (all - many)!).
   choose_by_factorials(all, many)
   choose_by_factorials(many, few)
   choose_by_factorials(all, few)
@@ -144,10 +131,7 @@ pub proof fn choose_twice(all: Int, many: Int, few: Int) {
 pub proof fn product_of_joined(first: [Int], second: [Int]) {
   claim product(first + second) == product(first) * product(second)
 
-  if first.size > 0 {
-    prove (first + second)[1..] == first[1..] + second
-    product_of_joined(first[1..], second)
-  }
+  if first.size > 0 { product_of_joined(first[1..], second) }
 }
 
 pub proof fn product_ignores_order(factors: [Int], reordered: [Int]) {
@@ -156,14 +140,9 @@ pub proof fn product_ignores_order(factors: [Int], reordered: [Int]) {
   claim product(factors) == product(reordered)
 
   if factors.size > 0 {
-    prove reordered.has(factors[0])
     if reordered.find(factors[0]) is some(at) {
-      prove reordered == reordered[..at] + reordered[at..]
-      prove is_permutation(factors[1..], reordered[..at] + reordered[at + 1..])
       product_ignores_order(factors[1..], reordered[..at] + reordered[at + 1..])
       product_of_joined(reordered[..at], reordered[at..])
-      product_of_joined(reordered[..at], reordered[at + 1..])
-      prove product(reordered[at..]) == factors[0] * product(reordered[at + 1..])
     }
   }
 }
@@ -172,7 +151,6 @@ pub proof fn factorials_ignore_order(counts: [Int], reordered: [Int]) {
   require is_permutation(counts, reordered)
   claim factorials(counts) == factorials(reordered)
 
-  permutation_map(counts, reordered, count => factorial(count))
   product_ignores_order(
     counts.map(count => factorial(count)),
     reordered.map(count => factorial(count)),

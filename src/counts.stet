@@ -77,7 +77,6 @@ pub proof fn Counts.p_values_decide(
 
   @has_its_totals()
   lists_every_table_once(rows, columns, @cells)
-  prove tables_with(rows, columns).has(@cells)
 }
 
 pub proof fn Counts.has_its_totals(self) { claim has_totals(@cells, @row_sums(), @column_sums()) }

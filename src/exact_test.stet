@@ -38,11 +38,6 @@ pub fn ExactTest.new(counts: Counts) -> ExactTest {
   network = Network(arrangement.totals())
   observed_weight = arrangement.weight_of(counts)
   proof arrangement.keeps_likelihoods(counts)
-  proof permutation_transitive(
-    scaled(network.all().weights.listed, factorials(arrangement.column_totals())),
-    likelihoods(arrangement.row_totals(), arrangement.column_totals()),
-    likelihoods(counts.row_sums(), counts.column_sums()),
-  )
   ExactTest { counts, arrangement, network, observed_weight }
 }
 

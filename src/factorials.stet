@@ -45,16 +45,13 @@ pub fn Factorials.new(rows: [Int], columns: [Int]) -> Factorials {
     invariant every earlier in totals[..at] { earlier <= reached }
     invariant every n, value in of_last { value.value() == trim.factorial(n) }
 
-    prove every other in rows { other <= reached or other >= total }
     proof trim.skips(reached, max(reached, total - trim.reach))
-    prove rows.has(total)
     reached = max(reached, total - columns.sum())
     of_last[reached] = product
     while reached < total {
       invariant reached >= 0
         and reached >= total - trim.reach
         and product.value() == trim.factorial(reached)
-      invariant every earlier in totals[..at] { earlier <= reached }
       invariant every n, value in of_last { value.value() == trim.factorial(n) }
 
       reached += 1
@@ -93,11 +90,6 @@ pub proof fn Trim.gives_binomial(self, all: Int, chosen: Int) {
 
   @gives_ratio(all - chosen, all)
   choose_by_factorials(all, chosen)
-  cancel(
-    choose(all, chosen) * factorial(chosen) * @factorial(all - chosen),
-    @factorial(all),
-    factorial(all - chosen),
-  )
 }
 
 proof fn Trim.gives_ratio(self, low: Int, high: Int) {

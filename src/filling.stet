@@ -139,8 +139,6 @@ pub proof fn endings_split(from: Position, reached: [Position], partial: Int, wh
     )
   }
 
-  prove endings_from(from, partial, whole)
-    == range_list(0, in_row + 1).sum(count => after_count(from, count, partial, whole))
   sum_within(
     count => after_count(from, count, partial, whole),
     in_row + 1,

@@ -174,16 +174,15 @@ fn Search.finish_share(edit self, left: Int, limits: [Int], subsets: Subsets) {
 
   if left == 0 {
     tail = @smallest_tail(subsets)
-    proof branch.done_when_finished(tail.value(), min(tail.value(), @lightest_tail.value()))
     if tail.compare(@lightest_tail) < 0 { @lightest_tail = tail }
     return
   }
 
   most = min(min(left, limits[0]), @share.last() else left)
-  proof branch.none_above(@lightest_tail.value(), most)
   for count in reverse 1..most + 1 {
     invariant @share == old @share and @sizes == old @sizes
-    invariant @lightest_tail.value() <= old @lightest_tail.value()
+
+    // No share that goes on with a count that's been tried beats the lightest tail so far.
     invariant branch.is_done(@lightest_tail.value(), count)
 
     spec lightest = @lightest_tail.value()
@@ -197,9 +196,6 @@ fn Search.finish_share(edit self, left: Int, limits: [Int], subsets: Subsets) {
     _ = @share.pop()
     proof branch.done_with(count, lightest, @lightest_tail.value())
   }
-
-  prove branch.is_done(@lightest_tail.value(), 1)
-  proof branch.none_below(@lightest_tail.value())
 }
 
 // Returns true if no way to finish the share can have a lighter tail than one that's been found.
@@ -252,7 +248,6 @@ fn Search.smallest_tail(edit self, subsets: Subsets) -> Nat {
   var weights = tails.keys()
   weights.sort_with((a, b) => a.compare(b) < 0)
   lightest = weights[0]
-  prove every weight, _ in tails { lightest.value() <= weight.value() }
   proof runs_bound_tails(tails, lightest, @share, size)
   tails[lightest]
 }

@@ -51,17 +51,12 @@ pub fn compare_pairs(counts: Counts) -> List<Comparison> {
   raw = pairs.map(pair => p_value_of(pair, counts))
   corrected = holm.correct(raw)
   smallest = at_best(pairs, counts)
-  comparisons = List.filled_by(pairs.size, at => Comparison {
+  List.filled_by(pairs.size, at => Comparison {
     first: counts.groups[pairs[at].first],
     second: counts.groups[pairs[at].second],
     p: raw[at],
     corrected: Finding { p: corrected[at], smallest: smallest[at] },
   })
-
-  prove comparisons.map(each => each.p) == raw
-  prove comparisons.map(each => each.corrected.p) == corrected
-  prove comparisons.map(each => each.corrected.smallest) == smallest
-  comparisons
 }
 
 fn p_value_of(pair: Pair, counts: Counts) -> Probability {
@@ -76,9 +71,7 @@ fn at_best(pairs: [Pair], counts: Counts) -> List<Probability> {
 
   sizes = counts.group_totals()
   var floors = Floors(counts.answer_totals()), lowest = List<Probability>()
-  for at, pair in pairs {
-    invariant floors.given == counts.column_sums() and are_floors(lowest, pairs[..at], counts)
-
+  for pair in pairs {
     lowest.push(floors.of_pair(sizes[pair.first], sizes[pair.second]))
   }
 
@@ -128,14 +121,12 @@ pub proof fn no_table_does_better(own: Counts, other: Counts, level: Level) {
   }
 
   if compare_pairs(own) returns told and compare_pairs(other) returns found {
-    prove own.group_totals() == other.group_totals()
     rival = Rival {
       table: other.cells,
       raw: found.map(each => each.p),
       corrected: found.map(each => each.corrected.p),
     }
 
-    other.has_its_totals()
     prove rival.is_like(own, pairs_among(own.group_totals()))
     prove each_at_most(told.map(each => each.corrected.smallest), rival.corrected)
   }

@@ -111,7 +111,5 @@ pub proof fn correction_keeps_order(
 
   prove every at in 0..raw.size { at_most(best[at], corrected[at]) } by {
     best_case_passes_too(raw, floors, at, corrected[at])
-    prove at_most(corrected[at], corrected[at])
-    cases corrected[at].is_below_one()
   }
 }

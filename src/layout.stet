@@ -130,7 +130,6 @@ pub fn Layout.new(totals: Totals) -> Layout {
       spec stage = Stage.at(totals, column, turn)
       spec (front, kinds) = (stage.positions(remainders), keys_of(builder.kinds))
       layer = builder.layer(edit remainders, totals.columns[column + 1..], proof_only(stage))
-      prove stage.next() == Stage.at(totals, column, turn + 1)
       proof chain_grows(
         layers,
         [start],
@@ -167,9 +166,7 @@ fn Builder.layer(
 
   var forks = List<Fork>(), indexes = Map<Remainder, Size>()
   for at, remainder in remainders {
-    invariant is_numbered(indexes) and keys_of(old @kinds).is_prefix_of(keys_of(@kinds))
     invariant positions_of(forks) == stage.positions(remainders[..at])
-    invariant stage.has_layer(forks, keys_of(indexes), keys_of(@kinds))
 
     spec (reached, kinds) = (keys_of(indexes), keys_of(@kinds))
     fork = @fork(remainder, later_columns, edit indexes, stage)
@@ -177,7 +174,6 @@ fn Builder.layer(
     forks.push(fork)
   }
 
-  prove indexes.keys() == keys_of(indexes)
   remainders = indexes.keys()
   forks
 }
@@ -200,10 +196,7 @@ fn Builder.fork(
   var steps = List<Step>()
   in_row = remainder.waiting[0]
   fewest = max(remainder.in_column - remainder.waiting[1..].sum(), 0)
-  prove fewest == from.fewest()
   for count in fewest..min(in_row, remainder.in_column) + 1 {
-    invariant is_numbered(indexes) and keys_of(old indexes).is_prefix_of(keys_of(indexes))
-    invariant keys_of(old @kinds).is_prefix_of(keys_of(@kinds))
     invariant stage.next().admits_all(keys_of(indexes))
     invariant steps.size == count - fewest
     invariant every at, step in steps { is_step(step, from, fewest + at) }

@@ -51,11 +51,6 @@ pub proof fn uncut_bounds_tails(share: [Int], size: Int) {
   claim bounds_tails(subsets_making(share, size), share, size)
 
   uncut_are_splits(share, size, 1)
-  prove every split in splits_of(share, size) {
-    subsets_making(share, size) <= tail_of(weights_of(share, size), weight_of(split, share))
-  } by {
-    tail_has_tier(share, size, 1, weight_of(split, share))
-  }
 }
 
 // If every split cuts an answer, every tail has the lightest of those that cut only one.
@@ -72,7 +67,6 @@ pub proof fn lightest_cuts_bound_tails(share: [Int], size: Int, lightest: Int, b
     lists_every_split_once(split, share, size)
     cut = single_cut(split, share)
     single_cut_is_counted(cut, share, size)
-    prove lightest <= choose(cut.count, cut.part)
     tail_has_tier(share, size, max(lightest, 1), weight_of(split, share))
     prove lightest * cutting_one(share, size, lightest)
       <= lightest * weighing(share, size, 1, lightest)
@@ -91,7 +85,6 @@ pub proof fn subsets_by_answer(share: [Int], count: Int, size: Int) {
   if share[0] != count {
     subsets_by_answer(share[1..], count, size)
     subsets_by_answer(share[1..], count, size - share[0])
-    prove others[1..] == removed(share[1..], count)
   }
 }
 
@@ -103,11 +96,9 @@ pub proof fn rest_can_stay_whole(share: [Int], rest: [Int], size: Int) {
     >= subsets_making(share, size) + subsets_making(share, size - rest.sum())
 
   if share.size > 0 {
-    prove (share + rest)[1..] == share[1..] + rest
     rest_can_stay_whole(share[1..], rest, size)
     rest_can_stay_whole(share[1..], rest, size - share[0])
   } else {
-    prove share + rest == rest
     all_or_none(rest)
   }
 }

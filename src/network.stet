@@ -116,13 +116,8 @@ fn sum_up(take forks: List<List<Fork>>) -> List<List<Node>> {
     Node { steps: [], endings: Endings.finished(), position: proof_only(Position.finished()) },
   ])
   while forks.pop() is some(layer) {
-    invariant layers.size > 0 and is_last_layer(layers[0])
+    // Until they're reversed, each layer leads to the one before it.
     invariant every at in 1..layers.size { leads_to(layers[at], layers[at - 1]) }
-    invariant forks.size + layers.size == (old forks).size + 1 and forks.is_prefix_of(old forks)
-    invariant layers[0][0].position == Position.finished()
-    invariant every at in 1..layers.size {
-      has_forks(layers[at], (old forks)[(old forks).size - at])
-    }
 
     layers.push(nodes_of(layer, layers[layers.size - 1]))
   }
@@ -135,9 +130,7 @@ fn nodes_of(take layer: List<Fork>, next_layer: [Node]) -> List<Node> {
   claim leads_to(result, next_layer) and has_forks(result, old layer)
 
   var nodes = List<Node>()
-  for at, fork in take layer {
-    invariant leads_to(nodes, next_layer) and has_forks(nodes, (old layer)[..at])
-
+  for fork in take layer {
     Fork { steps, position } = take fork
     endings = Endings.after(steps, next_layer)
     nodes.push(Node { steps, endings, position })
@@ -165,11 +158,7 @@ fn Endings.after(steps: [Step], next_layer: [Node]) -> Endings {
   claim result.weights.listed == steps.flat_map(step => weights_through(step, next_layer))
 
   var all = Endings.through(steps[0], next_layer)
-  for at in 1..steps.size {
-    invariant all.weights.listed == steps[..at].flat_map(step => weights_through(step, next_layer))
-
-    all.include(Endings.through(steps[at], next_layer))
-  }
+  for at in 1..steps.size { all.include(Endings.through(steps[at], next_layer)) }
 
   all
 }

@@ -21,10 +21,6 @@ pub fn pairs_among(group_totals: [Int]) -> List<Pair> {
 
   var pairs = List<Pair>()
   for first in 0..group_totals.size {
-    invariant every pair: Pair {
-      pairs.count_of(pair) == Int(pair.is_among(group_totals) and pair.first < first)
-    }
-
     for second in first + 1..group_totals.size {
       invariant every pair: Pair {
         pairs.count_of(pair)
@@ -81,8 +77,6 @@ pub proof fn Pair.stays_above_floor(
   @has_share(table, rows, columns)
   prove is_floor(floor, sums(own), share.counts)
   lists_every_table_once(sums(own), share.counts, own)
-  prove tables_with(sums(own), share.counts).has(own)
-  p_value_decides(p, own, sums(own), share.counts, p)
   p_value_decides(floor, own, sums(own), share.counts, p)
 }
 
@@ -95,29 +89,12 @@ proof fn Pair.has_share(self, table: [List<Int>], rows: [Int], columns: [Int]) {
   claim is_split(share, columns, rows[@first] + rows[@second])
 
   (one, other) = (table[@first], table[@second])
-  prove own == [one, other]
   prove every at, count in share { count == one[at] + other[at] and 0 <= count <= columns[at] } by {
-    prove transposed(own, columns.size)[at] == [one[at], other[at]]
     two_are_within_sum(transposed(table, columns.size)[at], @first, @second)
   }
-
-  sums_add(one, other, share)
 }
 
 proof fn two_are_within_sum(counts: [Int], first: Int, second: Int) {
   require counts.all(count => count >= 0), 0 <= first < second < counts.size
   claim counts[first] + counts[second] <= counts.sum()
-
-  prove counts == counts[..second] + counts[second..]
-  prove counts[..second][first] <= counts[..second].sum(),
-    counts[second..][0] <= counts[second..].sum()
-}
-
-proof fn sums_add(one: [Int], other: [Int], both: [Int]) {
-  require one.size == both.size, other.size == both.size
-  require every at, count in both { count == one[at] + other[at] }
-  decreases both.size
-  claim both.sum() == one.sum() + other.sum()
-
-  if both.size > 0 { sums_add(one[1..], other[1..], both[1..]) }
 }

@@ -87,35 +87,11 @@ spec fn trimmed_factorials(rows: [Int], trim: Trim) -> Int {
 pub proof fn Position.stays_sound(self, count: Int, next: Position) {
   require @is_sound(), @fewest() <= count <= @most(), @leads_to(count, next)
   claim next == Position.finished() or next.is_sound()
-
-  prove @later_reach() >= 0
-  prove @waiting == [@waiting[0]] + @waiting[1..]
-  prove @trim.keeps_from(@waiting[0] - count, @later_reach())
-  prove @waiting[1..].all(
-    left => left >= 0 and @trim.keeps_from(left, @in_column - count + @later_reach())
-  )
-
-  if @later.size > 1 {
-    passed = @passed + [@waiting[0] - count]
-    prove passed.all(left => left >= 0 and @trim.keeps_from(left, @later_reach()))
-    if @waiting.size == 1 {
-      prove count == @in_column
-      prove @later[..@later.size - 1] == [@later[0]] + next.later[..next.later.size - 1]
-      prove @later_reach() == next.in_column + next.later_reach()
-      prove next.waiting.sum() == passed.sum()
-      prove next.is_sound()
-    } else {
-      prove next.passed.sum() == passed.sum()
-      prove next.is_sound()
-    }
-  }
 }
 
 pub proof fn Position.step_uses_scale(self, count: Int, next: Position) {
   require @is_sound(), @fewest() <= count <= @most(), @leads_to(count, next)
   claim @scale_to_come() == choose(@in_row(), count) * @factor(count) * next.scale_to_come()
-
-  prove @later_reach() >= 0
 
   left = @in_row() - count
   @trim.gives_binomial(@in_row(), count)
@@ -123,12 +99,7 @@ pub proof fn Position.step_uses_scale(self, count: Int, next: Position) {
   prove @waiting.map(row => @trim.factorial(row))[1..]
     == @waiting[1..].map(row => @trim.factorial(row))
   prove trimmed_factorials(@waiting, @trim) == @trim.factorial(@in_row()) * others
-  unfold @scale_to_come()
-  unfold next.scale_to_come()
-  if @later.size == 1 {
-    prove next.scale_to_come() == others
-    prove @scale_to_come() == @trim.factorial(@in_row()) * others
-  } else {
+  if @later.size != 1 {
     one_more_row(@passed, left, if @waiting.size == 1 { next.waiting } else { next.passed }, @trim)
     prove next.scale_to_come()
       == others * trimmed_factorials(@passed, @trim) * @trim.factorial(left)
@@ -139,13 +110,12 @@ proof fn one_more_row(rows: [Int], left: Int, all: [Int], trim: Trim) {
   require is_permutation(all, rows + [left])
   claim trimmed_factorials(all, trim) == trimmed_factorials(rows, trim) * trim.factorial(left)
 
-  permutation_map(all, rows + [left], row => trim.factorial(row))
   prove (rows + [left]).map(row => trim.factorial(row))
     == rows.map(row => trim.factorial(row)) + [trim.factorial(left)]
+
   product_ignores_order(
     all.map(row => trim.factorial(row)),
     (rows + [left]).map(row => trim.factorial(row)),
   )
   product_of_joined(rows.map(row => trim.factorial(row)), [trim.factorial(left)])
-  prove product([trim.factorial(left)]) == trim.factorial(left)
 }

@@ -43,9 +43,6 @@ pub proof fn lists_every_split_once(split: [Int], share: [Int], size: Int) {
     count_of_prefixed(range_list(0, share[0] + 1), count => splits_of(later, size - count), split)
     if split.size > 0 {
       lists_every_split_once(split[1..], later, size - split[0])
-      prove split == [split[0]] + split[1..]
-      prove is_split(split, share, size)
-        == (0 <= split[0] <= share[0] and is_split(split[1..], later, size - split[0]))
       count_in_range(share[0] + 1, split[0])
     }
   }
@@ -116,7 +113,6 @@ pub proof fn splits_give_floor(
   prove every table in tables_with(rows, columns) {
     is_at_most_p_value(floor, table, rows, columns)
   } by {
-    prove all.has(likelihood(table, rows, columns))
     floor_is_scaled(floor, weights, unit, all, likelihood(table, rows, columns))
   }
 }

@@ -35,11 +35,7 @@ pub fn Subsets.of(counts: [Int], most: Size) -> Subsets {
     counts: proof_only([]),
   }
 
-  for at, count in counts {
-    invariant subsets.counts == counts[..at] and subsets.most == most
-
-    subsets = subsets.and_also(count)
-  }
+  for count in counts { subsets = subsets.and_also(count) }
 
   subsets
 }
@@ -84,7 +80,6 @@ proof fn one_more_count(counts: [Int], count: Int, sum: Int) {
     == subsets_making(counts, sum) + subsets_making(counts, sum - count)
 
   if counts.size > 0 {
-    prove (counts + [count])[1..] == counts[1..] + [count]
     one_more_count(counts[1..], count, sum)
     one_more_count(counts[1..], count, sum - counts[0])
   }

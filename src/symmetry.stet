@@ -73,7 +73,6 @@ pub proof fn reordering_keeps_p_value(
     rows_reordered(p, table, other, width)
   } else {
     transposing_keeps_p_value(p, table, sums(table), sums(turned))
-    transposing_keeps_p_value(p, other, sums(other), sums(other_turned))
     transposed_has_totals(table, sums(table), sums(turned))
     transposed_has_totals(other, sums(other), sums(other_turned))
     rows_reordered(p, turned, other_turned, table.size)
@@ -92,13 +91,6 @@ pub proof fn transposing_keeps_p_value(
 
   transposing_changes_nothing(rows, columns)
   transposed_has_same_cells(table, columns.size)
-  prove likelihood(table, rows, columns)
-    == likelihood(transposed(table, columns.size), columns, rows)
-  same_sums(
-    likelihoods(rows, columns),
-    likelihoods(columns, rows),
-    likelihood(table, rows, columns),
-  )
 }
 
 // The number of tables for which `scale`, divided by the factorials of their cells, is `value`.

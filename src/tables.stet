@@ -70,8 +70,6 @@ pub proof fn lists_every_table_once(rows: [Int], columns: [Int], table: [List<In
       lists_every_table_once(rows[1..], minus(columns, table[0]), table[1..])
       totals_without_first_row(table, rows, columns)
     }
-  } else if table.is_empty() {
-    prove every at, total in sums(transposed(table, columns.size)) { total == 0 }
   }
 }
 
@@ -95,7 +93,6 @@ pub proof fn likelihood_is_exact(table: [List<Int>], rows: [Int], columns: [Int]
   rows_are_dealt(table, columns.size)
   ways = product(table.map(row => multinomial(row))) * factorials(columns)
   prove factorials(rows) * factorials(columns) == ways * cell_factorials(table)
-  prove likelihood(table, rows, columns) == ways
 }
 
 pub spec fn likelihoods(rows: [Int], columns: [Int]) -> [Int] {
@@ -161,7 +158,4 @@ pub proof fn p_value_decides(
       and is_significant(table, rows, columns, level) {
     at_most(p, level)
   }
-
-  all = likelihoods(rows, columns)
-  fractions_compare(p, tail_of(all, likelihood(table, rows, columns)), all.sum(), level)
 }

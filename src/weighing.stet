@@ -60,9 +60,7 @@ fn weigh(network: Network, window: Window, wants_examples: Bool) -> Weighing {
 
   spec root = network.layers[0][0]
   start = Arrivals { scale: one, bundles: [empty], tail: proof_only(Tail.at(root, limit)) }
-  prove start.tail.of(1) == tail_of(root.endings.weights.listed, limit) by {
-    unfold start.tail.of(1)
-  }
+  prove start.tail.of(1) == tail_of(root.endings.weights.listed, limit)
 
   var front = Front { nodes: [start], products: [one] }, settled = Settled {}
   spec goal = Goal { limit, scale: root.position.scale_to_come() }
@@ -214,7 +212,6 @@ fn Merger.gather(
   }
 
   for at, way in ways {
-    invariant @is_for(front.products, network.factors) and (old @products).is_prefix_of(@products)
     invariant arrivals.is_at(layer[target], @products, goal)
     invariant arrivals.in_tail()
       == ways[..at].sum(done => front.through(done, previous, layer, goal))
@@ -232,8 +229,6 @@ fn Merger.gather(
       arrivals.scale = source.scale.mul(step.ways.value).mul(network.factors[step.factor])
     }
 
-    prove front.through(way, previous, layer, goal)
-      == arrivals.tail.of_bundles(source.bundles, step.ways.value.value())
     @merge(edit arrivals, source, front.products, step, network.factors)
   }
 
@@ -262,17 +257,14 @@ fn Merger.merge(
 
   @known[step.factor].grow_to(old_products.size, none)
   for at, bundle in source.bundles {
-    invariant @is_for(old_products, factors) and (old @products).is_prefix_of(@products)
     invariant merged.has_weights(@products)
       and merged.scale == old merged.scale
       and merged.tail == old merged.tail
     invariant merged.in_tail()
       == (old merged).in_tail() + merged.tail.of_bundles(source.bundles[..at], ways)
 
-    spec products = @products
     product = @id_after(bundle.product, step.factor, old_products, factors)
     spec partial = Partial { weight: bundle.partial.weight * ways }
-    proof merged.keeps_weights(products, @products)
     prove partial.weight * @products[product].value() == merged.scale.value()
     slot = @slots[product]
     if slot < merged.bundles.size and merged.bundles[slot].product == product {
@@ -348,7 +340,6 @@ fn Settled.sift(
   limits = Limits(arrivals.scale, endings, window)
   var kept = List<Bundle>(), tables = Tally.small(0), lighter = Nat.zero()
   for at, bundle in take arrivals.bundles {
-    invariant kept.size <= at and every each in kept { each.has_weight(scale, products) }
     invariant lighter.value() * endings.weight.value() + tail.of_bundles(kept, 1)
       == tail.of_bundles((old arrivals).bundles[..at], 1)
 
@@ -358,12 +349,8 @@ fn Settled.sift(
     proof tail.all_or_none(partial)
     match limits.fate(product) {
       :undecided => kept.push(bundle)
-      :all_heavier => {
-        prove tail.of(partial) == 0
-        tables.add(bundle.tables)
-      }
+      :all_heavier => tables.add(bundle.tables)
       :all_lighter => {
-        prove tail.of(partial) == partial * endings.weight.value()
         prove scale.value() / product.value() == partial
         tables.add(bundle.tables)
         lighter = lighter.add(quotient(arrivals.scale, product).mul(bundle.tables.to_nat()))

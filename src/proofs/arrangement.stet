@@ -37,15 +37,7 @@ proof fn Arrangement.has_table(self, counts: Counts) {
   claim has_totals(@cells_of(counts), @rows_of(counts), @columns_of(counts))
   claim @rows_of(counts).all(total => total >= 0) and @columns_of(counts).all(total => total >= 0)
 
-  counts.has_its_totals()
   transposed_has_totals(counts.cells, counts.row_sums(), counts.column_sums())
-  totals_are_counts(counts.cells)
-  totals_are_counts(transposed(counts.cells, counts.answers.size))
-}
-
-proof fn totals_are_counts(lines: [List<Int>]) {
-  require lines.all(line => line.all(count => count >= 0))
-  claim sums(lines).all(total => total >= 0)
 }
 
 proof fn filled_lines(lines: [Line], totals: [Int], end: Int) {
@@ -54,10 +46,7 @@ proof fn filled_lines(lines: [Line], totals: [Int], end: Int) {
   decreases end
   claim indexes_of(lines[..end].filter(line => line.total > 0)) == filled_among(totals, end)
 
-  if end > 0 {
-    filled_lines(lines, totals, end - 1)
-    prove lines[..end] == lines[..end - 1] + [lines[end - 1]]
-  }
+  if end > 0 { filled_lines(lines, totals, end - 1) }
 }
 
 proof fn lines_are_rearranged(lines: [Line], totals: [Int]) {
@@ -75,10 +64,7 @@ proof fn filled_are_kept(totals: [Int], end: Int) {
   decreases end
   claim picked(totals, filled_among(totals, end)) == totals[..end].filter(total => total > 0)
 
-  if end > 0 {
-    filled_are_kept(totals, end - 1)
-    prove totals[..end] == totals[..end - 1] + [totals[end - 1]]
-  }
+  if end > 0 { filled_are_kept(totals, end - 1) }
 }
 
 // Leaving out the empty lines changes no sum or product to which they add nothing.
@@ -95,8 +81,6 @@ proof fn picking_keeps(values: [Int], lines: [Line], totals: [Int]) {
   }
 
   in_order = picked(values, filled_among(totals, totals.size))
-  permutation_map(indexes_of(lines), filled_among(totals, totals.size), at => values.get(at) else 0)
-  prove is_permutation(kept, in_order)
   product_ignores_order(kept, in_order)
   combinatorics.factorials_ignore_order(kept, in_order)
   skipping_keeps(values, totals, totals.size)
@@ -133,11 +117,7 @@ proof fn empty_line(line: [Int]) {
   decreases line.size
   claim line.all(count => count == 0) and factorials(line) == 1
 
-  if line.size > 0 {
-    prove line == [line[0]] + line[1..], line[1..].sum() >= 0
-    empty_line(line[1..])
-    combinatorics.factorials_by_first(line)
-  }
+  if line.size > 0 { empty_line(line[1..]) }
 }
 
 proof fn Arrangement.weighs_one_more(
@@ -157,10 +137,7 @@ proof fn Arrangement.weighs_one_more(
   (table, columns, row) = (@cells_of(counts), @columns_of(counts), @rows[at])
   prove row.index < table.size and table[row.index].sum() == row.total
   whole_row = table[row.index]
-  prove every column, total in columns { total > 0 or whole_row[column] == 0 } by {
-    empty_line(transposed(table, columns.size)[column])
-    prove transposed(table, columns.size)[column][row.index] == whole_row[column]
-  }
+  prove every column, total in columns { total > 0 or whole_row[column] == 0 }
 
   picking_keeps(whole_row, @columns, columns)
   prove ways * factorials(whole_row) == factorial(row.total)
@@ -186,13 +163,10 @@ proof fn Arrangement.weight_is_likelihood(self, weight: Int, counts: Counts) {
   prove every at, total in rows { total > 0 or by_row[at] == 1 } by { empty_line(table[at]) }
   picking_keeps(by_row, @rows, rows)
   lines_are_rearranged(@rows, rows)
-  lines_are_rearranged(@columns, columns)
   factorials_rearranged(@row_totals(), rows)
   factorials_rearranged(@column_totals(), columns)
   transposed_has_same_cells(counts.cells, counts.answers.size)
   prove weight * cell_factorials(counts.cells) == factorials(rows)
-  counts.has_its_totals()
   likelihood_is_exact(counts.cells, counts.row_sums(), counts.column_sums())
   prove own * cell_factorials(counts.cells) == factorials(rows) * factorials(columns)
-  cancel(weight * factorials(columns), own, cell_factorials(counts.cells))
 }

@@ -20,7 +20,6 @@ proof fn ExactTest.gives_p_value(self, p: Probability, weight: Int, table: [List
   tail_is_scaled(@weights(), @unit(), weight)
   prove all.sum() == scaled(@weights(), @unit()).sum()
   prove tail_of(all, @unit() * weight) == tail_of(scaled(@weights(), @unit()), @unit() * weight)
-  prove p.whole.value() > 0
 }
 
 proof fn ExactTest.gives_smallest(self, p: Probability) {
@@ -41,7 +40,6 @@ proof fn ExactTest.gives_smallest(self, p: Probability) {
     prove every table in tables_with(rows, columns) {
       is_at_most_p_value(p, table, rows, columns)
     } by {
-      prove all.has(likelihood(table, rows, columns))
       prove tail_of(all, least) <= tail_of(all, likelihood(table, rows, columns))
     }
   }

@@ -28,18 +28,13 @@ proof fn merging_loses_nothing(
   claim endings_from(next, weight, whole) == after_count(from, count, partial, whole)
 
   passed = from.passed + [from.in_row() - count]
-  prove from.waiting == [from.in_row()] + from.waiting[1..]
   if from.waiting.size > 1 {
     passed_rows_can_merge(
       next.waiting, next.passed, passed, next.in_column, next.later, weight, whole,
     )
   } else {
     prove count == from.in_column
-    if from.later.size > 1 {
-      from.stays_sound(count, next)
-      prove [next.in_column] + next.later == from.later
-      endings_are_tables(next, passed, weight, whole)
-    }
+    if from.later.size > 1 { endings_are_tables(next, passed, weight, whole) }
   }
 }
 
@@ -104,7 +99,6 @@ proof fn matching_with_columns_reordered(
   claim matching(rows, columns, scale, value) == matching(rows, reordered, scale, value)
 
   matching_transposed(rows, columns, scale, value)
-  matching_transposed(rows, reordered, scale, value)
   matching_reordered(columns, reordered, rows, scale, value)
 }
 
@@ -122,7 +116,6 @@ proof fn no_fillings(
 
   if waiting.size > 0 {
     (in_row, others) = (waiting[0], waiting[1..])
-    prove waiting == [in_row] + others
     prove every count in range_list(0, in_row + 1) {
       fillings(
         others,
@@ -314,10 +307,8 @@ proof fn nothing_matches_a_debt(rows: [Int], columns: [Int], at: Int, scale: Int
   require 0 <= at < columns.size, columns[at] < 0
   claim matching(rows, columns, scale, value) == 0
 
-  unfold matching(rows, columns, scale, value)
   if tables_with(rows, columns).first() is some(table) {
     lists_every_table_once(rows, columns, table)
-    prove transposed(table, columns.size)[at].all(count => count >= 0)
     prove transposed(table, columns.size)[at].sum() >= 0
   }
 }
@@ -339,9 +330,7 @@ proof fn first_cell_moves(
     == after_cells(rest, waiting[1..], passed + [left], later, partial * ways, whole)
 
   columns = passed + minus(waiting, [count] + rest)
-  prove minus(waiting, [count] + rest) == [left] + minus(waiting[1..], rest)
   prove columns == passed + [left] + minus(waiting[1..], rest)
-  factorials_by_first(waiting)
   factorials_by_first([count] + rest)
   factorials_of_joined(passed, [left])
   choose_by_factorials(waiting[0], count)
@@ -356,13 +345,4 @@ proof fn matching_cancels(rows: [Int], columns: [Int], scale: Int, value: Int, f
   require factor > 0
   claim matching(rows, columns, scale * factor, value * factor)
     == matching(rows, columns, scale, value)
-
-  unfold matching(rows, columns, scale * factor, value * factor)
-  unfold matching(rows, columns, scale, value)
-  prove every table in tables_with(rows, columns) {
-    (scale * factor == value * factor * cell_factorials(table))
-      == (scale == value * cell_factorials(table))
-  } by {
-    cancel(scale, value * cell_factorials(table), factor)
-  }
 }

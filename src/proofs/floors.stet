@@ -53,15 +53,6 @@ proof fn every_sum_is_done(count: Int, others: Subsets, done: SpecSet<Int>, weig
   require every key, _ in others.by_sum { done.has(key) }
   claim cutting_so_far(count, others, done, weight)
     == cutting(count, others.counts, others.most, weight)
-
-  prove every part in range_list(1, count) {
-    done.has(others.most - part) or subsets_making(others.counts, others.most - part) == 0
-  } by {
-    prove if others.most - part >= 0 {
-      number_at(others.by_sum, others.most - part)
-        == subsets_making(others.counts, others.most - part)
-    }
-  }
 }
 
 proof fn removed_at(share: [Int], count: Int, at: Int) {
@@ -85,11 +76,7 @@ proof fn runs_are_equal(counts: [Int]) {
   spec runs = counts.chunks_by(count => count)
   claim every run in runs { run.all(count => count == run[0]) }
 
-  if counts.size > 0 {
-    prove counts.map(count => count) == counts
-    prove runs[0].all(count => count == runs[0][0])
-    runs_are_equal(counts[runs[0].size..])
-  }
+  if counts.size > 0 { runs_are_equal(counts[runs[0].size..]) }
 }
 
 proof fn runs_add_up(share: [Int], size: Int, weight: Int) {
@@ -103,8 +90,6 @@ proof fn runs_add_up(share: [Int], size: Int, weight: Int) {
       == run.size * cutting(run.first() else 0, removed(share, run.first() else 0), size, weight)
   } by {
     prove every count in run { count == run[0] }
-    each = cutting(run[0], removed(share, run[0]), size, weight)
-    sum_bounds(run, count => cutting(count, removed(share, count), size, weight), each, each)
   }
 }
 
@@ -119,13 +104,11 @@ proof fn runs_bound_tails(tails: Map<Nat, Nat>, lightest: Nat, share: [Int], siz
   claim if tails.get(lightest) is some(tail) { bounds_tails(tail.value(), share, size) }
 
   prove every lighter in 1..lightest.value() { cutting_one(share, size, lighter) == 0 } by {
-    runs_add_up(share, size, Weight { value: lighter }.value)
     prove tail_at(tails, Weight { value: lighter }.value) == 0
   }
 
   if tails.get(lightest) is some(tail) {
     runs_add_up(share, size, lightest.value())
-    prove tail.value() <= tail_at(tails, Weight { value: lightest.value() }.value)
     lightest_cuts_bound_tails(share, size, lightest.value(), tail.value())
   }
 }

@@ -81,23 +81,12 @@ proof fn starts_sound(totals: Totals, first: Remainder) {
 
   spec start = Stage.at(totals, 0, 0).position(first)
   claim totals.start_at(start) and Stage.at(totals, 0, 0).admits(start)
-
-  if totals.columns.size > 1 {
-    prove totals.columns == [totals.columns[0]] + start.later
-    prove totals.columns[..totals.columns.size - 1]
-      == [totals.columns[0]] + start.later[..start.later.size - 1]
-    prove start.trim.reach == start.in_column + start.later_reach()
-    prove every left in start.waiting { totals.rows.has(left) }
-    prove every left in start.waiting { start.trim.keeps_from(left, start.trim.reach) }
-  }
 }
 
 proof fn Stage.admits_next(self, from: Position, count: Int, next: Position) {
   require @later.size > 0, @admits(from)
   require from.fewest() <= count <= from.most(), from.leads_to(count, next)
   claim @next().admits(next)
-
-  from.stays_sound(count, next)
 }
 
 proof fn Stage.layer_grows(
@@ -112,15 +101,6 @@ proof fn Stage.layer_grows(
   require @has_layer(forks, reached, kinds), @has_layer([fork], more_reached, more_kinds)
   require reached.is_prefix_of(more_reached), kinds.is_prefix_of(more_kinds)
   claim @has_layer(forks + [fork], more_reached, more_kinds)
-
-  layer_stays(
-    forks,
-    @next().positions(reached),
-    kinds,
-    @next().positions(more_reached),
-    more_kinds,
-    @trim,
-  )
 }
 
 // More positions and kinds can be numbered without disturbing a layer.

@@ -5,10 +5,7 @@ proof fn all_or_none(counts: [Int]) {
   decreases counts.size
   claim subsets_making(counts, 0) >= 1 and subsets_making(counts, counts.sum()) >= 1
 
-  if counts.size > 0 {
-    all_or_none(counts[1..])
-    prove counts == [counts[0]] + counts[1..]
-  }
+  if counts.size > 0 { all_or_none(counts[1..]) }
 }
 
 // The splits that cut the first answer.
@@ -41,8 +38,6 @@ proof fn uncut_are_splits(share: [Int], size: Int, partial: Int) {
     weighing_by_cut(share, size, partial, partial)
     uncut_are_splits(share[1..], size, partial)
     uncut_are_splits(share[1..], size - share[0], partial)
-  } else {
-    unfold weighing(share, size, partial, partial)
   }
 }
 
@@ -53,11 +48,7 @@ proof fn subsets_of_the_others(share: [Int], count: Int, size: Int) {
   claim subsets_making(removed(share, count), size)
     == subsets_making(others, size) + subsets_making(others, size - share[0])
 
-  if share[0] == count {
-    subsets_by_answer(share[1..], count, size)
-  } else {
-    prove removed(share, count)[1..] == others
-  }
+  if share[0] == count { subsets_by_answer(share[1..], count, size) }
 }
 
 proof fn cutting_one_by_first(share: [Int], size: Int, weight: Int) {
@@ -68,7 +59,6 @@ proof fn cutting_one_by_first(share: [Int], size: Int, weight: Int) {
       + cutting_one(share[1..], size - share[0], weight)
 
   (first, later) = (share[0], share[1..])
-  prove share == [first] + later
   prove every count in later {
     cutting(count, removed(share, count), size, weight)
       == cutting(count, removed(later, count), size, weight)
@@ -101,8 +91,6 @@ proof fn cuts_are_splits(share: [Int], size: Int, weight: Int) {
     } by {
       uncut_are_splits(later, size - part, weight)
     }
-
-    prove cutting(first, later, size, weight) <= cutting_first(share, size, 1, weight)
   }
 }
 
@@ -123,7 +111,6 @@ proof fn single_cut_is_counted(cut: Cut, share: [Int], size: Int) {
 
   subsets_by_answer(share, cut.count, size)
   prove range_list(1, cut.count)[cut.part - 1] == cut.part
-  prove cutting(cut.count, removed(share, cut.count), size, weight) > 0
 }
 
 // Trades between a split's answers until only one is cut, which never makes it heavier.
@@ -171,8 +158,6 @@ proof fn trading_keeps_share(first: Cut, other: Cut, share: [Int], size: Int) {
   claim traded(first, other).is_in(share, size)
 
   left = size - traded(first, other).part
-  prove share.has(other.count)
-  subsets_of_the_others(share, other.count, left)
   subsets_by_answer(share[1..], other.count, left)
 }
 
@@ -182,6 +167,7 @@ proof fn trading_is_lighter(one: Cut, other: Cut) {
   spec cut = traded(one, other)
   claim choose(cut.count, cut.part) <= choose(one.count, one.part) * choose(other.count, other.part)
 
+  // If a trade one way doesn't make the split lighter, a trade the other way does.
   if falls_toward(one, other) {
     weight_keeps_falling(one, other)
   } else {
@@ -199,13 +185,10 @@ proof fn weight_keeps_falling(one: Cut, other: Cut) {
   if other.part > 0 and one.part < one.count {
     (more, less) = (Cut { ..one, part: one.part + 1 }, Cut { ..other, part: other.part - 1 })
     weight_keeps_falling(more, less)
-    choose_one_more(one.count, one.part)
     choose_one_more(other.count, less.part)
     before = choose(one.count, one.part) * choose(other.count, other.part)
     after = choose(one.count, more.part) * choose(other.count, less.part)
     (up, down) = ((one.count - one.part) * other.part, more.part * (other.count - less.part))
-    prove after * down == before * up
-    prove before * up <= before * down
     cancel(after, before, down)
   }
 }

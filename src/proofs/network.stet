@@ -106,16 +106,13 @@ proof fn paths_are_tables(
 
   nodes_are_chained(forks, layers, start, kinds, totals.trim())
   (rows, columns) = (totals.rows, totals.columns)
-  prove layers[0][0].position == start
   prove every x in paths + likelihoods(rows, columns) {
     paths.count_of(x) == likelihoods(rows, columns).count_of(x)
   } by {
     paths_are_endings(forks, layers, kinds, totals.trim(), 0, 0, totals.unit(), x)
     if columns.size == 1 {
-      prove columns == [columns[0]]
       one_line_matches(columns[0], rows, totals.unit(), x)
     } else {
-      prove columns == [start.in_column] + start.later
       endings_are_tables(start, rows, totals.unit(), x)
     }
 
@@ -171,8 +168,6 @@ proof fn paths_are_endings(
 
     count_by_steps(node.steps, next_layer, partial, whole)
     endings_by_steps(node.steps, node.position, partial, whole)
-  } else {
-    prove node.position == Position.finished()
   }
 }
 

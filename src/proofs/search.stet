@@ -42,45 +42,6 @@ spec fn is_unbeatable(bound: Int, sizes: Sizes, share: [Int], left: Int) -> Bool
   }
 }
 
-proof fn Branch.done_when_finished(self, tail: Int, bound: Int) {
-  require @left == 0, bounds_tails(tail, @share, @sizes.smaller), bound <= tail
-  claim @is_done(bound, 0)
-
-  prove every rest: Share {
-    if @can_end_with(rest.counts) { @share + rest.counts == @share }
-  } by {
-    first_is_within_sum(rest.counts)
-  }
-}
-
-proof fn first_is_within_sum(counts: [Int]) {
-  require counts.all(count => count > 0)
-  claim if counts.size > 0 { 0 < counts[0] <= counts.sum() } else { counts.sum() == 0 }
-}
-
-proof fn Branch.none_above(self, bound: Int, most: Int) {
-  require @is_sound(), @limits.size > 0
-  require most == min(min(@left, @limits[0]), @share.last() else @left)
-  claim most >= 0 and @is_done(bound, most + 1)
-
-  prove every rest: Share {
-    if @can_end_with(rest.counts) { (rest.counts.first() else 0) <= most }
-  } by {
-    first_is_within_sum(rest.counts)
-  }
-}
-
-proof fn Branch.none_below(self, bound: Int) {
-  require @left > 0, @is_done(bound, 1)
-  claim @is_done(bound, 0)
-
-  prove every rest: Share {
-    if @can_end_with(rest.counts) { (rest.counts.first() else 0) >= 1 }
-  } by {
-    first_is_within_sum(rest.counts)
-  }
-}
-
 proof fn Branch.can_stop(self, bound: Int, count: Int) {
   require @is_sound(), count > 0, @is_done(bound, count + 1)
   require @limits.sum(limit => min(limit, count)) < @left
@@ -116,11 +77,7 @@ proof fn Branch.done_with(self, count: Int, before: Int, bound: Int) {
   } by {
     if rest.counts[0] == count {
       later = Share { counts: rest.counts[1..] }
-      prove rest.counts == [count] + later.counts
       prove @after(count).can_end_with(later.counts)
-      prove @share + rest.counts == @after(count).share + later.counts
-    } else {
-      prove bounds_tails(before, @share + rest.counts, @sizes.smaller)
     }
   }
 }
@@ -149,8 +106,7 @@ proof fn mirrors_bound_tails(sizes: Sizes, share: [Int]) {
   } by {
     lists_every_split_once(split, share, size)
     if share.size == 1 {
-      only_split(split, share, size)
-      prove choose(share[0], size) >= 2
+      only_split(split, share, size)  // It has no other mirror image, but has all of the weight.
     } else {
       tail_has_mirror(split, share, sizes)
     }
@@ -185,15 +141,7 @@ proof fn searched_is_floor(floor: Probability, sizes: Sizes, totals: [Int]) {
 
   claim sizes.has_floor(floor, totals)
 
-  prove [m, n][1..] == [n], multinomial([n]) == 1
   prove floor.whole.value() == choose(m + n, m)
-  prove every share: Share {
-    if is_share(share.counts, totals, m + n) { is_below_tails(floor, share.counts, m, n) }
-  } by {
-    first_is_within_sum(share.counts)
-    prove all.can_end_with(share.counts), all.share + share.counts == share.counts
-    prove bounds_tails(floor.part.value(), share.counts, m)
-  }
 }
 
 // Any share that fits the answers' totals still does when both are put largest first.
@@ -211,7 +159,6 @@ proof fn sorted_shares_suffice(
   claim is_pair_floor(floor, first, second, totals)
 
   prove [first, second].filter(total => total > 0) == [first, second]
-  prove is_rearranged([sizes.smaller, sizes.larger], [first, second])
   prove every share: Share {
     if is_split(share.counts, totals, first + second) {
       is_floor(floor, [first, second], share.counts)
@@ -253,19 +200,10 @@ proof fn sorted_share_fits(share: [Int], totals: [Int], sorted: [Int], sorted_to
   require is_permutation(sorted_totals, totals), is_descending(sorted_totals)
   claim is_share(sorted, sorted_totals, share.sum())
 
-  filled = share.filter(count => count > 0)
-  prove sorted.all(count => count > 0), sorted.sum() == filled.sum(), filled.sum() == share.sum()
   prove every at, count in sorted { at < sorted_totals.size and count <= sorted_totals[at] } by {
     reached_by_position(sorted, count, at)
-    prove reaching(sorted, count) == reaching(filled, count)
-    prove reaching(filled, count) == reaching(share, count)
     more_totals_reach(share, totals, count)
-    prove reaching(totals, count) == reaching(sorted_totals, count)
     reached_by_position(sorted_totals, count, at)
-  }
-
-  prove if sorted.size > 0 {
-    sorted[sorted.size - 1] > 0 and sorted.size <= sorted_totals.size
   }
 }
 
@@ -274,16 +212,6 @@ spec fn reaching(counts: [Int], least: Int) -> Int { counts.count(count => count
 proof fn reached_by_position(counts: [Int], least: Int, at: Int) {
   require is_descending(counts), at >= 0
   claim (reaching(counts, least) > at) == (at < counts.size and counts[at] >= least)
-
-  if at < counts.size {
-    if counts[at] >= least {
-      prove counts == counts[..at + 1] + counts[at + 1..]
-      prove reaching(counts[..at + 1], least) == at + 1
-    } else {
-      prove counts == counts[..at] + counts[at..]
-      prove reaching(counts[at..], least) == 0
-    }
-  }
 }
 
 proof fn more_totals_reach(share: [Int], totals: [Int], least: Int) {

@@ -6,7 +6,6 @@ pub proof fn weighing_by_first(share: [Int], size: Int, partial: Int, whole: Int
   claim weighing(share, size, partial, whole) == range_list(0, share[0] + 1)
     .sum(count => weighing(share[1..], size - count, partial * choose(share[0], count), whole))
 
-  unfold weighing(share, size, partial, whole)
   later = share[1..]
   count_of_flat_map(
     range_list(0, share[0] + 1),
@@ -19,12 +18,9 @@ pub proof fn weighing_by_first(share: [Int], size: Int, partial: Int, whole: Int
         .count(split => partial * weight_of(split, share) == whole)
       == weighing(later, size - count, partial * choose(share[0], count), whole)
   } by {
-    unfold weighing(later, size - count, partial * choose(share[0], count), whole)
     prove every rest in splits_of(later, size - count) {
       partial * weight_of([count] + rest, share)
         == partial * choose(share[0], count) * weight_of(rest, later)
-    } by {
-      prove ([count] + rest)[1..] == rest
     }
   }
 }
@@ -62,8 +58,6 @@ proof fn weighing_is_filling(
         whole,
       )
     }
-  } else {
-    unfold weighing(share, size, partial, whole)
   }
 }
 
@@ -76,7 +70,6 @@ proof fn weights_are_likelihoods(share: [Int], size: Int, other: Int) {
   (weights, all) = (scaled(weights_of(share, size), unit), likelihoods([size, other], share))
   prove every x in weights + all { weights.count_of(x) == all.count_of(x) } by {
     unfold weighing(share, size, unit, x)
-    prove weights.count_of(x) == weighing(share, size, unit, x)
     weighing_is_filling(share, [], size, other, unit, x)
     fillings_are_tables(share, size, [other], unit, x)
     prove [size] + [other] == [size, other]
@@ -92,17 +85,7 @@ proof fn floor_is_scaled(floor: Probability, weights: [Int], unit: Int, all: [In
 
   claim floor.part.value() * all.sum() <= floor.whole.value() * tail_of(all, own)
 
-  prove scaled(weights, unit).has(own)
-
-  if scaled(weights, unit).find(own) is some(at) {
-    tail_is_scaled(weights, unit, weights[at])
-    symmetry.same_sums(scaled(weights, unit), all, own)
-    cancel(
-      floor.part.value() * weights.sum(),
-      floor.whole.value() * tail_of(weights, weights[at]),
-      unit,
-    )
-  }
+  if scaled(weights, unit).find(own) is some(at) { tail_is_scaled(weights, unit, weights[at]) }
 }
 
 spec fn choose_or_zero(all: Int, chosen: Int) -> Int {
@@ -117,7 +100,6 @@ pub proof fn weights_add_up(share: [Int], size: Int) {
 
   if share.size > 0 {
     (first, later) = (share[0], share[1..])
-    prove share == [first] + later, later.sum() >= 0
     sum_of_flat_map(
       range_list(0, first + 1),
       count => splits_of(later, size - count).map(rest => [count] + rest),
@@ -130,11 +112,6 @@ pub proof fn weights_add_up(share: [Int], size: Int) {
         == choose_or_zero(first, count) * choose_or_zero(later.sum(), size - count)
     } by {
       weights_add_up(later, size - count)
-      prove every rest in splits_of(later, size - count) {
-        weight_of([count] + rest, share) == choose(first, count) * weight_of(rest, later)
-      } by {
-        prove ([count] + rest)[1..] == rest
-      }
 
       sum_scaled(
         splits_of(later, size - count),
@@ -162,10 +139,6 @@ proof fn vandermonde(first: Int, second: Int, size: Int) {
     vandermonde(first - 1, second, size)
     vandermonde(first - 1, second, size - 1)
     convolution_by_pascal(first, second, size, first + 1)
-    prove convolution(first - 1, second, size, first + 1)
-      == convolution(first - 1, second, size, first)
-  } else {
-    prove range_list(0, 1) == [0]
   }
 }
 
@@ -187,8 +160,6 @@ pub proof fn tail_has_tier(share: [Int], size: Int, weight: Int, limit: Int) {
   require 0 < weight <= limit
   claim weight * weighing(share, size, 1, weight) <= tail_of(weights_of(share, size), limit)
 
-  unfold weighing(share, size, 1, weight)
-  prove weighing(share, size, 1, weight) == weights_of(share, size).count_of(weight)
   tail_has_all(weights_of(share, size), weight, limit)
 }
 

@@ -16,12 +16,8 @@ proof fn cells_add_up(responses: [Response], groups: [Text], answers: [Text], ce
   prove every g, group in groups {
     cells[g].sum() == responses.count(response => response.group == group)
   } by {
-    prove cells[g] == answers.map(answer => times_given(responses, group, answer))
     answers_add_up(responses, group, answers)
   }
-
-  prove cells.map(row => row.sum())
-    == groups.map(group => responses.count(response => response.group == group))
 
   groups_add_up(responses, groups)
 }
@@ -34,7 +30,6 @@ proof fn answers_add_up(responses: [Response], group: Text, answers: [Text]) {
   if responses.last() is some(last) {
     earlier = responses[..responses.size - 1]
     answers_add_up(earlier, group, answers)
-    prove responses == earlier + [last]
     one_more(
       answers,
       last.answer,
@@ -53,13 +48,6 @@ proof fn groups_add_up(responses: [Response], groups: [Text]) {
     earlier = responses[..responses.size - 1]
     groups_add_up(earlier, groups)
     prove responses == earlier + [last]
-    one_more(
-      groups,
-      last.group,
-      1,
-      group => earlier.count(response => response.group == group),
-      group => responses.count(response => response.group == group),
-    )
   }
 }
 

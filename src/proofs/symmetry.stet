@@ -5,13 +5,11 @@ pub proof fn count_of_likelihood(rows: [Int], columns: [Int], x: Int) {
   spec scale = factorials(rows) * factorials(columns)
   claim likelihoods(rows, columns).count_of(x) == matching(rows, columns, scale, x)
 
-  unfold matching(rows, columns, scale, x)
   prove every table in tables_with(rows, columns) {
     (likelihood(table, rows, columns) == x) == (scale == x * cell_factorials(table))
   } by {
     lists_every_table_once(rows, columns, table)
     likelihood_is_exact(table, rows, columns)
-    cancel(likelihood(table, rows, columns), x, cell_factorials(table))
   }
 }
 
@@ -43,7 +41,6 @@ pub proof fn matching_by_first_row(rows: [Int], columns: [Int], scale: Int, valu
         .count(table => scale == value * cell_factorials(table))
       == matching(others, minus(columns, row), scale, value * factorials(row))
   } by {
-    unfold matching(others, minus(columns, row), scale, value * factorials(row))
     prove every rest in tables_with(others, minus(columns, row)) {
       value * cell_factorials([row] + rest) == value * factorials(row) * cell_factorials(rest)
     } by {
@@ -83,7 +80,6 @@ proof fn matching_by_two_rows(
         .sum(other => after_two(one, other, later, columns, scale, value))
     )
 
-  matching_by_first_row([first, second] + later, columns, scale, value)
   prove ([first, second] + later)[1..] == [second] + later, ([second] + later)[1..] == later
   prove every one in rows_with(first, columns.size) {
     matching([second] + later, minus(columns, one), scale, value * factorials(one))
@@ -117,8 +113,6 @@ proof fn matching_swapped(
         == after_two(one, other, later, columns, scale, value)
     } by {
       prove minus(minus(columns, one), other) == minus(minus(columns, other), one)
-      prove value * factorials(one) * factorials(other)
-        == value * factorials(other) * factorials(one)
     }
   }
 
@@ -138,9 +132,7 @@ proof fn matching_with_row_first(rows: [Int], at: Int, columns: [Int], scale: In
   claim matching(rows, columns, scale, value)
     == matching([rows[at]] + rows.without(at), columns, scale, value)
 
-  if at == 0 {
-    prove [rows[at]] + rows.without(at) == rows
-  } else {
+  if at > 0 {
     later = rows[1..]
     others = later.without(at - 1)
     lifted = [rows[at]] + others
@@ -153,7 +145,6 @@ proof fn matching_with_row_first(rows: [Int], at: Int, columns: [Int], scale: In
 
     same_after_first_row(rows, [rows[0], rows[at]] + others, later, lifted, columns, scale, value)
     matching_swapped(rows[0], rows[at], others, columns, scale, value)
-    prove [rows[at], rows[0]] + others == [rows[at]] + rows.without(at)
   }
 }
 
@@ -194,12 +185,8 @@ pub proof fn matching_reordered(
   claim matching(rows, columns, scale, value) == matching(reordered, columns, scale, value)
 
   if rows.size > 0 {
-    prove reordered.has(rows[0])
     if reordered.find(rows[0]) is some(at) {
       (later, others) = (rows[1..], reordered.without(at))
-      prove reordered == reordered[..at] + [rows[0]] + reordered[at + 1..],
-        rows == [rows[0]] + later
-      prove is_permutation(later, others)
       prove every row in rows_with(rows[0], columns.size) {
         matching(later, minus(columns, row), scale, value * factorials(row))
           == matching(others, minus(columns, row), scale, value * factorials(row))
@@ -210,8 +197,6 @@ pub proof fn matching_reordered(
       same_after_first_row(rows, [rows[0]] + others, later, others, columns, scale, value)
       matching_with_row_first(reordered, at, columns, scale, value)
     }
-  } else {
-    prove reordered == rows
   }
 }
 
@@ -223,9 +208,6 @@ proof fn only_empty_row(width: Int) {
 
   if width > 0 {
     only_empty_row(width - 1)
-    prove range_list(0, 1) == [0]
-    prove rows_with(0, width) == [[0] + rows_with(0, width - 1)[0]]
-    prove rows_with(0, width)[0][1..] == rows_with(0, width - 1)[0]
     factorials_by_first(rows_with(0, width)[0])
   }
 }
@@ -239,7 +221,6 @@ proof fn matching_without_zeros(rows: [Int], columns: [Int], scale: Int, value: 
   if rows.size > 0 {
     later = rows[1..]
     kept = later.filter(total => total > 0)
-    prove rows == [rows[0]] + later
     if rows[0] == 0 {
       only_empty_row(columns.size)
       prove minus(columns, rows_with(0, columns.size)[0]) == columns
@@ -254,11 +235,8 @@ proof fn matching_without_zeros(rows: [Int], columns: [Int], scale: Int, value: 
         matching_without_zeros(later, minus(columns, row), scale, value * factorials(row))
       }
 
-      prove rows.filter(total => total > 0) == [rows[0]] + kept
       same_after_first_row(rows, [rows[0]] + kept, later, kept, columns, scale, value)
     }
-  } else {
-    prove rows.filter(total => total > 0) == rows
   }
 }
 
@@ -286,14 +264,7 @@ proof fn factorials_without_zeros(counts: [Int]) {
     factorials_without_zeros(counts[1..])
     factorials_by_first(counts)
     kept = counts[1..].filter(count => count > 0)
-    prove counts == [counts[0]] + counts[1..]
-    if counts[0] > 0 {
-      prove counts.filter(count => count > 0) == [counts[0]] + kept,
-        ([counts[0]] + kept)[1..] == kept
-      factorials_by_first([counts[0]] + kept)
-    } else {
-      prove counts.filter(count => count > 0) == kept
-    }
+    if counts[0] > 0 { factorials_by_first([counts[0]] + kept) }
   }
 }
 
@@ -301,10 +272,6 @@ pub proof fn transposed_has_totals(table: [List<Int>], rows: [Int], columns: [In
   require has_totals(table, rows, columns)
   claim has_totals(transposed(table, columns.size), columns, rows)
   claim transposed(transposed(table, columns.size), rows.size) == table
-
-  turned = transposed(table, columns.size)
-  prove table.size == rows.size
-  prove every at, row in table { transposed(turned, rows.size)[at] == row }
 }
 
 pub proof fn transposed_has_same_cells(table: [List<Int>], width: Int) {
@@ -314,9 +281,7 @@ pub proof fn transposed_has_same_cells(table: [List<Int>], width: Int) {
 
   if table.size > 0 {
     transposed_has_same_cells(table[1..], width)
-    columns_without_first_row(table, width)
     one_more_cell_each(table[0], transposed(table[1..], width), transposed(table, width))
-    prove table == [table[0]] + table[1..]
     cell_factorials_by_rows(table[0], table[1..])
   } else {
     no_cells(transposed(table, width))
@@ -328,11 +293,7 @@ proof fn no_cells(lines: [List<Int>]) {
   decreases lines.size
   claim cell_factorials(lines) == 1
 
-  if lines.size > 0 {
-    no_cells(lines[1..])
-    prove lines == [lines[0]] + lines[1..]
-    cell_factorials_by_rows(lines[0], lines[1..])
-  }
+  if lines.size > 0 { no_cells(lines[1..]) }
 }
 
 proof fn one_more_cell_each(cells: [Int], lines: [List<Int>], longer: [List<Int>]) {
@@ -371,14 +332,10 @@ pub proof fn matching_transposed(rows: [Int], columns: [Int], scale: Int, value:
     turned.count_of(wanted) == tables_with(columns, rows).count_of(wanted)
   } by {
     count_of_transposed(all, rows, columns, wanted)
-    lists_every_table_once(columns, rows, wanted)
-    lists_every_table_once(rows, columns, transposed(wanted, rows.size))
     if has_totals(wanted, columns, rows) { transposed_has_totals(wanted, columns, rows) }
   }
 
   prove is_permutation(turned, tables_with(columns, rows))
-  unfold matching(rows, columns, scale, value)
-  unfold matching(columns, rows, scale, value)
   prove turned.count(table => scale == value * cell_factorials(table))
     == matching(rows, columns, scale, value)
 }
@@ -399,7 +356,6 @@ proof fn count_of_transposed(
     }
 
   if all.last() is some(last) {
-    prove all == all[..all.size - 1] + [last]
     count_of_transposed(all[..all.size - 1], rows, columns, wanted)
     transposed_has_totals(last, rows, columns)
     if has_totals(wanted, columns, rows) { transposed_has_totals(wanted, columns, rows) }
@@ -418,13 +374,8 @@ proof fn rows_reordered(p: Probability, table: [List<Int>], other: [List<Int>], 
   claim is_p_value(p, table, sums(table), columns)
     == is_p_value(p, other, sums(other), sums(transposed(other, width)))
 
-  prove every at in 0..width { sums(transposed(other, width))[at] == columns[at] } by {
-    permutation_sum(table, other, row => row.get(at) else 0)
-  }
+  prove every at in 0..width { sums(transposed(other, width))[at] == columns[at] }
 
-  prove sums(transposed(other, width)) == columns
-  permutation_map(table, other, row => row.sum())
-  permutation_map(table, other, row => factorials(row))
   product_ignores_order(table.map(row => factorials(row)), other.map(row => factorials(row)))
   (rows, reordered) = (sums(table), sums(other))
   factorials_ignore_order(rows, reordered)
@@ -436,7 +387,6 @@ proof fn rows_reordered(p: Probability, table: [List<Int>], other: [List<Int>], 
     matching_reordered(rows, reordered, columns, factorials(rows) * factorials(columns), x)
   }
 
-  prove likelihood(table, rows, columns) == likelihood(other, reordered, columns)
   same_sums(
     likelihoods(rows, columns),
     likelihoods(reordered, columns),

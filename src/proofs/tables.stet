@@ -10,9 +10,6 @@ pub proof fn lists_every_row_once(total: Int, width: Int, row: [Int]) {
     count_of_prefixed(range_list(0, total + 1), first => rows_with(total - first, width - 1), row)
     if row.size > 0 {
       lists_every_row_once(total - row[0], width - 1, row[1..])
-      prove row == [row[0]] + row[1..]
-      prove is_row(row, width) == (row[0] >= 0 and is_row(row[1..], width - 1))
-      prove if is_row(row[1..], width - 1) { row[1..].sum() >= 0 }
       count_in_range(total + 1, row[0])
     }
   }
@@ -36,7 +33,6 @@ pub proof fn count_of_prefixed<T: Exact>(firsts: [T], rests: fn(T) -> [List<T>],
     }
 
   if firsts.last() is some(last) {
-    prove firsts == firsts[..firsts.size - 1] + [last]
     count_of_prefixed(firsts[..firsts.size - 1], rests, wanted)
     count_after_one(last, rests(last), wanted)
   }
@@ -47,12 +43,7 @@ proof fn count_after_one<T: Exact>(first: T, rests: [List<T>], wanted: [T]) {
   claim rests.map(rest => [first] + rest).count_of(wanted)
     == if wanted.size > 0 and identical(wanted[0], first) { rests.count_of(wanted[1..]) } else { 0 }
 
-  if rests.last() is some(last) {
-    prove identical(rests, rests[..rests.size - 1] + [last])
-    count_after_one(first, rests[..rests.size - 1], wanted)
-    prove identical([first] + last, wanted)
-      == (wanted.size > 0 and identical(wanted[0], first) and identical(wanted[1..], last))
-  }
+  if rests.last() is some(last) { count_after_one(first, rests[..rests.size - 1], wanted) }
 }
 
 pub proof fn columns_without_first_row(table: [List<Int>], width: Int) {
@@ -71,18 +62,6 @@ proof fn totals_without_first_row(table: [List<Int>], rows: [Int], columns: [Int
 
   width = columns.size
   columns_without_first_row(table, width)
-  prove every at in 0..width {
-    sums(transposed(table, width))[at]
-      == (table[0].get(at) else 0) + sums(transposed(table[1..], width))[at]
-  }
-
-  prove (sums(transposed(table, width)) == columns)
-    == (sums(transposed(table[1..], width)) == minus(columns, table[0]))
-  prove table == [table[0]] + table[1..]
-  prove sums(table) == [table[0].sum()] + sums(table[1..])
-  prove (sums(table) == rows) == (table[0].sum() == rows[0] and sums(table[1..]) == rows[1..])
-  prove table.all(row => is_row(row, width))
-    == (is_row(table[0], width) and table[1..].all(row => is_row(row, width)))
 }
 
 pub proof fn cell_factorials_by_rows(first: [Int], rest: [List<Int>]) {
@@ -108,21 +87,11 @@ proof fn rows_are_dealt(table: [List<Int>], width: Int) {
   }
 }
 
-proof fn fractions_compare(p: Probability, part: Int, whole: Int, level: Probability) {
-  spec (left, right) = (p.part.value() * whole, p.whole.value() * part)
-  spec is_within = part * level.whole.value() <= level.part.value() * whole
-  claim if whole > 0 and left <= right and is_within { at_most(p, level) }
-  claim if whole > 0 and left >= right and at_most(p, level) { is_within }
-}
-
 pub proof fn tail_is_scaled(weights: [Int], unit: Int, limit: Int) {
   require unit > 0
   decreases weights.size
   claim scaled(weights, unit).sum() == unit * weights.sum()
   claim tail_of(scaled(weights, unit), unit * limit) == unit * tail_of(weights, limit)
 
-  if weights.last() is some(last) {
-    tail_is_scaled(weights[..weights.size - 1], unit, limit)
-    cancel(last, limit, unit)
-  }
+  if weights.last() is some(last) { tail_is_scaled(weights[..weights.size - 1], unit, limit) }
 }

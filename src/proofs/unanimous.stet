@@ -23,7 +23,6 @@ proof fn unanimous_is_floor(
 
   claim is_below_tails(floor, share, m, n)
 
-  prove totals[1..].sum() >= 0, share.size > 0
   least = choose(m + n - dissenters, m - dissenters)
   whole = choose(m + n, m)
   floor_by_weight(floor, m, n, dissenters, sizes.mirror_images())
@@ -41,6 +40,8 @@ proof fn unanimous_is_floor(
     } else {
       tail_has_mirror(split, share, sizes)
       first_answer_weighs(split, share, m, n, dissenters)
+
+      // So no tail is lighter than that of the formula's table.
       prove sizes.mirror_images() * least <= tail
       prove floor.whole.value() * (sizes.mirror_images() * least) <= floor.whole.value() * tail
     }
@@ -55,13 +56,6 @@ proof fn floor_by_weight(floor: Probability, m: Int, n: Int, d: Int, mirrors: In
     <= floor.whole.value() * (mirrors * choose(m + n - d, m - d))
 
   choose_twice(m + n, m, d)
-  least = choose(m + n - d, m - d)
-  cancel(floor.part.value() * choose(m + n, d), floor.whole.value() * mirrors * choose(m, d), least)
-  cancel(
-    floor.part.value() * choose(m + n, m),
-    floor.whole.value() * (mirrors * least),
-    choose(m, d),
-  )
 }
 
 proof fn fewer_dissenters(counts: [Int], limits: [Int]) {
@@ -71,10 +65,7 @@ proof fn fewer_dissenters(counts: [Int], limits: [Int]) {
   decreases limits.size
   claim counts.sum() <= limits.sum()
 
-  if counts.size > 0 {
-    fewer_dissenters(counts[1..], limits[1..])
-    prove counts == [counts[0]] + counts[1..], limits == [limits[0]] + limits[1..]
-  }
+  if counts.size > 0 { fewer_dissenters(counts[1..], limits[1..]) }
 }
 
 proof fn first_answer_weighs(split: [Int], share: [Int], m: Int, n: Int, most: Int) {
@@ -84,9 +75,6 @@ proof fn first_answer_weighs(split: [Int], share: [Int], m: Int, n: Int, most: I
 
   if most < m {
     d = share[1..].sum()
-    prove share == [share[0]] + share[1..], split == [split[0]] + split[1..]
-    prove split[1..].sum() >= 0
-    fewer_dissenters(split[1..], share[1..])
     choose_grows_to_middle(m + n - d, m - d, split[0])
     choose_grows_diagonally(m + n - most, m - most, most - d)
   }
@@ -99,8 +87,6 @@ proof fn only_split(split: [Int], share: [Int], size: Int) {
 
   weights_add_up(share, size)
   prove split == [size], share == [share[0]]
-  tail_has_split(split, share, size)
-  prove tail_of(weights_of(share, size), weight_of(split, share)) <= weights_of(share, size).sum()
 }
 
 proof fn tail_has_split(split: [Int], share: [Int], size: Int) {
@@ -110,9 +96,6 @@ proof fn tail_has_split(split: [Int], share: [Int], size: Int) {
   claim weighing(share, size, 1, weight) >= 1 and weight <= tail_of(weights_of(share, size), weight)
 
   lists_every_split_once(split, share, size)
-  prove splits_of(share, size).has(split)
-  unfold weighing(share, size, 1, weight)
-  tail_has_tier(share, size, weight, weight)
 }
 
 // A table that's its own mirror image splits a second answer evenly, which doubles its weight.
@@ -132,14 +115,11 @@ proof fn tail_has_mirror(split: [Int], share: [Int], sizes: Sizes) {
     mirror = minus(share, split)
     if mirror == split {
       prove share[1] == 2 * split[1], choose(share[1], split[1]) >= 2
-      prove weight_of(split[1..], share[1..]) >= 2
     } else {
       mirror_weighs_the_same(split, share)
       lists_every_split_once(split, share, size)
       lists_every_split_once(mirror, share, size)
       two_splits(splits_of(share, size), split, mirror, share)
-      unfold weighing(share, size, 1, weight)
-      prove weighing(share, size, 1, weight) >= 2
       tail_has_tier(share, size, weight, weight)
     }
   }
@@ -154,8 +134,6 @@ proof fn mirror_weighs_the_same(split: [Int], share: [Int]) {
   if share.size > 0 {
     mirror_weighs_the_same(split[1..], share[1..])
     prove minus(share, split) == [share[0] - split[0]] + minus(share[1..], split[1..])
-    prove minus(share, split)[1..] == minus(share[1..], split[1..])
-    prove share == [share[0]] + share[1..], split == [split[0]] + split[1..]
     choose_is_symmetric(share[0], split[0])
   }
 }

@@ -110,11 +110,6 @@ spec fn Merger.is_for(self, old_products: [Nat], factors: [Nat]) -> Bool {
   }
 }
 
-proof fn Arrivals.keeps_weights(self, products: [Nat], more: [Nat]) {
-  require @has_weights(products), products.is_prefix_of(more)
-  claim @has_weights(more)
-}
-
 proof fn front_grows(
   nodes: [Arrivals],
   products: [Nat],
@@ -128,10 +123,6 @@ proof fn front_grows(
     products.is_prefix_of(more),
     arrivals.is_at(node, more, goal)
   claim are_at(nodes + [arrivals], more, layer + [node], goal)
-
-  prove every earlier in nodes { earlier.has_weights(more) } by {
-    earlier.keeps_weights(products, more)
-  }
 }
 
 proof fn Tail.bundle_grows(
@@ -150,13 +141,6 @@ proof fn Tail.bundle_grows(
   require after[slot].tables.value() == before[slot].tables.value() + added.tables.value()
   claim @of_bundles(after, 1)
     == @of_bundles(before, 1) + added.tables.value() * @of(added.partial.weight * ways)
-
-  sum_with(
-    before,
-    slot,
-    after[slot],
-    bundle => bundle.tables.value() * @of(bundle.partial.weight * 1),
-  )
 }
 
 proof fn Tail.all_or_none(self, partial: Int) {
@@ -165,7 +149,6 @@ proof fn Tail.all_or_none(self, partial: Int) {
     @of(partial) == partial * @endings.sum()
   }
 
-  unfold @of(partial)
   if every ending in @endings { partial * ending <= @limit } {
     sum_scaled(
       @endings,
@@ -195,15 +178,8 @@ proof fn steps_split(bundles: [Bundle], steps: [Step], layer: [Node], limit: Int
     earlier = steps[..steps.size - 1]
     steps_split(bundles, earlier, layer, limit)
     first = Tail { endings: earlier.flat_map(step => weights_through(step, layer)), limit }
-    prove all.endings == first.endings + weights_through(last, layer)
     if layer.get(last.next) is some(next) {
       all.splits_for_bundles(first, Tail.at(next, limit), last.ways.value.value(), bundles)
-    } else {
-      prove all == first
-    }
-  } else {
-    prove every bundle in bundles { all.of(bundle.partial.weight * 1) == 0 } by {
-      unfold all.of(bundle.partial.weight * 1)
     }
   }
 }
@@ -228,9 +204,4 @@ proof fn Tail.splits_for_bundles(self, first: Tail, second: Tail, ways: Int, bun
 proof fn Tail.splits(self, first: Tail, second: Tail, ways: Int, partial: Int) {
   require @is_joined(first, second, ways)
   claim @of(partial) == first.of(partial) + second.of(partial * ways)
-
-  unfold @of(partial)
-  unfold first.of(partial)
-  unfold second.of(partial * ways)
-  prove every ending in second.endings { partial * (ways * ending) == partial * ways * ending }
 }
