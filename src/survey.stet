@@ -3,7 +3,7 @@ import ./counts { Counts }
 
 part proofs/survey
 
-pub data Response { group: Text, answer: Text }
+pub data Response { group: Str, answer: Str }
 
 pub data Survey {
   counts: Counts,
@@ -23,14 +23,31 @@ pub fn count(responses: [Response]) -> Survey {
   // No response is lost or counted twice.
   claim result.counts.number_of_answers() + result.left_out == responses.size
 
-  complete =
-    responses.filter(response => not response.group.is_empty() and not response.answer.is_empty())
-  groups = sorted_names(complete.map(response => response.group))
-  answers = sorted_names(complete.map(response => response.answer))
-  cells = tabulate(complete, groups, answers)
-  proof cells_add_up(complete, groups, answers, cells)
-  Survey { counts: Counts { groups, answers, cells }, left_out: responses.size - complete.size }
+  var group_names = Set<Text>(), answer_names = Set<Text>(), left_out = 0
+  for at, response in responses {
+    invariant not group_names.has("") and not answer_names.has("")
+    invariant every done in responses[..at] {
+      if done.is_complete() {
+        group_names.has(done.group) and answer_names.has(done.answer)
+      }
+    }
+
+    if response.group.is_empty() or response.answer.is_empty() {
+      left_out += 1
+    } else {
+      group_names.add(response.group)
+      answer_names.add(response.answer)
+    }
+  }
+
+  groups = sorted_names(group_names)
+  answers = sorted_names(answer_names)
+  cells = tabulate(responses, groups, answers)
+  proof cells_add_up(responses.filter(response => response.is_complete()), groups, answers, cells)
+  Survey { counts: Counts { groups, answers, cells }, left_out }
 }
+
+spec fn Response.is_complete(self) -> Bool { @group != "" and @answer != "" }
 
 pub spec fn times_given(responses: [Response], group: [u8], answer: [u8]) -> Int {
   responses.count(response => response.group == group and response.answer == answer)
@@ -57,11 +74,11 @@ fn tabulate(responses: [Response], groups: [Text], answers: [Text]) -> List<List
 }
 
 // The names are sorted so that the order of the rows doesn't show in the report.
-fn sorted_names(names: [Text]) -> List<Text> {
+fn sorted_names(names: Set<Text>) -> List<Text> {
   claim every name in names { result.count_of(name) == 1 }
   claim every name in result { names.has(name) }
 
-  Set.of(names).keys().sorted_by(name => name_order(name))
+  names.keys().sorted_by(name => name_order(name))
 }
 
 // Puts whole numbers first and in order of size, so that a scale from 1 to 10 ends with 10.
