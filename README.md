@@ -71,23 +71,38 @@ memory up to 100,000, from where they're instant.
 
 ## What's proved, and what's tested
 
+The proofs judge the program against a definition of the p-value that lists every table with your
+totals (src/tables.stet). They cover the runs that end in a report. That good input gets one, and
+isn't refused or stopped by a panic, is only tested.
+
 Proved:
 
-- A p-value counts as significant exactly when it's at most the level.
-- A result is judged out of reach exactly when both its p-value and the smallest one that was found
-  (for a pair, its "At best") are above the level. Finding the smallest is only tested.
-- The shortcut that settles a partial table early puts it on the right side and never takes a tie,
-  provided that the bounds and the scale that it's given are right. Those are only tested.
-- Of the tables that are followed to the end, the tail has all that are no more likely than yours,
-  ties included, and no others. Counting and weighing them is only tested.
-- Corrected p-values follow Holm's rule at every level, and are never below the uncorrected ones.
-- A pair that fails Holm's rule when all the pairs are at their floors fails it for any larger
-  p-values. Finding the floors is only tested.
+- **Your p-value** is exactly the probability of the tables with your totals that are no more likely
+  than yours, ties included. The smallest possible p-value is one that such a table has, and none has
+  a smaller one. The proof reaches the printed report's lines for both. Writing them in digits and
+  in lowest terms is only tested, except that rounding never takes one across your level.
+- **The verdict** is "significant" exactly when your p-value is at most the level. The report says
+  that no table with your totals could be significant exactly when that's true. Reading the level
+  from what you typed is only tested.
+- **Order.** Reordering your rows or columns, or swapping rows for columns, doesn't change your
+  p-value. That reordering leaves the rest of the report the same, with its pairs and examples, is
+  only tested.
+- **Pairs.** Each pair of groups that have answers is compared once, by the exact p-value of its two
+  rows. The corrected p-values follow Holm's rule at every level, and are never below the uncorrected
+  ones. A pair is called significant exactly when its corrected p-value is at most the level.
+- **"At best."** No table with your totals gives a pair a lower corrected p-value, so a pair that
+  "could never be significant" isn't significant in any of them. This covers both ways of finding a
+  floor: the search, and the formula for a group that could be unanimous. The proof would allow a
+  floor that's too low. That some table reaches each floor is only tested.
+- **Counting.** Each raw row after the header is counted once, under its own group and answer, or is
+  left out because one of those is blank, and the report says how many were. A table of counts is
+  read with the names and numbers in its cells. Reading the file, choosing its separator and
+  columns, and taking the trimmed cells from each line are only tested.
 
 Checked on every run: the probabilities of all tables add up to 1, and the number of tables that were
 weighed is the number that exist.
 
-Only tested: that the p-values, counts and examples are right, against two plain versions that list
-every table, and against published results; that no table with your totals beats a pair's "At best",
-by trying all of them for small totals; that the order of rows and columns doesn't matter; and all
-reading, rounding and printing.
+Also only tested: the example tables, the list that `--possible` prints, the report's layout and
+labels, the warning about a missing header, the refusals and the exit codes. The tests compare the
+numbers and examples with two plain versions that list every table (src/model.tests and
+test/reference.py), and the p-value with published results.
