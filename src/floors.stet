@@ -12,7 +12,7 @@ import big { Nat }
 import ./binomials { Binomials }
 import ./combinatorics {
   cancel, choose, choose_grows_diagonally, choose_grows_to_middle, choose_is_symmetric,
-  choose_twice, multinomial,
+  choose_by_factorials, choose_twice, factorial, factorials,
 }
 import ./lightest {
   bounds_tails, cutting, cutting_one, lightest_cuts_bound_tails, removed, rest_can_stay_whole,

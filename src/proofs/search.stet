@@ -137,11 +137,17 @@ proof fn searched_is_floor(floor: Probability, sizes: Sizes, totals: [Int]) {
   spec (m, n) = (sizes.smaller, sizes.larger)
   spec all = Branch { sizes, share: [], left: m + n, limits: totals }
 
-  require floor.whole.value() == multinomial([m, n]), all.is_done(floor.part.value(), 0)
+  require floor.whole.value() * factorials([m, n]) == factorial([m, n].sum())
+  require all.is_done(floor.part.value(), 0)
 
   claim sizes.has_floor(floor, totals)
 
-  prove floor.whole.value() == choose(m + n, m)
+  // Dealing the two groups is choosing the smaller one.
+  prove floor.whole.value() == choose(m + n, m) by {
+    prove factorials([m, n]) == factorial(m) * factorial(n)
+    choose_by_factorials(m + n, m)
+    cancel(floor.whole.value(), choose(m + n, m), factorials([m, n]))
+  }
 }
 
 // Any share that fits the answers' totals still does when both are put largest first.
