@@ -269,3 +269,11 @@ test "a name can't send control characters to the terminal" with scenarios {
     expect not run_command("counts", input: ",a,b\nx,\u{1b}[2J,2\n").stderr.contains("\u{1b}")
   })
 }
+
+test "a count that's accepted gets a report, however large it is" with scenarios {
+  with_tool(() => {
+    run = run_command("counts", input: ",a,b\nx,100000000000000000,100000000000000000\ny,1,0\n")
+    expect run.exit_code == 0
+    expect run.stdout.contains("(exactly 100000000000000000/200000000000000001)")
+  })
+}
