@@ -110,3 +110,21 @@ test "reordering raw rows or their columns changes nothing in the report" (
   expect write(input.read_rows(reordered, columns), Level.usual(), lists_outcomes: true)
     == write(input.read_rows(text, columns), Level.usual(), lists_outcomes: true)
 }
+
+type Bits = Int where 20 <= it <= 63
+
+test "a table with one huge group or answer gets its report, up to the largest total" (
+  sample: Sample,
+  bits: Bits,
+  is_group: Bool,
+) {
+  small = sample.grid(most_answers: 4)
+  room = (Int.max_value() >> (63 - bits)) - model.row_totals(small).sum()
+  huge = List.filled(small[0].size, room / small[0].size)
+  counts = counts_of(if is_group { small + [huge] } else { model.transposed(small + [huge]) })
+
+  // Counts of 4 are as far out of the small table's reach, so they allow as many tables.
+  tables = model.tables_like(small + [huge.map(_ => 4)]).size
+  expect write(Survey { counts }, Level.usual(), lists_outcomes: true)
+    .contains("Tables with these totals:   {tables.with_commas()}\n")
+}
