@@ -2,10 +2,13 @@
 import big { Nat }
 import ./tally { Tally }
 
+// A number of answers, which can be larger than any Size.
+pub type Count = Int where it >= 0
+
 // How many subsets of some counts have each sum, up to `most`.
 pub type Subsets {
   pub readonly by_sum: Map<Int, Tally>,
-  pub readonly most: Size,
+  pub readonly most: Count,
   pub readonly counts: ProofOnly<List<Int>>,
 }
   claim every sum, _ in @by_sum { 0 <= sum <= @most }
@@ -26,7 +29,7 @@ pub spec fn number_at(by_sum: Map<Int, Tally>, sum: Int) -> Int {
   if by_sum.get(sum) is some(subsets) { subsets.value() } else { 0 }
 }
 
-pub fn Subsets.of(counts: [Int], most: Size) -> Subsets {
+pub fn Subsets.of(counts: [Int], most: Count) -> Subsets {
   claim result.counts == counts and result.most == most
 
   var subsets = Subsets {
@@ -40,7 +43,7 @@ pub fn Subsets.of(counts: [Int], most: Size) -> Subsets {
   subsets
 }
 
-pub fn Subsets.and_also(self, count: Size) -> Subsets {
+pub fn Subsets.and_also(self, count: Count) -> Subsets {
   claim result.counts == @counts + [count] and result.most == @most
 
   var by_sum = copy @by_sum
