@@ -132,3 +132,8 @@ test "more equally likely tables than fit in 64 bits are all in the tail" {
   expect "{exact.tables()}" == "15511210043330985984000000"  // This is 25!.
   expect exact.p_value().fraction() == "1"
 }
+
+test "sixty groups of a thousand are quick if they allow few tables" {
+  grid: Grid = List.filled_by(60, group => if group == 0 { [998, 2] } else { [1_000, 0] })
+  expect p_of(grid) == "999/59999"  // This is 60 * (1,000 choose 2) / (60,000 choose 2).
+}
