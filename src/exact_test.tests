@@ -137,3 +137,27 @@ test "sixty groups of a thousand are quick if they allow few tables" {
   grid: Grid = List.filled_by(60, group => if group == 0 { [998, 2] } else { [1_000, 0] })
   expect p_of(grid) == "999/59999"  // This is 60 * (1,000 choose 2) / (60,000 choose 2).
 }
+
+type Groups = Int where 3 <= it <= 60
+type Crowd = Int where 50_000 <= it <= 80_000
+type Rare = Int where 1 <= it <= 3
+
+test "a few rare answers are quick however a crowd is divided" (
+  groups: Groups,
+  others: Crowd,
+  rare: Rare,
+  is_transposed: Bool,
+) {
+  size = others.ceil_div(groups - 1)
+  grid: Grid = [[size - rare, rare]] + List.filled(groups - 1, [size, 0])
+
+  // Nothing is less likely than that every rare answer after the first falls in the same group.
+  var part = 1, whole = 1
+  for placed in 1..rare {
+    part *= size - placed
+    whole *= groups * size - placed
+  }
+
+  expect p_of(if is_transposed { model.transposed(grid) } else { grid })
+    == model.fraction(part, whole)
+}
