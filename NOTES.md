@@ -9,8 +9,9 @@
 - **Should a table that's far too large be refused?** SPEC.md speaks of a few dozen answers but sets
   no limit, so there's none. A large table takes as much time and memory as it needs.
 - **May a report show a different one of several equally likely example tables, to be quicker?** The
-  examples are kept as they are. So some totals in the tens of thousands are slow though they allow
-  few tables, while the same shape is instant from 100,000 up.
+  examples are kept as they are, unless that would take gigabytes. So some tables with tens of
+  thousands of answers are slow though they allow few tables, while larger ones of the same shape are
+  quick. Lowering `huge_reach` in src/arrangement.stet would make them all quick.
 
 ## Rules that must always hold
 1. My p-value is exactly the probability of the tables with my totals that are no more likely than

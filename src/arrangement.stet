@@ -18,10 +18,10 @@ import ./tables {
 
 part proofs/arrangement
 
-// The network keeps the factorial of every count that a cell before its last column could hold, and
-// from about here they don't fit in memory. A lower number would change which of several equally
-// likely tables some reports show.
-const huge_count = 100_000
+// The network keeps a factorial for each answer that's outside its last column, and from about here
+// they take gigabytes. A lower number would change which of several equally likely tables some
+// reports show.
+const huge_reach = 50_000
 
 // A group or an answer that isn't empty, and its index in the analyst's table.
 data Line { index: Size, total: Int }
@@ -52,9 +52,9 @@ fn sorted_lines(names: [Text], totals: [Int]) -> List<Line> {
   sorted
 }
 
-fn cost(rows: [Line], columns: [Line]) -> (Bool, Int, List<Int>) {
-  has_huge_cells = columns.count(line => line.total >= huge_count) > 1
-  (has_huge_cells, rows.size, rows.reversed().map(line => line.total))
+fn cost(rows: [Line], columns: [Line]) -> (Int, Int, List<Int>) {
+  reach = columns[..columns.size - 1].sum(line => line.total)
+  (if reach >= huge_reach { reach } else { 0 }, rows.size, rows.reversed().map(line => line.total))
 }
 
 // True if it has each group and answer of `counts` that isn't empty, once.
