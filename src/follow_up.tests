@@ -79,3 +79,8 @@ test "the pairs at their best are the model's floors, corrected together" (sampl
   expect compare_pairs(counts_of(sample.grid())).map(pair => pair.corrected.smallest.fraction())
     == holm.correct(floors).map(p => p.fraction())
 }
+
+test "pairs of large groups that all gave one answer are quick" {
+  grid: Grid = [[39_999, 1]] + List.filled(each(2, 20), [40_000, 0])
+  expect compare_pairs(counts_of(grid)).all(pair => pair.p.fraction() == "1")
+}
