@@ -161,3 +161,12 @@ test "a few rare answers are quick however a crowd is divided" (
   expect p_of(if is_transposed { model.transposed(grid) } else { grid })
     == model.fraction(part, whole)
 }
+
+test "a table with one group or one answer takes no steps to weigh" (
+  counts: [u8; 4],
+  is_transposed: Bool,
+) {
+  grid: Grid = [counts[..].map(count => Int(count) + 1)]
+  exact = ExactTest(counts_of(if is_transposed { model.transposed(grid) } else { grid }))
+  expect exact.network.layers.size == 1 and exact.p_value().fraction() == "1"
+}
