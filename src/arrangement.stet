@@ -54,7 +54,12 @@ fn sorted_lines(names: [Text], totals: [Int]) -> List<Line> {
 
 fn cost(rows: [Line], columns: [Line]) -> (Int, Int, List<Int>) {
   reach = columns[..columns.size - 1].sum(line => line.total)
-  (if reach >= huge_reach { reach } else { 0 }, rows.size, rows.reversed().map(line => line.total))
+  is_only_table = rows.size == 1  // Then there's no choice of example to keep.
+  (
+    if is_only_table or reach >= huge_reach { reach } else { 0 },
+    rows.size,
+    rows.reversed().map(line => line.total),
+  )
 }
 
 // True if it has each group and answer of `counts` that isn't empty, once.
