@@ -144,3 +144,16 @@ test "raw rows that can't be tested are refused with the reason" {
   expect rows_problem("a,b\n1,2", Columns { group: "a", answer: "a" })
     == "--group and --answer are one column"
 }
+
+test "a file that two separators would split isn't read by a guess" {
+  text =
+    each("region;site,said\nnorth;a,yes\nsouth;b,no", "said,region;site\nyes,north;a\nno,south;b")
+  expect read_rows(text, Columns { group: "region;site" }).counts
+    == Counts { groups: ["north;a", "south;b"], answers: ["no", "yes"], cells: [[0, 1], [1, 0]] }
+  expect rows_problem(text).starts_with(`the cells could be separated by "," or by ";"`)
+}
+
+test "the order of a table's answers doesn't decide which separator is used" {
+  answers = each("1,2", "2,1", "1,no", "no,1")
+  expect read_table("wave;1,{answers}\nnorth;1,3,3").groups == ["north;1"]
+}
