@@ -157,3 +157,38 @@ test "the order of a table's answers doesn't decide which separator is used" {
   answers = each("1,2", "2,1", "1,no", "no,1")
   expect read_table("wave;1,{answers}\nnorth;1,3,3").groups == ["north;1"]
 }
+
+type Mark = Int where 0 <= it < 4
+type Pieces = Int where 1 <= it <= 3
+
+// A name with `pieces - 1` of the mark in it.
+fn marked(word: Str, mark: Str, pieces: Pieces) -> Text { List.filled(pieces, "{word}").join(mark) }
+
+test "a file is read as it was written, or is refused because nothing tells how" (
+  marks: (Mark, Mark),
+  pieces: [Pieces; 3],
+  is_swapped: Bool,
+) {
+  all = [",", ";", "\t", "|"]
+  (separator, other) = (all[marks.0], all[marks.1])
+  if other == separator { return }
+  title = marked("1", other, pieces[0])
+  groups: List<Text> = [marked("a", other, pieces[1]), marked("b", other, pieces[2])]
+  expected = Counts { groups, answers: ["2"], cells: [[1], [1]] }
+  table = "{title}{separator}2\n" + groups.map(group => "{group}{separator}1\n").join("")
+  expect read_table(table) == expected
+
+  lines = [(title, "said"), (groups[0], "2"), (groups[1], "2")]
+  rows = lines[..]
+    .map(((group, answer)) => {
+      if is_swapped { "{answer}{separator}{group}\n" } else { "{group}{separator}{answer}\n" }
+    })
+    .join("")
+  expect read_rows(rows, Columns { group: title, answer: "said" }).counts == expected
+  if pieces[0] > 1 and pieces.all(each => each == pieces[0]) {
+    expect rows_problem(rows).starts_with("the cells could be separated by")
+  } else {
+    expect read_rows(rows, Columns {}).counts.cells
+      == if is_swapped { [[1, 1]] } else { [[1], [1]] }
+  }
+}
