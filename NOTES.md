@@ -36,9 +36,10 @@
 - The example with the smallest p-value is left out when the analyst's own table is one.
 - A level is a decimal or a percentage, above 0 and below 1.
 - A p-value is shown to four significant digits, or more if four would put it across the level.
-- Cells may be separated by commas, semicolons, tabs or bars. The separator is guessed from the
-  first lines, and if the file can't be read with that one, the others are tried. The input has to
-  be UTF-8, and every line needs as many cells as the header.
+- Cells may be separated by commas, semicolons, tabs or bars. The separator is the one that splits
+  every line into as many cells as the header. If several do, it's the one that leaves whole numbers
+  in a table of counts, or the columns that `--group` and `--answer` name. If that doesn't settle it,
+  the file is refused, and quotes around a name in the header will. The input has to be UTF-8.
 - Names are trimmed and then compared exactly, so "Yes" and "yes" differ, and "NA" is an answer.
 - A raw row with a blank group or answer is left out, and the report says how many were.
 - The first line is always the header. For raw rows, the report warns if its group or answer also

@@ -25,19 +25,58 @@ pub spec fn has_lines(text: Str, lines: Int) -> Bool {
   }
 }
 
-// The guess only looks at the first lines, so if it's wrong the others are tried. Otherwise the
-// order of the lines could decide whether a file can be read.
-fn read_sheet(text: Str) -> Sheet {
+// What the file is meant to hold.
+type Content = counts | rows(Columns)
+
+fn read_sheet(text: Str, content: Content) -> Sheet {
   claim if succeeds { has_lines(text, 1 + result.body.size) }
 
-  split_sheet(text, csv.guess_separator(text)) catch problem {
-    for separator in separators {
-      sheet = split_sheet(text, separator) catch _ { continue }
-      if sheet.header.cells.size > 1 { return sheet }
-    }
+  split_sheet(text, choose_separator(text, content))
+}
 
-    fail problem
+// Judges each separator by the whole file, so that the order of its lines and columns can't matter.
+// If none suits the content, this returns the likeliest, to find the file's problem with.
+fn choose_separator(text: Str, content: Content) -> csv.Separator {
+  in_header = separators.filter(separator => splits_header(text, separator))
+  if in_header is [only] { return only }
+
+  var likeliest = csv.guess_separator(text), suitable = List<csv.Separator>()
+  for separator in in_header {
+    sheet = split_sheet(text, separator) catch _ { continue }
+    likeliest = separator
+    if sheet.could_hold(content) { suitable.push(separator) }
   }
+
+  if suitable is [one, other, ..] {
+    fail BadInput {
+      message: "the cells could be separated by {spelled(one)} or by {spelled(other)}, "
+        + "so put quotes around a name in the header",
+    }
+  }
+
+  suitable.first() else likeliest
+}
+
+fn splits_header(text: Str, separator: csv.Separator) -> Bool {
+  var reader = csv.reader(text, separator)
+  (reader.next() catch _ { false }) and reader.row.size > 1
+}
+
+fn Sheet.could_hold(self, content: Content) -> Bool {
+  match content {
+    :counts => @body.all(record => record.cells[1..].all(cell => is_digits(cell)))
+    :rows(Columns { group, answer }) => @header.has_column(group) and @header.has_column(answer)
+  }
+}
+
+fn Record.has_column(self, wanted: Text?) -> Bool {
+  if wanted is some(name) { @cells.has(name) } else { true }
+}
+
+fn is_digits(cell: Str) -> Bool { cell.bytes.all(byte => byte.is_digit()) }
+
+fn spelled(separator: csv.Separator) -> Text {
+  if separator == '\t' { "tabs" } else { "\"{Char(separator)}\"" }
 }
 
 // Every record of the result has as many cells as its header.
@@ -69,9 +108,9 @@ fn split_sheet(text: Str, separator: csv.Separator) -> Sheet {
 // Reads a table whose header names the answers, and whose first column names the groups.
 pub fn read_table(text: Str) -> Counts {
   claim if succeeds { result.total() > 0 }
-  claim if succeeds { is_table_in(result, read_sheet(text)) }
+  claim if succeeds { is_table_in(result, read_sheet(text, :counts)) }
 
-  Sheet { header, body } = take read_sheet(text)
+  Sheet { header, body } = take read_sheet(text, :counts)
   if header.cells.size < 2 {
     fail header.problem("expected a column of groups, and then a column for each answer")
   }
@@ -140,7 +179,7 @@ fn add_name(edit names: List<Text>, name: Str, kind: Str, record: Record) {
 
 fn read_count(cell: Str, record: Record) -> Int {
   if cell.is_empty() { fail record.problem("a count is blank (write 0 for none)") }
-  if not cell.bytes.all(byte => byte.is_digit()) {
+  if not is_digits(cell) {
     fail record.problem("\"{cell}\" isn't a count, which is a whole number from 0 up")
   }
 
@@ -168,7 +207,7 @@ pub fn read_rows(text: Str, columns: Columns) -> Survey {
 
   // The counts are those of the two columns that were chosen.
   claim if succeeds {
-    sheet = read_sheet(text)
+    sheet = read_sheet(text, :rows(columns))
     (group_at, answer_at) = choose_columns(sheet.header, columns)
     every g, group in result.counts.groups {
       every a, answer in result.counts.answers {
@@ -184,7 +223,7 @@ pub fn read_rows(text: Str, columns: Columns) -> Survey {
     has_lines(text, 1 + result.counts.number_of_answers() + result.left_out)
   }
 
-  Sheet { header, body } = take read_sheet(text)
+  Sheet { header, body } = take read_sheet(text, :rows(columns))
   (group_at, answer_at) = choose_columns(header, columns)
   responses =
     body.map(record => Response { group: record.cells[group_at], answer: record.cells[answer_at] })

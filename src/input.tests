@@ -151,6 +151,7 @@ test "a file that two separators would split isn't read by a guess" {
   expect read_rows(text, Columns { group: "region;site" }).counts
     == Counts { groups: ["north;a", "south;b"], answers: ["no", "yes"], cells: [[0, 1], [1, 0]] }
   expect rows_problem(text).starts_with(`the cells could be separated by "," or by ";"`)
+  expect rows_problem(text.replace("said", `"said"`)) == "none"
 }
 
 test "the order of a table's answers doesn't decide which separator is used" {
