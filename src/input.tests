@@ -193,3 +193,7 @@ test "a file is read as it was written, or is refused because nothing tells how"
       == if is_swapped { [[1, 1]] } else { [[1], [1]] }
   }
 }
+
+test "a header under a spreadsheet's blank line isn't counted as a respondent" {
+  expect rows_problem(",\ngroup,answer\nx,yes\ny,no") == "line 1: the header is blank"
+}
