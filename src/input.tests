@@ -197,3 +197,24 @@ test "a file is read as it was written, or is refused because nothing tells how"
 test "a header under a spreadsheet's blank line isn't counted as a respondent" {
   expect rows_problem(",\ngroup,answer\nx,yes\ny,no") == "line 1: the header is blank"
 }
+
+table BlankLine | text: Str {
+  empty         | ""
+  commas        | ","
+  spaced        | " , "
+  quoted        | `"",""`
+}
+
+test "blank lines never change the counts, wherever they are" (blanks: List<(u8, BlankLine)>) {
+  var lines: List<Text> = ["group,answer", "x,1", "y,2"]
+  plain = lines.join("\n")
+  for (at, blank) in blanks { lines.insert(Int(at) % (lines.size + 1), blank.text) }
+  text = lines.join("\n")
+  if lines.first_where(line => line != "") == "group,answer" {
+    expect read_rows(text, Columns {}).counts == read_rows(plain, Columns {}).counts
+    expect read_table(text) == read_table(plain)
+  } else {
+    expect rows_problem(text).ends_with(": the header is blank")
+    expect table_problem(text).ends_with(": every answer needs a name")
+  }
+}
