@@ -42,8 +42,8 @@
   the file is refused, and quotes around a name in the header will. The input has to be UTF-8.
 - Names are trimmed and then compared exactly, so "Yes" and "yes" differ, and "NA" is an answer.
 - A raw row with a blank group or answer is left out, and the report says how many were.
-- The first line is always the header. For raw rows, the report warns if its group or answer also
-  occurs below it.
+- The first line that isn't empty is the header, and is refused if all its cells are blank. For raw
+  rows, the report warns if its group or answer also occurs below it.
 - Names from raw rows are sorted, with whole numbers first. A table of counts keeps its own order.
 - A table of counts is refused if a name is blank or repeated, or a count is blank or not a whole
   number from 0 up. It's also refused if a row or column called Total, Totals, Grand total, Sum or

@@ -246,6 +246,9 @@ fn choose_columns(header: Record, columns: Columns) -> (Size, Size) {
     fail header.problem("expected a group column and an answer column")
   }
 
+  // The real header is probably below it, and would be counted as a respondent.
+  if header.cells.all(name => name.is_empty()) { fail header.problem("the header is blank") }
+
   group = find_column(header, columns.group)
   answer = find_column(header, columns.answer)
   match (group, answer) {
