@@ -218,6 +218,15 @@ pub fn read_rows(text: Str, columns: Columns) -> Survey {
     }
   }
 
+  // Only a blank in one of those columns gets a row left out.
+  claim if succeeds {
+    sheet = read_sheet(text, :rows(columns))
+    (group_at, answer_at) = choose_columns(sheet.header, columns)
+    result.left_out == sheet.body.count(
+      record => record.cells.get(group_at) == "" or record.cells.get(answer_at) == ""
+    )
+  }
+
   // Every line of the CSV after the header is counted once, or is among those left out.
   claim if succeeds {
     has_lines(text, 1 + result.counts.number_of_answers() + result.left_out)

@@ -9,6 +9,8 @@ type Rounded { digits: Nat, places: Size }
 
 // A significance level, above 0 and below 1.
 pub type Level { pub readonly limit: Probability, written: Rounded }
+  // The level that's printed is the one that decides.
+  claim @limit.part == @written.digits and @limit.whole == power_of_ten(@written.places)
 
 pub Level is Shown {
   fn text(self) -> Text { @written.plain() }
@@ -37,6 +39,12 @@ pub fn Level.is_reached_by(self, p: Probability) -> Bool {
 }
 
 pub fn Level.show(self, p: Probability) -> Text {
+  // The number that's written is on the same side of the level as `p`.
+  claim p.part.is_zero()
+    or any Rounded.short(shown) returned text {
+      result == text and at_most(shown.probability(), @limit) == at_most(p, @limit)
+    }
+
   if p.part.is_zero() { return "0" }
   @rounded(p).short()
 }

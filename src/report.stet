@@ -123,6 +123,8 @@ fn significance(p: Probability, level: Level) -> Text {
 }
 
 fn with_fraction(p: Probability, level: Level) -> Text {
+  claim result.starts_with(level.show(p) + " ")
+
   "{level.show(p)} (exactly {p.fraction()})"
 }
 
@@ -144,7 +146,7 @@ fn pair_lines(pairs: [Comparison], level: Level) -> List<List<Text>> {
 fn pair_line(pair: Comparison, level: Level) -> List<Text> {
   spec corrected = pair.corrected.p
   spec best = pair.corrected.smallest
-  claim result.size == 5
+  claim result.size == 5 and result[0] == "{pair.first} vs {pair.second}"
   claim result[1] == level.show(pair.p)
     and result[2] == level.show(corrected)
     and result[3] == level.show(best)
