@@ -12,6 +12,15 @@
   examples are kept as they are, unless that would take gigabytes. So some tables with tens of
   thousands of answers are slow though they allow few tables, while larger ones of the same shape are
   quick. Lowering `huge_reach` in src/arrangement.stet would make them all quick.
+- **Should the program try harder to notice that the first line isn't the header?** It can't always
+  tell, so it trusts the file. A table of counts with no header loses its first group without a
+  warning, since answers may be called 1, 2 and 3. Raw rows are warned of only if a name recurs, and
+  a title above their header makes the header a respondent. Rule 7 holds only below the header.
+  Warning more often would also warn of some good files.
+- **Should totals be refused under any name?** Only five names are, so "Row total" is tested as if
+  it were an answer. Refusing every line that adds up the others would refuse some real tables.
+- **Should names that look the same be one name?** They're compared byte for byte, so "café" with
+  its accent typed in two ways is two groups.
 
 ## Rules that must always hold
 1. My p-value is exactly the probability of the tables with my totals that are no more likely than

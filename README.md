@@ -84,7 +84,7 @@ Proved:
   in lowest terms is only tested, except that rounding never takes one across your level.
 - **The verdict** is "significant" exactly when your p-value is at most the level. The report says
   that no table with your totals could be significant exactly when that's true. Reading the level
-  from what you typed is only tested.
+  from what you typed, and writing it in digits, are only tested.
 - **Order.** Reordering your rows or columns, or swapping rows for columns, doesn't change your
   p-value. That reordering leaves the rest of the report the same, with its pairs and examples, is
   only tested.
