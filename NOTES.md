@@ -1,13 +1,6 @@
 # Notes
 
 ## Open questions
-- **Which correction do the follow-up comparisons use?** SPEC.md doesn't say. It's Holm's, over all
-  pairs of groups, since that needs no assumptions and never finds less than Bonferroni's.
-- **What are the "results" that could ever be significant?** Both readings are served. The report
-  says whether the overall test and each pair could be, and an option lists every p-value that the
-  totals allow.
-- **Should a table that's far too large be refused?** SPEC.md speaks of a few dozen answers but sets
-  no limit, so there's none. A large table takes as much time and memory as it needs.
 - **May a report show a different one of several equally likely example tables, to be quicker?** The
   examples are kept as they are, unless that would take gigabytes. So some tables with tens of
   thousands of answers are slow though they allow few tables, while larger ones of the same shape are
@@ -19,8 +12,6 @@
   Warning more often would also warn of some good files.
 - **Should totals be refused under any name?** Only five names are, so "Row total" is tested as if
   it were an answer. Refusing every line that adds up the others would refuse some real tables.
-- **Should names that look the same be one name?** They're compared byte for byte, so "café" with
-  its accent typed in two ways is two groups.
 
 ## Rules that must always hold
 1. My p-value is exactly the probability of the tables with my totals that are no more likely than
@@ -37,6 +28,10 @@
 9. No table with my totals gives a pair a corrected p-value below its "At best".
 
 ## Other rules
+- The follow-up comparisons use Holm's correction, over all pairs of groups.
+- "Could ever be significant" is read both ways. The report says whether the overall test and each
+  pair could be, and `--possible` lists every p-value that the totals allow.
+- There's no size limit. A large table takes as much time and memory as it needs.
 - A group or an answer with no counts is shown, but affects no test. Pairs with an empty group
   aren't compared, and don't count toward the correction.
 - Pairs are compared whenever three or more groups have answers, even if the overall test isn't
@@ -49,7 +44,8 @@
   every line into as many cells as the header. If several do, it's the one that leaves whole numbers
   in a table of counts, or the columns that `--group` and `--answer` name. If that doesn't settle it,
   the file is refused, and quotes around a name in the header will. The input has to be UTF-8.
-- Names are trimmed and then compared exactly, so "Yes" and "yes" differ, and "NA" is an answer.
+- Names are trimmed and then compared byte for byte. So "Yes" and "yes" differ, as does "café" with
+  its accent typed in two ways, and "NA" is an answer.
 - A raw row with a blank group or answer is left out, and the report says how many were.
 - The first line that isn't empty is the header, and is refused if all its cells are blank. For raw
   rows, the report warns if its group or answer also occurs below it.
