@@ -277,3 +277,50 @@ test "a count that's accepted gets a report, however large it is" with scenarios
     expect run.stdout.contains("(exactly 100000000000000000/200000000000000001)")
   })
 }
+
+test "a table without a header doesn't lose its first group silently" with scenarios {
+  csv = "Design,9,2,1\nSales,2,3,8\nSupport,4,4,3\n"
+  expected = """
+             9  2   1  Total
+    Sales    2  3   8     13
+    Support  4  4   3     11
+    Total    6  7  11     24
+    The first line looks like data, but was taken as the header and isn't counted.
+
+    Tables with these totals:   53
+    p-value:                    0.256 (exactly 3803/14858)
+    Smallest possible p-value:  4.006e-7 (exactly 1/2496144)
+    Verdict:                    not significant at 0.05
+
+    A table with the smallest possible p-value:
+             9  2   1  Total
+    Sales    6  7   0     13
+    Support  0  0  11     11
+    Total    6  7  11     24
+
+    """
+  with_tool(() => {
+    expect run_command("counts", input: csv) == CommandResult { stdout: expected }
+  })
+}
+
+test "answers called 1 and 2 get no warning if the first cell is blank" with scenarios {
+  csv = ",1,2\nA,4,0\nB,4,0\nC,0,0\n"
+  expected = """
+           1  2  Total
+    A      4  0      4
+    B      4  0      4
+    C      0  0      0
+    Total  8  0      8
+
+    Tables with these totals:   1
+    p-value:                    1 (exactly 1)
+    Smallest possible p-value:  1 (exactly 1)
+    Verdict:                    not significant at 0.05
+    No table with these totals could be significant at 0.05.
+
+    """
+  with_tool(() => {
+    expect run_command("counts", input: csv) == CommandResult { stdout: expected }
+  })
+}
