@@ -3,6 +3,9 @@ import server/scenarios { CommandResult, run_command, write_file }
 
 const tea = "poured,said milk,said tea\nmilk first,4,0\ntea first,0,4\n"
 
+const header_warning =
+  "The first line looks like data, but was taken as the header and isn't counted.\n"
+
 fn with_tool(scene: fn()) {
   scenarios.run(main, autostart: false, files: [("tea.csv", tea)], scene)
 }
@@ -38,11 +41,10 @@ test "raw rows get the same report as their counts" with scenarios {
 }
 
 test "raw rows without a header don't lose their first answer silently" with scenarios {
-  warning = "The first line looks like data, but was taken as the header and isn't counted."
   with_tool(() => {
-    expect run_command("rows", input: "x,yes\nx,no\ny,no\n").stdout.contains(warning)
-    expect run_command("rows", input: "z,no\nx,yes\ny,no\n").stdout.contains(warning)
-    expect not run_command("rows", input: "arm,said\nx,yes\ny,no\n").stdout.contains(warning)
+    expect run_command("rows", input: "x,yes\nx,no\ny,no\n").stdout.contains(header_warning)
+    expect run_command("rows", input: "z,no\nx,yes\ny,no\n").stdout.contains(header_warning)
+    expect not run_command("rows", input: "arm,said\nx,yes\ny,no\n").stdout.contains(header_warning)
   })
 }
 
@@ -322,5 +324,25 @@ test "answers called 1 and 2 get no warning if the first cell is blank" with sce
     """
   with_tool(() => {
     expect run_command("counts", input: csv) == CommandResult { stdout: expected }
+  })
+}
+
+type Count = Int where 0 <= it <= 12
+type Side = Int where 1 <= it <= 3
+
+test "a table is warned of or refused without its header, and isn't warned of with it" (
+  cells: [[Count; 3]; 3],
+  height: Side,
+  width: Side,
+  style: u8,
+) with scenarios {
+  separator = [",", ";", "\t", "|", " , "][style % 5]
+  rows = cells[..height].map(row => row[..width].map(count => "{count}").join(separator))
+  body = List.filled_by(height, at => "{at}{separator}{rows[at]}\n").join("")
+  header = ["group", "yes", "2", "3"][..1 + width].join(separator) + "\n"
+  with_tool(() => {
+    run = run_command("counts", input: body)
+    expect run.exit_code == 1 or (run.exit_code == 0 and run.stdout.contains(header_warning))
+    expect not run_command("counts", input: header + body).stdout.contains(header_warning)
   })
 }
