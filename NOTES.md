@@ -6,8 +6,7 @@
   thousands of answers are slow though they allow few tables, while larger ones of the same shape are
   quick. Lowering `huge_reach` in src/arrangement.stet would make them all quick.
 - **Should the program try harder to notice that the first line isn't the header?** It can't always
-  tell, so it trusts the file. A table of counts with no header loses its first group without a
-  warning, since answers may be called 1, 2 and 3. Raw rows are warned of only if a name recurs, and
+  tell, so it trusts the file. Raw rows are warned of only if a name recurs, and
   a title above their header makes the header a respondent. Rule 7 holds only below the header.
   Warning more often would also warn of some good files.
 - **Should totals be refused under any name?** Only five names are, so "Row total" is tested as if
@@ -26,6 +25,7 @@
 8. If I'm told that a pair could never be significant, it isn't significant in any table with my row
    and column totals.
 9. No table with my totals gives a pair a corrected p-value below its "At best".
+10. If my table of counts has no header, I'm warned or it's refused.
 
 ## Other rules
 - The follow-up comparisons use Holm's correction, over all pairs of groups.
@@ -47,8 +47,7 @@
 - Names are trimmed and then compared byte for byte. So "Yes" and "yes" differ, as does "café" with
   its accent typed in two ways, and "NA" is an answer.
 - A raw row with a blank group or answer is left out, and the report says how many were.
-- The first line that isn't empty is the header, and is refused if all its cells are blank. For raw
-  rows, the report warns if its group or answer also occurs below it.
+- The first line that isn't empty is the header, and is refused if all its cells are blank.
 - Names from raw rows are sorted, with whole numbers first. A table of counts keeps its own order.
 - A table of counts is refused if a name is blank or repeated, or a count is blank or not a whole
   number from 0 up. It's also refused if a row or column called Total, Totals, Grand total, Sum or

@@ -18,6 +18,14 @@ Input is CSV with a header, from a file or standard input.
 - `--level` sets the significance level, which is 0.05 unless you give one.
 - `--possible` also lists every p-value that your totals allow, with its verdict and an example.
 
+The first line is always the header. If it looks like data, a warning under your table says so:
+
+    The first line looks like data, but was taken as the header and isn't counted.
+
+`counts` prints that when the first cell isn't blank and all the others are in digits alone, so if
+your answers are called 1, 2 and 3, leave the first cell blank. `rows` prints it when the name of
+the group's or the answer's column also occurs in that column.
+
 The first example prints:
 
              agree  neutral  disagree  Total

@@ -106,9 +106,9 @@ fn split_sheet(text: Str, separator: csv.Separator) -> Sheet {
 }
 
 // Reads a table whose header names the answers, and whose first column names the groups.
-pub fn read_table(text: Str) -> Counts {
-  claim if succeeds { result.total() > 0 }
-  claim if succeeds { is_table_in(result, read_sheet(text, :counts)) }
+pub fn read_table(text: Str) -> Survey {
+  claim if succeeds { result.counts.total() > 0 and result.left_out == 0 }
+  claim if succeeds { is_table_in(result.counts, read_sheet(text, :counts)) }
 
   Sheet { header, body } = take read_sheet(text, :counts)
   if header.cells.size < 2 {
@@ -136,7 +136,12 @@ pub fn read_table(text: Str) -> Counts {
   if counts.total() <= 0 { fail BadInput { message: "there are no answers to test" } }
   refuse_totals(counts.groups, counts.columns(), "row")
   refuse_totals(counts.answers, counts.cells, "column")
-  counts
+  Survey { counts, header_looks_like_data: header.could_be_group() }
+}
+
+// A header like this isn't refused, since answers may well be called 1, 2 and 3.
+fn Record.could_be_group(self) -> Bool {
+  not @cells[0].is_empty() and @cells[1..].all(cell => is_digits(cell))
 }
 
 // Every line that isn't blank is a group, with the name and the counts that are written there.

@@ -5,12 +5,12 @@ fn table_problem(text: Str) -> Text {
 
 test "a table is read with any usual separator" {
   text = "arm,yes,no\ndrug, 3 ,1\n,,\n\nplacebo,0,4".replace(",", each(",", ";", "\t"))
-  expect read_table(text)
+  expect read_table(text).counts
     == Counts { groups: ["drug", "placebo"], answers: ["yes", "no"], cells: [[3, 1], [0, 4]] }
 }
 
 test "a spreadsheet's export is read" {
-  expect read_table("\u{feff},\"yes, often\",no\r\nZoë,1,2\r\n")
+  expect read_table("\u{feff},\"yes, often\",no\r\nZoë,1,2\r\n").counts
     == Counts { groups: ["Zoë"], answers: ["yes, often", "no"], cells: [[1, 2]] }
 }
 
@@ -36,6 +36,14 @@ test "a count is a whole number that fits" {
     == "line 2: the count 9223372036854775808 is too large"
   expect table_problem(",a,b\nx,9223372036854775807,1")
     == "line 2: the counts are too large to add up"
+}
+
+test "a table's header looks like data only if all its answers are in digits alone" {
+  expect read_table(
+    "x,1,{each("2", "007", " 2 ", `"2"`, "9".repeat(30))}\ny,1,1"
+  ).header_looks_like_data
+  expect not read_table("x,1,{each("no", "+2", "-2", "2.0", "2e1")}\ny,1,1").header_looks_like_data
+  expect not read_table("{each("", " ", `""`, "\u{feff}")},1,2\ny,1,1").header_looks_like_data
 }
 
 test "totals that were left in the table are refused" {
@@ -156,7 +164,7 @@ test "a file that two separators would split isn't read by a guess" {
 
 test "the order of a table's answers doesn't decide which separator is used" {
   answers = each("1,2", "2,1", "1,no", "no,1")
-  expect read_table("wave;1,{answers}\nnorth;1,3,3").groups == ["north;1"]
+  expect read_table("wave;1,{answers}\nnorth;1,3,3").counts.groups == ["north;1"]
 }
 
 type Mark = Int where 0 <= it < 4
@@ -177,7 +185,7 @@ test "a file is read as it was written, or is refused because nothing tells how"
   groups: List<Text> = [marked("a", other, pieces[1]), marked("b", other, pieces[2])]
   expected = Counts { groups, answers: ["2"], cells: [[1], [1]] }
   table = "{title}{separator}2\n" + groups.map(group => "{group}{separator}1\n").join("")
-  expect read_table(table) == expected
+  expect read_table(table).counts == expected
 
   lines = [(title, "said"), (groups[0], "2"), (groups[1], "2")]
   rows = lines[..]

@@ -39,7 +39,7 @@ fn read_text(file: cli.FileOrDash?) -> Text {
 }
 
 spec fn was_read(survey: Survey) -> Bool {
-  (any input.read_table(_) returned counts { survey.counts == counts and survey.left_out == 0 })
+  (any input.read_table(_) returned table { survey == table and survey.left_out == 0 })
     or any input.read_rows(_, _) returned rows { survey == rows }
 }
 
@@ -51,7 +51,7 @@ fn run(options: Options) -> Text {
   }
 
   survey = match options.command {
-    :counts(file) => Survey { counts: input.read_table(read_text(file)) }
+    :counts(file) => input.read_table(read_text(file))
     :rows(file, RowOptions { group, answer }) =>
       input.read_rows(read_text(file), Columns { group, answer })
   }
