@@ -346,3 +346,99 @@ test "a table is warned of or refused without its header, and isn't warned of wi
     expect not run_command("counts", input: header + body).stdout.contains(header_warning)
   })
 }
+
+test "a row of totals under another name isn't tested silently" with scenarios {
+  csv = "group,yes,no\nA,7,1\nB,3,7\nOverall,10,8\n"
+  expected = """
+             yes  no  Total
+    A          7   1      8
+    B          3   7     10
+    Overall   10   8     18
+    Total     20  16     36
+    The row "Overall" adds up the others, but was tested as data.
+
+    Tables with these totals:   96
+    p-value:                    0.05056 (exactly 3569/70587)
+    Smallest possible p-value:  3.831e-9 (exactly 2/521990865)
+    Verdict:                    not significant at 0.05
+
+    A table with the smallest possible p-value:
+             yes  no  Total
+    A          2   6      8
+    B          0  10     10
+    Overall   18   0     18
+    Total     20  16     36
+
+    Pairs of groups, with Holm's correction for 3 comparisons:
+    Pair          p-value  Corrected  At best   Verdict
+    A vs B        0.02482  0.07445    2.285e-5  not significant
+    A vs Overall  0.1902   0.3803     1.28e-6   not significant
+    B vs Overall  0.2543   0.3803     2.286e-7  not significant
+
+    """
+  with_tool(() => {
+    expect run_command("counts", input: csv) == CommandResult { stdout: expected }
+  })
+}
+
+test "totals are warned of anywhere in the table, the row's before the column's" with scenarios {
+  csv = "group,n,yes,no\nA,8,7,1\nEveryone,18,10,8\nB,10,3,7\n"
+  expected = """
+               n  yes  no  Total
+    A          8    7   1     16
+    Everyone  18   10   8     36
+    B         10    3   7     20
+    Total     36   20  16     72
+    The row "Everyone" adds up the others, but was tested as data.
+    The column "n" adds up the others, but was tested as data.
+
+    Tables with these totals:   22,797
+    p-value:                    0.2095 (exactly 21674886678827900197/103461940084968923073)
+    Smallest possible p-value:  3.092e-31 (exactly 1/3233825051414347177767139600440)
+    Verdict:                    not significant at 0.05
+
+    A table with the smallest possible p-value:
+               n  yes  no  Total
+    A          0    0  16     16
+    Everyone  36    0   0     36
+    B          0   20   0     20
+    Total     36   20  16     72
+
+    Pairs of groups, with Holm's correction for 3 comparisons:
+    Pair           p-value  Corrected  At best    Verdict
+    A vs Everyone  0.3156   0.6313     1.93e-13   not significant
+    A vs B         0.05056  0.1517     1.368e-10  not significant
+    Everyone vs B  0.4105   0.6313     3.819e-15  not significant
+
+    """
+  with_tool(() => {
+    expect run_command("counts", input: csv) == CommandResult { stdout: expected }
+  })
+}
+
+test "the header's warning comes before one about totals" with scenarios {
+  csv = "A,7,1,8\nB,3,7,10\nC,2,1,3\n"
+  expected = """
+           7  1   8  Total
+    B      3  7  10     20
+    C      2  1   3      6
+    Total  5  8  13     26
+    The first line looks like data, but was taken as the header and isn't counted.
+    The column "8" adds up the others, but was tested as data.
+
+    Tables with these totals:   27
+    p-value:                    0.7019 (exactly 113/161)
+    Smallest possible p-value:  3.475e-5 (exactly 4/115115)
+    Verdict:                    not significant at 0.05
+
+    A table with the smallest possible p-value:
+           7  1   8  Total
+    B      0  7  13     20
+    C      5  1   0      6
+    Total  5  8  13     26
+
+    """
+  with_tool(() => {
+    expect run_command("counts", input: csv) == CommandResult { stdout: expected }
+  })
+}
