@@ -1,5 +1,8 @@
 // These tests run the real main on a simulated machine.
 import server/scenarios { CommandResult, run_command, write_file }
+import ./counts { Counts }
+import ./helpers { counts_of }
+import ./model { Grid, Sample }
 
 const tea = "poured,said milk,said tea\nmilk first,4,0\ntea first,0,4\n"
 
@@ -440,5 +443,58 @@ test "the header's warning comes before one about totals" with scenarios {
     """
   with_tool(() => {
     expect run_command("counts", input: csv) == CommandResult { stdout: expected }
+  })
+}
+
+fn csv_of(counts: Counts) -> Text {
+  var csv = "group,{counts.answers.join(",")}\n"
+  for at, row in counts.cells {
+    csv += "{counts.groups[at]},{row.map(count => "{count}").join(",")}\n"
+  }
+
+  csv
+}
+
+fn with_totals_row(take grid: Grid, place: u8?) -> Grid {
+  if place is some(at) {
+    grid.insert(Int(at) % (grid.size + 1), model.column_totals(grid))
+  }
+
+  grid
+}
+
+// The warning for each row that equals the sum of the others, if three or more rows have answers.
+fn totals_warnings(grid: Grid, names: [Text], kind: Str) -> Text {
+  if model.row_totals(grid).count(total => total > 0) < 3 { return "" }
+  var warnings = ""
+  for at, row in grid {
+    if row == model.column_totals(grid[..at] + grid[at + 1..]) {
+      warnings += "The {kind} \"{names[at]}\" adds up the others, but was tested as data.\n"
+    }
+  }
+
+  warnings
+}
+
+test "totals are warned of wherever they are, and a warning changes nothing else" (
+  sample: Sample,
+  row_at: u8?,
+  column_at: u8?,
+  has_numbered_answers: Bool,
+) with scenarios {
+  columns = with_totals_row(
+    model.transposed(with_totals_row(sample.grid(most_answers: 6), row_at)),
+    column_at,
+  )
+  var counts = counts_of(model.transposed(columns))
+  if has_numbered_answers { counts.answers = List.filled_by(columns.size, at => "{at}") }
+  warnings = (if has_numbered_answers { header_warning } else { "" })
+    + totals_warnings(counts.cells, counts.groups, "row")
+    + totals_warnings(columns, counts.answers, "column")
+  unwarned = report.write(Survey { counts }, Level.usual(), lists_outcomes: false)
+  (table, some(rest)) = unwarned.cut_text("\n\n") else panic("the report has several sections")
+  with_tool(() => {
+    expect run_command("counts", input: csv_of(counts))
+      == CommandResult { stdout: "{table}\n{warnings}\n{rest}" }
   })
 }
