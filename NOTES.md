@@ -9,8 +9,9 @@
   tell, so it trusts the file. Raw rows are warned of only if a name recurs, and
   a title above their header makes the header a respondent. Rule 7 holds only below the header.
   Warning more often would also warn of some good files.
-- **Should totals be refused under any name?** Only five names are, so "Row total" is tested as if
-  it were an answer. Refusing every line that adds up the others would refuse some real tables.
+- **Should subtotals be warned of?** Rule 11 is taken to mean a line that adds up *all* the others,
+  as the warning says. So a subtotal of some groups goes unnoticed, and so do two lines of totals
+  that run the same way. Warning of any line that adds up some others would flag many real tables.
 
 ## Rules that must always hold
 1. My p-value is exactly the probability of the tables with my totals that are no more likely than
@@ -26,6 +27,9 @@
    and column totals.
 9. No table with my totals gives a pair a corrected p-value below its "At best".
 10. If my table of counts has no header, I'm warned or it's refused.
+11. If I leave in a row or column that totals two or more others with answers, I'm warned or it's
+    refused, whatever it's called and wherever it is.
+12. A warning never changes a number or a verdict.
 
 ## Other rules
 - The follow-up comparisons use Holm's correction, over all pairs of groups.
@@ -52,3 +56,6 @@
 - A table of counts is refused if a name is blank or repeated, or a count is blank or not a whole
   number from 0 up. It's also refused if a row or column called Total, Totals, Grand total, Sum or
   All adds up the others.
+- Warnings go directly under the first table's Total line: the header's, then the row's, then the
+  column's. For raw rows, the number that were left out comes before the header's.
+- A name's control characters are shown as U+FFFD, in a table or a warning.

@@ -26,6 +26,15 @@ The first line is always the header. If it looks like data, a warning under your
 your answers are called 1, 2 and 3, leave the first cell blank. `rows` prints it when the name of
 the group's or the answer's column also occurs in that column.
 
+Leave your spreadsheet's totals out of a table of counts. A row or column that adds up all the others
+is refused if it's called Total, Totals, Grand total, Sum or All. Under any other name it's tested,
+since real data can add up, and you're warned if at least two of the others have answers:
+
+    The row "Overall" adds up the others, but was tested as data.
+    The column "n" adds up the others, but was tested as data.
+
+A warning changes nothing else in the report, and the exit code is still 0.
+
 The first example prints:
 
              agree  neutral  disagree  Total

@@ -136,7 +136,12 @@ pub fn read_table(text: Str) -> Survey {
   if counts.total() <= 0 { fail BadInput { message: "there are no answers to test" } }
   refuse_totals(counts.groups, counts.columns(), "row")
   refuse_totals(counts.answers, counts.cells, "column")
-  Survey { counts, header_looks_like_data: header.could_be_group() }
+  Survey {
+    counts,
+    header_looks_like_data: header.could_be_group(),
+    totals_row: find_totals(counts.groups, counts.group_totals(), counts.columns()),
+    totals_column: find_totals(counts.answers, counts.answer_totals(), counts.cells),
+  }
 }
 
 // A header like this isn't refused, since answers may well be called 1, 2 and 3.
@@ -196,10 +201,26 @@ fn read_count(cell: Str, record: Record) -> Int {
 fn refuse_totals(names: [Text], crossing: [List<Int>], kind: Str) {
   for at, name in names {
     is_named_total = name.lower_ascii() is "total" | "totals" | "grand total" | "sum" | "all"
-    if is_named_total and crossing.all(line => line[at] == line.sum() - line[at]) {
+    if is_named_total and adds_up_others(at, crossing) {
       fail BadInput { message: "the {kind} \"{name}\" adds up the others, so remove or rename it" }
     }
   }
+}
+
+// Returns the name of the row or column that adds up the others, if two or more of those have
+// answers. It isn't refused, since real data can add up.
+fn find_totals(names: [Text], sums: [Int], crossing: [List<Int>]) -> Text? {
+  if sums.count(sum => sum > 0) < 3 { return none }
+  for at, name in names {
+    // It has half of all the answers, so there can't be another.
+    if adds_up_others(at, crossing) { return name }
+  }
+
+  none
+}
+
+fn adds_up_others(at: Size, crossing: [List<Int>]) -> Bool {
+  crossing.all(line => line[at] == line.sum() - line[at])
 }
 
 // The names of the columns that hold the group and the answer. Either can be left out if only two

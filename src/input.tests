@@ -55,6 +55,13 @@ test "totals that were left in the table are refused" {
   expect table_problem(",None,Some,All\nx,1,2,4\ny,3,4,6") == "none"
 }
 
+test "a row is taken for totals only if it adds up two others with answers, in every column" {
+  expect read_table(",a,b\nx,1,2\ny,1,2\nz,0,0").totals_row is none
+  expect read_table(",a,b\nx,1,2\ny,3,4\nz,6,4").totals_row is none
+  expect read_table(",a,b\nw,0,0\nx,1,2\ny,3,4\nz,4,6").totals_row == "z"
+  expect read_table(",a\nx,9223372036854775805\ny,1\nz,1").totals_row is none
+}
+
 test "damaged input is read or refused, and never crashes" (position: u8, byte: u8?) {
   var bytes = copy "arm,\"yes\",no\r\ndrug,3,1\nplacebo,0,4\n".bytes
   at = Int(position) % bytes.size

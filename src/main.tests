@@ -272,6 +272,8 @@ test "a name can't send control characters to the terminal" with scenarios {
   with_tool(() => {
     expect not run_command("counts", input: ",a,b\nx\u{1b}[2J,1,2\n").stdout.contains("\u{1b}")
     expect not run_command("counts", input: ",a,b\nx,\u{1b}[2J,2\n").stderr.contains("\u{1b}")
+    expect run_command("counts", input: ",a,b,\"n\u{1b}[2J\nx\"\ny,1,2,3\n").stdout
+      .contains("The column \"n\u{fffd}[2J\u{fffd}x\" adds up")
   })
 }
 
@@ -496,5 +498,13 @@ test "totals are warned of wherever they are, and a warning changes nothing else
   with_tool(() => {
     expect run_command("counts", input: csv_of(counts))
       == CommandResult { stdout: "{table}\n{warnings}\n{rest}" }
+  })
+}
+
+test "raw rows are never warned of as totals" with scenarios {
+  rows = "group,answer\nA,x\nB,y\nC,x\nC,y\n"
+  with_tool(() => {
+    run = run_command(each("rows", "rows --group answer"), input: rows)
+    expect run.exit_code == 0 and not run.stdout.contains("adds up")
   })
 }

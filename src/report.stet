@@ -51,7 +51,14 @@ fn survey_section(survey: Survey) -> Text {
     text += "The first line looks like data, but was taken as the header and isn't counted.\n"
   }
 
+  if survey.totals_row is some(name) { text += totals_warning("row", name) }
+  if survey.totals_column is some(name) { text += totals_warning("column", name) }
   text
+}
+
+// Formatting this as a table shows the name as the tables do, without its control characters.
+fn totals_warning(kind: Str, name: Str) -> Text {
+  unicode.format_table([["The {kind} \"{name}\" adds up the others, but was tested as data."]], [])
 }
 
 fn left_out_line(rows: Int) -> Text {

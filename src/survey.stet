@@ -9,6 +9,8 @@ pub data Survey {
   counts: Counts,
   left_out: Int = 0,  // The number of rows whose group or answer was blank.
   header_looks_like_data: Bool = false,
+  totals_row: Text? = none,     // The name of a group that adds up the others.
+  totals_column: Text? = none,  // The same for an answer.
 }
 
 pub fn count(responses: [Response]) -> Survey {
