@@ -508,3 +508,48 @@ test "raw rows are never warned of as totals" with scenarios {
     expect run.exit_code == 0 and not run.stdout.contains("adds up")
   })
 }
+
+test "a title doesn't make the header a respondent" with scenarios {
+  csv = "Staff survey,\ngroup,answer\nA,yes\nA,yes\nA,yes\nB,no\nB,no\nB,no\n"
+  with_tool(() => {
+    expect run_command("rows", input: csv) == CommandResult {
+      exit_code: 1,
+      stderr: "exact: line 1: the group and answer columns need names\n",
+    }
+  })
+}
+
+test "a column that isn't the group's or the answer's needs no name" with scenarios {
+  csv = ",group,answer\n1,A,yes\n2,A,yes\n3,B,no\n4,C,yes\n5,C,yes\n6,C,no\n"
+  expected = """
+           no  yes  Total
+    A       0    2      2
+    B       1    0      1
+    C       1    2      3
+    Total   2    4      6
+
+    Tables with these totals:   5
+    p-value:                    0.6 (exactly 3/5)
+    Smallest possible p-value:  0.06667 (exactly 1/15)
+    Verdict:                    not significant at 0.05
+    No table with these totals could be significant at 0.05.
+
+    A table with the smallest possible p-value:
+           no  yes  Total
+    A       2    0      2
+    B       0    1      1
+    C       0    3      3
+    Total   2    4      6
+
+    Pairs of groups, with Holm's correction for 3 comparisons:
+    Pair    p-value  Corrected  At best  Verdict
+    A vs B  0.3333   1          0.5      could never be significant
+    A vs C  1        1          0.3      could never be significant
+    B vs C  1        1          0.5      could never be significant
+
+    """
+  with_tool(() => {
+    expect run_command("rows --group group --answer answer", input: csv)
+      == CommandResult { stdout: expected }
+  })
+}
