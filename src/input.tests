@@ -233,3 +233,24 @@ test "blank lines never change the counts, wherever they are" (blanks: List<(u8,
     expect table_problem(text).ends_with(": every answer needs a name")
   }
 }
+
+test "raw rows are refused exactly when a column that's counted has no name" {
+  width = each(2, 3)
+  (blank_at, group_at, answer_at) = (each(0..width), each(0..width), each(0..width))
+  if group_at == answer_at { return }
+  names: List<Text> = List.filled_by(width, at => if at == blank_at { "" } else { "c{at}" })
+  var columns = Columns { group: names[group_at], answer: names[answer_at] }
+  if width == 2 {
+    columns = Columns { group: each(columns.group, none), answer: each(columns.answer, none) }
+  }
+
+  line = each(1, 3)
+  text =
+    "\n".repeat(line - 1) + names.join(each(",", " , ")) + "\n" + ["x", "y", "z"][..width].join(",")
+  expect rows_problem(text, columns)
+    == if blank_at == group_at or blank_at == answer_at {
+      "line {line}: the group and answer columns need names"
+    } else {
+      "none"
+    }
+}
