@@ -5,10 +5,6 @@
   examples are kept as they are, unless that would take gigabytes. So some tables with tens of
   thousands of answers are slow though they allow few tables, while larger ones of the same shape are
   quick. Lowering `huge_reach` in src/arrangement.stet would make them all quick.
-- **Should the program try harder to notice that the first line isn't the header?** It can't always
-  tell, so it trusts the file. Raw rows are warned of only if a name recurs, and
-  a title above their header makes the header a respondent. Rule 7 holds only below the header.
-  Warning more often would also warn of some good files.
 - **Should subtotals be warned of?** Rule 11 is taken to mean a line that adds up *all* the others,
   as the warning says. So a subtotal of some groups goes unnoticed, and so do two lines of totals
   that run the same way. Warning of any line that adds up some others would flag many real tables.
@@ -22,7 +18,7 @@
    decides it.
 5. I'm told that no table with my totals could be significant when that's true, and only then.
 6. Correcting a pair's p-value never makes it look stronger than it was.
-7. Each of my answers is counted once, or I'm told that it was left out.
+7. Each of my answers below the header is counted once, or I'm told that it was left out.
 8. If I'm told that a pair could never be significant, it isn't significant in any table with my row
    and column totals.
 9. No table with my totals gives a pair a corrected p-value below its "At best".
@@ -51,7 +47,9 @@
 - Names are trimmed and then compared byte for byte. So "Yes" and "yes" differ, as does "café" with
   its accent typed in two ways, and "NA" is an answer.
 - A raw row with a blank group or answer is left out, and the report says how many were.
-- The first line that isn't empty is the header, and is refused if all its cells are blank.
+- The first line that isn't empty is always the header, and is refused if all its cells are blank.
+  Beyond the checks in README.md, no guess is made about it. For rule 10, a line that starts with a
+  blank cell is a header, since a group needs a name.
 - Names from raw rows are sorted, with whole numbers first. A table of counts keeps its own order.
 - A table of counts is refused if a name is blank or repeated, or a count is blank or not a whole
   number from 0 up. It's also refused if a row or column called Total, Totals, Grand total, Sum or

@@ -14,7 +14,8 @@ Input is CSV with a header, from a file or standard input.
 
 - `counts` reads a line for each group, with its name and then a count for each answer.
 - `rows` reads a line for each respondent. With just two columns, the first is the group and the
-  second is the answer. Otherwise name them with `--group` and `--answer`.
+  second is the answer. Otherwise name them with `--group` and `--answer`. Those two columns need
+  names in the header, and the others don't.
 - `--level` sets the significance level, which is 0.05 unless you give one.
 - `--possible` also lists every p-value that your totals allow, with its verdict and an example.
 
@@ -24,7 +25,8 @@ The first line is always the header. If it looks like data, a warning under your
 
 `counts` prints that when the first cell isn't blank and all the others are in digits alone, so if
 your answers are called 1, 2 and 3, leave the first cell blank. `rows` prints it when the name of
-the group's or the answer's column also occurs in that column.
+the group's or the answer's column also occurs in that column. So raw rows without a header can go
+unnoticed, and so can a title that fills both columns, which makes your header a respondent.
 
 Leave your spreadsheet's totals out of a table of counts. A row or column that adds up all the others
 is refused if it's called Total, Totals, Grand total, Sum or All. Under any other name it's tested,

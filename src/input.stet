@@ -260,6 +260,12 @@ pub fn read_rows(text: Str, columns: Columns) -> Survey {
 
   Sheet { header, body } = take read_sheet(text, :rows(columns))
   (group_at, answer_at) = choose_columns(header, columns)
+
+  // It's probably a title, and the real header below it would be counted as a respondent.
+  if header.cells[group_at].is_empty() or header.cells[answer_at].is_empty() {
+    fail header.problem("the group and answer columns need names")
+  }
+
   responses =
     body.map(record => Response { group: record.cells[group_at], answer: record.cells[answer_at] })
   var counted = survey.count(responses)
@@ -272,8 +278,7 @@ pub fn read_rows(text: Str, columns: Columns) -> Survey {
 
 // Returns true if a column's name is also one of its values.
 fn recurs(header: Record, body: [Record], column: Size) -> Bool {
-  name = header.cells[column]
-  not name.is_empty() and body.any(record => record.cells[column] == name)
+  body.any(record => record.cells[column] == header.cells[column])
 }
 
 fn choose_columns(header: Record, columns: Columns) -> (Size, Size) {

@@ -131,7 +131,7 @@ test "the order of the lines doesn't decide which separator is used" {
 test "a first line looks like data even if it only recurs in a row that's left out" {
   text = each("x,maybe\nx,\ny,no", "x,maybe\n,maybe\ny,no")
   expect read_rows(text, Columns {}).header_looks_like_data
-  expect not read_rows("team,\nx,\ny,no", Columns {}).header_looks_like_data
+  expect not read_rows("team,said\nx,\ny,no", Columns {}).header_looks_like_data
 }
 
 test "names from raw rows are sorted, with numbers by size" {
@@ -150,6 +150,7 @@ test "columns are chosen by name" {
 
 test "raw rows that can't be tested are refused with the reason" {
   expect rows_problem("a,b\nx,") == "there are no answers to test"
+  expect rows_problem("team,\nx,\ny,no") == "line 1: the group and answer columns need names"
   expect rows_problem("a\nx") == "line 1: expected a group column and an answer column"
   expect rows_problem("a,b,c\n1,2,3", Columns { group: "a" })
     == `choose two columns with --group and --answer, from "a", "b", "c"`
