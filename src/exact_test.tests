@@ -162,6 +162,27 @@ test "a few rare answers are quick however a crowd is divided" (
     == model.fraction(part, whole)
 }
 
+type Doublings = Int where 0 <= it <= 12
+
+// Time and memory follow the length of the weights, which unlike them is the same on any machine.
+test "a few rare answers need only short numbers, at every size of group" (
+  groups: Groups,
+  doublings: Doublings,
+  rare: (Rare, Rare?),
+  are_sizes_equal: Bool,
+  is_transposed: Bool,
+) {
+  rare_counts: List<Int> = if rare.1 is some(second) { [rare.0, second] } else { [rare.0] }
+  size = (8 << doublings).ceil_div(groups)
+  grid: Grid = List.filled_by(groups, group => {
+    common: List<Int> = [if are_sizes_equal { size } else { size + group % 5 }]
+    common + rare_counts.map(count => if group == 0 { count } else { 0 })
+  })
+
+  exact = ExactTest(counts_of(if is_transposed { model.transposed(grid) } else { grid }))
+  expect exact.network.all().weight.bit_length() <= 4_096
+}
+
 test "a table with one group or one answer takes no steps to weigh" (
   counts: [u8; 4],
   is_transposed: Bool,
