@@ -1,10 +1,6 @@
 # Notes
 
 ## Open questions
-- **May a report show a different one of several equally likely example tables, to be quicker?** The
-  examples are kept as they are, unless that would take gigabytes. So some tables with tens of
-  thousands of answers are slow though they allow few tables, while larger ones of the same shape are
-  quick. Lowering `huge_reach` in src/arrangement.stet would make them all quick.
 - **Should subtotals be warned of?** Rule 11 is taken to mean a line that adds up *all* the others,
   as the warning says. So a subtotal of some groups goes unnoticed, and so do two lines of totals
   that run the same way. Warning of any line that adds up some others would flag many real tables.
@@ -38,6 +34,9 @@
   significant. Holm's correction holds without it.
 - A table with one group or one answer has a p-value of 1. One with no answers at all is refused.
 - The example with the smallest p-value is left out when the analyst's own table is one.
+- An example may be any one of several equally likely tables, so long as the order of the rows and
+  columns doesn't decide which.
+- Groups with a few rare answers are about as quick and small at every size as larger groups are.
 - A level is a decimal or a percentage, above 0 and below 1.
 - A p-value is shown to four significant digits, or more if four would put it across the level.
 - Cells may be separated by commas, semicolons, tabs or bars. The separator is the one that splits

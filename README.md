@@ -84,10 +84,9 @@ Time grows steeply with the table's size, and with the strength of the associati
 one, 48 answers in a 6 by 7 table took 0.3 s, 60 took 2 s, and 72 took 10 s and 1 GB. A hundred
 answers in a 5 by 5 table had passed 20 s and 3 GB when the run was stopped.
 
-Huge totals are quick if they allow few tables, except that some with tens of thousands of answers
-aren't. With a few rare answers between them, three groups of 20,000 take 2 s and 1.7 GB, and forty
-groups of 1,000 take 6 s and 1.2 GB. That ends once the groups other than the largest have 50,000
-answers in all.
+Large groups are quick, at any size, if their totals allow few tables. With two or three rare answers
+between them, three groups are instant and forty take 0.13 s, in a few megabytes. More rare answers
+cost more if the groups all differ in size: five, of two kinds, in forty such groups took 3 s.
 
 ## What's proved, and what's tested
 

@@ -18,11 +18,6 @@ import ./tables {
 
 part proofs/arrangement
 
-// The network keeps a factorial for each answer that's outside its last column, and from about here
-// they take gigabytes. A lower number would change which of several equally likely tables some
-// reports show.
-const huge_reach = 50_000
-
 // A group or an answer that isn't empty, and its index in the analyst's table.
 data Line { index: Size, total: Int }
 
@@ -35,10 +30,16 @@ pub fn Arrangement.new(counts: Counts) -> Arrangement {
   answers = sorted_lines(counts.answers, counts.answer_totals())
 
   // The network is smallest with few rows, and with a large last column, which it gets for free.
-  if cost(rows: groups, columns: answers) <= cost(rows: answers, columns: groups) {
-    Arrangement { rows: groups, columns: answers, rows_are_groups: true }
+  rows_are_groups = if cost_as_rows(groups) <= cost_as_rows(answers) {
+    not is_worth_turning(rows: groups, columns: answers)
   } else {
-    Arrangement { rows: answers, columns: groups, rows_are_groups: false }
+    is_worth_turning(rows: answers, columns: groups)
+  }
+
+  if rows_are_groups {
+    Arrangement { rows: groups, columns: answers, rows_are_groups }
+  } else {
+    Arrangement { rows: answers, columns: groups, rows_are_groups }
   }
 }
 
@@ -52,14 +53,23 @@ fn sorted_lines(names: [Text], totals: [Int]) -> List<Line> {
   sorted
 }
 
-fn cost(rows: [Line], columns: [Line]) -> (Int, Int, List<Int>) {
-  reach = columns[..columns.size - 1].sum(line => line.total)
-  is_only_table = rows.size == 1  // Then there's no choice of example to keep.
-  (
-    if is_only_table or reach >= huge_reach { reach } else { 0 },
-    rows.size,
-    rows.reversed().map(line => line.total),
-  )
+fn cost_as_rows(lines: [Line]) -> (Int, List<Int>) {
+  (lines.size, lines.reversed().map(line => line.total))
+}
+
+// The network keeps a factorial for each answer that's outside its last column, and the length of
+// all its numbers grows with theirs.
+fn reach(columns: [Line]) -> Int { columns[..columns.size - 1].sum(line => line.total) }
+
+// Making columns of the rows can shorten the reach, but it adds nodes. They have to tell apart the
+// sizes of row that each answer before the last two columns can fall in. The two numbers here come
+// from timing both ways, on 3 to 40 groups with 1 to 8 kinds of rare answer.
+fn is_worth_turning(rows: [Line], columns: [Line]) -> Bool {
+  if rows.size == 1 { return true }  // As the only column, it needs no steps.
+  early = rows[..rows.size - 2]
+  sizes = columns.chunks_by(line => line.total).size
+  branching = i128(sizes) * early.size * early.sum(line => line.total)
+  reach(columns) - reach(rows) >= 500 + 10 * branching
 }
 
 // True if it has each group and answer of `counts` that isn't empty, once.

@@ -183,6 +183,16 @@ test "a few rare answers need only short numbers, at every size of group" (
   expect exact.network.all().weight.bit_length() <= 4_096
 }
 
+test "many kinds of rare answer in middling groups of different sizes keep a small network" {
+  grid: Grid = List.filled_by(20, group => List.filled_by(9, answer => if answer == 0 {
+    45 + group
+  } else {
+    Int(answer == group)
+  }))
+
+  expect ExactTest(counts_of(grid)).network.layers.sum(layer => layer.size) < 10_000
+}
+
 test "a table with one group or one answer takes no steps to weigh" (
   counts: [u8; 4],
   is_transposed: Bool,

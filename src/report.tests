@@ -1,7 +1,7 @@
 import random
 import ./helpers { counts_of, level_of }
 import ./input { Columns }
-import ./model { Sample }
+import ./model { Grid, Sample }
 
 type Percent = Int where 1 <= it <= 99
 
@@ -90,6 +90,26 @@ test "reordering a table with equal totals keeps its examples" {
     )
   )
   expect unordered_report(shuffled(counts, u64(each(0..12))), Level.usual())
+    == unordered_report(counts, Level.usual())
+}
+
+type Crowd = Int where 100 <= it <= 400
+
+// Around these sizes, the network starts to fill the table the other way round.
+test "reordering large groups with a few rare answers keeps their examples" (
+  crowd: Crowd,
+  rare: [(u8, Bool); 3],
+  is_transposed: Bool,
+  seed: u64,
+) {
+  var grid: Grid = List.filled(5, [Int(crowd), 0, 0])
+  for (group, is_second) in rare {
+    grid[group % 5][0] -= 1
+    grid[group % 5][1 + Int(is_second)] += 1
+  }
+
+  counts = counts_of(if is_transposed { model.transposed(grid) } else { grid })
+  expect unordered_report(shuffled(counts, seed), Level.usual())
     == unordered_report(counts, Level.usual())
 }
 
