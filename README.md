@@ -35,7 +35,7 @@ since real data can add up, and you're warned if at least two of the others have
     The row "Overall" adds up the others, but was tested as data.
     The column "n" adds up the others, but was tested as data.
 
-A warning changes nothing else in the report, and the exit code is still 0.
+Subtotals aren't noticed. A warning changes nothing else in the report, and the exit code is still 0.
 
 The first example prints:
 
@@ -117,11 +117,16 @@ Proved:
   left out because one of those is blank, and the report says how many were. A table of counts is
   read with the names and numbers in its cells. Reading the file, choosing its separator and
   columns, and taking the trimmed cells from each line are only tested.
+- **Warnings.** The report on a table of counts has the header's warning if the first line is a name
+  followed by digits. It has a warning that names a row or column that adds up all the others, if
+  at least three have answers. The rules above hold with or without a warning. The warnings' words
+  and order, that none is printed without cause, and that they leave the rest of the report alone
+  are only tested.
 
 Checked on every run: the probabilities of all tables add up to 1, and the number of tables that were
 weighed is the number that exist.
 
 Also only tested: the example tables, the list that `--possible` prints, the report's layout and
-labels, the warning about a missing header, the refusals and the exit codes. The tests compare the
-numbers and examples with two plain versions that list every table (src/model.tests and
+labels, the warning about raw rows' header, the refusals, the exit codes and speed. The tests compare
+the numbers and examples with two plain versions that list every table (src/model.tests and
 test/reference.py), and the p-value with published results.

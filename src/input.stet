@@ -3,6 +3,7 @@ import csv
 import unicode
 import ./counts { Counts }
 import ./survey { Response, Survey }
+import ./tables { transposed }
 
 // Why the file can't be tested, in words for the analyst.
 pub data BadInput { message: Text }
@@ -110,6 +111,21 @@ pub fn read_table(text: Str) -> Survey {
   claim if succeeds { result.counts.total() > 0 and result.left_out == 0 }
   claim if succeeds { is_table_in(result.counts, read_sheet(text, :counts)) }
 
+  // A first line that could be a group, and totals that were left in, are warned of.
+  claim if succeeds {
+    result.header_looks_like_data == is_group_line(read_sheet(text, :counts).header)
+  }
+
+  claim if succeeds {
+    read = result.counts
+    names_totals(
+      result.totals_row,
+      read.groups,
+      read.row_sums(),
+      transposed(read.cells, read.answers.size),
+    ) and names_totals(result.totals_column, read.answers, read.column_sums(), read.cells)
+  }
+
   Sheet { header, body } = take read_sheet(text, :counts)
   if header.cells.size < 2 {
     fail header.problem("expected a column of groups, and then a column for each answer")
@@ -164,6 +180,30 @@ spec fn is_row_in(group: Text, row: [Int], record: Record) -> Bool {
     and every at, count in row { parsed_int(record.cells[1 + at]) == count }
 }
 
+spec fn is_group_line(record: Record) -> Bool {
+  every at, cell in record.cells {
+    if at == 0 {
+      cell != ""
+    } else {
+      every byte in cell.bytes { '0' <= byte <= '9' }
+    }
+  }
+}
+
+// True if `found` names a row or column of totals, or is none because there isn't one.
+spec fn names_totals(found: Text?, names: [Text], sums: [Int], crossing: [List<Int>]) -> Bool {
+  match found {
+    some(name) => any at in 0..names.size { names[at] == name and is_totals(at, sums, crossing) }
+    none => every at in 0..names.size { not is_totals(at, sums, crossing) }
+  }
+}
+
+spec fn is_totals(at: Int, sums: [Int], crossing: [List<Int>]) -> Bool {
+  sums.count(sum => sum > 0) >= 3 and every line in crossing {
+    0 <= at < line.size and line[at] == line[..at].sum() + line[at + 1..].sum()
+  }
+}
+
 // Reads a group's counts, and adds them to `total` to make sure that every sum of counts fits.
 fn read_row(record: Record, edit total: Int) -> List<Int> {
   require record.cells.size > 0
@@ -210,6 +250,8 @@ fn refuse_totals(names: [Text], crossing: [List<Int>], kind: Str) {
 // Returns the name of the row or column that adds up the others, if two or more of those have
 // answers. It isn't refused, since real data can add up.
 fn find_totals(names: [Text], sums: [Int], crossing: [List<Int>]) -> Text? {
+  claim names_totals(result, names, sums, crossing)
+
   if sums.count(sum => sum > 0) < 3 { return none }
   for at, name in names {
     // It has half of all the answers, so there can't be another.

@@ -45,16 +45,20 @@ fn survey_section(survey: Survey) -> Text {
     result.starts_with(table_with_totals(survey.counts) + left_out_line(survey.left_out))
   }
 
+  claim if survey.header_looks_like_data { result.contains(header_warning) }
+  claim if survey.totals_row is some(name) { result.contains(totals_warning("row", name)) }
+  claim if survey.totals_column is some(name) { result.contains(totals_warning("column", name)) }
+
   var text = table_with_totals(survey.counts)
   if survey.left_out > 0 { text += left_out_line(survey.left_out) }
-  if survey.header_looks_like_data {
-    text += "The first line looks like data, but was taken as the header and isn't counted.\n"
-  }
-
+  if survey.header_looks_like_data { text += header_warning }
   if survey.totals_row is some(name) { text += totals_warning("row", name) }
   if survey.totals_column is some(name) { text += totals_warning("column", name) }
   text
 }
+
+const header_warning =
+  "The first line looks like data, but was taken as the header and isn't counted.\n"
 
 // Formatting this as a table shows the name as the tables do, without its control characters.
 fn totals_warning(kind: Str, name: Str) -> Text {
