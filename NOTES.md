@@ -1,14 +1,14 @@
 # Notes
 
 ## Open questions
-- **Should subtotals be warned of?** Rule 11 is taken to mean a line that adds up *all* the others,
-  as the warning says. So a subtotal of some groups goes unnoticed, and so do two lines of totals
-  that run the same way. Warning of any line that adds up some others would flag many real tables.
+None.
 
 ## Rules that must always hold
-1. My p-value is exactly the probability of the tables with my totals that are no more likely than
-   mine.
-2. A table that's exactly as likely as mine is always in the tail.
+Rules 3 to 12 hold with or without a scale.
+
+1. Without a scale, my p-value is exactly the probability of the tables with my totals that are no
+   more likely than mine.
+2. Without a scale, a table that's exactly as likely as mine is always in the tail.
 3. Reordering my rows or columns never changes the answer, or a pair's numbers or verdict.
 4. My result is called significant exactly when its p-value is at most my level. Rounding never
    decides it.
@@ -19,9 +19,14 @@
    and column totals.
 9. No table with my totals gives a pair a corrected p-value below its "At best".
 10. If my table of counts has no header, I'm warned or it's refused.
-11. If I leave in a row or column that totals two or more others with answers, I'm warned or it's
-    refused, whatever it's called and wherever it is.
+11. If I leave in a row or column that adds up all the others, and two or more of those have
+    answers, I'm warned or it's refused, whatever it's called and wherever it is. Subtotals aren't
+    warned of.
 12. A warning never changes a number or a verdict.
+13. With a scale, my p-value is exactly the probability of the tables with my totals whose spread is
+    at least mine, ties included.
+14. Reversing my scale, or adding to it an answer that nobody gave, never changes a p-value, an
+    "At best" or a verdict.
 
 ## Other rules
 - The follow-up comparisons use Holm's correction, over all pairs of groups.
@@ -34,8 +39,8 @@
   significant. Holm's correction holds without it.
 - A table with one group or one answer has a p-value of 1. One with no answers at all is refused.
 - The example with the smallest p-value is left out when the analyst's own table is one.
-- An example may be any one of several equally likely tables, so long as the order of the rows and
-  columns doesn't decide which.
+- An example may be any one of several tables with its p-value, so long as the order of the
+  file's rows and columns doesn't decide which.
 - Groups with a few rare answers are about as quick and small at every size as larger groups are.
 - A level is a decimal or a percentage, above 0 and below 1.
 - A p-value is shown to four significant digits, or more if four would put it across the level.
@@ -50,6 +55,10 @@
   Beyond the checks in README.md, no guess is made about it. For rule 10, a line that starts with a
   blank cell is a header, since a group needs a name.
 - Names from raw rows are sorted, with whole numbers first. A table of counts keeps its own order.
+  A scale overrides the order of the answers, and not that of the groups.
+- A scale is one line, and is always separated by commas, whatever separates the file's cells.
+- Warnings and refusals judge the file as it's written, before it's put on the scale. If several
+  answers aren't on the scale, the message names the first.
 - A table of counts is refused if a name is blank or repeated, or a count is blank or not a whole
   number from 0 up. It's also refused if a row or column called Total, Totals, Grand total, Sum or
   All adds up the others.
