@@ -2,12 +2,14 @@ import big { Nat }
 import ./counts { Counts }
 import ./level { Level }
 import ./probability { Probability }
+import ./scale { Scale }
 
 pub fn ratio(part: Int, whole: Int) -> Probability {
   Probability { part: Nat.from_u64(u64(part)), whole: Nat.from_u64(u64(whole)) }
 }
 
 pub fn level_of(text: Str) -> Level { Level.read(text) else panic("that's a level") }
+pub fn scale_of(text: Str) -> Scale { Scale.read(text) else panic("that's a scale") }
 
 // Names the groups g0, g1 and so on, and the answers a0, a1 and so on.
 pub fn counts_of(cells: List<List<Int>>) -> Counts {
