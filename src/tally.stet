@@ -33,6 +33,13 @@ pub fn Tally.plus(take self, other: Tally) -> Tally {
   self
 }
 
+pub fn Tally.minus(self, other: Tally) -> Tally {
+  claim result.value() == @value() - other.value()
+
+  if self is :small(a) and other is :small(b) { return :small(a - b) }
+  Tally.from_nat(@to_nat().checked_sub(other.to_nat()) else panic("a tally isn't negative"))
+}
+
 pub fn Tally.times(self, other: Tally) -> Tally {
   claim result.value() == @value() * other.value()
 
@@ -73,5 +80,5 @@ test "products and comparisons carry on past 64 bits, and equal tallies have one
   expect doubled == most.plus(most) and "{doubled.to_nat()}" == "36893488147419103230"
   expect most.is_below(doubled) and doubled.is_below(doubled.plus(:small(1)))
   expect not doubled.is_below(doubled) and not doubled.is_below(most)
-  expect doubled.times(:small(0)) == :small(0)
+  expect doubled.times(:small(0)) == :small(0) and doubled.minus(most) == most
 }

@@ -1,0 +1,63 @@
+// Weighs tables for the test of ranks.
+//
+// A table's *weight* is the number of ways to deal each answer among the groups, or else each group
+// among the answers. Both are in proportion to its probability, but one can be far shorter: the
+// first beside one huge group, and the second if nearly everyone gave the same answer.
+import ./binomials { Binomials }
+import ./tally { Tally }
+
+pub type Dealt = answers | groups
+
+// A weight's length goes with the number of answers outside the largest group, or the commonest
+// answer. Where it's close, dealing the answers keeps the weights of partial tables shorter.
+pub fn Dealt.for_totals(rows: [Int], columns: [Int]) -> Dealt {
+  if beside_largest(columns) < beside_largest(rows) / 4 { :groups } else { :answers }
+}
+
+fn beside_largest(totals: [Int]) -> Int { totals.sum() - (totals.max() else 0) }
+
+pub type Dealer { pub readonly dealt: Dealt, binomials: Binomials }
+
+pub fn Dealer.new(dealt: Dealt) -> Dealer { Dealer { dealt, binomials: Binomials.new() } }
+
+fn Dealer.choose(edit self, all: Int, chosen: Int) -> Tally {
+  if chosen == 0 or chosen == all { return :small(1) }
+  Tally.from_nat(@binomials.choose(all, chosen).value)
+}
+
+// A table whose first groups have this `share` of its columns weighs as much as its two parts do
+// by themselves, times this.
+pub fn Dealer.of_share(edit self, share: [Int], columns: [Int]) -> Tally {
+  var ways = Tally.small(1)
+  if @dealt == :groups { return ways }
+  for at, total in reverse columns { ways = @choose(total, share[at]).times(ways) }
+  ways
+}
+
+// Returns the weight of a table with just this row.
+pub fn Dealer.of_row(edit self, row: [Int]) -> Tally {
+  match @dealt {
+    :answers => :small(1)
+    :groups => Tally.from_nat(@binomials.deal(row))
+  }
+}
+
+// Returns how much heavier one more column makes a table of two groups. They have `first` and
+// `second` answers in it, which brings their totals to the two sizes.
+pub fn Dealer.of_column(
+  edit self,
+  first: Int,
+  second: Int,
+  first_size: Int,
+  second_size: Int,
+) -> Tally {
+  match @dealt {
+    :answers => @choose(first + second, first)
+    :groups => @choose(first_size, first).times(@choose(second_size, second))
+  }
+}
+
+// Returns the weight of all the tables with these totals.
+pub fn Dealer.of_all(edit self, rows: [Int], columns: [Int]) -> Tally {
+  Tally.from_nat(@binomials.deal(if @dealt == :answers { rows } else { columns }))
+}

@@ -1,0 +1,74 @@
+// Merges the tables, or the parts of tables, that have the same spread or rank sum.
+import ./tally { Tally }
+
+// All the tables that have one score, what they weigh together, and the way to one of them.
+pub data Tier { score: Tally, weight: Tally, tables: Tally, example: Frozen<Trail>? }
+
+pub type Trail = end | step(Choice, Frozen<Trail>)
+
+// A group's whole row, or one count in the last row but one.
+pub type Choice = row(List<Int>) | cell(answer: Size, count: Int)
+
+// The one table that has no cells. The tiers that are made from it have examples if it does.
+pub fn Tier.empty(wants_example: Bool) -> Tier {
+  example = if wants_example { some(Frozen.of(Trail.end)) } else { none }
+  Tier { score: :small(0), weight: :small(1), tables: :small(1), example }
+}
+
+// Returns the tier's example, which has this many rows and these column totals.
+pub fn Tier.table(self, height: Size, columns: [Int]) -> List<List<Int>> {
+  var table = List.filled(height, List.filled(columns.size, 0)), filled = 0
+  var trail = @example else panic("examples were asked for")
+  while trail is :step(choice, rest) {
+    match choice {
+      :row(row) => {
+        table[filled] = row
+        filled += 1
+      }
+      :cell(answer, count) => table[filled][answer] = count
+    }
+
+    trail = rest
+  }
+
+  // The totals decide the last row.
+  if table.pop() is none { return table }
+  last = List.filled_by(columns.size, answer => columns[answer] - table.sum(row => row[answer]))
+  table + [last]
+}
+
+pub type Merger { pub readonly tiers: List<Tier> = [], slots: Map<Tally, Size> = Map() }
+
+pub fn Merger.new() -> Merger { Merger {} }
+
+pub fn Merger.finish(take self) -> List<Tier> { take @tiers }
+
+// Adds tables that have a score. The example is only made if they're the first that do.
+pub inline fn Merger.add(
+  edit self,
+  take score: Tally,
+  take weight: Tally,
+  tables: Tally,
+  example: fn() -> Frozen<Trail>?,
+) {
+  slot = @slots.get_or_insert(score, @tiers.size)
+  if slot < @tiers.size {
+    @tiers[slot].weight.add(weight)
+    @tiers[slot].tables.add(tables)
+  } else {
+    @tiers.push(Tier { score, weight, tables, example: example() })
+  }
+}
+
+// Adds the tables that start with a choice and go on as one of the `rest`. The choice adds `score`
+// to theirs, and multiplies their weight by `ways`.
+pub fn Merger.add_after(edit self, choice: Choice, score: Tally, ways: Tally, rest: [Tier]) {
+  for tier in rest {
+    @add(
+      tier.score.plus(score),
+      ways.times(tier.weight),
+      tier.tables,
+      () => tier.example.map(trail => Frozen.of(Trail.step(choice, trail))),
+    )
+  }
+}
