@@ -37,6 +37,20 @@ pub fn Tier.table(self, height: Size, columns: [Int]) -> List<List<Int>> {
   table + [last]
 }
 
+// The highest score among some tiers, and their totals.
+pub data Summary { highest: Tally, weight: Tally, tables: Tally }
+
+pub fn Summary.new(tiers: [Tier]) -> Summary {
+  var all = Summary { highest: :small(0), weight: :small(0), tables: :small(0) }
+  for tier in tiers {
+    if all.highest.is_below(tier.score) { all.highest = tier.score }
+    all.weight.add(tier.weight)
+    all.tables.add(tier.tables)
+  }
+
+  all
+}
+
 pub type Merger { pub readonly tiers: List<Tier> = [], slots: Map<Tally, Size> = Map() }
 
 pub fn Merger.new() -> Merger { Merger {} }
