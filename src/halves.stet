@@ -7,7 +7,7 @@ import ./ranking { Ranking }
 import ./spreads { Spreads, left_by, shares_of }
 import ./tails { Tails }
 import ./tally { Tally }
-import ./tiers { Summary, Tier }
+import ./tiers { Summary, Tier, highest_first }
 
 // The totals of a table. It's quickest with its smallest rows first.
 pub data Halves {
@@ -75,4 +75,21 @@ fn Weighed.include(
   } else {
     @widest.weight.add(weight)
   }
+}
+
+// Returns a table with the largest spread that this share allows.
+pub fn Halves.widest_table(self, share: [Int]) -> List<List<Int>> {
+  @widest_part(@upper, share) + @widest_part(@lower, left_by(share, @columns))
+}
+
+fn Halves.widest_part(self, rows: [Int], columns: [Int]) -> List<List<Int>> {
+  @tiers_with_examples(rows, columns)[0].table(rows.size, columns)
+}
+
+// Returns a tier for each spread of the whole table, widest first. It's much slower than `weigh`.
+pub fn Halves.all_tiers(self) -> List<Tier> { @tiers_with_examples(@upper + @lower, @columns) }
+
+fn Halves.tiers_with_examples(self, rows: [Int], columns: [Int]) -> List<Tier> {
+  var spreads = Spreads(@ranking, @dealt, wants_examples: true)
+  highest_first(spreads.tiers(rows, columns))
 }

@@ -37,6 +37,31 @@ test "tables with exactly the same spread are in the tail" {
   expect p_of([[0, 2, 0], [2, 0, 2]]) == "1"
 }
 
+test "the most extreme table has the same totals and the smallest p-value" (sample: Sample) {
+  grid = sample.grid()
+  ranks = RankTest(counts_of(grid))
+  extreme = ranks.most_extreme().cells
+  expect model.tables_like(grid).has(extreme)
+  expect rank_model.p_value(extreme) == ranks.finding().smallest.fraction()
+}
+
+test "the outcomes are the model's, and each example has its p-value" (sample: Sample) {
+  grid = sample.grid()
+  by_spread = model.tables_like(grid).group_by(table => rank_model.spread(table))
+  spreads = by_spread.keys().sorted().reversed()
+  outcomes = RankTest(counts_of(grid)).outcomes()
+  expect outcomes.size == spreads.size
+  var tail = 0
+  for at, outcome in outcomes {
+    tied = by_spread[spreads[at]]
+    tail += tied.sum(table => model.likelihood(table))
+    expect tied.has(outcome.example.cells) and "{outcome.tables}" == "{tied.size}"
+    expect outcome.p.fraction()
+      == model.fraction(tail, model.factorial(model.row_totals(grid).sum()))
+    expect outcome.is_observed == tied.has(grid)
+  }
+}
+
 test "reordering the groups, reversing the scale or adding an unused answer changes nothing" (
   sample: Sample,
   seed: u64,

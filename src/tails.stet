@@ -1,12 +1,12 @@
 // Adds up the tail of two halves of a table, without trying every pair of their tiers.
 import ./tally { Tally }
-import ./tiers { Tier }
+import ./tiers { Tier, highest_first }
 
 // One half's tiers, highest score first, and the weight of those before each position.
 pub type Tails { pub readonly tiers: List<Tier>, before: List<Tally> }
 
-pub fn Tails.new(take tiers: List<Tier>) -> Tails {
-  tiers.sort_with((a, b) => b.score.is_below(a.score))
+pub fn Tails.new(take unsorted: List<Tier>) -> Tails {
+  tiers = highest_first(unsorted)
   var before: List<Tally> = [:small(0)]
   for at, tier in tiers { before.push(before[at].plus(tier.weight)) }
   Tails { tiers, before }

@@ -37,6 +37,11 @@ pub fn Tier.table(self, height: Size, columns: [Int]) -> List<List<Int>> {
   table + [last]
 }
 
+pub fn highest_first(take tiers: List<Tier>) -> List<Tier> {
+  tiers.sort_with((a, b) => b.score.is_below(a.score))
+  tiers
+}
+
 // The highest score among some tiers, and their totals.
 pub data Summary { highest: Tally, weight: Tally, tables: Tally }
 
