@@ -51,6 +51,14 @@ pub fn Probability.times(self, factor: Size) -> Probability {
   if part.compare(@whole) > 0 { Probability.certain() } else { Probability { part, whole: @whole } }
 }
 
+// Returns the probability of either of two things that can't both happen.
+pub fn Probability.plus(self, other: Probability) -> Probability {
+  Probability {
+    part: @part.mul(other.whole).add(other.part.mul(@whole)),
+    whole: @whole.mul(other.whole),
+  }
+}
+
 // Writes the fraction in lowest terms, such as "17/35" or "1".
 pub fn Probability.fraction(self) -> Text {
   common = @part.gcd(@whole)

@@ -37,3 +37,10 @@ pub fn tail(grid: Grid) -> Int {
 pub fn p_value(grid: Grid) -> Text {
   model.fraction(tail(grid), factorial(row_totals(grid).sum()))
 }
+
+// Returns the smallest p-value that two rows have in any table with the same totals, times the
+// factorial of their number of answers.
+pub fn pair_floor(grid: Grid, first: Int, second: Int) -> Int {
+  pairs = Set.of(tables_like(grid).map(table => [table[first], table[second]].map(row => row)))
+  pairs.keys().map(pair => tail(pair)).sorted()[0]
+}
