@@ -2,10 +2,16 @@ import ./tables {
   has_totals, is_p_value, is_significant, is_smallest_p_value, lists_every_table_once,
   p_value_decides, sums, tables_with, transposed,
 }
+import ./method { Method }
 import ./probability { Probability, at_most }
 
-// A table of counts, with a row for each group and a column for each answer.
-pub data Counts { groups: List<Text>, answers: List<Text>, cells: List<List<Int>> }
+// A table of counts, with a row for each group and a column for each answer, and how to test it.
+pub data Counts {
+  groups: List<Text>,
+  answers: List<Text>,
+  cells: List<List<Int>>,
+  method: Method = :fisher,
+}
   where cells.size == groups.size
     and cells.all(row => row.size == answers.size and row.all(count => count >= 0))
 
@@ -35,21 +41,21 @@ pub spec fn Counts.column_sums(self) -> [Int] { sums(transposed(@cells, @answers
 pub spec fn Counts.number_of_answers(self) -> Int { @cells.sum(row => row.sum()) }
 
 pub spec fn Counts.has_p_value(self, p: Probability) -> Bool {
-  is_p_value(p, @cells, @row_sums(), @column_sums())
+  is_p_value(@method, p, @cells, @row_sums(), @column_sums())
 }
 
 pub spec fn Counts.has_smallest_p_value(self, p: Probability) -> Bool {
-  is_smallest_p_value(p, @row_sums(), @column_sums())
+  is_smallest_p_value(@method, p, @row_sums(), @column_sums())
 }
 
 pub spec fn Counts.is_significant_at(self, level: Probability) -> Bool {
-  is_significant(@cells, @row_sums(), @column_sums(), level)
+  is_significant(@method, @cells, @row_sums(), @column_sums(), level)
 }
 
 // True if some table with the same totals is significant.
 pub spec fn Counts.could_be_significant_at(self, level: Probability) -> Bool {
   any table in tables_with(@row_sums(), @column_sums()) {
-    is_significant(table, @row_sums(), @column_sums(), level)
+    is_significant(@method, table, @row_sums(), @column_sums(), level)
   }
 }
 
@@ -65,14 +71,14 @@ pub proof fn Counts.p_values_decide(
   claim if at_most(p, level) { at_most(smallest, level) }
 
   (rows, columns) = (@row_sums(), @column_sums())
-  p_value_decides(p, @cells, rows, columns, level)
+  p_value_decides(@method, p, @cells, rows, columns, level)
   prove every table in tables_with(rows, columns) {
-    (if is_significant(table, rows, columns, level) { at_most(smallest, level) })
-      and (if is_p_value(smallest, table, rows, columns) and at_most(smallest, level) {
-        is_significant(table, rows, columns, level)
+    (if is_significant(@method, table, rows, columns, level) { at_most(smallest, level) })
+      and (if is_p_value(@method, smallest, table, rows, columns) and at_most(smallest, level) {
+        is_significant(@method, table, rows, columns, level)
       })
   } by {
-    p_value_decides(smallest, table, rows, columns, level)
+    p_value_decides(@method, smallest, table, rows, columns, level)
   }
 
   @has_its_totals()

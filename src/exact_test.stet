@@ -20,6 +20,7 @@ pub type ExactTest {
   network: Network,
   observed_weight: Nat,
 }
+  claim @counts.method == :fisher
   claim is_permutation(
     scaled(@network.all().weights.listed, factorials(@arrangement.column_totals())),
     likelihoods(@counts.row_sums(), @counts.column_sums()),
@@ -31,7 +32,7 @@ pub type ExactTest {
 pub data Outcome { p: Probability, tables: Nat, example: Counts, is_observed: Bool }
 
 pub fn ExactTest.new(counts: Counts) -> ExactTest {
-  require counts.total() > 0
+  require counts.total() > 0, counts.method == :fisher
   claim result.counts == counts
 
   arrangement = Arrangement(counts)
@@ -46,6 +47,16 @@ pub fn ExactTest.tables(self) -> Nat {
   claim result.value() == tables_with(@counts.row_sums(), @counts.column_sums()).size
 
   @network.all().tables
+}
+
+// Does the same for a table that's tested in any way. The network counts without weighing.
+pub fn count_tables(counts: Counts) -> Nat {
+  require counts.total() > 0
+  claim result.value() == tables_with(counts.row_sums(), counts.column_sums()).size
+
+  arrangement = Arrangement(counts)
+  proof arrangement.keeps_likelihoods(counts)
+  Network(arrangement.totals()).all().tables
 }
 
 pub fn ExactTest.p_value(self) -> Probability {

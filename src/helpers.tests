@@ -1,6 +1,7 @@
 import big { Nat }
 import ./counts { Counts }
 import ./level { Level }
+import ./method { Method }
 import ./probability { Probability }
 import ./scale { Scale }
 
@@ -12,10 +13,13 @@ pub fn level_of(text: Str) -> Level { Level.read(text) else panic("that's a leve
 pub fn scale_of(text: Str) -> Scale { Scale.read(text) else panic("that's a scale") }
 
 // Names the groups g0, g1 and so on, and the answers a0, a1 and so on.
-pub fn counts_of(cells: List<List<Int>>) -> Counts {
+pub fn counts_of(cells: List<List<Int>>, method: Method = :fisher) -> Counts {
   Counts {
     groups: List.filled_by(cells.size, at => "g{at}"),
     answers: List.filled_by(cells[0].size, at => "a{at}"),
     cells,
+    method,
   }
 }
+
+pub fn ratings_of(cells: List<List<Int>>) -> Counts { counts_of(cells, :kruskal_wallis) }

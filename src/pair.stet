@@ -52,7 +52,7 @@ pub fn Pair.counts_in(self, counts: Counts) -> Counts {
 // True if `p` is the p-value of just this pair's rows, in a table of this width.
 pub spec fn Pair.has_p_value(self, p: Probability, table: [List<Int>], width: Int) -> Bool {
   own = @rows_in(table)
-  is_p_value(p, own, sums(own), sums(transposed(own, width)))
+  is_p_value(:fisher, p, own, sums(own), sums(transposed(own, width)))
 }
 
 pub spec fn Pair.has_floor(self, floor: Probability, rows: [Int], columns: [Int]) -> Bool {
@@ -77,7 +77,7 @@ pub proof fn Pair.stays_above_floor(
   @has_share(table, rows, columns)
   prove is_floor(floor, sums(own), share.counts)
   lists_every_table_once(sums(own), share.counts, own)
-  p_value_decides(floor, own, sums(own), share.counts, p)
+  p_value_decides(:fisher, floor, own, sums(own), share.counts, p)
 }
 
 proof fn Pair.has_share(self, table: [List<Int>], rows: [Int], columns: [Int]) {

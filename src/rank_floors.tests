@@ -1,4 +1,4 @@
-import ./helpers { counts_of }
+import ./helpers { ratings_of }
 import ./model { Sample }
 import ./rank_model
 import ./rank_test { RankTest }
@@ -34,7 +34,7 @@ test "the floor is the smallest p-value that the test of ranks finds for any sha
   for share in model.rows_with(size, totals) {
     row = model.rows_with(first, share)[0]
     rest = List.filled_by(share.size, at => share[at] - row[at])
-    smallest = RankTest(counts_of([row, rest])).finding().smallest
+    smallest = RankTest(ratings_of([row, rest])).finding().smallest
     if smallest.is_at_most(floor) { floor = smallest }
   }
 

@@ -1,7 +1,7 @@
 // The exact Kruskal-Wallis test, of a table whose answers go from lowest to highest.
 import big { Nat }
 import ./counts { Counts }
-import ./exact_test { ExactTest, Outcome }
+import ./exact_test { Outcome, count_tables }
 import ./halves { Halves, Weighed }
 import ./probability { Probability }
 import ./ranking { Ranking }
@@ -16,7 +16,7 @@ pub type RankTest {
 }
 
 pub fn RankTest.new(counts: Counts) -> RankTest {
-  require counts.total() > 0
+  require counts.total() > 0, counts.method == :kruskal_wallis
 
   // Going by sizes and names means that the order of the file's rows can't decide an example.
   sizes = counts.group_totals()
@@ -27,9 +27,9 @@ pub fn RankTest.new(counts: Counts) -> RankTest {
   RankTest { counts, order, halves, weighed: halves.weigh(ranking.spread(counts.cells)) }
 }
 
-// Returns how many tables have the same totals. Fisher's network counts them without weighing any.
+// Returns how many tables have the same totals.
 pub fn RankTest.tables(self) -> Nat {
-  tables = ExactTest(@counts).tables()
+  tables = count_tables(@counts)
   if tables != @weighed.tables.to_nat() { panic("every table is weighed once") }
   tables
 }

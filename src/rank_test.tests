@@ -1,12 +1,13 @@
 import random
-import ./helpers { counts_of }
+import ./exact_test { ExactTest }
+import ./helpers { counts_of, ratings_of }
 import ./model { Grid, Sample }
 import ./rank_model
 
-fn p_of(grid: Grid) -> Text { RankTest(counts_of(grid)).p_value().fraction() }
+fn p_of(grid: Grid) -> Text { RankTest(ratings_of(grid)).p_value().fraction() }
 
 fn p_and_smallest(grid: Grid) -> (Text, Text) {
-  finding = RankTest(counts_of(grid)).finding()
+  finding = RankTest(ratings_of(grid)).finding()
   (finding.p.fraction(), finding.smallest.fraction())
 }
 
@@ -19,7 +20,7 @@ test "the p-value, the smallest one and the number of tables are the model's" (s
   tables = model.tables_like(grid)
   widest = tables.max_by(table => rank_model.spread(table)) else panic("the grid is one")
   expect p_and_smallest(grid) == (rank_model.p_value(grid), rank_model.p_value(widest))
-  expect "{RankTest(counts_of(grid)).tables()}" == "{tables.size}"
+  expect "{RankTest(ratings_of(grid)).tables()}" == "{tables.size}"
 }
 
 test "the p-value of up to seven groups is the model's" (answers: [(u8, u8); 9]) {
@@ -39,7 +40,7 @@ test "tables with exactly the same spread are in the tail" {
 
 test "the most extreme table has the same totals and the smallest p-value" (sample: Sample) {
   grid = sample.grid()
-  ranks = RankTest(counts_of(grid))
+  ranks = RankTest(ratings_of(grid))
   extreme = ranks.most_extreme().cells
   expect model.tables_like(grid).has(extreme)
   expect rank_model.p_value(extreme) == ranks.finding().smallest.fraction()
@@ -49,7 +50,7 @@ test "the outcomes are the model's, and each example has its p-value" (sample: S
   grid = sample.grid()
   by_spread = model.tables_like(grid).group_by(table => rank_model.spread(table))
   spreads = by_spread.keys().sorted().reversed()
-  outcomes = RankTest(counts_of(grid)).outcomes()
+  outcomes = RankTest(ratings_of(grid)).outcomes()
   expect outcomes.size == spreads.size
   var tail = 0
   for at, outcome in outcomes {

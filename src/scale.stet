@@ -38,7 +38,10 @@ pub fn Scale.arrange(self, survey: Survey) -> Survey {
   }
 
   cells = counts.cells.map(row => @answers.map(answer => count_under(answer, counts.answers, row)))
-  Survey { ..survey, counts: Counts { groups: counts.groups, answers: @answers, cells } }
+  Survey {
+    ..survey,
+    counts: Counts { groups: counts.groups, answers: @answers, cells, method: :kruskal_wallis },
+  }
 }
 
 fn count_under(answer: Text, answers: [Text], row: [Int]) -> Int {

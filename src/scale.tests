@@ -20,6 +20,7 @@ test "a survey takes the scale's order, with zeros for what it lacks, and keeps 
   arranged = scale_of("a1,unused,a0").arrange(survey)
   expect arranged.counts.answers == ["a1", "unused", "a0"]
   expect arranged.counts.cells == [[2, 0, 1], [4, 0, 3]]
+    and arranged.counts.method == :kruskal_wallis
   expect Survey { ..arranged, counts: survey.counts } == survey
 }
 

@@ -79,7 +79,9 @@ pub spec fn is_below_tails(floor: Probability, share: [Int], size: Int, other: I
 
 // True if no table with these totals has a p-value below `floor`.
 pub spec fn is_floor(floor: Probability, rows: [Int], columns: [Int]) -> Bool {
-  every table in tables_with(rows, columns) { is_at_most_p_value(floor, table, rows, columns) }
+  every table in tables_with(rows, columns) {
+    is_at_most_p_value(:fisher, floor, table, rows, columns)
+  }
 }
 
 // A floor for a share's splits is one for its tables, in any order and with any empty answers.
@@ -111,7 +113,7 @@ pub proof fn splits_give_floor(
   }
 
   prove every table in tables_with(rows, columns) {
-    is_at_most_p_value(floor, table, rows, columns)
+    is_at_most_p_value(:fisher, floor, table, rows, columns)
   } by {
     floor_is_scaled(floor, weights, unit, all, likelihood(table, rows, columns))
   }

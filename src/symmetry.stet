@@ -66,8 +66,8 @@ pub proof fn reordering_keeps_p_value(
   require is_permutation(table, other)
     or (is_permutation(turned, other_turned) and table.size == other.size)
 
-  claim is_p_value(p, table, sums(table), sums(turned))
-    == is_p_value(p, other, sums(other), sums(other_turned))
+  claim is_p_value(:fisher, p, table, sums(table), sums(turned))
+    == is_p_value(:fisher, p, other, sums(other), sums(other_turned))
 
   if is_permutation(table, other) {
     rows_reordered(p, table, other, width)
@@ -86,8 +86,8 @@ pub proof fn transposing_keeps_p_value(
   columns: [Int],
 ) {
   require has_totals(table, rows, columns)
-  claim is_p_value(p, table, rows, columns)
-    == is_p_value(p, transposed(table, columns.size), columns, rows)
+  claim is_p_value(:fisher, p, table, rows, columns)
+    == is_p_value(:fisher, p, transposed(table, columns.size), columns, rows)
 
   transposing_changes_nothing(rows, columns)
   transposed_has_same_cells(table, columns.size)

@@ -1,9 +1,11 @@
 // What a p-value is, for claims: list every table with the same totals, and add up those that are
-// no more likely. None of this is built, and it shares nothing with the code that it judges.
+// at least as extreme. None of this is built, and it shares nothing with the code that it judges.
 import ./combinatorics {
   cancel, factorials, factorials_by_first, multinomial, multinomial_by_factorials, product,
 }
+import ./method { Method }
 import ./probability { Probability, at_most }
+import ./scoring { Scoring }
 
 part proofs/tables
 
@@ -106,56 +108,85 @@ pub spec fn tail_of(weights: [Int], limit: Int) -> Int {
   weights.sum(weight => if weight <= limit { weight } else { 0 })
 }
 
-// True if `p` is the probability of the tables with these totals that are no more likely than
-// `table`. Those that are exactly as likely are among them.
-pub spec fn is_p_value(p: Probability, table: [List<Int>], rows: [Int], columns: [Int]) -> Bool {
-  all = likelihoods(rows, columns)
-  all.sum() > 0
-    and p.part.value() * all.sum()
-      == p.whole.value() * tail_of(all, likelihood(table, rows, columns))
+// The likelihood of the tables with these totals whose spread is at least `limit`.
+pub spec fn tail_by_spread(rows: [Int], columns: [Int], limit: Int) -> Int {
+  scoring = Scoring.of_totals(rows, columns)
+  tables_with(rows, columns)
+    .sum(table => if scoring.spread(table) >= limit { likelihood(table, rows, columns) } else { 0 })
 }
 
-// True if some table with these totals has the p-value `p`, and none has a smaller one.
-pub spec fn is_smallest_p_value(p: Probability, rows: [Int], columns: [Int]) -> Bool {
-  (any table in tables_with(rows, columns) { is_p_value(p, table, rows, columns) })
-    and every table in tables_with(rows, columns) { is_at_most_p_value(p, table, rows, columns) }
+// The likelihood of the tables with these totals that are no more likely than `table`, or else of
+// those whose spread is at least its own. Either way, those that tie with it are among them.
+pub spec fn tail(method: Method, table: [List<Int>], rows: [Int], columns: [Int]) -> Int {
+  match method {
+    :fisher => tail_of(likelihoods(rows, columns), likelihood(table, rows, columns))
+    :kruskal_wallis => tail_by_spread(rows, columns, Scoring.of_totals(rows, columns).spread(table))
+  }
 }
 
-pub spec fn is_at_most_p_value(
+// True if `p` is the probability of the tail that `table` has.
+pub spec fn is_p_value(
+  method: Method,
   p: Probability,
   table: [List<Int>],
   rows: [Int],
   columns: [Int],
 ) -> Bool {
   all = likelihoods(rows, columns)
-  p.part.value() * all.sum() <= p.whole.value() * tail_of(all, likelihood(table, rows, columns))
+  all.sum() > 0
+    and p.part.value() * all.sum() == p.whole.value() * tail(method, table, rows, columns)
+}
+
+// True if some table with these totals has the p-value `p`, and none has a smaller one.
+pub spec fn is_smallest_p_value(
+  method: Method,
+  p: Probability,
+  rows: [Int],
+  columns: [Int],
+) -> Bool {
+  (any table in tables_with(rows, columns) { is_p_value(method, p, table, rows, columns) })
+    and every table in tables_with(rows, columns) {
+      is_at_most_p_value(method, p, table, rows, columns)
+    }
+}
+
+pub spec fn is_at_most_p_value(
+  method: Method,
+  p: Probability,
+  table: [List<Int>],
+  rows: [Int],
+  columns: [Int],
+) -> Bool {
+  all = likelihoods(rows, columns)
+  p.part.value() * all.sum() <= p.whole.value() * tail(method, table, rows, columns)
 }
 
 pub spec fn is_significant(
+  method: Method,
   table: [List<Int>],
   rows: [Int],
   columns: [Int],
   level: Probability,
 ) -> Bool {
   all = likelihoods(rows, columns)
-  tail_of(all, likelihood(table, rows, columns)) * level.whole.value()
-    <= level.part.value() * all.sum()
+  tail(method, table, rows, columns) * level.whole.value() <= level.part.value() * all.sum()
 }
 
 pub proof fn p_value_decides(
+  method: Method,
   p: Probability,
   table: [List<Int>],
   rows: [Int],
   columns: [Int],
   level: Probability,
 ) {
-  claim if is_p_value(p, table, rows, columns) {
-    at_most(p, level) == is_significant(table, rows, columns, level)
+  claim if is_p_value(method, p, table, rows, columns) {
+    at_most(p, level) == is_significant(method, table, rows, columns, level)
   }
 
-  claim if is_at_most_p_value(p, table, rows, columns)
+  claim if is_at_most_p_value(method, p, table, rows, columns)
       and likelihoods(rows, columns).sum() > 0
-      and is_significant(table, rows, columns, level) {
+      and is_significant(method, table, rows, columns, level) {
     at_most(p, level)
   }
 }

@@ -14,7 +14,7 @@ proof fn ExactTest.gives_p_value(self, p: Probability, weight: Int, table: [List
 
   require @is_tail(p, weight), @unit() * weight == likelihood(table, rows, columns)
 
-  claim is_p_value(p, table, rows, columns)
+  claim is_p_value(:fisher, p, table, rows, columns)
 
   all = likelihoods(rows, columns)
   tail_is_scaled(@weights(), @unit(), weight)
@@ -38,7 +38,7 @@ proof fn ExactTest.gives_smallest(self, p: Probability) {
   if all.find(least) is some(at) {
     @gives_p_value(p, lightest, tables_with(rows, columns)[at])
     prove every table in tables_with(rows, columns) {
-      is_at_most_p_value(p, table, rows, columns)
+      is_at_most_p_value(:fisher, p, table, rows, columns)
     } by {
       prove tail_of(all, least) <= tail_of(all, likelihood(table, rows, columns))
     }

@@ -371,8 +371,8 @@ proof fn rows_reordered(p: Probability, table: [List<Int>], other: [List<Int>], 
   require is_permutation(table, other)
 
   spec columns = sums(transposed(table, width))
-  claim is_p_value(p, table, sums(table), columns)
-    == is_p_value(p, other, sums(other), sums(transposed(other, width)))
+  claim is_p_value(:fisher, p, table, sums(table), columns)
+    == is_p_value(:fisher, p, other, sums(other), sums(transposed(other, width)))
 
   prove every at in 0..width { sums(transposed(other, width))[at] == columns[at] }
 

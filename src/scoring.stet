@@ -1,0 +1,50 @@
+// What a table's spread is, for claims. None of this is built, and it shares nothing with the code
+// that it judges.
+//
+// To keep to whole numbers, ranks are doubled and spreads are multiplied by a `unit`, the product
+// of the groups' sizes. That's the same for all tables with the same totals, so it changes no
+// order.
+import ./combinatorics { product }
+
+pub spec data Scoring { ranks: List<Int>, unit: Int }
+
+pub spec fn Scoring.of_totals(rows: [Int], columns: [Int]) -> Scoring {
+  Scoring { ranks: ranks_after(0, columns), unit: product(rows.map(size => max(size, 1))) }
+}
+
+// Each column's first rank plus its last, if `taken` ranks have gone to lower answers.
+pub spec fn ranks_after(taken: Int, columns: [Int]) -> [Int] {
+  decreases columns.size
+  claim result.size == columns.size
+
+  if columns.is_empty() { return [] }
+  [(taken + 1) + (taken + columns[0])] + ranks_after(taken + columns[0], columns[1..])
+}
+
+pub spec fn rank_sum(row: [Int], ranks: [Int]) -> Int {
+  decreases row.size
+
+  if row.is_empty() or ranks.is_empty() { return 0 }
+  row[0] * ranks[0] + rank_sum(row[1..], ranks[1..])
+}
+
+// What a group adds to the spread: its rank sum squared, divided by its size.
+pub spec fn Scoring.of_group(self, sum: Int, size: Int) -> Int {
+  if size > 0 { sum * sum * (@unit / size) } else { 0 }
+}
+
+pub spec fn Scoring.spread(self, table: [List<Int>]) -> Int {
+  table.sum(row => @of_group(rank_sum(row, @ranks), row.sum()))
+}
+
+// That division never rounds.
+pub proof fn unit_is_exact(rows: [Int], columns: [Int], at: Int) {
+  require 0 <= at < rows.size, rows[at] > 0
+
+  spec unit = Scoring.of_totals(rows, columns).unit
+  claim unit / rows[at] * rows[at] == unit
+
+  factors = rows.map(size => max(size, 1))
+  combinatorics.product_ignores_order(factors, [rows[at]] + factors.without(at))
+  prove unit == rows[at] * product(factors.without(at))
+}
