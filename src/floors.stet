@@ -18,6 +18,7 @@ import ./lightest {
   bounds_tails, cutting, cutting_one, lightest_cuts_bound_tails, removed, rest_can_stay_whole,
   subsets_by_answer, uncut_bounds_tails,
 }
+import ./method { Method }
 import ./probability { Probability }
 import ./splits {
   is_below_tails, is_floor, is_split, lists_every_split_once, splits_give_floor, splits_of,
@@ -71,6 +72,7 @@ spec fn Sizes.has_floor(self, floor: Probability, answer_totals: [Int]) -> Bool 
 // True if two groups with these totals have no p-value below `floor`, whatever share of the
 // answers they have between them.
 pub spec fn is_pair_floor(
+  method: Method,
   floor: Probability,
   first: Int,
   second: Int,
@@ -78,7 +80,7 @@ pub spec fn is_pair_floor(
 ) -> Bool {
   every share: Share {
     if is_split(share.counts, answer_totals, first + second) {
-      is_floor(floor, [first, second], share.counts)
+      is_floor(method, floor, [first, second], share.counts)
     }
   }
 }
@@ -92,7 +94,7 @@ pub fn Floors.new(answer_totals: [Int]) -> Floors {
 // Returns the floor of two groups that have these totals.
 pub fn Floors.of_pair(edit self, first: Int, second: Int) -> Probability {
   require first > 0, second > 0
-  claim is_pair_floor(result, first, second, @given) and @given == old @given
+  claim is_pair_floor(:fisher, result, first, second, @given) and @given == old @given
 
   sizes = Sizes { smaller: min(first, second), larger: max(first, second) }
   floor = @of_sizes(sizes)

@@ -1,28 +1,44 @@
 // Compares each pair of groups by an exact test of just their two rows.
+import ./analysis { Analysis }
 import ./counts { Counts }
-import ./exact_test { ExactTest }
 import ./floors { Floors }
 import ./holm { each_at_most, is_correction }
 import ./level { Level }
+import ./method { Method }
 import ./pair { Pair, pairs_among }
 import ./probability { Probability, at_most }
+import ./rank_floors
+import ./ranking { higher_group }
 import ./tables { has_totals }
 import ./verdict { Finding }
 
 // `corrected.smallest` supposes that every pair is at its floor at once. No table with the same
 // totals gives this pair a smaller corrected p-value, but there may be none that gives it that one.
-pub data Comparison { first: Text, second: Text, p: Probability, corrected: Finding }
+pub data Comparison {
+  first: Text,
+  second: Text,
+  higher: Text?,  // In a test of ranks, the group with the higher mean rank, if either has.
+  p: Probability,
+  corrected: Finding,
+}
 
 // Some table, and its pairs' p-values before and after their correction.
 spec data Rival { table: List<List<Int>>, raw: List<Probability>, corrected: List<Probability> }
 
-spec fn are_p_values(raw: [Probability], pairs: [Pair], table: [List<Int>], width: Int) -> Bool {
-  raw.size == pairs.size and every at, pair in pairs { pair.has_p_value(raw[at], table, width) }
+spec fn are_p_values(
+  method: Method,
+  raw: [Probability],
+  pairs: [Pair],
+  table: [List<Int>],
+  width: Int,
+) -> Bool {
+  raw.size == pairs.size
+    and every at, pair in pairs { pair.has_p_value(method, raw[at], table, width) }
 }
 
 spec fn Rival.is_like(self, counts: Counts, pairs: [Pair]) -> Bool {
   has_totals(@table, counts.row_sums(), counts.column_sums())
-    and are_p_values(@raw, pairs, @table, counts.answers.size)
+    and are_p_values(counts.method, @raw, pairs, @table, counts.answers.size)
     and is_correction(@corrected, @raw)
 }
 
@@ -42,7 +58,13 @@ pub fn compare_pairs(counts: Counts) -> List<Comparison> {
       and result[at].second == counts.groups[pair.second]
   }
 
-  claim are_p_values(result.map(each => each.p), all, counts.cells, counts.answers.size)
+  claim are_p_values(
+    counts.method,
+    result.map(each => each.p),
+    all,
+    counts.cells,
+    counts.answers.size,
+  )
   claim is_correction(result.map(each => each.corrected.p), result.map(each => each.p))
   claim each_at_most(result.map(each => each.p), result.map(each => each.corrected.p))
   claim are_unbeaten(result.map(each => each.corrected.smallest), all, counts)
@@ -54,15 +76,23 @@ pub fn compare_pairs(counts: Counts) -> List<Comparison> {
   List.filled_by(pairs.size, at => Comparison {
     first: counts.groups[pairs[at].first],
     second: counts.groups[pairs[at].second],
+    higher: higher_of(pairs[at], counts),
     p: raw[at],
     corrected: Finding { p: corrected[at], smallest: smallest[at] },
   })
 }
 
-fn p_value_of(pair: Pair, counts: Counts) -> Probability {
-  claim pair.has_p_value(result, counts.cells, counts.answers.size)
+fn higher_of(pair: Pair, counts: Counts) -> Text? {
+  match counts.method {
+    :fisher => none
+    :kruskal_wallis => higher_group(pair.counts_in(counts))
+  }
+}
 
-  ExactTest(pair.counts_in(counts)).p_value()
+fn p_value_of(pair: Pair, counts: Counts) -> Probability {
+  claim pair.has_p_value(counts.method, result, counts.cells, counts.answers.size)
+
+  Analysis(pair.counts_in(counts)).p_value()
 }
 
 fn at_best(pairs: [Pair], counts: Counts) -> List<Probability> {
@@ -70,9 +100,14 @@ fn at_best(pairs: [Pair], counts: Counts) -> List<Probability> {
   claim result.size == pairs.size and are_unbeaten(result, pairs, counts)
 
   sizes = counts.group_totals()
-  var floors = Floors(counts.answer_totals()), lowest = List<Probability>()
+  answer_totals = counts.answer_totals()
+  var floors = Floors(answer_totals), lowest = List<Probability>()
   for pair in pairs {
-    lowest.push(floors.of_pair(sizes[pair.first], sizes[pair.second]))
+    (first, second) = (sizes[pair.first], sizes[pair.second])
+    lowest.push(match counts.method {
+      :fisher => floors.of_pair(first, second)
+      :kruskal_wallis => rank_floors.of_pair(first, second, answer_totals)
+    })
   }
 
   best = holm.correct(lowest)
@@ -82,7 +117,7 @@ fn at_best(pairs: [Pair], counts: Counts) -> List<Probability> {
 
 spec fn are_floors(floors: [Probability], pairs: [Pair], counts: Counts) -> Bool {
   floors.size == pairs.size and every at, pair in pairs {
-    pair.has_floor(floors[at], counts.row_sums(), counts.column_sums())
+    pair.has_floor(counts.method, floors[at], counts.row_sums(), counts.column_sums())
   }
 }
 
@@ -100,7 +135,7 @@ proof fn corrected_floors_are_unbeaten(
     if rival.is_like(counts, pairs) { each_at_most(best, rival.corrected) }
   } by {
     prove every at, pair in pairs { at_most(floors[at], rival.raw[at]) } by {
-      pair.stays_above_floor(floors[at], rival.raw[at], rival.table, rows, columns)
+      pair.stays_above_floor(counts.method, floors[at], rival.raw[at], rival.table, rows, columns)
     }
 
     holm.correction_keeps_order(floors, best, rival.raw, rival.corrected)
@@ -111,6 +146,7 @@ proof fn corrected_floors_are_unbeaten(
 // totals.
 pub proof fn no_table_does_better(own: Counts, other: Counts, level: Level) {
   require own.row_sums() == other.row_sums(), own.column_sums() == other.column_sums()
+  require own.method == other.method
   claim if compare_pairs(own) returns told and compare_pairs(other) returns found {
     told.size == found.size and every at in 0..told.size {
       at_most(told[at].corrected.smallest, found[at].corrected.p)

@@ -1,6 +1,7 @@
 // The pairs of groups that are compared, and the two rows that each has in a table.
 import ./counts { Counts }
 import ./floors { Share, is_pair_floor }
+import ./method { Method }
 import ./probability { Probability, at_most }
 import ./splits { is_floor, is_split }
 import ./tables {
@@ -41,27 +42,42 @@ pub spec fn Pair.rows_in(self, table: [List<Int>]) -> [List<Int>] {
 // Returns a table of just these two groups.
 pub fn Pair.counts_in(self, counts: Counts) -> Counts {
   claim result.cells == @rows_in(counts.cells) and result.answers == counts.answers
+  claim result.method == counts.method
 
   Counts {
     groups: [counts.groups[@first], counts.groups[@second]],
     answers: counts.answers,
     cells: [counts.cells[@first], counts.cells[@second]],
+    method: counts.method,
   }
 }
 
 // True if `p` is the p-value of just this pair's rows, in a table of this width.
-pub spec fn Pair.has_p_value(self, p: Probability, table: [List<Int>], width: Int) -> Bool {
+pub spec fn Pair.has_p_value(
+  self,
+  method: Method,
+  p: Probability,
+  table: [List<Int>],
+  width: Int,
+) -> Bool {
   own = @rows_in(table)
-  is_p_value(:fisher, p, own, sums(own), sums(transposed(own, width)))
+  is_p_value(method, p, own, sums(own), sums(transposed(own, width)))
 }
 
-pub spec fn Pair.has_floor(self, floor: Probability, rows: [Int], columns: [Int]) -> Bool {
-  @is_among(rows) and is_pair_floor(floor, rows[@first], rows[@second], columns)
+pub spec fn Pair.has_floor(
+  self,
+  method: Method,
+  floor: Probability,
+  rows: [Int],
+  columns: [Int],
+) -> Bool {
+  @is_among(rows) and is_pair_floor(method, floor, rows[@first], rows[@second], columns)
 }
 
 // In any table with these totals, the pair has one of the shares that its floor allows for.
 pub proof fn Pair.stays_above_floor(
   self,
+  method: Method,
   floor: Probability,
   p: Probability,
   table: [List<Int>],
@@ -69,15 +85,15 @@ pub proof fn Pair.stays_above_floor(
   columns: [Int],
 ) {
   require has_totals(table, rows, columns)
-  require @has_floor(floor, rows, columns), @has_p_value(p, table, columns.size)
+  require @has_floor(method, floor, rows, columns), @has_p_value(method, p, table, columns.size)
   claim at_most(floor, p)
 
   own = @rows_in(table)
   share = Share { counts: sums(transposed(own, columns.size)) }
   @has_share(table, rows, columns)
-  prove is_floor(floor, sums(own), share.counts)
+  prove is_floor(method, floor, sums(own), share.counts)
   lists_every_table_once(sums(own), share.counts, own)
-  p_value_decides(:fisher, floor, own, sums(own), share.counts, p)
+  p_value_decides(method, floor, own, sums(own), share.counts, p)
 }
 
 proof fn Pair.has_share(self, table: [List<Int>], rows: [Int], columns: [Int]) {

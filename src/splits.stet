@@ -5,6 +5,7 @@
 // between the groups.
 import ./combinatorics { cancel, choose, choose_by_factorials, factorial, factorials }
 import ./filling { fillings, fillings_are_tables, sum_of_flat_map }
+import ./method { Method }
 import ./probability { Probability }
 import ./symmetry {
   count_of_flat_map, count_of_likelihood, is_rearranged, matching, rearranging_changes_nothing,
@@ -78,9 +79,9 @@ pub spec fn is_below_tails(floor: Probability, share: [Int], size: Int, other: I
 }
 
 // True if no table with these totals has a p-value below `floor`.
-pub spec fn is_floor(floor: Probability, rows: [Int], columns: [Int]) -> Bool {
+pub spec fn is_floor(method: Method, floor: Probability, rows: [Int], columns: [Int]) -> Bool {
   every table in tables_with(rows, columns) {
-    is_at_most_p_value(:fisher, floor, table, rows, columns)
+    is_at_most_p_value(method, floor, table, rows, columns)
   }
 }
 
@@ -100,7 +101,7 @@ pub proof fn splits_give_floor(
     larger > 0,
     share.sum() == smaller + larger,
     is_below_tails(floor, share, smaller, larger)
-  claim is_floor(floor, rows, columns)
+  claim is_floor(:fisher, floor, rows, columns)
 
   (weights, unit) = (weights_of(share, smaller), factorials([smaller, larger]))
   all = likelihoods(rows, columns)

@@ -162,12 +162,12 @@ proof fn sorted_shares_suffice(
   require sizes.smaller == min(first, second), sizes.larger == max(first, second)
   require is_permutation(sorted_totals, totals), is_descending(sorted_totals)
   require sizes.has_floor(floor, sorted_totals)
-  claim is_pair_floor(floor, first, second, totals)
+  claim is_pair_floor(:fisher, floor, first, second, totals)
 
   prove [first, second].filter(total => total > 0) == [first, second]
   prove every share: Share {
     if is_split(share.counts, totals, first + second) {
-      is_floor(floor, [first, second], share.counts)
+      is_floor(:fisher, floor, [first, second], share.counts)
     }
   } by {
     sorted = Share { counts: descending(share.counts.filter(count => count > 0)) }
