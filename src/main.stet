@@ -5,6 +5,7 @@ import system
 import ./input { BadInput, Columns }
 import ./level { Level }
 import ./report
+import ./scale { Scale }
 import ./survey { Survey }
 
 // Tests a small table of counts for association, by weighing every table with the same totals.
@@ -12,6 +13,7 @@ import ./survey { Survey }
 data Options {
   level: Level?,   // the significance level, such as 0.01 or 1% (default 0.05)
   possible: Bool,  // also list every p-value that the totals allow, with a table that has it
+  scale: Scale?,   // test by rank, with these answers from lowest to highest, such as low,mid,high
   command: Command,
 }
 
@@ -27,7 +29,10 @@ data RowOptions {
 }
 
 RowOptions is cli.Cli { group as "--group COLUMN", answer as "--answer COLUMN" }
-Options is cli.Cli { level as "-l --level LEVEL", command as "COMMAND" }
+
+Options is cli.Cli {
+  level as "-l --level LEVEL", scale as "--scale ANSWERS", command as "COMMAND"
+}
 
 const bad_input_code: u8 = 1
 const unreadable_code: u8 = 2
@@ -43,19 +48,32 @@ spec fn was_read(survey: Survey) -> Bool {
     or any input.read_rows(_, _) returned rows { survey == rows }
 }
 
+spec fn was_prepared(survey: Survey, wanted: Scale?) -> Bool {
+  if wanted is none {
+    was_read(survey) and survey.counts.method == :fisher
+  } else {
+    any Scale.arrange(scale, found) returned arranged {
+      wanted == some(scale) and was_read(found) and survey == arranged
+    }
+  }
+}
+
 fn run(options: Options) -> Text {
   claim if succeeds {
     any report.write(survey, level, _) returned text {
-      result == text and level == (options.level else Level.usual()) and was_read(survey)
+      result == text
+        and level == (options.level else Level.usual())
+        and was_prepared(survey, options.scale)
     }
   }
 
-  survey = match options.command {
+  found = match options.command {
     :counts(file) => input.read_table(read_text(file))
     :rows(file, RowOptions { group, answer }) =>
       input.read_rows(read_text(file), Columns { group, answer })
   }
 
+  survey = if options.scale is some(scale) { scale.arrange(found) } else { found }
   report.write(survey, options.level else Level.usual(), lists_outcomes: options.possible)
 }
 

@@ -1,42 +1,48 @@
 // Writes the report that the analyst reads.
 import big { Nat }
 import unicode
+import ./analysis { Analysis }
 import ./counts { Counts }
-import ./exact_test { ExactTest, Outcome }
+import ./exact_test { Outcome }
 import ./follow_up { Comparison }
 import ./survey { Survey }
 import ./level { Level }
+import ./method { Method }
 import ./probability { Probability, at_most }
+import ./ranking { Ranking }
 import ./verdict { Finding, Verdict }
 
 pub fn write(survey: Survey, level: Level, lists_outcomes: Bool) -> Text {
   require survey.counts.total() > 0
 
   // The report starts with the analyst's table, and then the test of that table at her level.
-  claim any overall_section(exact, _, used_level) returned overall {
-    exact.counts == survey.counts
+  claim any overall_section(tested, _, used_level) returned overall {
+    tested.counts() == survey.counts
       and used_level == level
       and result.starts_with(survey_section(survey) + "\n" + overall)
   }
 
   // It has the comparisons of her pairs, if there are several.
   spec compared = follow_up.compare_pairs(survey.counts)
-  claim if compared.size > 1 { result.contains(pairs_section(compared, level)) }
+  claim if compared.size > 1 {
+    result.contains(pairs_section(compared, survey.counts.method, level))
+  }
 
   counts = survey.counts
-  exact = ExactTest(counts)
-  finding = exact.finding()
-  var sections: List<Text> = [survey_section(survey), overall_section(exact, finding, level)]
+  tested = Analysis(counts)
+  finding = tested.finding()
+  var sections: List<Text> = [survey_section(survey), overall_section(tested, finding, level)]
+  if counts.method == :kruskal_wallis { sections.push(mean_ranks_section(counts)) }
   if not finding.p.is_at_most(finding.smallest) {
     sections.push(
-      "A table with the smallest possible p-value:\n" + table_with_totals(exact.most_extreme())
+      "A table with the smallest possible p-value:\n" + table_with_totals(tested.most_extreme())
     )
   }
 
   // With only two groups, the overall test has already compared them.
   pairs = follow_up.compare_pairs(counts)
-  if pairs.size > 1 { sections.push(pairs_section(pairs, level)) }
-  if lists_outcomes { sections.push(outcomes_section(exact.outcomes(), level)) }
+  if pairs.size > 1 { sections.push(pairs_section(pairs, counts.method, level)) }
+  if lists_outcomes { sections.push(outcomes_section(tested.outcomes(), level)) }
   sections.join("\n")
 }
 
@@ -88,37 +94,49 @@ fn labeled(label: Str, take cells: List<Text>) -> List<Text> {
 
 fn numbers(counts: [Int]) -> List<Text> { counts.map(count => "{count}") }
 
-fn overall_section(exact: ExactTest, finding: Finding, level: Level) -> Text {
-  spec counts = exact.counts
+fn overall_section(tested: Analysis, finding: Finding, level: Level) -> Text {
+  spec counts = tested.counts()
   proved require counts.has_p_value(finding.p), counts.has_smallest_p_value(finding.smallest)
   claim result
-    == unicode.format_table(overall_lines(exact, finding, level), [])
-      + if counts.could_be_significant_at(level.limit) { "" } else { out_of_reach_line(level) }
+    == unicode.format_table(
+      method_lines(tested.counts().method) + overall_lines(tested, finding, level),
+      [],
+    ) + if counts.could_be_significant_at(level.limit) { "" } else { out_of_reach_line(level) }
 
   proof counts.p_values_decide(finding.p, finding.smallest, level.limit)
-  var text = unicode.format_table(overall_lines(exact, finding, level), [])
+  var text = unicode.format_table(
+    method_lines(tested.counts().method) + overall_lines(tested, finding, level),
+    [],
+  )
   if finding.verdict(level) == :out_of_reach { text += out_of_reach_line(level) }
   text
 }
 
-fn overall_lines(exact: ExactTest, finding: Finding, level: Level) -> List<List<Text>> {
-  proved require exact.counts.has_p_value(finding.p),
-    exact.counts.has_smallest_p_value(finding.smallest)
+fn method_lines(method: Method) -> List<List<Text>> {
+  match method {
+    :fisher => []
+    :kruskal_wallis => [["Test:", "exact Kruskal-Wallis"]]
+  }
+}
+
+fn overall_lines(tested: Analysis, finding: Finding, level: Level) -> List<List<Text>> {
+  proved require tested.counts().has_p_value(finding.p),
+    tested.counts().has_smallest_p_value(finding.smallest)
   claim result.size == 4
   claim result[1] == ["p-value:", with_fraction(finding.p, level)]
   claim result[2] == ["Smallest possible p-value:", with_fraction(finding.smallest, level)]
   claim result[3] == [
     "Verdict:",
-    if exact.counts.is_significant_at(level.limit) {
+    if tested.counts().is_significant_at(level.limit) {
       "significant at {level}"
     } else {
       "not significant at {level}"
     },
   ]
 
-  proof exact.counts.p_values_decide(finding.p, finding.smallest, level.limit)
+  proof tested.counts().p_values_decide(finding.p, finding.smallest, level.limit)
   [
-    ["Tables with these totals:", "{exact.tables()}".with_commas()],
+    ["Tables with these totals:", "{tested.tables()}".with_commas()],
     ["p-value:", with_fraction(finding.p, level)],
     ["Smallest possible p-value:", with_fraction(finding.smallest, level)],
     ["Verdict:", "{significance(finding.p, level)} at {level}"],
@@ -139,39 +157,54 @@ fn with_fraction(p: Probability, level: Level) -> Text {
   "{level.show(p)} (exactly {p.fraction()})"
 }
 
-fn pairs_section(pairs: [Comparison], level: Level) -> Text {
-  claim result.ends_with(unicode.format_table(pair_lines(pairs, level), []))
+fn mean_ranks_section(counts: Counts) -> Text {
+  ranking = Ranking(counts)
+  var lines = List<List<Text>>()
+  for at, row in counts.cells {
+    if row.sum() > 0 { lines.push([counts.groups[at], ranking.mean_rank(row)]) }
+  }
+
+  "Mean ranks:\n" + unicode.format_table(lines, [:left, :right])
+}
+
+fn pairs_section(pairs: [Comparison], method: Method, level: Level) -> Text {
+  claim result.ends_with(unicode.format_table(pair_lines(pairs, method, level), []))
 
   "Pairs of groups, with Holm's correction for {pairs.size} comparisons:\n"
-    + unicode.format_table(pair_lines(pairs, level), [])
+    + unicode.format_table(pair_lines(pairs, method, level), [])
 }
 
-fn pair_lines(pairs: [Comparison], level: Level) -> List<List<Text>> {
+fn pair_lines(pairs: [Comparison], method: Method, level: Level) -> List<List<Text>> {
   claim result.size == 1 + pairs.size
-  claim every at, pair in pairs { result[1 + at] == pair_line(pair, level) }
+  claim every at, pair in pairs { result[1 + at] == pair_line(pair, method, level) }
 
-  heading: List<List<Text>> = [["Pair", "p-value", "Corrected", "At best", "Verdict"]]
-  heading + pairs.map(pair => pair_line(pair, level))
+  var heading: List<List<Text>> = [["Pair", "p-value", "Corrected", "At best", "Verdict"]]
+  if method == :kruskal_wallis { heading[0].insert(1, "Higher") }
+  heading + pairs.map(pair => pair_line(pair, method, level))
 }
 
-fn pair_line(pair: Comparison, level: Level) -> List<Text> {
+fn pair_line(pair: Comparison, method: Method, level: Level) -> List<Text> {
   spec corrected = pair.corrected.p
   spec best = pair.corrected.smallest
-  claim result.size == 5 and result[0] == "{pair.first} vs {pair.second}"
-  claim result[1] == level.show(pair.p)
-    and result[2] == level.show(corrected)
-    and result[3] == level.show(best)
-  claim (result[4] == "significant") == at_most(corrected, level.limit)
-  claim (result[4] == "could never be significant")
+  spec extra = Int(method == :kruskal_wallis)
+  claim result.size == 5 + extra and result[0] == "{pair.first} vs {pair.second}"
+  claim result[1 + extra] == level.show(pair.p)
+    and result[2 + extra] == level.show(corrected)
+    and result[3 + extra] == level.show(best)
+  claim (result[4 + extra] == "significant") == at_most(corrected, level.limit)
+  claim (result[4 + extra] == "could never be significant")
     == not (at_most(corrected, level.limit) or at_most(best, level.limit))
 
-  [
+  var line: List<Text> = [
     "{pair.first} vs {pair.second}",
     level.show(pair.p),
     level.show(pair.corrected.p),
     level.show(pair.corrected.smallest),
     verdict_words(pair.corrected.verdict(level)),
   ]
+
+  if method == :kruskal_wallis { line.insert(1, pair.higher else "neither") }
+  line
 }
 
 table verdict_words(verdict: Verdict) -> Str {
