@@ -16,7 +16,7 @@ pub fn Tally.from_nat(count: Nat) -> Tally {
   if count.to_u64() is some(small) { :small(small) } else { :large(Box.of(count)) }
 }
 
-pub fn Tally.add(edit self, other: Tally) {
+pub inline fn Tally.add(edit self, other: Tally) {
   claim @value() == old @value() + other.value()
 
   if self is :small(a) and other is :small(b) and a.checked_add(b) is some(sum) {
@@ -26,7 +26,7 @@ pub fn Tally.add(edit self, other: Tally) {
   }
 }
 
-pub fn Tally.plus(take self, other: Tally) -> Tally {
+pub inline fn Tally.plus(take self, other: Tally) -> Tally {
   claim result.value() == old @value() + other.value()
 
   @add(other)
@@ -40,7 +40,7 @@ pub fn Tally.minus(self, other: Tally) -> Tally {
   Tally.from_nat(@to_nat().checked_sub(other.to_nat()) else panic("a tally isn't negative"))
 }
 
-pub fn Tally.times(self, other: Tally) -> Tally {
+pub inline fn Tally.times(self, other: Tally) -> Tally {
   claim result.value() == @value() * other.value()
 
   if self is :small(a) and other is :small(b) and a.checked_mul(b) is some(product) {

@@ -56,7 +56,26 @@ pub fn Summary.new(tiers: [Tier]) -> Summary {
   all
 }
 
-pub type Merger { pub readonly tiers: List<Tier> = [], slots: Map<Tally, Size> = Map() }
+// Most scores are small rank sums, which are much quicker to look up in a list than in a map.
+const listed_scores: u64 = 1 << 16
+
+// Where the tier with each score is.
+type Slots { listed: List<u32?> = [], mapped: Map<Tally, Size> = Map() }
+
+// Returns the score's slot, which is `unused` if it had none.
+inline fn Slots.of(edit self, score: Tally, unused: Size) -> Size {
+  if score is :small(small) and small < listed_scores and u32.of(unused) is some(next) {
+    at = Size(small)
+    @listed.grow_to(at + 1, none)
+    slot = @listed[at] else next
+    @listed[at] = slot
+    return Size(slot)
+  }
+
+  @mapped.get_or_insert(score, unused)
+}
+
+pub type Merger { pub readonly tiers: List<Tier> = [], slots: Slots = Slots {} }
 
 pub fn Merger.new() -> Merger { Merger {} }
 
@@ -70,8 +89,8 @@ pub inline fn Merger.add(
   tables: Tally,
   example: fn() -> Frozen<Trail>?,
 ) {
-  slot = @slots.get_or_insert(score, @tiers.size)
-  if slot < @tiers.size {
+  slot = @slots.of(score, @tiers.size)
+  if slot < @tiers.size and @tiers[slot].score == score {
     @tiers[slot].weight.add(weight)
     @tiers[slot].tables.add(tables)
   } else {
@@ -90,4 +109,12 @@ pub fn Merger.add_after(edit self, choice: Choice, score: Tally, ways: Tally, re
       () => tier.example.map(trail => Frozen.of(Trail.step(choice, trail))),
     )
   }
+}
+
+test "equal scores merge, on either side of the limit for listing them" {
+  score = Tally.small(each(0, listed_scores - 1, listed_scores, u64.max_value()))
+  var merger = Merger()
+  for added in [score, :small(7), score] { merger.add(added, :small(3), :small(1), () => none) }
+  expect merger.tiers.map(tier => (tier.score, tier.weight, tier.tables))
+    == [(score, :small(6), :small(2)), (:small(7), :small(3), :small(1))]
 }
