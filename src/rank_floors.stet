@@ -77,15 +77,13 @@ fn Top.smallest_p_value(self, first: Int, second: Int, edit binomials: Binomials
 // fractions are equal, but the second is far shorter if nearly everyone gave the answer that's cut.
 fn Cut.probability(self, higher: Int, lower: Int, edit binomials: Binomials) -> Probability {
   (above, within, below) = (higher - @higher, @higher + @lower, lower - @lower)
-  if min(higher, lower) <= above + below {
-    return Probability {
-      part: binomials.choose(within, @higher).value,
-      whole: binomials.choose(higher + lower, higher).value,
-    }
+  (part, whole) = if min(higher, lower) <= above + below {
+    (binomials.deal([@higher, @lower]), binomials.deal([higher, lower]))
+  } else {
+    ways = binomials.deal([above, @higher]).mul(binomials.deal([@lower, below]))
+    (ways, binomials.deal([above, within, below]))
   }
 
-  Probability {
-    part: binomials.choose(higher, @higher).mul(binomials.choose(lower, @lower).value),
-    whole: binomials.deal([above, within, below]),
-  }
+  // allow(slow-guard): comparing the two costs less than working them out did.
+  Probability { part, whole }
 }
