@@ -1,7 +1,7 @@
 // These tests run the real main on a simulated machine.
 import server/scenarios { CommandResult, run_command, write_file }
 import ./counts { Counts }
-import ./helpers { counts_of }
+import ./helpers { counts_of, scale_of }
 import ./model { Grid, Sample }
 
 const tea = "poured,said milk,said tea\nmilk first,4,0\ntea first,0,4\n"
@@ -48,6 +48,8 @@ test "raw rows without a header don't lose their first answer silently" with sce
     expect run_command("rows", input: "x,yes\nx,no\ny,no\n").stdout.contains(header_warning)
     expect run_command("rows", input: "z,no\nx,yes\ny,no\n").stdout.contains(header_warning)
     expect not run_command("rows", input: "arm,said\nx,yes\ny,no\n").stdout.contains(header_warning)
+    expect run_command("rows --scale no,yes", input: "x,yes\nx,no\ny,no\n").stdout
+      .contains(header_warning)
   })
 }
 
@@ -483,6 +485,7 @@ test "totals are warned of wherever they are, and a warning changes nothing else
   row_at: u8?,
   column_at: u8?,
   has_numbered_answers: Bool,
+  has_scale: Bool,
 ) with scenarios {
   columns = with_totals_row(
     model.transposed(with_totals_row(sample.grid(most_answers: 6), row_at)),
@@ -493,10 +496,13 @@ test "totals are warned of wherever they are, and a warning changes nothing else
   warnings = (if has_numbered_answers { header_warning } else { "" })
     + totals_warnings(counts.cells, counts.groups, "row")
     + totals_warnings(columns, counts.answers, "column")
-  unwarned = report.write(Survey { counts }, Level.usual(), lists_outcomes: false)
+  scale = "{counts.answers.reversed().join(",")},unused"
+  survey = if has_scale { scale_of(scale).arrange(Survey { counts }) } else { Survey { counts } }
+  command = if has_scale { "counts --scale {scale}" } else { "counts" }
+  unwarned = report.write(survey, Level.usual(), lists_outcomes: false)
   (table, some(rest)) = unwarned.cut_text("\n\n") else panic("the report has several sections")
   with_tool(() => {
-    expect run_command("counts", input: csv_of(counts))
+    expect run_command(command, input: csv_of(counts))
       == CommandResult { stdout: "{table}\n{warnings}\n{rest}" }
   })
 }

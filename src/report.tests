@@ -1,5 +1,5 @@
 import random
-import ./helpers { counts_of, level_of }
+import ./helpers { counts_of, level_of, ratings_of, scale_of }
 import ./input { Columns }
 import ./model { Grid, Sample }
 
@@ -57,7 +57,8 @@ fn unordered_report(counts: Counts, level: Level) -> List<Text> {
     lines: List<Text> = section.lines().map(line => copy line)
     last = lines.size - 1
     facts.append(match words_of(lines[0])[0][..] {
-      "Tables" => lines
+      "Tables" | "Test:" => lines
+      "Mean" => lines.sorted()
       "A" => lines[..1] + unordered_table(lines[1..])
       "Pairs" => lines[..2] + lines[2..].map(line => unordered_pair(line)).sorted()
       "Every" =>
@@ -91,6 +92,18 @@ test "reordering a table with equal totals keeps its examples" {
   )
   expect unordered_report(shuffled(counts, u64(each(0..12))), Level.usual())
     == unordered_report(counts, Level.usual())
+}
+
+test "reordering a file of ratings only reorders its report's groups" (
+  sample: Sample,
+  percent: Percent,
+  seed: u64,
+) {
+  grid = each(sample.grid(), [[2, 1, 1], [1, 2, 1], [1, 1, 2]], [[2, 1], [1, 1], [0, 2], [2, 1]])
+  ratings = ratings_of(grid.map(row => row + [0]))  // A scale needs at least two answers.
+  level = level_of("{percent}%")
+  arranged = scale_of(ratings.answers.join(",")).arrange(Survey { counts: shuffled(ratings, seed) })
+  expect unordered_report(arranged.counts, level) == unordered_report(ratings, level)
 }
 
 type Crowd = Int where 100 <= it <= 400
@@ -129,6 +142,10 @@ test "reordering raw rows or their columns changes nothing in the report" (
   columns = Columns { group: "group" }
   expect write(input.read_rows(reordered, columns), Level.usual(), lists_outcomes: true)
     == write(input.read_rows(text, columns), Level.usual(), lists_outcomes: true)
+
+  scale = scale_of("yes,01,no,+1,Yes,1")
+  expect scale.arrange(input.read_rows(reordered, columns))
+    == scale.arrange(input.read_rows(text, columns))
 }
 
 type Bits = Int where 20 <= it <= 63
@@ -141,7 +158,8 @@ test "a table with one huge group or answer gets its report, up to the largest t
   small = sample.grid(most_answers: 4)
   room = (Int.max_value() >> (63 - bits)) - model.row_totals(small).sum()
   huge = List.filled(small[0].size, room / small[0].size)
-  counts = counts_of(if is_group { small + [huge] } else { model.transposed(small + [huge]) })
+  grid = if is_group { small + [huge] } else { model.transposed(small + [huge]) }
+  counts = counts_of(grid, each(Method.all))
 
   // Counts of 4 are as far out of the small table's reach, so they allow as many tables.
   tables = model.tables_like(small + [huge.map(_ => 4)]).size
