@@ -139,7 +139,7 @@ proof fn no_fillings(
 }
 
 // A sum from 0 to `end` can skip the terms outside `low..high` if they're all 0.
-proof fn sum_within(term: fn(Int) -> Int, end: Int, low: Int, high: Int) {
+pub proof fn sum_within(term: fn(Int) -> Int, end: Int, low: Int, high: Int) {
   require 0 <= low, high <= end or high <= 0
   require every at in 0..end { low <= at < high or term(at) == 0 }
   decreases end

@@ -53,7 +53,7 @@ pub proof fn columns_without_first_row(table: [List<Int>], width: Int) {
   }
 }
 
-proof fn totals_without_first_row(table: [List<Int>], rows: [Int], columns: [Int]) {
+pub proof fn totals_without_first_row(table: [List<Int>], rows: [Int], columns: [Int]) {
   require table.size > 0, rows.size > 0
   claim has_totals(table, rows, columns)
     == (is_row(table[0], columns.size)
@@ -70,7 +70,7 @@ pub proof fn cell_factorials_by_rows(first: [Int], rest: [List<Int>]) {
   prove ([first] + rest).map(row => factorials(row))[1..] == rest.map(row => factorials(row))
 }
 
-proof fn rows_are_dealt(table: [List<Int>], width: Int) {
+pub proof fn rows_are_dealt(table: [List<Int>], width: Int) {
   require table.all(row => is_row(row, width))
   decreases table.size
   claim product(table.map(row => multinomial(row))) * cell_factorials(table)
