@@ -4,7 +4,20 @@
 // among the answers. Both are in proportion to its probability, but one can be far shorter: the
 // first beside one huge group, and the second if nearly everyone gave the same answer.
 import ./binomials { Binomials }
+import ./combinatorics {
+  cancel, choose, choose_by_factorials, factorial, factorials, factorials_by_first,
+  factorials_of_joined, multinomial, multinomial_by_factorials, product, product_of_joined,
+}
+import ./splits { is_split, weight_of }
+import ./summing { halves_have_totals, only_table }
+import ./symmetry { transposed_has_same_cells, transposed_has_totals }
+import ./tables {
+  cell_factorials, cell_factorials_by_rows, has_totals, likelihood, likelihood_is_exact, minus,
+  rows_are_dealt, transposed,
+}
 import ./tally { Tally }
+
+part weights
 
 pub type Dealt = answers | groups
 
@@ -21,6 +34,8 @@ pub type Dealer { pub readonly dealt: Dealt, binomials: Binomials }
 pub fn Dealer.new(dealt: Dealt) -> Dealer { Dealer { dealt, binomials: Binomials.new() } }
 
 fn Dealer.choose(edit self, all: Int, chosen: Int) -> Tally {
+  claim result.value() == choose(all, chosen)
+
   if chosen == 0 or chosen == all { return :small(1) }
   Tally.from_nat(@binomials.choose(all, chosen).value)
 }
@@ -28,14 +43,26 @@ fn Dealer.choose(edit self, all: Int, chosen: Int) -> Tally {
 // A table whose first groups have this `share` of its columns weighs as much as its two parts do
 // by themselves, times this.
 pub fn Dealer.of_share(edit self, share: [Int], columns: [Int]) -> Tally {
+  require share.size == columns.size
+  claim result.value() == @dealt.of_share(share, columns)
+
   var ways = Tally.small(1)
   if @dealt == :groups { return ways }
-  for at, total in reverse columns { ways = @choose(total, share[at]).times(ways) }
+  for at, total in reverse columns {
+    invariant ways.value() == weight_of(share[at..], columns[at..])
+
+    ways = @choose(total, share[at]).times(ways)
+  }
+
   ways
 }
 
 // Returns the weight of a table with just this row.
 pub fn Dealer.of_row(edit self, row: [Int]) -> Tally {
+  proved require row.all(count => count >= 0)
+  claim result.value() == @dealt.of_row(row)
+
+  proof multinomial_by_factorials(row)
   match @dealt {
     :answers => :small(1)
     :groups => Tally.from_nat(@binomials.deal(row))
@@ -51,6 +78,8 @@ pub fn Dealer.of_column(
   first_size: Int,
   second_size: Int,
 ) -> Tally {
+  claim result.value() == @dealt.of_column(first, second, first_size, second_size)
+
   match @dealt {
     :answers => @choose(first + second, first)
     :groups => @choose(first_size, first).times(@choose(second_size, second))

@@ -30,6 +30,8 @@ pub spec fn rank_sum(row: [Int], ranks: [Int]) -> Int {
 
 // What a group adds to the spread: its rank sum squared, divided by its size.
 pub spec fn Scoring.of_group(self, sum: Int, size: Int) -> Int {
+  opaque
+
   if size > 0 { sum * sum * (@unit / size) } else { 0 }
 }
 

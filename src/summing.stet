@@ -66,6 +66,15 @@ pub proof fn sum_of_minus(columns: [Int], row: [Int]) {
   }
 }
 
+pub proof fn split_is_within(split: [Int], columns: [Int], size: Int) {
+  decreases split.size
+  claim if is_split(split, columns, size) { 0 <= size <= columns.sum() }
+
+  if split.size > 0 and columns.size > 0 {
+    split_is_within(split[1..], columns[1..], size - split[0])
+  }
+}
+
 // A table has its totals exactly when its halves have theirs.
 pub proof fn halves_have_totals(
   top: [List<Int>],
