@@ -4,6 +4,7 @@ import ./tables {
 }
 import ./method { Method }
 import ./probability { Probability, at_most }
+import ./scoring { Scoring }
 
 // A table of counts, with a row for each group and a column for each answer, and how to test it.
 pub data Counts {
@@ -38,6 +39,7 @@ pub fn Counts.total(self) -> Int { @group_totals().sum() }
 // The totals again, for claims, where they can't overflow.
 pub spec fn Counts.row_sums(self) -> [Int] { sums(@cells) }
 pub spec fn Counts.column_sums(self) -> [Int] { sums(transposed(@cells, @answers.size)) }
+pub spec fn Counts.scoring(self) -> Scoring { Scoring.of_totals(@row_sums(), @column_sums()) }
 pub spec fn Counts.number_of_answers(self) -> Int { @cells.sum(row => row.sum()) }
 
 pub spec fn Counts.has_p_value(self, p: Probability) -> Bool {

@@ -21,6 +21,14 @@ pub spec fn ranks_after(taken: Int, columns: [Int]) -> [Int] {
   [(taken + 1) + (taken + columns[0])] + ranks_after(taken + columns[0], columns[1..])
 }
 
+pub proof fn ranks_by_position(taken: Int, columns: [Int], at: Int) {
+  require 0 <= at < columns.size
+  decreases at
+  claim ranks_after(taken, columns)[at] == 2 * (taken + columns[..at].sum()) + columns[at] + 1
+
+  if at > 0 { ranks_by_position(taken + columns[0], columns[1..], at - 1) }
+}
+
 pub spec fn rank_sum(row: [Int], ranks: [Int]) -> Int {
   decreases row.size
 
