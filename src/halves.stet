@@ -4,7 +4,8 @@
 // half goes with any lower one. So the halves' tiers are enough, and there are far fewer of those.
 import ./dealer { Dealer, Dealt }
 import ./ranking { Ranking }
-import ./spreads { Spreads, left_by, shares_of }
+import ./shares { left_by, shares_of }
+import ./spreads { Spreads }
 import ./tails { Tails }
 import ./tally { Tally }
 import ./tiers { Summary, Tier, highest_first }

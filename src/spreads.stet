@@ -2,9 +2,15 @@
 //
 // The ranks are those of the analyst's whole table, even if these are only some of her groups. So
 // the spread of a table is the sum of the spreads of its parts.
+import ./arrangement
 import ./dealer { Dealer, Dealt }
+import ./listing { Lister, by_first_count, first_rows, with_count }
 import ./ranking { Ranking }
-import ./tiers { Merger, Tier }
+import ./scored { Band, Scored, alike_in_any_set, are_alike, weight_in }
+import ./shares { counts_within, left_by, shares_of }
+import ./tiers { Merger, Tier, are_tiers_of, have_weight, scores_of }
+
+part proofs/spreads
 
 pub type Spreads {
   ranking: Ranking,
@@ -12,26 +18,58 @@ pub type Spreads {
   wants_examples: Bool,
   known: Map<Part, Frozen<List<Tier>>> = Map(),
 }
+  claim every part, tiers in @known {
+    are_tiers_of(tiers.value, lister_of(@ranking, @dealer.dealt).tables(part.rows, part.columns))
+  }
+
+pub spec fn lister_of(ranking: Ranking, dealt: Dealt) -> Lister {
+  Lister { scoring: ranking.scoring(), dealt }
+}
+
+pub spec fn Spreads.lister(self) -> Lister { lister_of(@ranking, @dealer.dealt) }
+
+pub spec fn are_totals(rows: [Int], columns: [Int]) -> Bool {
+  rows.all(total => total >= 0) and columns.all(total => total >= 0) and rows.sum() == columns.sum()
+}
 
 // The sizes of some groups, and how often they gave each answer between them.
 data Part { rows: List<Int>, columns: List<Int> }
 
 pub fn Spreads.new(ranking: Ranking, dealt: Dealt, wants_examples: Bool) -> Spreads {
+  claim result.lister() == lister_of(ranking, dealt)
+
   Spreads { ranking, dealer: Dealer(dealt), wants_examples }
 }
 
 // Returns a tier for each spread of the tables with these totals, in no order.
 pub fn Spreads.tiers(edit self, rows: [Int], columns: [Int]) -> List<Tier> {
+  spec lister = old @lister()
+  proved require are_totals(rows, columns)
+  claim are_tiers_of(result, lister.tables(rows, columns)) and @lister() == lister
+
+  proof no_rows(lister, rows, columns)
   if rows.is_empty() { return [Tier.empty(@wants_examples)] }
   if rows is [first, second] { return @of_two(first, second, columns) }
 
-  multiplier = @ranking.multiplier(rows[0])
+  (firsts, later) = (shares_of(columns, rows[0]), rows[1..])
   var merger = Merger()
-  for row in shares_of(columns, rows[0]) {
-    sum = @ranking.rank_sum(row)
+  for at, row in firsts {
+    invariant @lister() == lister and have_weight(merger.tiers)
+    invariant every band: Band {
+      weight_in(scores_of(merger.tiers), band)
+        == firsts[..at].sum(done => lister.with_row(done, later, columns, band))
+    }
+
     ways = @dealer.of_share(row, columns).times(@dealer.of_row(row))
-    rest = @remembered(Part { rows: rows[1..], columns: left_by(row, columns) })
-    merger.add_after(:row(row), sum.times(sum).times(multiplier), ways, rest.value)
+    rest = @remembered(Part { rows: later, columns: left_by(row, columns) })
+    merger.add_after(:row(row), @ranking.of_group(row), ways, rest.value)
+  }
+
+  prove every band: Band {
+    weight_in(lister.tables(rows, columns), band)
+      == firsts.sum(row => lister.with_row(row, later, columns, band))
+  } by {
+    lister.by_first_row(rows, columns, band)
   }
 
   merger.finish()
@@ -39,6 +77,11 @@ pub fn Spreads.tiers(edit self, rows: [Int], columns: [Int]) -> List<Tier> {
 
 // Many ways to fill the first rows leave the same part to fill.
 fn Spreads.remembered(edit self, take part: Part) -> Frozen<List<Tier>> {
+  spec lister = old @lister()
+  proved require are_totals(part.rows, part.columns)
+  claim are_tiers_of(result.value, lister.tables(old part.rows, old part.columns))
+    and @lister() == lister
+
   if @known.get(part) is some(tiers) { return tiers }
   tiers = Frozen.of(@tiers(part.rows, part.columns))
   @known[part] = tiers
@@ -47,14 +90,32 @@ fn Spreads.remembered(edit self, take part: Part) -> Frozen<List<Tier>> {
 
 // The first group's rank sum decides the second's, so their rows needn't be listed.
 fn Spreads.of_two(edit self, first: Int, second: Int, columns: [Int]) -> List<Tier> {
+  spec lister = old @lister()
+  proved require are_totals([first, second], columns)
+  claim are_tiers_of(result, lister.tables([first, second], columns)) and @lister() == lister
+
   both = @ranking.rank_sum(columns)
   (by_first, by_second) = (@ranking.multiplier(first), @ranking.multiplier(second))
   var merger = Merger()
-  for tier in @rank_sums(first, second, columns) {
+  sums = @rank_sums(first, second, columns)
+  for at, tier in sums {
+    invariant have_weight(merger.tiers)
+    invariant every band: Band {
+      weight_in(scores_of(merger.tiers), band)
+        == spreading_into(band, scores_of(sums[..at]), lister, first, second, columns)
+    }
+
     (own, other) = (tier.score, both.minus(tier.score))
     spread = own.times(own).times(by_first).plus(other.times(other).times(by_second))
+    prove spread.value() == lister.spread_of_two(own.value(), first, second, columns) by {
+      unfold lister.scoring.of_group(own.value(), first)
+      unfold lister.scoring.of_group(other.value(), second)
+    }
+
     merger.add(spread, tier.weight, tier.tables, () => tier.example)
   }
+
+  proof rank_sums_give_spreads(scores_of(sums), lister, first, second, columns)
 
   merger.finish()
 }
@@ -62,14 +123,32 @@ fn Spreads.of_two(edit self, first: Int, second: Int, columns: [Int]) -> List<Ti
 // Returns a tier for each rank sum of the first of two groups. It adds a column at a time, from the
 // last, and keeps tiers for each number of answers that the first group has so far.
 fn Spreads.rank_sums(edit self, first: Int, second: Int, columns: [Int]) -> List<Tier> {
+  spec dealt = old @dealer.dealt
+  spec ranks = old @lister().scoring.ranks
+  proved require are_totals([first, second], columns), ranks.size == columns.size
+  claim are_tiers_of(result, first_rows(dealt, first, columns, ranks))
+    and @lister() == old @lister()
+
+  proof no_columns(dealt)
   var by_size = Map<Int, List<Tier>>(), placed = 0
   by_size[0] = [Tier.empty(@wants_examples)]
   for answer, total in reverse columns {
-    if total == 0 { continue }
+    invariant @lister() == old @lister() and placed == columns[answer..].sum()
+    invariant are_rank_sums(by_size, dealt, columns[answer..], ranks[answer..])
+
+    spec from = Columns { totals: columns[answer..], ranks: ranks[answer..] }
+    prove from.totals[1..] == columns[answer + 1..], from.ranks[1..] == ranks[answer + 1..]
+    if total == 0 {
+      proof empty_column_changes_nothing(by_size, dealt, from)
+      continue
+    }
+
     placed += total
     var wider = Map<Int, List<Tier>>()
     for size in max(placed - second, 0)..=min(first, placed) {
-      wider[size] = @with_column(by_size, answer, total, size, placed - size)
+      invariant @lister() == old @lister() and are_rank_sums(wider, dealt, from.totals, from.ranks)
+
+      wider[size] = @with_column(by_size, answer, total, size, placed - size, proof_only(from))
     }
 
     by_size = wider
@@ -86,43 +165,36 @@ fn Spreads.with_column(
   total: Int,
   first: Int,
   second: Int,
+  from: ProofOnly<Columns>,
 ) -> List<Tier> {
+  spec dealt = old @dealer.dealt
+  proved require from.totals.first() == total, from.totals.sum() == first + second
+  proved require from.ranks.size > 0, @lister().scoring.ranks.get(answer) == from.ranks[0]
+  proved require are_rank_sums(by_size, dealt, from.totals[1..], from.ranks[1..])
+  claim are_tiers_of(result, first_rows(dealt, first, from.totals, from.ranks))
+    and @lister() == old @lister()
+
   var merger = Merger()
-  for count in max(total - second, 0)..=min(total, first) {
+  counts = counts_within(total, first, second)
+  for at, count in counts {
+    invariant @lister() == old @lister() and have_weight(merger.tiers)
+    invariant every band: Band {
+      weight_in(scores_of(merger.tiers), band) == counts[..at].sum(
+        done => with_count(dealt, done, first, second, from.totals, from.ranks, band)
+      )
+    }
+
     sum = @ranking.ranks[answer].times(:small(u64(count)))
     ways = @dealer.of_column(count, total - count, first, second)
     merger.add_after(:cell(answer, count), sum, ways, by_size[first - count])
   }
 
-  merger.finish()
-}
-
-// Lists the ways to take `size` answers from columns with these totals.
-pub fn shares_of(columns: [Int], size: Int) -> List<List<Int>> {
-  var shares = List<List<Int>>(), start = List<Int>()
-  add_shares(edit shares, edit start, columns, size, columns.sum() - size)
-  shares
-}
-
-// Adds each way to go on from `start` that takes `size` of these columns' answers and leaves
-// `left`.
-fn add_shares(
-  edit shares: List<List<Int>>,
-  edit start: List<Int>,
-  columns: [Int],
-  size: Int,
-  left: Int,
-) {
-  if columns.is_empty() { return shares.push(start) }
-  total = columns[0]
-  for count in max(total - left, 0)..=min(total, size) {
-    start.push(count)
-    add_shares(edit shares, edit start, columns[1..], size - count, left - (total - count))
-    _ = start.pop()
+  prove every band: Band {
+    weight_in(first_rows(dealt, first, from.totals, from.ranks), band)
+      == counts.sum(count => with_count(dealt, count, first, second, from.totals, from.ranks, band))
+  } by {
+    by_first_count(dealt, first, second, from.totals, from.ranks, band)
   }
-}
 
-// Returns what the columns have left once a share is taken.
-pub fn left_by(share: [Int], columns: [Int]) -> List<Int> {
-  List.filled_by(columns.size, at => columns[at] - share[at])
+  merger.finish()
 }

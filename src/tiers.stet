@@ -1,8 +1,19 @@
 // Merges the tables, or the parts of tables, that have the same spread or rank sum.
+import ./scored { Band, Scored, are_alike, weight_in }
 import ./tally { Tally }
 
 // All the tables that have one score, what they weigh together, and the way to one of them.
 pub data Tier { score: Tally, weight: Tally, tables: Tally, example: Frozen<Trail>? }
+
+pub spec fn scores_of(tiers: [Tier]) -> [Scored] {
+  tiers.map(tier => Scored { score: tier.score.value(), weight: tier.weight.value() })
+}
+
+pub spec fn have_weight(tiers: [Tier]) -> Bool { tiers.all(tier => tier.weight.value() > 0) }
+
+pub spec fn are_tiers_of(tiers: [Tier], listed: [Scored]) -> Bool {
+  have_weight(tiers) and are_alike(scores_of(tiers), listed)
+}
 
 pub type Trail = end | step(Choice, Frozen<Trail>)
 
@@ -89,6 +100,13 @@ pub inline fn Merger.add(
   tables: Tally,
   example: fn() -> Frozen<Trail>?,
 ) {
+  claim if have_weight(old @tiers) and old weight.value() > 0 { have_weight(@tiers) }
+  claim every band: Band {
+    weight_in(scores_of(@tiers), band)
+      == weight_in(scores_of(old @tiers), band)
+        + if band.has(old score.value()) { old weight.value() } else { 0 }
+  }
+
   slot = @slots.of(score, @tiers.size)
   if slot < @tiers.size and @tiers[slot].score == score {
     @tiers[slot].weight.add(weight)
@@ -101,7 +119,22 @@ pub inline fn Merger.add(
 // Adds the tables that start with a choice and go on as one of the `rest`. The choice adds `score`
 // to theirs, and multiplies their weight by `ways`.
 pub fn Merger.add_after(edit self, choice: Choice, score: Tally, ways: Tally, rest: [Tier]) {
-  for tier in rest {
+  proved require have_weight(@tiers), have_weight(rest), ways.value() > 0
+  claim have_weight(@tiers)
+  claim every band: Band {
+    weight_in(scores_of(@tiers), band)
+      == weight_in(scores_of(old @tiers), band)
+        + ways.value() * weight_in(scores_of(rest), band.less(score.value()))
+  }
+
+  for at, tier in rest {
+    invariant have_weight(@tiers)
+    invariant every band: Band {
+      weight_in(scores_of(@tiers), band)
+        == weight_in(scores_of(old @tiers), band)
+          + ways.value() * weight_in(scores_of(rest[..at]), band.less(score.value()))
+    }
+
     @add(
       tier.score.plus(score),
       ways.times(tier.weight),

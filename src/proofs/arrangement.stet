@@ -112,7 +112,7 @@ proof fn skipping_keeps(values: [Int], totals: [Int], end: Int) {
   }
 }
 
-proof fn empty_line(line: [Int]) {
+pub proof fn empty_line(line: [Int]) {
   require line.all(count => count >= 0), line.sum() <= 0
   decreases line.size
   claim line.all(count => count == 0) and factorials(line) == 1
