@@ -48,7 +48,15 @@ pub fn Tier.table(self, height: Size, columns: [Int]) -> List<List<Int>> {
   table + [last]
 }
 
+pub spec fn is_highest_first(tiers: [Tier]) -> Bool {
+  every later in 0..tiers.size {
+    every earlier in 0..later { tiers[later].score.value() <= tiers[earlier].score.value() }
+  }
+}
+
 pub fn highest_first(take tiers: List<Tier>) -> List<Tier> {
+  claim is_permutation(result, old tiers) and is_highest_first(result)
+
   tiers.sort_with((a, b) => b.score.is_below(a.score))
   tiers
 }
@@ -56,9 +64,22 @@ pub fn highest_first(take tiers: List<Tier>) -> List<Tier> {
 // The highest score among some tiers, and their totals.
 pub data Summary { highest: Tally, weight: Tally, tables: Tally }
 
+pub spec fn Summary.is_of(self, items: [Scored]) -> Bool {
+  @weight.value() == items.sum(item => item.weight)
+    and items.all(item => 0 <= item.score <= @highest.value())
+    and items.any(item => item.score == @highest.value())
+}
+
 pub fn Summary.new(tiers: [Tier]) -> Summary {
-  var all = Summary { highest: :small(0), weight: :small(0), tables: :small(0) }
-  for tier in tiers {
+  require tiers.size > 0
+  claim result.is_of(scores_of(tiers))
+
+  var all = Summary { highest: tiers[0].score, weight: :small(0), tables: :small(0) }
+  for at, tier in tiers {
+    invariant all.weight.value() == scores_of(tiers[..at]).sum(item => item.weight)
+    invariant every done in tiers[..at] { done.score.value() <= all.highest.value() }
+    invariant scores_of(tiers).any(item => item.score == all.highest.value())
+
     if all.highest.is_below(tier.score) { all.highest = tier.score }
     all.weight.add(tier.weight)
     all.tables.add(tier.tables)
