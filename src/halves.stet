@@ -4,6 +4,7 @@
 // half goes with any lower one. So the halves' tiers are enough, and there are far fewer of those.
 import ./dealer { Dealer, Dealt }
 import ./listing { Lister }
+import ./probability { Probability }
 import ./ranking { Ranking }
 import ./scored { Band, Scored, alike_join_alike, joined, weight_in }
 import ./shares { left_by, shares_of }
@@ -38,6 +39,10 @@ pub data Weighed {
 
 // The largest spread, the weight of the tables that have it, and the share of one of them.
 pub data Widest { spread: Tally = :small(0), weight: Tally = :small(0), share: List<Int> = [] }
+
+pub fn Weighed.probability_of(self, weight: Tally) -> Probability {
+  Probability { part: weight.to_nat(), whole: @whole.to_nat() }
+}
 
 pub spec fn Weighed.is_of(self, tables: [Scored], observed: Int) -> Bool {
   @tail.value() == weight_in(tables, Band.from(observed))

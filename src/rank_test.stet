@@ -3,41 +3,71 @@ import big { Nat }
 import ./counts { Counts }
 import ./exact_test { Outcome, count_tables }
 import ./halves { Halves, Weighed }
+import ./listing { Lister }
 import ./probability { Probability }
+import ./rank_symmetry { weights_give_tail }
 import ./ranking { Ranking }
+import ./scoring { Scoring }
+import ./summing { every_table_is_possible, totals_are_counts }
+import ./tables {
+  is_at_most_p_value, is_p_value, is_smallest_p_value, likelihoods, tables_with, tail_by_spread,
+}
 import ./tally { Tally }
 import ./verdict { Finding }
+
+part proofs/rank_test
 
 pub type RankTest {
   pub readonly counts: Counts,
   order: List<Size>,  // The analyst's group for each row of the halves.
   halves: Halves,
   weighed: Weighed,
+  found: Finding,
 }
+  claim @counts.has_p_value(@found.p) and @counts.has_smallest_p_value(@found.smallest)
 
 pub fn RankTest.new(counts: Counts) -> RankTest {
   require counts.total() > 0, counts.method == :kruskal_wallis
+  claim result.counts == counts
 
   // Going by sizes and names means that the order of the file's rows can't decide an example.
   sizes = counts.group_totals()
-  order =
-    List.filled_by(sizes.size, at => Size(at)).sorted_by(at => (sizes[at], counts.groups[at][..]))
+  given = List.filled_by(sizes.size, at => Size(at))
+  order = given.sorted_by(at => (sizes[at], counts.groups[at][..]))
+  rows = sizes.sorted()
   ranking = Ranking(counts)
-  halves = Halves(order.map(at => sizes[at]), counts.answer_totals(), ranking)
-  RankTest { counts, order, halves, weighed: halves.weigh(ranking.spread(counts.cells)) }
+  proof counts.has_its_totals()
+  proof totals_are_counts(counts.cells, counts.row_sums(), counts.column_sums())
+  halves = Halves(rows, counts.answer_totals(), ranking)
+  weighed = halves.weigh(ranking.spread(counts.cells))
+  found = Finding {
+    p: weighed.probability_of(weighed.tail),
+    smallest: weighed.probability_of(weighed.widest.weight),
+  }
+
+  proof weights_give_finding(found, weighed, halves.lister(), rows, counts)
+  RankTest { counts, order, halves, weighed, found }
 }
 
 // Returns how many tables have the same totals.
 pub fn RankTest.tables(self) -> Nat {
+  claim result.value() == tables_with(@counts.row_sums(), @counts.column_sums()).size
+
   tables = count_tables(@counts)
   if tables != @weighed.tables.to_nat() { panic("every table is weighed once") }
   tables
 }
 
-pub fn RankTest.p_value(self) -> Probability { @probability_of(@weighed.tail) }
+pub fn RankTest.p_value(self) -> Probability {
+  claim @counts.has_p_value(result)
+
+  @found.p
+}
 
 pub fn RankTest.finding(self) -> Finding {
-  Finding { p: @p_value(), smallest: @probability_of(@weighed.widest.weight) }
+  claim @counts.has_p_value(result.p) and @counts.has_smallest_p_value(result.smallest)
+
+  @found
 }
 
 // Returns one of the tables that have the smallest p-value.
@@ -52,7 +82,7 @@ pub fn RankTest.outcomes(self) -> List<Outcome> {
   for tier in @halves.all_tiers() {
     tail.add(tier.weight)
     outcomes.push(Outcome {
-      p: @probability_of(tail),
+      p: @weighed.probability_of(tail),
       tables: tier.tables.to_nat(),
       example: @in_given_order(tier.table(@order.size, @halves.columns)),
       is_observed: tier.score == observed,
@@ -66,8 +96,4 @@ fn RankTest.in_given_order(self, table: [List<Int>]) -> Counts {
   var cells = @counts.cells
   for at, group in @order { cells[group] = table[at] }
   Counts { ..@counts, cells }
-}
-
-fn RankTest.probability_of(self, weight: Tally) -> Probability {
-  Probability { part: weight.to_nat(), whole: @weighed.whole.to_nat() }
 }

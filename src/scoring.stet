@@ -58,3 +58,12 @@ pub proof fn unit_is_exact(rows: [Int], columns: [Int], at: Int) {
   combinatorics.product_ignores_order(factors, [rows[at]] + factors.without(at))
   prove unit == rows[at] * product(factors.without(at))
 }
+
+pub proof fn Scoring.spread_is_a_count(self, table: [List<Int>]) {
+  require @unit >= 0
+  claim @spread(table) >= 0
+
+  prove every row in table { @of_group(rank_sum(row, @ranks), row.sum()) >= 0 } by {
+    unfold @of_group(rank_sum(row, @ranks), row.sum())
+  }
+}

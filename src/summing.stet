@@ -19,6 +19,15 @@ pub proof fn listed_tables_have_totals(rows: [Int], columns: [Int]) {
   }
 }
 
+pub proof fn every_table_is_possible(rows: [Int], columns: [Int]) {
+  claim every table in tables_with(rows, columns) {
+    tables.likelihood(table, rows, columns) > 0
+  } by {
+    lists_every_table_once(rows, columns, table)
+    tables.likelihood_is_exact(table, rows, columns)
+  }
+}
+
 pub proof fn only_table(row: [Int]) {
   require row.all(count => count >= 0)
   claim has_totals([row], [row.sum()], row) and tables_with([row.sum()], row) == [[row]]
