@@ -1,5 +1,4 @@
-// Why a p-value in the test of ranks doesn't depend on the order of the groups, on which way the
-// scale runs, or on answers that nobody gave.
+// Why a p-value in the test of ranks doesn't depend on the order of the groups.
 import ./combinatorics { factorials, factorials_ignore_order, product_ignores_order }
 import ./dealer { Dealt }
 import ./listing { Lister }

@@ -36,6 +36,15 @@ pub spec fn rank_sum(row: [Int], ranks: [Int]) -> Int {
   row[0] * ranks[0] + rank_sum(row[1..], ranks[1..])
 }
 
+pub proof fn rank_sum_by_first(row: [Int], columns: [Int], taken: Int) {
+  require row.size > 0, columns.size > 0
+  claim rank_sum(row, ranks_after(taken, columns))
+    == row[0] * (2 * taken + columns[0] + 1)
+      + rank_sum(row[1..], ranks_after(taken + columns[0], columns[1..]))
+
+  prove ranks_after(taken, columns)[1..] == ranks_after(taken + columns[0], columns[1..])
+}
+
 // What a group adds to the spread: its rank sum squared, divided by its size.
 pub spec fn Scoring.of_group(self, sum: Int, size: Int) -> Int {
   opaque
