@@ -61,7 +61,7 @@ proof fn weighing_is_filling(
   }
 }
 
-proof fn weights_are_likelihoods(share: [Int], size: Int, other: Int) {
+pub proof fn weights_are_likelihoods(share: [Int], size: Int, other: Int) {
   require share.all(count => count >= 0), share.sum() == size + other
 
   spec unit = factorials([size, other])
