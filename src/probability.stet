@@ -53,6 +53,10 @@ pub fn Probability.times(self, factor: Size) -> Probability {
 
 // Returns the probability of either of two things that can't both happen.
 pub fn Probability.plus(self, other: Probability) -> Probability {
+  claim result.whole.value() == @whole.value() * other.whole.value()
+  claim result.part.value()
+    == @part.value() * other.whole.value() + other.part.value() * @whole.value()
+
   Probability {
     part: @part.mul(other.whole).add(other.part.mul(@whole)),
     whole: @whole.mul(other.whole),
