@@ -16,6 +16,10 @@ pub data Counts {
   where cells.size == groups.size
     and cells.all(row => row.size == answers.size and row.all(count => count >= 0))
 
+pub spec fn are_distinct(names: [Text]) -> Bool {
+  every name in names { names.count_of(name) == 1 }
+}
+
 pub fn Counts.group_totals(self) -> List<Int> {
   claim result == @row_sums()
 

@@ -56,6 +56,7 @@ pub fn compare_pairs(counts: Counts) -> List<Comparison> {
   claim every at, pair in all {
     result[at].first == counts.groups[pair.first]
       and result[at].second == counts.groups[pair.second]
+      and result[at].higher == higher_of(pair, counts)
   }
 
   claim are_p_values(

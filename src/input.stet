@@ -1,7 +1,7 @@
 // Reads the analyst's CSV file into a table of counts.
 import csv
 import unicode
-import ./counts { Counts }
+import ./counts { Counts, are_distinct }
 import ./survey { Response, Survey }
 import ./tables { transposed }
 
@@ -109,6 +109,10 @@ fn split_sheet(text: Str, separator: csv.Separator) -> Sheet {
 // Reads a table whose header names the answers, and whose first column names the groups.
 pub fn read_table(text: Str) -> Survey {
   claim if succeeds { result.counts.total() > 0 and result.left_out == 0 }
+  claim if succeeds {
+    are_distinct(result.counts.answers) and result.counts.method == :fisher
+  }
+
   claim if succeeds { is_table_in(result.counts, read_sheet(text, :counts)) }
 
   // A first line that could be a group, and totals that were left in, are warned of.
@@ -133,7 +137,7 @@ pub fn read_table(text: Str) -> Survey {
 
   var answers = List<Text>(), groups = List<Text>(), cells = List<List<Int>>(), total = 0
   for at, name in header.cells[1..] {
-    invariant answers == header.cells[1..1 + at]
+    invariant answers == header.cells[1..1 + at] and are_distinct(answers)
 
     add_name(edit answers, name, "answer", header)
   }
@@ -272,6 +276,9 @@ pub data Columns { group: Text? = none, answer: Text? = none }
 // Counts raw rows, which have a line for each respondent.
 pub fn read_rows(text: Str, columns: Columns) -> Survey {
   claim if succeeds { result.counts.total() > 0 }
+  claim if succeeds {
+    are_distinct(result.counts.answers) and result.counts.method == :fisher
+  }
 
   // The counts are those of the two columns that were chosen.
   claim if succeeds {

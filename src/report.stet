@@ -188,6 +188,7 @@ fn pair_line(pair: Comparison, method: Method, level: Level) -> List<Text> {
   spec best = pair.corrected.smallest
   spec extra = Int(method == :kruskal_wallis)
   claim result.size == 5 + extra and result[0] == "{pair.first} vs {pair.second}"
+  claim if method == :kruskal_wallis { result[1] == (pair.higher else "neither") }
   claim result[1 + extra] == level.show(pair.p)
     and result[2 + extra] == level.show(corrected)
     and result[3 + extra] == level.show(best)

@@ -1,5 +1,5 @@
 // Counts the respondents who gave each answer in each group.
-import ./counts { Counts }
+import ./counts { Counts, are_distinct }
 
 part proofs/survey
 
@@ -21,6 +21,8 @@ pub fn count(responses: [Response]) -> Survey {
       result.counts.cells[g][a] == times_given(responses, group, answer)
     }
   }
+
+  claim are_distinct(result.counts.answers) and result.counts.method == :fisher
 
   // No response is lost or counted twice.
   claim result.counts.number_of_answers() + result.left_out == responses.size

@@ -51,7 +51,7 @@ proof fn groups_add_up(responses: [Response], groups: [Text]) {
   }
 }
 
-proof fn one_more(
+pub proof fn one_more(
   names: [Text],
   grown: Text,
   extra: Int,
