@@ -16,7 +16,7 @@ pub fn Tally.from_nat(count: Nat) -> Tally {
   if count.to_u64() is some(small) { :small(small) } else { :large(Box.of(count)) }
 }
 
-pub inline fn Tally.add(edit self, other: Tally) {
+pub fn Tally.add(edit self, other: Tally) {
   claim @value() == old @value() + other.value()
 
   if self is :small(a) and other is :small(b) and a.checked_add(b) is some(sum) {
