@@ -2,6 +2,7 @@
 
 Tests a small table of counts for association, by Fisher's exact test for tables of any shape. It
 weighs every table that has your row and column totals, and adds up those no more likely than yours.
+If your answers are ratings, it can test them in their order instead, by the exact Kruskal-Wallis test.
 All of the arithmetic is in whole numbers, so ties are exact and rounding never decides a verdict.
 
 ## Running it
@@ -18,6 +19,7 @@ Input is CSV with a header, from a file or standard input.
   names in the header, and the others don't.
 - `--level` sets the significance level, which is 0.05 unless you give one.
 - `--possible` also lists every p-value that your totals allow, with its verdict and an example.
+- `--scale` lists your answers from lowest to highest, and tests them by rank. See [Ratings](#ratings).
 
 The first line is always the header. If it looks like data, a warning under your table says so:
 
@@ -88,31 +90,99 @@ Large groups are quick, at any size, if their totals allow few tables. With two 
 between them, three groups are instant and forty take 0.13 s, in a few megabytes. More rare answers
 cost more if the groups all differ in size: five, of two kinds, in forty such groups took 3 s.
 
+## Ratings
+
+Fisher's test ignores the order of your answers. To test by that order, give `counts` or `rows` your
+scale:
+
+    tmp/exact counts examples/shifts.csv --scale "awful,poor,fair,good,great"
+
+That prints:
+
+           awful  poor  fair  good  great  Total
+    Day        1     2     4     6      4     17
+    Night      4     5     3     2      1     15
+    Total      5     7     7     8      5     32
+
+    Test:                       exact Kruskal-Wallis
+    Tables with these totals:   1,633
+    p-value:                    0.01137 (exactly 1607579/141430680)
+    Smallest possible p-value:  3.712e-8 (exactly 7/188574240)
+    Verdict:                    significant at 0.05
+
+    Mean ranks:
+    Day    20.35
+    Night  12.13
+
+    A table with the smallest possible p-value:
+           awful  poor  fair  good  great  Total
+    Day        5     7     5     0      0     17
+    Night      0     0     2     8      5     15
+    Total      5     7     7     8      5     32
+
+Without the scale, the same table gives 0.1766. **Choose your test before you see either result.**
+Running both and reporting the smaller p-value finds more false differences than your level allows.
+Use a scale if you're asking whether some groups rate higher than others. Leave it out if any
+difference matters, such as one group being split between the two ends.
+
+A scale has two or more names with commas between them, which are quoted, trimmed and compared as in
+your file. A blank or repeated name or a broken quote gives exit code 2. An answer that isn't on the
+scale gives exit code 1, even if its column is empty. One that your file lacks is shown with zeros.
+
+Your answers are ranked from 1 upward, and equal ones share the mean of their ranks. A table's
+*spread* is the sum, over groups with answers, of the group's rank sum squared, divided by its size.
+Your p-value is the probability of the tables with your totals whose spread is at least yours, and
+the rest of the report uses it too. Each pair is ranked afresh between its two groups, and a column
+`Higher` names the one with the higher mean rank there, or says `neither`. So it can disagree with
+`Mean ranks`, which ranks all the groups together.
+
+Time grows steeply with the number of answers, of groups and of points on the scale that were used.
+It doesn't depend on the strength of the association. With groups of about the same size:
+
+| Groups | Scale   | About a second, or less | Slow                         |
+|--------|---------|-------------------------|------------------------------|
+| 2      | 1 to 5  | 200 answers             | 400 took 14 s and 0.6 GB     |
+| 3      | 1 to 5  | 60                      | 90 took 13 s                 |
+| 4      | 1 to 5  | 48                      | 60 took 2 s, and 80 took 12 s |
+| 5      | 1 to 5  |                         | 40 took 2 s, and 50 took 6 s |
+| 2      | 0 to 10 | 60                      |                              |
+| 3      | 0 to 10 |                         | 30 took 7 s, and 36 took 29 s |
+
+`--possible` costs much more: sixty answers in three groups took 11 s and 1.3 GB. Large groups with
+two or three rare answers between them are as quick as they are without a scale.
+
 ## What's proved, and what's tested
 
 The proofs judge the program against a definition of the p-value that lists every table with your
-totals (src/tables.stet). They cover the runs that end in a report. That good input gets one, and
-isn't refused or stopped by a panic, is only tested.
+totals (src/tables.stet, and src/scoring.stet for spreads). They cover the runs that end in a report,
+with or without a scale. That good input gets one, and isn't refused or stopped by a panic, is only
+tested.
 
 Proved:
 
 - **Your p-value** is exactly the probability of the tables with your totals that are no more likely
-  than yours, ties included. The smallest possible p-value is one that such a table has, and none has
-  a smaller one. The proof reaches the printed report's lines for both. Writing them in digits and
-  in lowest terms is only tested, except that rounding never takes one across your level.
+  than yours, or with a scale, whose spread is at least yours. Ties are included. The smallest
+  possible p-value is one that a table with your totals has, and none has a smaller one. The proof
+  reaches the printed report's lines for both. Writing them in digits and in lowest terms is only
+  tested, except that rounding never takes one across your level.
 - **The verdict** is "significant" exactly when your p-value is at most the level. The report says
   that no table with your totals could be significant exactly when that's true. Reading the level
   from what you typed, and writing it in digits, are only tested.
-- **Order.** Reordering your rows or columns, or swapping rows for columns, doesn't change your
-  p-value. That reordering leaves the rest of the report the same, with its pairs and examples, is
-  only tested.
+- **Order.** Reordering your rows or columns doesn't change your p-value, and without a scale, nor
+  does swapping rows for columns. That reordering leaves the rest of the report the same, with its
+  pairs and examples, is only tested.
+- **The scale.** Each count stays under its own group and answer, in the scale's order, and no count
+  or warning is lost. An answer that isn't on the scale is refused. Reversing the scale, or adding an
+  answer that nobody gave, doesn't change any table's p-value. That it leaves "At best" and the
+  pairs' verdicts alone is only tested, and so is reading the scale from what you typed.
 - **Pairs.** Each pair of groups that have answers is compared once, by the exact p-value of its two
   rows. The corrected p-values follow Holm's rule at every level, and are never below the uncorrected
-  ones. A pair is called significant exactly when its corrected p-value is at most the level.
+  ones. A pair is called significant exactly when its corrected p-value is at most the level. With a
+  scale, `Higher` names the group with the higher mean rank in the pair's own ranking.
 - **"At best."** No table with your totals gives a pair a lower corrected p-value, so a pair that
-  "could never be significant" isn't significant in any of them. This covers both ways of finding a
-  floor: the search, and the formula for a group that could be unanimous. The proof would allow a
-  floor that's too low. That some table reaches each floor is only tested.
+  "could never be significant" isn't significant in any of them. This covers every way of finding a
+  floor: each test's search, and the formula for a group that could be unanimous. The proof would
+  allow a floor that's too low. That some table reaches each floor is only tested.
 - **Counting.** Each raw row after the header is counted once, under its own group and answer, or is
   left out because one of those is blank, and the report says how many were. A table of counts is
   read with the names and numbers in its cells. Reading the file, choosing its separator and
@@ -126,7 +196,8 @@ Proved:
 Checked on every run: the probabilities of all tables add up to 1, and the number of tables that were
 weighed is the number that exist.
 
-Also only tested: the example tables, the list that `--possible` prints, the report's layout and
-labels, the warning about raw rows' header, the refusals, the exit codes and speed. The tests compare
-the numbers and examples with two plain versions that list every table (src/model.tests and
-test/reference.py), and the p-value with published results.
+Also only tested: the example tables, the mean ranks, the list that `--possible` prints, the report's
+layout and labels, the warning about raw rows' header, the other refusals, the exit codes and speed.
+The tests compare the numbers and examples with plain versions that list every table (src/model.tests
+and test/reference.py, and for ranks src/rank_model.tests and test/ranks.py), and Fisher's p-value
+with published results.
