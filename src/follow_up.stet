@@ -84,6 +84,8 @@ pub fn compare_pairs(counts: Counts) -> List<Comparison> {
 }
 
 fn higher_of(pair: Pair, counts: Counts) -> Text? {
+  claim if counts.method == :kruskal_wallis { result == higher_group(pair.counts_in(counts)) }
+
   match counts.method {
     :fisher => none
     :kruskal_wallis => higher_group(pair.counts_in(counts))
