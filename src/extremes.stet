@@ -60,14 +60,11 @@ pub proof fn extremes_give_floor(floor: Probability, share: [Int], first: Int, s
   tail_is_scaled(weights_of(share, first), unit, 0)
   whole = likelihoods([first, second], share).sum()
   prove whole == unit * choose(first + second, first)
-  prove floor.part.value() * whole <= floor.whole.value() * (unit * weight)
   prove every table in tables_with([first, second], share) {
     is_at_most_p_value(:kruskal_wallis, floor, table, [first, second], share)
   } by {
-    lists_every_table_once([first, second], share, table)
     tail_by_leads(table, share, first, second)
     widest_are_in_tail(table[0], share, first, second)
-    prove unit * weight <= tail(:kruskal_wallis, table, [first, second], share)
   }
 }
 

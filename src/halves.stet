@@ -61,7 +61,6 @@ pub fn Halves.new(rows: [Int], columns: [Int], ranking: Ranking) -> Halves {
   var cut: Size = 0
   while cut + 2 < rows.size and rows[..cut + 1].sum() <= rows[cut + 1..].sum() { cut += 1 }
   dealt = Dealt.for_totals(rows, columns)
-  prove rows[..cut] + rows[cut..] == rows
   Halves { upper: rows[..cut], lower: rows[cut..], columns, ranking, dealt }
 }
 

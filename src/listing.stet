@@ -35,8 +35,6 @@ pub spec fn Lister.table_in(
 pub proof fn Lister.by_tables(self, rows: [Int], columns: [Int], band: Band) {
   claim weight_in(@tables(rows, columns), band)
     == tables_with(rows, columns).sum(table => @table_in(table, rows, columns, band))
-
-  unfold @tables(rows, columns)
 }
 
 // The weight in the band of the tables whose upper rows have this share.
@@ -155,7 +153,6 @@ pub proof fn Lister.by_first_row(self, rows: [Int], columns: [Int], band: Band) 
   claim weight_in(@tables(rows, columns), band)
     == splits_of(columns, size).sum(row => @with_row(row, later, columns, band))
 
-  prove [size] + later == rows, [size].sum() == size
   @by_shares([size], later, columns, band)
   prove every row in splits_of(columns, size) {
     @with_share(row, [size], later, columns, band) == @with_row(row, later, columns, band)
@@ -177,10 +174,6 @@ proof fn Lister.share_of_one_row(
   claim @with_share(row, [size], later, columns, band) == @with_row(row, later, columns, band)
 
   @one_row(row)
-  rest = @tables(later, minus(columns, row))
-  own = @scoring.of_group(rank_sum(row, @scoring.ranks), row.sum())
-  prove joined(@tables([size], row), rest, band)
-    == @dealt.of_row(row) * weight_in(rest, band.less(own))
 }
 
 // The rank sum of each row that the first of two groups can have, and the weight of its table.
@@ -201,10 +194,7 @@ pub proof fn rank_sum_of_rest(row: [Int], columns: [Int], ranks: [Int]) {
   decreases row.size
   claim rank_sum(minus(columns, row), ranks) == rank_sum(columns, ranks) - rank_sum(row, ranks)
 
-  if row.size > 0 and ranks.size > 0 {
-    rank_sum_of_rest(row[1..], columns[1..], ranks[1..])
-    prove minus(columns, row)[1..] == minus(columns[1..], row[1..])
-  }
+  if row.size > 0 and ranks.size > 0 { rank_sum_of_rest(row[1..], columns[1..], ranks[1..]) }
 }
 
 pub proof fn Lister.by_rank_sums(self, first: Int, second: Int, columns: [Int], band: Band) {
@@ -250,14 +240,11 @@ proof fn Lister.last_row_follows(
     == if band.has(spread) { @dealt.of_two(row, columns) } else { 0 }
 
   last = minus(columns, row)
-  sum_of_minus(columns, row)
   @one_row(last)
   rank_sum_of_rest(row, columns, @scoring.ranks)
   own = @scoring.of_group(rank_sum(row, @scoring.ranks), row.sum())
-  prove spread == own + @scoring.of_group(rank_sum(last, @scoring.ranks), last.sum())
   prove weight_in(@tables([second], last), band.less(own))
     == if band.has(spread) { @dealt.of_row(last) } else { 0 }
-  unfold @dealt.of_two(row, columns)
 }
 
 // The weight in the band of the first rows that start with this count.
@@ -348,6 +335,5 @@ proof fn no_splits(columns: [Int], size: Int) {
 
   if splits_of(columns, size).first() is some(split) {
     lists_every_split_once(split, columns, size)
-    split_is_within(split, columns, size)
   }
 }

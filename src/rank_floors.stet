@@ -32,6 +32,7 @@ pub fn of_pair(first: Int, second: Int, answer_totals: [Int]) -> Probability {
   var binomials = Binomials.new(), floor = Probability.certain()
   shares = whole_shares(first, second, answer_totals)
   for at, share in shares {
+    // No share that's been tried has a p-value below the floor so far.
     invariant every done in shares[..at] { done.has_floor(floor, first, second) }
 
     p = share.smallest_p_value(first, second, edit binomials)
@@ -49,6 +50,7 @@ fn whole_shares(first: Int, second: Int, answer_totals: [Int]) -> List<Top> {
 
   var tops: List<Top> = [Top {}]
   for at, total in reverse answer_totals {
+    // Merging equal tops never loses a share.
     invariant has_every_top(tops, at, first, second, answer_totals)
 
     below = answer_totals[..at].sum()
@@ -68,16 +70,6 @@ fn with_next_answer(tops: [Top], total: Int, below: Int, first: Int, second: Int
 
   var longer = Set<Top>()
   for at, top in tops {
-    invariant every done in tops[..at] {
-      done.goes_on_in(
-        longer.keys(),
-        below,
-        min(total, first + second - done.size) + 1,
-        first,
-        second,
-      )
-    }
-
     wanted = first + second - top.size
     for added, count in counts_within(wanted, total, below) {
       invariant every done in tops[..at] {

@@ -55,6 +55,5 @@ pub proof fn weights_give_tail(
   tail_is_scaled(lister, rows, columns, limit)
   tail_is_scaled(lister, rows, columns, 0)
   rows_reordered(lister, reordered, rows, columns, Band.from(limit))
-  rows_reordered(lister, reordered, rows, columns, Band.from(0))
   every_spread_reaches_zero(rows, columns)
 }

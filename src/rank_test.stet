@@ -36,7 +36,6 @@ pub fn RankTest.new(counts: Counts) -> RankTest {
   order = given.sorted_by(at => (sizes[at], counts.groups[at][..]))
   rows = sizes.sorted()
   ranking = Ranking(counts)
-  proof counts.has_its_totals()
   proof totals_are_counts(counts.cells, counts.row_sums(), counts.column_sums())
   halves = Halves(rows, counts.answer_totals(), ranking)
   weighed = halves.weigh(ranking.spread(counts.cells))

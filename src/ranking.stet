@@ -27,9 +27,6 @@ fn ranks_of(columns: [Int]) -> List<Tally> {
 
   var ranks = List<Tally>(), below: u64 = 0
   for at, total in columns {
-    invariant ranks.size == at and below == columns[..at].sum()
-    invariant every done in 0..at { ranks[done].value() == ranks_after(0, columns)[done] }
-
     proof ranks_by_position(0, columns, at)
     ranks.push(:small(2 * below + u64(total) + 1))
     below += u64(total)
@@ -43,11 +40,7 @@ fn unit_of(rows: [Int]) -> Nat {
   claim result.value() == product(factors)
 
   var unit = Nat.from_u64(1)
-  for at, size in reverse rows {
-    invariant unit.value() == product(factors[at..])
-
-    unit = Nat.from_u64(u64(max(size, 1))).mul(unit)
-  }
+  for size in reverse rows { unit = Nat.from_u64(u64(max(size, 1))).mul(unit) }
 
   unit
 }
@@ -78,7 +71,6 @@ pub fn Ranking.of_group(self, row: [Int]) -> Tally {
   claim result.value() == @scoring().of_group(rank_sum(row, @scoring().ranks), row.sum())
 
   sum = @rank_sum(row)
-  proof unfold @scoring().of_group(sum.value(), row.sum())
   sum.times(sum).times(@multiplier(row.sum()))
 }
 
@@ -86,11 +78,7 @@ pub fn Ranking.spread(self, table: [List<Int>]) -> Tally {
   claim result.value() == @scoring().spread(table)
 
   var spread = Tally.small(0)
-  for at, row in table {
-    invariant spread.value() == @scoring().spread(table[..at])
-
-    spread.add(@of_group(row))
-  }
+  for row in table { spread.add(@of_group(row)) }
 
   spread
 }

@@ -28,7 +28,6 @@ pub proof fn reversing_keeps_p_value(
 
   change = Change { rows, columns, others: columns.reversed(), gain: gain_by_mirror(rows, columns) }
   listed_tables_have_totals(rows, columns)
-  listed_tables_have_totals(rows, change.others)
   prove every one in tables_with(rows, columns) + [table] {
     change.takes(one, mirrored(one)) and mirrored(mirrored(one)) == one
   } by {
@@ -36,7 +35,6 @@ pub proof fn reversing_keeps_p_value(
     mirror_gains(one, rows, columns)
   }
 
-  prove change.others.reversed() == columns
   prove every other in tables_with(rows, change.others) {
     has_totals(mirrored(other), rows, columns) and mirrored(mirrored(other)) == other
   } by {
@@ -68,7 +66,6 @@ pub proof fn unused_answer_keeps_p_value(
 
   change = Change { rows, columns, others: with_zero(columns, at), gain: 0 }
   listed_tables_have_totals(rows, columns)
-  listed_tables_have_totals(rows, change.others)
   prove every one in tables_with(rows, columns) + [table] {
     change.takes(one, widened(one, at)) and narrowed(widened(one, at), at) == one
   } by {

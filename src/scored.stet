@@ -71,10 +71,6 @@ pub proof fn alike_join_alike(items: [Scored], others: [Scored], alike: [Scored]
   require are_alike(others, alike)
   claim joined(items, others, band) == joined(alike, items, band)
 
-  prove every item in items {
-    weight_in(others, band.less(item.score)) == weight_in(alike, band.less(item.score))
-  }
-
   joined_commutes(items, alike, band)
 }
 
@@ -85,14 +81,8 @@ pub proof fn alike_in_any_set(items: [Scored], others: [Scored], is_in: fn(Int) 
     == others.sum(item => if is_in(item.score) { item.weight } else { 0 })
 
   scores = distinct((items + others).map(item => item.score)).filter(score => is_in(score))
-  prove every item in items + others { scores.count_of(item.score) == Int(is_in(item.score)) }
   by_scores(items, scores, is_in)
   by_scores(others, scores, is_in)
-  sum_same(
-    scores,
-    score => weight_in(items, Band.at(score)),
-    score => weight_in(others, Band.at(score)),
-  )
 }
 
 spec fn distinct(scores: [Int]) -> [Int] {
@@ -108,17 +98,6 @@ proof fn by_scores(items: [Scored], scores: [Int], is_in: fn(Int) -> Bool) {
   require every item in items { scores.count_of(item.score) == Int(is_in(item.score)) }
   claim items.sum(item => if is_in(item.score) { item.weight } else { 0 })
     == scores.sum(score => weight_in(items, Band.at(score)))
-
-  prove every item in items {
-    scores.sum(score => if Band.at(score).has(item.score) { item.weight } else { 0 })
-      == if is_in(item.score) { item.weight } else { 0 }
-  } by {
-    summing.only_one_term(scores, item.score, score => if Band.at(score).has(item.score) {
-      item.weight
-    } else {
-      0
-    })
-  }
 
   sum_by_rows_or_columns(
     items,

@@ -2,8 +2,7 @@
 // that it judges.
 //
 // To keep to whole numbers, ranks are doubled and spreads are multiplied by a `unit`, the product
-// of the groups' sizes. That's the same for all tables with the same totals, so it changes no
-// order.
+// of the groups' sizes. All tables with the same totals share it, so it changes no comparison.
 import ./combinatorics { product }
 
 pub spec data Scoring { ranks: List<Int>, unit: Int }
@@ -41,8 +40,6 @@ pub proof fn rank_sum_by_first(row: [Int], columns: [Int], taken: Int) {
   claim rank_sum(row, ranks_after(taken, columns))
     == row[0] * (2 * taken + columns[0] + 1)
       + rank_sum(row[1..], ranks_after(taken + columns[0], columns[1..]))
-
-  prove ranks_after(taken, columns)[1..] == ranks_after(taken + columns[0], columns[1..])
 }
 
 // What a group adds to the spread: its rank sum squared, divided by its size.
@@ -65,14 +62,4 @@ pub proof fn unit_is_exact(rows: [Int], columns: [Int], at: Int) {
 
   factors = rows.map(size => max(size, 1))
   combinatorics.product_ignores_order(factors, [rows[at]] + factors.without(at))
-  prove unit == rows[at] * product(factors.without(at))
-}
-
-pub proof fn Scoring.spread_is_a_count(self, table: [List<Int>]) {
-  require @unit >= 0
-  claim @spread(table) >= 0
-
-  prove every row in table { @of_group(rank_sum(row, @ranks), row.sum()) >= 0 } by {
-    unfold @of_group(rank_sum(row, @ranks), row.sum())
-  }
 }

@@ -47,15 +47,10 @@ fn add_shares(
       == (old shares).count_of(share.counts) + Int(goes_on(share, start, columns, size))
   }
 
-  if columns.is_empty() {
-    proof ends_here(start, columns, size)
-    return shares.push(start)
-  }
+  if columns.is_empty() { return shares.push(start) }
 
   total = columns[0]
-  proof goes_on_within(start, columns, size, left)
   for at, count in counts_within(total, size, left) {
-    invariant start == old start
     invariant every share: Share {
       shares.count_of(share.counts)
         == (old shares).count_of(share.counts) + Int(
@@ -64,7 +59,6 @@ fn add_shares(
         )
     }
 
-    proof goes_on_with(count, start, columns, size)
     start.push(count)
     add_shares(edit shares, edit start, columns[1..], size - count, left - (total - count))
     _ = start.pop()
@@ -76,53 +70,10 @@ pub fn left_by(share: [Int], columns: [Int]) -> List<Int> {
   require share.size == columns.size
   claim result == minus(columns, share) and result.sum() == columns.sum() - share.sum()
 
-  proof sum_of_minus(columns, share)
-  left = List.filled_by(columns.size, at => columns[at] - share[at])
-  prove left == minus(columns, share)
-  left
+  List.filled_by(columns.size, at => columns[at] - share[at])
 }
 
 spec fn next_count(share: Share, start: [Int]) -> Int { share.counts.get(start.size) else 0 }
-
-proof fn ends_here(start: [Int], columns: [Int], size: Int) {
-  require columns.is_empty(), size == 0
-  claim every share: Share {
-    goes_on(share, start, columns, size) == (share.counts == start)
-  } by {
-    unfold goes_on(share, start, columns, size)
-  }
-}
-
-proof fn goes_on_within(start: [Int], columns: [Int], size: Int, left: Int) {
-  require columns.size > 0, columns.sum() == size + left
-  claim every share: Share {
-    if goes_on(share, start, columns, size) {
-      max(columns[0] - left, 0) <= next_count(share, start) <= min(columns[0], size)
-    }
-  } by {
-    unfold goes_on(share, start, columns, size)
-    rest = share.counts[start.size..]
-    split_is_within(rest[1..], columns[1..], size - rest[0])
-  }
-}
-
-proof fn goes_on_with(count: Int, start: [Int], columns: [Int], size: Int) {
-  require columns.size > 0, 0 <= count <= columns[0]
-  claim every share: Share {
-    goes_on(share, start + [count], columns[1..], size - count)
-      == (goes_on(share, start, columns, size) and next_count(share, start) == count)
-  } by {
-    unfold goes_on(share, start, columns, size)
-    unfold goes_on(share, start + [count], columns[1..], size - count)
-    if start.size < share.counts.size {
-      rest = share.counts[start.size..]
-      prove rest[1..] == share.counts[start.size + 1..]
-      prove is_split(rest, columns, size)
-        == (0 <= rest[0] <= columns[0] and is_split(rest[1..], columns[1..], size - rest[0]))
-      prove share.counts[..start.size + 1] == share.counts[..start.size] + [rest[0]]
-    }
-  }
-}
 
 proof fn all_are_listed(shares: [List<Int>], columns: [Int], size: Int) {
   require every share: Share {
@@ -135,17 +86,6 @@ proof fn all_are_listed(shares: [List<Int>], columns: [Int], size: Int) {
   prove every counts in shares + splits_of(columns, size) {
     shares.count_of(counts) == splits_of(columns, size).count_of(counts)
   } by {
-    share = Share { counts }
-    prove counts[0..] == counts
-    prove goes_on(share, [], columns, size) == is_split(counts, columns, size) by {
-      unfold goes_on(share, [], columns, size)
-    }
-
-    lists_every_split_once(counts, columns, size)
-  }
-
-  prove is_permutation(shares, splits_of(columns, size))
-  prove every counts in shares { is_split(counts, columns, size) } by {
     lists_every_split_once(counts, columns, size)
   }
 }

@@ -137,7 +137,6 @@ fn Spreads.rank_sums(edit self, first: Int, second: Int, columns: [Int]) -> List
     invariant are_rank_sums(by_size, dealt, columns[answer..], ranks[answer..])
 
     spec from = Columns { totals: columns[answer..], ranks: ranks[answer..] }
-    prove from.totals[1..] == columns[answer + 1..], from.ranks[1..] == ranks[answer + 1..]
     if total == 0 {
       proof empty_column_changes_nothing(by_size, dealt, from)
       continue

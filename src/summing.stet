@@ -58,7 +58,6 @@ pub proof fn totals_are_counts(table: [List<Int>], rows: [Int], columns: [Int]) 
   claim columns.all(total => total >= 0) and columns.sum() == rows.sum()
 
   if table.size > 0 {
-    tables.totals_without_first_row(table, rows, columns)
     totals_are_counts(table[1..], rows[1..], minus(columns, table[0]))
     sum_of_minus(columns, table[0])
   }
@@ -69,10 +68,7 @@ pub proof fn sum_of_minus(columns: [Int], row: [Int]) {
   decreases row.size
   claim minus(columns, row).sum() == columns.sum() - row.sum()
 
-  if row.size > 0 {
-    sum_of_minus(columns[1..], row[1..])
-    prove minus(columns, row)[1..] == minus(columns[1..], row[1..])
-  }
+  if row.size > 0 { sum_of_minus(columns[1..], row[1..]) }
 }
 
 pub proof fn split_is_within(split: [Int], columns: [Int], size: Int) {
@@ -103,13 +99,9 @@ pub proof fn halves_have_totals(
   shares_add_up(top, bottom, columns.size)
   prove sums(top + bottom) == sums(top) + sums(bottom)
   if has_totals(top + bottom, upper + lower, columns) {
-    prove sums(top) == upper, sums(bottom) == lower
-    prove share_of(bottom, columns.size) == minus(columns, share)
     totals_are_counts(top, upper, share)
     totals_are_counts(bottom, lower, minus(columns, share))
-  } else if has_totals(bottom, lower, minus(columns, share)) {
-    prove share_of(top + bottom, columns.size) == columns
-  }
+  } else if has_totals(bottom, lower, minus(columns, share)) {}
 }
 
 // The tables whose upper rows have this share of the columns.
@@ -145,7 +137,6 @@ pub proof fn sum_by_shares(
   }
 
   prove is_permutation(all, made)
-  permutation_sum(all, made, table => term(table))
   sum_of_flat_map(
     shares,
     share => tables_sharing(share, upper, lower, columns),
@@ -182,7 +173,6 @@ proof fn made_once(table: [List<Int>], upper: [Int], lower: [Int], columns: [Int
   }
 
   only_one_source(shares, own, share => tables_sharing(share, upper, lower, columns), table)
-  lists_every_split_once(own, columns, upper.sum())
   if cut == upper.size { halves_have_totals(top, bottom, upper, lower, columns) }
 }
 
@@ -219,10 +209,7 @@ proof fn count_under(top: [List<Int>], bottoms: [List<List<Int>>], table: [List<
   claim bottoms.map(bottom => top + bottom).count_of(table)
     == if table[..cut] == top { bottoms.count_of(table[cut..]) } else { 0 }
 
-  if bottoms.last() is some(last) {
-    count_under(top, bottoms[..bottoms.size - 1], table)
-    prove (top + last == table) == (table[..cut] == top and table[cut..] == last)
-  }
+  if bottoms.last() is some(last) { count_under(top, bottoms[..bottoms.size - 1], table) }
 }
 
 // Two lists without repeats have the same sum if their items pair off with equal terms.

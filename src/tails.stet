@@ -51,7 +51,5 @@ fn Tails.reaching(self, limit: Tally, from: Tally) -> Tally {
   needed = if from.is_below(limit) { limit.minus(from) } else { Tally.small(0) }
   end = @tiers.partition_point(tier => not tier.score.is_below(needed))
   prove every at, tier in @tiers { band.has(tier.score.value()) == (at < end) }
-  prove weight_in(scores_of(@tiers[..end]), band) == @tiers[..end].sum(tier => tier.weight.value())
-  prove weight_in(scores_of(@tiers[end..]), band) == 0
   @before[end]
 }

@@ -77,7 +77,6 @@ pub fn Summary.new(tiers: [Tier]) -> Summary {
   var all = Summary { highest: tiers[0].score, weight: :small(0), tables: :small(0) }
   for at, tier in tiers {
     invariant all.weight.value() == scores_of(tiers[..at]).sum(item => item.weight)
-    invariant every done in tiers[..at] { done.score.value() <= all.highest.value() }
     invariant scores_of(tiers).any(item => item.score == all.highest.value())
 
     if all.highest.is_below(tier.score) { all.highest = tier.score }
@@ -148,13 +147,8 @@ pub fn Merger.add_after(edit self, choice: Choice, score: Tally, ways: Tally, re
         + ways.value() * weight_in(scores_of(rest), band.less(score.value()))
   }
 
-  for at, tier in rest {
+  for tier in rest {
     invariant have_weight(@tiers)
-    invariant every band: Band {
-      weight_in(scores_of(@tiers), band)
-        == weight_in(scores_of(old @tiers), band)
-          + ways.value() * weight_in(scores_of(rest[..at]), band.less(score.value()))
-    }
 
     @add(
       tier.score.plus(score),

@@ -69,7 +69,6 @@ pub proof fn Dealt.weight_of_row(self, row: [Int]) {
   @weight_is_exact([row], [row.sum()], row)
   cell_factorials_by_rows(row, [])
   multinomial_by_factorials(row)
-  prove cell_factorials([row]) == factorials(row), factorials([row.sum()]) == factorial(row.sum())
   cancel(@weight([row], [row.sum()], row), @of_row(row), factorials(row))
 }
 
@@ -115,7 +114,6 @@ pub proof fn Dealt.weight_by_halves(
   product_of_joined(top.map(row => factorials(row)), bottom.map(row => factorials(row)))
   cells = cell_factorials(top + bottom)
   prove cells == cell_factorials(top) * cell_factorials(bottom)
-  prove halves * cells == @scale(upper, share) * @scale(lower, rest)
   share_by_factorials(share, columns)
   factorials_of_joined(upper, lower)
   prove @of_share(share, columns) * @scale(upper, share) * @scale(lower, rest)
@@ -144,6 +142,5 @@ pub proof fn Dealt.two_by_first_column(
   prove multinomial(row) == choose(first, count) * multinomial(rest)
   prove multinomial(other)
     == choose(second, columns[0] - count) * multinomial(minus(columns[1..], rest))
-  unfold @of_two(row, columns)
   unfold @of_two(rest, columns[1..])
 }

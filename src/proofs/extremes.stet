@@ -35,9 +35,6 @@ proof fn shortfall_by_first(split: [Int], share: [Int], taken: Int) {
       + shortfall(split[1..], share[1..], taken + share[0])
 
   rank_sum_by_first(split, share, taken)
-  prove split.sum() == split[0] + split[1..].sum(), share.sum() == share[0] + share[1..].sum()
-  unfold shortfall(split, share, taken)
-  unfold shortfall(split[1..], share[1..], taken + share[0])
 }
 
 proof fn cut_is_within(share: [Int], size: Int) {
@@ -100,11 +97,6 @@ proof fn shortfall_is_at_least(split: [Int], share: [Int], size: Int, taken: Int
     prove split.sum() == count + rest.sum(),
       each >= cut.lower >= 0,
       count * each >= count * cut.lower
-    if 0 < size - later.sum() < share[0] {
-      prove count * cut.lower >= (cut.higher - (size - split.sum())) * cut.lower
-    }
-  } else {
-    unfold shortfall(split, share, taken)
   }
 }
 
@@ -112,11 +104,7 @@ proof fn all_ranks(share: [Int], taken: Int) {
   decreases share.size
   claim rank_sum(share, ranks_after(taken, share)) == share.sum() * (2 * taken + share.sum() + 1)
 
-  if share.size > 0 {
-    all_ranks(share[1..], taken + share[0])
-    rank_sum_by_first(share, share, taken)
-    prove share.sum() == share[0] + share[1..].sum()
-  }
+  if share.size > 0 { all_ranks(share[1..], taken + share[0]) }
 }
 
 proof fn rest_weighs_the_same(split: [Int], share: [Int]) {
@@ -137,11 +125,8 @@ proof fn rest_has_opposite_lead(split: [Int], share: [Int], size: Int, other: In
   spec rest = minus(share, split)
   claim is_split(rest, share, other) and lead(rest, share) == -lead(split, share)
 
-  sum_of_minus(share, split)
   rank_sum_of_rest(split, share, ranks_after(0, share))
   all_ranks(share, 0)
-  unfold lead(rest, share)
-  unfold lead(split, share)
 }
 
 proof fn highest_leads(split: [Int], share: [Int], size: Int, other: Int) {
@@ -154,16 +139,6 @@ proof fn highest_leads(split: [Int], share: [Int], size: Int, other: Int) {
   highest_has_cut(share, size, 0)
   shortfall_is_at_least(split, share, size, 0)
   cut_is_within(share, size)
-  lead_by_shortfall(split, share, size, other)
-  lead_by_shortfall(highest(share, size), share, size, other)
-}
-
-proof fn lead_by_shortfall(split: [Int], share: [Int], size: Int, other: Int) {
-  require split.sum() == size, share.sum() == size + other
-  claim lead(split, share) == size * other - shortfall(split, share, 0)
-
-  unfold lead(split, share)
-  unfold shortfall(split, share, 0)
 }
 
 // The weight of the splits whose lead is at least this far from 0.
@@ -187,14 +162,12 @@ proof fn widest_are_in_tail(split: [Int], share: [Int], first: Int, second: Int)
   (high, low) = (highest(share, first), minus(share, highest(share, second)))
   highest_has_cut(share, first, 0)
   highest_has_cut(share, second, 0)
-  rest_has_opposite_lead(split, share, first, second)
   rest_has_opposite_lead(highest(share, second), share, second, first)
   rest_weighs_the_same(highest(share, second), share)
   highest_leads(split, share, first, second)
   highest_leads(minus(share, split), share, second, first)
   one_answer_has_one_extreme(share, first, second)
   lists_every_split_once(high, share, first)
-  lists_every_split_once(low, share, first)
   two_are_within(splits_of(share, first), high, low, distance_of(split, share), share)
 }
 
@@ -224,18 +197,11 @@ proof fn spread_by_lead(lister: Lister, split: [Int], share: [Int], first: Int, 
 
   all_ranks(share, 0)
   (scoring, ahead) = (lister.scoring, lead(split, share))
-  (own, other) = (first * (all + 1) + ahead, second * (all + 1) - ahead)
+  other = second * (all + 1) - ahead
   prove scoring.unit == first * second
   prove scoring.unit / first == second, scoring.unit / second == first
-  prove rank_sum(split, scoring.ranks) == own by { unfold lead(split, share) }
-  prove rank_sum(share, scoring.ranks) - own == other, distance * distance == ahead * ahead
-  prove scoring.of_group(own, first) == own * own * second by {
-    unfold scoring.of_group(own, first)
-  }
 
-  prove scoring.of_group(other, second) == other * other * first by {
-    unfold scoring.of_group(other, second)
-  }
+  prove scoring.of_group(other, second) == other * other * first
 }
 
 proof fn wider_is_further(
@@ -255,7 +221,6 @@ proof fn wider_is_further(
     == (distance_of(split, share) >= distance_of(own, share))
 
   spread_by_lead(lister, split, share, first, second)
-  spread_by_lead(lister, own, share, first, second)
   all = first + second
   squares_keep_order(
     distance_of(split, share),
@@ -268,8 +233,6 @@ proof fn wider_is_further(
 proof fn squares_keep_order(a: Int, b: Int, factor: Int, base: Int) {
   require a >= 0, b >= 0, factor > 0
   claim (factor * (base + a * a) >= factor * (base + b * b)) == (a >= b)
-
-  combinatorics.cancel(base + b * b, base + a * a, factor)
 }
 
 proof fn first_row_decides(
@@ -284,8 +247,6 @@ proof fn first_row_decides(
   claim lister.scoring.spread(table)
     == lister.spread_of_two(rank_sum(table[0], lister.scoring.ranks), first, second, share)
 
-  prove table.size == 2, table[0].sum() == first, table[1].sum() == second
-  prove every at, count in share { count == table[0][at] + table[1][at] }
   prove table[1] == minus(share, table[0]), table == [table[0], table[1]]
 
   rank_sum_of_rest(table[0], share, lister.scoring.ranks)

@@ -68,7 +68,6 @@ proof fn Halves.all_shares_are_done(self, shares: [List<Int>]) {
   require is_permutation(shares, splits_of(@columns, @upper.sum()))
   claim every band: Band { @done(shares).weight_in(band) == weight_in(@listed(), band) } by {
     @lister().by_shares(@upper, @lower, @columns, band)
-    unfold @done(shares).weight_in(band)
   }
 }
 
@@ -78,7 +77,6 @@ proof fn all_are_joined(items: [Scored], others: [Scored]) {
   spec total = others.sum(other => other.weight)
   claim joined(items, others, Band.from(0)) == total * items.sum(item => item.weight)
 
-  prove every item in items { weight_in(others, Band.from(0).less(item.score)) == total }
   sum_scaled(
     items,
     total,
@@ -102,13 +100,5 @@ proof fn highest_are_widest(
     if band.low > widest { joined(items, others, band) == 0 }
   } by {
     prove every item in items { weight_in(others, band.less(item.score)) == 0 }
-  }
-
-  prove every item in items {
-    item.weight * weight_in(others, Band.from(widest).less(item.score))
-      >= Int(item.score == summary.highest.value())
-  } by {
-    prove weight_in(others, Band.from(widest).less(item.score))
-      >= Int(item.score == summary.highest.value())
   }
 }

@@ -76,12 +76,6 @@ proof fn tops_grow(tops: [Top], longer: [Top], at: Int, first: Int, second: Int,
     if tops.find_where(top => top.is_of(counts[at + 1..], first, second)) is some(found) {
       top = tops[found]
       prove any next in longer { next.follows(top, counts[at], first, second) }
-      if longer.find_where(next => next.follows(top, counts[at], first, second)) is some(place) {
-        prove counts[at..][1..] == counts[at + 1..]
-        prove longer[place].is_of(counts[at..], first, second) by {
-          unfold longer[place].follows(top, counts[at], first, second)
-        }
-      }
     }
   }
 }
@@ -101,30 +95,6 @@ proof fn lower_is_floor(
   } else {
     top.has_floor(floor, first, second)
   }
-
-  prove top.has_floor(p, first, second) by { unfold top.has_floor(p, first, second) }
-
-  top.has_lower_floor(floor, p, first, second)
-  if at_most(p, floor) {
-    prove every other in done { other.has_floor(p, first, second) } by {
-      other.has_lower_floor(p, floor, first, second)
-    }
-  }
-}
-
-proof fn Top.has_lower_floor(
-  self,
-  lower: Probability,
-  floor: Probability,
-  first: Int,
-  second: Int,
-) {
-  claim if at_most(lower, floor) and @has_floor(floor, first, second) {
-    @has_floor(lower, first, second)
-  }
-
-  unfold @has_floor(floor, first, second)
-  unfold @has_floor(lower, first, second)
 }
 
 proof fn tops_give_floor(floor: Probability, tops: [Top], first: Int, second: Int, totals: [Int]) {
@@ -137,9 +107,7 @@ proof fn tops_give_floor(floor: Probability, tops: [Top], first: Int, second: In
       is_floor(:kruskal_wallis, floor, [first, second], share.counts)
     }
   } by {
-    prove share.counts[0..] == share.counts
     if tops.find_where(top => top.is_of(share.counts, first, second)) is some(found) {
-      unfold tops[found].has_floor(floor, first, second)
       extremes_give_floor(floor, share.counts, first, second)
     }
   }
@@ -186,7 +154,6 @@ proof fn fractions_are_equal(part: Int, whole: Int, cut: Parts, higher: Int, low
 
   choose_by_factorials(higher + lower, higher)
   choose_by_factorials(within, cut.higher)
-  two_factorials(cut.higher, cut.lower)
   two_factorials(higher, lower)
   if deals(part, [cut.higher, cut.lower]) and deals(whole, [higher, lower]) {
     cancel(part, cut.weight(), factorials([cut.higher, cut.lower]))
@@ -194,13 +161,8 @@ proof fn fractions_are_equal(part: Int, whole: Int, cut: Parts, higher: Int, low
   } else {
     two_factorials(above, cut.higher)
     two_factorials(cut.lower, below)
-    two_factorials(within, below)
-    factorials_by_first([above, within, below])
     cells = factorial(above) * factorial(cut.higher) * factorial(cut.lower) * factorial(below)
     prove part * choose(higher + lower, higher) * cells == factorial(higher + lower)
-    prove whole * factorial(above) * factorial(within) * factorial(below)
-      == factorial(higher + lower)
-    prove whole * cut.weight() * cells == factorial(higher + lower)
     cancel(part * choose(higher + lower, higher), whole * cut.weight(), cells)
   }
 }

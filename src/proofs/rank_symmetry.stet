@@ -29,10 +29,7 @@ proof fn every_spread_reaches_zero(rows: [Int], columns: [Int]) {
   claim tail_by_spread(rows, columns, 0) == likelihoods(rows, columns).sum()
 
   scoring = Scoring.of_totals(rows, columns)
-  prove scoring.unit >= 1
-  prove every table in tables_with(rows, columns) { scoring.spread(table) >= 0 } by {
-    scoring.spread_is_a_count(table)
-  }
+  prove every table in tables_with(rows, columns) { scoring.spread(table) >= 0 }
 }
 
 proof fn same_rows(lister: Lister, table: [List<Int>], other: [List<Int>], width: Int) {
@@ -68,12 +65,8 @@ proof fn one_rotated(
     == lister.table_in(other, lower + upper, columns, band)
 
   same_rows(lister, table, other, columns.size)
-  prove sums(table[..upper.size]) == upper, sums(table[upper.size..]) == lower
-  prove has_totals(other, lower + upper, columns)
   lists_every_table_once(lower + upper, columns, other)
   factorials_ignore_order(upper + lower, lower + upper)
-  unfold lister.dealt.weight(table, upper + lower, columns)
-  unfold lister.dealt.weight(other, lower + upper, columns)
 }
 
 proof fn halves_swapped(lister: Lister, upper: [Int], lower: [Int], columns: [Int], band: Band) {
@@ -82,8 +75,6 @@ proof fn halves_swapped(lister: Lister, upper: [Int], lower: [Int], columns: [In
 
   (rows, swapped) = (upper + lower, lower + upper)
   (all, others) = (tables_with(rows, columns), tables_with(swapped, columns))
-  listed_tables_have_totals(rows, columns)
-  listed_tables_have_totals(swapped, columns)
   prove every table in all {
     other = rotated(table, upper.size)
     others.count_of(other) == 1
@@ -110,7 +101,6 @@ proof fn halves_swapped(lister: Lister, upper: [Int], lower: [Int], columns: [In
     table => lister.table_in(table, swapped, columns, band),
   )
   lister.by_tables(rows, columns, band)
-  lister.by_tables(swapped, columns, band)
 }
 
 proof fn rows_reordered(lister: Lister, rows: [Int], reordered: [Int], columns: [Int], band: Band) {

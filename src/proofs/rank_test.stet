@@ -44,9 +44,6 @@ proof fn widest_gives_smallest(p: Probability, rows: [Int], columns: [Int], wide
   every_table_is_possible(rows, columns)
   prove every table in all { scoring.spread(table) <= widest }
   prove any table in all { scoring.spread(table) >= widest }
-  if all.find_where(table => scoring.spread(table) >= widest) is some(at) {
-    prove is_p_value(:kruskal_wallis, p, all[at], rows, columns)
-  }
 
   prove every table in all { is_at_most_p_value(:kruskal_wallis, p, table, rows, columns) } by {
     prove least <= tail_by_spread(rows, columns, scoring.spread(table))

@@ -37,10 +37,6 @@ proof fn Change.keeps_p_value(
     lists_every_table_once(@rows, @others, forth(one))
   }
 
-  prove every other in others { all.count_of(back(other)) == 1 } by {
-    lists_every_table_once(@rows, @columns, back(other))
-  }
-
   sum_by_pairing(
     all,
     others,
@@ -57,7 +53,6 @@ proof fn Change.keeps_p_value(
     one => if before.spread(one) >= limit { likelihood(one, @rows, @columns) } else { 0 },
     other => if after.spread(other) >= other_limit { likelihood(other, @rows, @others) } else { 0 },
   )
-  prove tail_by_spread(@rows, @columns, limit) == tail_by_spread(@rows, @others, other_limit)
 }
 
 proof fn rank_sum_of_joined(low: [Int], high: [Int], below: [Int], above: [Int], taken: Int) {
@@ -69,9 +64,6 @@ proof fn rank_sum_of_joined(low: [Int], high: [Int], below: [Int], above: [Int],
 
   if low.size > 0 {
     rank_sum_of_joined(low[1..], high, below[1..], above, taken + below[0])
-    prove (low + high)[1..] == low[1..] + high, (below + above)[1..] == below[1..] + above
-    scoring.rank_sum_by_first(low + high, below + above, taken)
-    scoring.rank_sum_by_first(low, below, taken)
   }
 }
 
@@ -85,7 +77,6 @@ proof fn mirror_has_totals(table: [List<Int>], rows: [Int], columns: [Int]) {
     transposed(mirrored(table), width)[at] == transposed(table, width)[width - 1 - at]
   }
 
-  prove share_of(mirrored(table), width) == columns.reversed()
   prove every row in table { factorials(row.reversed()) == factorials(row) } by {
     factorials_ignore_order(row, row.reversed())
   }
@@ -153,13 +144,6 @@ proof fn one_group_gains(before: Scoring, after: Scoring, both: Int, size: Int, 
   require if size > 0 { before.unit / size * size == before.unit } else { size == 0 and sum == 0 }
   claim after.of_group(both * size - sum, size)
     == before.of_group(sum, size) + gain_of(before.unit, both, size, sum)
-
-  unfold after.of_group(both * size - sum, size)
-  unfold before.of_group(sum, size)
-  if size > 0 {
-    (each, other) = (before.unit / size, both * size - sum)
-    prove other * other * each == sum * sum * each + gain_of(each * size, both, size, sum)
-  }
 }
 
 proof fn no_ranks(row: [Int], ranks: [Int]) {
@@ -180,7 +164,6 @@ proof fn gains_add_up(table: [List<Int>], rows: [Int], columns: [Int], before: S
     totals_without_first_row(table, rows, columns)
     gains_add_up(table[1..], rows[1..], minus(columns, table[0]), before, both)
     rank_sum_of_rest(table[0], columns, before.ranks)
-    prove rows.sum() == table[0].sum() + rows[1..].sum()
   } else {
     no_ranks(columns, before.ranks)
   }
@@ -198,13 +181,6 @@ proof fn widened_has_totals(table: [List<Int>], rows: [Int], columns: [Int], at:
   claim narrowed(wide, at) == table
 
   width = columns.size
-  prove every row in table {
-    with_zero(row, at).without(at) == row and with_zero(row, at).sum() == row.sum()
-  }
-
-  prove every row in table {
-    tables.is_row(with_zero(row, at), width + 1) == tables.is_row(row, width)
-  }
 
   prove sums(wide) == sums(table)
   prove every column in 0..at {
@@ -216,22 +192,14 @@ proof fn widened_has_totals(table: [List<Int>], rows: [Int], columns: [Int], at:
   }
 
   prove transposed(wide, width + 1)[at].all(count => count == 0)
-  prove share_of(wide, width + 1) == with_zero(share_of(table, width), at)
-  prove with_zero(share_of(table, width), at).without(at) == share_of(table, width),
-    with_zero(columns, at).without(at) == columns
 }
 
 proof fn narrowed_has_totals(table: [List<Int>], rows: [Int], columns: [Int], at: Int) {
   require has_totals(table, rows, with_zero(columns, at)), 0 <= at <= columns.size
   claim has_totals(narrowed(table, at), rows, columns) and widened(narrowed(table, at), at) == table
 
-  unused = transposed(table, columns.size + 1)[at]
-  arrangement.empty_line(unused)
-  prove every group, row in table {
-    row[at] == unused[group] and with_zero(row.without(at), at) == row
-  }
-
   prove widened(narrowed(table, at), at) == table
+
   widened_has_totals(narrowed(table, at), rows, columns, at)
 }
 

@@ -37,21 +37,11 @@ proof fn no_rows(lister: Lister, rows: [Int], columns: [Int]) {
     lister.tables(rows, columns) == [Scored { score: 0, weight: 1 }]
   }
 
-  if rows.is_empty() {
-    arrangement.empty_line(columns)
-    prove lister.dealt.weight([], rows, columns) == 1 by {
-      unfold lister.dealt.weight([], rows, columns)
-    }
-
-    unfold lister.tables(rows, columns)
-  }
+  if rows.is_empty() { arrangement.empty_line(columns) }
 }
 
 proof fn no_columns(dealt: Dealt) {
   claim first_rows(dealt, 0, [], []) == [Scored { score: 0, weight: 1 }]
-
-  unfold first_rows(dealt, 0, [], [])
-  unfold dealt.of_two([], [])
 }
 
 proof fn empty_column_changes_nothing(by_size: Map<Int, List<Tier>>, dealt: Dealt, from: Columns) {
