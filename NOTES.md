@@ -1,10 +1,12 @@
 # Notes
 
 ## Open questions
-None.
+- Should a column called Total be refused if it adds up the others only with the omitted ones? With
+  those deleted it would be tested silently, which rule 11 forbids. For now it's tested with a
+  warning, which keeps rule 15 too.
 
 ## Rules that must always hold
-Rules 3 to 12 hold with or without a scale.
+Rules 3 to 12 and 15 hold with or without a scale.
 
 1. Without a scale, my p-value is exactly the probability of the tables with my totals that are no
    more likely than mine.
@@ -21,12 +23,14 @@ Rules 3 to 12 hold with or without a scale.
 10. If my table of counts has no header, I'm warned or it's refused.
 11. If I leave in a row or column that adds up all the others, and two or more of those have
     answers, I'm warned or it's refused, whatever it's called and wherever it is. Subtotals aren't
-    warned of.
+    warned of. This holds of my file as it's written, and also with my omitted answers deleted. A
+    column that I omit isn't left in.
 12. A warning never changes a number or a verdict.
 13. With a scale, my p-value is exactly the probability of the tables with my totals whose spread is
     at least mine, ties included.
 14. Reversing my scale, or adding to it an answer that nobody gave, never changes a p-value, an
     "At best" or a verdict.
+15. Omitting an answer gives the same p-values, "At best" and verdicts as deleting it from my file.
 
 ## Other rules
 - The follow-up comparisons use Holm's correction, over all pairs of groups.
@@ -57,11 +61,16 @@ Rules 3 to 12 hold with or without a scale.
 - Names from raw rows are sorted, with whole numbers first. A table of counts keeps its own order.
   A scale overrides the order of the answers, and not that of the groups.
 - A scale is one line, and is always separated by commas, whatever separates the file's cells.
-- Warnings and refusals judge the file as it's written, before it's put on the scale. If several
-  answers aren't on the scale, the message names the first.
+- Warnings and refusals judge the file with its omitted answers deleted, before it's put on the
+  scale. Rule 11 can add a warning. If several answers aren't on the scale, the message names the
+  first.
+- Omitted lines and columns still have to be readable, since the report says how many answers they
+  hold. So they help to choose the separator, and a missing cell or a bad count in one is refused.
+  An omitted name may head several columns, which are added up.
+- A name after `--omit` isn't CSV, so any quotes in it are part of the name.
 - A table of counts is refused if a name is blank or repeated, or a count is blank or not a whole
   number from 0 up. It's also refused if a row or column called Total, Totals, Grand total, Sum or
   All adds up the others.
 - Warnings go directly under the first table's Total line: the header's, then the row's, then the
-  column's. For raw rows, the number that were left out comes before the header's.
-- A name's control characters are shown as U+FFFD, in a table or a warning.
+  column's. The lines about blank rows and omitted answers come before them.
+- A name's control characters are shown as U+FFFD, wherever the report names it.
