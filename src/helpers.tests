@@ -2,6 +2,7 @@ import big { Nat }
 import ./counts { Counts }
 import ./level { Level }
 import ./method { Method }
+import ./omission { Omitted }
 import ./probability { Probability }
 import ./scale { Scale }
 
@@ -11,6 +12,7 @@ pub fn ratio(part: Int, whole: Int) -> Probability {
 
 pub fn level_of(text: Str) -> Level { Level.read(text) else panic("that's a level") }
 pub fn scale_of(text: Str) -> Scale { Scale.read(text) else panic("that's a scale") }
+pub fn omitting(names: [Text]) -> Omitted { Omitted.read(names, none) }
 
 // Names the groups g0, g1 and so on, and the answers a0, a1 and so on.
 pub fn counts_of(cells: List<List<Int>>, method: Method = :fisher) -> Counts {
