@@ -2,6 +2,7 @@
 import csv
 import unicode
 import ./counts { Counts, are_distinct }
+import ./omission { Omitted }
 import ./survey { Response, Survey }
 import ./tables { transposed }
 
@@ -107,17 +108,24 @@ fn split_sheet(text: Str, separator: csv.Separator) -> Sheet {
 }
 
 // Reads a table whose header names the answers, and whose first column names the groups.
-pub fn read_table(text: Str) -> Survey {
+pub fn read_table(text: Str, omitted: Omitted = Omitted.nothing()) -> Survey {
   claim if succeeds { result.counts.total() > 0 and result.left_out == 0 }
   claim if succeeds {
     are_distinct(result.counts.answers) and result.counts.method == :fisher
   }
 
-  claim if succeeds { is_table_in(result.counts, read_sheet(text, :counts)) }
+  // It's the table that's written there, less the omitted columns, which are counted instead.
+  claim if succeeds {
+    sheet = read_sheet(text, :counts)
+    written = read_counts(sheet, omitted)
+    is_table_in(written, sheet)
+      and result.counts == omitted.delete_from(written)
+      and result.omissions == omitted.count_in(written)
+  }
 
   // A first line that could be a group, and totals that were left in, are warned of.
   claim if succeeds {
-    result.header_looks_like_data == is_group_line(read_sheet(text, :counts).header)
+    result.header_looks_like_data == is_group_line(read_sheet(text, :counts).header, omitted)
   }
 
   claim if succeeds {
@@ -130,16 +138,43 @@ pub fn read_table(text: Str) -> Survey {
     ) and names_totals(result.totals_column, read.answers, read.column_sums(), read.cells)
   }
 
-  Sheet { header, body } = take read_sheet(text, :counts)
+  sheet = read_sheet(text, :counts)
+  written = read_counts(sheet, omitted)
+  counts = omitted.delete_from(written)
+  if counts.total() <= 0 { fail BadInput { message: "there are no answers to test" } }
+  refuse_totals(counts.groups, counts.columns(), "row")
+  refuse_totals(counts.answers, counts.cells, "column")
+  Survey {
+    counts,
+    omissions: omitted.count_in(written),
+    header_looks_like_data: sheet.header.could_be_group(omitted),
+    totals_row: find_totals(counts.groups, counts.group_totals(), counts.columns()),
+    totals_column: find_totals(counts.answers, counts.answer_totals(), counts.cells),
+  }
+}
+
+// Reads every column, since the omitted ones have to be counted too. Only they may share a name.
+fn read_counts(sheet: Sheet, omitted: Omitted) -> Counts {
+  claim if succeeds { is_table_in(result, sheet) and result.method == :fisher }
+  claim if succeeds {
+    are_distinct(result.answers.filter(name => not omitted.has(name)))
+  }
+
+  Sheet { header, body } = sheet
   if header.cells.size < 2 {
     fail header.problem("expected a column of groups, and then a column for each answer")
   }
 
   var answers = List<Text>(), groups = List<Text>(), cells = List<List<Int>>(), total = 0
   for at, name in header.cells[1..] {
-    invariant answers == header.cells[1..1 + at] and are_distinct(answers)
+    invariant answers == header.cells[1..1 + at]
+    invariant are_distinct(answers.filter(answer => not omitted.has(answer)))
 
-    add_name(edit answers, name, "answer", header)
+    if omitted.has(name) {
+      answers.push(name)
+    } else {
+      add_name(edit answers, name, "answer", header)
+    }
   }
 
   // A spreadsheet exports its blank lines as lines of empty cells.
@@ -152,21 +187,12 @@ pub fn read_table(text: Str) -> Survey {
     cells.push(read_row(record, edit total))
   }
 
-  counts = Counts { groups, answers, cells }
-  if counts.total() <= 0 { fail BadInput { message: "there are no answers to test" } }
-  refuse_totals(counts.groups, counts.columns(), "row")
-  refuse_totals(counts.answers, counts.cells, "column")
-  Survey {
-    counts,
-    header_looks_like_data: header.could_be_group(),
-    totals_row: find_totals(counts.groups, counts.group_totals(), counts.columns()),
-    totals_column: find_totals(counts.answers, counts.answer_totals(), counts.cells),
-  }
+  Counts { groups, answers, cells }
 }
 
 // A header like this isn't refused, since answers may well be called 1, 2 and 3.
-fn Record.could_be_group(self) -> Bool {
-  not @cells[0].is_empty() and @cells[1..].all(cell => is_digits(cell))
+fn Record.could_be_group(self, omitted: Omitted) -> Bool {
+  not @cells[0].is_empty() and @cells[1..].all(cell => omitted.has(cell) or is_digits(cell))
 }
 
 // Every line that isn't blank is a group, with the name and the counts that are written there.
@@ -184,12 +210,12 @@ spec fn is_row_in(group: Text, row: [Int], record: Record) -> Bool {
     and every at, count in row { parsed_int(record.cells[1 + at]) == count }
 }
 
-spec fn is_group_line(record: Record) -> Bool {
+spec fn is_group_line(record: Record, omitted: Omitted) -> Bool {
   every at, cell in record.cells {
     if at == 0 {
       cell != ""
     } else {
-      every byte in cell.bytes { '0' <= byte <= '9' }
+      omitted.has(cell) or every byte in cell.bytes { '0' <= byte <= '9' }
     }
   }
 }
@@ -274,7 +300,7 @@ fn adds_up_others(at: Size, crossing: [List<Int>]) -> Bool {
 pub data Columns { group: Text? = none, answer: Text? = none }
 
 // Counts raw rows, which have a line for each respondent.
-pub fn read_rows(text: Str, columns: Columns) -> Survey {
+pub fn read_rows(text: Str, columns: Columns, omitted: Omitted = Omitted.nothing()) -> Survey {
   claim if succeeds { result.counts.total() > 0 }
   claim if succeeds {
     are_distinct(result.counts.answers) and result.counts.method == :fisher
@@ -302,9 +328,10 @@ pub fn read_rows(text: Str, columns: Columns) -> Survey {
     )
   }
 
-  // Every line of the CSV after the header is counted once, or is among those left out.
+  // Every line of the CSV after the header is counted once, or is among those left out or omitted.
   claim if succeeds {
-    has_lines(text, 1 + result.counts.number_of_answers() + result.left_out)
+    times_omitted = result.omissions.sum(omission => omission.times)
+    has_lines(text, 1 + result.counts.number_of_answers() + result.left_out + times_omitted)
   }
 
   Sheet { header, body } = take read_sheet(text, :rows(columns))
@@ -317,17 +344,22 @@ pub fn read_rows(text: Str, columns: Columns) -> Survey {
 
   responses =
     body.map(record => Response { group: record.cells[group_at], answer: record.cells[answer_at] })
-  var counted = survey.count(responses)
-  if counted.counts.total() <= 0 { fail BadInput { message: "there are no answers to test" } }
+  written = survey.count(responses)
+  counts = omitted.delete_from(written.counts)
+  if counts.total() <= 0 { fail BadInput { message: "there are no answers to test" } }
 
   // This isn't refused, since a column called "smoker" may well hold "smoker" and "nonsmoker".
-  counted.header_looks_like_data = recurs(header, body, group_at) or recurs(header, body, answer_at)
-  counted
-}
+  header_recurs = responses.any(response => {
+    not omitted.has(response.answer)
+      and (response.group == header.cells[group_at] or response.answer == header.cells[answer_at])
+  })
 
-// Returns true if a column's name is also one of its values.
-fn recurs(header: Record, body: [Record], column: Size) -> Bool {
-  body.any(record => record.cells[column] == header.cells[column])
+  Survey {
+    counts,
+    left_out: written.left_out,
+    omissions: omitted.count_in(written.counts),
+    header_looks_like_data: header_recurs,
+  }
 }
 
 fn choose_columns(header: Record, columns: Columns) -> (Size, Size) {

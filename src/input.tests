@@ -1,5 +1,8 @@
-fn table_problem(text: Str) -> Text {
-  _ = read_table(text) catch e { return e.message }
+import ./helpers { omitting }
+import ./omission { Omission }
+
+fn table_problem(text: Str, omitted: Omitted = Omitted.nothing()) -> Text {
+  _ = read_table(text, omitted) catch e { return e.message }
   "none"
 }
 
@@ -254,4 +257,48 @@ test "raw rows are refused exactly when a column that's counted has no name" {
     } else {
       "none"
     }
+}
+
+test "a table's omitted columns are added up, even if they share a name" {
+  expect read_table("arm,n/a,yes,n/a,no\nx,1,2,3,4\ny,5,0,0,0", omitting(["n/a"])) == Survey {
+    counts: Counts { groups: ["x", "y"], answers: ["yes", "no"], cells: [[2, 4], [0, 0]] },
+    omissions: [Omission { answer: "n/a", times: 9 }],
+  }
+}
+
+test "a table is judged without its omitted columns" {
+  omitted = omitting(["n/a"])
+  expect read_table("wave,1,2,n/a\nx,1,2,4", omitted).header_looks_like_data
+  expect read_table(",a,b,n,n/a\nx,1,2,3,4", omitted).totals_column == "n"
+  expect read_table(",a,n/a\nx,1,1\ny,2,1\nz,3,1", omitted).totals_row == "z"
+  expect table_problem(",a,b,Total,n/a\nx,1,2,3,4", omitted)
+    == `the column "Total" adds up the others, so remove or rename it`
+  expect read_table(",a,b,Total\nx,1,2,3", omitting(["Total"])).totals_column is none
+  expect table_problem(each(",n/a\nx,1", ",a,n/a\nx,0,1"), omitted)
+    == "there are no answers to test"
+}
+
+test "an omitted column still needs its counts" {
+  omitted = omitting(["n/a"])
+  expect table_problem(",a,n/a\nx,1,", omitted) == "line 2: a count is blank (write 0 for none)"
+  expect table_problem(",a,n/a\nx,1,few", omitted)
+    == `line 2: "few" isn't a count, which is a whole number from 0 up`
+}
+
+test "omitted raw rows keep their group, and one with no group only counts as blank" {
+  text = "team,said\nx,yes\ny, n/a \n,n/a\nx,n/a\nz,\nn/a,yes"
+  expect read_rows(text, Columns {}, omitting(["n/a"])) == Survey {
+    counts: Counts { groups: ["n/a", "x", "y"], answers: ["yes"], cells: [[1], [1], [0]] },
+    left_out: 2,
+    omissions: [Omission { answer: "n/a", times: 2 }],
+  }
+}
+
+test "raw rows are judged without their omitted lines" {
+  omitted = omitting(["n/a"])
+  expect not read_rows("x,n/a\nx,n/a\ny,no", Columns {}, omitted).header_looks_like_data
+  expect read_rows("x,n/a\nx,no\ny,n/a", Columns {}, omitted).header_looks_like_data
+  expect read_rows("team,said\nx,n/a", Columns {}, omitted) fails BadInput {
+    message: "there are no answers to test",
+  }
 }

@@ -44,8 +44,8 @@ fn read_text(file: cli.FileOrDash?) -> Text {
 }
 
 spec fn was_read(survey: Survey) -> Bool {
-  (any input.read_table(_) returned table { survey == table and survey.left_out == 0 })
-    or any input.read_rows(_, _) returned rows { survey == rows }
+  (any input.read_table(_, _) returned table { survey == table and survey.left_out == 0 })
+    or any input.read_rows(_, _, _) returned rows { survey == rows }
 }
 
 spec fn was_prepared(survey: Survey, wanted: Scale?) -> Bool {

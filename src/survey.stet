@@ -1,5 +1,6 @@
 // Counts the respondents who gave each answer in each group.
 import ./counts { Counts, are_distinct }
+import ./omission { Omission }
 
 part proofs/survey
 
@@ -8,6 +9,7 @@ pub data Response { group: Str, answer: Str }
 pub data Survey {
   counts: Counts,
   left_out: Int = 0,  // The number of rows whose group or answer was blank.
+  omissions: List<Omission> = [],
   header_looks_like_data: Bool = false,
   totals_row: Text? = none,     // The name of a group that adds up the others.
   totals_column: Text? = none,  // The same for an answer.
