@@ -4,6 +4,7 @@ import io
 import system
 import ./input { BadInput, Columns }
 import ./level { Level }
+import ./omission { BadOmission, Omitted }
 import ./report
 import ./scale { Scale }
 import ./survey { Survey }
@@ -11,9 +12,10 @@ import ./survey { Survey }
 // Tests a small table of counts for association, by weighing every table with the same totals.
 // It reads CSV with a header, from FILE or else from standard input.
 data Options {
-  level: Level?,   // the significance level, such as 0.01 or 1% (default 0.05)
+  level: Level?,  // the significance level, such as 0.01 or 1% (default 0.05)
   possible: Bool,  // also list every p-value that the totals allow, with a table that has it
-  scale: Scale?,   // test by rank, with these answers from lowest to highest, such as low,mid,high
+  scale: Scale?,  // test by rank, with these answers from lowest to highest, such as low,mid,high
+  omit: List<Text>,  // leave this answer out, such as n/a
   command: Command,
 }
 
@@ -31,7 +33,10 @@ data RowOptions {
 RowOptions is cli.Cli { group as "--group COLUMN", answer as "--answer COLUMN" }
 
 Options is cli.Cli {
-  level as "-l --level LEVEL", scale as "--scale ANSWERS", command as "COMMAND"
+  level as "-l --level LEVEL",
+  scale as "--scale ANSWERS",
+  omit as "--omit ANSWER",
+  command as "COMMAND"
 }
 
 const bad_input_code: u8 = 1
@@ -43,17 +48,18 @@ fn read_text(file: cli.FileOrDash?) -> Text {
   reader.read_all().into_text() else fail BadInput { message: "the input isn't UTF-8 text" }
 }
 
-spec fn was_read(survey: Survey) -> Bool {
-  (any input.read_table(_, _) returned table { survey == table and survey.left_out == 0 })
-    or any input.read_rows(_, _, _) returned rows { survey == rows }
+spec fn was_read(survey: Survey, omitted: Omitted) -> Bool {
+  (any input.read_table(_, used) returned table {
+    used == omitted and survey == table and survey.left_out == 0
+  }) or any input.read_rows(_, _, used) returned rows { used == omitted and survey == rows }
 }
 
-spec fn was_prepared(survey: Survey, wanted: Scale?) -> Bool {
+spec fn was_prepared(survey: Survey, omitted: Omitted, wanted: Scale?) -> Bool {
   if wanted is none {
-    was_read(survey) and survey.counts.method == :fisher
+    was_read(survey, omitted) and survey.counts.method == :fisher
   } else {
     any Scale.arrange(scale, found) returned arranged {
-      wanted == some(scale) and was_read(found) and survey == arranged
+      wanted == some(scale) and was_read(found, omitted) and survey == arranged
     }
   }
 }
@@ -63,14 +69,15 @@ fn run(options: Options) -> Text {
     any report.write(survey, level, _) returned text {
       result == text
         and level == (options.level else Level.usual())
-        and was_prepared(survey, options.scale)
+        and was_prepared(survey, Omitted.read(options.omit, options.scale), options.scale)
     }
   }
 
+  omitted = Omitted.read(options.omit, options.scale)
   found = match options.command {
-    :counts(file) => input.read_table(read_text(file))
+    :counts(file) => input.read_table(read_text(file), omitted)
     :rows(file, RowOptions { group, answer }) =>
-      input.read_rows(read_text(file), Columns { group, answer })
+      input.read_rows(read_text(file), Columns { group, answer }, omitted)
   }
 
   survey = if options.scale is some(scale) { scale.arrange(found) } else { found }
@@ -86,6 +93,7 @@ fn main() -> u8 {
   options = cli.read<Options>("exact") catch e { return cli.report(e) }
   text = run(options) catch e {
     return match e {
+      BadOmission(bad) => cli.report(cli.invalid("exact", system.unquoted_line(bad.message)))
       BadInput(bad) => io.report(bad_input_code, "exact: {system.unquoted_line(bad.message)}")
       io.Error(reason) => io.report(unreadable_code, "exact: {reason}")
     }

@@ -832,3 +832,177 @@ test "a bad scale, and an answer that isn't on it, have their exit codes" with s
     }
   })
 }
+
+test "an omitted answer needs no place on the scale" with scenarios {
+  csv = "shift,awful,poor,don't know,fair,good,great\nDay,1,2,1,4,6,4\nNight,4,5,3,3,2,1\n"
+  command = `counts --scale awful,poor,fair,good,great --omit "don't know"`
+  expected = """
+           awful  poor  fair  good  great  Total
+    Day        1     2     4     6      4     17
+    Night      4     5     3     2      1     15
+    Total      5     7     7     8      5     32
+    Left out 4 answers of "don't know".
+
+    Test:                       exact Kruskal-Wallis
+    Tables with these totals:   1,633
+    p-value:                    0.01137 (exactly 1607579/141430680)
+    Smallest possible p-value:  3.712e-8 (exactly 7/188574240)
+    Verdict:                    significant at 0.05
+
+    Mean ranks:
+    Day    20.35
+    Night  12.13
+
+    A table with the smallest possible p-value:
+           awful  poor  fair  good  great  Total
+    Day        5     7     5     0      0     17
+    Night      0     0     2     8      5     15
+    Total      5     7     7     8      5     32
+
+    """
+  with_tool(() => {
+    expect run_command(command, input: csv) == CommandResult { stdout: expected }
+  })
+}
+
+test "omitted raw rows are listed in the order given, under the blank ones" with scenarios {
+  csv = "id,site,would stay\n1,East,no\n2,West,\"unsure, ask later\"\n3,North,yes\n4,East,no\n"
+    + "5,North,yes\n6,North,yes\n7,East,\n8,West,\"unsure, ask later\"\n9,North,yes\n"
+    + "10,West,no\n11,,n/a\n12,East,no\n13,North,yes\n14,West,no\n15,West,yes\n16,East,no\n"
+    + "17,East,no\n18,East,no\n19,East,yes\n20,North,yes\n21,East,no\n22,North,yes\n"
+    + "23,West,yes\n24,North,n/a\n25,West,yes\n26,North,yes\n27,East,\"unsure, ask later\"\n"
+    + "28,North,no\n29,West,no\n"
+  command = `rows --group site --answer "would stay" --omit "unsure, ask later" --omit " n/a "`
+  expected = """
+           no  yes  Total
+    East    7    1      8
+    North   1    8      9
+    West    3    3      6
+    Total  11   12     23
+    Left out 2 rows with a blank group or answer.
+    Left out 3 answers of "unsure, ask later".
+    Left out 1 answer of "n/a".
+
+    Tables with these totals:   54
+    p-value:                    0.00585 (exactly 565/96577)
+    Smallest possible p-value:  1.109e-5 (exactly 15/1352078)
+    Verdict:                    significant at 0.05
+
+    A table with the smallest possible p-value:
+           no  yes  Total
+    East    0    8      8
+    North   9    0      9
+    West    2    4      6
+    Total  11   12     23
+
+    Pairs of groups, with Holm's correction for 3 comparisons:
+    Pair           p-value   Corrected  At best    Verdict
+    East vs North  0.003373  0.01012    0.0001234  significant
+    East vs West   0.2448    0.4703     0.0003996  not significant
+    North vs West  0.2352    0.4703     0.0003996  not significant
+
+    """
+  with_tool(() => {
+    expect run_command(command, input: csv) == CommandResult { stdout: expected }
+  })
+}
+
+test "a group whose answers were all omitted is shown with zeros" with scenarios {
+  csv = "team,trust\nSales,low\nSales,mid\nSupport,mid\nLegal,n/a\nSales,n/a\nDesign,high\n"
+    + "Sales,low\nDesign,high\nSupport,mid\nDesign,mid\nSupport,low\nLegal,n/a\nSales,low\n"
+    + "Support,high\nSales,low\nDesign,high\nDesign,high\nSales,low\n"
+  command = `rows --omit n/a --scale low,mid,high`
+  expected = """
+             low  mid  high  Total
+    Design     0    1     4      5
+    Legal      0    0     0      0
+    Sales      5    1     0      6
+    Support    1    2     1      4
+    Total      6    4     5     15
+    Left out 3 answers of "n/a".
+
+    Test:                       exact Kruskal-Wallis
+    Tables with these totals:   195
+    p-value:                    0.00329 (exactly 415/126126)
+    Smallest possible p-value:  1.586e-6 (exactly 1/630630)
+    Verdict:                    significant at 0.05
+
+    Mean ranks:
+    Design   12.10
+    Sales     4.33
+    Support   8.38
+
+    A table with the smallest possible p-value:
+             low  mid  high  Total
+    Design     0    0     5      5
+    Legal      0    0     0      0
+    Sales      6    0     0      6
+    Support    0    4     0      4
+    Total      6    4     5     15
+
+    Pairs of groups, with Holm's correction for 3 comparisons:
+    Pair               Higher   p-value   Corrected  At best   Verdict
+    Design vs Sales    Design   0.006494  0.01948    0.006494  significant
+    Design vs Support  Design   0.1667    0.3238     0.009524  not significant
+    Sales vs Support   Support  0.1619    0.3238     0.009524  not significant
+
+    """
+  with_tool(() => {
+    expect run_command(command, input: csv) == CommandResult { stdout: expected }
+  })
+}
+
+test "an omitted name that the file lacks gets its line too" with scenarios {
+  csv = "group,yes,no,unsure,refused\nA,3,0,0,5\nB,0,1,1,2\n"
+  command = `counts --omit Unsure --omit refused`
+  expected = """
+           yes  no  unsure  Total
+    A        3   0       0      3
+    B        0   1       1      2
+    Total    3   1       1      5
+    Left out 0 answers of "Unsure".
+    Left out 7 answers of "refused".
+
+    Tables with these totals:   4
+    p-value:                    0.1 (exactly 1/10)
+    Smallest possible p-value:  0.1 (exactly 1/10)
+    Verdict:                    not significant at 0.05
+    No table with these totals could be significant at 0.05.
+
+    """
+  with_tool(() => {
+    expect run_command(command, input: csv) == CommandResult { stdout: expected }
+  })
+}
+
+test "omitted answers come before the warnings, and can't send control characters" with scenarios {
+  with_tool(() => {
+    expect run_command(
+      "counts --omit 'n\u{1b}[2J\na'",
+      input: "x,1,\"n\u{1b}[2J\na\"\ny,1,1200\n",
+    ).stdout.contains("1\nLeft out 1,200 answers of \"n\u{fffd}[2J\u{fffd}a\".\n{header_warning}\n")
+    expect not run_command("counts --omit \u{1b}[2J --omit \u{1b}[2J").stderr.contains("\u{1b}")
+  })
+}
+
+test "what's left after omitting is refused as any file is" with scenarios {
+  rows = "group,answer\nA,low\nA,n/a\nB,high\nB,skipped\n"
+  with_tool(() => {
+    expect run_command("counts --omit n/a", input: "group,yes,no,n/a\nA,0,0,2\nB,0,0,3\n")
+      == CommandResult { exit_code: 1, stderr: "exact: there are no answers to test\n" }
+    expect run_command("rows --scale low,high --omit n/a", input: rows) == CommandResult {
+      exit_code: 1,
+      stderr: "exact: the answer \"skipped\" isn't on the scale\n",
+    }
+  })
+}
+
+test "a bad --omit is a bad command line, whatever the file holds" with scenarios {
+  options =
+    each("--scale low,mid,high --omit mid", "--omit n/a --omit n/a", "--omit ''", "--omit ' '")
+  csv = each("group,low,mid,high\nA,3,1,0\nB,0,1,4\n", "group,yes,no,n/a\nA,3,1,1\nB,1,3,2\n", "")
+  with_tool(() => {
+    run = run_command("{each("counts", "rows")} {options}", input: csv)
+    expect run.exit_code == 2 and run.stdout == "" and run.stderr.contains("--omit")
+  })
+}

@@ -8,6 +8,7 @@ import ./follow_up { Comparison }
 import ./survey { Survey }
 import ./level { Level }
 import ./method { Method }
+import ./omission { Omission }
 import ./probability { Probability, at_most }
 import ./ranking { Ranking }
 import ./verdict { Finding, Verdict }
@@ -57,6 +58,7 @@ fn survey_section(survey: Survey) -> Text {
 
   var text = table_with_totals(survey.counts)
   if survey.left_out > 0 { text += left_out_line(survey.left_out) }
+  text += omission_lines(survey.omissions)
   if survey.header_looks_like_data { text += header_warning }
   if survey.totals_row is some(name) { text += totals_warning("row", name) }
   if survey.totals_column is some(name) { text += totals_warning("column", name) }
@@ -73,6 +75,14 @@ fn totals_warning(kind: Str, name: Str) -> Text {
 
 fn left_out_line(rows: Int) -> Text {
   "Left out {rows.with_noun("row", "rows")} with a blank group or answer.\n"
+}
+
+fn omission_lines(omissions: [Omission]) -> Text {
+  unicode.format_table(omissions.map(omission => [omission_line(omission)]), [])
+}
+
+fn omission_line(omission: Omission) -> Text {
+  "Left out {omission.times.with_noun("answer", "answers")} of \"{omission.answer}\"."
 }
 
 fn table_with_totals(counts: Counts) -> Text {
