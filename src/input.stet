@@ -129,13 +129,10 @@ pub fn read_table(text: Str, omitted: Omitted = Omitted.nothing()) -> Survey {
   }
 
   claim if succeeds {
-    read = result.counts
-    names_totals(
-      result.totals_row,
-      read.groups,
-      read.row_sums(),
-      transposed(read.cells, read.answers.size),
-    ) and names_totals(result.totals_column, read.answers, read.column_sums(), read.cells)
+    written = read_counts(read_sheet(text, :counts), omitted)
+    left_in = totals_columns(written).filter(name => not omitted.has(name))
+    names_one_of(result.totals_row, totals_rows(result.counts) + totals_rows(written))
+      and names_one_of(result.totals_column, totals_columns(result.counts) + left_in)
   }
 
   sheet = read_sheet(text, :counts)
@@ -144,12 +141,17 @@ pub fn read_table(text: Str, omitted: Omitted = Omitted.nothing()) -> Survey {
   if counts.total() <= 0 { fail BadInput { message: "there are no answers to test" } }
   refuse_totals(counts.groups, counts.columns(), "row")
   refuse_totals(counts.answers, counts.cells, "column")
+
+  // A spreadsheet's totals include the omitted answers, so deleting those could hide them.
+  rows = find_totals_rows(counts) + find_totals_rows(written)
+  columns =
+    find_totals_columns(counts) + find_totals_columns(written).filter(name => not omitted.has(name))
   Survey {
     counts,
     omissions: omitted.count_in(written),
     header_looks_like_data: sheet.header.could_be_group(omitted),
-    totals_row: find_totals(counts.groups, counts.group_totals(), counts.columns()),
-    totals_column: find_totals(counts.answers, counts.answer_totals(), counts.cells),
+    totals_row: rows.first(),
+    totals_column: columns.first(),
   }
 }
 
@@ -220,12 +222,21 @@ spec fn is_group_line(record: Record, omitted: Omitted) -> Bool {
   }
 }
 
-// True if `found` names a row or column of totals, or is none because there isn't one.
-spec fn names_totals(found: Text?, names: [Text], sums: [Int], crossing: [List<Int>]) -> Bool {
-  match found {
-    some(name) => any at in 0..names.size { names[at] == name and is_totals(at, sums, crossing) }
-    none => every at in 0..names.size { not is_totals(at, sums, crossing) }
-  }
+// True if `found` is one of the names, or is none because there aren't any.
+spec fn names_one_of(found: Text?, names: [Text]) -> Bool {
+  if found is some(name) { names.has(name) } else { names.is_empty() }
+}
+
+spec fn totals_rows(counts: Counts) -> [Text] {
+  totals_among(counts.groups, counts.row_sums(), transposed(counts.cells, counts.answers.size))
+}
+
+spec fn totals_columns(counts: Counts) -> [Text] {
+  totals_among(counts.answers, counts.column_sums(), counts.cells)
+}
+
+spec fn totals_among(names: [Text], sums: [Int], crossing: [List<Int>]) -> [Text] {
+  range_list(0, names.size).filter(at => is_totals(at, sums, crossing)).map(at => names[at])
 }
 
 spec fn is_totals(at: Int, sums: [Int], crossing: [List<Int>]) -> Bool {
@@ -277,18 +288,28 @@ fn refuse_totals(names: [Text], crossing: [List<Int>], kind: Str) {
   }
 }
 
-// Returns the name of the row or column that adds up the others, if two or more of those have
-// answers. It isn't refused, since real data can add up.
-fn find_totals(names: [Text], sums: [Int], crossing: [List<Int>]) -> Text? {
-  claim names_totals(result, names, sums, crossing)
+fn find_totals_rows(counts: Counts) -> List<Text> {
+  find_totals(counts.groups, counts.group_totals(), counts.columns())
+}
 
-  if sums.count(sum => sum > 0) < 3 { return none }
+fn find_totals_columns(counts: Counts) -> List<Text> {
+  find_totals(counts.answers, counts.answer_totals(), counts.cells)
+}
+
+// Lists the row or column that adds up the others, if two or more of those have answers. It has
+// half of all the answers, so there can't be another. It isn't refused, since real data can add up.
+fn find_totals(names: [Text], sums: [Int], crossing: [List<Int>]) -> List<Text> {
+  claim result == totals_among(names, sums, crossing)
+
+  var found = List<Text>()
+  if sums.count(sum => sum > 0) < 3 { return found }
   for at, name in names {
-    // It has half of all the answers, so there can't be another.
-    if adds_up_others(at, crossing) { return name }
+    invariant found == totals_among(names[..at], sums, crossing)
+
+    if adds_up_others(at, crossing) { found.push(name) }
   }
 
-  none
+  found
 }
 
 fn adds_up_others(at: Size, crossing: [List<Int>]) -> Bool {

@@ -278,6 +278,14 @@ test "a table is judged without its omitted columns" {
     == "there are no answers to test"
 }
 
+test "totals are warned of even if they only add up with the omitted answers" {
+  omitted = omitting(["n/a"])
+  name = each("n", "Total")
+  expect read_table(",a,b,n/a,{name}\nx,1,2,4,7\ny,3,1,0,4", omitted).totals_column == name
+  expect read_table(",a,n/a\nx,1,0\ny,0,2\nn/a,1,2", omitted).totals_row == "n/a"
+  expect read_table(",a,b,n/a,{name}\nx,1,2,4,7", omitting(["n/a", name])).totals_column is none
+}
+
 test "an omitted column still needs its counts" {
   omitted = omitting(["n/a"])
   expect table_problem(",a,n/a\nx,1,", omitted) == "line 2: a count is blank (write 0 for none)"
