@@ -1006,3 +1006,90 @@ test "a bad --omit is a bad command line, whatever the file holds" with scenario
     expect run.exit_code == 2 and run.stdout == "" and run.stderr.contains("--omit")
   })
 }
+
+fn left_out_answers(times: Int, name: Str) -> Text {
+  "Left out {times} {if times == 1 { "answer" } else { "answers" }} of \"{name}\".\n"
+}
+
+// Puts these lines under the first table, in place of any about totals.
+fn with_lines(run: CommandResult, lines: Str) -> CommandResult {
+  (table, some(rest)) = run.stdout.cut_text("\n\n") else return run
+  kept = table.lines().filter(line => not line.contains("adds up the others"))
+  CommandResult { ..run, stdout: "{kept.join("\n")}\n{lines}\n{rest}" }
+}
+
+test "omitting columns is like deleting them, but never hides totals that were left in" (
+  sample: Sample,
+  row_at: u8?,
+  column_at: u8?,
+  omits: [Bool; 5],
+  has_scale: Bool,
+) with scenarios {
+  columns = with_totals_row(
+    model.transposed(with_totals_row(sample.grid(most_answers: 4), row_at)),
+    column_at,
+  )
+  written = counts_of(model.transposed(columns))
+  var names = List<Text>(), kept = List<List<Int>>(), options = "", lines = ""
+  for at, name in reverse written.answers {
+    if omits[at] {
+      options += " --omit {name}"
+      lines += left_out_answers(columns[at].sum(), name)
+    } else {
+      names.insert(0, name)
+      kept.insert(0, columns[at])
+    }
+  }
+
+  command = "counts --possible"
+    + if has_scale { " --scale {(names + ["y", "z"]).join(",")}" } else { "" }
+  with_tool(() => {
+    run = run_command(command + options, input: csv_of(written))
+    if kept.is_empty() {
+      expect run == CommandResult { exit_code: 1, stderr: "exact: there are no answers to test\n" }
+      return
+    }
+
+    deleted = Counts { groups: written.groups, answers: names, cells: model.transposed(kept) }
+    row = totals_warnings(deleted.cells, deleted.groups, "row")
+    column = totals_warnings(kept, names, "column")
+    hidden = totals_warnings(columns, written.answers, "column")
+    warnings = (if row == "" { totals_warnings(written.cells, written.groups, "row") } else { row })
+      + if column == "" and names.any(name => hidden.contains(name)) { hidden } else { column }
+    expect run == with_lines(run_command(command, input: csv_of(deleted)), lines + warnings)
+  })
+}
+
+fn csv_of_rows(rows: [(Text, Text)]) -> Text {
+  "group,answer\n" + rows.map(((group, answer)) => "{group},{answer}\n").join("")
+}
+
+test "omitting raw rows is like deleting them, apart from groups with nothing left" (
+  picks: [(u8, u8); 14],
+  has_scale: Bool,
+) with scenarios {
+  groups: List<Text> = ["g0", "g1", "g2", "g3", "g4", ""]
+  answers: List<Text> = ["low", "mid", "high", "n/a", "dk", ""]
+  rows = picks[..].map(pick => (groups[pick.0 % 6], answers[pick.1 % 6]))
+  omitted = rows.filter(row => row.0 != "" and row.1 is "n/a" | "dk")
+  deleted = rows.filter(row => not omitted.has(row))
+  emptied =
+    omitted.map(row => row.0).filter(group => deleted.all(row => row.0 != group or row.1 == ""))
+  lines = answers[3..5].map(name => left_out_answers(omitted.count(row => row.1 == name), name))
+  command = "rows --level 30%" + if has_scale { " --scale low,mid,high" } else { "" }
+  with_tool(() => {
+    run = run_command("{command} --omit n/a --omit dk", input: csv_of_rows(rows))
+    var others = ""
+    for line in run.stdout.lines() {
+      if emptied.any(group => line.starts_with(group)) {
+        expect line[2..].words().all(count => count == "0")
+      } else {
+        others += "{line}\n"
+      }
+    }
+
+    expect run.exit_code != 0 or emptied.all(group => run.stdout.contains("\n{group} "))
+    expect CommandResult { ..run, stdout: others }
+      == with_lines(run_command(command, input: csv_of_rows(deleted)), lines.join(""))
+  })
+}
