@@ -306,6 +306,9 @@ fn find_totals(names: [Text], sums: [Int], crossing: [List<Int>]) -> List<Text> 
   for at, name in names {
     invariant found == totals_among(names[..at], sums, crossing)
 
+    prove totals_among(names[..at + 1], sums, crossing)
+      == totals_among(names[..at], sums, crossing)
+        + if is_totals(at, sums, crossing) { [name] } else { [] }
     if adds_up_others(at, crossing) { found.push(name) }
   }
 
@@ -313,6 +316,10 @@ fn find_totals(names: [Text], sums: [Int], crossing: [List<Int>]) -> List<Text> 
 }
 
 fn adds_up_others(at: Size, crossing: [List<Int>]) -> Bool {
+  claim result == every line in crossing {
+    at < line.size and line[at] == line[..at].sum() + line[at + 1..].sum()
+  }
+
   crossing.all(line => line[at] == line.sum() - line[at])
 }
 

@@ -48,9 +48,11 @@ pub fn write(survey: Survey, level: Level, lists_outcomes: Bool) -> Text {
 }
 
 fn survey_section(survey: Survey) -> Text {
-  claim if survey.left_out > 0 {
-    result.starts_with(table_with_totals(survey.counts) + left_out_line(survey.left_out))
-  }
+  claim result.starts_with(
+    table_with_totals(survey.counts)
+      + (if survey.left_out > 0 { left_out_line(survey.left_out) } else { "" })
+      + omission_lines(survey.omissions)
+  )
 
   claim if survey.header_looks_like_data { result.contains(header_warning) }
   claim if survey.totals_row is some(name) { result.contains(totals_warning("row", name)) }
