@@ -347,6 +347,19 @@ pub fn read_rows(text: Str, columns: Columns, omitted: Omitted = Omitted.nothing
     }
   }
 
+  // No omitted answer is tested. Its rows are counted under its own name instead.
+  claim if succeeds {
+    sheet = read_sheet(text, :rows(columns))
+    (group_at, answer_at) = choose_columns(sheet.header, columns)
+    result.omissions.size == omitted.answers.size and every at, answer in omitted.answers {
+      not result.counts.answers.has(answer)
+        and result.omissions[at].answer == answer
+        and result.omissions[at].times == sheet.body.count(
+          record => record.cells.get(group_at) != "" and record.cells.get(answer_at) == answer
+        )
+    }
+  }
+
   // Only a blank in one of those columns gets a row left out.
   claim if succeeds {
     sheet = read_sheet(text, :rows(columns))
@@ -358,7 +371,7 @@ pub fn read_rows(text: Str, columns: Columns, omitted: Omitted = Omitted.nothing
 
   // Every line of the CSV after the header is counted once, or is among those left out or omitted.
   claim if succeeds {
-    times_omitted = result.omissions.sum(omission => omission.times)
+    times_omitted = result.omissions.sum(each => each.times)
     has_lines(text, 1 + result.counts.number_of_answers() + result.left_out + times_omitted)
   }
 
@@ -374,6 +387,13 @@ pub fn read_rows(text: Str, columns: Columns, omitted: Omitted = Omitted.nothing
     body.map(record => Response { group: record.cells[group_at], answer: record.cells[answer_at] })
   written = survey.count(responses)
   counts = omitted.delete_from(written.counts)
+  prove every answer in omitted.answers {
+    omission.total_under(answer, written.counts)
+      == responses.count(response => response.group != "" and response.answer == answer)
+  } by {
+    omission.total_of_only_column(answer, written.counts)
+  }
+
   if counts.total() <= 0 { fail BadInput { message: "there are no answers to test" } }
 
   // This isn't refused, since a column called "smoker" may well hold "smoker" and "nonsmoker".

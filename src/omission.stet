@@ -10,7 +10,7 @@ part proofs/omission
 
 // Their names, in the order that she gave them.
 pub type Omitted { pub readonly answers: List<Text> }
-  claim are_distinct(@answers)
+  claim are_distinct(@answers) and not @answers.has("")
 
 // An omitted answer, and the number of respondents who gave it.
 pub data Omission { answer: Text, times: Int }

@@ -1,6 +1,7 @@
 // Counts the respondents who gave each answer in each group.
 import ./counts { Counts, are_distinct }
 import ./omission { Omission }
+import ./tables
 
 part proofs/survey
 
@@ -26,6 +27,18 @@ pub fn count(responses: [Response]) -> Survey {
 
   claim are_distinct(result.counts.answers) and result.counts.method == :fisher
 
+  // Each group and answer of a complete response is shown, and each answer has the right total.
+  claim every response in responses {
+    if response.is_complete() {
+      result.counts.groups.has(response.group) and result.counts.answers.has(response.answer)
+    }
+  }
+
+  claim every a, answer in result.counts.answers {
+    result.counts.column_sums()[a]
+      == responses.count(response => response.group != "" and response.answer == answer)
+  }
+
   // No response is lost or counted twice.
   claim result.counts.number_of_answers() + result.left_out == responses.size
 
@@ -50,7 +63,15 @@ pub fn count(responses: [Response]) -> Survey {
   answers = sorted_names(answer_names)
   cells = tabulate(responses, groups, answers)
   proof cells_add_up(responses.filter(response => response.is_complete()), groups, answers, cells)
-  Survey { counts: Counts { groups, answers, cells }, left_out }
+  counts = Counts { groups, answers, cells }
+  prove every a, answer in counts.answers {
+    counts.column_sums()[a]
+      == responses.count(response => response.group != "" and response.answer == answer)
+  } by {
+    column_adds_up(responses, counts, a)
+  }
+
+  Survey { counts, left_out }
 }
 
 spec fn Response.is_complete(self) -> Bool { @group != "" and @answer != "" }

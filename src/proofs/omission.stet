@@ -71,3 +71,20 @@ proof fn Omitted.totals_split(self, names: [Text], totals: [Int]) {
     )
   }
 }
+
+pub proof fn total_of_only_column(answer: Text, counts: Counts) {
+  require are_distinct(counts.answers)
+  claim total_under(answer, counts)
+    == if counts.answers.find(answer) is some(at) { counts.column_sums()[at] } else { 0 }
+
+  only_one_named(answer, counts.answers, counts.column_sums())
+}
+
+proof fn only_one_named(answer: Text, names: [Text], totals: [Int]) {
+  require names.size <= totals.size, names.count_of(answer) <= 1
+  decreases names.size
+  claim sum_named(answer, names, totals)
+    == if names.find(answer) is some(at) { totals[at] } else { 0 }
+
+  if names.size > 0 { only_one_named(answer, names[..names.size - 1], totals) }
+}

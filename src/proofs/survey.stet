@@ -22,6 +22,35 @@ proof fn cells_add_up(responses: [Response], groups: [Text], answers: [Text], ce
   groups_add_up(responses, groups)
 }
 
+proof fn column_adds_up(responses: [Response], counts: Counts, a: Int) {
+  require 0 <= a < counts.answers.size
+
+  spec answer = counts.answers[a]
+
+  require not counts.groups.has("")
+  require every response in responses {
+    if response.group != "" and response.answer == answer {
+      counts.groups.count_of(response.group) == 1
+    }
+  }
+
+  require every g, group in counts.groups {
+    counts.cells[g][a] == times_given(responses, group, answer)
+  }
+
+  claim counts.column_sums()[a]
+    == responses.count(response => response.group != "" and response.answer == answer)
+
+  given = responses.filter(response => response.group != "" and response.answer == answer)
+  groups_add_up(given, counts.groups)
+  prove every group in counts.groups {
+    times_given(responses, group, answer) == given.count(response => response.group == group)
+  }
+
+  prove tables.transposed(counts.cells, counts.answers.size)[a]
+    == counts.groups.map(group => given.count(response => response.group == group))
+}
+
 proof fn answers_add_up(responses: [Response], group: Text, answers: [Text]) {
   require every response in responses { answers.count_of(response.answer) == 1 }
   claim answers.sum(answer => times_given(responses, group, answer))
