@@ -200,7 +200,7 @@ pub proof fn matching_reordered(
   }
 }
 
-proof fn only_empty_row(width: Int) {
+pub proof fn only_empty_row(width: Int) {
   require width >= 0
   decreases width
   claim rows_with(0, width).size == 1
