@@ -1,9 +1,9 @@
 // Why a group with no answers, as when all of them were omitted, doesn't change a p-value.
-import ./combinatorics { factorials, factorials_by_first, product_of_joined }
+import ./combinatorics { factorials, factorials_by_first }
 import ./method { Method }
 import ./probability { Probability }
 import ./rank_symmetry
-import ./scoring { Scoring, rank_sum }
+import ./scoring { Scoring }
 import ./summing { share_of, shares_add_up }
 import ./symmetry
 import ./tables {
@@ -30,7 +30,6 @@ pub proof fn empty_group_keeps_p_value(
     == has_p_value(method, p, above + below, width)
 
   (with_it, others) = (above + [empty] + below, above + below)
-  prove is_permutation(with_it, [empty] + others)
   symmetry.reordering_keeps_p_value(p, with_it, [empty] + others, width)
   rank_symmetry.reordering_keeps_p_value(p, with_it, [empty] + others, width)
   shares_add_up([empty], others, width)
@@ -47,12 +46,9 @@ proof fn same_tails(method: Method, empty: [Int], table: [List<Int>], rows: [Int
 
   symmetry.only_empty_row(columns.size)
   tables.lists_every_row_once(0, columns.size, empty)
-  prove rows_with(0, columns.size) == [empty]
   prove minus(columns, empty) == columns
-  prove ([0] + rows)[1..] == rows
   prove tables_with([0] + rows, columns) == tables_with(rows, columns).map(one => [empty] + one)
   factorials_by_first([0] + rows)
-  product_of_joined([1], rows.map(size => max(size, 1)))
   prove ([0] + rows).map(size => max(size, 1)) == [1] + rows.map(size => max(size, 1))
   scoring = Scoring.of_totals(rows, columns)
   prove Scoring.of_totals([0] + rows, columns) == scoring
@@ -61,8 +57,5 @@ proof fn same_tails(method: Method, empty: [Int], table: [List<Int>], rows: [Int
       and scoring.spread([empty] + one) == scoring.spread(one)
   } by {
     cell_factorials_by_rows(empty, one)
-    prove scoring.of_group(rank_sum(empty, scoring.ranks), 0) == 0 by {
-      unfold scoring.of_group(rank_sum(empty, scoring.ranks), 0) 1
-    }
   }
 }

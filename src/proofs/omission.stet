@@ -20,13 +20,11 @@ proof fn Omitted.one_more_column(self, names: [Text]) {
     == @kept_columns(names[..last]) + if @answers.has(names[last]) { [] } else { [last] }
 
   earlier = names[..last]
-  prove range_list(0, names.size) == range_list(0, last) + [last]
   filter_same(
     range_list(0, last),
     at => not @answers.has(names[at]),
     at => not @answers.has(earlier[at]),
   )
-  filter_join(range_list(0, last), [last], at => not @answers.has(names[at]))
 }
 
 proof fn Omitted.nothing_else_is_lost(self, counts: Counts, rest: Counts) {
@@ -39,8 +37,6 @@ proof fn Omitted.nothing_else_is_lost(self, counts: Counts, rest: Counts) {
     == counts.number_of_answers()
 
   totals = counts.column_sums()
-  counts.has_its_totals()
-  rest.has_its_totals()
   totals_are_counts(counts.cells, counts.row_sums(), totals)
   totals_are_counts(rest.cells, rest.row_sums(), rest.column_sums())
   prove every place, at in kept {
