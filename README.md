@@ -20,6 +20,7 @@ Input is CSV with a header, from a file or standard input.
 - `--level` sets the significance level, which is 0.05 unless you give one.
 - `--possible` also lists every p-value that your totals allow, with its verdict and an example.
 - `--scale` lists your answers from lowest to highest, and tests them by rank. See [Ratings](#ratings).
+- `--omit` leaves out an answer, such as "don't know". See [Omitting answers](#omitting-answers).
 
 The first line is always the header. If it looks like data, a warning under your table says so:
 
@@ -127,7 +128,8 @@ difference matters, such as one group being split between the two ends.
 
 A scale has two or more names with commas between them, which are quoted, trimmed and compared as in
 your file. A blank or repeated name or a broken quote gives exit code 2. An answer that isn't on the
-scale gives exit code 1, even if its column is empty. One that your file lacks is shown with zeros.
+scale gives exit code 1, even if its column is empty, unless you omit it. One that your file lacks is
+shown with zeros.
 
 Your answers are ranked from 1 upward, and equal ones share the mean of their ranks. A table's
 *spread* is the sum, over groups with answers, of the group's rank sum squared, divided by its size.
@@ -150,6 +152,34 @@ It doesn't depend on the strength of the association. With groups of about the s
 
 `--possible` costs much more: sixty answers in three groups took 11 s and 1.3 GB. Large groups with
 two or three rare answers between them are as quick as they are without a scale.
+
+## Omitting answers
+
+To leave an answer out of the test, name it with `--omit`, with or without a scale. Each `--omit`
+names one answer, commas and all, which is trimmed and compared as in your file:
+
+    tmp/exact counts examples/export.csv --scale "awful,poor,fair,good,great" --omit "don't know" --omit n/a
+
+That prints the same report as the example above, with a line for each name:
+
+           awful  poor  fair  good  great  Total
+    Day        1     2     4     6      4     17
+    Night      4     5     3     2      1     15
+    Total      5     7     7     8      5     32
+    Left out 4 answers of "don't know".
+    Left out 1 answer of "n/a".
+
+You get the report that you'd get by deleting those columns, or those raw rows, from your file. But:
+
+- A group whose answers were all omitted is still shown, with zeros.
+- A name that your file lacks gets its line too, with 0 answers, so check those for typos. A raw row
+  with a blank group counts only in the line about blank rows.
+- You're still warned of totals that add up in your file as it's written. So a column of totals that
+  includes the omitted answers is tested with a warning, even if it's called Total. Omit it too.
+- The omitted columns and lines have to be well formed, since they're counted.
+
+A name that's blank, omitted twice or also on the scale gives exit code 2. If no answers remain, the
+exit code is 1. Write a name that looks like an option as `--omit=-x`.
 
 ## What's proved, and what's tested
 
@@ -184,14 +214,21 @@ Proved:
   floor: each test's search, and the formula for a group that could be unanimous. The proof would
   allow a floor that's too low. That some table reaches each floor is only tested.
 - **Counting.** Each raw row after the header is counted once, under its own group and answer, or is
-  left out because one of those is blank, and the report says how many were. A table of counts is
-  read with the names and numbers in its cells. Reading the file, choosing its separator and
-  columns, and taking the trimmed cells from each line are only tested.
+  left out because one of those is blank or its answer is omitted, and the report says how many were.
+  A table of counts is read with the names and numbers in its cells. Reading the file, choosing its
+  separator and columns, and taking the trimmed cells from each line are only tested.
+- **Omitting.** The table that's tested is yours without the omitted answers, with every other count
+  under its own group and answer, and the rules above hold of it. Each omitted name has the number of
+  answers that gave it. A group that's left with none doesn't change a p-value. The names are refused
+  exactly when one is blank, repeated or on the scale. That the whole report, with its "At best" and
+  verdicts, matches the one on a file with those answers deleted is only tested. So are showing an
+  emptied group of raw rows, and putting the names and their numbers into words.
 - **Warnings.** The report on a table of counts has the header's warning if the first line is a name
-  followed by digits. It has a warning that names a row or column that adds up all the others, if
-  at least three have answers. The rules above hold with or without a warning. The warnings' words
-  and order, that none is printed without cause, and that they leave the rest of the report alone
-  are only tested.
+  followed by digits or omitted names. It has a warning that names a row or column that adds up all
+  the others, with or without the omitted answers, if at least three have answers and it isn't
+  omitted itself. The rules above hold with or without a warning. The warnings' words and order,
+  that none is printed without cause, and that they leave the rest of the report alone are only
+  tested.
 
 Checked on every run: the probabilities of all tables add up to 1, and the number of tables that were
 weighed is the number that exist.
