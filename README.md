@@ -175,7 +175,8 @@ You get the report that you'd get by deleting those columns, or those raw rows, 
 - A name that your file lacks gets its line too, with 0 answers, so check those for typos. A raw row
   with a blank group counts only in the line about blank rows.
 - You're still warned of totals that add up in your file as it's written. So a column of totals that
-  includes the omitted answers is tested with a warning, even if it's called Total. Omit it too.
+  includes all the omitted columns is tested with a warning, even if it's called Total. Omit it too.
+  One that includes only some of them, as when you also omit percentages, is tested with no warning.
 - The omitted columns and lines have to be well formed, since they're counted.
 
 A name that's blank, omitted twice or also on the scale gives exit code 2. If no answers remain, the
@@ -184,57 +185,57 @@ exit code is 1. Write a name that looks like an option as `--omit=-x`.
 ## What's proved, and what's tested
 
 The proofs judge the program against a definition of the p-value that lists every table with your
-totals (src/tables.stet, and src/scoring.stet for spreads). They cover the runs that end in a report,
-with or without a scale. That good input gets one, and isn't refused or stopped by a panic, is only
-tested.
+totals (src/tables.stet, and src/scoring.stet for spreads). They hold with or without a scale, and
+follow the exact numbers and verdicts to their lines in the report. These parts are only tested:
+
+- **Reading:** splitting your file into trimmed cells, choosing its separator and columns, and
+  reading the level and the scale from what you typed.
+- **Printing:** your table with its totals, the words and numbers in the lines under it, the report's
+  layout and labels, and writing each p-value and the level in digits or as a fraction.
+- **Finishing:** that good input gets a report, and isn't refused or stopped by a panic.
 
 Proved:
 
 - **Your p-value** is exactly the probability of the tables with your totals that are no more likely
   than yours, or with a scale, whose spread is at least yours. Ties are included. The smallest
-  possible p-value is one that a table with your totals has, and none has a smaller one. The proof
-  reaches the printed report's lines for both. Writing them in digits and in lowest terms is only
-  tested, except that rounding never takes one across your level.
+  possible p-value is one that a table with your totals has, and none has a smaller one.
 - **The verdict** is "significant" exactly when your p-value is at most the level. The report says
-  that no table with your totals could be significant exactly when that's true. Reading the level
-  from what you typed, and writing it in digits, are only tested.
+  that no table with your totals could be significant exactly when that's true. Rounding never takes
+  a p-value across the level.
 - **Order.** Reordering your rows or columns doesn't change your p-value, and without a scale, nor
   does swapping rows for columns. That reordering leaves the rest of the report the same, with its
   pairs and examples, is only tested.
-- **The scale.** Each count stays under its own group and answer, in the scale's order, and no count
-  or warning is lost. An answer that isn't on the scale is refused. Reversing the scale, or adding an
-  answer that nobody gave, doesn't change any table's p-value. That it leaves "At best" and the
-  pairs' verdicts alone is only tested, and so is reading the scale from what you typed.
+- **The scale.** The table that's tested has each count under its own group and answer, in the
+  scale's order, and no count or warning is lost. An answer that's neither on the scale nor omitted is
+  refused. Reversing the scale, or adding an answer that nobody gave, doesn't change a p-value. That
+  it doesn't change "At best" or the pairs' verdicts is only tested.
 - **Pairs.** Each pair of groups that have answers is compared once, by the exact p-value of its two
-  rows. The corrected p-values follow Holm's rule at every level, and are never below the uncorrected
-  ones. A pair is called significant exactly when its corrected p-value is at most the level. With a
-  scale, `Higher` names the group with the higher mean rank in the pair's own ranking.
-- **"At best."** No table with your totals gives a pair a lower corrected p-value, so a pair that
-  "could never be significant" isn't significant in any of them. This covers every way of finding a
-  floor: each test's search, and the formula for a group that could be unanimous. The proof would
-  allow a floor that's too low. That some table reaches each floor is only tested.
-- **Counting.** Each raw row after the header is counted once, under its own group and answer, or is
-  left out because one of those is blank or its answer is omitted, and the report says how many were.
-  A table of counts is read with the names and numbers in its cells. Reading the file, choosing its
-  separator and columns, and taking the trimmed cells from each line are only tested.
+  rows. The corrected p-values follow Holm's rule, and are never below the uncorrected ones. A pair
+  is called significant exactly when its corrected p-value is at most the level. With a scale, the
+  pair's row with the higher mean rank is found correctly. That `Higher` gives that row's name, and
+  not the other's, is only tested.
+- **"At best."** No table with your totals gives a pair a corrected p-value below its "At best". So a
+  pair that "could never be significant" isn't significant in any of them. That "At best" isn't
+  lower than it should be is only tested.
+- **Counting.** Each raw row after the header is counted once: under its own group and answer, as
+  having a blank in one of those, or as an omitted answer. A table of counts is read with the names
+  and numbers in its cells.
 - **Omitting.** The table that's tested is yours without the omitted answers, with every other count
-  under its own group and answer, and the rules above hold of it. Each omitted name has the number of
-  answers that gave it. A group that's left with none doesn't change a p-value. The names are refused
-  exactly when one is blank, repeated or on the scale. That the whole report, with its "At best" and
-  verdicts, matches the one on a file with those answers deleted is only tested. So are showing an
-  emptied group of raw rows, and putting the names and their numbers into words.
-- **Warnings.** The report on a table of counts has the header's warning if the first line is a name
-  followed by digits or omitted names. It has a warning that names a row or column that adds up all
-  the others, with or without the omitted answers, if at least three have answers and it isn't
-  omitted itself. The rules above hold with or without a warning. The warnings' words and order,
-  that none is printed without cause, and that they leave the rest of the report alone are only
-  tested.
+  under its own group and answer. Each omitted answer is counted under its own name. A group that's
+  left with no answers doesn't change a p-value. The names are refused exactly when one is blank,
+  repeated or on the scale. That the whole report matches the one for a file with those answers
+  deleted is only tested, and so is that raw rows still show an emptied group.
+- **Warnings,** for a table of counts. You're warned if its first line is a name followed only by
+  digits or omitted names. You're warned if you leave in a row or column that adds up all the others,
+  and two or more of those have answers. It has to add up either in your file as it's written, or
+  with all of your omitted answers deleted. The rules above hold with or without a warning. That the
+  warnings come in order, never without cause, and change nothing else is only tested.
 
 Checked on every run: the probabilities of all tables add up to 1, and the number of tables that were
 weighed is the number that exist.
 
-Also only tested: the example tables, the mean ranks, the list that `--possible` prints, the report's
-layout and labels, the warning about raw rows' header, the other refusals, the exit codes and speed.
+Also only tested: the example tables, the mean ranks, the list that `--possible` prints, the warning
+about raw rows' header, the other refusals, the exit codes and speed.
 The tests compare the numbers and examples with plain versions that list every table (src/model.tests
 and test/reference.py, and for ranks src/rank_model.tests and test/ranks.py), and Fisher's p-value
 with published results.
