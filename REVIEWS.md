@@ -58,3 +58,68 @@ The ticket, README.md or NOTES.md allows each of these, but each could hurt a us
 6. **Another spelling of an omitted answer is still tested.** If a file has "don't know" with both a
    straight and a curly apostrophe, `--omit` removes one, and its line doesn't say 0. Without a
    scale, the only sign is the extra column.
+
+## 2027-01-07, a second review, at c30d9fd
+
+Two more bugs, one of memory and one of speed. No wrong p-value or panic was found. The code hasn't
+changed since the review above, so its bug and its gaps are still open.
+
+### What was tried
+- About 3,300 drawn tables of other shapes (7 to 16 groups, 7 to 9 answers, or groups of up to 400),
+  with and without a scale, against a new reference: p-values, pairs, `Higher`, "At best", examples
+  and `--possible`. A third of them had the level set within a rounding of the p-value.
+- About 50 files and command lines as other tools write them: survey exports, R, pandas, Markdown,
+  `sep=`, CR endings, UTF-16, stray quotes, negative scales, and a closed input or output.
+- Time and memory on about 150 tables: unequal groups, empty groups, unused points of a scale, a
+  small group against a huge one, free text as the answer, and large 2 by 2 tables.
+
+### Bug 1: with a scale, each group that has no answers can cost over a gigabyte
+The input is 48 ratings from four teams on a seven-point scale, and ten teams that only said "n/a":
+
+    { echo team,a,b,c,d,e,f,g,n/a
+      echo A,2,2,2,1,1,1,1,0; echo B,1,1,2,2,2,2,1,0; echo C,1,2,2,2,2,2,2,0; echo D,2,2,2,2,2,2,2,0
+      for i in $(seq 10); do echo x$i,0,0,0,0,0,0,0,1; done
+    } | tmp/main counts --scale a,b,c,d,e,f,g --omit n/a
+
+It should cost about what it does without those ten lines, which is 10 MB and 16 s. NOTES.md says that
+a group with no counts "affects no test", and the ticket promises the report that deleting would give.
+
+The program printed the right p-value, 0.7537, but used **14 GB** and 27 s, so an ordinary laptop
+would run out of memory. One such team takes 1.4 GB, and three take 4.2 GB. Rows of zeros do the same
+without `--omit`. Four groups with 48 answers on a scale of five, which README.md lists as quick, went
+from 2 MB to 1.1 GB with 20 empty groups. **Use `seq 1` to try it safely.**
+
+### Bug 2: a large 2 by 2 table takes minutes
+The input is an A/B test with 20,000 people in each group:
+
+    printf 'group,no,yes\nA,10000,10000\nB,10200,9800\n' | tmp/main counts
+
+It should take seconds. README.md says that "large groups are quick, at any size, if their totals
+allow few tables". These allow 19,801, which is fewer than its first example does. A plain Python loop
+over them gave both of the same exact fractions in 0.25 s.
+
+The program printed the right 0.04658 after **3.4 minutes**, and used 2.6 GB. A second run took 3.8,
+and both shared the machine with other runs. Groups of 10,000 took 38 s, 5,000 took 5 s and 2,500 took
+0.8 s. With `--scale no,yes`, the same p-value took 13 s and 1.2 GB. SPEC.md's few dozen answers aren't
+affected.
+
+### For the owner to decide
+README.md or NOTES.md allows each of these, but each could hurt a user.
+
+1. **A second header line is a respondent, with no warning.** Survey tools often put the questions'
+   wording there. Three `A,yes` and three `B,no` give 0.1. Under `Q1,Q2` and
+   `Which team?,Would you stay?`, they give 0.01429, "significant". So they do with a last line
+   `Total,6`, or a Markdown table's line of dashes. This widens gap 3 above: the file starts with its
+   real header, and README.md doesn't mention the case.
+2. **Two stray quotes in a column that isn't tested can swallow respondents, with no warning.** Four
+   `A,yes,ok` and three `B,no,ok` give 0.02857, "significant". If the last two of A's notes are a ditto
+   mark, as in `A,yes,"`, one respondent vanishes and they give 0.1. That's valid CSV, with a line
+   break in a cell, and only a file typed by hand or exported without quoting would have it.
+3. **A column called Total is tested with no warning unless it adds up all the others exactly.**
+   `A,5,1` and `B,2,7` give 0.04056, "significant". With totals of 6 and 10, as when one person skipped
+   the question, they give 0.08275. With the right totals in both `Total` and `n`, they give 0.1603.
+   Should the name alone get a warning? That would close gap 1 above too.
+4. **A pair that can never be significant may be shown as if it could.** `A,1,2`, `B,2,2` and `C,1,4`
+   show A vs B with an "At best" of 0.03571, and "not significant". In all 14 tables with those totals,
+   its corrected p-value is at least 0.05714. README.md says that this can happen, but the report
+   doesn't, and SPEC.md promises to show "which results could ever be significant".
