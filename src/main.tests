@@ -1093,3 +1093,71 @@ test "omitting raw rows is like deleting them, apart from groups with nothing le
       == with_lines(run_command(command, input: csv_of_rows(deleted)), lines.join(""))
   })
 }
+
+const with_total = "team,yes,no,dk,Total,pct yes\nA,5,1,1,7,71\nB,2,7,1,10,20\n"
+
+test "a row or column called Total is refused, even if it doesn't add up" with scenarios {
+  (command, csv, name) = each(
+    (`counts --omit "pct yes" --omit dk`, with_total, `column "Total"`),
+    ("counts --omit dk", "g,yes,no,dk,Total\nA,10,4,1,15\nB,4,11,2,17\n", `column "Total"`),
+    ("counts", "team,yes,no\nA,5,1\nGrand TOTAL,7,9\nB,2,7\n", `row "Grand TOTAL"`),
+  )
+  with_tool(() => {
+    run = run_command(command, input: csv)
+    expect run.exit_code == 1 and run.stdout == ""
+    expect run.stderr.contains(name) and run.stderr.contains("rename it")
+  })
+}
+
+test "a column called Total can be omitted" with scenarios {
+  expected = """
+           yes  no  Total
+    A        5   1      6
+    B        2   7      9
+    Total    7   8     15
+    Left out 91 answers of "pct yes".
+    Left out 2 answers of "dk".
+    Left out 17 answers of "Total".
+
+    Tables with these totals:   7
+    p-value:                    0.04056 (exactly 29/715)
+    Smallest possible p-value:  0.001399 (exactly 1/715)
+    Verdict:                    significant at 0.05
+
+    A table with the smallest possible p-value:
+           yes  no  Total
+    A        6   0      6
+    B        1   8      9
+    Total    7   8     15
+
+    """
+  with_tool(() => {
+    expect run_command(`counts --omit "pct yes" --omit dk --omit Total`, input: with_total)
+      == CommandResult { stdout: expected }
+  })
+}
+
+test "an answer called All is tested if it doesn't add up" with scenarios {
+  expected = """
+           None  Some  All  Total
+    A         5     1    1      7
+    B         1     3    9     13
+    Total     6     4   10     20
+
+    Tables with these totals:   29
+    p-value:                    0.009804 (exactly 1/102)
+    Smallest possible p-value:  5.16e-5 (exactly 1/19380)
+    Verdict:                    significant at 0.05
+
+    A table with the smallest possible p-value:
+           None  Some  All  Total
+    A         6     1    0      7
+    B         0     3   10     13
+    Total     6     4   10     20
+
+    """
+  with_tool(() => {
+    expect run_command("counts", input: "team,None,Some,All\nA,5,1,1\nB,1,3,9\n")
+      == CommandResult { stdout: expected }
+  })
+}
