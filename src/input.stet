@@ -114,6 +114,11 @@ pub fn read_table(text: Str, omitted: Omitted = Omitted.nothing()) -> Survey {
     are_distinct(result.counts.answers) and result.counts.method == :fisher
   }
 
+  // Whatever its counts, no row or column that's called Total is tested.
+  claim if succeeds {
+    every name in result.counts.groups + result.counts.answers { not is_called_total(name) }
+  }
+
   // It's the table that's written there, less the omitted columns, which are counted instead.
   claim if succeeds {
     sheet = read_sheet(text, :counts)
@@ -277,11 +282,15 @@ fn read_count(cell: Str, record: Record) -> Int {
   cell.to_int() else fail record.problem("the count {cell} is too large")
 }
 
+fn is_called_total(name: Str) -> Bool {
+  name.lower_ascii() is "total" | "totals" | "grand total" | "sum"
+}
+
 // A row or column of totals that was left in the table would count every answer twice. Each of
 // the `crossing` lines has a count for each name.
 fn refuse_totals(names: [Text], crossing: [List<Int>], kind: Str) {
   for at, name in names {
-    is_named_total = name.lower_ascii() is "total" | "totals" | "grand total" | "sum" | "all"
+    is_named_total = is_called_total(name) or name.lower_ascii() == "all"
     if is_named_total and adds_up_others(at, crossing) {
       fail BadInput { message: "the {kind} \"{name}\" adds up the others, so remove or rename it" }
     }
