@@ -1,12 +1,10 @@
 # Notes
 
 ## Open questions
-- Should a column called Total be refused if it adds up the others only with the omitted ones? With
-  those deleted it would be tested silently, which rule 11 forbids. For now it's tested with a
-  warning, which keeps rule 15 too.
+None.
 
 ## Rules that must always hold
-Rules 3 to 12 and 15 hold with or without a scale.
+Rules 3 to 12, and those from 15 on, hold with or without a scale.
 
 1. Without a scale, my p-value is exactly the probability of the tables with my totals that are no
    more likely than mine.
@@ -31,6 +29,7 @@ Rules 3 to 12 and 15 hold with or without a scale.
 14. Reversing my scale, or adding to it an answer that nobody gave, never changes a p-value, an
     "At best" or a verdict.
 15. Omitting an answer gives the same p-values, "At best" and verdicts as deleting it from my file.
+16. A row or column of counts called Total, Totals, Grand total or Sum is never tested as data.
 
 ## Other rules
 - The follow-up comparisons use Holm's correction, over all pairs of groups.
@@ -69,8 +68,8 @@ Rules 3 to 12 and 15 hold with or without a scale.
   An omitted name may head several columns, which are added up.
 - A name after `--omit` isn't CSV, so any quotes in it are part of the name.
 - A table of counts is refused if a name is blank or repeated, or a count is blank or not a whole
-  number from 0 up. It's also refused if a row or column called Total, Totals, Grand total, Sum or
-  All adds up the others.
+  number from 0 up. Rule 16 goes by the name alone, before that row's or column's counts are read,
+  and doesn't apply to the header's first cell.
 - Warnings go directly under the first table's Total line: the header's, then the row's, then the
   column's. The lines about blank rows and omitted answers come before them.
 - A name's control characters are shown as U+FFFD, wherever the report names it.

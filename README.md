@@ -31,9 +31,11 @@ your answers are called 1, 2 and 3, leave the first cell blank. `rows` prints it
 the group's or the answer's column also occurs in that column. So raw rows without a header can go
 unnoticed, and so can a title that fills both columns, which makes your header a respondent.
 
-Leave your spreadsheet's totals out of a table of counts. A row or column that adds up all the others
-is refused if it's called Total, Totals, Grand total, Sum or All. Under any other name it's tested,
-since real data can add up, and you're warned if at least two of the others have answers:
+Leave your spreadsheet's totals out of a table of counts. A row or column called Total, Totals, Grand
+total or Sum, in any mix of capitals, is refused whatever its counts, unless it's a column that you
+omit. If it's real data, rename it. One called All is refused only if it adds up all the others.
+Under any other name, one that adds them up is tested, since real data can add up, and you're warned
+if at least two of the others have answers:
 
     The row "Overall" adds up the others, but was tested as data.
     The column "n" adds up the others, but was tested as data.
@@ -174,9 +176,9 @@ You get the report that you'd get by deleting those columns, or those raw rows, 
 - A group whose answers were all omitted is still shown, with zeros.
 - A name that your file lacks gets its line too, with 0 answers, so check those for typos. A raw row
   with a blank group counts only in the line about blank rows.
-- You're still warned of totals that add up in your file as it's written. So a column of totals that
-  includes all the omitted columns is tested with a warning, even if it's called Total. Omit it too.
-  One that includes only some of them, as when you also omit percentages, is tested with no warning.
+- You're still warned of totals that add up in your file as it's written. So a column such as "n" that
+  includes all the omitted columns is tested with a warning. Omit it too. One that includes only some
+  of them, as when you also omit percentages, is tested with no warning, unless its name is refused.
 - The omitted columns and lines have to be well formed, since they're counted.
 
 A name that's blank, omitted twice or also on the scale gives exit code 2. If no answers remain, the
@@ -225,6 +227,8 @@ Proved:
   left with no answers doesn't change a p-value. The names are refused exactly when one is blank,
   repeated or on the scale. That the whole report matches the one for a file with those answers
   deleted is only tested, and so is that raw rows still show an emptied group.
+- **Totals.** In a table of counts, no row or column called Total, Totals, Grand total or Sum is
+  tested. Recognizing those names, in any capitals, is only tested.
 - **Warnings,** for a table of counts. You're warned if its first line is a name followed only by
   digits or omitted names. You're warned if you leave in a row or column that adds up all the others,
   and two or more of those have answers. It has to add up either in your file as it's written, or

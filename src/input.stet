@@ -144,8 +144,8 @@ pub fn read_table(text: Str, omitted: Omitted = Omitted.nothing()) -> Survey {
   written = read_counts(sheet, omitted)
   counts = omitted.delete_from(written)
   if counts.total() <= 0 { fail BadInput { message: "there are no answers to test" } }
-  refuse_totals(counts.groups, counts.columns(), "row")
-  refuse_totals(counts.answers, counts.cells, "column")
+  refuse_all_as_totals(counts.groups, counts.columns(), "row")
+  refuse_all_as_totals(counts.answers, counts.cells, "column")
 
   // A spreadsheet's totals include the omitted answers, so deleting those could hide them.
   rows = find_totals_rows(counts) + find_totals_rows(written)
@@ -167,6 +167,11 @@ fn read_counts(sheet: Sheet, omitted: Omitted) -> Counts {
     are_distinct(result.answers.filter(name => not omitted.has(name)))
   }
 
+  claim if succeeds {
+    result.groups.all(name => not is_called_total(name))
+      and result.answers.all(name => omitted.has(name) or not is_called_total(name))
+  }
+
   Sheet { header, body } = sheet
   if header.cells.size < 2 {
     fail header.problem("expected a column of groups, and then a column for each answer")
@@ -180,6 +185,7 @@ fn read_counts(sheet: Sheet, omitted: Omitted) -> Counts {
     if omitted.has(name) {
       answers.push(name)
     } else {
+      refuse_total(name, "column", "remove it or name it with --omit", header)
       add_name(edit answers, name, "answer", header)
     }
   }
@@ -190,6 +196,7 @@ fn read_counts(sheet: Sheet, omitted: Omitted) -> Counts {
     invariant groups.size == at and cells.size == at
     invariant every done in 0..at { is_row_in(groups[done], cells[done], filled[done]) }
 
+    refuse_total(record.cells[0], "row", "remove it", record)
     add_name(edit groups, record.cells[0], "group", record)
     cells.push(read_row(record, edit total))
   }
@@ -286,12 +293,23 @@ fn is_called_total(name: Str) -> Bool {
   name.lower_ascii() is "total" | "totals" | "grand total" | "sum"
 }
 
-// A row or column of totals that was left in the table would count every answer twice. Each of
-// the `crossing` lines has a count for each name.
-fn refuse_totals(names: [Text], crossing: [List<Int>], kind: Str) {
+// Totals that were left in the table would count every answer twice. Their name is enough, since
+// they may be out of date, or include some of the omitted answers.
+fn refuse_total(name: Str, kind: Str, remedy: Str, record: Record) {
+  claim fails == is_called_total(name)
+
+  if is_called_total(name) {
+    fail record.problem(
+      "the {kind} \"{name}\" looks like totals, so {remedy}, or rename it if it's real data"
+    )
+  }
+}
+
+// "All" is often a real answer, so it's only refused if it adds up. Each of the `crossing` lines
+// has a count for each name.
+fn refuse_all_as_totals(names: [Text], crossing: [List<Int>], kind: Str) {
   for at, name in names {
-    is_named_total = is_called_total(name) or name.lower_ascii() == "all"
-    if is_named_total and adds_up_others(at, crossing) {
+    if name.lower_ascii() == "all" and adds_up_others(at, crossing) {
       fail BadInput { message: "the {kind} \"{name}\" adds up the others, so remove or rename it" }
     }
   }

@@ -50,12 +50,24 @@ test "a table's header looks like data only if all its answers are in digits alo
 }
 
 test "totals that were left in the table are refused" {
-  expect table_problem(",a,b\nx,1,2\ny,3,4\nTotal,4,6")
-    == `the row "Total" adds up the others, so remove or rename it`
+  counts = each("4,6", "4,7", ",", "40%,60%")
+  expect table_problem(",a,b\nx,1,2\ny,3,4\nTotal,{counts}")
+    == `line 4: the row "Total" looks like totals, so remove it, or rename it if it's real data`
+  expect table_problem(",a,b,Sum\nx,1,2,3")
+    == `line 1: the column "Sum" looks like totals, so remove it or name it with --omit, `
+      + "or rename it if it's real data"
+  expect table_problem(",a,b\nx,1,2\ny,3,4\nALL,4,6")
+    == `the row "ALL" adds up the others, so remove or rename it`
   expect table_problem(",a,b,All\nx,1,2,3\ny,3,4,7")
     == `the column "All" adds up the others, so remove or rename it`
   expect table_problem(",None,Some,All\nx,1,2,3\ny,3,4,1") == "none"
   expect table_problem(",None,Some,All\nx,1,2,4\ny,3,4,6") == "none"
+}
+
+test "Total is an ordinary name in raw rows, and above a table's groups" {
+  expect read_rows("team,said\nTotal,Sum", Columns {}).counts
+    == Counts { groups: ["Total"], answers: ["Sum"], cells: [[1]] }
+  expect table_problem("Total,a,b\nx,1,2") == "none"
 }
 
 table Heading | text: Str     | is_total: Bool {
@@ -318,8 +330,8 @@ test "a table is judged without its omitted columns" {
   expect read_table("wave,1,2,n/a\nx,1,2,4", omitted).header_looks_like_data
   expect read_table(",a,b,n,n/a\nx,1,2,3,4", omitted).totals_column == "n"
   expect read_table(",a,n/a\nx,1,1\ny,2,1\nz,3,1", omitted).totals_row == "z"
-  expect table_problem(",a,b,Total,n/a\nx,1,2,3,4", omitted)
-    == `the column "Total" adds up the others, so remove or rename it`
+  expect table_problem(",a,b,All,n/a\nx,1,2,3,4", omitted)
+    == `the column "All" adds up the others, so remove or rename it`
   expect read_table(",a,b,Total\nx,1,2,3", omitting(["Total"])).totals_column is none
   expect table_problem(each(",n/a\nx,1", ",a,n/a\nx,0,1"), omitted)
     == "there are no answers to test"
@@ -327,7 +339,7 @@ test "a table is judged without its omitted columns" {
 
 test "totals are warned of even if they only add up with the omitted answers" {
   omitted = omitting(["n/a"])
-  name = each("n", "Total")
+  name = each("n", "All")
   expect read_table(",a,b,n/a,{name}\nx,1,2,4,7\ny,3,1,0,4", omitted).totals_column == name
   expect read_table(",a,n/a\nx,1,0\ny,0,2\nn/a,1,2", omitted).totals_row == "n/a"
   expect read_table(",a,b,n/a,{name}\nx,1,2,4,7", omitting(["n/a", name])).totals_column is none
