@@ -1161,3 +1161,27 @@ test "an answer called All is tested if it doesn't add up" with scenarios {
       == CommandResult { stdout: expected }
   })
 }
+
+test "--omit doesn't hide the warning that the first raw row was lost" with scenarios {
+  expected = """
+           no  yes  Total
+    A       0    2      2
+    B       3    0      3
+    Total   3    2      5
+    Left out 1 answer of "dk".
+    The first line looks like data, but was taken as the header and isn't counted.
+
+    Tables with these totals:   3
+    p-value:                    0.1 (exactly 1/10)
+    Smallest possible p-value:  0.1 (exactly 1/10)
+    Verdict:                    not significant at 0.05
+    No table with these totals could be significant at 0.05.
+
+    """
+  with_tool(() => {
+    expect run_command("rows --omit dk", input: "X,dk\nA,yes\nB,no\nB,dk\nA,yes\nB,no\nB,no\n")
+      == CommandResult { stdout: expected }
+    expect run_command("rows --omit dk", input: "A,yes\nA,dk\nB,no\nB,no\nB,no\n").stdout
+      .contains(header_warning)
+  })
+}
