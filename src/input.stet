@@ -396,6 +396,13 @@ pub fn read_rows(text: Str, columns: Columns, omitted: Omitted = Omitted.nothing
     )
   }
 
+  // A first line that could be a respondent is warned of, whatever is omitted.
+  claim if succeeds {
+    sheet = read_sheet(text, :rows(columns))
+    (group_at, answer_at) = choose_columns(sheet.header, columns)
+    result.header_looks_like_data == (sheet.repeats_name(group_at) or sheet.repeats_name(answer_at))
+  }
+
   // Every line of the CSV after the header is counted once, or is among those left out or omitted.
   claim if succeeds {
     times_omitted = result.omissions.sum(each => each.times)
@@ -435,6 +442,10 @@ pub fn read_rows(text: Str, columns: Columns, omitted: Omitted = Omitted.nothing
     omissions: omitted.count_in(written.counts),
     header_looks_like_data: header_recurs,
   }
+}
+
+spec fn Sheet.repeats_name(self, column: Int) -> Bool {
+  any record in @body { record.cells.get(column) == @header.cells.get(column) }
 }
 
 fn choose_columns(header: Record, columns: Columns) -> (Size, Size) {

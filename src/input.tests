@@ -369,3 +369,21 @@ test "raw rows are judged without their omitted lines" {
     message: "there are no answers to test",
   }
 }
+
+test "omitting never hides the warning about the first line, and never adds it to raw rows" (
+  first: (u8, u8),
+  later: [(u8, u8); 3],
+  omits: [Bool; 3],
+) {
+  names: List<Text> = ["1", "2", "dk", ""]
+  lines = later[..].map(pick => "{names[pick.0 % 3]},{names[pick.1 % 4]}\n")
+  omitted = omitting([0, 1, 2].filter(at => omits[at]).map(at => names[at]))
+  rows = "{names[first.0 % 3]},{names[first.1 % 3]}\n{lines.join("")}z,kept\n"
+  expect read_rows(rows, Columns {}, omitted).header_looks_like_data
+    == read_rows(rows, Columns {}).header_looks_like_data
+
+  table = "x,{names[first.1 % 3]},7\ny,1,1\n"
+  if read_table(table).header_looks_like_data {
+    expect read_table(table, omitted).header_looks_like_data
+  }
+}
