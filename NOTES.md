@@ -30,6 +30,8 @@ Rules 3 to 12, and those from 15 on, hold with or without a scale.
     "At best" or a verdict.
 15. Omitting an answer gives the same p-values, "At best" and verdicts as deleting it from my file.
 16. A row or column of counts called Total, Totals, Grand total or Sum is never tested as data.
+17. Omitting an answer never hides the warning about my first line. Raw rows get it with `--omit`
+    exactly when they get it without.
 
 ## Other rules
 - The follow-up comparisons use Holm's correction, over all pairs of groups.
@@ -61,8 +63,8 @@ Rules 3 to 12, and those from 15 on, hold with or without a scale.
   A scale overrides the order of the answers, and not that of the groups.
 - A scale is one line, and is always separated by commas, whatever separates the file's cells.
 - Warnings and refusals judge the file with its omitted answers deleted, before it's put on the
-  scale. Rule 11 can add a warning. If several answers aren't on the scale, the message names the
-  first.
+  scale. Rules 11 and 17 can add a warning. If several answers aren't on the scale, the message
+  names the first.
 - Omitted lines and columns still have to be readable, since the report says how many answers they
   hold. So they help to choose the separator, and a missing cell or a bad count in one is refused.
   An omitted name may head several columns, which are added up.

@@ -179,6 +179,7 @@ You get the report that you'd get by deleting those columns, or those raw rows, 
 - You're still warned of totals that add up in your file as it's written. So a column such as "n" that
   includes all the omitted columns is tested with a warning. Omit it too. One that includes only some
   of them, as when you also omit percentages, is tested with no warning, unless its name is refused.
+- Raw rows are warned of their first line exactly when they would be without `--omit`.
 - The omitted columns and lines have to be well formed, since they're counted.
 
 A name that's blank, omitted twice or also on the scale gives exit code 2. If no answers remain, the
@@ -234,12 +235,14 @@ Proved:
   and two or more of those have answers. It has to add up either in your file as it's written, or
   with all of your omitted answers deleted. The rules above hold with or without a warning. That the
   warnings come in order, never without cause, and change nothing else is only tested.
+- **The warning about raw rows' first line** is given exactly when the name of the group's or the
+  answer's column also occurs in that column, whatever you omit.
 
 Checked on every run: the probabilities of all tables add up to 1, and the number of tables that were
 weighed is the number that exist.
 
-Also only tested: the example tables, the mean ranks, the list that `--possible` prints, the warning
-about raw rows' header, the other refusals, the exit codes and speed.
+Also only tested: the example tables, the mean ranks, the list that `--possible` prints, the other
+refusals, the exit codes and speed.
 The tests compare the numbers and examples with plain versions that list every table (src/model.tests
 and test/reference.py, and for ranks src/rank_model.tests and test/ranks.py), and Fisher's p-value
 with published results.

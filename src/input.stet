@@ -431,10 +431,10 @@ pub fn read_rows(text: Str, columns: Columns, omitted: Omitted = Omitted.nothing
   if counts.total() <= 0 { fail BadInput { message: "there are no answers to test" } }
 
   // This isn't refused, since a column called "smoker" may well hold "smoker" and "nonsmoker".
-  header_recurs = responses.any(response => {
-    not omitted.has(response.answer)
-      and (response.group == header.cells[group_at] or response.answer == header.cells[answer_at])
-  })
+  header_recurs = responses.any(
+    response => response.group == header.cells[group_at]
+      or response.answer == header.cells[answer_at]
+  )
 
   Survey {
     counts,

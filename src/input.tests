@@ -361,9 +361,9 @@ test "omitted raw rows keep their group, and one with no group only counts as bl
   }
 }
 
-test "raw rows are judged without their omitted lines" {
+test "omitted raw rows can show that the header is missing, but aren't answers to test" {
   omitted = omitting(["n/a"])
-  expect not read_rows("x,n/a\nx,n/a\ny,no", Columns {}, omitted).header_looks_like_data
+  expect read_rows("x,n/a\nx,n/a\ny,no", Columns {}, omitted).header_looks_like_data
   expect read_rows("x,n/a\nx,no\ny,n/a", Columns {}, omitted).header_looks_like_data
   expect read_rows("team,said\nx,n/a", Columns {}, omitted) fails BadInput {
     message: "there are no answers to test",
