@@ -32,14 +32,15 @@ Rules 3 to 12, and those from 15 on, hold with or without a scale.
 16. A row or column of counts called Total, Totals, Grand total or Sum is never tested as data.
 17. Omitting an answer never hides the warning about my first line. Raw rows get it with `--omit`
     exactly when they get it without.
+18. A group with no answers changes no p-value, "At best" or verdict, and costs next to nothing.
 
 ## Other rules
 - The follow-up comparisons use Holm's correction, over all pairs of groups.
 - "Could ever be significant" is read both ways. The report says whether the overall test and each
   pair could be, and `--possible` lists every p-value that the totals allow.
 - There's no size limit. A large table takes as much time and memory as it needs.
-- A group or an answer with no counts is shown, but affects no test. Pairs with an empty group
-  aren't compared, and don't count toward the correction.
+- A group or an answer with no counts is shown, in every example too, but affects no test. Pairs with
+  an empty group aren't compared, and don't count toward the correction.
 - Pairs are compared whenever three or more groups have answers, even if the overall test isn't
   significant. Holm's correction holds without it.
 - A table with one group or one answer has a p-value of 1. One with no answers at all is refused.

@@ -173,7 +173,8 @@ That prints the same report as the example above, with a line for each name:
 
 You get the report that you'd get by deleting those columns, or those raw rows, from your file. But:
 
-- A group whose answers were all omitted is still shown, with zeros.
+- A group whose answers were all omitted is still shown, with zeros. Like any group with no answers,
+  it only costs the time and memory to print those, which `--possible` does in every example.
 - A name that your file lacks gets its line too, with 0 answers, so check those for typos. A raw row
   with a blank group counts only in the line about blank rows.
 - You're still warned of totals that add up in your file as it's written. So a column such as "n" that
@@ -224,10 +225,13 @@ Proved:
   having a blank in one of those, or as an omitted answer. A table of counts is read with the names
   and numbers in its cells.
 - **Omitting.** The table that's tested is yours without the omitted answers, with every other count
-  under its own group and answer. Each omitted answer is counted under its own name. A group that's
-  left with no answers doesn't change a p-value. The names are refused exactly when one is blank,
-  repeated or on the scale. That the whole report matches the one for a file with those answers
-  deleted is only tested, and so is that raw rows still show an emptied group.
+  under its own group and answer. Each omitted answer is counted under its own name. The names are
+  refused exactly when one is blank, repeated or on the scale. That the whole report matches the one
+  for a file with those answers deleted is only tested, and so is that raw rows still show an emptied
+  group.
+- **Groups with no answers** are left out before any table is weighed, and that changes neither your
+  p-value, the smallest one nor the number of tables. That it doesn't change "At best" or the pairs'
+  verdicts is only tested.
 - **Totals.** In a table of counts, no row or column called Total, Totals, Grand total or Sum is
   tested. Recognizing those names, in any capitals, is only tested.
 - **Warnings,** for a table of counts. You're warned if its first line is a name followed only by

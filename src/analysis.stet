@@ -1,36 +1,47 @@
-// Runs whichever test a table calls for.
+// Runs whichever test a table calls for, on the groups that have answers.
 import big { Nat }
 import ./counts { Counts }
+import ./empty_group { empty_groups_change_nothing }
 import ./exact_test { ExactTest, Outcome }
 import ./probability { Probability }
 import ./rank_test { RankTest }
 import ./tables { tables_with }
 import ./verdict { Finding }
 
-pub type Analysis = fisher(ExactTest) | kruskal_wallis(RankTest)
+pub type Analysis { given: Counts, test: Test }
+  // No test is given a group with no answers, so such a group can't cost it anything.
+  claim @given.is_answered_as(@test.counts())
 
-pub fn Analysis.new(counts: Counts) -> Analysis {
-  require counts.total() > 0
-  claim result.counts() == counts
+type Test = fisher(ExactTest) | kruskal_wallis(RankTest)
 
-  match counts.method {
-    :fisher => :fisher(ExactTest(counts))
-    :kruskal_wallis => :kruskal_wallis(RankTest(counts))
-  }
-}
-
-pub fn Analysis.counts(self) -> read Counts {
+fn Test.counts(self) -> read Counts {
   match self {
     :fisher(exact) => exact.counts
     :kruskal_wallis(ranks) => ranks.counts
   }
 }
 
+pub fn Analysis.new(counts: Counts) -> Analysis {
+  require counts.total() > 0
+  claim result.counts() == counts
+
+  answered = counts.without_empty_groups()
+  test: Test = match counts.method {
+    :fisher => :fisher(ExactTest(answered))
+    :kruskal_wallis => :kruskal_wallis(RankTest(answered))
+  }
+
+  Analysis { given: counts, test }
+}
+
+pub fn Analysis.counts(self) -> read Counts { @given }
+
 // Returns how many tables have the same totals.
 pub fn Analysis.tables(self) -> Nat {
   claim result.value() == tables_with(@counts().row_sums(), @counts().column_sums()).size
 
-  match self {
+  proof empty_groups_change_nothing(@given, @test.counts())
+  match @test {
     :fisher(exact) => exact.tables()
     :kruskal_wallis(ranks) => ranks.tables()
   }
@@ -39,7 +50,8 @@ pub fn Analysis.tables(self) -> Nat {
 pub fn Analysis.p_value(self) -> Probability {
   claim @counts().has_p_value(result)
 
-  match self {
+  proof empty_groups_change_nothing(@given, @test.counts())
+  match @test {
     :fisher(exact) => exact.p_value()
     :kruskal_wallis(ranks) => ranks.p_value()
   }
@@ -48,7 +60,8 @@ pub fn Analysis.p_value(self) -> Probability {
 pub fn Analysis.finding(self) -> Finding {
   claim @counts().has_p_value(result.p) and @counts().has_smallest_p_value(result.smallest)
 
-  match self {
+  proof empty_groups_change_nothing(@given, @test.counts())
+  match @test {
     :fisher(exact) => exact.finding()
     :kruskal_wallis(ranks) => ranks.finding()
   }
@@ -56,15 +69,20 @@ pub fn Analysis.finding(self) -> Finding {
 
 // Returns one of the tables that have the smallest p-value.
 pub fn Analysis.most_extreme(self) -> Counts {
-  match self {
+  answered = match @test {
     :fisher(exact) => exact.most_extreme()
     :kruskal_wallis(ranks) => ranks.most_extreme()
   }
+
+  var cells = @given.cells
+  for at, group in @given.answered_groups() { cells[group] = answered.cells[at] }
+  Counts { ..@given, cells }
 }
 
-// Returns every p-value that these totals allow, smallest first.
+// Returns every p-value that these totals allow, smallest first. There can be millions, so their
+// examples only have the groups with answers.
 pub fn Analysis.outcomes(self) -> List<Outcome> {
-  match self {
+  match @test {
     :fisher(exact) => exact.outcomes()
     :kruskal_wallis(ranks) => ranks.outcomes()
   }

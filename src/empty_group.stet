@@ -1,14 +1,17 @@
 // Why a group with no answers, as when all of them were omitted, doesn't change a p-value.
-import ./combinatorics { factorials, factorials_by_first }
+import ./arrangement
+import ./combinatorics { factorials, factorials_by_first, product }
+import ./counts { Counts }
 import ./method { Method }
 import ./probability { Probability }
 import ./rank_symmetry
-import ./scoring { Scoring }
+import ./scoring { Scoring, rank_sum }
 import ./summing { share_of, shares_add_up }
 import ./symmetry
 import ./tables {
   cell_factorials, cell_factorials_by_rows, is_p_value, is_row, likelihood, likelihoods, minus,
-  rows_with, sums, tables_with, tail, tail_by_spread,
+  rows_with, sums, tables_with, tail, tail_by_spread, has_totals, lists_every_table_once,
+  totals_without_first_row,
 }
 
 spec fn has_p_value(method: Method, p: Probability, table: [List<Int>], width: Int) -> Bool {
@@ -57,5 +60,178 @@ proof fn same_tails(method: Method, empty: [Int], table: [List<Int>], rows: [Int
       and scoring.spread([empty] + one) == scoring.spread(one)
   } by {
     cell_factorials_by_rows(empty, one)
+  }
+}
+
+// So the program can leave them all out.
+pub proof fn empty_groups_change_nothing(counts: Counts, answered: Counts) {
+  require counts.is_answered_as(answered)
+  claim tables_with(counts.row_sums(), counts.column_sums()).size
+    == tables_with(answered.row_sums(), answered.column_sums()).size
+  claim every p: Probability {
+    (if answered.has_p_value(p) { counts.has_p_value(p) })
+      and (if answered.has_smallest_p_value(p) { counts.has_smallest_p_value(p) })
+  }
+
+  (rows, columns) = (counts.row_sums(), counts.column_sums())
+  counts.has_its_totals()
+  answered_has_totals(counts.cells, rows, columns)
+  prove answered.row_sums() == positive(rows) and answered.column_sums() == columns
+  same_tables(rows, columns)
+  same_tail(counts.method, counts.cells, rows, columns)
+  prove every table in tables_with(rows, columns) {
+    tail(counts.method, answered_rows(table), positive(rows), columns)
+      == tail(counts.method, table, rows, columns)
+  } by {
+    lists_every_table_once(rows, columns, table)
+    same_tail(counts.method, table, rows, columns)
+  }
+}
+
+spec fn positive(rows: [Int]) -> [Int] { rows.filter(size => size > 0) }
+spec fn answered_rows(table: [List<Int>]) -> [List<Int>] { table.filter(row => row.sum() > 0) }
+
+proof fn answered_has_totals(table: [List<Int>], rows: [Int], columns: [Int]) {
+  require has_totals(table, rows, columns)
+  decreases table.size
+  claim has_totals(answered_rows(table), positive(rows), columns)
+
+  if table.size > 0 {
+    totals_without_first_row(table, rows, columns)
+    answered_has_totals(table[1..], rows[1..], minus(columns, table[0]))
+    if rows[0] > 0 {
+      prove answered_rows(table) == [table[0]] + answered_rows(table[1..])
+      prove positive(rows) == [rows[0]] + positive(rows[1..])
+      totals_without_first_row(answered_rows(table), positive(rows), columns)
+    } else {
+      arrangement.empty_line(table[0])
+      prove minus(columns, table[0]) == columns
+      prove answered_rows(table) == answered_rows(table[1..]), positive(rows) == positive(rows[1..])
+    }
+  }
+}
+
+// Without their empty groups, the tables are the same ones in the same order.
+proof fn same_tables(rows: [Int], columns: [Int]) {
+  require rows.all(size => size >= 0)
+  decreases rows.size
+  claim tables_with(positive(rows), columns)
+    == tables_with(rows, columns).map(table => answered_rows(table))
+
+  if rows.size > 0 {
+    later = rows[1..]
+    firsts = rows_with(rows[0], columns.size)
+    if rows[0] > 0 {
+      prove positive(rows) == [rows[0]] + positive(later)
+      prove every row in firsts {
+        row.sum() > 0
+          and tables_with(positive(later), minus(columns, row))
+            == tables_with(later, minus(columns, row)).map(table => answered_rows(table))
+      } by {
+        tables.lists_every_row_once(rows[0], columns.size, row)
+        same_tables(later, minus(columns, row))
+      }
+
+      same_after_rows(firsts, later, columns)
+    } else {
+      symmetry.only_empty_row(columns.size)
+      empty = firsts[0]
+      tables.lists_every_row_once(0, columns.size, empty)
+      arrangement.empty_line(empty)
+      prove minus(columns, empty) == columns, positive(rows) == positive(later)
+      prove tables_with(rows, columns) == tables_with(later, columns).map(one => [empty] + one)
+      prove every one in tables_with(later, columns) {
+        answered_rows([empty] + one) == answered_rows(one)
+      }
+
+      same_tables(later, columns)
+    }
+  }
+}
+
+proof fn same_after_rows(firsts: [List<Int>], later: [Int], columns: [Int]) {
+  require every row in firsts {
+    row.sum() > 0
+      and tables_with(positive(later), minus(columns, row))
+        == tables_with(later, minus(columns, row)).map(table => answered_rows(table))
+  }
+
+  decreases firsts.size
+  claim firsts.flat_map(
+    row => tables_with(positive(later), minus(columns, row)).map(rest => [row] + rest)
+  )
+    == firsts
+      .flat_map(row => tables_with(later, minus(columns, row)).map(rest => [row] + rest))
+      .map(table => answered_rows(table))
+
+  if firsts.last() is some(row) {
+    same_after_rows(firsts[..firsts.size - 1], later, columns)
+    rests = tables_with(later, minus(columns, row))
+    prove every rest in rests { answered_rows([row] + rest) == [row] + answered_rows(rest) }
+    prove tables_with(positive(later), minus(columns, row)).map(rest => [row] + rest)
+      == rests.map(rest => [row] + rest).map(table => answered_rows(table))
+  }
+}
+
+proof fn same_tail(method: Method, table: [List<Int>], rows: [Int], columns: [Int]) {
+  require has_totals(table, rows, columns)
+  claim likelihoods(positive(rows), columns) == likelihoods(rows, columns)
+  claim tail(method, answered_rows(table), positive(rows), columns)
+    == tail(method, table, rows, columns)
+
+  prove rows.all(size => size >= 0)
+
+  same_tables(rows, columns)
+  same_sizes(rows)
+  scoring = Scoring.of_totals(rows, columns)
+  prove Scoring.of_totals(positive(rows), columns) == scoring
+  summing.listed_tables_have_totals(rows, columns)
+  prove every one in tables_with(rows, columns) + [table] {
+    likelihood(answered_rows(one), positive(rows), columns) == likelihood(one, rows, columns)
+      and scoring.spread(answered_rows(one)) == scoring.spread(one)
+  } by {
+    same_cells(one, columns.size, scoring)
+  }
+}
+
+proof fn same_sizes(rows: [Int]) {
+  decreases rows.size
+  claim factorials(positive(rows)) == factorials(rows)
+  claim product(positive(rows).map(size => max(size, 1))) == product(rows.map(size => max(size, 1)))
+
+  if rows.size > 0 {
+    same_sizes(rows[1..])
+    factorials_by_first(rows)
+    prove rows.map(size => max(size, 1))[1..] == rows[1..].map(size => max(size, 1))
+    if rows[0] > 0 {
+      prove positive(rows) == [rows[0]] + positive(rows[1..])
+      factorials_by_first(positive(rows))
+      prove positive(rows).map(size => max(size, 1))[1..]
+        == positive(rows[1..]).map(size => max(size, 1))
+    } else {
+      prove positive(rows) == positive(rows[1..])
+    }
+  }
+}
+
+proof fn same_cells(table: [List<Int>], width: Int, scoring: Scoring) {
+  require table.all(row => is_row(row, width))
+  decreases table.size
+  claim cell_factorials(answered_rows(table)) == cell_factorials(table)
+  claim scoring.spread(answered_rows(table)) == scoring.spread(table)
+
+  if table.size > 0 {
+    (row, later) = (table[0], table[1..])
+    same_cells(later, width, scoring)
+    prove table == [row] + later
+    cell_factorials_by_rows(row, later)
+    if row.sum() > 0 {
+      prove answered_rows(table) == [row] + answered_rows(later)
+      cell_factorials_by_rows(row, answered_rows(later))
+    } else {
+      arrangement.empty_line(row)
+      prove answered_rows(table) == answered_rows(later)
+      unfold scoring.of_group(rank_sum(row, scoring.ranks), row.sum())
+    }
   }
 }

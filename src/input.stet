@@ -182,22 +182,25 @@ fn read_counts(sheet: Sheet, omitted: Omitted) -> Counts {
     invariant answers == header.cells[1..1 + at]
     invariant are_distinct(answers.filter(answer => not omitted.has(answer)))
 
-    if omitted.has(name) {
-      answers.push(name)
-    } else {
+    if not omitted.has(name) {
       refuse_total(name, "column", "remove it or name it with --omit", header)
-      add_name(edit answers, name, "answer", header)
+      check_name(name, "answer", header, is_new: not answers.has(name))
     }
+
+    answers.push(name)
   }
 
   // A spreadsheet exports its blank lines as lines of empty cells.
   filled = body.filter(record => record.cells.any(cell => not cell.is_empty()))
+  var named = Set<Text>()
   for at, record in filled {
     invariant groups.size == at and cells.size == at
     invariant every done in 0..at { is_row_in(groups[done], cells[done], filled[done]) }
 
-    refuse_total(record.cells[0], "row", "remove it", record)
-    add_name(edit groups, record.cells[0], "group", record)
+    name = record.cells[0]
+    refuse_total(name, "row", "remove it", record)
+    check_name(name, "group", record, is_new: named.add(name))
+    groups.push(name)
     cells.push(read_row(record, edit total))
   }
 
@@ -272,12 +275,9 @@ fn read_row(record: Record, edit total: Int) -> List<Int> {
   row
 }
 
-fn add_name(edit names: List<Text>, name: Str, kind: Str, record: Record) {
-  claim if succeeds { names == old names + [name] }
-
+fn check_name(name: Str, kind: Str, record: Record, is_new: Bool) {
   if name.is_empty() { fail record.problem("every {kind} needs a name") }
-  if names.has(name) { fail record.problem("the {kind} \"{name}\" appears twice") }
-  names.push(name)
+  if not is_new { fail record.problem("the {kind} \"{name}\" appears twice") }
 }
 
 fn read_count(cell: Str, record: Record) -> Int {
@@ -308,8 +308,9 @@ fn refuse_total(name: Str, kind: Str, remedy: Str, record: Record) {
 // "All" is often a real answer, so it's only refused if it adds up. Each of the `crossing` lines
 // has a count for each name.
 fn refuse_all_as_totals(names: [Text], crossing: [List<Int>], kind: Str) {
+  crossing_sums = crossing.map(line => line.sum())
   for at, name in names {
-    if name.lower_ascii() == "all" and adds_up_others(at, crossing) {
+    if name.lower_ascii() == "all" and adds_up_others(at, crossing, crossing_sums) {
       fail BadInput { message: "the {kind} \"{name}\" adds up the others, so remove or rename it" }
     }
   }
@@ -330,24 +331,30 @@ fn find_totals(names: [Text], sums: [Int], crossing: [List<Int>]) -> List<Text> 
 
   var found = List<Text>()
   if sums.count(sum => sum > 0) < 3 { return found }
+  crossing_sums = crossing.map(line => line.sum())
   for at, name in names {
     invariant found == totals_among(names[..at], sums, crossing)
 
     prove totals_among(names[..at + 1], sums, crossing)
       == totals_among(names[..at], sums, crossing)
         + if is_totals(at, sums, crossing) { [name] } else { [] }
-    if adds_up_others(at, crossing) { found.push(name) }
+    if adds_up_others(at, crossing, crossing_sums) { found.push(name) }
   }
 
   found
 }
 
-fn adds_up_others(at: Size, crossing: [List<Int>]) -> Bool {
+fn adds_up_others(at: Size, crossing: [List<Int>], crossing_sums: [Int]) -> Bool {
+  proved require crossing_sums == crossing.map(line => line.sum())
   claim result == every line in crossing {
     at < line.size and line[at] == line[..at].sum() + line[at + 1..].sum()
   }
 
-  crossing.all(line => line[at] == line.sum() - line[at])
+  for index, line in crossing {
+    if line[at] != crossing_sums[index] - line[at] { return false }
+  }
+
+  true
 }
 
 // The names of the columns that hold the group and the answer. Either can be left out if only two

@@ -22,13 +22,14 @@ pub fn pairs_among(group_totals: [Int]) -> List<Pair> {
 
   var pairs = List<Pair>()
   for first in 0..group_totals.size {
+    if group_totals[first] <= 0 { continue }
     for second in first + 1..group_totals.size {
       invariant every pair: Pair {
         pairs.count_of(pair)
           == Int(pair.is_among(group_totals) and (pair.first, pair.second) < (first, second))
       }
 
-      if group_totals[first] > 0 and group_totals[second] > 0 { pairs.push(Pair { first, second }) }
+      if group_totals[second] > 0 { pairs.push(Pair { first, second }) }
     }
   }
 

@@ -43,7 +43,10 @@ pub fn write(survey: Survey, level: Level, lists_outcomes: Bool) -> Text {
   // With only two groups, the overall test has already compared them.
   pairs = follow_up.compare_pairs(counts)
   if pairs.size > 1 { sections.push(pairs_section(pairs, counts.method, level)) }
-  if lists_outcomes { sections.push(outcomes_section(tested.outcomes(), level)) }
+  if lists_outcomes {
+    sections.push(outcomes_section(tested.outcomes(), counts, level))
+  }
+
   sections.join("\n")
 }
 
@@ -226,16 +229,20 @@ table verdict_words(verdict: Verdict) -> Str {
   :out_of_reach    => "could never be significant"
 }
 
-fn outcomes_section(outcomes: [Outcome], level: Level) -> Text {
+fn outcomes_section(outcomes: [Outcome], counts: Counts, level: Level) -> Text {
+  zeros = numbers(counts.answers.map(_ => 0)).join(" ")
+  answered = counts.answered_groups()
+  var rows = List.filled(counts.groups.size, zeros)
   var lines: List<List<Text>> = [["p-value", "Tables", "Verdict", "Example"]]
   var significant = Nat.zero()
   for outcome in outcomes {
     if level.is_reached_by(outcome.p) { significant = significant.add(outcome.tables) }
+    for at, group in answered { rows[group] = numbers(outcome.example.cells[at]).join(" ") }
     var line: List<Text> = [
       level.show(outcome.p),
       "{outcome.tables}".with_commas(),
       significance(outcome.p, level),
-      outcome.example.cells.map(row => numbers(row).join(" ")).join(" / "),
+      rows.join(" / "),
     ]
 
     if outcome.is_observed { line.push("<- your p-value") }

@@ -8,7 +8,8 @@ from measure import run, scale_for
 def without_empty_groups(report):
     """Returns the report's words, less the zeros of empty groups and the numbers in names."""
     report = re.sub(r"(?m)^g\d+( +0)+\n", "", report)
-    report = re.sub(r"(?<=[ /] )0( 0)* / | / 0( 0)*(?=  |\n)", "", report)
+    report = re.sub(r"(?<=[ /] )0( 0)* / ", "", report)
+    report = re.sub(r" / 0( 0)*(?=  |\n)", "", report)
     return re.sub(r"\bg\d+", "g", report).split()
 
 
