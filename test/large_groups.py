@@ -1,9 +1,10 @@
 #!/usr/bin/env python3
 """Checks that large groups are quick if their totals allow few tables."""
+import random
 import sys
 from fractions import Fraction
 from math import comb
-from measure import run
+from measure import run, scale_for
 
 sys.set_int_max_str_digits(0)
 
@@ -42,3 +43,18 @@ g000000   100  7900   8000
 g000001  8100     0   8100
 Total    8200  7900  16100
 """)
+
+# Any split is as quick, with any option. Groups of one size have the same tails in both tests.
+rng = random.Random(1)
+for _ in range(3):
+    table = [[count, 10_000 - count] for count in (rng.randint(0, 10_000), rng.randint(0, 10_000))]
+    exact = [line for line in check(table).splitlines() if "(exactly" in line]
+    for options in ["--possible"], scale_for(table) + ["--possible"]:
+        report = run(table, options, most_seconds=15).report
+        assert all(line in report for line in exact), (table, options)
+
+# So is a stray answer, or a tiny third group, which allow only a few times as many tables.
+table = [[5000, 5000, 1], [5100, 4900, 0]]
+turned = [list(column) for column in zip(*table)]
+one, other = (run(each, most_seconds=15).report.split("\n\n")[1] for each in (table, turned))
+assert one == other
