@@ -89,9 +89,10 @@ Time grows steeply with the table's size, and with the strength of the associati
 one, 48 answers in a 6 by 7 table took 0.3 s, 60 took 2 s, and 72 took 10 s and 1 GB. A hundred
 answers in a 5 by 5 table had passed 20 s and 3 GB when the run was stopped.
 
-Large groups are quick, at any size, if their totals allow few tables. With two or three rare answers
-between them, three groups are instant and forty take 0.13 s, in a few megabytes. More rare answers
-cost more if the groups all differ in size: five, of two kinds, in forty such groups took 3 s.
+Large groups are quick if their totals allow few tables. A 2 by 2 table with 10,000 in each group
+takes a second or less, with any option. With two or three rare answers between them, three groups of
+any size are instant and forty take 0.13 s, in a few megabytes. More rare answers cost more if the
+groups all differ in size: five, of two kinds, in forty such groups took 3 s.
 
 ## Ratings
 

@@ -63,7 +63,9 @@ fn Level.rounded(self, p: Probability) -> Rounded {
 fn first_digit_place(p: Probability) -> Size {
   require not p.part.is_zero()
 
-  var place = 0, scaled = p.part
+  // Each bit that the part is shorter by, after the first, is worth over 0.301 places.
+  var place = max(p.whole.bit_length() - p.part.bit_length() - 1, 0) * 301 / 1_000
+  var scaled = p.part.mul(power_of_ten(place))
   while scaled.compare(p.whole) < 0 {
     scaled = scaled.mul(Nat.from_u64(10))
     place += 1

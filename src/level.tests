@@ -28,6 +28,18 @@ test "a p-value has four significant digits" {
   expect level.show(ratio(999_999, 1_000_000_000_000)) == "1e-6"
 }
 
+test "a tiny p-value has four significant digits too" (digits: u16, zeros: u16, unit: u32) {
+  written = "{1_000 + Int(digits) % 9_000}"
+  exponent = 5 + Int(zeros) % 7_000
+  common = Nat.from_u64(u64(unit) + 1)
+  p = Probability {
+    part: Nat.from_u64(1_000 + u64(digits) % 9_000).mul(common),
+    whole: Nat.from_u64(10).pow(exponent + 3).mul(common),
+  }
+
+  expect Level.usual().show(p) == "{with_point(written[..1], written[1..])}e-{exponent}"
+}
+
 test "a p-value near the level gets the digits that show which side it's on" {
   expect Level.usual().show(ratio(5_000_004, 100_000_000)) == "0.05000004"
   expect level_of("0.666667").show(ratio(2, 3)) == "0.666667"

@@ -40,13 +40,15 @@ pub data Node { steps: List<Step>, endings: Endings, position: ProofOnly<Positio
 pub type Network {
   // There's a layer for each cell that's filled, and then one with a single node, for whole tables.
   pub readonly layers: List<List<Node>>,
-  // The product of the factorials of the cells that a step decides.
+  // Whether partial tables are weighed in bundles, or one at a time.
+  pub readonly merges: Bool,
+  // The product of the factorials of the cells that a step decides. Only bundles need these.
   pub readonly factors: List<Nat>,
 }
   claim @layers.size > 0 and is_last_layer(@layers[@layers.size - 1])
   claim every depth in 1..@layers.size { leads_to(@layers[depth - 1], @layers[depth]) }
   claim every depth in 1..@layers.size {
-    has_one_scale(@layers[depth - 1], @layers[depth], @factors)
+    if @merges { has_one_scale(@layers[depth - 1], @layers[depth], @factors) }
   }
   claim @layers[0].size == 1
 
@@ -88,19 +90,34 @@ pub fn Network.new(totals: Totals) -> Network {
   )
 
   Layout { layers: forks, kinds, start } = take Layout(totals)
-  factorials = Factorials(totals.rows, totals.columns[..totals.columns.size - 1])
-  factors = kinds.map(kind => factorials.of_step(kind.count, kind.last_cell))
   spec laid_out = forks
   layers = sum_up(forks)
-  proof scales_agree(laid_out, layers, start, kinds, factors, totals.trim())
+  merges = is_worth_merging(layers)
+  var factors = List<Nat>()
+  if merges {
+    factorials = Factorials(totals.rows, totals.columns[..totals.columns.size - 1])
+    factors = kinds.map(kind => factorials.of_step(kind.count, kind.last_cell))
+    proof scales_agree(laid_out, layers, start, kinds, factors, totals.trim())
+  }
+
+  proof nodes_are_chained(laid_out, layers, start, kinds, totals.trim())
   proof paths_are_tables(laid_out, layers, start, kinds, totals)
-  network = Network { layers, factors }
+  network = Network { layers, merges, factors }
   var binomials = Binomials.new()
   if network.all().weight != binomials.deal(totals.columns) {
     panic("the tables' probabilities add up to 1")
   }
 
   network
+}
+
+// No layer has more partial tables than there are tables. So if those are few, following each one
+// takes only a few times the work that built the network. With short weights, merging costs little.
+fn is_worth_merging(layers: [List<Node>]) -> Bool {
+  all = layers[0][0].endings
+  steps = layers.sum(layer => layer.sum(node => node.steps.size))
+  all.weight.bit_length() <= 512
+    or all.tables.compare(Nat.from_u64(u64(16 * steps / layers.size))) > 0
 }
 
 // Summarizes all the tables.

@@ -9,6 +9,7 @@ import ./survey { Survey }
 import ./level { Level }
 import ./method { Method }
 import ./omission { Omission }
+import ./pair { pairs_among }
 import ./probability { Probability, at_most }
 import ./ranking { Ranking }
 import ./verdict { Finding, Verdict }
@@ -41,8 +42,10 @@ pub fn write(survey: Survey, level: Level, lists_outcomes: Bool) -> Text {
   }
 
   // With only two groups, the overall test has already compared them.
-  pairs = follow_up.compare_pairs(counts)
-  if pairs.size > 1 { sections.push(pairs_section(pairs, counts.method, level)) }
+  if pairs_among(counts.group_totals()).size > 1 {
+    sections.push(pairs_section(follow_up.compare_pairs(counts), counts.method, level))
+  }
+
   if lists_outcomes {
     sections.push(outcomes_section(tested.outcomes(), counts, level))
   }

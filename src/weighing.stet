@@ -12,7 +12,7 @@ import ./tables { tail_of }
 import ./tally { Tally }
 import ./window { Limits, Window, early_fates_are_right }
 
-part proofs/weighing
+part singly, proofs/singly, proofs/weighing
 
 // All the tables that have one weight, and so are exactly as likely as each other.
 data Tier { weight: Nat, tables: Nat, example: Frozen<Trail>? }
@@ -49,8 +49,33 @@ fn weigh(network: Network, window: Window, wants_examples: Bool) -> Weighing {
   claim result.lighter.value() + result.tiers.sum(tier => share_of_tail(tier, window.high))
     == tail_of(network.all().weights.listed, limit)
 
-  one = Nat.from_u64(1)
   example = if wants_examples { some(Frozen.of(Trail.start)) } else { none }
+  var settled = Settled {}
+  var tiers = if network.merges {
+    settled.weigh_bundles(network, window, example)
+  } else {
+    settled.weigh_singly(network, window, example)
+  }
+
+  for tier in tiers { settled.tables = settled.tables.add(tier.tables) }
+  if settled.tables != network.all().tables { panic("every table is weighed once") }
+  tiers.sort_with((a, b) => a.weight.compare(b.weight) < 0)
+  Weighing { lighter: settled.lighter_weight, tiers, whole: network.all().weight }
+}
+
+// Settles the tables outside the window, and returns the others.
+fn Settled.weigh_bundles(
+  edit self,
+  network: Network,
+  window: Window,
+  example: Frozen<Trail>?,
+) -> List<Tier> {
+  spec limit = window.high.value()
+  proved require window.low.value() <= limit, network.merges
+  claim @lighter_weight.value() + result.sum(tier => share_of_tail(tier, window.high))
+    == old @lighter_weight.value() + tail_of(network.all().weights.listed, limit)
+
+  one = Nat.from_u64(1)
   empty = Bundle {
     product: 0,
     tables: :small(1),
@@ -62,21 +87,17 @@ fn weigh(network: Network, window: Window, wants_examples: Bool) -> Weighing {
   start = Arrivals { scale: one, bundles: [empty], tail: proof_only(Tail.at(root, limit)) }
   prove start.tail.of(1) == tail_of(root.endings.weights.listed, limit)
 
-  var front = Front { nodes: [start], products: [one] }, settled = Settled {}
+  var front = Front { nodes: [start], products: [one] }
   spec goal = Goal { limit, scale: root.position.scale_to_come() }
   for depth in 1..network.layers.size {
     invariant front.is_at(network.layers[depth - 1], goal)
-    invariant settled.lighter_weight.value() + front.in_tail()
-      == tail_of(root.endings.weights.listed, limit)
+    invariant @lighter_weight.value() + front.in_tail()
+      == old @lighter_weight.value() + tail_of(root.endings.weights.listed, limit)
 
-    front = advance(front, network, depth, window, edit settled, proof_only(goal))
+    front = advance(front, network, depth, window, edit self, proof_only(goal))
   }
 
-  var tiers = tiers_of(front.nodes[0], front.products, proof_only(window.high))
-  for tier in tiers { settled.tables = settled.tables.add(tier.tables) }
-  if settled.tables != network.all().tables { panic("every table is weighed once") }
-  tiers.sort_with((a, b) => a.weight.compare(b.weight) < 0)
-  Weighing { lighter: settled.lighter_weight, tiers, whole: network.all().weight }
+  tiers_of(front.nodes[0], front.products, proof_only(window.high))
 }
 
 fn tiers_of(finished: Arrivals, products: [Nat], limit: ProofOnly<Nat>) -> List<Tier> {
@@ -107,7 +128,9 @@ fn advance(
   edit settled: Settled,
   goal: ProofOnly<Goal>,
 ) -> Front {
-  proved require 0 < depth < network.layers.size, front.is_at(network.layers[depth - 1], goal)
+  proved require network.merges,
+    0 < depth < network.layers.size,
+    front.is_at(network.layers[depth - 1], goal)
   proved require window.low.value() <= window.high.value(), goal.limit == window.high.value()
   claim result.is_at(network.layers[depth], goal)
   claim settled.lighter_weight.value() + result.in_tail()
@@ -194,7 +217,9 @@ fn Merger.gather(
   target: ProofOnly<Size>,
   goal: ProofOnly<Goal>,
 ) -> Arrivals {
-  proved require 0 < depth < network.layers.size, target < network.layers[depth].size
+  proved require network.merges,
+    0 < depth < network.layers.size,
+    target < network.layers[depth].size
   spec layer = network.layers[depth]
   proved require front.is_at(network.layers[depth - 1], goal),
     @is_for(front.products, network.factors)

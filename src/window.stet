@@ -9,6 +9,20 @@ pub data Window { low: Nat, high: Nat }
 // Where the tables that a partial one can become are, compared with the window.
 pub type Fate = all_lighter | all_heavier | undecided
 
+// Returns the fate of a partial table that has this weight and these endings.
+pub fn Window.fate(self, partial: Nat, endings: Endings) -> Fate {
+  claim every ending in endings.weights.listed {
+    match result {
+      :all_lighter => partial.value() * ending < @low.value()
+      :all_heavier => partial.value() * ending > @high.value()
+      :undecided => true
+    }
+  }
+
+  if partial.mul(endings.lightest).compare(@high) > 0 { return :all_heavier }
+  if partial.mul(endings.heaviest).compare(@low) < 0 { :all_lighter } else { :undecided }
+}
+
 // The products of factorials that decide a partial table's fate at one node. Its weight is the
 // node's scale divided by its product, so a larger product means a lighter table.
 pub type Limits { heavier_up_to: Nat, lighter_above: Nat }
