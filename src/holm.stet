@@ -1,4 +1,5 @@
 // Holm's correction for making several comparisons at once.
+import ./ordering { is_smallest_first, number_up_to, smallest_first }
 import ./probability { Probability, at_most, at_most_is_transitive, multiple_at_most }
 
 part proofs/holm
@@ -36,46 +37,62 @@ pub fn correct(raw: [Probability]) -> List<Probability> {
   // No comparison ever looks stronger than it did.
   claim each_at_most(raw, result)
 
-  products = raw.map(p => product(raw, p))
-  raw.map(p => largest_product(raw, products, p))
+  // Hundreds of groups have tens of thousands of pairs, which are too many to compare with each
+  // other.
+  sorted = smallest_first(raw)
+  largest = largest_products(sorted)
+  proof order_is_ignored(raw, sorted)
+  raw.map(p => corrected_among(sorted, largest, p))
 }
 
-spec fn is_product(raw: [Probability], p: Probability, product: Probability) -> Bool {
-  every level: Probability {
+// True if this is the largest product among the first p-values, as far as a level below 1 can tell.
+spec fn is_largest_product(largest: Probability, sorted: [Probability], end: Int) -> Bool {
+  0 <= end <= sorted.size and every level: Probability {
     if level.is_below_one() {
-      at_most(product, level) == multiple_at_most(p, number_left(raw, p), level)
+      at_most(largest, level)
+        == every at in 0..end { multiple_at_most(sorted[at], sorted.size - at, level) }
     }
   }
 }
 
-fn product(raw: [Probability], p: Probability) -> Probability {
-  claim is_product(raw, p, result)
+// Multiplies each p-value by the number from there on, and carries the largest product forward.
+fn largest_products(sorted: [Probability]) -> List<Probability> {
+  claim result.size == sorted.size
+  claim every at, largest in result { is_largest_product(largest, sorted, at + 1) }
 
-  p.times(raw.count(other => p.is_at_most(other)))
+  var all = List<Probability>()
+  for at, p in sorted {
+    invariant all.size == at
+    invariant every done, largest in all { is_largest_product(largest, sorted, done + 1) }
+
+    product = p.times(sorted.size - at)
+    largest = if at > 0 { all[at - 1].max(product) } else { product }
+    prove is_largest_product(largest, sorted, at + 1)
+    all.push(largest)
+  }
+
+  all
 }
 
-fn largest_product(raw: [Probability], products: [Probability], p: Probability) -> Probability {
-  proved require products.size == raw.size, raw.has(p)
-  proved require every at in 0..raw.size { is_product(raw, raw[at], products[at]) }
+fn corrected_among(sorted: [Probability], largest: [Probability], p: Probability) -> Probability {
+  proved require is_smallest_first(sorted), sorted.has(p), largest.size == sorted.size
+  proved require every at, product in largest { is_largest_product(product, sorted, at + 1) }
   claim at_most(p, result)
   claim every level: Probability {
-    if level.is_below_one() { at_most(result, level) == passes(raw, p, level) }
+    if level.is_below_one() { at_most(result, level) == passes(sorted, p, level) }
   }
 
-  var largest = p
-  for at, other in raw {
-    invariant at_most(p, largest)
-    invariant every level: Probability {
-      at_most(largest, level)
-        == (at_most(p, level) and every done in 0..at {
-          if at_most(raw[done], p) { at_most(products[done], level) }
-        })
-    }
-
-    if other.is_at_most(p) { largest = largest.max(products[at]) }
+  end = number_up_to(sorted, p)
+  prove end > 0 and is_largest_product(largest[end - 1], sorted, end)
+  prove every level: Probability {
+    passes(sorted, p, level)
+      == every at in 0..end { multiple_at_most(sorted[at], sorted.size - at, level) }
+  } by {
+    passes_in_order(sorted, p, end, level)
   }
 
-  largest
+  proof product_is_no_smaller(largest[end - 1], sorted, end, p)
+  largest[end - 1]
 }
 
 // Making p-values smaller never stops one from passing. So a comparison that fails when they're all

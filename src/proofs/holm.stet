@@ -1,5 +1,91 @@
-// The lemmas behind `best_case_passes_too`.
+// The lemmas behind `correct` and `best_case_passes_too`.
 part of holm
+
+proof fn order_is_ignored(raw: [Probability], sorted: [Probability]) {
+  require is_permutation(sorted, raw)
+  claim every p in raw {
+    sorted.has(p) and every level: Probability { passes(sorted, p, level) == passes(raw, p, level) }
+  }
+
+  prove every p in raw { number_left(sorted, p) == number_left(raw, p) }
+}
+
+// Of p-values that tie, the first has the most left, so the others add nothing to the rule.
+proof fn passes_in_order(sorted: [Probability], p: Probability, end: Int, level: Probability) {
+  require is_smallest_first(sorted), 0 <= end <= sorted.size
+  require every at, other in sorted { at_most(other, p) == (at < end) }
+  claim passes(sorted, p, level)
+    == every at in 0..end { multiple_at_most(sorted[at], sorted.size - at, level) }
+
+  if passes(sorted, p, level) {
+    prove every at in 0..end { multiple_at_most(sorted[at], sorted.size - at, level) } by {
+      left_from(sorted, sorted[at], at)
+      smaller_multiple(
+        sorted[at],
+        sorted.size - at,
+        sorted[at],
+        number_left(sorted, sorted[at]),
+        level,
+      )
+    }
+  } else if every at in 0..end { multiple_at_most(sorted[at], sorted.size - at, level) } {
+    prove every at in 0..end {
+      multiple_at_most(sorted[at], number_left(sorted, sorted[at]), level)
+    } by {
+      first_tie_passes(sorted, sorted[at], at, level)
+    }
+  }
+}
+
+proof fn left_from(sorted: [Probability], p: Probability, at: Int) {
+  require 0 <= at <= sorted.size, every later in at..sorted.size { at_most(p, sorted[later]) }
+  claim number_left(sorted, p) >= sorted.size - at
+  claim if every earlier in 0..at { not at_most(p, sorted[earlier]) } {
+    number_left(sorted, p) == sorted.size - at
+  }
+
+  prove sorted == sorted[..at] + sorted[at..]
+  prove sorted[at..].all(other => at_most(p, other))
+}
+
+proof fn first_tie_passes(sorted: [Probability], p: Probability, at: Int, level: Probability) {
+  require is_smallest_first(sorted), 0 <= at < sorted.size, at_most(p, sorted[at])
+  require every done in 0..at + 1 { multiple_at_most(sorted[done], sorted.size - done, level) }
+  decreases at
+  claim multiple_at_most(p, number_left(sorted, p), level)
+
+  if at > 0 and at_most(p, sorted[at - 1]) {
+    first_tie_passes(sorted, p, at - 1, level)
+  } else {
+    prove every later in at..sorted.size { at_most(p, sorted[later]) } by {
+      at_most_is_transitive(p, sorted[at], sorted[later])
+    }
+
+    prove every earlier in 0..at { not at_most(p, sorted[earlier]) } by {
+      at_most_is_transitive(p, sorted[earlier], sorted[at - 1])
+    }
+
+    left_from(sorted, p, at)
+    smaller_multiple(p, number_left(sorted, p), sorted[at], sorted.size - at, level)
+  }
+}
+
+proof fn product_is_no_smaller(
+  largest: Probability,
+  sorted: [Probability],
+  end: Int,
+  p: Probability,
+) {
+  require is_smallest_first(sorted), is_largest_product(largest, sorted, end), sorted.has(p)
+  require every at, other in sorted { at_most(other, p) == (at < end) }
+  claim at_most(p, largest)
+
+  if largest.is_below_one() and sorted.find(p) is some(at) {
+    prove at_most(largest, largest), at < end
+    prove multiple_at_most(p, sorted.size - at, largest)
+    smaller_multiple(p, 1, p, sorted.size - at, largest)
+  }
+}
 
 // The first real p-value from `floor` up has passed, and has at least as many left as `floor` has.
 proof fn one_step_passes(
