@@ -94,6 +94,10 @@ takes a second or less, with any option. With two or three rare answers between 
 any size are instant and forty take 0.13 s, in a few megabytes. More rare answers cost more if the
 groups all differ in size: five, of two kinds, in forty such groups took 3 s.
 
+Many groups are quick too, if they have only a few rare answers. Three hundred groups of twenty with
+two take under a second, with all of their 44,850 pairs. Three hundred groups of one answer each are
+about as quick, whatever those answers are.
+
 ## Ratings
 
 Fisher's test ignores the order of your answers. To test by that order, give `counts` or `rows` your

@@ -5,6 +5,7 @@ import ./empty_group { empty_groups_change_nothing }
 import ./exact_test { ExactTest, Outcome }
 import ./probability { Probability }
 import ./rank_test { RankTest }
+import ./singles { Singles }
 import ./tables { tables_with }
 import ./verdict { Finding }
 
@@ -12,12 +13,13 @@ pub type Analysis { given: Counts, test: Test }
   // No test is given a group with no answers, so such a group can't cost it anything.
   claim @given.is_answered_as(@test.counts())
 
-type Test = fisher(ExactTest) | kruskal_wallis(RankTest)
+type Test = fisher(ExactTest) | kruskal_wallis(RankTest) | singles(Singles)
 
 fn Test.counts(self) -> read Counts {
   match self {
     :fisher(exact) => exact.counts
     :kruskal_wallis(ranks) => ranks.counts
+    :singles(singles) => singles.counts
   }
 }
 
@@ -27,6 +29,7 @@ pub fn Analysis.new(counts: Counts) -> Analysis {
 
   answered = counts.without_empty_groups()
   test: Test = match counts.method {
+    _ if Singles.of(answered) is some(singles) => :singles(singles)
     :fisher => :fisher(ExactTest(answered))
     :kruskal_wallis => :kruskal_wallis(RankTest(answered))
   }
@@ -44,6 +47,7 @@ pub fn Analysis.tables(self) -> Nat {
   match @test {
     :fisher(exact) => exact.tables()
     :kruskal_wallis(ranks) => ranks.tables()
+    :singles(singles) => singles.tables()
   }
 }
 
@@ -54,6 +58,7 @@ pub fn Analysis.p_value(self) -> Probability {
   match @test {
     :fisher(exact) => exact.p_value()
     :kruskal_wallis(ranks) => ranks.p_value()
+    :singles(singles) => singles.finding().p
   }
 }
 
@@ -64,6 +69,7 @@ pub fn Analysis.finding(self) -> Finding {
   match @test {
     :fisher(exact) => exact.finding()
     :kruskal_wallis(ranks) => ranks.finding()
+    :singles(singles) => singles.finding()
   }
 }
 
@@ -72,6 +78,7 @@ pub fn Analysis.most_extreme(self) -> Counts {
   answered = match @test {
     :fisher(exact) => exact.most_extreme()
     :kruskal_wallis(ranks) => ranks.most_extreme()
+    :singles(singles) => singles.example()
   }
 
   var cells = @given.cells
@@ -85,5 +92,6 @@ pub fn Analysis.outcomes(self) -> List<Outcome> {
   match @test {
     :fisher(exact) => exact.outcomes()
     :kruskal_wallis(ranks) => ranks.outcomes()
+    :singles(singles) => [singles.outcome()]
   }
 }

@@ -72,7 +72,7 @@ pub proof fn Dealt.weight_of_row(self, row: [Int]) {
   cancel(@weight([row], [row.sum()], row), @of_row(row), factorials(row))
 }
 
-proof fn share_by_factorials(share: [Int], columns: [Int]) {
+pub proof fn share_by_factorials(share: [Int], columns: [Int]) {
   require is_split(share, columns, share.sum())
   decreases columns.size
   claim weight_of(share, columns) * factorials(share) * factorials(minus(columns, share))

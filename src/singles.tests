@@ -1,0 +1,32 @@
+import random
+import ./exact_test { ExactTest }
+import ./helpers { counts_of }
+import ./method { Method }
+import ./rank_test { RankTest }
+
+type Groups = Int where 1 <= it <= 9
+type Answers = Int where 1 <= it <= 9
+
+fn summary(outcome: Outcome) -> (Text, Nat, Counts, Bool) {
+  (outcome.p.fraction(), outcome.tables, outcome.example, outcome.is_observed)
+}
+
+test "groups of one answer get the outcome and the example that weighing finds" (
+  given: [u8; 9],
+  groups: Groups,
+  answers: Answers,
+  seed: u64,
+) {
+  cells = given[..groups].map(own => List.filled_by(answers, at => Int(at == Int(own) % answers)))
+  var rng = random.new(seed), counts = counts_of(cells, each(Method.all))
+  rng.shuffle(edit counts.groups)
+  weighed = match counts.method {
+    :fisher => ExactTest(counts).outcomes()
+    :kruskal_wallis => RankTest(counts).outcomes()
+  }
+
+  singles = Singles.of(counts) else panic("each group has one answer")
+  expect [summary(singles.outcome())] == weighed.map(outcome => summary(outcome))
+}
+
+expect Singles.of(counts_of([[1, 0], [1, 1]])) is none
