@@ -7,7 +7,7 @@ import ./level { Level }
 import ./method { Method }
 import ./pair { Pair, pairs_among }
 import ./probability { Probability, at_most }
-import ./rank_floors
+import ./rank_floors { RankFloors }
 import ./ranking { higher_group }
 import ./tables { has_totals }
 import ./verdict { Finding }
@@ -104,12 +104,13 @@ fn at_best(pairs: [Pair], counts: Counts) -> List<Probability> {
 
   sizes = counts.group_totals()
   answer_totals = counts.answer_totals()
-  var floors = Floors(answer_totals), lowest = List<Probability>()
+  var floors = Floors(answer_totals), by_rank = RankFloors(answer_totals)
+  var lowest = List<Probability>()
   for pair in pairs {
     (first, second) = (sizes[pair.first], sizes[pair.second])
     lowest.push(match counts.method {
       :fisher => floors.of_pair(first, second)
-      :kruskal_wallis => rank_floors.of_pair(first, second, answer_totals)
+      :kruskal_wallis => by_rank.of_pair(first, second)
     })
   }
 

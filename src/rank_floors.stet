@@ -24,8 +24,29 @@ data Cut { higher: Int = 0, lower: Int = 0 }
 // The top of a share: its number of answers, and the cut if either group is the higher one.
 data Top { size: Int = 0, by_first: Cut = Cut {}, by_second: Cut = Cut {} }
 
+// The floors that have been found, since many pairs have groups of the same two sizes.
+pub type RankFloors {
+  pub readonly answer_totals: List<Int>,
+  known: Map<(Int, Int), Probability> = Map(),
+}
+  claim every sizes, floor in @known {
+    is_pair_floor(:kruskal_wallis, floor, sizes.0, sizes.1, @answer_totals)
+  }
+
+pub fn RankFloors.new(answer_totals: [Int]) -> RankFloors { RankFloors { answer_totals } }
+
+pub fn RankFloors.of_pair(edit self, first: Int, second: Int) -> Probability {
+  claim is_pair_floor(:kruskal_wallis, result, first, second, @answer_totals)
+  claim @answer_totals == old @answer_totals
+
+  if @known.get((first, second)) is some(floor) { return floor }
+  floor = of_pair(first, second, @answer_totals)
+  @known[(first, second)] = floor
+  floor
+}
+
 // Returns the floor of two groups that have these totals.
-pub fn of_pair(first: Int, second: Int, answer_totals: [Int]) -> Probability {
+fn of_pair(first: Int, second: Int, answer_totals: [Int]) -> Probability {
   require first > 0, second > 0
   claim is_pair_floor(:kruskal_wallis, result, first, second, answer_totals)
 
