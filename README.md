@@ -31,6 +31,9 @@ your answers are called 1, 2 and 3, leave the first cell blank. `rows` prints it
 the group's or the answer's column also occurs in that column. So raw rows without a header can go
 unnoticed, and so can a title that fills both columns, which makes your header a respondent.
 
+Every line of raw rows below the header is a respondent, even a second header or a footer. And two
+stray quotes, in any column, join the lines between them. Neither gets a warning.
+
 Leave your spreadsheet's totals out of a table of counts. A row or column called Total, Totals, Grand
 total or Sum, in any mix of capitals, is refused whatever its counts, unless it's a column that you
 omit. If it's real data, rename it. One called All is refused only if it adds up all the others.
@@ -156,6 +159,9 @@ It doesn't depend on the strength of the association. With groups of about the s
 | 5      | 1 to 5  |                         | 40 took 2 s, and 50 took 6 s |
 | 2      | 0 to 10 | 60                      |                              |
 | 3      | 0 to 10 |                         | 30 took 7 s, and 36 took 29 s |
+
+Unequal groups and many points cost far more. On five points, groups of 5, 6, 7, 9, 10 and 11 took
+27 s. On 31 points, groups of 15, 16 and 17 passed 6 GB in 4 s.
 
 `--possible` costs much more: sixty answers in three groups took 11 s and 1.3 GB. Large groups with
 two or three rare answers between them are as quick as they are without a scale.
