@@ -34,6 +34,7 @@ pub fn write(survey: Survey, level: Level, lists_outcomes: Bool) -> Text {
   tested = Analysis(counts)
   finding = tested.finding()
   var sections: List<Text> = [survey_section(survey), overall_section(tested, finding, level)]
+  spec opening = sections
   if counts.method == :kruskal_wallis { sections.push(mean_ranks_section(counts)) }
   if not finding.p.is_at_most(finding.smallest) {
     sections.push(
@@ -50,6 +51,8 @@ pub fn write(survey: Survey, level: Level, lists_outcomes: Bool) -> Text {
     sections.push(outcomes_section(tested.outcomes(), counts, level))
   }
 
+  prove sections.size >= 2 and sections[0] == opening[0] and sections[1] == opening[1]
+  prove sections.join("\n").starts_with(opening[0] + "\n" + opening[1])
   sections.join("\n")
 }
 
