@@ -74,7 +74,6 @@ pub proof fn empty_groups_change_nothing(counts: Counts, answered: Counts) {
   }
 
   (rows, columns) = (counts.row_sums(), counts.column_sums())
-  counts.has_its_totals()
   answered_has_totals(counts.cells, rows, columns)
   prove answered.row_sums() == positive(rows) and answered.column_sums() == columns
   same_tables(rows, columns)
@@ -83,7 +82,6 @@ pub proof fn empty_groups_change_nothing(counts: Counts, answered: Counts) {
     tail(counts.method, answered_rows(table), positive(rows), columns)
       == tail(counts.method, table, rows, columns)
   } by {
-    lists_every_table_once(rows, columns, table)
     same_tail(counts.method, table, rows, columns)
   }
 }
@@ -97,16 +95,12 @@ proof fn answered_has_totals(table: [List<Int>], rows: [Int], columns: [Int]) {
   claim has_totals(answered_rows(table), positive(rows), columns)
 
   if table.size > 0 {
-    totals_without_first_row(table, rows, columns)
     answered_has_totals(table[1..], rows[1..], minus(columns, table[0]))
     if rows[0] > 0 {
-      prove answered_rows(table) == [table[0]] + answered_rows(table[1..])
       prove positive(rows) == [rows[0]] + positive(rows[1..])
       totals_without_first_row(answered_rows(table), positive(rows), columns)
     } else {
       arrangement.empty_line(table[0])
-      prove minus(columns, table[0]) == columns
-      prove answered_rows(table) == answered_rows(table[1..]), positive(rows) == positive(rows[1..])
     }
   }
 }
@@ -167,7 +161,6 @@ proof fn same_after_rows(firsts: [List<Int>], later: [Int], columns: [Int]) {
   if firsts.last() is some(row) {
     same_after_rows(firsts[..firsts.size - 1], later, columns)
     rests = tables_with(later, minus(columns, row))
-    prove every rest in rests { answered_rows([row] + rest) == [row] + answered_rows(rest) }
     prove tables_with(positive(later), minus(columns, row)).map(rest => [row] + rest)
       == rests.map(rest => [row] + rest).map(table => answered_rows(table))
   }
@@ -178,8 +171,6 @@ proof fn same_tail(method: Method, table: [List<Int>], rows: [Int], columns: [In
   claim likelihoods(positive(rows), columns) == likelihoods(rows, columns)
   claim tail(method, answered_rows(table), positive(rows), columns)
     == tail(method, table, rows, columns)
-
-  prove rows.all(size => size >= 0)
 
   same_tables(rows, columns)
   same_sizes(rows)
@@ -204,12 +195,9 @@ proof fn same_sizes(rows: [Int]) {
     factorials_by_first(rows)
     prove rows.map(size => max(size, 1))[1..] == rows[1..].map(size => max(size, 1))
     if rows[0] > 0 {
-      prove positive(rows) == [rows[0]] + positive(rows[1..])
       factorials_by_first(positive(rows))
       prove positive(rows).map(size => max(size, 1))[1..]
         == positive(rows[1..]).map(size => max(size, 1))
-    } else {
-      prove positive(rows) == positive(rows[1..])
     }
   }
 }
@@ -223,15 +211,11 @@ proof fn same_cells(table: [List<Int>], width: Int, scoring: Scoring) {
   if table.size > 0 {
     (row, later) = (table[0], table[1..])
     same_cells(later, width, scoring)
-    prove table == [row] + later
     cell_factorials_by_rows(row, later)
     if row.sum() > 0 {
-      prove answered_rows(table) == [row] + answered_rows(later)
       cell_factorials_by_rows(row, answered_rows(later))
     } else {
       arrangement.empty_line(row)
-      prove answered_rows(table) == answered_rows(later)
-      unfold scoring.of_group(rank_sum(row, scoring.ranks), row.sum())
     }
   }
 }

@@ -67,7 +67,6 @@ fn largest_products(sorted: [Probability]) -> List<Probability> {
 
     product = p.times(sorted.size - at)
     largest = if at > 0 { all[at - 1].max(product) } else { product }
-    prove is_largest_product(largest, sorted, at + 1)
     all.push(largest)
   }
 
@@ -83,7 +82,6 @@ fn corrected_among(sorted: [Probability], largest: [Probability], p: Probability
   }
 
   end = number_up_to(sorted, p)
-  prove end > 0 and is_largest_product(largest[end - 1], sorted, end)
   prove every level: Probability {
     passes(sorted, p, level)
       == every at in 0..end { multiple_at_most(sorted[at], sorted.size - at, level) }

@@ -100,7 +100,6 @@ pub fn Network.new(totals: Totals) -> Network {
     proof scales_agree(laid_out, layers, start, kinds, factors, totals.trim())
   }
 
-  proof nodes_are_chained(laid_out, layers, start, kinds, totals.trim())
   proof paths_are_tables(laid_out, layers, start, kinds, totals)
   network = Network { layers, merges, factors }
   var binomials = Binomials.new()

@@ -15,7 +15,6 @@ pub fn smallest_first(ps: [Probability]) -> List<Probability> {
 
   if ps.size <= 1 { return ps }
   middle = ps.size / 2
-  prove ps == ps[..middle] + ps[middle..]
   merged(smallest_first(ps[..middle]), smallest_first(ps[middle..]))
 }
 
@@ -25,7 +24,6 @@ fn merged(one: [Probability], other: [Probability]) -> List<Probability> {
 
   var all = List<Probability>(), i = 0, j = 0
   while i < one.size or j < other.size {
-    invariant 0 <= i <= one.size and 0 <= j <= other.size
     invariant is_permutation(all, one[..i] + other[..j]) and is_smallest_first(all)
     invariant every done in all {
       (every at in i..one.size { at_most(done, one[at]) })
@@ -40,10 +38,6 @@ fn merged(one: [Probability], other: [Probability]) -> List<Probability> {
       all.push(one[i])
       i += 1
     } else {
-      prove every at in i..one.size { at_most(other[j], one[at]) } by {
-        at_most_is_transitive(other[j], one[i], one[at])
-      }
-
       all.push(other[j])
       j += 1
     }
@@ -60,7 +54,6 @@ pub fn number_up_to(sorted: [Probability], p: Probability) -> Size {
   proof splits_at(sorted, p)
   var low = 0, high = sorted.size
   while low < high {
-    invariant 0 <= low <= high <= sorted.size
     invariant every at in 0..low { at_most(sorted[at], p) }
     invariant every at in high..sorted.size { not at_most(sorted[at], p) }
 
@@ -78,7 +71,5 @@ proof fn splits_at(sorted: [Probability], p: Probability) {
     every earlier in 0..later {
       if at_most(sorted[later], p) { at_most(sorted[earlier], p) }
     }
-  } by {
-    at_most_is_transitive(sorted[earlier], sorted[later], p)
   }
 }

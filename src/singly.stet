@@ -30,7 +30,7 @@ fn Settled.weigh_singly(
   var queues: List<Queue> = [Queue { partials: [empty], tail: proof_only(Tail.at(root, limit)) }]
   prove Tail.at(root, limit).of(1) == tail_of(root.endings.weights.listed, limit)
   for depth in 1..network.layers.size {
-    invariant are_queues_at(queues, network.layers[depth - 1], limit)
+    // What's settled, and what the queues will still add, is the whole tail.
     invariant @lighter_weight.value() + queues.sum(queue => queue.in_tail())
       == old @lighter_weight.value() + tail_of(root.endings.weights.listed, limit)
 
@@ -59,7 +59,6 @@ fn Settled.advance_singly(
   for source, node in previous {
     spec earlier = old @lighter_weight.value() + queues[..source].sum(queue => queue.in_tail())
 
-    invariant are_queues_at(next, layer, limit)
     invariant @lighter_weight.value() + next.sum(queue => queue.in_tail()) == earlier
 
     partials = queues[source].partials
@@ -94,7 +93,6 @@ fn Settled.follow(
     == old @lighter_weight.value() + (old queue).in_tail() + tail.of_partials(partials, ways)
 
   for at, partial in partials {
-    invariant queue.tail == tail
     invariant @lighter_weight.value() + queue.in_tail()
       == old @lighter_weight.value()
         + (old queue).in_tail()

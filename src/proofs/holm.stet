@@ -20,13 +20,6 @@ proof fn passes_in_order(sorted: [Probability], p: Probability, end: Int, level:
   if passes(sorted, p, level) {
     prove every at in 0..end { multiple_at_most(sorted[at], sorted.size - at, level) } by {
       left_from(sorted, sorted[at], at)
-      smaller_multiple(
-        sorted[at],
-        sorted.size - at,
-        sorted[at],
-        number_left(sorted, sorted[at]),
-        level,
-      )
     }
   } else if every at in 0..end { multiple_at_most(sorted[at], sorted.size - at, level) } {
     prove every at in 0..end {
@@ -43,9 +36,6 @@ proof fn left_from(sorted: [Probability], p: Probability, at: Int) {
   claim if every earlier in 0..at { not at_most(p, sorted[earlier]) } {
     number_left(sorted, p) == sorted.size - at
   }
-
-  prove sorted == sorted[..at] + sorted[at..]
-  prove sorted[at..].all(other => at_most(p, other))
 }
 
 proof fn first_tie_passes(sorted: [Probability], p: Probability, at: Int, level: Probability) {
@@ -57,16 +47,11 @@ proof fn first_tie_passes(sorted: [Probability], p: Probability, at: Int, level:
   if at > 0 and at_most(p, sorted[at - 1]) {
     first_tie_passes(sorted, p, at - 1, level)
   } else {
-    prove every later in at..sorted.size { at_most(p, sorted[later]) } by {
-      at_most_is_transitive(p, sorted[at], sorted[later])
-    }
-
     prove every earlier in 0..at { not at_most(p, sorted[earlier]) } by {
       at_most_is_transitive(p, sorted[earlier], sorted[at - 1])
     }
 
     left_from(sorted, p, at)
-    smaller_multiple(p, number_left(sorted, p), sorted[at], sorted.size - at, level)
   }
 }
 
@@ -81,9 +66,7 @@ proof fn product_is_no_smaller(
   claim at_most(p, largest)
 
   if largest.is_below_one() and sorted.find(p) is some(at) {
-    prove at_most(largest, largest), at < end
     prove multiple_at_most(p, sorted.size - at, largest)
-    smaller_multiple(p, 1, p, sorted.size - at, largest)
   }
 }
 

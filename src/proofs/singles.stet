@@ -34,15 +34,10 @@ proof fn totals_decide(table: [List<Int>], rows: [Int], columns: [Int], scoring:
 
   if table.size > 0 {
     (row, later) = (table[0], table[1..])
-    totals_without_first_row(table, rows, columns)
     totals_decide(later, rows[1..], minus(columns, row), scoring)
-    prove table == [row] + later
-    cell_factorials_by_rows(row, later)
     one_answer(row, scoring.ranks)
     rank_sum_of_rest(row, columns, squares(scoring.ranks))
     unfold scoring.of_group(rank_sum(row, scoring.ranks), 1)
-    prove scoring.spread(table)
-      == scoring.unit * rank_sum(row, squares(scoring.ranks)) + scoring.spread(later)
   } else {
     prove columns.all(total => total == 0)
     no_answer(columns, squares(scoring.ranks))
@@ -54,10 +49,7 @@ proof fn no_answer(row: [Int], ranks: [Int]) {
   decreases row.size
   claim rank_sum(row, ranks) == 0 and factorials(row) == 1
 
-  if row.size > 0 {
-    factorials_by_first(row)
-    no_answer(row[1..], ranks[min(ranks.size, 1)..])
-  }
+  if row.size > 0 { no_answer(row[1..], ranks[min(ranks.size, 1)..]) }
 }
 
 proof fn one_answer(row: [Int], ranks: [Int]) {
@@ -69,12 +61,7 @@ proof fn one_answer(row: [Int], ranks: [Int]) {
   later = ranks[min(ranks.size, 1)..]
   prove squares(ranks)[min(ranks.size, 1)..] == squares(later)
   factorials_by_first(row)
-  if row[0] == 0 {
-    one_answer(row[1..], later)
-  } else {
-    no_answer(row[1..], later)
-    no_answer(row[1..], squares(later))
-  }
+  if row[0] == 0 { one_answer(row[1..], later) } else { no_answer(row[1..], squares(later)) }
 }
 
 // There's one table for each way to deal the groups among the answers.
@@ -95,7 +82,6 @@ proof fn tables_are_deals(rows: [Int], columns: [Int]) {
     } by {
       lists_every_split_once(share, columns, 1)
       prove is_split(share, columns, 1)
-      leaves_totals(share, columns)
       tables_are_deals(later, minus(columns, share))
       deals_after(share, later, columns, unit, rest)
     }
@@ -111,17 +97,7 @@ proof fn tables_are_deals(rows: [Int], columns: [Int]) {
     ways = choose(columns.sum(), 1)
     prove shares.sum(share => weight_of(share, columns)) == ways
     prove tables_with(rows, columns).sum(_ => unit) == rest * ways
-    prove tables_with(rows, columns).sum(_ => unit) == tables_with(rows, columns).size * unit
-    prove factorial(1) == 1 and rest * ways == factorial(columns.sum())
   }
-}
-
-proof fn leaves_totals(share: [Int], columns: [Int]) {
-  require is_split(share, columns, 1)
-  claim minus(columns, share).all(total => total >= 0)
-  claim minus(columns, share).sum() == columns.sum() - 1
-
-  sum_of_minus(columns, share)
 }
 
 proof fn deals_after(share: [Int], later: [Int], columns: [Int], unit: Int, rest: Int) {
@@ -137,6 +113,4 @@ proof fn deals_after(share: [Int], later: [Int], columns: [Int], unit: Int, rest
   one_answer(share, [])
   share_by_factorials(share, columns)
   prove tables_sharing(share, [1], later, columns).size == tables_with(later, left).size
-  prove tables_sharing(share, [1], later, columns).sum(_ => unit)
-    == tables_with(later, left).size * unit
 }

@@ -50,6 +50,5 @@ proof fn Tail.splits_for_partials(
 
   if partials.last() is some(last) {
     @splits_for_partials(first, second, ways, partials[..partials.size - 1])
-    @splits(first, second, ways, last.weight.value())
   }
 }
