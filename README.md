@@ -250,11 +250,13 @@ Proved:
   and two or more of those have answers. It has to add up either in your file as it's written, or
   with all of your omitted answers deleted. The rules above hold with or without a warning. That the
   warnings come in order, never without cause, and change nothing else is only tested.
-- **The warning about raw rows' first line** is given exactly when the name of the group's or the
-  answer's column also occurs in that column, whatever you omit.
+- **The warning about raw rows' first line** is given whenever the name of the group's or the
+  answer's column also occurs in that column, whatever you omit. That it's never printed without
+  cause is only tested.
 
-Checked on every run: the probabilities of all tables add up to 1, and the number of tables that were
-weighed is the number that exist.
+Checked whenever tables are weighed: the probabilities of all tables add up to 1, and the number of
+tables that were weighed is the number that exist. If every group has one answer, all the tables tie,
+and none has to be weighed.
 
 Also only tested: the example tables, the mean ranks, the list that `--possible` prints, the other
 refusals, the exit codes and speed.
