@@ -38,6 +38,64 @@ test "raw rows get the same report as their counts" with scenarios {
   })
 }
 
+test "the groups of raw rows are sorted, with whole numbers first" with scenarios {
+  csv = "id,said\n10,yes\n9,no\n2,yes\nguest,unsure\n"
+  expected = """
+           no  unsure  yes  Total
+    2       0       0    1      1
+    9       1       0    0      1
+    10      0       0    1      1
+    guest   0       1    0      1
+    Total   1       1    2      4
+
+    Tables with these totals:   12
+    p-value:                    1 (exactly 1)
+    Smallest possible p-value:  1 (exactly 1)
+    Verdict:                    not significant at 0.05
+    No table with these totals could be significant at 0.05.
+
+    Pairs of groups, with Holm's correction for 6 comparisons:
+    Pair         p-value  Corrected  At best  Verdict
+    2 vs 9       1        1          1        could never be significant
+    2 vs 10      1        1          1        could never be significant
+    2 vs guest   1        1          1        could never be significant
+    9 vs 10      1        1          1        could never be significant
+    9 vs guest   1        1          1        could never be significant
+    10 vs guest  1        1          1        could never be significant
+
+    """
+  with_tool(() => {
+    expect run_command("rows", input: csv) == CommandResult { stdout: expected }
+  })
+}
+
+test "a spreadsheet's export is read, with its byte order mark, quotes and blank line"
+    with scenarios {
+  csv = "\u{feff}coach;\"yes, often\";no\r\nZoë; 6 ;1\r\n;;\r\nMax;2;4\r\n"
+  expected = """
+           yes, often  no  Total
+    Zoë             6   1      7
+    Max             2   4      6
+    Total           8   5     13
+
+    Tables with these totals:   6
+    p-value:                    0.1026 (exactly 4/39)
+    Smallest possible p-value:  0.004662 (exactly 2/429)
+    Verdict:                    not significant at 0.05
+
+    A table with the smallest possible p-value:
+           yes, often  no  Total
+    Zoë             7   0      7
+    Max             1   5      6
+    Total           8   5     13
+
+    """
+  with_tool(() => {
+    write_file("export.csv", csv)
+    expect run_command("counts export.csv") == CommandResult { stdout: expected }
+  })
+}
+
 test "each kind of mistake has its message and exit code" with scenarios {
   with_tool(() => {
     expect run_command("counts", input: ",a\nx,1,2") == CommandResult {
@@ -53,6 +111,20 @@ test "each kind of mistake has its message and exit code" with scenarios {
     bad_level = run_command("counts tea.csv --level 5")
     expect bad_level.exit_code == 2
     expect bad_level.stderr.contains("must be above 0 and below 1, such as 0.05 or 5%")
+  })
+}
+
+test "a file that two separators would split is refused" with scenarios {
+  with_tool(() => {
+    run = run_command("rows", input: "region;site,said\nnorth;a,yes\nsouth;b,no\n")
+    expect run.exit_code == 1 and run.stdout == "" and run.stderr.contains("separated")
+  })
+}
+
+test "a file that's missing is named" with scenarios {
+  with_tool(() => {
+    expect run_command("counts missing.csv")
+      == CommandResult { exit_code: 2, stderr: "exact: \"missing.csv\": no such file or folder\n" }
   })
 }
 

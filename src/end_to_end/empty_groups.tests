@@ -96,3 +96,42 @@ test "emptied groups are shown with zeros wherever they stand" with scenarios {
       == CommandResult { stdout: expected }
   })
 }
+
+test "empty groups have their zeros in every example that --possible lists" with scenarios {
+  csv = "site,yes,no\nClosed,0,0\nNorth,4,1\nMoved,0,0\nSouth,2,6\n"
+  expected = """
+            yes  no  Total
+    Closed    0   0      0
+    North     4   1      5
+    Moved     0   0      0
+    South     2   6      8
+    Total     6   7     13
+
+    Tables with these totals:   6
+    p-value:                    0.1026 (exactly 4/39)
+    Smallest possible p-value:  0.004662 (exactly 2/429)
+    Verdict:                    not significant at 0.05
+
+    A table with the smallest possible p-value:
+            yes  no  Total
+    Closed    0   0      0
+    North     5   0      5
+    Moved     0   0      0
+    South     1   7      8
+    Total     6   7     13
+
+    Every possible p-value, with a slash between the groups of each example:
+    p-value   Tables  Verdict          Example
+    0.004662       1  significant      0 0 / 5 0 / 0 0 / 1 7
+    0.02098        1  significant      0 0 / 0 5 / 0 0 / 6 2
+    0.1026         1  not significant  0 0 / 4 1 / 0 0 / 2 6  <- your p-value
+    0.2657         1  not significant  0 0 / 1 4 / 0 0 / 5 3
+    0.5921         1  not significant  0 0 / 3 2 / 0 0 / 3 5
+    1              1  not significant  0 0 / 2 3 / 0 0 / 4 4
+    Tables that would be significant at 0.05: 2
+
+    """
+  with_tool(() => {
+    expect run_command("counts --possible", input: csv) == CommandResult { stdout: expected }
+  })
+}

@@ -51,6 +51,15 @@ test "a column called Total can be omitted" with scenarios {
   })
 }
 
+test "a row called All is refused if it adds up" with scenarios {
+  with_tool(() => {
+    expect run_command("counts", input: "team,yes,no\nA,5,1\nB,2,7\nAll,7,8\n") == CommandResult {
+      exit_code: 1,
+      stderr: "exact: the row \"All\" adds up the others, so remove or rename it\n",
+    }
+  })
+}
+
 test "an answer called All is tested if it doesn't add up" with scenarios {
   expected = """
            None  Some  All  Total
@@ -211,6 +220,33 @@ test "a table of ratings gets the same warnings" with scenarios {
     """
   with_tool(() => {
     expect run_command(command, input: csv) == CommandResult { stdout: expected }
+  })
+}
+
+test "a column that only adds up with the omitted answers is warned of" with scenarios {
+  csv = "team,yes,no,dk,n\nA,5,1,1,7\nB,2,7,1,10\n"
+  expected = """
+           yes  no   n  Total
+    A        5   1   7     13
+    B        2   7  10     19
+    Total    7   8  17     32
+    Left out 2 answers of "dk".
+    The column "n" adds up the others, but was tested as data.
+
+    Tables with these totals:   69
+    p-value:                    0.07379 (exactly 36619/496248)
+    Smallest possible p-value:  6.045e-8 (exactly 1/16541600)
+    Verdict:                    not significant at 0.05
+
+    A table with the smallest possible p-value:
+           yes  no   n  Total
+    A        5   8   0     13
+    B        2   0  17     19
+    Total    7   8  17     32
+
+    """
+  with_tool(() => {
+    expect run_command("counts --omit dk", input: csv) == CommandResult { stdout: expected }
   })
 }
 

@@ -10,6 +10,26 @@ test "the level decides the verdict" with scenarios {
   })
 }
 
+test "a p-value just above the level gets the digits that show it" with scenarios {
+  csv = "poured,milk,tea\nmilk first,4,0\ntea first,0,4\n"
+  expected = """
+                milk  tea  Total
+    milk first     4    0      4
+    tea first      0    4      4
+    Total          4    4      8
+
+    Tables with these totals:   5
+    p-value:                    0.028571 (exactly 1/35)
+    Smallest possible p-value:  0.028571 (exactly 1/35)
+    Verdict:                    not significant at 0.02857
+    No table with these totals could be significant at 0.02857.
+
+    """
+  with_tool(() => {
+    expect run_command("counts --level 0.02857", input: csv) == CommandResult { stdout: expected }
+  })
+}
+
 test "the report says when no table could be significant" with scenarios {
   with_tool(() => {
     expect run_command("counts tea.csv -l 0.028").stdout.ends_with(
