@@ -3,8 +3,7 @@
 import big { Nat }
 import ./binomials { Binomials }
 import ./combinatorics {
-  cancel, factorial, factorials, factorials_of_joined, product, product_ignores_order,
-  product_of_joined,
+  factorial, factorials, factorials_of_joined, product, product_ignores_order, product_of_joined,
 }
 import ./counts { Counts }
 import ./layout { Totals }
@@ -13,7 +12,7 @@ import ./symmetry {
   transposed_has_totals, transposing_changes_nothing,
 }
 import ./tables {
-  cell_factorials, has_totals, likelihood, likelihood_is_exact, likelihoods, sums, transposed,
+  cell_factorials, has_totals, likelihood, likelihood_is_exact, likelihoods, transposed,
 }
 
 part proofs/arrangement

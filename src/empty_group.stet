@@ -5,13 +5,12 @@ import ./counts { Counts }
 import ./method { Method }
 import ./probability { Probability }
 import ./rank_symmetry
-import ./scoring { Scoring, rank_sum }
+import ./scoring { Scoring }
 import ./summing { share_of, shares_add_up }
 import ./symmetry
 import ./tables {
   cell_factorials, cell_factorials_by_rows, is_p_value, is_row, likelihood, likelihoods, minus,
-  rows_with, sums, tables_with, tail, tail_by_spread, has_totals, lists_every_table_once,
-  totals_without_first_row,
+  rows_with, sums, tables_with, tail, has_totals, totals_without_first_row,
 }
 
 spec fn has_p_value(method: Method, p: Probability, table: [List<Int>], width: Int) -> Bool {

@@ -1,7 +1,7 @@
 // Fisher's exact test, as Freeman and Halton extended it to tables of any shape.
 import big { Nat }
 import ./arrangement { Arrangement }
-import ./combinatorics { cancel, factorials }
+import ./combinatorics { factorials }
 import ./counts { Counts }
 import ./network { Network }
 import ./probability { Probability }

@@ -10,10 +10,9 @@ import ./splits {
   is_floor, is_split, lists_every_split_once, splits_of, weight_of, weights_add_up,
   weights_are_likelihoods, weights_of,
 }
-import ./summing { split_is_within, sum_of_minus }
+import ./summing { split_is_within }
 import ./tables {
-  has_totals, is_at_most_p_value, likelihoods, lists_every_table_once, minus, tables_with, tail,
-  tail_is_scaled, totals_without_first_row,
+  has_totals, is_at_most_p_value, likelihoods, minus, tables_with, tail, tail_is_scaled,
 }
 
 part proofs/extremes

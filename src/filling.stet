@@ -8,8 +8,8 @@ import ./combinatorics {
 import ./position { Position }
 import ./symmetry { matching, matching_by_first_row, matching_reordered, matching_transposed }
 import ./tables {
-  cell_factorials, cell_factorials_by_rows, has_totals, lists_every_row_once,
-  lists_every_table_once, minus, rows_with, sums, tables_with, transposed,
+  cell_factorials_by_rows, lists_every_row_once, lists_every_table_once, minus, rows_with, sums,
+  tables_with, transposed,
 }
 
 part proofs/filling

@@ -24,7 +24,7 @@ import ./splits {
   is_below_tails, is_floor, is_split, lists_every_split_once, splits_give_floor, splits_of,
   tail_has_tier, weighing, weight_of, weights_add_up, weights_of,
 }
-import ./subsets { Subsets, number_at, subsets_making }
+import ./subsets { Subsets, subsets_making }
 import ./symmetry { is_rearranged }
 import ./tables { minus, tail_of }
 

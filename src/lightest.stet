@@ -1,5 +1,5 @@
 // Why a share's least likely tables split at most one answer, and how many of them there are.
-import ./combinatorics { cancel, choose, choose_is_symmetric, choose_one_more }
+import ./combinatorics { cancel, choose, choose_one_more }
 import ./splits {
   is_split, lists_every_split_once, splits_of, tail_has_tier, weighing, weighing_by_first,
   weight_of, weights_of,

@@ -5,11 +5,8 @@ import ./filling { sum_of_flat_map, sum_within }
 import ./scored { Band, Scored, joined, weight_in }
 import ./scoring { Scoring, rank_sum }
 import ./splits { is_split, lists_every_split_once, splits_of }
-import ./summing {
-  listed_tables_have_totals, only_table, split_is_within, sum_by_shares, sum_of_minus,
-  tables_sharing,
-}
-import ./tables { likelihood, likelihoods, minus, tables_with, tail_by_spread }
+import ./summing { listed_tables_have_totals, only_table, sum_by_shares, tables_sharing }
+import ./tables { minus, tables_with }
 
 pub spec data Lister { scoring: Scoring, dealt: Dealt }
 

@@ -5,7 +5,7 @@ import ./method { Method }
 import ./probability { Probability, at_most }
 import ./splits { is_floor, is_split }
 import ./tables {
-  has_totals, is_p_value, lists_every_table_once, p_value_decides, sums, tables_with, transposed,
+  has_totals, is_p_value, lists_every_table_once, p_value_decides, sums, transposed,
 }
 
 // The positions of two groups in a table.

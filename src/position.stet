@@ -84,11 +84,6 @@ spec fn trimmed_factorials(rows: [Int], trim: Trim) -> Int {
   product(rows.map(left => trim.factorial(left)))
 }
 
-pub proof fn Position.stays_sound(self, count: Int, next: Position) {
-  require @is_sound(), @fewest() <= count <= @most(), @leads_to(count, next)
-  claim next == Position.finished() or next.is_sound()
-}
-
 pub proof fn Position.step_uses_scale(self, count: Int, next: Position) {
   require @is_sound(), @fewest() <= count <= @most(), @leads_to(count, next)
   claim @scale_to_come() == choose(@in_row(), count) * @factor(count) * next.scale_to_come()

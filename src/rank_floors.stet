@@ -6,9 +6,7 @@
 // answer between the groups, and that cut decides both its spread and its probability. So shares
 // that make the same two cuts are searched as one.
 import ./binomials { Binomials }
-import ./combinatorics {
-  cancel, choose, choose_by_factorials, factorial, factorials, factorials_by_first,
-}
+import ./combinatorics { cancel, choose, choose_by_factorials, factorial, factorials }
 import ./extremes { Parts, cut_of, extremes_give_floor, widest_weight }
 import ./floors { Share, is_pair_floor }
 import ./probability { Probability, at_most }

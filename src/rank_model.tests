@@ -1,5 +1,5 @@
-// A slow, plain model of the test of ranks, written from its ticket. It ranks the answers one by
-// one and lists every table, and calls none of the program's code.
+// A slow, plain model of the test of ranks, written from the definition in README.md. It ranks the
+// answers one by one and lists every table, and calls none of the program's code.
 import ./model { Grid, factorial, likelihood, row_totals, tables_like }
 
 // Returns twice each group's rank sum.

@@ -1,6 +1,5 @@
 // Why a p-value in the test of ranks doesn't depend on the order of the groups.
 import ./combinatorics { factorials, factorials_ignore_order, product_ignores_order }
-import ./dealer { Dealt }
 import ./listing { Lister }
 import ./probability { Probability }
 import ./scored { Band, weight_in }

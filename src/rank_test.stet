@@ -10,7 +10,7 @@ import ./ranking { Ranking }
 import ./scoring { Scoring }
 import ./summing { every_table_is_possible, totals_are_counts }
 import ./tables {
-  is_at_most_p_value, is_p_value, is_smallest_p_value, likelihoods, tables_with, tail_by_spread,
+  is_at_most_p_value, is_smallest_p_value, likelihoods, tables_with, tail_by_spread,
 }
 import ./tally { Tally }
 import ./verdict { Finding }

@@ -1,6 +1,5 @@
 // Lists of scores and weights, which is all that the proofs need to know of tables or of tiers.
 // None of this is built.
-import ./summing
 
 pub spec data Scored { score: Int, weight: Int }
 

@@ -15,12 +15,12 @@ import ./probability { Probability }
 import ./scoring { Scoring, rank_sum }
 import ./splits { is_split, lists_every_split_once, splits_of, weight_of, weights_add_up }
 import ./summing {
-  every_table_is_possible, listed_tables_have_totals, only_table, sum_by_shares, sum_of_minus,
-  tables_sharing, totals_are_counts,
+  every_table_is_possible, listed_tables_have_totals, only_table, sum_by_shares, tables_sharing,
+  totals_are_counts,
 }
 import ./tables {
-  cell_factorials, cell_factorials_by_rows, has_totals, likelihood, likelihoods,
-  lists_every_table_once, minus, tables_with, tail, totals_without_first_row,
+  cell_factorials, has_totals, likelihood, likelihoods, lists_every_table_once, minus, tables_with,
+  tail,
 }
 import ./verdict { Finding }
 

@@ -3,12 +3,12 @@
 // A pair's *share* is how often its two groups gave each answer between them, and a *split* is the
 // part of it that the first group has. A split's weight is the number of ways to deal each answer
 // between the groups.
-import ./combinatorics { cancel, choose, choose_by_factorials, factorial, factorials }
+import ./combinatorics { choose, factorials }
 import ./filling { fillings, fillings_are_tables, sum_of_flat_map }
 import ./method { Method }
 import ./probability { Probability }
 import ./symmetry {
-  count_of_flat_map, count_of_likelihood, is_rearranged, matching, rearranging_changes_nothing,
+  count_of_flat_map, count_of_likelihood, is_rearranged, rearranging_changes_nothing,
 }
 import ./tables {
   scaled, tail_is_scaled, count_in_range, count_of_prefixed, is_at_most_p_value, likelihood,

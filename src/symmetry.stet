@@ -1,13 +1,12 @@
 // Why the likelihoods that some totals allow don't depend on how the table is laid out.
 import ./combinatorics {
-  cancel, factorial, factorials, factorials_by_first, factorials_ignore_order,
-  product_ignores_order, product,
+  factorials, factorials_by_first, factorials_ignore_order, product_ignores_order,
 }
 import ./probability { Probability }
 import ./tables {
-  is_p_value, tail_of, cell_factorials, cell_factorials_by_rows, columns_without_first_row,
-  has_totals, is_row, likelihood, likelihood_is_exact, likelihoods, lists_every_row_once,
-  lists_every_table_once, minus, rows_with, sums, tables_with, transposed,
+  is_p_value, tail_of, cell_factorials, cell_factorials_by_rows, has_totals, is_row, likelihood,
+  likelihood_is_exact, likelihoods, lists_every_table_once, minus, rows_with, sums, tables_with,
+  transposed,
 }
 
 part proofs/symmetry

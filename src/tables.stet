@@ -1,7 +1,7 @@
 // What a p-value is, for claims: list every table with the same totals, and add up those that are
 // at least as extreme. None of this is built, and it shares nothing with the code that it judges.
 import ./combinatorics {
-  cancel, factorials, factorials_by_first, multinomial, multinomial_by_factorials, product,
+  factorials, factorials_by_first, multinomial, multinomial_by_factorials, product,
 }
 import ./method { Method }
 import ./probability { Probability, at_most }

@@ -6,7 +6,7 @@
 import big { Nat }
 import ./combinatorics { cancel }
 import ./layout { Step }
-import ./network { Endings, Network, Node, has_one_scale, leads_to, weights_through }
+import ./network { Endings, Network, Node, leads_to, weights_through }
 import ./probability { Probability, quotient }
 import ./tables { tail_of }
 import ./tally { Tally }
