@@ -1,75 +1,24 @@
-// Why a group with no answers, as when all of them were omitted, doesn't change a p-value.
+// Why groups with no answers, as when all of theirs were omitted, can be left out of a test.
 import ./arrangement
 import ./combinatorics { factorials, factorials_by_first, product }
 import ./counts { Counts }
 import ./method { Method }
 import ./probability { Probability }
-import ./rank_symmetry
 import ./scoring { Scoring }
-import ./summing { share_of, shares_add_up }
+import ./summing
 import ./symmetry
 import ./tables {
-  cell_factorials, cell_factorials_by_rows, is_p_value, is_row, likelihood, likelihoods, minus,
-  rows_with, sums, tables_with, tail, has_totals, totals_without_first_row,
+  cell_factorials, cell_factorials_by_rows, is_row, likelihood, likelihoods, minus, rows_with,
+  tables_with, tail, has_totals, totals_without_first_row,
 }
 
-spec fn has_p_value(method: Method, p: Probability, table: [List<Int>], width: Int) -> Bool {
-  is_p_value(method, p, table, sums(table), share_of(table, width))
-}
-
-pub proof fn empty_group_keeps_p_value(
-  method: Method,
-  p: Probability,
-  above: [List<Int>],
-  empty: [Int],
-  below: [List<Int>],
-) {
-  spec width = empty.size
-
-  require empty.all(count => count == 0), (above + below).all(row => is_row(row, width))
-
-  claim has_p_value(method, p, above + [empty] + below, width)
-    == has_p_value(method, p, above + below, width)
-
-  (with_it, others) = (above + [empty] + below, above + below)
-  symmetry.reordering_keeps_p_value(p, with_it, [empty] + others, width)
-  rank_symmetry.reordering_keeps_p_value(p, with_it, [empty] + others, width)
-  shares_add_up([empty], others, width)
-  prove share_of([empty] + others, width) == share_of(others, width)
-  prove sums([empty] + others) == [0] + sums(others)
-  same_tails(method, empty, others, sums(others), share_of(others, width))
-}
-
-// With the empty group first, the tables are the same ones in the same order.
-proof fn same_tails(method: Method, empty: [Int], table: [List<Int>], rows: [Int], columns: [Int]) {
-  require empty.size == columns.size, empty.all(count => count == 0)
-  claim likelihoods([0] + rows, columns) == likelihoods(rows, columns)
-  claim tail(method, [empty] + table, [0] + rows, columns) == tail(method, table, rows, columns)
-
-  symmetry.only_empty_row(columns.size)
-  tables.lists_every_row_once(0, columns.size, empty)
-  prove minus(columns, empty) == columns
-  prove tables_with([0] + rows, columns) == tables_with(rows, columns).map(one => [empty] + one)
-  factorials_by_first([0] + rows)
-  prove ([0] + rows).map(size => max(size, 1)) == [1] + rows.map(size => max(size, 1))
-  scoring = Scoring.of_totals(rows, columns)
-  prove Scoring.of_totals([0] + rows, columns) == scoring
-  prove every one in tables_with(rows, columns) + [table] {
-    likelihood([empty] + one, [0] + rows, columns) == likelihood(one, rows, columns)
-      and scoring.spread([empty] + one) == scoring.spread(one)
-  } by {
-    cell_factorials_by_rows(empty, one)
-  }
-}
-
-// So the program can leave them all out.
 pub proof fn empty_groups_change_nothing(counts: Counts, answered: Counts) {
   require counts.is_answered_as(answered)
   claim tables_with(counts.row_sums(), counts.column_sums()).size
     == tables_with(answered.row_sums(), answered.column_sums()).size
   claim every p: Probability {
-    (if answered.has_p_value(p) { counts.has_p_value(p) })
-      and (if answered.has_smallest_p_value(p) { counts.has_smallest_p_value(p) })
+    answered.has_p_value(p) == counts.has_p_value(p)
+      and answered.has_smallest_p_value(p) == counts.has_smallest_p_value(p)
   }
 
   (rows, columns) = (counts.row_sums(), counts.column_sums())
