@@ -1,6 +1,6 @@
 import ./tables {
-  has_totals, is_p_value, is_significant, is_smallest_p_value, lists_every_table_once,
-  p_value_decides, sums, tables_with, transposed,
+  has_totals, is_own_p_value, is_p_value, is_significant, is_smallest_p_value,
+  lists_every_table_once, p_value_decides, sums, tables_with, transposed,
 }
 import ./method { Method }
 import ./probability { Probability, at_most }
@@ -69,7 +69,7 @@ pub spec fn Counts.scoring(self) -> Scoring { Scoring.of_totals(@row_sums(), @co
 pub spec fn Counts.number_of_answers(self) -> Int { @cells.sum(row => row.sum()) }
 
 pub spec fn Counts.has_p_value(self, p: Probability) -> Bool {
-  is_p_value(@method, p, @cells, @row_sums(), @column_sums())
+  is_own_p_value(@method, p, @cells, @answers.size)
 }
 
 pub spec fn Counts.has_smallest_p_value(self, p: Probability) -> Bool {

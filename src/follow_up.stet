@@ -147,7 +147,7 @@ proof fn corrected_floors_are_unbeaten(
 }
 
 // What the analyst is told of a pair is never contradicted by the report on another table with her
-// totals.
+// totals. No proof calls this. It stands behind what README.md says of "At best".
 pub proof fn no_table_does_better(own: Counts, other: Counts, level: Level) {
   require own.row_sums() == other.row_sums(), own.column_sums() == other.column_sums()
   require own.method == other.method

@@ -5,7 +5,7 @@ import ./method { Method }
 import ./probability { Probability, at_most }
 import ./splits { is_floor, is_split }
 import ./tables {
-  has_totals, is_p_value, lists_every_table_once, p_value_decides, sums, transposed,
+  has_totals, is_own_p_value, lists_every_table_once, p_value_decides, sums, transposed,
 }
 
 // The positions of two groups in a table.
@@ -61,8 +61,7 @@ pub spec fn Pair.has_p_value(
   table: [List<Int>],
   width: Int,
 ) -> Bool {
-  own = @rows_in(table)
-  is_p_value(method, p, own, sums(own), sums(transposed(own, width)))
+  is_own_p_value(method, p, @rows_in(table), width)
 }
 
 pub spec fn Pair.has_floor(

@@ -7,16 +7,13 @@ import ./scoring { Scoring, rank_sum }
 import ./splits { splits_of }
 import ./summing { listed_tables_have_totals, share_of, sum_by_pairing }
 import ./tables {
-  cell_factorials, has_totals, is_p_value, likelihood, likelihoods, lists_every_table_once, minus,
-  sums, tables_with, tail_by_spread,
+  cell_factorials, has_totals, is_own_p_value, likelihood, likelihoods, lists_every_table_once,
+  minus, sums, tables_with, tail_by_spread,
 }
 
 part proofs/rank_symmetry
 
-pub spec fn has_p_value(table: [List<Int>], width: Int, p: Probability) -> Bool {
-  is_p_value(:kruskal_wallis, p, table, sums(table), share_of(table, width))
-}
-
+// No proof calls this. It stands behind what README.md says of order.
 pub proof fn reordering_keeps_p_value(
   p: Probability,
   table: [List<Int>],
@@ -24,7 +21,8 @@ pub proof fn reordering_keeps_p_value(
   width: Int,
 ) {
   require width >= 0, is_permutation(table, other)
-  claim has_p_value(table, width, p) == has_p_value(other, width, p)
+  claim is_own_p_value(:kruskal_wallis, p, table, width)
+    == is_own_p_value(:kruskal_wallis, p, other, width)
 
   (rows, reordered, columns) = (sums(table), sums(other), share_of(table, width))
   lister = Lister { scoring: Scoring.of_totals(rows, columns), dealt: :answers }

@@ -1,5 +1,5 @@
 // Why a p-value in the test of ranks doesn't depend on which way the scale runs, or on answers that
-// nobody gave.
+// nobody gave. No other proof calls these lemmas. They stand behind what README.md says of scales.
 import ./combinatorics { factorials, factorials_ignore_order, factorials_of_joined }
 import ./listing { rank_sum_of_rest }
 import ./probability { Probability }

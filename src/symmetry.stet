@@ -4,9 +4,9 @@ import ./combinatorics {
 }
 import ./probability { Probability }
 import ./tables {
-  is_p_value, tail_of, cell_factorials, cell_factorials_by_rows, has_totals, is_row, likelihood,
-  likelihood_is_exact, likelihoods, lists_every_table_once, minus, rows_with, sums, tables_with,
-  transposed,
+  is_own_p_value, is_p_value, tail_of, cell_factorials, cell_factorials_by_rows, has_totals, is_row,
+  likelihood, likelihood_is_exact, likelihoods, lists_every_table_once, minus, rows_with, sums,
+  tables_with, transposed,
 }
 
 part proofs/symmetry
@@ -53,6 +53,7 @@ pub proof fn rearranging_changes_nothing(
 }
 
 // Two tables have the same p-value if one has the other's rows, or its columns, in another order.
+// No proof calls this. It stands behind what README.md says of order.
 pub proof fn reordering_keeps_p_value(
   p: Probability,
   table: [List<Int>],
@@ -65,8 +66,7 @@ pub proof fn reordering_keeps_p_value(
   require is_permutation(table, other)
     or (is_permutation(turned, other_turned) and table.size == other.size)
 
-  claim is_p_value(:fisher, p, table, sums(table), sums(turned))
-    == is_p_value(:fisher, p, other, sums(other), sums(other_turned))
+  claim is_own_p_value(:fisher, p, table, width) == is_own_p_value(:fisher, p, other, width)
 
   if is_permutation(table, other) {
     rows_reordered(p, table, other, width)

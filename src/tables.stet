@@ -137,6 +137,11 @@ pub spec fn is_p_value(
     and p.part.value() * all.sum() == p.whole.value() * tail(method, table, rows, columns)
 }
 
+// The same for a table of this width under its own totals, which is how the analyst's is tested.
+pub spec fn is_own_p_value(method: Method, p: Probability, table: [List<Int>], width: Int) -> Bool {
+  is_p_value(method, p, table, sums(table), sums(transposed(table, width)))
+}
+
 // True if some table with these totals has the p-value `p`, and none has a smaller one.
 pub spec fn is_smallest_p_value(
   method: Method,

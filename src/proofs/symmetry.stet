@@ -369,11 +369,9 @@ pub proof fn same_sums(weights: [Int], reordered: [Int], limit: Int) {
 
 proof fn rows_reordered(p: Probability, table: [List<Int>], other: [List<Int>], width: Int) {
   require is_permutation(table, other)
+  claim is_own_p_value(:fisher, p, table, width) == is_own_p_value(:fisher, p, other, width)
 
-  spec columns = sums(transposed(table, width))
-  claim is_p_value(:fisher, p, table, sums(table), columns)
-    == is_p_value(:fisher, p, other, sums(other), sums(transposed(other, width)))
-
+  columns = sums(transposed(table, width))
   prove every at in 0..width { sums(transposed(other, width))[at] == columns[at] }
 
   product_ignores_order(table.map(row => factorials(row)), other.map(row => factorials(row)))
