@@ -2,7 +2,8 @@
 import big { Nat }
 import ./counts { Counts }
 import ./empty_group { empty_groups_change_nothing }
-import ./exact_test { ExactTest, Outcome }
+import ./exact_test { ExactTest }
+import ./outcome { Outcome }
 import ./probability { Probability }
 import ./rank_test { RankTest }
 import ./singles { Singles }

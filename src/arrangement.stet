@@ -3,7 +3,8 @@
 import big { Nat }
 import ./binomials { Binomials }
 import ./combinatorics {
-  factorial, factorials, factorials_of_joined, product, product_ignores_order, product_of_joined,
+  empty_line, factorial, factorials, factorials_of_joined, product, product_ignores_order,
+  product_of_joined,
 }
 import ./counts { Counts }
 import ./layout { Totals }

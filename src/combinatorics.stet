@@ -169,3 +169,11 @@ pub proof fn cancel(a: Int, b: Int, factor: Int) {
   claim (a * factor == b * factor) == (a == b)
   claim (a * factor <= b * factor) == (a <= b)
 }
+
+pub proof fn empty_line(line: [Int]) {
+  require line.all(count => count >= 0), line.sum() <= 0
+  decreases line.size
+  claim line.all(count => count == 0) and factorials(line) == 1
+
+  if line.size > 0 { empty_line(line[1..]) }
+}

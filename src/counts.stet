@@ -1,10 +1,10 @@
+import ./method { Method }
+import ./probability { Probability, at_most }
+import ./scoring { Scoring }
 import ./tables {
   has_totals, is_own_p_value, is_p_value, is_significant, is_smallest_p_value,
   lists_every_table_once, p_value_decides, sums, tables_with, transposed,
 }
-import ./method { Method }
-import ./probability { Probability, at_most }
-import ./scoring { Scoring }
 
 // A table of counts, with a row for each group and a column for each answer, and how to test it.
 pub data Counts {

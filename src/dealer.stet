@@ -5,10 +5,10 @@
 // first beside one huge group, and the second if nearly everyone gave the same answer.
 import ./binomials { Binomials }
 import ./combinatorics {
-  cancel, choose, choose_by_factorials, factorials, factorials_by_first, factorials_of_joined,
-  multinomial, multinomial_by_factorials, product, product_of_joined,
+  cancel, choose, factorials, factorials_of_joined, multinomial, multinomial_by_factorials, product,
+  product_of_joined,
 }
-import ./splits { is_split, weight_of }
+import ./splits { is_split, share_by_factorials, weight_of }
 import ./summing { halves_have_totals, only_table }
 import ./symmetry { transposed_has_same_cells, transposed_has_totals }
 import ./tables {

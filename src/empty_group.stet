@@ -1,6 +1,5 @@
 // Why groups with no answers, as when all of theirs were omitted, can be left out of a test.
-import ./arrangement
-import ./combinatorics { factorials, factorials_by_first, product }
+import ./combinatorics { empty_line, factorials, factorials_by_first, product }
 import ./counts { Counts }
 import ./method { Method }
 import ./probability { Probability }
@@ -8,8 +7,8 @@ import ./scoring { Scoring }
 import ./summing
 import ./symmetry
 import ./tables {
-  cell_factorials, cell_factorials_by_rows, is_row, likelihood, likelihoods, minus, rows_with,
-  tables_with, tail, has_totals, totals_without_first_row,
+  cell_factorials, cell_factorials_by_rows, has_totals, is_row, likelihood, likelihoods, minus,
+  rows_with, tables_with, tail, totals_without_first_row,
 }
 
 pub proof fn empty_groups_change_nothing(counts: Counts, answered: Counts) {
@@ -48,7 +47,7 @@ proof fn answered_has_totals(table: [List<Int>], rows: [Int], columns: [Int]) {
       prove positive(rows) == [rows[0]] + positive(rows[1..])
       totals_without_first_row(answered_rows(table), positive(rows), columns)
     } else {
-      arrangement.empty_line(table[0])
+      empty_line(table[0])
     }
   }
 }
@@ -79,7 +78,7 @@ proof fn same_tables(rows: [Int], columns: [Int]) {
       symmetry.only_empty_row(columns.size)
       empty = firsts[0]
       tables.lists_every_row_once(0, columns.size, empty)
-      arrangement.empty_line(empty)
+      empty_line(empty)
       prove minus(columns, empty) == columns, positive(rows) == positive(later)
       prove tables_with(rows, columns) == tables_with(later, columns).map(one => [empty] + one)
       prove every one in tables_with(later, columns) {
@@ -160,10 +159,6 @@ proof fn same_cells(table: [List<Int>], width: Int, scoring: Scoring) {
     (row, later) = (table[0], table[1..])
     same_cells(later, width, scoring)
     cell_factorials_by_rows(row, later)
-    if row.sum() > 0 {
-      cell_factorials_by_rows(row, answered_rows(later))
-    } else {
-      arrangement.empty_line(row)
-    }
+    if row.sum() > 0 { cell_factorials_by_rows(row, answered_rows(later)) } else { empty_line(row) }
   }
 }

@@ -4,9 +4,10 @@ import ./arrangement { Arrangement }
 import ./combinatorics { factorials }
 import ./counts { Counts }
 import ./network { Network }
+import ./outcome { Outcome }
 import ./probability { Probability }
 import ./tables {
-  scaled, tail_is_scaled, is_at_most_p_value, is_p_value, likelihood, likelihoods, tables_with,
+  is_at_most_p_value, is_p_value, likelihood, likelihoods, scaled, tables_with, tail_is_scaled,
   tail_of,
 }
 import ./verdict { Finding }
@@ -28,9 +29,6 @@ pub type ExactTest {
   claim factorials(@arrangement.column_totals()) * @observed_weight.value()
     == likelihood(@counts.cells, @counts.row_sums(), @counts.column_sums())
 
-// A possible p-value, the number of tables that have it, and one of them.
-pub data Outcome { p: Probability, tables: Nat, example: Counts, is_observed: Bool }
-
 pub fn ExactTest.new(counts: Counts) -> ExactTest {
   require counts.total() > 0, counts.method == :fisher
   claim result.counts == counts
@@ -47,16 +45,6 @@ pub fn ExactTest.tables(self) -> Nat {
   claim result.value() == tables_with(@counts.row_sums(), @counts.column_sums()).size
 
   @network.all().tables
-}
-
-// Does the same for a table that's tested in any way. The network counts without weighing.
-pub fn count_tables(counts: Counts) -> Nat {
-  require counts.total() > 0
-  claim result.value() == tables_with(counts.row_sums(), counts.column_sums()).size
-
-  arrangement = Arrangement(counts)
-  proof arrangement.keeps_likelihoods(counts)
-  Network(arrangement.totals()).all().tables
 }
 
 pub fn ExactTest.p_value(self) -> Probability {

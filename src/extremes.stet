@@ -1,7 +1,7 @@
 // Why no split of a share between two groups has a smaller p-value than its extremes have, in the
 // test of ranks. None of this is built.
 import ./combinatorics { choose }
-import ./listing { Lister, first_rows, rank_sum_of_rest }
+import ./listing { Lister, first_rows }
 import ./probability { Probability }
 import ./rank_symmetry { weights_give_tail }
 import ./scored { Band, weight_in }
@@ -10,7 +10,7 @@ import ./splits {
   is_floor, is_split, lists_every_split_once, splits_of, weight_of, weights_add_up,
   weights_are_likelihoods, weights_of,
 }
-import ./summing { split_is_within }
+import ./summing { rank_sum_of_rest, split_is_within }
 import ./tables {
   has_totals, is_at_most_p_value, likelihoods, minus, tables_with, tail, tail_is_scaled,
 }

@@ -5,6 +5,7 @@ import ./combinatorics {
   cancel, choose, choose_by_factorials, factorial, factorials, factorials_by_first,
   factorials_ignore_order, factorials_of_joined,
 }
+import ./list_sums { sum_of_flat_map, sum_within }
 import ./position { Position }
 import ./symmetry { matching, matching_by_first_row, matching_reordered, matching_transposed }
 import ./tables {

@@ -11,18 +11,17 @@
 import big { Nat }
 import ./binomials { Binomials }
 import ./combinatorics {
-  cancel, choose, choose_grows_diagonally, choose_grows_to_middle, choose_is_symmetric,
-  choose_by_factorials, choose_twice, factorial, factorials,
+  cancel, choose, choose_by_factorials, choose_grows_diagonally, choose_grows_to_middle,
+  choose_is_symmetric, choose_twice, factorial, factorials,
 }
 import ./lightest {
   bounds_tails, cutting, cutting_one, lightest_cuts_bound_tails, removed, rest_can_stay_whole,
   subsets_by_answer, uncut_bounds_tails,
 }
-import ./method { Method }
 import ./probability { Probability }
 import ./splits {
-  is_below_tails, is_floor, is_split, lists_every_split_once, splits_give_floor, splits_of,
-  tail_has_tier, weighing, weight_of, weights_add_up, weights_of,
+  Share, is_below_tails, is_floor, is_pair_floor, is_split, lists_every_split_once,
+  splits_give_floor, splits_of, tail_has_tier, weighing, weight_of, weights_add_up, weights_of,
 }
 import ./subsets { Subsets, subsets_making }
 import ./symmetry { is_rearranged }
@@ -40,8 +39,6 @@ pub type Floors {
 
 // The totals of a pair's groups.
 data Sizes { smaller: Int, larger: Int } where 0 < smaller <= larger
-
-pub spec data Share { counts: List<Int> }
 
 // True if these are `total` answers within the limits, largest first and without the zeros.
 spec fn is_share(counts: [Int], limits: [Int], total: Int) -> Bool {
@@ -65,22 +62,6 @@ spec fn Sizes.has_floor(self, floor: Probability, answer_totals: [Int]) -> Bool 
   every share: Share {
     if is_share(share.counts, answer_totals, @smaller + @larger) {
       is_below_tails(floor, share.counts, @smaller, @larger)
-    }
-  }
-}
-
-// True if two groups with these totals have no p-value below `floor`, whatever share of the
-// answers they have between them.
-pub spec fn is_pair_floor(
-  method: Method,
-  floor: Probability,
-  first: Int,
-  second: Int,
-  answer_totals: [Int],
-) -> Bool {
-  every share: Share {
-    if is_split(share.counts, answer_totals, first + second) {
-      is_floor(method, floor, [first, second], share.counts)
     }
   }
 }

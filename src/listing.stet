@@ -1,11 +1,13 @@
 // The spread and the weight of every table with some totals, which is what tiers stand for. None of
 // this is built.
 import ./dealer { Dealt }
-import ./filling { sum_of_flat_map, sum_within }
+import ./list_sums { sum_of_flat_map, sum_within }
 import ./scored { Band, Scored, joined, weight_in }
 import ./scoring { Scoring, rank_sum }
 import ./splits { is_split, lists_every_split_once, splits_of }
-import ./summing { listed_tables_have_totals, only_table, sum_by_shares, tables_sharing }
+import ./summing {
+  listed_tables_have_totals, only_table, rank_sum_of_rest, sum_by_shares, tables_sharing,
+}
 import ./tables { minus, tables_with }
 
 pub spec data Lister { scoring: Scoring, dealt: Dealt }
@@ -184,14 +186,6 @@ pub spec fn first_rows(dealt: Dealt, size: Int, columns: [Int], ranks: [Int]) ->
 // The spread of two groups with these totals, if the first has this rank sum.
 pub spec fn Lister.spread_of_two(self, sum: Int, first: Int, second: Int, columns: [Int]) -> Int {
   @scoring.of_group(sum, first) + @scoring.of_group(rank_sum(columns, @scoring.ranks) - sum, second)
-}
-
-pub proof fn rank_sum_of_rest(row: [Int], columns: [Int], ranks: [Int]) {
-  require row.size == columns.size
-  decreases row.size
-  claim rank_sum(minus(columns, row), ranks) == rank_sum(columns, ranks) - rank_sum(row, ranks)
-
-  if row.size > 0 and ranks.size > 0 { rank_sum_of_rest(row[1..], columns[1..], ranks[1..]) }
 }
 
 pub proof fn Lister.by_rank_sums(self, first: Int, second: Int, columns: [Int], band: Band) {

@@ -1,9 +1,9 @@
 // The answers that the analyst leaves out of her test, such as "don't know".
 import unicode
 import ./counts { Counts, are_distinct }
+import ./list_sums { one_more }
 import ./scale { Scale }
 import ./summing { totals_are_counts }
-import ./survey { one_more }
 import ./tables { transposed }
 
 part proofs/omission

@@ -1,9 +1,8 @@
 // The pairs of groups that are compared, and the two rows that each has in a table.
 import ./counts { Counts }
-import ./floors { Share, is_pair_floor }
 import ./method { Method }
 import ./probability { Probability, at_most }
-import ./splits { is_floor, is_split }
+import ./splits { Share, is_floor, is_pair_floor, is_split }
 import ./tables {
   has_totals, is_own_p_value, lists_every_table_once, p_value_decides, sums, transposed,
 }

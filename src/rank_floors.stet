@@ -8,10 +8,9 @@
 import ./binomials { Binomials }
 import ./combinatorics { cancel, choose, choose_by_factorials, factorial, factorials }
 import ./extremes { Parts, cut_of, extremes_give_floor, widest_weight }
-import ./floors { Share, is_pair_floor }
 import ./probability { Probability, at_most }
 import ./shares { counts_within }
-import ./splits { is_floor, is_split }
+import ./splits { Share, is_floor, is_pair_floor, is_split }
 import ./summing { split_is_within }
 
 part proofs/rank_floors

@@ -1,11 +1,12 @@
 // Why a p-value in the test of ranks doesn't depend on the order of the groups.
 import ./combinatorics { factorials, factorials_ignore_order, product_ignores_order }
+import ./list_sums { sum_by_pairing }
 import ./listing { Lister }
 import ./probability { Probability }
 import ./scored { Band, weight_in }
 import ./scoring { Scoring, rank_sum }
 import ./splits { splits_of }
-import ./summing { listed_tables_have_totals, share_of, sum_by_pairing }
+import ./summing { listed_tables_have_totals, share_of }
 import ./tables {
   cell_factorials, has_totals, is_own_p_value, likelihood, likelihoods, lists_every_table_once,
   minus, sums, tables_with, tail_by_spread,

@@ -3,15 +3,15 @@ import big { Nat }
 import unicode
 import ./analysis { Analysis }
 import ./counts { Counts }
-import ./exact_test { Outcome }
 import ./follow_up { Comparison }
-import ./survey { Survey }
 import ./level { Level }
 import ./method { Method }
 import ./omission { Omission }
+import ./outcome { Outcome }
 import ./pair { pairs_among }
 import ./probability { Probability, at_most }
 import ./ranking { Ranking }
+import ./survey { Survey }
 import ./verdict { Finding, Verdict }
 
 pub fn write(survey: Survey, level: Level, lists_outcomes: Bool) -> Text {

@@ -1,10 +1,10 @@
 // Why a p-value in the test of ranks doesn't depend on which way the scale runs, or on answers that
 // nobody gave. No other proof calls these lemmas. They stand behind what README.md says of scales.
 import ./combinatorics { factorials, factorials_ignore_order, factorials_of_joined }
-import ./listing { rank_sum_of_rest }
+import ./list_sums { sum_by_pairing }
 import ./probability { Probability }
 import ./scoring { Scoring, rank_sum, ranks_after, unit_is_exact }
-import ./summing { listed_tables_have_totals, sum_by_pairing }
+import ./summing { listed_tables_have_totals, rank_sum_of_rest }
 import ./tables {
   cell_factorials, has_totals, is_p_value, likelihood, lists_every_table_once, minus, sums,
   tables_with, totals_without_first_row, transposed,

@@ -3,6 +3,7 @@ import csv
 import unicode
 import ./counts { Counts, are_distinct }
 import ./input { BadInput }
+import ./list_sums { one_more }
 import ./survey { Survey }
 
 // The answers, from lowest to highest.
@@ -113,7 +114,7 @@ proof fn arranging_keeps_sum(arranged: [Int], answers: [Text], row: [Int], names
       rest,
       later,
     )
-    survey.one_more(
+    one_more(
       answers,
       names[0],
       row[0],

@@ -1,6 +1,5 @@
 // The ways in which some groups can take their share of each answer.
-import ./floors { Share }
-import ./splits { is_split, lists_every_split_once, splits_of }
+import ./splits { Share, is_split, lists_every_split_once, splits_of }
 import ./tables { minus }
 
 // Lists how many of a column's `total` can go to one side, if the two sides have this much room.

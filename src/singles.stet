@@ -5,18 +5,18 @@ import big { Nat }
 import ./arrangement { Arrangement }
 import ./binomials { Binomials }
 import ./combinatorics {
-  cancel, choose, choose_by_factorials, factorial, factorials, factorials_by_first,
+  cancel, choose, choose_by_factorials, empty_line, factorial, factorials, factorials_by_first,
 }
 import ./counts { Counts }
-import ./dealer { share_by_factorials }
-import ./exact_test { Outcome }
-import ./listing { rank_sum_of_rest }
+import ./outcome { Outcome }
 import ./probability { Probability }
 import ./scoring { Scoring, rank_sum }
-import ./splits { is_split, lists_every_split_once, splits_of, weight_of, weights_add_up }
+import ./splits {
+  is_split, lists_every_split_once, share_by_factorials, splits_of, weight_of, weights_add_up,
+}
 import ./summing {
-  every_table_is_possible, listed_tables_have_totals, only_table, sum_by_shares, tables_sharing,
-  totals_are_counts,
+  every_table_is_possible, listed_tables_have_totals, only_table, rank_sum_of_rest, sum_by_shares,
+  tables_sharing, totals_are_counts,
 }
 import ./tables {
   cell_factorials, has_totals, likelihood, likelihoods, lists_every_table_once, minus, tables_with,

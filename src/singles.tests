@@ -2,6 +2,7 @@ import random
 import ./exact_test { ExactTest }
 import ./helpers { counts_of }
 import ./method { Method }
+import ./outcome { Outcome }
 import ./rank_test { RankTest }
 
 type Groups = Int where 1 <= it <= 9

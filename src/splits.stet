@@ -3,19 +3,22 @@
 // A pair's *share* is how often its two groups gave each answer between them, and a *split* is the
 // part of it that the first group has. A split's weight is the number of ways to deal each answer
 // between the groups.
-import ./combinatorics { choose, factorials }
-import ./filling { fillings, fillings_are_tables, sum_of_flat_map }
+import ./combinatorics { choose, choose_by_factorials, factorials, factorials_by_first }
+import ./filling { fillings, fillings_are_tables }
+import ./list_sums { sum_of_flat_map }
 import ./method { Method }
 import ./probability { Probability }
 import ./symmetry {
   count_of_flat_map, count_of_likelihood, is_rearranged, rearranging_changes_nothing,
 }
 import ./tables {
-  scaled, tail_is_scaled, count_in_range, count_of_prefixed, is_at_most_p_value, likelihood,
-  likelihoods, tables_with, tail_of,
+  count_in_range, count_of_prefixed, is_at_most_p_value, likelihood, likelihoods, minus, scaled,
+  tables_with, tail_is_scaled, tail_of,
 }
 
 part proofs/splits
+
+pub spec data Share { counts: List<Int> }
 
 pub spec fn is_split(split: [Int], share: [Int], size: Int) -> Bool {
   split.size == share.size
@@ -117,5 +120,37 @@ pub proof fn splits_give_floor(
     is_at_most_p_value(:fisher, floor, table, rows, columns)
   } by {
     floor_is_scaled(floor, weights, unit, all, likelihood(table, rows, columns))
+  }
+}
+
+// True if two groups with these totals have no p-value below `floor`, whatever share of the
+// answers they have between them.
+pub spec fn is_pair_floor(
+  method: Method,
+  floor: Probability,
+  first: Int,
+  second: Int,
+  answer_totals: [Int],
+) -> Bool {
+  every share: Share {
+    if is_split(share.counts, answer_totals, first + second) {
+      is_floor(method, floor, [first, second], share.counts)
+    }
+  }
+}
+
+pub proof fn share_by_factorials(share: [Int], columns: [Int]) {
+  require is_split(share, columns, share.sum())
+  decreases columns.size
+  claim weight_of(share, columns) * factorials(share) * factorials(minus(columns, share))
+    == factorials(columns)
+
+  if columns.size > 0 {
+    share_by_factorials(share[1..], columns[1..])
+    prove minus(columns, share)[1..] == minus(columns[1..], share[1..])
+    factorials_by_first(share)
+    factorials_by_first(columns)
+    factorials_by_first(minus(columns, share))
+    choose_by_factorials(columns[0], share[0])
   }
 }

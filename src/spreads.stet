@@ -2,7 +2,7 @@
 //
 // The ranks are those of the analyst's whole table, even if these are only some of her groups. So
 // the spread of a table is the sum of the spreads of its parts.
-import ./arrangement
+import ./combinatorics { empty_line }
 import ./dealer { Dealer, Dealt }
 import ./listing { Lister, by_first_count, first_rows, with_count }
 import ./ranking { Ranking }

@@ -1,15 +1,8 @@
-// Ways to take apart a sum over every table, for the proofs of the test of ranks.
-import ./filling { sum_of_flat_map }
+// Ways to take apart a sum over every table, for the proofs.
+import ./list_sums { sum_of_flat_map }
+import ./scoring { rank_sum }
 import ./splits { is_split, lists_every_split_once, splits_of }
 import ./tables { has_totals, lists_every_table_once, minus, sums, tables_with, transposed }
-
-pub proof fn only_one_term<T: Exact>(xs: [T], only: T, term: fn(T) -> Int) {
-  require every x in xs { identical(x, only) or term(x) == 0 }
-  decreases xs.size
-  claim xs.sum(term) == xs.count_of(only) * term(only)
-
-  if xs.size > 0 { only_one_term(xs[..xs.size - 1], only, term) }
-}
 
 pub proof fn listed_tables_have_totals(rows: [Int], columns: [Int]) {
   claim every table in tables_with(rows, columns) { has_totals(table, rows, columns) }
@@ -212,33 +205,10 @@ proof fn count_under(top: [List<Int>], bottoms: [List<List<Int>>], table: [List<
   if bottoms.last() is some(last) { count_under(top, bottoms[..bottoms.size - 1], table) }
 }
 
-// Two lists without repeats have the same sum if their items pair off with equal terms.
-pub proof fn sum_by_pairing<T: Exact>(
-  xs: [T],
-  ys: [T],
-  forth: fn(T) -> T,
-  back: fn(T) -> T,
-  f: fn(T) -> Int,
-  g: fn(T) -> Int,
-) {
-  require every x in xs {
-    ys.count_of(forth(x)) == 1 and identical(back(forth(x)), x) and f(x) == g(forth(x))
-  }
+pub proof fn rank_sum_of_rest(row: [Int], columns: [Int], ranks: [Int]) {
+  require row.size == columns.size
+  decreases row.size
+  claim rank_sum(minus(columns, row), ranks) == rank_sum(columns, ranks) - rank_sum(row, ranks)
 
-  require every y in ys { xs.count_of(back(y)) == 1 and identical(forth(back(y)), y) }
-  claim xs.sum(f) == ys.sum(g)
-
-  prove every x in xs {
-    f(x) == ys.sum(y => if identical(forth(x), y) { g(y) } else { 0 })
-  } by {
-    only_one_term(ys, forth(x), y => if identical(forth(x), y) { g(y) } else { 0 })
-  }
-
-  prove every y in ys {
-    g(y) == xs.sum(x => if identical(forth(x), y) { g(y) } else { 0 })
-  } by {
-    only_one_term(xs, back(y), x => if identical(forth(x), y) { g(y) } else { 0 })
-  }
-
-  sum_by_rows_or_columns(xs, ys, (x, y) => if identical(forth(x), y) { g(y) } else { 0 }, f, g)
+  if row.size > 0 and ranks.size > 0 { rank_sum_of_rest(row[1..], columns[1..], ranks[1..]) }
 }

@@ -1,5 +1,6 @@
 // Counts the respondents who gave each answer in each group.
 import ./counts { Counts, are_distinct }
+import ./list_sums { one_more }
 import ./omission { Omission }
 import ./tables
 

@@ -4,9 +4,9 @@ import ./combinatorics {
 }
 import ./probability { Probability }
 import ./tables {
-  is_own_p_value, is_p_value, tail_of, cell_factorials, cell_factorials_by_rows, has_totals, is_row,
+  cell_factorials, cell_factorials_by_rows, has_totals, is_own_p_value, is_p_value, is_row,
   likelihood, likelihood_is_exact, likelihoods, lists_every_table_once, minus, rows_with, sums,
-  tables_with, transposed,
+  tables_with, tail_of, transposed,
 }
 
 part proofs/symmetry

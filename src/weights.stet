@@ -72,22 +72,6 @@ pub proof fn Dealt.weight_of_row(self, row: [Int]) {
   cancel(@weight([row], [row.sum()], row), @of_row(row), factorials(row))
 }
 
-pub proof fn share_by_factorials(share: [Int], columns: [Int]) {
-  require is_split(share, columns, share.sum())
-  decreases columns.size
-  claim weight_of(share, columns) * factorials(share) * factorials(minus(columns, share))
-    == factorials(columns)
-
-  if columns.size > 0 {
-    share_by_factorials(share[1..], columns[1..])
-    prove minus(columns, share)[1..] == minus(columns[1..], share[1..])
-    factorials_by_first(share)
-    factorials_by_first(columns)
-    factorials_by_first(minus(columns, share))
-    choose_by_factorials(columns[0], share[0])
-  }
-}
-
 pub proof fn Dealt.weight_by_halves(
   self,
   top: [List<Int>],

@@ -1,6 +1,6 @@
 // Groups with no answers are shown with zeros, and affect no test.
 import server/scenarios { CommandResult, run_command }
-import ../main { with_tool }
+import /src/main { with_tool }
 
 test "a group whose answers were all omitted is shown with zeros" with scenarios {
   csv = "team,trust\nSales,low\nSales,mid\nSupport,mid\nLegal,n/a\nSales,n/a\nDesign,high\n"

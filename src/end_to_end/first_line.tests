@@ -1,6 +1,6 @@
 // The first line is always the header, and is warned of or refused if it doesn't look like one.
 import server/scenarios { CommandResult, run_command }
-import ../main { with_tool }
+import /src/main { with_tool }
 import ./files { header_warning }
 
 type Count = Int where 0 <= it <= 12

@@ -1,6 +1,6 @@
 // Large groups get their report if their totals allow few tables.
 import server/scenarios { CommandResult, run_command }
-import ../main { with_tool }
+import /src/main { with_tool }
 
 test "a count that's accepted gets a report, however large it is" with scenarios {
   with_tool(() => {

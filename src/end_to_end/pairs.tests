@@ -1,6 +1,6 @@
 // The comparisons of pairs of groups, and which of them could ever be significant.
 import server/scenarios { CommandResult, run_command }
-import ../main { with_tool }
+import /src/main { with_tool }
 
 // Runs the command, and returns the table of pairs that ends its report.
 fn pairs_reported(command: Str, input: Str) -> Text {

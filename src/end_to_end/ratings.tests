@@ -1,6 +1,6 @@
 // The test of ranks, which `--scale` asks for.
 import server/scenarios { CommandResult, run_command }
-import ../main { with_tool }
+import /src/main { with_tool }
 
 test "ratings are tested in the order of their scale" with scenarios {
   csv = "shift,awful,fair,good,great,poor\nDay,1,4,6,4,2\nNight,4,3,2,1,5\n"

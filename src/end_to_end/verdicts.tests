@@ -1,6 +1,6 @@
 // The overall test: its verdict, its example and the list of possible p-values.
 import server/scenarios { CommandResult, run_command }
-import ../main { with_tool }
+import /src/main { with_tool }
 
 test "the level decides the verdict" with scenarios {
   with_tool(() => {

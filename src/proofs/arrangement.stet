@@ -112,14 +112,6 @@ proof fn skipping_keeps(values: [Int], totals: [Int], end: Int) {
   }
 }
 
-pub proof fn empty_line(line: [Int]) {
-  require line.all(count => count >= 0), line.sum() <= 0
-  decreases line.size
-  claim line.all(count => count == 0) and factorials(line) == 1
-
-  if line.size > 0 { empty_line(line[1..]) }
-}
-
 proof fn Arrangement.weighs_one_more(
   self,
   weight: Int,
@@ -161,6 +153,7 @@ proof fn Arrangement.weight_is_likelihood(self, weight: Int, counts: Counts) {
   (table, rows, columns) = (@cells_of(counts), @rows_of(counts), @columns_of(counts))
   by_row = table.map(row => factorials(row))
   prove every at, total in rows { total > 0 or by_row[at] == 1 } by { empty_line(table[at]) }
+
   picking_keeps(by_row, @rows, rows)
   lines_are_rearranged(@rows, rows)
   factorials_rearranged(@row_totals(), rows)

@@ -138,23 +138,6 @@ proof fn no_fillings(
   }
 }
 
-// A sum from 0 to `end` can skip the terms outside `low..high` if they're all 0.
-pub proof fn sum_within(term: fn(Int) -> Int, end: Int, low: Int, high: Int) {
-  require 0 <= low, high <= end or high <= 0
-  require every at in 0..end { low <= at < high or term(at) == 0 }
-  decreases end
-  claim range_list(0, end).sum(term) == range_list(low, high).sum(term)
-
-  if end > 0 { sum_within(term, end - 1, low, min(high, end - 1)) }
-}
-
-pub proof fn sum_of_flat_map<T: Exact, U: Exact>(xs: [T], f: fn(T) -> [U], term: fn(U) -> Int) {
-  decreases xs.size
-  claim xs.flat_map(f).sum(term) == xs.sum(x => f(x).sum(term))
-
-  if xs.size > 0 { sum_of_flat_map(xs[..xs.size - 1], f, term) }
-}
-
 // What the later columns match once the waiting rows have these cells.
 spec fn after_cells(
   cells: [Int],

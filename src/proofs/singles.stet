@@ -71,7 +71,7 @@ proof fn tables_are_deals(rows: [Int], columns: [Int]) {
   claim tables_with(rows, columns).size * factorials(columns) == factorial(columns.sum())
 
   if rows.is_empty() {
-    arrangement.empty_line(columns)
+    empty_line(columns)
   } else {
     (later, shares) = (rows[1..], splits_of(columns, 1))
     (unit, rest) = (factorials(columns), factorial(columns.sum() - 1))

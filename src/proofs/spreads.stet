@@ -37,7 +37,7 @@ proof fn no_rows(lister: Lister, rows: [Int], columns: [Int]) {
     lister.tables(rows, columns) == [Scored { score: 0, weight: 1 }]
   }
 
-  if rows.is_empty() { arrangement.empty_line(columns) }
+  if rows.is_empty() { empty_line(columns) }
 }
 
 proof fn no_columns(dealt: Dealt) {

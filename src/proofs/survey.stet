@@ -79,17 +79,3 @@ proof fn groups_add_up(responses: [Response], groups: [Text]) {
     prove responses == earlier + [last]
   }
 }
-
-pub proof fn one_more(
-  names: [Text],
-  grown: Text,
-  extra: Int,
-  was: fn(Text) -> Int,
-  now: fn(Text) -> Int,
-) {
-  require every name in names {
-    now(name) == was(name) + if name == grown { extra } else { 0 }
-  }
-
-  claim names.sum(now) == names.sum(was) + extra * names.count_of(grown)
-}

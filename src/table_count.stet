@@ -1,0 +1,16 @@
+import big { Nat }
+import ./arrangement { Arrangement }
+import ./counts { Counts }
+import ./network { Network }
+import ./tables { tables_with }
+
+// Returns how many tables have the same totals, whichever test they're for. The network counts them
+// without weighing.
+pub fn count_tables(counts: Counts) -> Nat {
+  require counts.total() > 0
+  claim result.value() == tables_with(counts.row_sums(), counts.column_sums()).size
+
+  arrangement = Arrangement(counts)
+  proof arrangement.keeps_likelihoods(counts)
+  Network(arrangement.totals()).all().tables
+}
