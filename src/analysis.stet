@@ -2,11 +2,11 @@
 import big { Nat }
 import ./counts { Counts }
 import ./empty_group { empty_groups_change_nothing }
-import ./exact_test { ExactTest }
+import ./exact_test { FisherTest }
 import ./outcome { Outcome }
 import ./probability { Probability }
 import ./rank_test { RankTest }
-import ./singles { Singles }
+import ./singles { OneAnswerEach }
 import ./tables { tables_with }
 import ./verdict { Finding }
 
@@ -14,13 +14,13 @@ pub type Analysis { given: Counts, test: Test }
   // No test is given a group with no answers, so such a group can't cost it anything.
   claim @given.is_answered_as(@test.counts())
 
-type Test = fisher(ExactTest) | kruskal_wallis(RankTest) | singles(Singles)
+type Test = fisher(FisherTest) | kruskal_wallis(RankTest) | one_answer_each(OneAnswerEach)
 
 fn Test.counts(self) -> read Counts {
   match self {
-    :fisher(exact) => exact.counts
+    :fisher(fisher) => fisher.counts
     :kruskal_wallis(ranks) => ranks.counts
-    :singles(singles) => singles.counts
+    :one_answer_each(tied) => tied.counts
   }
 }
 
@@ -30,8 +30,8 @@ pub fn Analysis.new(counts: Counts) -> Analysis {
 
   answered = counts.without_empty_groups()
   test: Test = match counts.method {
-    _ if Singles.of(answered) is some(singles) => :singles(singles)
-    :fisher => :fisher(ExactTest(answered))
+    _ if OneAnswerEach.of(answered) is some(tied) => :one_answer_each(tied)
+    :fisher => :fisher(FisherTest(answered))
     :kruskal_wallis => :kruskal_wallis(RankTest(answered))
   }
 
@@ -46,9 +46,9 @@ pub fn Analysis.tables(self) -> Nat {
 
   proof empty_groups_change_nothing(@given, @test.counts())
   match @test {
-    :fisher(exact) => exact.tables()
+    :fisher(fisher) => fisher.tables()
     :kruskal_wallis(ranks) => ranks.tables()
-    :singles(singles) => singles.tables()
+    :one_answer_each(tied) => tied.tables()
   }
 }
 
@@ -57,9 +57,9 @@ pub fn Analysis.p_value(self) -> Probability {
 
   proof empty_groups_change_nothing(@given, @test.counts())
   match @test {
-    :fisher(exact) => exact.p_value()
+    :fisher(fisher) => fisher.p_value()
     :kruskal_wallis(ranks) => ranks.p_value()
-    :singles(singles) => singles.finding().p
+    :one_answer_each(tied) => tied.finding().p
   }
 }
 
@@ -68,18 +68,18 @@ pub fn Analysis.finding(self) -> Finding {
 
   proof empty_groups_change_nothing(@given, @test.counts())
   match @test {
-    :fisher(exact) => exact.finding()
+    :fisher(fisher) => fisher.finding()
     :kruskal_wallis(ranks) => ranks.finding()
-    :singles(singles) => singles.finding()
+    :one_answer_each(tied) => tied.finding()
   }
 }
 
 // Returns one of the tables that have the smallest p-value.
 pub fn Analysis.most_extreme(self) -> Counts {
   answered = match @test {
-    :fisher(exact) => exact.most_extreme()
+    :fisher(fisher) => fisher.most_extreme()
     :kruskal_wallis(ranks) => ranks.most_extreme()
-    :singles(singles) => singles.example()
+    :one_answer_each(tied) => tied.example()
   }
 
   var cells = @given.cells
@@ -91,8 +91,8 @@ pub fn Analysis.most_extreme(self) -> Counts {
 // examples only have the groups with answers.
 pub fn Analysis.outcomes(self) -> List<Outcome> {
   match @test {
-    :fisher(exact) => exact.outcomes()
+    :fisher(fisher) => fisher.outcomes()
     :kruskal_wallis(ranks) => ranks.outcomes()
-    :singles(singles) => [singles.outcome()]
+    :one_answer_each(tied) => [tied.outcome()]
   }
 }

@@ -15,7 +15,7 @@ import ./weighing
 
 part proofs/exact_test
 
-pub type ExactTest {
+pub type FisherTest {
   pub readonly counts: Counts,
   arrangement: Arrangement,
   network: Network,
@@ -29,7 +29,7 @@ pub type ExactTest {
   claim factorials(@arrangement.column_totals()) * @observed_weight.value()
     == likelihood(@counts.cells, @counts.row_sums(), @counts.column_sums())
 
-pub fn ExactTest.new(counts: Counts) -> ExactTest {
+pub fn FisherTest.new(counts: Counts) -> FisherTest {
   require counts.total() > 0, counts.method == :fisher
   claim result.counts == counts
 
@@ -37,17 +37,17 @@ pub fn ExactTest.new(counts: Counts) -> ExactTest {
   network = Network(arrangement.totals())
   observed_weight = arrangement.weight_of(counts)
   proof arrangement.keeps_likelihoods(counts)
-  ExactTest { counts, arrangement, network, observed_weight }
+  FisherTest { counts, arrangement, network, observed_weight }
 }
 
 // Returns how many tables have the same totals.
-pub fn ExactTest.tables(self) -> Nat {
+pub fn FisherTest.tables(self) -> Nat {
   claim result.value() == tables_with(@counts.row_sums(), @counts.column_sums()).size
 
   @network.all().tables
 }
 
-pub fn ExactTest.p_value(self) -> Probability {
+pub fn FisherTest.p_value(self) -> Probability {
   claim @counts.has_p_value(result)
 
   p = weighing.p_value(@network, @observed_weight)
@@ -56,7 +56,7 @@ pub fn ExactTest.p_value(self) -> Probability {
 }
 
 // The least likely table has the smallest p-value, since its tail is part of every other tail.
-pub fn ExactTest.finding(self) -> Finding {
+pub fn FisherTest.finding(self) -> Finding {
   claim @counts.has_p_value(result.p) and @counts.has_smallest_p_value(result.smallest)
 
   smallest = weighing.p_value(@network, @network.all().lightest)
@@ -65,14 +65,14 @@ pub fn ExactTest.finding(self) -> Finding {
 }
 
 // Returns one of the tables that have the smallest p-value.
-pub fn ExactTest.most_extreme(self) -> Counts {
+pub fn FisherTest.most_extreme(self) -> Counts {
   @outcomes_up_to(@network.all().lightest)[0].example
 }
 
 // Returns every p-value that these totals allow, smallest first.
-pub fn ExactTest.outcomes(self) -> List<Outcome> { @outcomes_up_to(@network.all().heaviest) }
+pub fn FisherTest.outcomes(self) -> List<Outcome> { @outcomes_up_to(@network.all().heaviest) }
 
-fn ExactTest.outcomes_up_to(self, heaviest: Nat) -> List<Outcome> {
+fn FisherTest.outcomes_up_to(self, heaviest: Nat) -> List<Outcome> {
   weighing.results_up_to(@network, heaviest).map(tier => Outcome {
     p: tier.p,
     tables: tier.tables,

@@ -5,8 +5,8 @@ import ./model { Grid, Sample }
 
 type Percent = Int where 1 <= it <= 99
 
-fn p_of(grid: Grid) -> Text { ExactTest(counts_of(grid)).p_value().fraction() }
-fn rounded_p_of(grid: Grid) -> Text { Level.usual().show(ExactTest(counts_of(grid)).p_value()) }
+fn p_of(grid: Grid) -> Text { FisherTest(counts_of(grid)).p_value().fraction() }
+fn rounded_p_of(grid: Grid) -> Text { Level.usual().show(FisherTest(counts_of(grid)).p_value()) }
 
 test "published results" {
   expect p_of([[3, 1], [1, 3]]) == "17/35"  // Fisher's tea tasting.
@@ -42,7 +42,7 @@ test "a result is out of reach exactly when none of the model's tables is signif
   whole = model.factorial(model.row_totals(grid).sum())
   likelihoods = model.tables_like(grid).map(table => model.likelihood(table))
   tails = likelihoods.map(own => likelihoods.filter(other => other <= own).sum())
-  finding = ExactTest(counts_of(grid)).finding()
+  finding = FisherTest(counts_of(grid)).finding()
   verdict = finding.verdict(level_of("{percent}%"))
   expect finding.smallest.fraction() == model.fraction(tails.sorted()[0], whole)
   expect (verdict == :out_of_reach) == tails.all(tail => tail * 100 > percent * whole)
@@ -50,7 +50,7 @@ test "a result is out of reach exactly when none of the model's tables is signif
 }
 
 test "the smallest p-value counts every table that ties for least likely" {
-  finding = ExactTest(counts_of([[2, 1], [1, 2]])).finding()
+  finding = FisherTest(counts_of([[2, 1], [1, 2]])).finding()
   expect finding.smallest.fraction() == "1/10"  // Each of the two extremes has 1/20.
   expect finding.verdict(level_of("0.05")) == :out_of_reach
   expect finding.verdict(level_of("0.1")) == :not_significant
@@ -58,7 +58,7 @@ test "the smallest p-value counts every table that ties for least likely" {
 
 test "the most extreme table has the same totals and the smallest p-value" (sample: Sample) {
   grid = sample.grid()
-  exact = ExactTest(counts_of(grid))
+  exact = FisherTest(counts_of(grid))
   extreme = exact.most_extreme().cells
   expect model.tables_like(grid).has(extreme)
   expect model.p_value(extreme) == exact.finding().smallest.fraction()
@@ -69,7 +69,7 @@ test "the outcomes are the model's, and each example has its p-value" (sample: S
   tables = model.tables_like(grid)
   likelihoods = tables.map(table => model.likelihood(table))
   distinct = Set.of(likelihoods).keys().sorted()
-  outcomes = ExactTest(counts_of(grid)).outcomes()
+  outcomes = FisherTest(counts_of(grid)).outcomes()
   expect outcomes.size == distinct.size
   for at, outcome in outcomes {
     expect tables.has(outcome.example.cells)
@@ -119,7 +119,7 @@ test "any small table is quick beside one huge group or answer" (sample: Sample,
   small = sample.grid(most_answers: 5)
   huge = List.filled(small[0].size, 1_000_000_000_000)
   grid = if is_group { small + [huge] } else { model.transposed(small + [huge]) }
-  exact = ExactTest(counts_of(grid))
+  exact = FisherTest(counts_of(grid))
 
   // Counts of 5 are as far out of the small table's reach, so they allow as many tables.
   expect "{exact.tables()}" == "{model.tables_like(small + [huge.map(_ => 5)]).size}"
@@ -128,7 +128,7 @@ test "any small table is quick beside one huge group or answer" (sample: Sample,
 
 test "more equally likely tables than fit in 64 bits are all in the tail" {
   grid: Grid = List.filled_by(25, row => List.filled_by(25, column => Int(row == column)))
-  exact = ExactTest(counts_of(grid))
+  exact = FisherTest(counts_of(grid))
   expect "{exact.tables()}" == "15511210043330985984000000"  // This is 25!.
   expect exact.p_value().fraction() == "1"
 }
@@ -179,7 +179,7 @@ test "a few rare answers need only short numbers, at every size of group" (
     common + rare_counts.map(count => if group == 0 { count } else { 0 })
   })
 
-  exact = ExactTest(counts_of(if is_transposed { model.transposed(grid) } else { grid }))
+  exact = FisherTest(counts_of(if is_transposed { model.transposed(grid) } else { grid }))
   expect exact.network.all().weight.bit_length() <= 4_096
 }
 
@@ -190,7 +190,7 @@ test "many kinds of rare answer in middling groups of different sizes keep a sma
     Int(answer == group)
   }))
 
-  expect ExactTest(counts_of(grid)).network.layers.sum(layer => layer.size) < 10_000
+  expect FisherTest(counts_of(grid)).network.layers.sum(layer => layer.size) < 10_000
 }
 
 test "a table with one group or one answer takes no steps to weigh" (
@@ -198,6 +198,6 @@ test "a table with one group or one answer takes no steps to weigh" (
   is_transposed: Bool,
 ) {
   grid: Grid = [counts[..].map(count => Int(count) + 1)]
-  exact = ExactTest(counts_of(if is_transposed { model.transposed(grid) } else { grid }))
+  exact = FisherTest(counts_of(if is_transposed { model.transposed(grid) } else { grid }))
   expect exact.network.layers.size == 1 and exact.p_value().fraction() == "1"
 }

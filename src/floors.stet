@@ -29,7 +29,7 @@ import ./tables { minus, tail_of }
 
 part proofs/floors, proofs/search, proofs/unanimous
 
-pub type Floors {
+pub type FisherFloors {
   answer_totals: List<Int>,  // Largest first.
   known: Map<Sizes, Probability> = Map(),
   pub readonly given: ProofOnly<List<Int>>,  // The same totals, in the analyst's order.
@@ -66,14 +66,17 @@ spec fn Sizes.has_floor(self, floor: Probability, answer_totals: [Int]) -> Bool 
   }
 }
 
-pub fn Floors.new(answer_totals: [Int]) -> Floors {
+pub fn FisherFloors.new(answer_totals: [Int]) -> FisherFloors {
   claim result.given == answer_totals
 
-  Floors { answer_totals: answer_totals.sorted().reversed(), given: proof_only(answer_totals) }
+  FisherFloors {
+    answer_totals: answer_totals.sorted().reversed(),
+    given: proof_only(answer_totals),
+  }
 }
 
 // Returns the floor of two groups that have these totals.
-pub fn Floors.of_pair(edit self, first: Int, second: Int) -> Probability {
+pub fn FisherFloors.of_pair(edit self, first: Int, second: Int) -> Probability {
   require first > 0, second > 0
   claim is_pair_floor(:fisher, result, first, second, @given) and @given == old @given
 
@@ -83,7 +86,7 @@ pub fn Floors.of_pair(edit self, first: Int, second: Int) -> Probability {
   floor
 }
 
-fn Floors.of_sizes(edit self, sizes: Sizes) -> Probability {
+fn FisherFloors.of_sizes(edit self, sizes: Sizes) -> Probability {
   claim sizes.has_floor(result, @answer_totals) and @given == old @given
 
   if @known.get(sizes) is some(floor) { return floor }

@@ -1,11 +1,11 @@
-import ./exact_test { ExactTest }
+import ./exact_test { FisherTest }
 import ./helpers { counts_of }
 import ./model
 
 type Count = Int where 0 <= it <= 9
 
 fn floor_of(first: Int, second: Int, answer_totals: [Int]) -> Text {
-  var floors = Floors(answer_totals)
+  var floors = FisherFloors(answer_totals)
   floors.of_pair(first, second).fraction()
 }
 
@@ -40,7 +40,7 @@ test "the floor of the only two groups is their test's smallest p-value" (
   sizes = counts.group_totals()
   if sizes.has(0) { return }
   expect floor_of(sizes[0], sizes[1], counts.answer_totals())
-    == ExactTest(counts).finding().smallest.fraction()
+    == FisherTest(counts).finding().smallest.fraction()
 }
 
 // The answers are mostly rarer than the groups are large, so these floors have to be searched for.
@@ -52,7 +52,7 @@ test "the floor is the smallest p-value that the network finds for any share" {
   for share in model.rows_with(size, totals).filter(share => share.reversed().is_sorted()) {
     row = model.rows_with(first, share)[0]
     rest = List.filled_by(share.size, at => share[at] - row[at])
-    smallest = ExactTest(counts_of([row, rest])).finding().smallest
+    smallest = FisherTest(counts_of([row, rest])).finding().smallest
     if smallest.is_at_most(floor) { floor = smallest }
   }
 

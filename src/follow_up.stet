@@ -1,7 +1,7 @@
 // Compares each pair of groups by an exact test of just their two rows.
 import ./analysis { Analysis }
 import ./counts { Counts }
-import ./floors { Floors }
+import ./floors { FisherFloors }
 import ./holm { each_at_most, is_correction }
 import ./level { Level }
 import ./method { Method }
@@ -104,7 +104,7 @@ fn at_best(pairs: [Pair], counts: Counts) -> List<Probability> {
 
   sizes = counts.group_totals()
   answer_totals = counts.answer_totals()
-  var floors = Floors(answer_totals), by_rank = RankFloors(answer_totals)
+  var floors = FisherFloors(answer_totals), by_rank = RankFloors(answer_totals)
   var lowest = List<Probability>()
   for pair in pairs {
     (first, second) = (sizes[pair.first], sizes[pair.second])

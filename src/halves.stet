@@ -13,7 +13,7 @@ import ./spreads { Spreads, are_totals, lister_of }
 import ./tables { minus }
 import ./tails { Tails }
 import ./tally { Tally }
-import ./tiers { Summary, Tier, are_tiers_of, have_weight, highest_first, scores_of }
+import ./tiers { ScoreTier, Summary, are_tiers_of, have_weight, highest_first, scores_of }
 
 part proofs/halves
 
@@ -76,7 +76,7 @@ pub fn Halves.weigh(self, observed: Tally) -> Weighed {
     upper = Tails(spreads.tiers(@upper, share))
     lower = spreads.tiers(@lower, left_by(share, @columns))
     ways = dealer.of_share(share, @columns)
-    spec step = Step { before: @done(shares[..at]), after: @done(shares[..at + 1]) }
+    spec step = Progress { before: @done(shares[..at]), after: @done(shares[..at + 1]) }
     proof @one_more_share(shares, at, upper.tiers, lower)
     weighed.include(share, ways, upper, lower, observed, proof_only(step))
   }
@@ -95,9 +95,9 @@ fn Weighed.include(
   share: [Int],
   ways: Tally,
   upper: Tails,
-  lower: [Tier],
+  lower: [ScoreTier],
   observed: Tally,
-  step: ProofOnly<Step>,
+  step: ProofOnly<Progress>,
 ) {
   proved require have_weight(upper.tiers), have_weight(lower), ways.value() > 0
   proved require @covers(step.before, observed.value()), step.adds(ways.value(), upper.tiers, lower)
@@ -130,9 +130,9 @@ fn Halves.widest_part(self, rows: [Int], columns: [Int]) -> List<List<Int>> {
 }
 
 // Returns a tier for each spread of the whole table, widest first. It's much slower than `weigh`.
-pub fn Halves.all_tiers(self) -> List<Tier> { @tiers_with_examples(@upper + @lower, @columns) }
+pub fn Halves.all_tiers(self) -> List<ScoreTier> { @tiers_with_examples(@upper + @lower, @columns) }
 
-fn Halves.tiers_with_examples(self, rows: [Int], columns: [Int]) -> List<Tier> {
+fn Halves.tiers_with_examples(self, rows: [Int], columns: [Int]) -> List<ScoreTier> {
   require (rows + columns).all(total => total >= 0), rows.sum() == columns.sum()
 
   var spreads = Spreads(@ranking, @dealt, wants_examples: true)

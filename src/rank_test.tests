@@ -1,5 +1,5 @@
 import random
-import ./exact_test { ExactTest }
+import ./exact_test { FisherTest }
 import ./helpers { counts_of, ratings_of }
 import ./model { Grid, Sample }
 import ./rank_model
@@ -103,5 +103,5 @@ test "weights past 64 bits are exact" {
 
   // With two answers and two groups of one size, Fisher's test has the same tail.
   grid: Grid = [[60, 40], [45, 55]]
-  expect p_of(grid) == ExactTest(counts_of(grid)).p_value().fraction()
+  expect p_of(grid) == FisherTest(counts_of(grid)).p_value().fraction()
 }

@@ -26,20 +26,20 @@ import ./verdict { Finding }
 
 part proofs/singles
 
-pub type Singles { pub readonly counts: Counts }
+pub type OneAnswerEach { pub readonly counts: Counts }
   claim are_ones(@counts.row_sums())
 
 spec fn are_ones(rows: [Int]) -> Bool { rows.all(size => size == 1) }
 
 // Returns none unless every group has exactly one answer.
-pub fn Singles.of(counts: Counts) -> Singles? {
-  claim if result is some(singles) { singles.counts == counts }
+pub fn OneAnswerEach.of(counts: Counts) -> OneAnswerEach? {
+  claim if result is some(tied) { tied.counts == counts }
 
-  if counts.group_totals().all(size => size == 1) { Singles { counts } } else { none }
+  if counts.group_totals().all(size => size == 1) { OneAnswerEach { counts } } else { none }
 }
 
 // Returns how many tables have the same totals.
-pub fn Singles.tables(self) -> Nat {
+pub fn OneAnswerEach.tables(self) -> Nat {
   spec rows = @counts.row_sums()
   spec columns = @counts.column_sums()
   claim result.value() == tables_with(rows, columns).size
@@ -52,7 +52,7 @@ pub fn Singles.tables(self) -> Nat {
   ways
 }
 
-pub fn Singles.finding(self) -> Finding {
+pub fn OneAnswerEach.finding(self) -> Finding {
   claim @counts.has_p_value(result.p) and @counts.has_smallest_p_value(result.smallest)
 
   certain = Probability.certain()
@@ -61,12 +61,12 @@ pub fn Singles.finding(self) -> Finding {
 }
 
 // Returns the only outcome that these totals allow.
-pub fn Singles.outcome(self) -> Outcome {
+pub fn OneAnswerEach.outcome(self) -> Outcome {
   Outcome { p: Probability.certain(), tables: @tables(), example: @example(), is_observed: true }
 }
 
 // Returns the first table that the test would come to, which doesn't depend on the file's order.
-pub fn Singles.example(self) -> Counts {
+pub fn OneAnswerEach.example(self) -> Counts {
   if @counts.method == :fisher {
     // In each column, the answers go to the rows that are filled last.
     arrangement = Arrangement(@counts)

@@ -1,5 +1,5 @@
 import random
-import ./exact_test { ExactTest }
+import ./exact_test { FisherTest }
 import ./helpers { counts_of }
 import ./method { Method }
 import ./outcome { Outcome }
@@ -22,12 +22,12 @@ test "groups of one answer get the outcome and the example that weighing finds" 
   var rng = random.new(seed), counts = counts_of(cells, each(Method.all))
   rng.shuffle(edit counts.groups)
   weighed = match counts.method {
-    :fisher => ExactTest(counts).outcomes()
+    :fisher => FisherTest(counts).outcomes()
     :kruskal_wallis => RankTest(counts).outcomes()
   }
 
-  singles = Singles.of(counts) else panic("each group has one answer")
-  expect [summary(singles.outcome())] == weighed.map(outcome => summary(outcome))
+  tied = OneAnswerEach.of(counts) else panic("each group has one answer")
+  expect [summary(tied.outcome())] == weighed.map(outcome => summary(outcome))
 }
 
-expect Singles.of(counts_of([[1, 0], [1, 1]])) is none
+expect OneAnswerEach.of(counts_of([[1, 0], [1, 1]])) is none

@@ -4,7 +4,7 @@
 // groups. Where the totals allow few tables, it would save too little to pay for those.
 part of weighing
 
-data Unfinished { weight: Nat, example: Frozen<Trail>? }
+data Unfinished { weight: Nat, example: Frozen<StepTrail>? }
 
 // The partial tables that have reached one node, and still have to be followed.
 data Queue { partials: List<Unfinished>, tail: ProofOnly<Tail> }
@@ -18,8 +18,8 @@ fn Settled.weigh_singly(
   edit self,
   network: Network,
   window: Window,
-  example: Frozen<Trail>?,
-) -> List<Tier> {
+  example: Frozen<StepTrail>?,
+) -> List<WeightTier> {
   spec limit = window.high.value()
   proved require window.low.value() <= limit
   claim @lighter_weight.value() + result.sum(tier => share_of_tail(tier, window.high))
@@ -102,7 +102,7 @@ fn Settled.follow(
     proof tail.all_or_none(weight.value())
     match window.fate(weight, endings) {
       :undecided => {
-        example = partial.example.map(before => Frozen.of(Trail.step(before, step.count)))
+        example = partial.example.map(before => Frozen.of(StepTrail.step(before, step.count)))
         queue.partials.push(Unfinished { weight, example })
       }
       :all_heavier => @tables = @tables.add(endings.tables)
@@ -115,12 +115,12 @@ fn Settled.follow(
 }
 
 // Gathers the whole tables of each weight. The first of them is its example.
-fn tiers_among(finished: Queue, limit: ProofOnly<Nat>) -> List<Tier> {
+fn tiers_among(finished: Queue, limit: ProofOnly<Nat>) -> List<WeightTier> {
   proved require finished.tail == Tail { endings: [1], limit: limit.value() }
   claim result.sum(tier => share_of_tail(tier, limit)) == finished.in_tail()
 
   one = Nat.from_u64(1)
-  var tiers = List<Tier>(), slots = Map<Nat, Size>()
+  var tiers = List<WeightTier>(), slots = Map<Nat, Size>()
   for at, table in finished.partials {
     invariant every weight, slot in slots { slot < tiers.size and tiers[slot].weight == weight }
     invariant tiers.sum(tier => share_of_tail(tier, limit))
@@ -131,7 +131,7 @@ fn tiers_among(finished: Queue, limit: ProofOnly<Nat>) -> List<Tier> {
       tiers[slot].tables = tiers[slot].tables.add(one)
     } else {
       slots[table.weight] = tiers.size
-      tiers.push(Tier { weight: table.weight, tables: one, example: table.example })
+      tiers.push(WeightTier { weight: table.weight, tables: one, example: table.example })
     }
   }
 

@@ -8,7 +8,7 @@ import ./listing { Lister, by_first_count, first_rows, with_count }
 import ./ranking { Ranking }
 import ./scored { Band, Scored, alike_in_any_set, are_alike, weight_in }
 import ./shares { counts_within, left_by, shares_of }
-import ./tiers { Merger, Tier, are_tiers_of, have_weight, scores_of }
+import ./tiers { ScoreTier, TierMerger, are_tiers_of, have_weight, scores_of }
 
 part proofs/spreads
 
@@ -16,7 +16,7 @@ pub type Spreads {
   ranking: Ranking,
   dealer: Dealer,
   wants_examples: Bool,
-  known: Map<Part, Frozen<List<Tier>>> = Map(),
+  known: Map<Part, Frozen<List<ScoreTier>>> = Map(),
 }
   claim every part, tiers in @known {
     are_tiers_of(tiers.value, lister_of(@ranking, @dealer.dealt).tables(part.rows, part.columns))
@@ -42,17 +42,17 @@ pub fn Spreads.new(ranking: Ranking, dealt: Dealt, wants_examples: Bool) -> Spre
 }
 
 // Returns a tier for each spread of the tables with these totals, in no order.
-pub fn Spreads.tiers(edit self, rows: [Int], columns: [Int]) -> List<Tier> {
+pub fn Spreads.tiers(edit self, rows: [Int], columns: [Int]) -> List<ScoreTier> {
   spec lister = old @lister()
   proved require are_totals(rows, columns)
   claim are_tiers_of(result, lister.tables(rows, columns)) and @lister() == lister
 
   proof no_rows(lister, rows, columns)
-  if rows.is_empty() { return [Tier.empty(@wants_examples)] }
+  if rows.is_empty() { return [ScoreTier.empty(@wants_examples)] }
   if rows is [first, second] { return @of_two(first, second, columns) }
 
   (firsts, later) = (shares_of(columns, rows[0]), rows[1..])
-  var merger = Merger()
+  var merger = TierMerger()
   for at, row in firsts {
     invariant @lister() == lister and have_weight(merger.tiers)
     invariant every band: Band {
@@ -76,7 +76,7 @@ pub fn Spreads.tiers(edit self, rows: [Int], columns: [Int]) -> List<Tier> {
 }
 
 // Many ways to fill the first rows leave the same part to fill.
-fn Spreads.remembered(edit self, take part: Part) -> Frozen<List<Tier>> {
+fn Spreads.remembered(edit self, take part: Part) -> Frozen<List<ScoreTier>> {
   spec lister = old @lister()
   proved require are_totals(part.rows, part.columns)
   claim are_tiers_of(result.value, lister.tables(old part.rows, old part.columns))
@@ -89,14 +89,14 @@ fn Spreads.remembered(edit self, take part: Part) -> Frozen<List<Tier>> {
 }
 
 // The first group's rank sum decides the second's, so their rows needn't be listed.
-fn Spreads.of_two(edit self, first: Int, second: Int, columns: [Int]) -> List<Tier> {
+fn Spreads.of_two(edit self, first: Int, second: Int, columns: [Int]) -> List<ScoreTier> {
   spec lister = old @lister()
   proved require are_totals([first, second], columns)
   claim are_tiers_of(result, lister.tables([first, second], columns)) and @lister() == lister
 
   both = @ranking.rank_sum(columns)
   (by_first, by_second) = (@ranking.multiplier(first), @ranking.multiplier(second))
-  var merger = Merger()
+  var merger = TierMerger()
   sums = @rank_sums(first, second, columns)
   for at, tier in sums {
     invariant have_weight(merger.tiers)
@@ -122,7 +122,7 @@ fn Spreads.of_two(edit self, first: Int, second: Int, columns: [Int]) -> List<Ti
 
 // Returns a tier for each rank sum of the first of two groups. It adds a column at a time, from the
 // last, and keeps tiers for each number of answers that the first group has so far.
-fn Spreads.rank_sums(edit self, first: Int, second: Int, columns: [Int]) -> List<Tier> {
+fn Spreads.rank_sums(edit self, first: Int, second: Int, columns: [Int]) -> List<ScoreTier> {
   spec dealt = old @dealer.dealt
   spec ranks = old @lister().scoring.ranks
   proved require are_totals([first, second], columns), ranks.size == columns.size
@@ -130,20 +130,20 @@ fn Spreads.rank_sums(edit self, first: Int, second: Int, columns: [Int]) -> List
     and @lister() == old @lister()
 
   proof no_columns(dealt)
-  var by_size = Map<Int, List<Tier>>(), placed = 0
-  by_size[0] = [Tier.empty(@wants_examples)]
+  var by_size = Map<Int, List<ScoreTier>>(), placed = 0
+  by_size[0] = [ScoreTier.empty(@wants_examples)]
   for answer, total in reverse columns {
     invariant @lister() == old @lister() and placed == columns[answer..].sum()
     invariant are_rank_sums(by_size, dealt, columns[answer..], ranks[answer..])
 
-    spec from = Columns { totals: columns[answer..], ranks: ranks[answer..] }
+    spec from = LastColumns { totals: columns[answer..], ranks: ranks[answer..] }
     if total == 0 {
       proof empty_column_changes_nothing(by_size, dealt, from)
       continue
     }
 
     placed += total
-    var wider = Map<Int, List<Tier>>()
+    var wider = Map<Int, List<ScoreTier>>()
     for size in max(placed - second, 0)..=min(first, placed) {
       invariant @lister() == old @lister() and are_rank_sums(wider, dealt, from.totals, from.ranks)
 
@@ -159,13 +159,13 @@ fn Spreads.rank_sums(edit self, first: Int, second: Int, columns: [Int]) -> List
 // Adds a column with this total to the tables in `by_size`, to bring the groups to these sizes.
 fn Spreads.with_column(
   edit self,
-  by_size: Map<Int, List<Tier>>,
+  by_size: Map<Int, List<ScoreTier>>,
   answer: Size,
   total: Int,
   first: Int,
   second: Int,
-  from: ProofOnly<Columns>,
-) -> List<Tier> {
+  from: ProofOnly<LastColumns>,
+) -> List<ScoreTier> {
   spec dealt = old @dealer.dealt
   proved require from.totals.first() == total, from.totals.sum() == first + second
   proved require from.ranks.size > 0, @lister().scoring.ranks.get(answer) == from.ranks[0]
@@ -173,7 +173,7 @@ fn Spreads.with_column(
   claim are_tiers_of(result, first_rows(dealt, first, from.totals, from.ranks))
     and @lister() == old @lister()
 
-  var merger = Merger()
+  var merger = TierMerger()
   counts = counts_within(total, first, second)
   for at, count in counts {
     invariant @lister() == old @lister() and have_weight(merger.tiers)

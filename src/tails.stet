@@ -1,19 +1,19 @@
 // Adds up the tail of two halves of a table, without trying every pair of their tiers.
 import ./scored { Band, are_alike, joined, weight_in }
 import ./tally { Tally }
-import ./tiers { Tier, have_weight, highest_first, is_highest_first, scores_of }
+import ./tiers { ScoreTier, have_weight, highest_first, is_highest_first, scores_of }
 
 // One half's tiers, highest score first, and the weight of those before each position.
-pub type Tails { pub readonly tiers: List<Tier>, before: List<Tally> }
+pub type Tails { pub readonly tiers: List<ScoreTier>, before: List<Tally> }
   claim is_highest_first(@tiers) and are_running_totals(@before, @tiers)
 
-spec fn are_running_totals(before: [Tally], tiers: [Tier]) -> Bool {
+spec fn are_running_totals(before: [Tally], tiers: [ScoreTier]) -> Bool {
   before.size == tiers.size + 1 and every at, total in before {
     total.value() == tiers[..at].sum(tier => tier.weight.value())
   }
 }
 
-pub fn Tails.new(take unsorted: List<Tier>) -> Tails {
+pub fn Tails.new(take unsorted: List<ScoreTier>) -> Tails {
   claim are_alike(scores_of(result.tiers), scores_of(old unsorted))
   claim have_weight(result.tiers) == have_weight(old unsorted)
 
@@ -30,7 +30,7 @@ pub fn Tails.new(take unsorted: List<Tier>) -> Tails {
 
 // Returns the weight of the tables that are made of one of these tiers and one of the `others`, and
 // whose two scores add up to at least `limit`.
-pub fn Tails.joined_with(self, others: [Tier], limit: Tally) -> Tally {
+pub fn Tails.joined_with(self, others: [ScoreTier], limit: Tally) -> Tally {
   spec band = Band.from(limit.value())
   claim result.value() == joined(scores_of(others), scores_of(@tiers), band)
 

@@ -3,31 +3,31 @@ import ./scored { Band, Scored, are_alike, weight_in }
 import ./tally { Tally }
 
 // All the tables that have one score, what they weigh together, and the way to one of them.
-pub data Tier { score: Tally, weight: Tally, tables: Tally, example: Frozen<Trail>? }
+pub data ScoreTier { score: Tally, weight: Tally, tables: Tally, example: Frozen<ChoiceTrail>? }
 
-pub spec fn scores_of(tiers: [Tier]) -> [Scored] {
+pub spec fn scores_of(tiers: [ScoreTier]) -> [Scored] {
   tiers.map(tier => Scored { score: tier.score.value(), weight: tier.weight.value() })
 }
 
-pub spec fn have_weight(tiers: [Tier]) -> Bool { tiers.all(tier => tier.weight.value() > 0) }
+pub spec fn have_weight(tiers: [ScoreTier]) -> Bool { tiers.all(tier => tier.weight.value() > 0) }
 
-pub spec fn are_tiers_of(tiers: [Tier], listed: [Scored]) -> Bool {
+pub spec fn are_tiers_of(tiers: [ScoreTier], listed: [Scored]) -> Bool {
   have_weight(tiers) and are_alike(scores_of(tiers), listed)
 }
 
-pub type Trail = end | step(Choice, Frozen<Trail>)
+pub type ChoiceTrail = end | step(Choice, Frozen<ChoiceTrail>)
 
 // A group's whole row, or one count in the last row but one.
 pub type Choice = row(List<Int>) | cell(answer: Size, count: Int)
 
 // The one table that has no cells. The tiers that are made from it have examples if it does.
-pub fn Tier.empty(wants_example: Bool) -> Tier {
-  example = if wants_example { some(Frozen.of(Trail.end)) } else { none }
-  Tier { score: :small(0), weight: :small(1), tables: :small(1), example }
+pub fn ScoreTier.empty(wants_example: Bool) -> ScoreTier {
+  example = if wants_example { some(Frozen.of(ChoiceTrail.end)) } else { none }
+  ScoreTier { score: :small(0), weight: :small(1), tables: :small(1), example }
 }
 
 // Returns the tier's example, which has this many rows and these column totals.
-pub fn Tier.table(self, height: Size, columns: [Int]) -> List<List<Int>> {
+pub fn ScoreTier.table(self, height: Size, columns: [Int]) -> List<List<Int>> {
   var table = List.filled(height, List.filled(columns.size, 0)), filled = 0
   var trail = @example else panic("examples were asked for")
   while trail is :step(choice, rest) {
@@ -48,13 +48,13 @@ pub fn Tier.table(self, height: Size, columns: [Int]) -> List<List<Int>> {
   table + [last]
 }
 
-pub spec fn is_highest_first(tiers: [Tier]) -> Bool {
+pub spec fn is_highest_first(tiers: [ScoreTier]) -> Bool {
   every later in 0..tiers.size {
     every earlier in 0..later { tiers[later].score.value() <= tiers[earlier].score.value() }
   }
 }
 
-pub fn highest_first(take tiers: List<Tier>) -> List<Tier> {
+pub fn highest_first(take tiers: List<ScoreTier>) -> List<ScoreTier> {
   claim is_permutation(result, old tiers) and is_highest_first(result)
 
   tiers.sort_with((a, b) => b.score.is_below(a.score))
@@ -70,7 +70,7 @@ pub spec fn Summary.is_of(self, items: [Scored]) -> Bool {
     and items.any(item => item.score == @highest.value())
 }
 
-pub fn Summary.new(tiers: [Tier]) -> Summary {
+pub fn Summary.new(tiers: [ScoreTier]) -> Summary {
   require tiers.size > 0
   claim result.is_of(scores_of(tiers))
 
@@ -106,19 +106,19 @@ inline fn Slots.of(edit self, score: Tally, unused: Size) -> Size {
   @mapped.get_or_insert(score, unused)
 }
 
-pub type Merger { pub readonly tiers: List<Tier> = [], slots: Slots = Slots {} }
+pub type TierMerger { pub readonly tiers: List<ScoreTier> = [], slots: Slots = Slots {} }
 
-pub fn Merger.new() -> Merger { Merger {} }
+pub fn TierMerger.new() -> TierMerger { TierMerger {} }
 
-pub fn Merger.finish(take self) -> List<Tier> { take @tiers }
+pub fn TierMerger.finish(take self) -> List<ScoreTier> { take @tiers }
 
 // Adds tables that have a score. The example is only made if they're the first that do.
-pub inline fn Merger.add(
+pub inline fn TierMerger.add(
   edit self,
   take score: Tally,
   take weight: Tally,
   tables: Tally,
-  example: fn() -> Frozen<Trail>?,
+  example: fn() -> Frozen<ChoiceTrail>?,
 ) {
   claim if have_weight(old @tiers) and old weight.value() > 0 { have_weight(@tiers) }
   claim every band: Band {
@@ -132,13 +132,19 @@ pub inline fn Merger.add(
     @tiers[slot].weight.add(weight)
     @tiers[slot].tables.add(tables)
   } else {
-    @tiers.push(Tier { score, weight, tables, example: example() })
+    @tiers.push(ScoreTier { score, weight, tables, example: example() })
   }
 }
 
 // Adds the tables that start with a choice and go on as one of the `rest`. The choice adds `score`
 // to theirs, and multiplies their weight by `ways`.
-pub fn Merger.add_after(edit self, choice: Choice, score: Tally, ways: Tally, rest: [Tier]) {
+pub fn TierMerger.add_after(
+  edit self,
+  choice: Choice,
+  score: Tally,
+  ways: Tally,
+  rest: [ScoreTier],
+) {
   proved require have_weight(@tiers), have_weight(rest), ways.value() > 0
   claim have_weight(@tiers)
   claim every band: Band {
@@ -154,14 +160,14 @@ pub fn Merger.add_after(edit self, choice: Choice, score: Tally, ways: Tally, re
       tier.score.plus(score),
       ways.times(tier.weight),
       tier.tables,
-      () => tier.example.map(trail => Frozen.of(Trail.step(choice, trail))),
+      () => tier.example.map(trail => Frozen.of(ChoiceTrail.step(choice, trail))),
     )
   }
 }
 
 test "equal scores merge, on either side of the limit for listing them" {
   score = Tally.small(each(0, listed_scores - 1, listed_scores, u64.max_value()))
-  var merger = Merger()
+  var merger = TierMerger()
   for added in [score, :small(7), score] { merger.add(added, :small(3), :small(1), () => none) }
   expect merger.tiers.map(tier => (tier.score, tier.weight, tier.tables))
     == [(score, :small(6), :small(2)), (:small(7), :small(3), :small(1))]

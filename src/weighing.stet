@@ -15,22 +15,27 @@ import ./window { Limits, Window, early_fates_are_right }
 part singly, proofs/singly, proofs/weighing
 
 // All the tables that have one weight, and so are exactly as likely as each other.
-data Tier { weight: Nat, tables: Nat, example: Frozen<Trail>? }
+data WeightTier { weight: Nat, tables: Nat, example: Frozen<StepTrail>? }
 
 // The count that each step put in its cell, for one table or partial table.
-type Trail = start | step(Frozen<Trail>, Int)
+type StepTrail = start | step(Frozen<StepTrail>, Int)
 
 // A tier for the caller. `path` has the count for each step to one of its tables.
 pub data TierResult { weight: Nat, tables: Nat, p: Probability, path: List<Int> }
 
 data Weighing {
-  lighter: Nat,       // The weight of all the tables below the window.
-  tiers: List<Tier>,  // The tables inside the window, lightest first.
-  whole: Nat,         // The weight of all tables.
+  lighter: Nat,             // The weight of all the tables below the window.
+  tiers: List<WeightTier>,  // The tables inside the window, lightest first.
+  whole: Nat,               // The weight of all tables.
 }
 
 // The partial tables that have reached one node with one product, and go on as one.
-data Bundle { product: Size, tables: Tally, example: Frozen<Trail>?, partial: ProofOnly<Partial> }
+data Bundle {
+  product: Size,
+  tables: Tally,
+  example: Frozen<StepTrail>?,
+  partial: ProofOnly<Partial>,
+}
 
 data Arrivals { scale: Nat, bundles: List<Bundle>, tail: ProofOnly<Tail> }
 
@@ -49,7 +54,7 @@ fn weigh(network: Network, window: Window, wants_examples: Bool) -> Weighing {
   claim result.lighter.value() + result.tiers.sum(tier => share_of_tail(tier, window.high))
     == tail_of(network.all().weights.listed, limit)
 
-  example = if wants_examples { some(Frozen.of(Trail.start)) } else { none }
+  example = if wants_examples { some(Frozen.of(StepTrail.start)) } else { none }
   var settled = Settled {}
   var tiers = if network.merges {
     settled.weigh_bundles(network, window, example)
@@ -68,8 +73,8 @@ fn Settled.weigh_bundles(
   edit self,
   network: Network,
   window: Window,
-  example: Frozen<Trail>?,
-) -> List<Tier> {
+  example: Frozen<StepTrail>?,
+) -> List<WeightTier> {
   spec limit = window.high.value()
   proved require window.low.value() <= limit, network.merges
   claim @lighter_weight.value() + result.sum(tier => share_of_tail(tier, window.high))
@@ -100,12 +105,12 @@ fn Settled.weigh_bundles(
   tiers_of(front.nodes[0], front.products, proof_only(window.high))
 }
 
-fn tiers_of(finished: Arrivals, products: [Nat], limit: ProofOnly<Nat>) -> List<Tier> {
+fn tiers_of(finished: Arrivals, products: [Nat], limit: ProofOnly<Nat>) -> List<WeightTier> {
   proved require finished.has_weights(products),
     finished.tail == Tail { endings: [1], limit: limit.value() }
   claim result.sum(tier => share_of_tail(tier, limit)) == finished.in_tail()
 
-  var tiers = List<Tier>()
+  var tiers = List<WeightTier>()
   for at, bundle in finished.bundles {
     invariant tiers.sum(tier => share_of_tail(tier, limit))
       == finished.tail.of_bundles(finished.bundles[..at], 1)
@@ -113,7 +118,7 @@ fn tiers_of(finished: Arrivals, products: [Nat], limit: ProofOnly<Nat>) -> List<
     weight = quotient(finished.scale, products[bundle.product])
     prove weight.value() == bundle.partial.weight
     proof unfold finished.tail.of(bundle.partial.weight * 1)
-    tiers.push(Tier { weight, tables: bundle.tables.to_nat(), example: bundle.example })
+    tiers.push(WeightTier { weight, tables: bundle.tables.to_nat(), example: bundle.example })
   }
 
   tiers
@@ -139,7 +144,7 @@ fn advance(
   previous = network.layers[depth - 1]
   layer = network.layers[depth]
   ways_in = find_ways_in(front, previous, layer, goal)
-  var merger = Merger(network.factors.size), nodes = List<Arrivals>()
+  var merger = BundleMerger(network.factors.size), nodes = List<Arrivals>()
   for at, node in layer {
     invariant merger.is_for(front.products, network.factors)
     invariant are_at(nodes, merger.products, layer[..at], goal)
@@ -198,17 +203,19 @@ fn find_ways_in(
 }
 
 // Gives ids to the products in a new layer.
-type Merger {
+type BundleMerger {
   products: List<Nat> = [],
   ids: Map<Nat, Size> = Map(),
   known: List<List<Size?>>,  // For each factor, the new id of each product in the layer before.
   slots: List<Size> = [],    // Where each product was last put in a list of bundles.
 }
 
-fn Merger.new(factors: Size) -> Merger { Merger { known: List.filled(factors, []) } }
+fn BundleMerger.new(factors: Size) -> BundleMerger {
+  BundleMerger { known: List.filled(factors, []) }
+}
 
 // Takes the partial tables along each way into one node of the layer at `depth`.
-fn Merger.gather(
+fn BundleMerger.gather(
   edit self,
   front: Front,
   ways: [Way],
@@ -260,7 +267,7 @@ fn Merger.gather(
   arrivals
 }
 
-fn Merger.merge(
+fn BundleMerger.merge(
   edit self,
   edit merged: Arrivals,
   source: Arrivals,
@@ -299,7 +306,7 @@ fn Merger.merge(
       proof merged.tail.bundle_grows(before, merged.bundles, slot, bundle, ways)
     } else {
       @slots[product] = merged.bundles.size
-      example = bundle.example.map(before => Frozen.of(Trail.step(before, step.count)))
+      example = bundle.example.map(before => Frozen.of(StepTrail.step(before, step.count)))
       merged.bundles.push(Bundle {
         product,
         tables: bundle.tables,
@@ -311,7 +318,7 @@ fn Merger.merge(
 }
 
 // Returns the new id of an old product times a factor.
-inline fn Merger.id_after(
+inline fn BundleMerger.id_after(
   edit self,
   product: Size,
   factor: Size,
@@ -330,7 +337,7 @@ inline fn Merger.id_after(
   }
 }
 
-fn Merger.id_of(edit self, take product: Nat) -> Size {
+fn BundleMerger.id_of(edit self, take product: Nat) -> Size {
   proved require @has_ids()
   claim @has_ids() and (old @products).is_prefix_of(@products) and @known == old @known
   claim @products.get(result) == some(product)
@@ -388,7 +395,7 @@ fn Settled.sift(
   Arrivals { scale: take arrivals.scale, bundles: kept, tail: proof_only(tail) }
 }
 
-spec fn share_of_tail(tier: Tier, observed: Nat) -> Int {
+spec fn share_of_tail(tier: WeightTier, observed: Nat) -> Int {
   if tier.weight.value() <= observed.value() {
     tier.weight.value() * tier.tables.value()
   } else {
@@ -434,7 +441,7 @@ pub fn results_up_to(network: Network, heaviest: Nat) -> List<TierResult> {
   results
 }
 
-fn path_of(trail: Frozen<Trail>) -> List<Int> {
+fn path_of(trail: Frozen<StepTrail>) -> List<Int> {
   var path = List<Int>(), rest = trail
   while rest is :step(before, count) {
     path.push(count)

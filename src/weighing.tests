@@ -1,7 +1,7 @@
 import ./layout { Totals }
 import ./model { Sample }
 
-fn summary(settled: Settled, tiers: [Tier]) -> (Settled, List<(Nat, Nat, List<Int>?)>) {
+fn summary(settled: Settled, tiers: [WeightTier]) -> (Settled, List<(Nat, Nat, List<Int>?)>) {
   (
     settled,
     tiers.map(tier => (tier.weight, tier.tables, tier.example.map(trail => path_of(trail)))),
@@ -17,7 +17,7 @@ test "weighing singly finds the same tiers and examples as weighing bundles" (
   all = results_up_to(network, network.all().heaviest)
   (one, other) = (Int(ends.0) % all.size, Int(ends.1) % all.size)
   window = Window { low: all[min(one, other)].weight, high: all[max(one, other)].weight }
-  example = some(Frozen.of(Trail.start))
+  example = some(Frozen.of(StepTrail.start))
   var singly = Settled {}, bundled = Settled {}
   found = singly.weigh_singly(network, window, example)
   expected = bundled.weigh_bundles(network, window, example)

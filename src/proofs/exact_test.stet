@@ -1,14 +1,14 @@
 // The lemmas that take the network's weights to the analyst's likelihoods.
 part of exact_test
 
-spec fn ExactTest.unit(self) -> Int { factorials(@arrangement.column_totals()) }
-spec fn ExactTest.weights(self) -> [Int] { @network.layers[0][0].endings.weights.listed }
+spec fn FisherTest.unit(self) -> Int { factorials(@arrangement.column_totals()) }
+spec fn FisherTest.weights(self) -> [Int] { @network.layers[0][0].endings.weights.listed }
 
-spec fn ExactTest.is_tail(self, p: Probability, weight: Int) -> Bool {
+spec fn FisherTest.is_tail(self, p: Probability, weight: Int) -> Bool {
   p.part.value() == tail_of(@weights(), weight) and p.whole.value() == @weights().sum()
 }
 
-proof fn ExactTest.gives_p_value(self, p: Probability, weight: Int, table: [List<Int>]) {
+proof fn FisherTest.gives_p_value(self, p: Probability, weight: Int, table: [List<Int>]) {
   spec rows = @counts.row_sums()
   spec columns = @counts.column_sums()
 
@@ -22,7 +22,7 @@ proof fn ExactTest.gives_p_value(self, p: Probability, weight: Int, table: [List
   prove tail_of(all, @unit() * weight) == tail_of(scaled(@weights(), @unit()), @unit() * weight)
 }
 
-proof fn ExactTest.gives_smallest(self, p: Probability) {
+proof fn FisherTest.gives_smallest(self, p: Probability) {
   spec lightest = @network.layers[0][0].endings.lightest.value()
 
   require @is_tail(p, lightest)

@@ -31,16 +31,22 @@ spec fn Weighed.covers(self, done: Done, observed: Int) -> Bool {
     }
 }
 
-spec data Step { before: Done, after: Done }
+spec data Progress { before: Done, after: Done }
 
-spec fn Step.adds(self, ways: Int, upper: [Tier], lower: [Tier]) -> Bool {
+spec fn Progress.adds(self, ways: Int, upper: [ScoreTier], lower: [ScoreTier]) -> Bool {
   every band: Band {
     @after.weight_in(band)
       == @before.weight_in(band) + ways * joined(scores_of(lower), scores_of(upper), band)
   }
 }
 
-proof fn Halves.one_more_share(self, shares: [List<Int>], at: Int, upper: [Tier], lower: [Tier]) {
+proof fn Halves.one_more_share(
+  self,
+  shares: [List<Int>],
+  at: Int,
+  upper: [ScoreTier],
+  lower: [ScoreTier],
+) {
   require 0 <= at < shares.size
 
   spec tops = @lister().tables(@upper, shares[at])
@@ -48,7 +54,7 @@ proof fn Halves.one_more_share(self, shares: [List<Int>], at: Int, upper: [Tier]
 
   require are_tiers_of(upper, tops), are_tiers_of(lower, bottoms)
 
-  spec step = Step { before: @done(shares[..at]), after: @done(shares[..at + 1]) }
+  spec step = Progress { before: @done(shares[..at]), after: @done(shares[..at + 1]) }
   spec ways = @dealt.of_share(shares[at], @columns)
   claim step.adds(ways, upper, lower)
 

@@ -95,15 +95,15 @@ proof fn cuts_are_splits(share: [Int], size: Int, weight: Int) {
 }
 
 // The first group has `part` of an answer that has this count, and whole answers otherwise.
-spec data Cut { count: Int, part: Int }
+spec data AnswerCut { count: Int, part: Int }
 
-spec fn Cut.is_in(self, share: [Int], size: Int) -> Bool {
+spec fn AnswerCut.is_in(self, share: [Int], size: Int) -> Bool {
   share.has(@count)
     and 0 <= @part <= @count
     and subsets_making(removed(share, @count), size - @part) > 0
 }
 
-proof fn single_cut_is_counted(cut: Cut, share: [Int], size: Int) {
+proof fn single_cut_is_counted(cut: AnswerCut, share: [Int], size: Int) {
   require cut.is_in(share, size), subsets_making(share, size) == 0
 
   spec weight = choose(cut.count, cut.part)
@@ -114,7 +114,7 @@ proof fn single_cut_is_counted(cut: Cut, share: [Int], size: Int) {
 }
 
 // Trades between a split's answers until only one is cut, which never makes it heavier.
-spec fn single_cut(split: [Int], share: [Int]) -> Cut {
+spec fn single_cut(split: [Int], share: [Int]) -> AnswerCut {
   require share.size > 0, is_split(split, share, split.sum())
   decreases share.size
   claim result.is_in(share, split.sum())
@@ -122,7 +122,7 @@ spec fn single_cut(split: [Int], share: [Int]) -> Cut {
 
   prove split == [split[0]] + split[1..]
 
-  first = Cut { count: share[0], part: split[0] }
+  first = AnswerCut { count: share[0], part: split[0] }
   if share.size == 1 { return first }
   other = single_cut(split[1..], share[1..])
   proof trading_keeps_share(first, other, share, split.sum())
@@ -132,25 +132,25 @@ spec fn single_cut(split: [Int], share: [Int]) -> Cut {
 }
 
 // True if giving the first group more of `one`, and less of `other`, doesn't add weight.
-spec fn falls_toward(one: Cut, other: Cut) -> Bool {
+spec fn falls_toward(one: AnswerCut, other: AnswerCut) -> Bool {
   (one.count - one.part) * other.part <= (one.part + 1) * (other.count - other.part + 1)
 }
 
 // Trades toward `one` until either answer is whole, and returns the cut of the answer that isn't.
-spec fn traded_toward(one: Cut, other: Cut) -> Cut {
+spec fn traded_toward(one: AnswerCut, other: AnswerCut) -> AnswerCut {
   both = one.part + other.part
   if both <= one.count {
-    Cut { count: one.count, part: both }
+    AnswerCut { count: one.count, part: both }
   } else {
-    Cut { count: other.count, part: both - one.count }
+    AnswerCut { count: other.count, part: both - one.count }
   }
 }
 
-spec fn traded(one: Cut, other: Cut) -> Cut {
+spec fn traded(one: AnswerCut, other: AnswerCut) -> AnswerCut {
   if falls_toward(one, other) { traded_toward(one, other) } else { traded_toward(other, one) }
 }
 
-proof fn trading_keeps_share(first: Cut, other: Cut, share: [Int], size: Int) {
+proof fn trading_keeps_share(first: AnswerCut, other: AnswerCut, share: [Int], size: Int) {
   require share.size > 0,
     first.count == share[0],
     0 <= first.part <= first.count,
@@ -161,7 +161,7 @@ proof fn trading_keeps_share(first: Cut, other: Cut, share: [Int], size: Int) {
   subsets_by_answer(share[1..], other.count, left)
 }
 
-proof fn trading_is_lighter(one: Cut, other: Cut) {
+proof fn trading_is_lighter(one: AnswerCut, other: AnswerCut) {
   require 0 <= one.part <= one.count, 0 <= other.part <= other.count
 
   spec cut = traded(one, other)
@@ -175,7 +175,7 @@ proof fn trading_is_lighter(one: Cut, other: Cut) {
   }
 }
 
-proof fn weight_keeps_falling(one: Cut, other: Cut) {
+proof fn weight_keeps_falling(one: AnswerCut, other: AnswerCut) {
   require 0 <= one.part <= one.count, 0 <= other.part <= other.count, falls_toward(one, other)
   decreases other.part
 
@@ -183,7 +183,8 @@ proof fn weight_keeps_falling(one: Cut, other: Cut) {
   claim choose(cut.count, cut.part) <= choose(one.count, one.part) * choose(other.count, other.part)
 
   if other.part > 0 and one.part < one.count {
-    (more, less) = (Cut { ..one, part: one.part + 1 }, Cut { ..other, part: other.part - 1 })
+    (more, less) =
+      (AnswerCut { ..one, part: one.part + 1 }, AnswerCut { ..other, part: other.part - 1 })
     weight_keeps_falling(more, less)
     choose_one_more(other.count, less.part)
     before = choose(one.count, one.part) * choose(other.count, other.part)

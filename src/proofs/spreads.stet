@@ -2,10 +2,10 @@
 part of spreads
 
 // The last few columns of a table.
-spec data Columns { totals: List<Int>, ranks: List<Int> }
+spec data LastColumns { totals: List<Int>, ranks: List<Int> }
 
 spec fn are_rank_sums(
-  by_size: Map<Int, List<Tier>>,
+  by_size: Map<Int, List<ScoreTier>>,
   dealt: Dealt,
   columns: [Int],
   ranks: [Int],
@@ -44,7 +44,11 @@ proof fn no_columns(dealt: Dealt) {
   claim first_rows(dealt, 0, [], []) == [Scored { score: 0, weight: 1 }]
 }
 
-proof fn empty_column_changes_nothing(by_size: Map<Int, List<Tier>>, dealt: Dealt, from: Columns) {
+proof fn empty_column_changes_nothing(
+  by_size: Map<Int, List<ScoreTier>>,
+  dealt: Dealt,
+  from: LastColumns,
+) {
   require from.totals.first() == 0, from.ranks.size > 0
   require are_rank_sums(by_size, dealt, from.totals[1..], from.ranks[1..])
   claim are_rank_sums(by_size, dealt, from.totals, from.ranks)

@@ -92,12 +92,12 @@ spec fn Front.through_all(
   ways_in.sum(ways => ways.sum(way => @through(way, previous, layer, goal)))
 }
 
-spec fn Merger.has_ids(self) -> Bool {
+spec fn BundleMerger.has_ids(self) -> Bool {
   every product, id in @ids { @products.get(id) == some(product) }
 }
 
 // True if each id that it remembers is that of the right old product times the right factor.
-spec fn Merger.is_for(self, old_products: [Nat], factors: [Nat]) -> Bool {
+spec fn BundleMerger.is_for(self, old_products: [Nat], factors: [Nat]) -> Bool {
   @has_ids() and every factor, ids in @known {
     every product, known in ids {
       if known is some(id) {
