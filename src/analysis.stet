@@ -2,7 +2,7 @@
 import big { Nat }
 import ./counts { Counts }
 import ./empty_group { empty_groups_change_nothing }
-import ./exact_test { FisherTest }
+import ./fisher/fisher_test { FisherTest }
 import ./outcome { Outcome }
 import ./probability { Probability }
 import ./rank_test { RankTest }

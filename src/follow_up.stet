@@ -1,7 +1,7 @@
 // Compares each pair of groups by an exact test of just their two rows.
 import ./analysis { Analysis }
 import ./counts { Counts }
-import ./floors { FisherFloors }
+import ./fisher/fisher_floors { FisherFloors }
 import ./holm { each_at_most, is_correction }
 import ./level { Level }
 import ./method { Method }

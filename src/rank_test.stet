@@ -3,13 +3,13 @@ import big { Nat }
 import ./counts { Counts }
 import ./halves { Halves, Weighed }
 import ./listing { Lister }
+import ./network/table_count { count_tables }
 import ./outcome { Outcome }
 import ./probability { Probability }
 import ./rank_symmetry { weights_give_tail }
 import ./ranking { Ranking }
 import ./scoring { Scoring }
 import ./summing { every_table_is_possible, totals_are_counts }
-import ./table_count { count_tables }
 import ./tables {
   is_at_most_p_value, is_smallest_p_value, likelihoods, tables_with, tail_by_spread,
 }

@@ -1,5 +1,5 @@
 import random
-import ./exact_test { FisherTest }
+import ./fisher/fisher_test { FisherTest }
 import ./helpers { counts_of, ratings_of }
 import ./model { Grid, Sample }
 import ./rank_model

@@ -2,12 +2,12 @@
 //
 // Its tables are all equally likely and have the same spread, so neither test has any to weigh.
 import big { Nat }
-import ./arrangement { Arrangement }
 import ./binomials { Binomials }
 import ./combinatorics {
   cancel, choose, choose_by_factorials, empty_line, factorial, factorials, factorials_by_first,
 }
 import ./counts { Counts }
+import ./network/arrangement { Arrangement }
 import ./outcome { Outcome }
 import ./probability { Probability }
 import ./scoring { Scoring, rank_sum }

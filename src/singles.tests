@@ -1,5 +1,5 @@
 import random
-import ./exact_test { FisherTest }
+import ./fisher/fisher_test { FisherTest }
 import ./helpers { counts_of }
 import ./method { Method }
 import ./outcome { Outcome }

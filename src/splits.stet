@@ -4,9 +4,9 @@
 // part of it that the first group has. A split's weight is the number of ways to deal each answer
 // between the groups.
 import ./combinatorics { choose, choose_by_factorials, factorials, factorials_by_first }
-import ./filling { fillings, fillings_are_tables }
 import ./list_sums { sum_of_flat_map }
 import ./method { Method }
+import ./network/proofs/filling { fillings, fillings_are_tables }
 import ./probability { Probability }
 import ./symmetry {
   count_of_flat_map, count_of_likelihood, is_rearranged, rearranging_changes_nothing,

@@ -1,19 +1,19 @@
 // Fisher's exact test, as Freeman and Halton extended it to tables of any shape.
 import big { Nat }
-import ./arrangement { Arrangement }
-import ./combinatorics { factorials }
-import ./counts { Counts }
-import ./network { Network }
-import ./outcome { Outcome }
-import ./probability { Probability }
-import ./tables {
+import /src/combinatorics { factorials }
+import /src/counts { Counts }
+import /src/network/arrangement { Arrangement }
+import /src/network/network { Network }
+import /src/outcome { Outcome }
+import /src/probability { Probability }
+import /src/tables {
   is_at_most_p_value, is_p_value, likelihood, likelihoods, scaled, tables_with, tail_is_scaled,
   tail_of,
 }
-import ./verdict { Finding }
+import /src/verdict { Finding }
 import ./weighing
 
-part proofs/exact_test
+part proofs/fisher_test
 
 pub type FisherTest {
   pub readonly counts: Counts,

@@ -1,4 +1,4 @@
-import ./model { Sample }
+import /src/model { Sample }
 
 test "the network sums up the same tables as the model lists" (sample: Sample) {
   grid = sample.grid()

@@ -1,9 +1,9 @@
 // Finds the steps of a network: which counts each cell can hold, and which partial tables merge.
 import big { Nat }
-import ./binomials { Binomials }
-import ./combinatorics { choose }
+import /src/binomials { Binomials }
+import /src/combinatorics { choose }
 import ./factorials { Trim }
-import ./position { Position }
+import ./proofs/position { Position }
 
 part proofs/layout
 

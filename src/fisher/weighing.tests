@@ -1,5 +1,5 @@
-import ./layout { Totals }
-import ./model { Sample }
+import /src/model { Sample }
+import /src/network/layout { Totals }
 
 fn summary(settled: Settled, tiers: [WeightTier]) -> (Settled, List<(Nat, Nat, List<Int>?)>) {
   (

@@ -1,5 +1,5 @@
 // The lemmas that take the network's weights to the analyst's likelihoods.
-part of exact_test
+part of fisher_test
 
 spec fn FisherTest.unit(self) -> Int { factorials(@arrangement.column_totals()) }
 spec fn FisherTest.weights(self) -> [Int] { @network.layers[0][0].endings.weights.listed }

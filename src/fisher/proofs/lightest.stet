@@ -1,13 +1,13 @@
 // Why a share's least likely tables split at most one answer, and how many of them there are.
-import ./combinatorics { cancel, choose, choose_one_more }
-import ./splits {
+import /src/combinatorics { cancel, choose, choose_one_more }
+import /src/fisher/subsets { subsets_making }
+import /src/splits {
   is_split, lists_every_split_once, splits_of, tail_has_tier, weighing, weighing_by_first,
   weight_of, weights_of,
 }
-import ./subsets { subsets_making }
-import ./tables { tail_of }
+import /src/tables { tail_of }
 
-part proofs/lightest
+part lightest_lemmas
 
 // True if no split's tail weighs less than `bound`.
 pub spec fn bounds_tails(bound: Int, share: [Int], size: Int) -> Bool {

@@ -1,19 +1,19 @@
 // Why filling a cell at a time, as the network does, meets every table once with its right weight.
 // The tables of tables.stet are listed a row at a time, so here their rows are the network's
 // columns.
-import ./combinatorics {
+import /src/combinatorics {
   cancel, choose, choose_by_factorials, factorial, factorials, factorials_by_first,
   factorials_ignore_order, factorials_of_joined,
 }
-import ./list_sums { sum_of_flat_map, sum_within }
-import ./position { Position }
-import ./symmetry { matching, matching_by_first_row, matching_reordered, matching_transposed }
-import ./tables {
+import /src/list_sums { sum_of_flat_map, sum_within }
+import /src/symmetry { matching, matching_by_first_row, matching_reordered, matching_transposed }
+import /src/tables {
   cell_factorials_by_rows, lists_every_row_once, lists_every_table_once, minus, rows_with, sums,
   tables_with, transposed,
 }
+import ./position { Position }
 
-part proofs/filling
+part filling_lemmas
 
 // The number of ways to finish a partial table of weight `partial` as one of weight `whole`.
 pub spec fn endings_from(position: Position, partial: Int, whole: Int) -> Int {

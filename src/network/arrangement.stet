@@ -1,20 +1,20 @@
 // Puts a table in the order in which the network fills it. That order depends only on the totals
 // and the names, and so not on how the analyst ordered her rows and columns.
 import big { Nat }
-import ./binomials { Binomials }
-import ./combinatorics {
+import /src/binomials { Binomials }
+import /src/combinatorics {
   empty_line, factorial, factorials, factorials_of_joined, product, product_ignores_order,
   product_of_joined,
 }
-import ./counts { Counts }
-import ./layout { Totals }
-import ./symmetry {
+import /src/counts { Counts }
+import /src/symmetry {
   factorials_rearranged, is_rearranged, rearranging_changes_nothing, transposed_has_same_cells,
   transposed_has_totals, transposing_changes_nothing,
 }
-import ./tables {
+import /src/tables {
   cell_factorials, has_totals, likelihood, likelihood_is_exact, likelihoods, transposed,
 }
+import ./layout { Totals }
 
 part proofs/arrangement
 

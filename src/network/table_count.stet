@@ -1,8 +1,8 @@
 import big { Nat }
+import /src/counts { Counts }
+import /src/tables { tables_with }
 import ./arrangement { Arrangement }
-import ./counts { Counts }
 import ./network { Network }
-import ./tables { tables_with }
 
 // Returns how many tables have the same totals, whichever test they're for. The network counts them
 // without weighing.

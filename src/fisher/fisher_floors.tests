@@ -1,6 +1,6 @@
-import ./exact_test { FisherTest }
-import ./helpers { counts_of }
-import ./model
+import /src/helpers { counts_of }
+import /src/model
+import ./fisher_test { FisherTest }
 
 type Count = Int where 0 <= it <= 9
 

@@ -1,5 +1,5 @@
 // Why the search for a floor misses no share, though it tries them in one order and stops early.
-part of floors
+part of fisher_floors
 
 // The shares that start with `share`, and go on with `left` more answers within `limits`.
 spec data Branch { sizes: Sizes, share: List<Int>, left: Int, limits: List<Int> }

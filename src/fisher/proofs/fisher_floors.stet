@@ -1,5 +1,5 @@
 // The lemmas behind the search for a floor.
-part of floors
+part of fisher_floors
 
 spec data Weight { value: Int }
 

@@ -5,7 +5,7 @@
 // toward the middle of their row, so the split weighs at least (m + n - d choose m - d). That only
 // falls as d grows, so it's least with as many dissenters as the totals allow. A table's tail holds
 // the table itself, and if m = n then its mirror image too.
-part of floors
+part of fisher_floors
 
 proof fn unanimous_is_floor(
   floor: Probability,

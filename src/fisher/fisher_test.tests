@@ -1,7 +1,7 @@
 import random
-import ./helpers { counts_of, level_of }
-import ./level { Level }
-import ./model { Grid, Sample }
+import /src/helpers { counts_of, level_of }
+import /src/level { Level }
+import /src/model { Grid, Sample }
 
 type Percent = Int where 1 <= it <= 99
 

@@ -7,16 +7,16 @@
 // probability is its share of the weight of all tables, so tables are equally likely exactly when
 // these whole numbers are equal.
 import big { Nat }
-import ./binomials { Binomials }
-import ./combinatorics { choose }
+import /src/binomials { Binomials }
+import /src/combinatorics { choose }
+import /src/symmetry { count_of_likelihood, matching_transposed }
+import /src/tables { likelihoods, scaled }
 import ./factorials { Factorials, Trim }
-import ./filling { endings_are_tables, endings_from, endings_split, one_line_matches }
 import ./layout {
   Fork, Layout, Step, StepKind, Totals, are_all_steps, is_chain, is_layer, positions_of,
 }
-import ./position { Position }
-import ./symmetry { count_of_likelihood, matching_transposed }
-import ./tables { likelihoods, scaled }
+import ./proofs/filling { endings_are_tables, endings_from, endings_split, one_line_matches }
+import ./proofs/position { Position }
 
 part proofs/network
 
