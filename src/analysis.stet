@@ -5,7 +5,7 @@ import ./empty_group { empty_groups_change_nothing }
 import ./fisher/fisher_test { FisherTest }
 import ./outcome { Outcome }
 import ./probability { Probability }
-import ./rank_test { RankTest }
+import ./ranks/rank_test { RankTest }
 import ./singles { OneAnswerEach }
 import ./tables { tables_with }
 import ./verdict { Finding }

@@ -7,8 +7,8 @@ import ./level { Level }
 import ./method { Method }
 import ./pair { Pair, pairs_among }
 import ./probability { Probability, at_most }
-import ./rank_floors { RankFloors }
-import ./ranking { higher_group }
+import ./ranks/rank_floors { RankFloors }
+import ./ranks/ranking { higher_group }
 import ./tables { has_totals }
 import ./verdict { Finding }
 

@@ -10,7 +10,7 @@ import ./omission { Omission }
 import ./outcome { Outcome }
 import ./pair { pairs_among }
 import ./probability { Probability, at_most }
-import ./ranking { Ranking }
+import ./ranks/ranking { Ranking }
 import ./survey { Survey }
 import ./verdict { Finding, Verdict }
 

@@ -3,7 +3,7 @@ import ./fisher/fisher_test { FisherTest }
 import ./helpers { counts_of }
 import ./method { Method }
 import ./outcome { Outcome }
-import ./rank_test { RankTest }
+import ./ranks/rank_test { RankTest }
 
 type Groups = Int where 1 <= it <= 9
 type Answers = Int where 1 <= it <= 9

@@ -2,11 +2,11 @@
 //
 // The ranks are those of the analyst's whole table, even if these are only some of her groups. So
 // the spread of a table is the sum of the spreads of its parts.
-import ./combinatorics { empty_line }
+import /src/combinatorics { empty_line }
 import ./dealer { Dealer, Dealt }
-import ./listing { Lister, by_first_count, first_rows, with_count }
+import ./proofs/listing { Lister, by_first_count, first_rows, with_count }
+import ./proofs/scored { Band, Scored, alike_in_any_set, are_alike, weight_in }
 import ./ranking { Ranking }
-import ./scored { Band, Scored, alike_in_any_set, are_alike, weight_in }
 import ./shares { counts_within, left_by, shares_of }
 import ./tiers { ScoreTier, TierMerger, are_tiers_of, have_weight, scores_of }
 

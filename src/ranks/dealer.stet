@@ -3,21 +3,21 @@
 // A table's *weight* is the number of ways to deal each answer among the groups, or else each group
 // among the answers. Both are in proportion to its probability, but one can be far shorter: the
 // first beside one huge group, and the second if nearly everyone gave the same answer.
-import ./binomials { Binomials }
-import ./combinatorics {
+import /src/binomials { Binomials }
+import /src/combinatorics {
   cancel, choose, factorials, factorials_of_joined, multinomial, multinomial_by_factorials, product,
   product_of_joined,
 }
-import ./splits { is_split, share_by_factorials, weight_of }
-import ./summing { halves_have_totals, only_table }
-import ./symmetry { transposed_has_same_cells, transposed_has_totals }
-import ./tables {
+import /src/splits { is_split, share_by_factorials, weight_of }
+import /src/summing { halves_have_totals, only_table }
+import /src/symmetry { transposed_has_same_cells, transposed_has_totals }
+import /src/tables {
   cell_factorials, cell_factorials_by_rows, has_totals, likelihood, likelihood_is_exact, minus,
   rows_are_dealt, transposed,
 }
-import ./tally { Tally }
+import /src/tally { Tally }
 
-part weights
+part proofs/dealer
 
 pub type Dealt = answers | groups
 

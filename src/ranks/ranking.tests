@@ -1,6 +1,6 @@
-import ./helpers { counts_of }
-import ./model { Grid, Sample }
-import ./rank_model
+import /src/helpers { counts_of }
+import /src/model { Grid, Sample }
+import /src/rank_model
 
 fn mean_ranks(grid: Grid) -> List<Text> {
   ranking = Ranking(counts_of(grid))

@@ -1,21 +1,21 @@
 // Why no split of a share between two groups has a smaller p-value than its extremes have, in the
 // test of ranks. None of this is built.
-import ./combinatorics { choose }
-import ./listing { Lister, first_rows }
-import ./probability { Probability }
-import ./rank_symmetry { weights_give_tail }
-import ./scored { Band, weight_in }
-import ./scoring { Scoring, rank_sum, rank_sum_by_first, ranks_after }
-import ./splits {
+import /src/combinatorics { choose }
+import /src/probability { Probability }
+import /src/scoring { Scoring, rank_sum, rank_sum_by_first, ranks_after }
+import /src/splits {
   is_floor, is_split, lists_every_split_once, splits_of, weight_of, weights_add_up,
   weights_are_likelihoods, weights_of,
 }
-import ./summing { rank_sum_of_rest, split_is_within }
-import ./tables {
+import /src/summing { rank_sum_of_rest, split_is_within }
+import /src/tables {
   has_totals, is_at_most_p_value, likelihoods, minus, tables_with, tail, tail_is_scaled,
 }
+import ./listing { Lister, first_rows }
+import ./rank_symmetry { weights_give_tail }
+import ./scored { Band, weight_in }
 
-part proofs/extremes
+part extremes_lemmas
 
 pub spec data Parts { higher: Int, lower: Int }
 

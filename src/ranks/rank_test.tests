@@ -1,8 +1,8 @@
 import random
-import ./fisher/fisher_test { FisherTest }
-import ./helpers { counts_of, ratings_of }
-import ./model { Grid, Sample }
-import ./rank_model
+import /src/fisher/fisher_test { FisherTest }
+import /src/helpers { counts_of, ratings_of }
+import /src/model { Grid, Sample }
+import /src/rank_model
 
 fn p_of(grid: Grid) -> Text { RankTest(ratings_of(grid)).p_value().fraction() }
 

@@ -1,6 +1,6 @@
-import ./helpers { ratings_of }
-import ./model { Sample }
-import ./rank_model
+import /src/helpers { ratings_of }
+import /src/model { Sample }
+import /src/rank_model
 import ./rank_test { RankTest }
 
 type Count = Int where 0 <= it <= 5

@@ -1,20 +1,20 @@
 // The exact Kruskal-Wallis test, of a table whose answers go from lowest to highest.
 import big { Nat }
-import ./counts { Counts }
-import ./halves { Halves, Weighed }
-import ./listing { Lister }
-import ./network/table_count { count_tables }
-import ./outcome { Outcome }
-import ./probability { Probability }
-import ./rank_symmetry { weights_give_tail }
-import ./ranking { Ranking }
-import ./scoring { Scoring }
-import ./summing { every_table_is_possible, totals_are_counts }
-import ./tables {
+import /src/counts { Counts }
+import /src/network/table_count { count_tables }
+import /src/outcome { Outcome }
+import /src/probability { Probability }
+import /src/scoring { Scoring }
+import /src/summing { every_table_is_possible, totals_are_counts }
+import /src/tables {
   is_at_most_p_value, is_smallest_p_value, likelihoods, tables_with, tail_by_spread,
 }
-import ./tally { Tally }
-import ./verdict { Finding }
+import /src/tally { Tally }
+import /src/verdict { Finding }
+import ./halves { Halves, Weighed }
+import ./proofs/listing { Lister }
+import ./proofs/rank_symmetry { weights_give_tail }
+import ./ranking { Ranking }
 
 part proofs/rank_test
 

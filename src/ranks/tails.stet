@@ -1,6 +1,6 @@
 // Adds up the tail of two halves of a table, without trying every pair of their tiers.
-import ./scored { Band, are_alike, joined, weight_in }
-import ./tally { Tally }
+import /src/tally { Tally }
+import ./proofs/scored { Band, are_alike, joined, weight_in }
 import ./tiers { ScoreTier, have_weight, highest_first, is_highest_first, scores_of }
 
 // One half's tiers, highest score first, and the weight of those before each position.

@@ -1,6 +1,6 @@
 // Merges the tables, or the parts of tables, that have the same spread or rank sum.
-import ./scored { Band, Scored, are_alike, weight_in }
-import ./tally { Tally }
+import /src/tally { Tally }
+import ./proofs/scored { Band, Scored, are_alike, weight_in }
 
 // All the tables that have one score, what they weigh together, and the way to one of them.
 pub data ScoreTier { score: Tally, weight: Tally, tables: Tally, example: Frozen<ChoiceTrail>? }

@@ -2,17 +2,17 @@
 //
 // Once it's known how often the upper groups gave each answer, which is their *share*, any upper
 // half goes with any lower one. So the halves' tiers are enough, and there are far fewer of those.
+import /src/probability { Probability }
+import /src/splits { splits_of }
+import /src/tables { minus }
+import /src/tally { Tally }
 import ./dealer { Dealer, Dealt }
-import ./listing { Lister }
-import ./probability { Probability }
+import ./proofs/listing { Lister }
+import ./proofs/scored { Band, Scored, alike_join_alike, joined, weight_in }
 import ./ranking { Ranking }
-import ./scored { Band, Scored, alike_join_alike, joined, weight_in }
 import ./shares { left_by, shares_of }
-import ./splits { splits_of }
 import ./spreads { Spreads, are_totals, lister_of }
-import ./tables { minus }
 import ./tails { Tails }
-import ./tally { Tally }
 import ./tiers { ScoreTier, Summary, are_tiers_of, have_weight, highest_first, scores_of }
 
 part proofs/halves

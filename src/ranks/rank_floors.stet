@@ -5,13 +5,13 @@
 // *extremes*, where one group or the other has all the highest answers. An extreme cuts at most one
 // answer between the groups, and that cut decides both its spread and its probability. So shares
 // that make the same two cuts are searched as one.
-import ./binomials { Binomials }
-import ./combinatorics { cancel, choose, choose_by_factorials, factorial, factorials }
-import ./extremes { Parts, cut_of, extremes_give_floor, widest_weight }
-import ./probability { Probability, at_most }
+import /src/binomials { Binomials }
+import /src/combinatorics { cancel, choose, choose_by_factorials, factorial, factorials }
+import /src/probability { Probability, at_most }
+import /src/splits { Share, is_floor, is_pair_floor, is_split }
+import /src/summing { split_is_within }
+import ./proofs/extremes { Parts, cut_of, extremes_give_floor, widest_weight }
 import ./shares { counts_within }
-import ./splits { Share, is_floor, is_pair_floor, is_split }
-import ./summing { split_is_within }
 
 part proofs/rank_floors
 

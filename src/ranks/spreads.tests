@@ -1,7 +1,7 @@
-import ./helpers { counts_of }
-import ./model { Sample }
-import ./probability { Probability }
-import ./rank_model
+import /src/helpers { counts_of }
+import /src/model { Sample }
+import /src/probability { Probability }
+import /src/rank_model
 
 test "the tiers are the model's, whichever way the tables are weighed" (
   sample: Sample,

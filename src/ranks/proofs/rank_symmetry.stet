@@ -1,18 +1,18 @@
 // Why a p-value in the test of ranks doesn't depend on the order of the groups.
-import ./combinatorics { factorials, factorials_ignore_order, product_ignores_order }
-import ./list_sums { sum_by_pairing }
-import ./listing { Lister }
-import ./probability { Probability }
-import ./scored { Band, weight_in }
-import ./scoring { Scoring, rank_sum }
-import ./splits { splits_of }
-import ./summing { listed_tables_have_totals, share_of }
-import ./tables {
+import /src/combinatorics { factorials, factorials_ignore_order, product_ignores_order }
+import /src/list_sums { sum_by_pairing }
+import /src/probability { Probability }
+import /src/scoring { Scoring, rank_sum }
+import /src/splits { splits_of }
+import /src/summing { listed_tables_have_totals, share_of }
+import /src/tables {
   cell_factorials, has_totals, is_own_p_value, likelihood, likelihoods, lists_every_table_once,
   minus, sums, tables_with, tail_by_spread,
 }
+import ./listing { Lister }
+import ./scored { Band, weight_in }
 
-part proofs/rank_symmetry
+part rank_symmetry_lemmas
 
 // No proof calls this. It stands behind what README.md says of order.
 pub proof fn reordering_keeps_p_value(
