@@ -200,7 +200,7 @@ exit code is 1. Write a name that looks like an option as `--omit=-x`.
 ## What's proved, and what's tested
 
 The proofs judge the program against a definition of the p-value that lists every table with your
-totals (src/tables.stet, and src/scoring.stet for spreads). They hold with or without a scale, and
+totals (src/proofs/tables.stet, and src/proofs/scoring.stet for spreads). They hold with or without a scale, and
 follow the exact numbers and verdicts to their lines in the report. These parts are only tested:
 
 - **Reading:** splitting your file into trimmed cells, choosing its separator and columns, and
@@ -260,6 +260,6 @@ and none has to be weighed.
 
 Also only tested: the example tables, the mean ranks, the list that `--possible` prints, the other
 refusals, the exit codes and speed.
-The tests compare the numbers and examples with plain versions that list every table (src/model.tests
-and test/reference.py, and for ranks src/rank_model.tests and test/ranks.py), and Fisher's p-value
+The tests compare the numbers and examples with plain versions that list every table (src/testing/model.tests
+and test/reference.py, and for ranks src/testing/rank_model.tests and test/ranks.py), and Fisher's p-value
 with published results.

@@ -2,12 +2,12 @@
 import cli
 import io
 import system
-import ./input { BadInput, Columns }
-import ./level { Level }
-import ./omission { BadOmission, Omitted }
+import ./common/level { Level }
+import ./input/input { BadInput, Columns }
+import ./input/omission { BadOmission, Omitted }
+import ./input/scale { Scale }
+import ./input/survey { Survey }
 import ./report
-import ./scale { Scale }
-import ./survey { Survey }
 
 // Tests a small table of counts for association, by weighing every table with the same totals.
 // It reads CSV with a header, from FILE or else from standard input.

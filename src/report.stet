@@ -1,18 +1,18 @@
 // Writes the report that the analyst reads.
 import big { Nat }
 import unicode
-import ./analysis { Analysis }
-import ./counts { Counts }
-import ./follow_up { Comparison }
-import ./level { Level }
-import ./method { Method }
-import ./omission { Omission }
-import ./outcome { Outcome }
-import ./pair { pairs_among }
-import ./probability { Probability, at_most }
+import ./analysis/analysis { Analysis }
+import ./common/counts { Counts }
+import ./common/level { Level }
+import ./common/method { Method }
+import ./common/outcome { Outcome }
+import ./common/probability { Probability, at_most }
+import ./common/verdict { Finding, Verdict }
+import ./input/omission { Omission }
+import ./input/survey { Survey }
+import ./pairs/follow_up { Comparison }
+import ./pairs/pair { pairs_among }
 import ./ranks/ranking { Ranking }
-import ./survey { Survey }
-import ./verdict { Finding, Verdict }
 
 pub fn write(survey: Survey, level: Level, lists_outcomes: Bool) -> Text {
   require survey.counts.total() > 0

@@ -1,7 +1,7 @@
 import random
-import ./helpers { counts_of, level_of, ratings_of, scale_of }
-import ./input { Columns }
-import ./model { Grid, Sample }
+import ./input/input { Columns }
+import ./testing/helpers { counts_of, level_of, ratings_of, scale_of }
+import ./testing/model { Grid, Sample }
 
 type Percent = Int where 1 <= it <= 99
 

@@ -1,6 +1,6 @@
 // Writes the files that several subjects' tests share, and the warnings that those should get.
-import /src/counts { Counts }
-import /src/model { Grid }
+import /src/common/counts { Counts }
+import /src/testing/model { Grid }
 
 pub const header_warning =
   "The first line looks like data, but was taken as the header and isn't counted.\n"

@@ -1,9 +1,9 @@
 // Leaving answers out with `--omit`.
 import server/scenarios { CommandResult, run_command }
-import /src/counts { Counts }
-import /src/helpers { counts_of }
+import /src/common/counts { Counts }
 import /src/main { with_tool }
-import /src/model { Sample }
+import /src/testing/helpers { counts_of }
+import /src/testing/model { Sample }
 import ./files { csv_of, header_warning, totals_warnings, with_totals_row }
 
 fn left_out_answers(times: Int, name: Str) -> Text {

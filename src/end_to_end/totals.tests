@@ -1,11 +1,11 @@
 // A spreadsheet's totals that were left in a table are refused or warned of.
 import server/scenarios { CommandResult, run_command }
-import /src/helpers { counts_of, scale_of }
-import /src/level { Level }
+import /src/common/level { Level }
+import /src/input/survey { Survey }
 import /src/main { with_tool }
-import /src/model { Sample }
 import /src/report
-import /src/survey { Survey }
+import /src/testing/helpers { counts_of, scale_of }
+import /src/testing/model { Sample }
 import ./files { csv_of, header_warning, totals_warnings, with_totals_row }
 
 const with_total = "team,yes,no,dk,Total,pct yes\nA,5,1,1,7,71\nB,2,7,1,10,20\n"

@@ -9,18 +9,18 @@
 // that splits no answer weighs 1. Every share's tables have the same total weight, so the lightest
 // tail has the smallest p-value.
 import big { Nat }
-import /src/binomials { Binomials }
-import /src/combinatorics {
+import /src/common/binomials { Binomials }
+import /src/common/probability { Probability }
+import /src/proofs/combinatorics {
   cancel, choose, choose_by_factorials, choose_grows_diagonally, choose_grows_to_middle,
   choose_is_symmetric, choose_twice, factorial, factorials,
 }
-import /src/probability { Probability }
-import /src/splits {
+import /src/proofs/splits {
   Share, is_below_tails, is_floor, is_pair_floor, is_split, lists_every_split_once,
   splits_give_floor, splits_of, tail_has_tier, weighing, weight_of, weights_add_up, weights_of,
 }
-import /src/symmetry { is_rearranged }
-import /src/tables { minus, tail_of }
+import /src/proofs/symmetry { is_rearranged }
+import /src/proofs/tables { minus, tail_of }
 import ./proofs/lightest {
   bounds_tails, cutting, cutting_one, lightest_cuts_bound_tails, removed, rest_can_stay_whole,
   subsets_by_answer, uncut_bounds_tails,

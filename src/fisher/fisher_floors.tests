@@ -1,5 +1,5 @@
-import /src/helpers { counts_of }
-import /src/model
+import /src/testing/helpers { counts_of }
+import /src/testing/model
 import ./fisher_test { FisherTest }
 
 type Count = Int where 0 <= it <= 9

@@ -1,16 +1,16 @@
 // Fisher's exact test, as Freeman and Halton extended it to tables of any shape.
 import big { Nat }
-import /src/combinatorics { factorials }
-import /src/counts { Counts }
+import /src/common/counts { Counts }
+import /src/common/outcome { Outcome }
+import /src/common/probability { Probability }
+import /src/common/verdict { Finding }
 import /src/network/arrangement { Arrangement }
 import /src/network/network { Network }
-import /src/outcome { Outcome }
-import /src/probability { Probability }
-import /src/tables {
+import /src/proofs/combinatorics { factorials }
+import /src/proofs/tables {
   is_at_most_p_value, is_p_value, likelihood, likelihoods, scaled, tables_with, tail_is_scaled,
   tail_of,
 }
-import /src/verdict { Finding }
 import ./weighing
 
 part proofs/fisher_test

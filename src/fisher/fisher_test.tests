@@ -1,7 +1,7 @@
 import random
-import /src/helpers { counts_of, level_of }
-import /src/level { Level }
-import /src/model { Grid, Sample }
+import /src/common/level { Level }
+import /src/testing/helpers { counts_of, level_of }
+import /src/testing/model { Grid, Sample }
 
 type Percent = Int where 1 <= it <= 99
 

@@ -1,6 +1,6 @@
 // Counts the ways to give a group whole answers, with none of them split.
 import big { Nat }
-import /src/tally { Tally }
+import /src/common/tally { Tally }
 
 // A number of answers, which can be larger than any Size.
 pub type Count = Int where it >= 0

@@ -4,12 +4,12 @@
 // A layer can have millions of partial tables but has few such products, so each product gets an
 // id, and the inner loop merges partial tables by id without touching a big number.
 import big { Nat }
-import /src/combinatorics { cancel }
+import /src/common/probability { Probability, quotient }
+import /src/common/tally { Tally }
 import /src/network/layout { Step }
 import /src/network/network { Endings, Network, Node, leads_to, weights_through }
-import /src/probability { Probability, quotient }
-import /src/tables { tail_of }
-import /src/tally { Tally }
+import /src/proofs/combinatorics { cancel }
+import /src/proofs/tables { tail_of }
 import ./window { Limits, Window, early_fates_are_right }
 
 part singly, proofs/singly, proofs/weighing

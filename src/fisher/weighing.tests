@@ -1,5 +1,5 @@
-import /src/model { Sample }
 import /src/network/layout { Totals }
+import /src/testing/model { Sample }
 
 fn summary(settled: Settled, tiers: [WeightTier]) -> (Settled, List<(Nat, Nat, List<Int>?)>) {
   (

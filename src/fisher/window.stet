@@ -1,7 +1,7 @@
 // Decides when a partial table needn't be followed any further.
 import big { Nat }
+import /src/common/probability { quotient }
 import /src/network/network { Endings }
-import /src/probability { quotient }
 
 // The weights that are wanted one by one, including both ends.
 pub data Window { low: Nat, high: Nat }

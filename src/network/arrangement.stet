@@ -1,17 +1,17 @@
 // Puts a table in the order in which the network fills it. That order depends only on the totals
 // and the names, and so not on how the analyst ordered her rows and columns.
 import big { Nat }
-import /src/binomials { Binomials }
-import /src/combinatorics {
+import /src/common/binomials { Binomials }
+import /src/common/counts { Counts }
+import /src/proofs/combinatorics {
   empty_line, factorial, factorials, factorials_of_joined, product, product_ignores_order,
   product_of_joined,
 }
-import /src/counts { Counts }
-import /src/symmetry {
+import /src/proofs/symmetry {
   factorials_rearranged, is_rearranged, rearranging_changes_nothing, transposed_has_same_cells,
   transposed_has_totals, transposing_changes_nothing,
 }
-import /src/tables {
+import /src/proofs/tables {
   cell_factorials, has_totals, likelihood, likelihood_is_exact, likelihoods, transposed,
 }
 import ./layout { Totals }

@@ -1,5 +1,5 @@
 import big { Nat }
-import /src/combinatorics { choose, choose_by_factorials, factorial }
+import /src/proofs/combinatorics { choose, choose_by_factorials, factorial }
 
 // The factorials that a table's cells can have.
 pub type Factorials { plain: List<Nat>, of_last: Map<Int, Nat>, pub readonly trim: ProofOnly<Trim> }

@@ -1,7 +1,7 @@
 // Finds the steps of a network: which counts each cell can hold, and which partial tables merge.
 import big { Nat }
-import /src/binomials { Binomials }
-import /src/combinatorics { choose }
+import /src/common/binomials { Binomials }
+import /src/proofs/combinatorics { choose }
 import ./factorials { Trim }
 import ./proofs/position { Position }
 

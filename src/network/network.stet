@@ -7,10 +7,10 @@
 // probability is its share of the weight of all tables, so tables are equally likely exactly when
 // these whole numbers are equal.
 import big { Nat }
-import /src/binomials { Binomials }
-import /src/combinatorics { choose }
-import /src/symmetry { count_of_likelihood, matching_transposed }
-import /src/tables { likelihoods, scaled }
+import /src/common/binomials { Binomials }
+import /src/proofs/combinatorics { choose }
+import /src/proofs/symmetry { count_of_likelihood, matching_transposed }
+import /src/proofs/tables { likelihoods, scaled }
 import ./factorials { Factorials, Trim }
 import ./layout {
   Fork, Layout, Step, StepKind, Totals, are_all_steps, is_chain, is_layer, positions_of,

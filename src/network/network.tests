@@ -1,4 +1,4 @@
-import /src/model { Sample }
+import /src/testing/model { Sample }
 
 test "the network sums up the same tables as the model lists" (sample: Sample) {
   grid = sample.grid()

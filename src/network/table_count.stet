@@ -1,6 +1,6 @@
 import big { Nat }
-import /src/counts { Counts }
-import /src/tables { tables_with }
+import /src/common/counts { Counts }
+import /src/proofs/tables { tables_with }
 import ./arrangement { Arrangement }
 import ./network { Network }
 

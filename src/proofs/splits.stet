@@ -1,172 +1,156 @@
-// The lemmas about the weights of a share's splits.
-part of splits
+// The tables of just two groups, for the proofs of their floors. None of this is built.
+//
+// A pair's *share* is how often its two groups gave each answer between them, and a *split* is the
+// part of it that the first group has. A split's weight is the number of ways to deal each answer
+// between the groups.
+import /src/common/method { Method }
+import /src/common/probability { Probability }
+import /src/network/proofs/filling { fillings, fillings_are_tables }
+import ./combinatorics { choose, choose_by_factorials, factorials, factorials_by_first }
+import ./list_sums { sum_of_flat_map }
+import ./symmetry {
+  count_of_flat_map, count_of_likelihood, is_rearranged, rearranging_changes_nothing,
+}
+import ./tables {
+  count_in_range, count_of_prefixed, is_at_most_p_value, likelihood, likelihoods, minus, scaled,
+  tables_with, tail_is_scaled, tail_of,
+}
 
-pub proof fn weighing_by_first(share: [Int], size: Int, partial: Int, whole: Int) {
-  require share.size > 0
-  claim weighing(share, size, partial, whole) == range_list(0, share[0] + 1)
-    .sum(count => weighing(share[1..], size - count, partial * choose(share[0], count), whole))
+part splits_lemmas
+
+pub spec data Share { counts: List<Int> }
+
+pub spec fn is_split(split: [Int], share: [Int], size: Int) -> Bool {
+  split.size == share.size
+    and split.sum() == size
+    and every at, count in split { 0 <= count <= share[at] }
+}
+
+pub spec fn splits_of(share: [Int], size: Int) -> [List<Int>] {
+  decreases share.size
+
+  if share.is_empty() {
+    return if size == 0 { [[]] } else { [] }
+  }
 
   later = share[1..]
-  count_of_flat_map(
-    range_list(0, share[0] + 1),
-    count => splits_of(later, size - count).map(rest => [count] + rest),
-    split => partial * weight_of(split, share) == whole,
-  )
-  prove every count in range_list(0, share[0] + 1) {
-    splits_of(later, size - count)
-        .map(rest => [count] + rest)
-        .count(split => partial * weight_of(split, share) == whole)
-      == weighing(later, size - count, partial * choose(share[0], count), whole)
-  } by {
-    prove every rest in splits_of(later, size - count) {
-      partial * weight_of([count] + rest, share)
-        == partial * choose(share[0], count) * weight_of(rest, later)
-    }
-  }
+  range_list(0, share[0] + 1)
+    .flat_map(count => splits_of(later, size - count).map(rest => [count] + rest))
 }
 
-proof fn weighing_is_filling(
-  share: [Int],
-  passed: [Int],
-  size: Int,
-  other: Int,
-  partial: Int,
-  whole: Int,
-) {
+pub proof fn lists_every_split_once(split: [Int], share: [Int], size: Int) {
   decreases share.size
-  claim weighing(share, size, partial, whole)
-    == fillings(share, passed, size, [other], partial, whole)
+  claim splits_of(share, size).count_of(split) == Int(is_split(split, share, size))
 
   if share.size > 0 {
-    weighing_by_first(share, size, partial, whole)
-    prove every count in range_list(0, share[0] + 1) {
-      weighing(share[1..], size - count, partial * choose(share[0], count), whole) == fillings(
-        share[1..],
-        passed + [share[0] - count],
-        size - count,
-        [other],
-        partial * choose(share[0], count),
-        whole,
-      )
-    } by {
-      weighing_is_filling(
-        share[1..],
-        passed + [share[0] - count],
-        size - count,
-        other,
-        partial * choose(share[0], count),
-        whole,
-      )
+    later = share[1..]
+    count_of_prefixed(range_list(0, share[0] + 1), count => splits_of(later, size - count), split)
+    if split.size > 0 {
+      lists_every_split_once(split[1..], later, size - split[0])
+      count_in_range(share[0] + 1, split[0])
     }
   }
 }
 
-pub proof fn weights_are_likelihoods(share: [Int], size: Int, other: Int) {
-  require share.all(count => count >= 0), share.sum() == size + other
+pub spec fn weight_of(split: [Int], share: [Int]) -> Int {
+  decreases share.size
+  claim result >= 1
 
-  spec unit = factorials([size, other])
-  claim is_permutation(scaled(weights_of(share, size), unit), likelihoods([size, other], share))
+  if share.is_empty() or split.is_empty() { return 1 }
+  choose(share[0], split[0]) * weight_of(split[1..], share[1..])
+}
 
-  (weights, all) = (scaled(weights_of(share, size), unit), likelihoods([size, other], share))
-  prove every x in weights + all { weights.count_of(x) == all.count_of(x) } by {
-    unfold weighing(share, size, unit, x)
-    weighing_is_filling(share, [], size, other, unit, x)
-    fillings_are_tables(share, size, [other], unit, x)
-    prove [size] + [other] == [size, other]
-    count_of_likelihood([size, other], share, x)
+pub spec fn weights_of(share: [Int], size: Int) -> [Int] {
+  splits_of(share, size).map(split => weight_of(split, share))
+}
+
+// The number of splits whose weight, times `partial`, is `whole`.
+pub spec fn weighing(share: [Int], size: Int, partial: Int, whole: Int) -> Int {
+  opaque
+
+  claim result >= 0
+
+  splits_of(share, size).count(split => partial * weight_of(split, share) == whole)
+}
+
+// True if no split between groups of these sizes has a p-value below `floor`.
+pub spec fn is_below_tails(floor: Probability, share: [Int], size: Int, other: Int) -> Bool {
+  every split in splits_of(share, size) {
+    floor.part.value() * choose(size + other, size)
+      <= floor.whole.value() * tail_of(weights_of(share, size), weight_of(split, share))
   }
 }
 
-proof fn floor_is_scaled(floor: Probability, weights: [Int], unit: Int, all: [Int], own: Int) {
-  require unit > 0, is_permutation(scaled(weights, unit), all), all.has(own)
-  require every weight in weights {
+// True if no table with these totals has a p-value below `floor`.
+pub spec fn is_floor(method: Method, floor: Probability, rows: [Int], columns: [Int]) -> Bool {
+  every table in tables_with(rows, columns) {
+    is_at_most_p_value(method, floor, table, rows, columns)
+  }
+}
+
+// A floor for a share's splits is one for its tables, in any order and with any empty answers.
+pub proof fn splits_give_floor(
+  floor: Probability,
+  share: [Int],
+  smaller: Int,
+  larger: Int,
+  rows: [Int],
+  columns: [Int],
+) {
+  require is_rearranged([smaller, larger], rows),
+    is_rearranged(share, columns),
+    share.all(count => count > 0)
+  require smaller > 0,
+    larger > 0,
+    share.sum() == smaller + larger,
+    is_below_tails(floor, share, smaller, larger)
+  claim is_floor(:fisher, floor, rows, columns)
+
+  (weights, unit) = (weights_of(share, smaller), factorials([smaller, larger]))
+  all = likelihoods(rows, columns)
+  weights_are_likelihoods(share, smaller, larger)
+  rearranging_changes_nothing(rows, columns, [smaller, larger], share)
+  permutation_transitive(scaled(weights, unit), likelihoods([smaller, larger], share), all)
+  weights_add_up(share, smaller)
+  prove every weight in weights {
     floor.part.value() * weights.sum() <= floor.whole.value() * tail_of(weights, weight)
   }
 
-  claim floor.part.value() * all.sum() <= floor.whole.value() * tail_of(all, own)
-
-  if scaled(weights, unit).find(own) is some(at) { tail_is_scaled(weights, unit, weights[at]) }
+  prove every table in tables_with(rows, columns) {
+    is_at_most_p_value(:fisher, floor, table, rows, columns)
+  } by {
+    floor_is_scaled(floor, weights, unit, all, likelihood(table, rows, columns))
+  }
 }
 
-spec fn choose_or_zero(all: Int, chosen: Int) -> Int {
-  if 0 <= chosen <= all { choose(all, chosen) } else { 0 }
-}
-
-// All the splits together weigh as much as choosing the first group's members.
-pub proof fn weights_add_up(share: [Int], size: Int) {
-  require share.all(count => count >= 0)
-  decreases share.size
-  claim weights_of(share, size).sum() == choose_or_zero(share.sum(), size)
-
-  if share.size > 0 {
-    (first, later) = (share[0], share[1..])
-    sum_of_flat_map(
-      range_list(0, first + 1),
-      count => splits_of(later, size - count).map(rest => [count] + rest),
-      split => weight_of(split, share),
-    )
-    prove every count in range_list(0, first + 1) {
-      splits_of(later, size - count)
-          .map(rest => [count] + rest)
-          .sum(split => weight_of(split, share))
-        == choose_or_zero(first, count) * choose_or_zero(later.sum(), size - count)
-    } by {
-      weights_add_up(later, size - count)
-
-      sum_scaled(
-        splits_of(later, size - count),
-        choose(first, count),
-        rest => weight_of(rest, later),
-        rest => weight_of([count] + rest, share),
-      )
+// True if two groups with these totals have no p-value below `floor`, whatever share of the
+// answers they have between them.
+pub spec fn is_pair_floor(
+  method: Method,
+  floor: Probability,
+  first: Int,
+  second: Int,
+  answer_totals: [Int],
+) -> Bool {
+  every share: Share {
+    if is_split(share.counts, answer_totals, first + second) {
+      is_floor(method, floor, [first, second], share.counts)
     }
-
-    vandermonde(first, later.sum(), size)
   }
 }
 
-spec fn convolution(first: Int, second: Int, size: Int, end: Int) -> Int {
-  range_list(0, end)
-    .sum(count => choose_or_zero(first, count) * choose_or_zero(second, size - count))
-}
+pub proof fn share_by_factorials(share: [Int], columns: [Int]) {
+  require is_split(share, columns, share.sum())
+  decreases columns.size
+  claim weight_of(share, columns) * factorials(share) * factorials(minus(columns, share))
+    == factorials(columns)
 
-proof fn vandermonde(first: Int, second: Int, size: Int) {
-  require first >= 0, second >= 0
-  decreases first
-  claim convolution(first, second, size, first + 1) == choose_or_zero(first + second, size)
-
-  if first > 0 {
-    vandermonde(first - 1, second, size)
-    vandermonde(first - 1, second, size - 1)
-    convolution_by_pascal(first, second, size, first + 1)
+  if columns.size > 0 {
+    share_by_factorials(share[1..], columns[1..])
+    prove minus(columns, share)[1..] == minus(columns[1..], share[1..])
+    factorials_by_first(share)
+    factorials_by_first(columns)
+    factorials_by_first(minus(columns, share))
+    choose_by_factorials(columns[0], share[0])
   }
-}
-
-proof fn convolution_by_pascal(first: Int, second: Int, size: Int, end: Int) {
-  require first > 0
-  decreases end
-  claim convolution(first, second, size, end)
-    == convolution(first - 1, second, size, end) + convolution(first - 1, second, size - 1, end - 1)
-
-  if end > 0 {
-    convolution_by_pascal(first, second, size, end - 1)
-    prove choose_or_zero(first, end - 1)
-      == choose_or_zero(first - 1, end - 1) + choose_or_zero(first - 1, end - 2)
-  }
-}
-
-// A tail has all the splits of any weight that's within it.
-pub proof fn tail_has_tier(share: [Int], size: Int, weight: Int, limit: Int) {
-  require 0 < weight <= limit
-  claim weight * weighing(share, size, 1, weight) <= tail_of(weights_of(share, size), limit)
-
-  tail_has_all(weights_of(share, size), weight, limit)
-}
-
-proof fn tail_has_all(weights: [Int], weight: Int, limit: Int) {
-  require weight <= limit, weights.all(each => each > 0)
-  decreases weights.size
-  claim weight * weights.count_of(weight) <= tail_of(weights, limit)
-
-  if weights.size > 0 { tail_has_all(weights[..weights.size - 1], weight, limit) }
 }

@@ -3,19 +3,19 @@
 // A table's *weight* is the number of ways to deal each answer among the groups, or else each group
 // among the answers. Both are in proportion to its probability, but one can be far shorter: the
 // first beside one huge group, and the second if nearly everyone gave the same answer.
-import /src/binomials { Binomials }
-import /src/combinatorics {
+import /src/common/binomials { Binomials }
+import /src/common/tally { Tally }
+import /src/proofs/combinatorics {
   cancel, choose, factorials, factorials_of_joined, multinomial, multinomial_by_factorials, product,
   product_of_joined,
 }
-import /src/splits { is_split, share_by_factorials, weight_of }
-import /src/summing { halves_have_totals, only_table }
-import /src/symmetry { transposed_has_same_cells, transposed_has_totals }
-import /src/tables {
+import /src/proofs/splits { is_split, share_by_factorials, weight_of }
+import /src/proofs/summing { halves_have_totals, only_table }
+import /src/proofs/symmetry { transposed_has_same_cells, transposed_has_totals }
+import /src/proofs/tables {
   cell_factorials, cell_factorials_by_rows, has_totals, likelihood, likelihood_is_exact, minus,
   rows_are_dealt, transposed,
 }
-import /src/tally { Tally }
 
 part proofs/dealer
 

@@ -2,10 +2,10 @@
 //
 // Once it's known how often the upper groups gave each answer, which is their *share*, any upper
 // half goes with any lower one. So the halves' tiers are enough, and there are far fewer of those.
-import /src/probability { Probability }
-import /src/splits { splits_of }
-import /src/tables { minus }
-import /src/tally { Tally }
+import /src/common/probability { Probability }
+import /src/common/tally { Tally }
+import /src/proofs/splits { splits_of }
+import /src/proofs/tables { minus }
 import ./dealer { Dealer, Dealt }
 import ./proofs/listing { Lister }
 import ./proofs/scored { Band, Scored, alike_join_alike, joined, weight_in }

@@ -5,11 +5,11 @@
 // *extremes*, where one group or the other has all the highest answers. An extreme cuts at most one
 // answer between the groups, and that cut decides both its spread and its probability. So shares
 // that make the same two cuts are searched as one.
-import /src/binomials { Binomials }
-import /src/combinatorics { cancel, choose, choose_by_factorials, factorial, factorials }
-import /src/probability { Probability, at_most }
-import /src/splits { Share, is_floor, is_pair_floor, is_split }
-import /src/summing { split_is_within }
+import /src/common/binomials { Binomials }
+import /src/common/probability { Probability, at_most }
+import /src/proofs/combinatorics { cancel, choose, choose_by_factorials, factorial, factorials }
+import /src/proofs/splits { Share, is_floor, is_pair_floor, is_split }
+import /src/proofs/summing { split_is_within }
 import ./proofs/extremes { Parts, cut_of, extremes_give_floor, widest_weight }
 import ./shares { counts_within }
 

@@ -1,6 +1,6 @@
-import /src/helpers { ratings_of }
-import /src/model { Sample }
-import /src/rank_model
+import /src/testing/helpers { ratings_of }
+import /src/testing/model { Sample }
+import /src/testing/rank_model
 import ./rank_test { RankTest }
 
 type Count = Int where 0 <= it <= 5

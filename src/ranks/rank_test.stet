@@ -1,16 +1,16 @@
 // The exact Kruskal-Wallis test, of a table whose answers go from lowest to highest.
 import big { Nat }
-import /src/counts { Counts }
+import /src/common/counts { Counts }
+import /src/common/outcome { Outcome }
+import /src/common/probability { Probability }
+import /src/common/tally { Tally }
+import /src/common/verdict { Finding }
 import /src/network/table_count { count_tables }
-import /src/outcome { Outcome }
-import /src/probability { Probability }
-import /src/scoring { Scoring }
-import /src/summing { every_table_is_possible, totals_are_counts }
-import /src/tables {
+import /src/proofs/scoring { Scoring }
+import /src/proofs/summing { every_table_is_possible, totals_are_counts }
+import /src/proofs/tables {
   is_at_most_p_value, is_smallest_p_value, likelihoods, tables_with, tail_by_spread,
 }
-import /src/tally { Tally }
-import /src/verdict { Finding }
 import ./halves { Halves, Weighed }
 import ./proofs/listing { Lister }
 import ./proofs/rank_symmetry { weights_give_tail }

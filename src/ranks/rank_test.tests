@@ -1,8 +1,8 @@
 import random
 import /src/fisher/fisher_test { FisherTest }
-import /src/helpers { counts_of, ratings_of }
-import /src/model { Grid, Sample }
-import /src/rank_model
+import /src/testing/helpers { counts_of, ratings_of }
+import /src/testing/model { Grid, Sample }
+import /src/testing/rank_model
 
 fn p_of(grid: Grid) -> Text { RankTest(ratings_of(grid)).p_value().fraction() }
 

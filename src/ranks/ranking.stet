@@ -1,11 +1,11 @@
 // Ranks a table's answers from 1 upward, in the order of its columns. Equal answers share the mean
 // of their ranks, which can end in a half, so every rank here is doubled.
 import big { Nat }
-import /src/combinatorics { product }
-import /src/counts { Counts }
-import /src/probability { quotient }
-import /src/scoring { Scoring, rank_sum, ranks_after, ranks_by_position }
-import /src/tally { Tally }
+import /src/common/counts { Counts }
+import /src/common/probability { quotient }
+import /src/common/tally { Tally }
+import /src/proofs/combinatorics { product }
+import /src/proofs/scoring { Scoring, rank_sum, ranks_after, ranks_by_position }
 
 pub data Ranking {
   ranks: List<Tally>,  // One for each column.

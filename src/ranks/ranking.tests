@@ -1,6 +1,6 @@
-import /src/helpers { counts_of }
-import /src/model { Grid, Sample }
-import /src/rank_model
+import /src/testing/helpers { counts_of }
+import /src/testing/model { Grid, Sample }
+import /src/testing/rank_model
 
 fn mean_ranks(grid: Grid) -> List<Text> {
   ranking = Ranking(counts_of(grid))

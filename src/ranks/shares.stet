@@ -1,6 +1,6 @@
 // The ways in which some groups can take their share of each answer.
-import /src/splits { Share, is_split, lists_every_split_once, splits_of }
-import /src/tables { minus }
+import /src/proofs/splits { Share, is_split, lists_every_split_once, splits_of }
+import /src/proofs/tables { minus }
 
 // Lists how many of a column's `total` can go to one side, if the two sides have this much room.
 pub fn counts_within(total: Int, room: Int, other_room: Int) -> List<Int> {

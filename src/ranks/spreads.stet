@@ -2,7 +2,7 @@
 //
 // The ranks are those of the analyst's whole table, even if these are only some of her groups. So
 // the spread of a table is the sum of the spreads of its parts.
-import /src/combinatorics { empty_line }
+import /src/proofs/combinatorics { empty_line }
 import ./dealer { Dealer, Dealt }
 import ./proofs/listing { Lister, by_first_count, first_rows, with_count }
 import ./proofs/scored { Band, Scored, alike_in_any_set, are_alike, weight_in }

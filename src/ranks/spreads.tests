@@ -1,7 +1,7 @@
-import /src/helpers { counts_of }
-import /src/model { Sample }
-import /src/probability { Probability }
-import /src/rank_model
+import /src/common/probability { Probability }
+import /src/testing/helpers { counts_of }
+import /src/testing/model { Sample }
+import /src/testing/rank_model
 
 test "the tiers are the model's, whichever way the tables are weighed" (
   sample: Sample,

@@ -1,5 +1,5 @@
 // Adds up the tail of two halves of a table, without trying every pair of their tiers.
-import /src/tally { Tally }
+import /src/common/tally { Tally }
 import ./proofs/scored { Band, are_alike, joined, weight_in }
 import ./tiers { ScoreTier, have_weight, highest_first, is_highest_first, scores_of }
 

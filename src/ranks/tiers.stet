@@ -1,5 +1,5 @@
 // Merges the tables, or the parts of tables, that have the same spread or rank sum.
-import /src/tally { Tally }
+import /src/common/tally { Tally }
 import ./proofs/scored { Band, Scored, are_alike, weight_in }
 
 // All the tables that have one score, what they weigh together, and the way to one of them.

@@ -1,11 +1,11 @@
 // Why a share's least likely tables split at most one answer, and how many of them there are.
-import /src/combinatorics { cancel, choose, choose_one_more }
 import /src/fisher/subsets { subsets_making }
-import /src/splits {
+import /src/proofs/combinatorics { cancel, choose, choose_one_more }
+import /src/proofs/splits {
   is_split, lists_every_split_once, splits_of, tail_has_tier, weighing, weighing_by_first,
   weight_of, weights_of,
 }
-import /src/tables { tail_of }
+import /src/proofs/tables { tail_of }
 
 part lightest_lemmas
 

@@ -1,13 +1,14 @@
 // Why filling a cell at a time, as the network does, meets every table once with its right weight.
-// The tables of tables.stet are listed a row at a time, so here their rows are the network's
-// columns.
-import /src/combinatorics {
+// `tables_with` lists tables a row at a time, so here their rows are the network's columns.
+import /src/proofs/combinatorics {
   cancel, choose, choose_by_factorials, factorial, factorials, factorials_by_first,
   factorials_ignore_order, factorials_of_joined,
 }
-import /src/list_sums { sum_of_flat_map, sum_within }
-import /src/symmetry { matching, matching_by_first_row, matching_reordered, matching_transposed }
-import /src/tables {
+import /src/proofs/list_sums { sum_of_flat_map, sum_within }
+import /src/proofs/symmetry {
+  matching, matching_by_first_row, matching_reordered, matching_transposed,
+}
+import /src/proofs/tables {
   cell_factorials_by_rows, lists_every_row_once, lists_every_table_once, minus, rows_with, sums,
   tables_with, transposed,
 }

@@ -1,6 +1,6 @@
 // What a node of the network stands for, in the proofs. None of this is built.
-import /src/combinatorics { choose, product, product_ignores_order, product_of_joined }
 import /src/network/factorials { Trim }
+import /src/proofs/combinatorics { choose, product, product_ignores_order, product_of_joined }
 
 // What a partial table still has to place, and the totals of the columns after the one that it's
 // filling. Once only the last column is left, nothing is `later` and the table is finished.

@@ -1,14 +1,14 @@
 // Why no split of a share between two groups has a smaller p-value than its extremes have, in the
 // test of ranks. None of this is built.
-import /src/combinatorics { choose }
-import /src/probability { Probability }
-import /src/scoring { Scoring, rank_sum, rank_sum_by_first, ranks_after }
-import /src/splits {
+import /src/common/probability { Probability }
+import /src/proofs/combinatorics { choose }
+import /src/proofs/scoring { Scoring, rank_sum, rank_sum_by_first, ranks_after }
+import /src/proofs/splits {
   is_floor, is_split, lists_every_split_once, splits_of, weight_of, weights_add_up,
   weights_are_likelihoods, weights_of,
 }
-import /src/summing { rank_sum_of_rest, split_is_within }
-import /src/tables {
+import /src/proofs/summing { rank_sum_of_rest, split_is_within }
+import /src/proofs/tables {
   has_totals, is_at_most_p_value, likelihoods, minus, tables_with, tail, tail_is_scaled,
 }
 import ./listing { Lister, first_rows }

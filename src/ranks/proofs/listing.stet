@@ -1,13 +1,13 @@
 // The spread and the weight of every table with some totals, which is what tiers stand for. None of
 // this is built.
-import /src/list_sums { sum_of_flat_map, sum_within }
-import /src/ranks/dealer { Dealt }
-import /src/scoring { Scoring, rank_sum }
-import /src/splits { is_split, lists_every_split_once, splits_of }
-import /src/summing {
+import /src/proofs/list_sums { sum_of_flat_map, sum_within }
+import /src/proofs/scoring { Scoring, rank_sum }
+import /src/proofs/splits { is_split, lists_every_split_once, splits_of }
+import /src/proofs/summing {
   listed_tables_have_totals, only_table, rank_sum_of_rest, sum_by_shares, tables_sharing,
 }
-import /src/tables { minus, tables_with }
+import /src/proofs/tables { minus, tables_with }
+import /src/ranks/dealer { Dealt }
 import ./scored { Band, Scored, joined, weight_in }
 
 pub spec data Lister { scoring: Scoring, dealt: Dealt }

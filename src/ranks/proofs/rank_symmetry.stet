@@ -1,11 +1,11 @@
 // Why a p-value in the test of ranks doesn't depend on the order of the groups.
-import /src/combinatorics { factorials, factorials_ignore_order, product_ignores_order }
-import /src/list_sums { sum_by_pairing }
-import /src/probability { Probability }
-import /src/scoring { Scoring, rank_sum }
-import /src/splits { splits_of }
-import /src/summing { listed_tables_have_totals, share_of }
-import /src/tables {
+import /src/common/probability { Probability }
+import /src/proofs/combinatorics { factorials, factorials_ignore_order, product_ignores_order }
+import /src/proofs/list_sums { sum_by_pairing }
+import /src/proofs/scoring { Scoring, rank_sum }
+import /src/proofs/splits { splits_of }
+import /src/proofs/summing { listed_tables_have_totals, share_of }
+import /src/proofs/tables {
   cell_factorials, has_totals, is_own_p_value, likelihood, likelihoods, lists_every_table_once,
   minus, sums, tables_with, tail_by_spread,
 }

@@ -1,11 +1,11 @@
 // Why a p-value in the test of ranks doesn't depend on which way the scale runs, or on answers that
 // nobody gave. No other proof calls these lemmas. They stand behind what README.md says of scales.
-import /src/combinatorics { factorials, factorials_ignore_order, factorials_of_joined }
-import /src/list_sums { sum_by_pairing }
-import /src/probability { Probability }
-import /src/scoring { Scoring, rank_sum, ranks_after, unit_is_exact }
-import /src/summing { listed_tables_have_totals, rank_sum_of_rest }
-import /src/tables {
+import /src/common/probability { Probability }
+import /src/proofs/combinatorics { factorials, factorials_ignore_order, factorials_of_joined }
+import /src/proofs/list_sums { sum_by_pairing }
+import /src/proofs/scoring { Scoring, rank_sum, ranks_after, unit_is_exact }
+import /src/proofs/summing { listed_tables_have_totals, rank_sum_of_rest }
+import /src/proofs/tables {
   cell_factorials, has_totals, is_p_value, likelihood, lists_every_table_once, minus, sums,
   tables_with, totals_without_first_row, transposed,
 }

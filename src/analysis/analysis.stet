@@ -1,0 +1,98 @@
+// Runs whichever test a table calls for, on the groups that have answers.
+import big { Nat }
+import /src/common/counts { Counts }
+import /src/common/outcome { Outcome }
+import /src/common/probability { Probability }
+import /src/common/verdict { Finding }
+import /src/fisher/fisher_test { FisherTest }
+import /src/proofs/tables { tables_with }
+import /src/ranks/rank_test { RankTest }
+import ./one_answer_each { OneAnswerEach }
+import ./proofs/empty_groups { empty_groups_change_nothing }
+
+pub type Analysis { given: Counts, test: Test }
+  // No test is given a group with no answers, so such a group can't cost it anything.
+  claim @given.is_answered_as(@test.counts())
+
+type Test = fisher(FisherTest) | kruskal_wallis(RankTest) | one_answer_each(OneAnswerEach)
+
+fn Test.counts(self) -> read Counts {
+  match self {
+    :fisher(fisher) => fisher.counts
+    :kruskal_wallis(ranks) => ranks.counts
+    :one_answer_each(tied) => tied.counts
+  }
+}
+
+pub fn Analysis.new(counts: Counts) -> Analysis {
+  require counts.total() > 0
+  claim result.counts() == counts
+
+  answered = counts.without_empty_groups()
+  test: Test = match counts.method {
+    _ if OneAnswerEach.of(answered) is some(tied) => :one_answer_each(tied)
+    :fisher => :fisher(FisherTest(answered))
+    :kruskal_wallis => :kruskal_wallis(RankTest(answered))
+  }
+
+  Analysis { given: counts, test }
+}
+
+pub fn Analysis.counts(self) -> read Counts { @given }
+
+// Returns how many tables have the same totals.
+pub fn Analysis.tables(self) -> Nat {
+  claim result.value() == tables_with(@counts().row_sums(), @counts().column_sums()).size
+
+  proof empty_groups_change_nothing(@given, @test.counts())
+  match @test {
+    :fisher(fisher) => fisher.tables()
+    :kruskal_wallis(ranks) => ranks.tables()
+    :one_answer_each(tied) => tied.tables()
+  }
+}
+
+pub fn Analysis.p_value(self) -> Probability {
+  claim @counts().has_p_value(result)
+
+  proof empty_groups_change_nothing(@given, @test.counts())
+  match @test {
+    :fisher(fisher) => fisher.p_value()
+    :kruskal_wallis(ranks) => ranks.p_value()
+    :one_answer_each(tied) => tied.finding().p
+  }
+}
+
+pub fn Analysis.finding(self) -> Finding {
+  claim @counts().has_p_value(result.p) and @counts().has_smallest_p_value(result.smallest)
+
+  proof empty_groups_change_nothing(@given, @test.counts())
+  match @test {
+    :fisher(fisher) => fisher.finding()
+    :kruskal_wallis(ranks) => ranks.finding()
+    :one_answer_each(tied) => tied.finding()
+  }
+}
+
+// Returns one of the tables that have the smallest p-value.
+pub fn Analysis.most_extreme(self) -> Counts {
+  answered = match @test {
+    :fisher(fisher) => fisher.most_extreme()
+    :kruskal_wallis(ranks) => ranks.most_extreme()
+    :one_answer_each(tied) => tied.example()
+  }
+
+  var cells = @given.cells
+  for at, group in @given.answered_groups() { cells[group] = answered.cells[at] }
+  Counts { ..@given, cells }
+}
+
+// Returns every p-value that these totals allow, smallest first. There can be millions, so their
+// examples only have the groups with answers.
+pub fn Analysis.outcomes(self) -> List<Outcome> {
+  match @test {
+    :fisher(fisher) => fisher.outcomes()
+    :kruskal_wallis(ranks) => ranks.outcomes()
+    :one_answer_each(tied) => [tied.outcome()]
+  }
+}

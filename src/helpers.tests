@@ -1,27 +1,0 @@
-import big { Nat }
-import ./counts { Counts }
-import ./level { Level }
-import ./method { Method }
-import ./omission { Omitted }
-import ./probability { Probability }
-import ./scale { Scale }
-
-pub fn ratio(part: Int, whole: Int) -> Probability {
-  Probability { part: Nat.from_u64(u64(part)), whole: Nat.from_u64(u64(whole)) }
-}
-
-pub fn level_of(text: Str) -> Level { Level.read(text) else panic("that's a level") }
-pub fn scale_of(text: Str) -> Scale { Scale.read(text) else panic("that's a scale") }
-pub fn omitting(names: [Text]) -> Omitted { Omitted.read(names, none) }
-
-// Names the groups g0, g1 and so on, and the answers a0, a1 and so on.
-pub fn counts_of(cells: List<List<Int>>, method: Method = :fisher) -> Counts {
-  Counts {
-    groups: List.filled_by(cells.size, at => "g{at}"),
-    answers: List.filled_by(cells[0].size, at => "a{at}"),
-    cells,
-    method,
-  }
-}
-
-pub fn ratings_of(cells: List<List<Int>>) -> Counts { counts_of(cells, :kruskal_wallis) }

@@ -1,89 +1,0 @@
-// Tests a table whose groups have one answer each, as when the respondents' ids are the groups.
-//
-// Its tables are all equally likely and have the same spread, so neither test has any to weigh.
-import big { Nat }
-import ./binomials { Binomials }
-import ./combinatorics {
-  cancel, choose, choose_by_factorials, empty_line, factorial, factorials, factorials_by_first,
-}
-import ./counts { Counts }
-import ./network/arrangement { Arrangement }
-import ./outcome { Outcome }
-import ./probability { Probability }
-import ./scoring { Scoring, rank_sum }
-import ./splits {
-  is_split, lists_every_split_once, share_by_factorials, splits_of, weight_of, weights_add_up,
-}
-import ./summing {
-  every_table_is_possible, listed_tables_have_totals, only_table, rank_sum_of_rest, sum_by_shares,
-  tables_sharing, totals_are_counts,
-}
-import ./tables {
-  cell_factorials, has_totals, likelihood, likelihoods, lists_every_table_once, minus, tables_with,
-  tail,
-}
-import ./verdict { Finding }
-
-part proofs/singles
-
-pub type OneAnswerEach { pub readonly counts: Counts }
-  claim are_ones(@counts.row_sums())
-
-spec fn are_ones(rows: [Int]) -> Bool { rows.all(size => size == 1) }
-
-// Returns none unless every group has exactly one answer.
-pub fn OneAnswerEach.of(counts: Counts) -> OneAnswerEach? {
-  claim if result is some(tied) { tied.counts == counts }
-
-  if counts.group_totals().all(size => size == 1) { OneAnswerEach { counts } } else { none }
-}
-
-// Returns how many tables have the same totals.
-pub fn OneAnswerEach.tables(self) -> Nat {
-  spec rows = @counts.row_sums()
-  spec columns = @counts.column_sums()
-  claim result.value() == tables_with(rows, columns).size
-
-  var binomials = Binomials.new()
-  ways = binomials.deal(@counts.answer_totals())
-  proof totals_are_counts(@counts.cells, rows, columns)
-  proof tables_are_deals(rows, columns)
-  proof cancel(ways.value(), tables_with(rows, columns).size, factorials(columns))
-  ways
-}
-
-pub fn OneAnswerEach.finding(self) -> Finding {
-  claim @counts.has_p_value(result.p) and @counts.has_smallest_p_value(result.smallest)
-
-  certain = Probability.certain()
-  proof every_table_ties(@counts, certain)
-  Finding { p: certain, smallest: certain }
-}
-
-// Returns the only outcome that these totals allow.
-pub fn OneAnswerEach.outcome(self) -> Outcome {
-  Outcome { p: Probability.certain(), tables: @tables(), example: @example(), is_observed: true }
-}
-
-// Returns the first table that the test would come to, which doesn't depend on the file's order.
-pub fn OneAnswerEach.example(self) -> Counts {
-  if @counts.method == :fisher {
-    // In each column, the answers go to the rows that are filled last.
-    arrangement = Arrangement(@counts)
-    totals = arrangement.totals()
-    path = totals.columns.flat_map(
-      total => List.filled_by(totals.rows.size, turn => Int(turn >= totals.rows.size - total))
-    )
-    return arrangement.table_of(path, @counts)
-  }
-
-  // In the order of their names, the groups each take the highest answer that's left.
-  var left = @counts.answer_totals(), cells = @counts.cells
-  for group in List.filled_by(cells.size, at => at).sorted_by(at => @counts.groups[at][..]) {
-    highest = left.find_last_where(total => total > 0) else panic("each group has an answer")
-    cells[group] = List.filled_by(left.size, answer => Int(answer == highest))
-    left[highest] -= 1
-  }
-
-  Counts { ..@counts, cells }
-}
