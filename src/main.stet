@@ -3,10 +3,13 @@ import cli
 import io
 import system
 import ./common/level { Level }
-import ./input/input { BadInput, Columns }
+import ./input/bad_input { BadInput }
 import ./input/omission { BadOmission, Omitted }
+import ./input/raw_rows { read_rows }
 import ./input/scale { Scale }
+import ./input/sheet { Columns }
 import ./input/survey { Survey }
+import ./input/table_of_counts { read_table }
 import ./report
 
 // Tests a small table of counts for association, by weighing every table with the same totals.
@@ -49,9 +52,9 @@ fn read_text(file: cli.FileOrDash?) -> Text {
 }
 
 spec fn was_read(survey: Survey, omitted: Omitted) -> Bool {
-  (any input.read_table(_, used) returned table {
+  (any read_table(_, used) returned table {
     used == omitted and survey == table and survey.left_out == 0
-  }) or any input.read_rows(_, _, used) returned rows { used == omitted and survey == rows }
+  }) or any read_rows(_, _, used) returned rows { used == omitted and survey == rows }
 }
 
 spec fn was_prepared(survey: Survey, omitted: Omitted, wanted: Scale?) -> Bool {
@@ -75,9 +78,9 @@ fn run(options: Options) -> Text {
 
   omitted = Omitted.read(options.omit, options.scale)
   found = match options.command {
-    :counts(file) => input.read_table(read_text(file), omitted)
+    :counts(file) => read_table(read_text(file), omitted)
     :rows(file, RowOptions { group, answer }) =>
-      input.read_rows(read_text(file), Columns { group, answer }, omitted)
+      read_rows(read_text(file), Columns { group, answer }, omitted)
   }
 
   survey = if options.scale is some(scale) { scale.arrange(found) } else { found }

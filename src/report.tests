@@ -1,5 +1,6 @@
 import random
-import ./input/input { Columns }
+import ./input/raw_rows { read_rows }
+import ./input/sheet { Columns }
 import ./testing/helpers { counts_of, level_of, ratings_of, scale_of }
 import ./testing/model { Grid, Sample }
 
@@ -140,12 +141,11 @@ test "reordering raw rows or their columns changes nothing in the report" (
   rng.shuffle(edit rows)
   reordered = "answer,group\n" + rows.map(row => "{row.1},{row.0}\n").join("")
   columns = Columns { group: "group" }
-  expect write(input.read_rows(reordered, columns), Level.usual(), lists_outcomes: true)
-    == write(input.read_rows(text, columns), Level.usual(), lists_outcomes: true)
+  expect write(read_rows(reordered, columns), Level.usual(), lists_outcomes: true)
+    == write(read_rows(text, columns), Level.usual(), lists_outcomes: true)
 
   scale = scale_of("yes,01,no,+1,Yes,1")
-  expect scale.arrange(input.read_rows(reordered, columns))
-    == scale.arrange(input.read_rows(text, columns))
+  expect scale.arrange(read_rows(reordered, columns)) == scale.arrange(read_rows(text, columns))
 }
 
 type Bits = Int where 20 <= it <= 63

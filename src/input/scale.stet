@@ -3,7 +3,7 @@ import csv
 import unicode
 import /src/common/counts { Counts, are_distinct }
 import /src/proofs/list_sums { one_more }
-import ./input { BadInput }
+import ./bad_input { BadInput }
 import ./survey { Survey }
 
 // The answers, from lowest to highest.

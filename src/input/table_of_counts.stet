@@ -1,113 +1,11 @@
-// Reads the analyst's CSV file into a table of counts.
-import csv
-import unicode
+// Reads a table of counts, whose header names the answers and whose first column names the groups.
 import /src/common/counts { Counts, are_distinct }
 import /src/proofs/tables { transposed }
+import ./bad_input { BadInput }
 import ./omission { Omitted }
-import ./survey { Response, Survey }
+import ./sheet { Record, Sheet, is_digits, read_sheet }
+import ./survey { Survey }
 
-// Why the file can't be tested, in words for the analyst.
-pub data BadInput { message: Text }
-
-// A line of the file, with its cells trimmed.
-data Record { line: Int, cells: List<Text> }
-
-data Sheet { header: Record, body: List<Record> }
-
-fn Record.problem(self, message: Str) -> BadInput {
-  BadInput { message: "line {@line}: {message}" }
-}
-
-const separators: List<csv.Separator> = [',', ';', '\t', '|']
-
-// True if the CSV has this many lines that aren't blank, with some separator.
-pub spec fn has_lines(text: Str, lines: Int) -> Bool {
-  any separator: u8 {
-    csv.table_of(csv.without_bom(text, true), separator).size == lines
-  }
-}
-
-// What the file is meant to hold.
-type Content = counts | rows(Columns)
-
-fn read_sheet(text: Str, content: Content) -> Sheet {
-  claim if succeeds { has_lines(text, 1 + result.body.size) }
-
-  split_sheet(text, choose_separator(text, content))
-}
-
-// Judges each separator by the whole file, so that the order of its lines and columns can't matter.
-// If none suits the content, this returns the likeliest, to find the file's problem with.
-fn choose_separator(text: Str, content: Content) -> csv.Separator {
-  in_header = separators.filter(separator => splits_header(text, separator))
-  if in_header is [only] { return only }
-
-  var likeliest = csv.guess_separator(text), suitable = List<csv.Separator>()
-  for separator in in_header {
-    sheet = split_sheet(text, separator) catch _ { continue }
-    likeliest = separator
-    if sheet.could_hold(content) { suitable.push(separator) }
-  }
-
-  if suitable is [one, other, ..] {
-    fail BadInput {
-      message: "the cells could be separated by {spelled(one)} or by {spelled(other)}, "
-        + "so put quotes around a name in the header",
-    }
-  }
-
-  suitable.first() else likeliest
-}
-
-fn splits_header(text: Str, separator: csv.Separator) -> Bool {
-  var reader = csv.reader(text, separator)
-  (reader.next() catch _ { false }) and reader.row.size > 1
-}
-
-fn Sheet.could_hold(self, content: Content) -> Bool {
-  match content {
-    :counts => @body.all(record => record.cells[1..].all(cell => is_digits(cell)))
-    :rows(Columns { group, answer }) => @header.has_column(group) and @header.has_column(answer)
-  }
-}
-
-fn Record.has_column(self, wanted: Text?) -> Bool {
-  if wanted is some(name) { @cells.has(name) } else { true }
-}
-
-fn is_digits(cell: Str) -> Bool { cell.bytes.all(byte => byte.is_digit()) }
-
-fn spelled(separator: csv.Separator) -> Text {
-  if separator == '\t' { "tabs" } else { "\"{Char(separator)}\"" }
-}
-
-// Every record of the result has as many cells as its header.
-fn split_sheet(text: Str, separator: csv.Separator) -> Sheet {
-  claim if succeeds {
-    1 + result.body.size == csv.table_of(csv.without_bom(text, true), separator).size
-  }
-
-  var reader = csv.reader(text, separator), records = List<Record>()
-  while reader.next() catch e {
-    fail BadInput { message: "line {e.line}: {e.kind.message()}" }
-  } {
-    cells: List<Text> = reader.row.map(cell => copy unicode.trim(cell))
-    records.push(Record { line: reader.line, cells })
-  }
-
-  if records.is_empty() { fail BadInput { message: "the input is empty" } }
-  header = records.remove(0)
-  for record in records {
-    if record.cells.size != header.cells.size {
-      found = record.cells.size.with_noun("cell", "cells")
-      fail record.problem("found {found}, but the header has {header.cells.size}")
-    }
-  }
-
-  Sheet { header, body: records }
-}
-
-// Reads a table whose header names the answers, and whose first column names the groups.
 pub fn read_table(text: Str, omitted: Omitted = Omitted.nothing()) -> Survey {
   claim if succeeds { result.counts.total() > 0 and result.left_out == 0 }
   claim if succeeds {
@@ -154,7 +52,7 @@ pub fn read_table(text: Str, omitted: Omitted = Omitted.nothing()) -> Survey {
   Survey {
     counts,
     omissions: omitted.count_in(written),
-    header_looks_like_data: sheet.header.could_be_group(omitted),
+    header_looks_like_data: could_be_group(sheet.header, omitted),
     totals_row: rows.first(),
     totals_column: columns.first(),
   }
@@ -208,8 +106,9 @@ fn read_counts(sheet: Sheet, omitted: Omitted) -> Counts {
 }
 
 // A header like this isn't refused, since answers may well be called 1, 2 and 3.
-fn Record.could_be_group(self, omitted: Omitted) -> Bool {
-  not @cells[0].is_empty() and @cells[1..].all(cell => omitted.has(cell) or is_digits(cell))
+fn could_be_group(header: Record, omitted: Omitted) -> Bool {
+  not header.cells[0].is_empty()
+    and header.cells[1..].all(cell => omitted.has(cell) or is_digits(cell))
 }
 
 // Every line that isn't blank is a group, with the name and the counts that are written there.
@@ -356,133 +255,3 @@ fn adds_up_others(at: Size, crossing: [List<Int>], crossing_sums: [Int]) -> Bool
 
   true
 }
-
-// The names of the columns that hold the group and the answer. Either can be left out if only two
-// columns could be meant.
-pub data Columns { group: Text? = none, answer: Text? = none }
-
-// Counts raw rows, which have a line for each respondent.
-pub fn read_rows(text: Str, columns: Columns, omitted: Omitted = Omitted.nothing()) -> Survey {
-  claim if succeeds { result.counts.total() > 0 }
-  claim if succeeds {
-    are_distinct(result.counts.answers) and result.counts.method == :fisher
-  }
-
-  // The counts are those of the two columns that were chosen.
-  claim if succeeds {
-    sheet = read_sheet(text, :rows(columns))
-    (group_at, answer_at) = choose_columns(sheet.header, columns)
-    every g, group in result.counts.groups {
-      every a, answer in result.counts.answers {
-        result.counts.cells[g][a] == sheet.body.count(
-          record => record.cells.get(group_at) == group and record.cells.get(answer_at) == answer
-        )
-      }
-    }
-  }
-
-  // No omitted answer is tested. Its rows are counted under its own name instead.
-  claim if succeeds {
-    sheet = read_sheet(text, :rows(columns))
-    (group_at, answer_at) = choose_columns(sheet.header, columns)
-    result.omissions.size == omitted.answers.size and every at, answer in omitted.answers {
-      not result.counts.answers.has(answer)
-        and result.omissions[at].answer == answer
-        and result.omissions[at].times == sheet.body.count(
-          record => record.cells.get(group_at) != "" and record.cells.get(answer_at) == answer
-        )
-    }
-  }
-
-  // Only a blank in one of those columns gets a row left out.
-  claim if succeeds {
-    sheet = read_sheet(text, :rows(columns))
-    (group_at, answer_at) = choose_columns(sheet.header, columns)
-    result.left_out == sheet.body.count(
-      record => record.cells.get(group_at) == "" or record.cells.get(answer_at) == ""
-    )
-  }
-
-  // A first line that could be a respondent is warned of, whatever is omitted.
-  claim if succeeds {
-    sheet = read_sheet(text, :rows(columns))
-    (group_at, answer_at) = choose_columns(sheet.header, columns)
-    result.header_looks_like_data == (sheet.repeats_name(group_at) or sheet.repeats_name(answer_at))
-  }
-
-  // Every line of the CSV after the header is counted once, or is among those left out or omitted.
-  claim if succeeds {
-    times_omitted = result.omissions.sum(each => each.times)
-    has_lines(text, 1 + result.counts.number_of_answers() + result.left_out + times_omitted)
-  }
-
-  Sheet { header, body } = take read_sheet(text, :rows(columns))
-  (group_at, answer_at) = choose_columns(header, columns)
-
-  // It's probably a title, and the real header below it would be counted as a respondent.
-  if header.cells[group_at].is_empty() or header.cells[answer_at].is_empty() {
-    fail header.problem("the group and answer columns need names")
-  }
-
-  responses =
-    body.map(record => Response { group: record.cells[group_at], answer: record.cells[answer_at] })
-  written = survey.count(responses)
-  counts = omitted.delete_from(written.counts)
-  prove every answer in omitted.answers {
-    omission.total_under(answer, written.counts)
-      == responses.count(response => response.group != "" and response.answer == answer)
-  } by {
-    omission.total_of_only_column(answer, written.counts)
-  }
-
-  if counts.total() <= 0 { fail BadInput { message: "there are no answers to test" } }
-
-  // This isn't refused, since a column called "smoker" may well hold "smoker" and "nonsmoker".
-  header_recurs = responses.any(
-    response => response.group == header.cells[group_at]
-      or response.answer == header.cells[answer_at]
-  )
-
-  Survey {
-    counts,
-    left_out: written.left_out,
-    omissions: omitted.count_in(written.counts),
-    header_looks_like_data: header_recurs,
-  }
-}
-
-spec fn Sheet.repeats_name(self, column: Int) -> Bool {
-  any record in @body { record.cells.get(column) == @header.cells.get(column) }
-}
-
-fn choose_columns(header: Record, columns: Columns) -> (Size, Size) {
-  if header.cells.size < 2 {
-    fail header.problem("expected a group column and an answer column")
-  }
-
-  // The real header is probably below it, and would be counted as a respondent.
-  if header.cells.all(name => name.is_empty()) { fail header.problem("the header is blank") }
-
-  group = find_column(header, columns.group)
-  answer = find_column(header, columns.answer)
-  match (group, answer) {
-    (some(a), some(b)) if a == b => fail BadInput { message: "--group and --answer are one column" }
-    (some(a), some(b)) => (a, b)
-    _ if header.cells.size > 2 => fail BadInput {
-      message: "choose two columns with --group and --answer, from {column_list(header)}",
-    }
-    (some(a), none) => (a, 1 - a)
-    (none, some(b)) => (1 - b, b)
-    (none, none) => (0, 1)
-  }
-}
-
-fn find_column(header: Record, wanted: Text?) -> Size? {
-  name = try wanted
-  at = header.cells.find(name)
-    else fail header.problem("there's no column \"{name}\" among {column_list(header)}")
-  if header.cells[at + 1..].has(name) { fail header.problem("the column \"{name}\" appears twice") }
-  at
-}
-
-fn column_list(header: Record) -> Text { header.cells.map(name => "\"{name}\"").join(", ") }
