@@ -10,6 +10,7 @@ import ./common/probability { Probability, at_most }
 import ./common/verdict { Finding, Verdict }
 import ./input/omission { Omission }
 import ./input/survey { Survey }
+import ./input/totals { Direction }
 import ./pairs/follow_up { Comparison }
 import ./pairs/pair { pairs_among }
 import ./ranks/ranking { Ranking }
@@ -64,15 +65,15 @@ fn survey_section(survey: Survey) -> Text {
   )
 
   claim if survey.header_looks_like_data { result.contains(header_warning) }
-  claim if survey.totals_row is some(name) { result.contains(totals_warning("row", name)) }
-  claim if survey.totals_column is some(name) { result.contains(totals_warning("column", name)) }
+  claim if survey.totals_row is some(name) { result.contains(totals_warning(:row, name)) }
+  claim if survey.totals_column is some(name) { result.contains(totals_warning(:column, name)) }
 
   var text = table_with_totals(survey.counts)
   if survey.left_out > 0 { text += left_out_line(survey.left_out) }
   text += omission_lines(survey.omissions)
   if survey.header_looks_like_data { text += header_warning }
-  if survey.totals_row is some(name) { text += totals_warning("row", name) }
-  if survey.totals_column is some(name) { text += totals_warning("column", name) }
+  if survey.totals_row is some(name) { text += totals_warning(:row, name) }
+  if survey.totals_column is some(name) { text += totals_warning(:column, name) }
   text
 }
 
@@ -80,8 +81,9 @@ const header_warning =
   "The first line looks like data, but was taken as the header and isn't counted.\n"
 
 // Formatting this as a table shows the name as the tables do, without its control characters.
-fn totals_warning(kind: Str, name: Str) -> Text {
-  unicode.format_table([["The {kind} \"{name}\" adds up the others, but was tested as data."]], [])
+fn totals_warning(direction: Direction, name: Str) -> Text {
+  warning = "The {direction.name} \"{name}\" adds up the others, but was tested as data."
+  unicode.format_table([[warning]], [])
 }
 
 fn left_out_line(rows: Int) -> Text {

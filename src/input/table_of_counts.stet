@@ -1,10 +1,13 @@
 // Reads a table of counts, whose header names the answers and whose first column names the groups.
 import /src/common/counts { Counts, are_distinct }
-import /src/proofs/tables { transposed }
 import ./bad_input { BadInput }
 import ./omission { Omitted }
 import ./sheet { Record, Sheet, is_digits, read_sheet }
 import ./survey { Survey }
+import ./totals {
+  is_called_total, name_to_warn_of, names_one_of, refuse_by_name, refuse_if_all_adds_up,
+  totals_columns, totals_rows,
+}
 
 pub fn read_table(text: Str, omitted: Omitted = Omitted.nothing()) -> Survey {
   claim if succeeds { result.counts.total() > 0 and result.left_out == 0 }
@@ -42,19 +45,13 @@ pub fn read_table(text: Str, omitted: Omitted = Omitted.nothing()) -> Survey {
   written = read_counts(sheet, omitted)
   counts = omitted.delete_from(written)
   if counts.total() <= 0 { fail BadInput { message: "there are no answers to test" } }
-  refuse_all_as_totals(counts.groups, counts.columns(), "row")
-  refuse_all_as_totals(counts.answers, counts.cells, "column")
-
-  // A spreadsheet's totals include the omitted answers, so deleting those could hide them.
-  rows = find_totals_rows(counts) + find_totals_rows(written)
-  columns =
-    find_totals_columns(counts) + find_totals_columns(written).filter(name => not omitted.has(name))
+  refuse_if_all_adds_up(counts)
   Survey {
     counts,
     omissions: omitted.count_in(written),
     header_looks_like_data: could_be_group(sheet.header, omitted),
-    totals_row: rows.first(),
-    totals_column: columns.first(),
+    totals_row: name_to_warn_of(:row, counts, written, omitted),
+    totals_column: name_to_warn_of(:column, counts, written, omitted),
   }
 }
 
@@ -80,8 +77,8 @@ fn read_counts(sheet: Sheet, omitted: Omitted) -> Counts {
     invariant answers == header.cells[1..1 + at]
     invariant are_distinct(answers.filter(answer => not omitted.has(answer)))
 
+    refuse_by_name(name, :column, header, omitted)
     if not omitted.has(name) {
-      refuse_total(name, "column", "remove it or name it with --omit", header)
       check_name(name, "answer", header, is_new: not answers.has(name))
     }
 
@@ -96,7 +93,7 @@ fn read_counts(sheet: Sheet, omitted: Omitted) -> Counts {
     invariant every done in 0..at { is_row_in(groups[done], cells[done], filled[done]) }
 
     name = record.cells[0]
-    refuse_total(name, "row", "remove it", record)
+    refuse_by_name(name, :row, record, omitted)
     check_name(name, "group", record, is_new: named.add(name))
     groups.push(name)
     cells.push(read_row(record, edit total))
@@ -136,29 +133,6 @@ spec fn is_group_line(record: Record, omitted: Omitted) -> Bool {
   }
 }
 
-// True if `found` is one of the names, or is none because there aren't any.
-spec fn names_one_of(found: Text?, names: [Text]) -> Bool {
-  if found is some(name) { names.has(name) } else { names.is_empty() }
-}
-
-spec fn totals_rows(counts: Counts) -> [Text] {
-  totals_among(counts.groups, counts.row_sums(), transposed(counts.cells, counts.answers.size))
-}
-
-spec fn totals_columns(counts: Counts) -> [Text] {
-  totals_among(counts.answers, counts.column_sums(), counts.cells)
-}
-
-spec fn totals_among(names: [Text], sums: [Int], crossing: [List<Int>]) -> [Text] {
-  range_list(0, names.size).filter(at => is_totals(at, sums, crossing)).map(at => names[at])
-}
-
-spec fn is_totals(at: Int, sums: [Int], crossing: [List<Int>]) -> Bool {
-  sums.count(sum => sum > 0) >= 3 and every line in crossing {
-    0 <= at < line.size and line[at] == line[..at].sum() + line[at + 1..].sum()
-  }
-}
-
 // Reads a group's counts, and adds them to `total` to make sure that every sum of counts fits.
 fn read_row(record: Record, edit total: Int) -> List<Int> {
   require record.cells.size > 0
@@ -186,72 +160,4 @@ fn read_count(cell: Str, record: Record) -> Int {
   }
 
   cell.to_int() else fail record.problem("the count {cell} is too large")
-}
-
-fn is_called_total(name: Str) -> Bool {
-  name.lower_ascii() is "total" | "totals" | "grand total" | "sum"
-}
-
-// Totals that were left in the table would count every answer twice. Their name is enough, since
-// they may be out of date, or include some of the omitted answers.
-fn refuse_total(name: Str, kind: Str, remedy: Str, record: Record) {
-  claim fails == is_called_total(name)
-
-  if is_called_total(name) {
-    fail record.problem(
-      "the {kind} \"{name}\" looks like totals, so {remedy}, or rename it if it's real data"
-    )
-  }
-}
-
-// "All" is often a real answer, so it's only refused if it adds up. Each of the `crossing` lines
-// has a count for each name.
-fn refuse_all_as_totals(names: [Text], crossing: [List<Int>], kind: Str) {
-  crossing_sums = crossing.map(line => line.sum())
-  for at, name in names {
-    if name.lower_ascii() == "all" and adds_up_others(at, crossing, crossing_sums) {
-      fail BadInput { message: "the {kind} \"{name}\" adds up the others, so remove or rename it" }
-    }
-  }
-}
-
-fn find_totals_rows(counts: Counts) -> List<Text> {
-  find_totals(counts.groups, counts.group_totals(), counts.columns())
-}
-
-fn find_totals_columns(counts: Counts) -> List<Text> {
-  find_totals(counts.answers, counts.answer_totals(), counts.cells)
-}
-
-// Lists the row or column that adds up the others, if two or more of those have answers. It has
-// half of all the answers, so there can't be another. It isn't refused, since real data can add up.
-fn find_totals(names: [Text], sums: [Int], crossing: [List<Int>]) -> List<Text> {
-  claim result == totals_among(names, sums, crossing)
-
-  var found = List<Text>()
-  if sums.count(sum => sum > 0) < 3 { return found }
-  crossing_sums = crossing.map(line => line.sum())
-  for at, name in names {
-    invariant found == totals_among(names[..at], sums, crossing)
-
-    prove totals_among(names[..at + 1], sums, crossing)
-      == totals_among(names[..at], sums, crossing)
-        + if is_totals(at, sums, crossing) { [name] } else { [] }
-    if adds_up_others(at, crossing, crossing_sums) { found.push(name) }
-  }
-
-  found
-}
-
-fn adds_up_others(at: Size, crossing: [List<Int>], crossing_sums: [Int]) -> Bool {
-  proved require crossing_sums == crossing.map(line => line.sum())
-  claim result == every line in crossing {
-    at < line.size and line[at] == line[..at].sum() + line[at + 1..].sum()
-  }
-
-  for index, line in crossing {
-    if line[at] != crossing_sums[index] - line[at] { return false }
-  }
-
-  true
 }
