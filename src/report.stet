@@ -2,6 +2,7 @@
 import big { Nat }
 import unicode
 import ./analysis/analysis { Analysis }
+import ./analysis/empty_groups { FullRows, full_table }
 import ./common/counts { Counts }
 import ./common/level { Level }
 import ./common/method { Method }
@@ -38,9 +39,8 @@ pub fn write(survey: Survey, level: Level, lists_outcomes: Bool) -> Text {
   spec opening = sections
   if counts.method == :kruskal_wallis { sections.push(mean_ranks_section(counts)) }
   if not finding.p.is_at_most(finding.smallest) {
-    sections.push(
-      "A table with the smallest possible p-value:\n" + table_with_totals(tested.most_extreme())
-    )
+    example = full_table(tested.most_extreme(), counts)
+    sections.push("A table with the smallest possible p-value:\n" + table_with_totals(example))
   }
 
   // With only two groups, the overall test has already compared them.
@@ -238,19 +238,16 @@ table verdict_words(verdict: Verdict) -> Str {
 }
 
 fn outcomes_section(outcomes: [Outcome], counts: Counts, level: Level) -> Text {
-  zeros = numbers(counts.answers.map(_ => 0)).join(" ")
-  answered = counts.answered_groups()
-  var rows = List.filled(counts.groups.size, zeros)
+  var rows = FullRows(counts, spaced)
   var lines: List<List<Text>> = [["p-value", "Tables", "Verdict", "Example"]]
   var significant = Nat.zero()
   for outcome in outcomes {
     if level.is_reached_by(outcome.p) { significant = significant.add(outcome.tables) }
-    for at, group in answered { rows[group] = numbers(outcome.example.cells[at]).join(" ") }
     var line: List<Text> = [
       level.show(outcome.p),
       "{outcome.tables}".with_commas(),
       significance(outcome.p, level),
-      rows.join(" / "),
+      rows.of(outcome.example).join(" / "),
     ]
 
     if outcome.is_observed { line.push("<- your p-value") }
@@ -261,3 +258,5 @@ fn outcomes_section(outcomes: [Outcome], counts: Counts, level: Level) -> Text {
     + unicode.format_table(lines, [:left, :right])
     + "Tables that would be significant at {level}: {"{significant}".with_commas()}\n"
 }
+
+fn spaced(row: [Int]) -> Text { numbers(row).join(" ") }

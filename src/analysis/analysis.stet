@@ -1,18 +1,18 @@
 // Runs whichever test a table calls for, on the groups that have answers.
 import big { Nat }
 import /src/common/counts { Counts }
-import /src/common/outcome { Outcome }
+import /src/common/outcome { Example, Outcome }
 import /src/common/probability { Probability }
 import /src/common/verdict { Finding }
 import /src/fisher/fisher_test { FisherTest }
 import /src/proofs/tables { tables_with }
 import /src/ranks/rank_test { RankTest }
+import ./empty_groups { empty_groups_change_nothing, is_answered_as, without_empty_groups }
 import ./one_answer_each { OneAnswerEach }
-import ./proofs/empty_groups { empty_groups_change_nothing }
 
 pub type Analysis { given: Counts, test: Test }
   // No test is given a group with no answers, so such a group can't cost it anything.
-  claim @given.is_answered_as(@test.counts())
+  claim is_answered_as(@given, @test.counts())
 
 type Test = fisher(FisherTest) | kruskal_wallis(RankTest) | one_answer_each(OneAnswerEach)
 
@@ -28,7 +28,7 @@ pub fn Analysis.new(counts: Counts) -> Analysis {
   require counts.total() > 0
   claim result.counts() == counts
 
-  answered = counts.without_empty_groups()
+  answered = without_empty_groups(counts)
   test: Test = match counts.method {
     _ if OneAnswerEach.of(answered) is some(tied) => :one_answer_each(tied)
     :fisher => :fisher(FisherTest(answered))
@@ -75,20 +75,15 @@ pub fn Analysis.finding(self) -> Finding {
 }
 
 // Returns one of the tables that have the smallest p-value.
-pub fn Analysis.most_extreme(self) -> Counts {
-  answered = match @test {
+pub fn Analysis.most_extreme(self) -> Example {
+  match @test {
     :fisher(fisher) => fisher.most_extreme()
     :kruskal_wallis(ranks) => ranks.most_extreme()
     :one_answer_each(tied) => tied.example()
   }
-
-  var cells = @given.cells
-  for at, group in @given.answered_groups() { cells[group] = answered.cells[at] }
-  Counts { ..@given, cells }
 }
 
-// Returns every p-value that these totals allow, smallest first. There can be millions, so their
-// examples only have the groups with answers.
+// Returns every p-value that these totals allow, smallest first.
 pub fn Analysis.outcomes(self) -> List<Outcome> {
   match @test {
     :fisher(fisher) => fisher.outcomes()

@@ -4,7 +4,7 @@
 import big { Nat }
 import /src/common/binomials { Binomials }
 import /src/common/counts { Counts }
-import /src/common/outcome { Outcome }
+import /src/common/outcome { Example, Outcome }
 import /src/common/probability { Probability }
 import /src/common/verdict { Finding }
 import /src/network/arrangement { Arrangement }
@@ -66,7 +66,7 @@ pub fn OneAnswerEach.outcome(self) -> Outcome {
 }
 
 // Returns the first table that the test would come to, which doesn't depend on the file's order.
-pub fn OneAnswerEach.example(self) -> Counts {
+pub fn OneAnswerEach.example(self) -> Example {
   if @counts.method == :fisher {
     // In each column, the answers go to the rows that are filled last.
     arrangement = Arrangement(@counts)
@@ -85,5 +85,5 @@ pub fn OneAnswerEach.example(self) -> Counts {
     left[highest] -= 1
   }
 
-  Counts { ..@counts, cells }
+  Example { cells }
 }

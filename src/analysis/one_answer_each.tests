@@ -8,7 +8,7 @@ import /src/testing/helpers { counts_of }
 type Groups = Int where 1 <= it <= 9
 type Answers = Int where 1 <= it <= 9
 
-fn summary(outcome: Outcome) -> (Text, Nat, Counts, Bool) {
+fn summary(outcome: Outcome) -> (Text, Nat, Example, Bool) {
   (outcome.p.fraction(), outcome.tables, outcome.example, outcome.is_observed)
 }
 

@@ -40,28 +40,6 @@ pub fn Counts.columns(self) -> List<List<Int>> {
 
 pub fn Counts.total(self) -> Int { @group_totals().sum() }
 
-// Returns the positions of the groups that have answers.
-pub fn Counts.answered_groups(self) -> List<Size> {
-  List.filled_by(@cells.size, at => Size(at)).filter(at => @cells[at].sum() > 0)
-}
-
-pub fn Counts.without_empty_groups(self) -> Counts {
-  claim @is_answered_as(result)
-
-  Counts {
-    ..self,
-    groups: @answered_groups().map(at => @groups[at]),
-    cells: @cells.filter(row => row.sum() > 0),
-  }
-}
-
-// True if `answered` is this table, less its groups that have no answers.
-pub spec fn Counts.is_answered_as(self, answered: Counts) -> Bool {
-  answered.cells == @cells.filter(row => row.sum() > 0)
-    and answered.answers == @answers
-    and answered.method == @method
-}
-
 // The totals again, for claims, where they can't overflow.
 pub spec fn Counts.row_sums(self) -> [Int] { sums(@cells) }
 pub spec fn Counts.column_sums(self) -> [Int] { sums(transposed(@cells, @answers.size)) }

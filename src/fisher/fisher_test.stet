@@ -1,7 +1,7 @@
 // Fisher's exact test, as Freeman and Halton extended it to tables of any shape.
 import big { Nat }
 import /src/common/counts { Counts }
-import /src/common/outcome { Outcome }
+import /src/common/outcome { Example, Outcome }
 import /src/common/probability { Probability }
 import /src/common/verdict { Finding }
 import /src/network/arrangement { Arrangement }
@@ -65,7 +65,7 @@ pub fn FisherTest.finding(self) -> Finding {
 }
 
 // Returns one of the tables that have the smallest p-value.
-pub fn FisherTest.most_extreme(self) -> Counts {
+pub fn FisherTest.most_extreme(self) -> Example {
   @outcomes_up_to(@network.all().lightest)[0].example
 }
 

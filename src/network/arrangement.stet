@@ -3,6 +3,7 @@
 import big { Nat }
 import /src/common/binomials { Binomials }
 import /src/common/counts { Counts }
+import /src/common/outcome { Example }
 import /src/proofs/combinatorics {
   empty_line, factorial, factorials, factorials_of_joined, product, product_ignores_order,
   product_of_joined,
@@ -131,8 +132,8 @@ pub fn Arrangement.weight_of(self, counts: Counts) -> Nat {
   weight
 }
 
-// Returns the table that a path through the network stands for, with the names and order of `like`.
-pub fn Arrangement.table_of(self, path: [Int], like: Counts) -> Counts {
+// Returns the table that a path through the network stands for, in the order of `like`.
+pub fn Arrangement.table_of(self, path: [Int], like: Counts) -> Example {
   var cells = List.filled(like.groups.size, List.filled(like.answers.size, 0))
   var rows = @rows  // Here a row's total is what it has left.
   for at, column in @columns {
@@ -145,5 +146,5 @@ pub fn Arrangement.table_of(self, path: [Int], like: Counts) -> Counts {
     }
   }
 
-  Counts { ..like, cells }
+  Example { cells }
 }

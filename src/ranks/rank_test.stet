@@ -1,7 +1,7 @@
 // The exact Kruskal-Wallis test, of a table whose answers go from lowest to highest.
 import big { Nat }
 import /src/common/counts { Counts }
-import /src/common/outcome { Outcome }
+import /src/common/outcome { Example, Outcome }
 import /src/common/probability { Probability }
 import /src/common/tally { Tally }
 import /src/common/verdict { Finding }
@@ -71,7 +71,7 @@ pub fn RankTest.finding(self) -> Finding {
 }
 
 // Returns one of the tables that have the smallest p-value.
-pub fn RankTest.most_extreme(self) -> Counts {
+pub fn RankTest.most_extreme(self) -> Example {
   @in_given_order(@halves.widest_table(@weighed.widest.share))
 }
 
@@ -92,8 +92,8 @@ pub fn RankTest.outcomes(self) -> List<Outcome> {
   outcomes
 }
 
-fn RankTest.in_given_order(self, table: [List<Int>]) -> Counts {
+fn RankTest.in_given_order(self, table: [List<Int>]) -> Example {
   var cells = @counts.cells
   for at, group in @order { cells[group] = table[at] }
-  Counts { ..@counts, cells }
+  Example { cells }
 }

@@ -1,18 +1,15 @@
 // Why groups with no answers, as when all of theirs were omitted, can be left out of a test.
-import /src/common/counts { Counts }
-import /src/common/method { Method }
-import /src/common/probability { Probability }
-import /src/proofs/combinatorics { empty_line, factorials, factorials_by_first, product }
-import /src/proofs/scoring { Scoring }
-import /src/proofs/summing
-import /src/proofs/symmetry
-import /src/proofs/tables {
-  cell_factorials, cell_factorials_by_rows, has_totals, is_row, likelihood, likelihoods, minus,
-  rows_with, tables_with, tail, totals_without_first_row,
+part of empty_groups
+
+// True if `answered` is this table, less its groups that have no answers.
+pub spec fn is_answered_as(counts: Counts, answered: Counts) -> Bool {
+  answered.cells == counts.cells.filter(row => row.sum() > 0)
+    and answered.answers == counts.answers
+    and answered.method == counts.method
 }
 
 pub proof fn empty_groups_change_nothing(counts: Counts, answered: Counts) {
-  require counts.is_answered_as(answered)
+  require is_answered_as(counts, answered)
   claim tables_with(counts.row_sums(), counts.column_sums()).size
     == tables_with(answered.row_sums(), answered.column_sums()).size
   claim every p: Probability {
