@@ -1,4 +1,14 @@
 // Runs whichever test a table calls for, on the groups that have answers.
+//
+// Some shapes of table have a shortcut for speed, which changes no number or verdict. Each one says
+// when it applies, and why:
+//
+// - Groups with no answers are left out first: empty_groups.stet.
+// - If every group has one answer, nothing is weighed: one_answer_each.stet.
+// - A few rare answers can make it quicker to turn the table: `is_worth_turning`, in network/.
+// - Large groups that allow few tables are weighed without merging: fisher/singly.stet.
+// - Beside a huge group or answer, the test of ranks keeps weights short: ranks/dealer.stet.
+// - A pair whose larger group can be unanimous needs no search: `unanimous_floor`, in fisher/.
 import big { Nat }
 import /src/common/counts { Counts }
 import /src/common/outcome { Example, Outcome }

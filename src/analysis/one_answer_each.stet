@@ -1,6 +1,7 @@
-// Tests a table whose groups have one answer each, as when the respondents' ids are the groups.
+// The shortcut for a table whose groups have one answer each, as when the respondents' ids are the
+// groups. Both tests are very slow on hundreds of those, if they gave many different answers.
 //
-// Its tables are all equally likely and have the same spread, so neither test has any to weigh.
+// But its tables are all equally likely and have the same spread, so there's no need to weigh any.
 import big { Nat }
 import /src/common/binomials { Binomials }
 import /src/common/counts { Counts }
@@ -65,21 +66,32 @@ pub fn OneAnswerEach.outcome(self) -> Outcome {
   Outcome { p: Probability.certain(), tables: @tables(), example: @example(), is_observed: true }
 }
 
-// Returns the first table that the test would come to, which doesn't depend on the file's order.
+// Every table ties, but this returns the very one that weighing would. Then the shortcut can't be
+// seen in a report, and as with the tests' own examples, the file's order doesn't decide it. If
+// either test's order changes, a test in one_answer_each.tests fails until this follows it.
 pub fn OneAnswerEach.example(self) -> Example {
-  if @counts.method == :fisher {
-    // In each column, the answers go to the rows that are filled last.
-    arrangement = Arrangement(@counts)
-    totals = arrangement.totals()
-    path = totals.columns.flat_map(
-      total => List.filled_by(totals.rows.size, turn => Int(turn >= totals.rows.size - total))
-    )
-    return arrangement.table_of(path, @counts)
+  match @counts.method {
+    :fisher => first_in_network(@counts)
+    :kruskal_wallis => first_by_rank(@counts)
   }
+}
 
-  // In the order of their names, the groups each take the highest answer that's left.
-  var left = @counts.answer_totals(), cells = @counts.cells
-  for group in List.filled_by(cells.size, at => at).sorted_by(at => @counts.groups[at][..]) {
+// The network tries each cell's smallest count first. So in each column, the answers go to the rows
+// that are filled last.
+fn first_in_network(counts: Counts) -> Example {
+  arrangement = Arrangement(counts)
+  totals = arrangement.totals()
+  path = totals.columns.flat_map(
+    total => List.filled_by(totals.rows.size, turn => Int(turn >= totals.rows.size - total))
+  )
+  arrangement.table_of(path, counts)
+}
+
+// The test of ranks takes groups of one size in the order of their names, and first gives each one
+// the highest answer that's left.
+fn first_by_rank(counts: Counts) -> Example {
+  var left = counts.answer_totals(), cells = counts.cells
+  for group in List.filled_by(cells.size, at => at).sorted_by(at => counts.groups[at][..]) {
     highest = left.find_last_where(total => total > 0) else panic("each group has an answer")
     cells[group] = List.filled_by(left.size, answer => Int(answer == highest))
     left[highest] -= 1

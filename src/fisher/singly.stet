@@ -1,7 +1,8 @@
 // Weighs a network's partial tables one at a time, by their own weights.
 //
-// Merging needs products of factorials, which are over ten times as long as the weights of large
-// groups. Where the totals allow few tables, it would save too little to pay for those.
+// This is the shortcut for large groups whose totals allow few tables, as a 2 by 2 table's do.
+// Bundles need products of factorials, which are over ten times as long as such groups' weights,
+// and there would be too little merging to pay for those.
 part of weighing
 
 data Unfinished { weight: Nat, example: Frozen<StepTrail>? }

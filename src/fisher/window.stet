@@ -23,8 +23,8 @@ pub fn Window.fate(self, partial: Nat, endings: Endings) -> Fate {
   if partial.mul(endings.heaviest).compare(@low) < 0 { :all_lighter } else { :undecided }
 }
 
-// The products of factorials that decide a partial table's fate at one node. Its weight is the
-// node's scale divided by its product, so a larger product means a lighter table.
+// The products of factorials that decide a bundle's fate at one node. Its weight is the node's
+// scale divided by its product, so a larger product means a lighter table.
 pub type Limits { heavier_up_to: Nat, lighter_above: Nat }
 
 pub fn Limits.new(scale: Nat, endings: Endings, window: Window) -> Limits {

@@ -110,13 +110,25 @@ pub fn Network.new(totals: Totals) -> Network {
   network
 }
 
-// No layer has more partial tables than there are tables. So if those are few, following each one
-// takes only a few times the work that built the network. With short weights, merging costs little.
+// The next two limits only decide speed. They're round numbers on the safe side, and not the points
+// where the two ways break even. Merging too readily costs time, but not merging can mean following
+// billions of tables.
+
+// Up to this length, which is about 500 answers in a 2 by 2 table, merging takes only a millisecond
+// or so longer. At 4,000 bits, it took forty times as long.
+const short_weight_bits = 512
+
+// No layer has more partial tables than there are tables. So with at most this many tables for each
+// step of an average layer, following each one takes at most this many times the steps that built
+// the network. Two groups with two answers have about 1.5, and with three answers up to about 5.
+const few_tables_per_step = 16
+
+// Partial tables are merged unless their weights are long and the tables are few.
 fn is_worth_merging(layers: [List<Node>]) -> Bool {
   all = layers[0][0].endings
   steps = layers.sum(layer => layer.sum(node => node.steps.size))
-  all.weight.bit_length() <= 512
-    or all.tables.compare(Nat.from_u64(u64(16 * steps / layers.size))) > 0
+  all.weight.bit_length() <= short_weight_bits
+    or all.tables.compare(Nat.from_u64(u64(few_tables_per_step * steps / layers.size))) > 0
 }
 
 // Summarizes all the tables.
