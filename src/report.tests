@@ -1,10 +1,8 @@
 import random
 import ./input/raw_rows { read_rows }
 import ./input/sheet { Columns }
-import ./testing/helpers { counts_of, level_of, ratings_of, scale_of }
+import ./testing/helpers { Percent, counts_of, level_of, ratings_of, scale_of }
 import ./testing/model { Grid, Sample }
-
-type Percent = Int where 1 <= it <= 99
 
 // Reorders the groups and the answers, each with its name.
 fn shuffled(counts: Counts, seed: u64) -> Counts {

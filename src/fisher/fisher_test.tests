@@ -1,9 +1,7 @@
 import random
 import /src/common/level { Level }
-import /src/testing/helpers { counts_of, level_of }
+import /src/testing/helpers { Percent, counts_of, level_of }
 import /src/testing/model { Grid, Sample }
-
-type Percent = Int where 1 <= it <= 99
 
 fn p_of(grid: Grid) -> Text { FisherTest(counts_of(grid)).p_value().fraction() }
 fn rounded_p_of(grid: Grid) -> Text { Level.usual().show(FisherTest(counts_of(grid)).p_value()) }

@@ -1,9 +1,7 @@
 import random
-import /src/testing/helpers { counts_of, level_of, ratio }
+import /src/testing/helpers { Percent, counts_of, level_of, ratio }
 import /src/testing/model { Grid, Sample }
 import /src/testing/rank_model
-
-type Percent = Int where 1 <= it <= 99
 
 fn summaries(grid: Grid, method: Method = :fisher) -> List<Text> {
   compare_pairs(counts_of(grid, method)).map(pair => {

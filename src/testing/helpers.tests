@@ -6,6 +6,9 @@ import /src/common/probability { Probability }
 import /src/input/omission { Omitted }
 import /src/input/scale { Scale }
 
+// A significance level for generated tests.
+pub type Percent = Int where 1 <= it <= 99
+
 pub fn ratio(part: Int, whole: Int) -> Probability {
   Probability { part: Nat.from_u64(u64(part)), whole: Nat.from_u64(u64(whole)) }
 }
