@@ -52,6 +52,7 @@ pub fn write(survey: Survey, level: Level, lists_outcomes: Bool) -> Text {
     sections.push(outcomes_section(tested.outcomes(), counts, level))
   }
 
+  // The later sections leave the first two alone.
   prove sections.size >= 2 and sections[0] == opening[0] and sections[1] == opening[1]
   prove sections.join("\n").starts_with(opening[0] + "\n" + opening[1])
   sections.join("\n")

@@ -47,6 +47,8 @@ fn Settled.weigh_bundles(
   spec goal = Goal { limit, scale: root.position.scale_to_come() }
   for depth in 1..network.layers.size {
     invariant front.is_at(network.layers[depth - 1], goal)
+
+    // What's settled, and what the bundles will still add, is the whole tail.
     invariant @lighter_weight.value() + front.in_tail()
       == old @lighter_weight.value() + tail_of(root.endings.weights.listed, limit)
 
@@ -251,7 +253,6 @@ fn BundleMerger.merge(
     prove partial.weight * @products[product].value() == merged.scale.value()
     slot = @slots[product]
     if slot < merged.bundles.size and merged.bundles[slot].product == product {
-      proof cancel(merged.bundles[slot].partial.weight, partial.weight, @products[product].value())
       spec before = merged.bundles
       merged.bundles[slot].tables.add(bundle.tables)
       proof merged.tail.bundle_grows(before, merged.bundles, slot, bundle, ways)

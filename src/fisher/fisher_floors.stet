@@ -12,7 +12,7 @@ import big { Nat }
 import /src/common/binomials { Binomials }
 import /src/common/probability { Probability }
 import /src/proofs/combinatorics {
-  cancel, choose, choose_by_factorials, choose_grows_diagonally, choose_grows_to_middle,
+  choose, choose_by_factorials, choose_grows_diagonally, choose_grows_to_middle,
   choose_is_symmetric, choose_twice, factorial, factorials,
 }
 import /src/proofs/splits {

@@ -70,9 +70,10 @@ pub proof fn early_fates_are_right(
         partial * ending < low
       })
   } by {
-    // If the lightest ending is too heavy, or the heaviest too light, then so is this one.
+    // If the lightest ending is too heavy, then so is this one.
     limit_is_safe(partial, product.value(), endings.lightest.value(), ending, too_heavy)
     if low > 0 {
+      // The same goes if the heaviest is too light.
       limit_is_safe(partial, product.value(), ending, endings.heaviest.value(), low)
     }
   }

@@ -75,7 +75,6 @@ fn read_counts(sheet: Sheet, omitted: Omitted) -> Counts {
   var answers = List<Text>(), groups = List<Text>(), cells = List<List<Int>>(), total = 0
   for at, name in header.cells[1..] {
     invariant answers == header.cells[1..1 + at]
-    invariant are_distinct(answers.filter(answer => not omitted.has(answer)))
 
     refuse_by_name(name, :column, header, omitted)
     if not omitted.has(name) {

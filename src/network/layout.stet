@@ -165,9 +165,7 @@ fn Builder.layer(
   claim stage.has_layer(result, remainders, keys_of(@kinds))
 
   var forks = List<Fork>(), indexes = Map<Remainder, Size>()
-  for at, remainder in remainders {
-    invariant positions_of(forks) == stage.positions(remainders[..at])
-
+  for remainder in remainders {
     spec (reached, kinds) = (keys_of(indexes), keys_of(@kinds))
     fork = @fork(remainder, later_columns, edit indexes, stage)
     proof stage.layer_grows(forks, reached, kinds, fork, keys_of(indexes), keys_of(@kinds))

@@ -83,6 +83,7 @@ pub proof fn choose_one_more(all: Int, chosen: Int) {
   require 0 <= chosen < all
   claim choose(all, chosen + 1) * (chosen + 1) == choose(all, chosen) * (all - chosen)
 
+  // Both sides come to all! / (chosen! (all - chosen - 1)!).
   choose_by_factorials(all, chosen + 1)
   prove factorial(all - chosen) == (all - chosen) * factorial(all - chosen - 1)
 }

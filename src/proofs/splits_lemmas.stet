@@ -72,7 +72,6 @@ pub proof fn weights_are_likelihoods(share: [Int], size: Int, other: Int) {
     unfold weighing(share, size, unit, x)
     weighing_is_filling(share, [], size, other, unit, x)
     fillings_are_tables(share, size, [other], unit, x)
-    prove [size] + [other] == [size, other]
     count_of_likelihood([size, other], share, x)
   }
 }

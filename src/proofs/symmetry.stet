@@ -69,8 +69,9 @@ pub proof fn reordering_keeps_p_value(
   claim is_own_p_value(:fisher, p, table, width) == is_own_p_value(:fisher, p, other, width)
 
   if is_permutation(table, other) {
-    rows_reordered(p, table, other, width)
+    rows_reordered(p, table, other, width)  // This is the main case.
   } else {
+    // Reordered columns are reordered rows, once both tables are turned.
     transposing_keeps_p_value(p, table, sums(table), sums(turned))
     transposed_has_totals(table, sums(table), sums(turned))
     transposed_has_totals(other, sums(other), sums(other_turned))

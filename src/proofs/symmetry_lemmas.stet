@@ -223,10 +223,8 @@ proof fn matching_without_zeros(rows: [Int], columns: [Int], scale: Int, value: 
     kept = later.filter(total => total > 0)
     if rows[0] == 0 {
       only_empty_row(columns.size)
-      prove minus(columns, rows_with(0, columns.size)[0]) == columns
       matching_by_first_row(rows, columns, scale, value)
       matching_without_zeros(later, columns, scale, value)
-      prove rows.filter(total => total > 0) == kept
     } else {
       prove every row in rows_with(rows[0], columns.size) {
         matching(later, minus(columns, row), scale, value * factorials(row))
@@ -262,7 +260,6 @@ proof fn factorials_without_zeros(counts: [Int]) {
 
   if counts.size > 0 {
     factorials_without_zeros(counts[1..])
-    factorials_by_first(counts)
     kept = counts[1..].filter(count => count > 0)
     if counts[0] > 0 { factorials_by_first([counts[0]] + kept) }
   }

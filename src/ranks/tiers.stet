@@ -75,10 +75,7 @@ pub fn Summary.new(tiers: [ScoreTier]) -> Summary {
   claim result.is_of(scores_of(tiers))
 
   var all = Summary { highest: tiers[0].score, weight: :small(0), tables: :small(0) }
-  for at, tier in tiers {
-    invariant all.weight.value() == scores_of(tiers[..at]).sum(item => item.weight)
-    invariant scores_of(tiers).any(item => item.score == all.highest.value())
-
+  for tier in tiers {
     if all.highest.is_below(tier.score) { all.highest = tier.score }
     all.weight.add(tier.weight)
     all.tables.add(tier.tables)

@@ -44,7 +44,7 @@ proof fn answered_has_totals(table: [List<Int>], rows: [Int], columns: [Int]) {
       prove positive(rows) == [rows[0]] + positive(rows[1..])
       totals_without_first_row(answered_rows(table), positive(rows), columns)
     } else {
-      empty_line(table[0])
+      empty_line(table[0])  // An empty group takes nothing from the columns.
     }
   }
 }

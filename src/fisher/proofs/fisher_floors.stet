@@ -88,8 +88,6 @@ proof fn runs_add_up(share: [Int], size: Int, weight: Int) {
   prove every run in runs {
     run.sum(count => cutting(count, removed(share, count), size, weight))
       == run.size * cutting(run.first() else 0, removed(share, run.first() else 0), size, weight)
-  } by {
-    prove every count in run { count == run[0] }
   }
 }
 

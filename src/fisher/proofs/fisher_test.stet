@@ -18,6 +18,8 @@ proof fn FisherTest.gives_p_value(self, p: Probability, weight: Int, table: [Lis
 
   all = likelihoods(rows, columns)
   tail_is_scaled(@weights(), @unit(), weight)
+
+  // The likelihoods are the scaled weights in another order, so they have the same sum and tail.
   prove all.sum() == scaled(@weights(), @unit()).sum()
   prove tail_of(all, @unit() * weight) == tail_of(scaled(@weights(), @unit()), @unit() * weight)
 }

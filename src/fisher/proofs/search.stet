@@ -146,7 +146,6 @@ proof fn searched_is_floor(floor: Probability, sizes: Sizes, totals: [Int]) {
   prove floor.whole.value() == choose(m + n, m) by {
     prove factorials([m, n]) == factorial(m) * factorial(n)
     choose_by_factorials(m + n, m)
-    cancel(floor.whole.value(), choose(m + n, m), factorials([m, n]))
   }
 }
 

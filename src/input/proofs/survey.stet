@@ -59,6 +59,8 @@ proof fn answers_add_up(responses: [Response], group: Text, answers: [Text]) {
   if responses.last() is some(last) {
     earlier = responses[..responses.size - 1]
     answers_add_up(earlier, group, answers)
+
+    // The last response adds to just one answer's count.
     one_more(
       answers,
       last.answer,

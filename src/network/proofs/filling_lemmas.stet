@@ -33,7 +33,6 @@ proof fn merging_loses_nothing(
       next.waiting, next.passed, passed, next.in_column, next.later, weight, whole,
     )
   } else {
-    prove count == from.in_column
     if from.later.size > 1 { endings_are_tables(next, passed, weight, whole) }
   }
 }

@@ -47,9 +47,7 @@ proof fn first_tie_passes(sorted: [Probability], p: Probability, at: Int, level:
   if at > 0 and at_most(p, sorted[at - 1]) {
     first_tie_passes(sorted, p, at - 1, level)
   } else {
-    prove every earlier in 0..at { not at_most(p, sorted[earlier]) } by {
-      at_most_is_transitive(p, sorted[earlier], sorted[at - 1])
-    }
+    prove every earlier in 0..at { not at_most(p, sorted[earlier]) }
 
     left_from(sorted, p, at)
   }

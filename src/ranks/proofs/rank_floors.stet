@@ -72,7 +72,6 @@ proof fn tops_grow(tops: [Top], longer: [Top], at: Int, first: Int, second: Int,
   } by {
     counts = share.counts
     split_is_within(counts[..at], totals[..at], counts[..at].sum())
-    prove counts[..at].sum() + counts[at] + counts[at + 1..].sum() == first + second
     if tops.find_where(top => top.is_of(counts[at + 1..], first, second)) is some(found) {
       top = tops[found]
       prove any next in longer { next.follows(top, counts[at], first, second) }

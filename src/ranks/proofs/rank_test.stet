@@ -45,7 +45,5 @@ proof fn widest_gives_smallest(p: Probability, rows: [Int], columns: [Int], wide
   prove every table in all { scoring.spread(table) <= widest }
   prove any table in all { scoring.spread(table) >= widest }
 
-  prove every table in all { is_at_most_p_value(:kruskal_wallis, p, table, rows, columns) } by {
-    prove least <= tail_by_spread(rows, columns, scoring.spread(table))
-  }
+  prove every table in all { is_at_most_p_value(:kruskal_wallis, p, table, rows, columns) }
 }
