@@ -239,16 +239,17 @@ table verdict_words(verdict: Verdict) -> Str {
 }
 
 fn outcomes_section(outcomes: [Outcome], counts: Counts, level: Level) -> Text {
-  var rows = FullRows(counts, spaced)
+  var example = FullRows(counts, spaced)
   var lines: List<List<Text>> = [["p-value", "Tables", "Verdict", "Example"]]
   var significant = Nat.zero()
   for outcome in outcomes {
     if level.is_reached_by(outcome.p) { significant = significant.add(outcome.tables) }
+    example.set_to(outcome.example)
     var line: List<Text> = [
       level.show(outcome.p),
       "{outcome.tables}".with_commas(),
       significance(outcome.p, level),
-      rows.of(outcome.example).join(" / "),
+      example.rows.join(" / "),
     ]
 
     if outcome.is_observed { line.push("<- your p-value") }

@@ -35,7 +35,11 @@ fn answered_groups(counts: Counts) -> List<Size> {
 
 // Gives examples a row for each of the analyst's groups, in the form that `convert` makes. The
 // zeros are converted once, however many examples and empty groups there are.
-pub type FullRows<T: Owned> { rows: List<T>, answered: List<Size>, convert: fn([Int]) -> T }
+pub type FullRows<T: Owned> {
+  pub readonly rows: List<T>,
+  answered: List<Size>,
+  convert: fn([Int]) -> T,
+}
 
 pub fn FullRows.new<T: Copy + Owned>(given: Counts, take convert: fn([Int]) -> T) -> FullRows<T> {
   zeros = convert(List.filled(given.answers.size, 0))
@@ -46,15 +50,15 @@ pub fn FullRows.new<T: Copy + Owned>(given: Counts, take convert: fn([Int]) -> T
   }
 }
 
-pub fn FullRows.of(edit self, example: Example) -> edit [T] {
+pub fn FullRows.set_to(edit self, example: Example) {
   for at, group in @answered { @rows[group] = @convert(example.cells[at]) }
-  @rows
 }
 
 // Returns an example as a whole table, with the names and the empty groups of the `given` one.
 pub fn full_table(example: Example, given: Counts) -> Counts {
-  var rows = FullRows(given, copied)
-  Counts { ..given, cells: rows.of(example) }
+  var full = FullRows(given, copied)
+  full.set_to(example)
+  Counts { ..given, cells: take full.rows }
 }
 
 fn copied(row: [Int]) -> List<Int> { row }
